@@ -1,0 +1,43 @@
+# Notes
+
+## Open questions
+The brief is silent on these. Each line says what the app does today.
+
+- **Who sees what after the deadline?** Everyone who is signed in sees the builders' names, totals and places, as at a public opening. Only officers see other builders' unit prices.
+- **How far is "far from the other bids"?** More than 25% above, or below, most of the other complete bids' prices for that line. An officer can look at 10% or 50% instead.
+- **Do the quantities unlock if the only bid is withdrawn?** No. The officer cancels the tender and copies it to a new draft.
+- **How is a fraction of a cent rounded?** Each line's amount is rounded to the nearest cent, with a half going up, and the total is the sum of those amounts.
+- **Who wins a tie?** Equal totals share a place, and the officer chooses between them.
+
+## Rules that always hold
+1. Nobody, not even an officer or an admin, sees another's prices before the deadline.
+2. Once a bid is in, the lines and their quantities never change, and nor does the rest of the job's description.
+3. A total comes from the unit prices, and is exact to the cent. Nobody types one.
+4. A bid with a missing price is marked incomplete. It's never ranked, and can't win.
+5. No bid is made, changed or withdrawn once the deadline has come.
+6. A deadline is never brought forward, and doesn't move once it has come.
+7. Only its builder makes, changes or withdraws a bid, and each builder has one bid on a tender.
+8. Only an officer writes, publishes, extends, cancels or awards a tender.
+9. Nobody both runs a tender and bids on it.
+10. An award, a rejection or a cancellation is final, and a tender's history is never rewritten.
+
+## Other rules
+**Builders**
+- Anyone can join as a builder, under their firm's name. Builders see every published tender, and no drafts.
+- A builder can change or withdraw their bid until the deadline.
+- Until the opening, a builder can't tell whether anyone else has bid.
+- A price of $0.00 is a price. A blank is a missing one, and a bid needs at least one price.
+- A bid is refused if the job has changed since the builder saw it.
+
+**Officers**
+- An admin is an officer who can also give out roles. Every officer can run every tender, unless they have a bid on it from when they were a builder.
+- Until the opening, an officer sees how many bids are in, but not whose.
+- A published tender can be corrected until its first bid, and its history says so.
+- A deadline is at most a year away. Bids open by themselves when it comes.
+- A tender that's canceled before its deadline is never opened.
+- Passing over the cheapest bid, rejecting every bid and canceling each need a reason, which the builders see.
+
+**Figures**
+- Prices are in dollars, up to $10,000,000 a unit. Quantities have up to two decimals, and go up to 10,000,000. A job has up to 300 lines.
+- A line's tipping point is the nearest quantity, above or below the estimate, at which another bid's total is lower than the cheapest bid's, while the other lines stay as estimated.
+- Incomplete bids play no part in flags or tipping points.
