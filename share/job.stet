@@ -1,0 +1,27 @@
+// A building job, as the town describes it to builders. A form shows the message that follows each
+// `where`.
+
+pub const max_lines = 300
+
+pub type Hundredths = Decimal(2)
+
+// A real quantity may turn out to be nothing, but an estimated one is always something.
+pub type Quantity = Hundredths where 0 <= it <= 10_000_000, "Enter a quantity up to 10,000,000."
+pub type Estimate = Quantity where it > 0, "Enter a quantity above 0."
+
+pub type Title = Text
+  where not it.is_blank() and it.char_count() <= 120, "Enter a title of up to 120 characters."
+
+pub type Scope = Text where it.char_count() <= 5_000, "Keep this to 5,000 characters."
+
+pub type Work = Text
+  where not it.is_blank() and it.char_count() <= 200, "Describe the work in up to 200 characters."
+
+pub type Unit = Text
+  where not it.is_blank() and it.char_count() <= 20, "Enter a unit of up to 20 characters."
+
+pub data Line { key id: Int, work: Work, quantity: Estimate, unit: Unit }
+
+pub type Lines = List<Line> where it.size <= max_lines, "A job can have up to 300 lines."
+
+pub data Job { title: Title, scope: Scope = "", lines: Lines = [] }
