@@ -22,6 +22,9 @@ pub type Unit = Text
 
 pub data Line { key id: Int, work: Work, quantity: Estimate, unit: Unit }
 
-pub type Lines = List<Line> where it.size <= max_lines, "A job can have up to 300 lines."
+pub type Lines = List<Line>
+  where it.size <= max_lines and has_distinct_ids(it), "A job can have up to 300 different lines."
+
+fn has_distinct_ids(lines: [Line]) -> Bool { Set.of(lines.map(line => line.id)).size == lines.size }
 
 pub data Job { title: Title, scope: Scope = "", lines: Lines = [] }

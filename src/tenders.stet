@@ -1,6 +1,7 @@
 // Reading the town's tenders.
 import fields
 import server/backend { User }
+import ../share/job { Job }
 import ../share/stage { Stage }
 import ./access
 import ./state { State }
@@ -17,4 +18,18 @@ export query list(user: User, db: State) -> List<Listed> {
     deadline: tender.deadline,
     line_count: tender.job.lines.size,
   })
+}
+
+// A tender, as everyone who may see it does.
+pub data Notice { id: Text, job: Job, stage: Stage, deadline: Moment?, may_run: Bool }
+
+export query one(user: User, db: State, id: Text) -> Notice {
+  tender = access.tender(db, user, id)
+  Notice {
+    id,
+    job: tender.job,
+    stage: tender.stage,
+    deadline: tender.deadline,
+    may_run: access.is_officer(user),
+  }
 }

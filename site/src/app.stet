@@ -2,11 +2,13 @@
 import calls { CallError }
 import site
 import ./account_screen
+import ./edit_screen
 import ./layout { Layout }
 import ./list_screen
 import ./people_screen
 import ./reset_screens
 import ./sign_in { Welcome }
+import ./tender_screen
 
 // Prices that were typed but never sent mustn't stay on a shared computer.
 const config = site.Config { erase_unsent_at_sign_out: true }

@@ -1,13 +1,21 @@
 // The first screen, which lists the town's tenders.
+import icons { Icon }
 import locale
+import router
 import extra/data_table { FilterOption }
+import widgets/dialog
+import ../../share/job { Job, Title }
 import ../../share/stage { Stage }
 import ../../src/tenders { Listed }
-import ./layout { Shell }
+import ./layout { Field, Shell }
 import ./stage_badge { StageBadge }
+import ../../src/account
+import ../../src/drafting
 
 view ListScreen() at "/" in Shell {
   live listed = await Server.tenders.list()
+  live is_officer = await Server.account.is_officer()
+  var is_starting = false
   live stages = Stage.all.map(stage => FilterOption { value: stage.name, label: stage.label() })
   live columns = [
     data_table.column("title", "Job", cell_class: "wrap"),
@@ -18,7 +26,15 @@ view ListScreen() at "/" in Shell {
   live table = data_table.table(@listed, tender => tender.id, @columns)
 
   <title>"Tenders"</title>
-  <header><h1>"Tenders"</h1></header>
+  <header>
+    <h1>"Tenders"</h1>
+    if @is_officer {
+      <button class="primary" on.click={@is_starting = true}>
+        <Icon name={icons.plus}/>"New tender"
+      </button>
+    }
+  </header>
+  if @is_starting { <StartDialog on.close={@is_starting = false}/> }
   if @listed.is_empty() {
     <p class="empty">"There are no tenders yet."</p>
   } else {
@@ -33,4 +49,22 @@ view Cell(tender: Listed, field: Text) {
     "deadline" => if tender.deadline is some(deadline) { {locale.date_time(deadline)} }
     else => "{tender.line_count}"
   }
+}
+
+view StartDialog(on.close) {
+  fn start(title: Title) {
+    id = await Server.drafting.start(Job { title })
+    router.push("/tenders/{id}/edit")
+  }
+
+  <dialog.Dialog aria-label="Start a tender" on.close={on.close()}>
+    <form on.submit={await start(form)}>
+      <h2>"What's the job?"</h2>
+      <Field label="Title" name="title" placeholder="Mill Road storm drain" autofocus/>
+      <footer>
+        <button type="button" on.click={on.close()}>"Cancel"</button>
+        <button class="primary">"Start a draft"</button>
+      </footer>
+    </form>
+  </dialog.Dialog>
 }

@@ -1,0 +1,126 @@
+// Where an officer describes a job and lists its lines.
+import drafts
+import editing { Draft }
+import icons { Icon }
+import router
+import extra/sortable { Sortable }
+import ../../share/job { Line, Lines, max_lines }
+import ./layout { Field, Shell }
+import ../../src/drafting
+
+const usual_units: List<Text> = ["m", "m²", "m³", "t", "kg", "each", "hour", "day", "lump sum"]
+
+view EditScreen(id: Text) at "/tenders/{id}/edit" in Shell {
+  live job = await Server.drafting.job_to_edit(id)
+  var draft = Draft.of(@job)
+
+  <title>"Edit {@job.title}"</title>
+  <h1>"Describe the job"</h1>
+  <form
+    class="wide-form"
+    edits={edit @draft}
+    key={id}
+    on.submit={
+      await Server.drafting.save(id, form)
+      router.push("/tenders/{id}")
+    }
+  >
+    <Field label="Title" value={edit @draft.title}/>
+    <div>
+      <label>
+        "What builders should know"
+        <textarea rows="3" value={edit @draft.scope}></textarea>
+      </label>
+    </div>
+    <LinesEditor lines={edit @draft.lines}/>
+    <drafts.Autosave name="job"/>
+    <footer>
+      <button
+        type="button"
+        on.click={
+          form.reset()
+          router.push("/tenders/{id}")
+        }
+      >
+        "Cancel"
+      </button>
+      <button class="primary">"Save"</button>
+    </footer>
+  </form>
+}
+
+view LinesEditor(edit lines: Draft<Lines>) {
+  live ids = @lines.map(line => line.id.value() else 0)
+
+  fn add_line() {
+    @lines.add().id.set(Random.below(1 << 50))
+    Window.focus("work-{@lines.size}")
+  }
+
+  fn name_of(id: Int) -> Text { "line {(@ids.find(id) else 0) + 1}" }
+
+  <h2>"Lines"</h2>
+  if @lines.is_empty() {
+    <p class="empty">"List each kind of work, with the quantity that you expect."</p>
+  } else {
+    <div class="line-fields line-headings" aria-hidden="true">
+      <span></span><span>"Work"</span><span>"Estimated quantity"</span><span>"Unit"</span>
+    </div>
+    <Sortable
+      items={@ids}
+      id={id => id}
+      name={id => name_of(id)}
+      label="Lines"
+      by_handle_only
+      class="line-list"
+      on.move={@lines.insert(value.to.index, @lines.remove(value.from.index))}
+    >
+      view row(id) {
+        at = @ids.find(id) else return
+        <LineFields number={at + 1} line={edit @lines[at]} on.remove={_ = @lines.remove(at)}/>
+      }
+    </Sortable>
+  }
+  <datalist id="units">
+    for unit in usual_units { <option value={unit}></option> }
+  </datalist>
+  <div class="row">
+    <button type="button" disabled={@lines.size >= max_lines} on.click={add_line()}>
+      <Icon name={icons.plus}/>"Add a line"
+    </button>
+  </div>
+}
+
+view LineFields(number: Int, edit line: Draft<Line>, on.remove) {
+  <div class="line-fields">
+    <span class="line-number">"{number}"</span>
+    <div>
+      <input
+        id="work-{number}"
+        aria-label="Work {number}"
+        placeholder="Work"
+        value={edit @line.work}
+      />
+    </div>
+    <div>
+      <input
+        class="figure"
+        aria-label="Quantity {number}"
+        placeholder="Quantity"
+        inputmode="decimal"
+        value={edit @line.quantity}
+      />
+    </div>
+    <div>
+      <input aria-label="Unit {number}" placeholder="Unit" list="units" value={edit @line.unit}/>
+    </div>
+    <button
+      type="button"
+      class="ghost icon"
+      aria-label="Remove line {number}"
+      on.click={on.remove()}
+    >
+      <Icon name={icons.x}/>
+    </button>
+  </div>
+}

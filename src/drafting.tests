@@ -1,0 +1,73 @@
+import test_tabs { BrowserTab }
+import server/scenarios
+import ./account { joined }
+import ./main { play }
+import ./scenes { mill_road, officer, table_rows }
+import ./tenders
+
+with scenarios
+
+fn add_line(tab: BrowserTab, number: Int, work: Str, quantity: Str, unit: Str) {
+  tab.click("Add a line")
+  expect tab.is_focused("Work {number}")
+  tab.type("Work {number}", work)
+  tab.type("Quantity {number}", quantity)
+  tab.type("Unit {number}", unit)
+}
+
+test "an officer starts a tender, lists its lines, and deletes it" with test_tabs {
+  play(() => {
+    tab = officer().open_tab("/")
+    tab.click("New tender")
+    tab.type("Title", "Library roof")
+    tab.click("Start a draft")
+    add_line(tab, 1, "Slates", "1,250.5", "m²")
+    add_line(tab, 2, "A mistake", "1", "each")
+    add_line(tab, 3, "Gutters", "0", "m")
+    tab.click("Remove line 2")
+    tab.click("Save")
+    expect tab.is_visible("Enter a quantity above 0.")
+    tab.type("Quantity 2", "48")
+    tab.click("Save")
+    expect table_rows(tab, ".lines") == ["1 Slates | 1,250.5 m²", "2 Gutters | 48 m"]
+
+    tab.click("Delete")
+    tab.click("Delete it")
+    expect tab.is_visible("There are no tenders yet.")
+  })
+}
+
+test "lines are put in order by the keys" with test_tabs {
+  play(() => {
+    olga = officer()
+    id = olga.send(Server.drafting.start(mill_road()))
+    tab = olga.open_tab("/tenders/{id}/edit")
+    tab.focus("Move line 1")
+    for key in ["space", "down", "down", "space"] { tab.press(key) }
+    tab.click("Save")
+    expect olga.send(Server.tenders.one(id)).job.lines.map(line => line.id) == [2, 3, 1, 4]
+  })
+}
+
+test "one officer's edit doesn't overwrite or delete another's" {
+  play(() => {
+    (olga, omar) = (officer(), officer("omar"))
+    id = olga.send(Server.drafting.start(mill_road()))
+    renamed = Edit.of(mill_road(), Job { ..mill_road(), title: "Mill Road, first stage" })
+    _ = omar.send(Server.drafting.save(id, renamed))
+
+    emptied = Edit.of(mill_road(), Job { ..mill_road(), lines: [] })
+    expect olga.send(Server.drafting.save(id, emptied)) fails e and e.code == "changed_elsewhere"
+    expect olga.send(Server.drafting.delete(id, Seen.of(mill_road()))) fails e
+      and e.code == "changed_elsewhere"
+  })
+}
+
+test "a builder can't see or write a draft" {
+  play(() => {
+    (id, ann) = (officer().send(Server.drafting.start(mill_road())), joined("ann"))
+    expect ann.send(Server.tenders.list()).is_empty()
+    expect ann.send(Server.tenders.one(id)) fails e and e.kind is :not_found
+    expect ann.send(Server.drafting.start(mill_road())) fails e and e.kind is :forbidden
+  })
+}

@@ -1,0 +1,29 @@
+// The job that most scenes are about, and short ways to set them up.
+import test_tabs { BrowserTab, css }
+import server/scenarios { TestClient }
+import ../share/job { Job, Line }
+import ./people { invited }
+
+pub fn mill_road() -> Job {
+  Job {
+    title: "Mill Road storm drain",
+    scope: "Replace the drain between Church Street and the river. One lane has to stay open.",
+    lines: [
+      Line { id: 1, work: "Digging in soil", quantity: 1200, unit: "m³" },
+      Line { id: 2, work: "Digging in rock", quantity: 80, unit: "m³" },
+      Line { id: 3, work: "Concrete pipe", quantity: 340.5, unit: "m" },
+      Line { id: 4, work: "Manholes", quantity: 6, unit: "each" },
+    ],
+  }
+}
+
+pub fn officer(name: Str = "olga") -> TestClient { invited(name, :officer).0 }
+
+// Returns the text of each cell in the tables under `selector`, with a row's cells joined by " | ".
+pub fn table_rows(tab: BrowserTab, selector: Str) -> List<Text> {
+  count = tab.count(css("{selector} tbody tr"))
+  List.filled_by(
+    count,
+    at => tab.texts(css("{selector} tbody tr:nth-child({at + 1}) > *")).join(" | "),
+  )
+}
