@@ -3,7 +3,8 @@
 import calls
 import server/backend { Staff, User }
 import ./roles { Role }
-import ./state { State, Tender }
+import ./state { State }
+import ./tender { Tender }
 
 pub fn is_officer(user: User) -> Bool { user.role >= Role.officer.rank() }
 

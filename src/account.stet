@@ -1,15 +1,20 @@
 // Joining, signing in, and a user's own account.
 import calls
-import server/backend { Password, Session, User }
+import server/backend { Password, Session, Tx, User }
 import ../share/joining { anyone_may_join }
 import ./access
 import ./account_mail
 import ./roles { Role }
 import ./state { database, State }
+import ./tender { Signature }
 
 pub type UserName = state.UserName
 
 pub fn name_of(db: State, user_id: Str) -> Text { db.names.get(user_id) else "" }
+
+pub fn signature(db: State, tx: Tx) -> Signature {
+  Signature { officer: name_of(db, tx.user_id), at: tx.now }
+}
 
 export query my_name(user: User, db: State) -> Text { name_of(db, user.id) }
 

@@ -1,9 +1,11 @@
 // How officers write a tender.
 import calls { Edit, Seen }
-import server/backend { Staff, Tx }
+import server/backend { Now, Staff, Tx }
 import ../share/job { Job }
 import ./access
-import ./state { State, Tender }
+import ./account
+import ./state { State }
+import ./tender { Tender }
 
 // Returns the new draft's id.
 export mutation start(officer: Staff, edit db: State, edit tx: Tx, job: Job) -> Text {
@@ -12,19 +14,31 @@ export mutation start(officer: Staff, edit db: State, edit tx: Tx, job: Job) -> 
   id
 }
 
-export query job_to_edit(officer: Staff, db: State, id: Text) -> Job {
-  access.tender_to_run(db, officer, id).job
+export query job_to_edit(officer: Staff, db: State, now: Now, id: Text) -> Job {
+  tender = access.tender_to_run(db, officer, id)
+  tender.check_may_edit(now)
+  tender.job
 }
 
-export mutation save(officer: Staff, edit db: State, id: Text, change: Edit<Job>) -> Job {
+export mutation save(
+  officer: Staff,
+  edit db: State,
+  edit tx: Tx,
+  id: Text,
+  change: Edit<Job>,
+) -> Job {
   var tender = access.tender_to_run(db, officer, id)
-  tender.job = change.over(tender.job)
+  tender.edit_job(change.over(tender.job), account.signature(db, tx))
   db.tenders.put(id, tender)
   tender.job
 }
 
 export mutation delete(officer: Staff, edit db: State, id: Text, seen: Seen<Job>) {
   tender = access.tender_to_run(db, officer, id)
+  if tender.stage is not :draft {
+    fail calls.invalid("A published tender stays on the record.")
+  }
+
   seen.check_unchanged(tender.job)
   db.tenders.remove(id)
 }

@@ -1,11 +1,13 @@
 // The server's routes.
 import server/backend
 import server/http
+import server/jobs
 import ./account
 import ./account_mail
 import ./drafting
 import ./people
 import ./reset
+import ./running
 import ./state { database }
 import ./tenders
 
@@ -20,10 +22,14 @@ pub fn config() -> http.Config {
 pub fn add(edit router: backend.Router) {
   account.add_routes(edit router)
   drafting.add_routes(edit router)
+  running.add_routes(edit router)
   tenders.add_routes(edit router)
   people.add_routes(edit router)
   reset.add_routes(edit router)
   backend.add_sign_out(edit router, database)
+  router.background(
+    () => jobs.when_due(database, db => db.tenders.times(it => it.opens), running.open_bids)
+  )
   router.background(() => account_mail.send_codes(database))
   router.background(() => account_mail.send_links(database))
 }

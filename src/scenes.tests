@@ -1,8 +1,11 @@
 // The job that most scenes are about, and short ways to set them up.
+import calls { Seen }
 import test_tabs { BrowserTab, css }
 import server/scenarios { TestClient }
 import ../share/job { Job, Line }
 import ./people { invited }
+import ./drafting
+import ./running
 
 pub fn mill_road() -> Job {
   Job {
@@ -18,6 +21,13 @@ pub fn mill_road() -> Job {
 }
 
 pub fn officer(name: Str = "olga") -> TestClient { invited(name, :officer).0 }
+
+// Publishes the job with a deadline that's a day away, and returns the tender's id.
+pub fn published(by: TestClient, job: Job = mill_road()) -> Text {
+  id = by.send(Server.drafting.start(job))
+  by.send(Server.running.publish(id, Seen.of(job), Clock.now() + 24h))
+  id
+}
 
 // Returns the text of each cell in the tables under `selector`, with a row's cells joined by " | ".
 pub fn table_rows(tab: BrowserTab, selector: Str) -> List<Text> {

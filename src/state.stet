@@ -2,19 +2,25 @@
 import server/members
 import server/saved_state
 import server/store
-import ../share/job { Job }
-import ../share/stage { Stage }
 import ./roles { Role }
+import ./tender { Tender }
+import ./tender_rules
 
 pub type UserName = Text
   where not it.is_blank() and it.char_count() <= 100, "Enter a name of up to 100 characters."
 
-pub data Tender { job: Job, author_id: Text, stage: Stage = :draft, deadline: Moment? = none }
+pub data TenderIndexes { opens: store.Due }
+
+pub TenderIndexes is store.Indexes<Text, Tender> {
+  fn add_keys(edit self, _id: Text, tender: Tender) {
+    if tender.stage is :bidding { @opens.add(tender.deadline) }
+  }
+}
 
 pub type State {
   // By user id. Show these to others, and not email addresses.
   pub names: store.Table<Text, UserName> = store.Table(),
-  pub tenders: store.Table<Text, Tender> = store.Table(),  // by id
+  pub tenders: store.Table<Text, Tender, store.InMemory, TenderIndexes> = store.Table(),  // by id
 }
 
 pub State is store.Tables
@@ -44,7 +50,26 @@ pub State is saved_state.Stored {
     only_own_name = names.all_changes(before.names, (member_id, _, _) => member_id == tx.user_id)
     tx.guard_rule("only an officer can set someone else's name", only_own_name or is_officer)
 
-    by_officer = tenders.all_changes(before.tenders, (_, _, _) => is_officer)
+    by_officer = tenders.all_changes(
+      before.tenders,
+      (_, was, next) => is_officer or tender_rules.needs_no_officer(was, next),
+    )
     tx.guard_rule("only an officer runs a tender", by_officer)
+
+    in_order =
+      tenders.all_changes(before.tenders, (_, was, next) => tender_rules.keeps_order(was, next))
+    tx.guard_rule("a tender only moves forward, and its history is never rewritten", in_order)
+
+    deadline_holds = tenders.all_changes(
+      before.tenders,
+      (_, was, next) => tender_rules.keeps_deadline(was, next, tx.now),
+    )
+    tx.guard_rule("a deadline is never brought forward, or moved once it has come", deadline_holds)
+
+    opens_on_time = tenders.all_changes(
+      before.tenders,
+      (_, was, next) => tender_rules.stays_sealed(was, next, tx.now),
+    )
+    tx.guard_rule("bids aren't opened before the deadline", opens_on_time)
   }
 }

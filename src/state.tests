@@ -1,22 +1,66 @@
 // These tests break each rule in `State.rules` on purpose. The mutations never do, so nothing else
 // would notice if a rule were weakened or removed.
+import ../share/history { Event }
+import ../share/stage { Stage }
+import ./scenes { mill_road }
+
+const noon = Moment.epoch() + 12h
+const morning = noon - 1ms
+
+// Olga's tender, whose deadline is at noon.
+fn road(stage: Stage) -> Tender {
+  deadline: Moment? = if stage is :draft { none } else { noon }
+  history: List<Event> = [Event { at: Moment.epoch(), officer: "Olga", what: :corrected }]
+  Tender { job: mill_road(), author_id: "olga", stage, deadline, history }
+}
+
+fn town(tender: Tender) -> State {
+  var db = State {}
+  db.tenders.insert("road", tender)
+  db
+}
 
 // Olga is an officer, and everyone else is a builder.
-fn is_allowed(before: State, user_id: Str, make_edit: fn(edit State)) -> Bool {
+fn is_allowed(before: State, user_id: Str, now: Moment, make_edit: fn(edit State)) -> Bool {
   role: Role = if user_id == "olga" { :officer } else { :builder }
-  var after = copy before, tx = saved_state.fake_tx(user_id, Moment.epoch(), role.rank())
+  var after = copy before, tx = saved_state.fake_tx(user_id, now, role.rank())
   make_edit(edit after)
   saved_state.run_rules(before, after, edit tx)
   tx.broken_rule is none
 }
 
+fn may_change(before: Tender, after: Tender, user_id: Str = "olga", now: Moment = morning) -> Bool {
+  is_allowed(town(before), user_id, now, db => db.tenders.put("road", after))
+}
+
 test "only an officer can set someone else's name" {
-  expect is_allowed(State {}, each("ann", "olga"), db => db.names.put("ann", "Ann"))
-  expect not is_allowed(State {}, "bo", db => db.names.put("ann", "Ann"))
+  expect is_allowed(State {}, each("ann", "olga"), noon, db => db.names.put("ann", "Ann"))
+  expect not is_allowed(State {}, "bo", noon, db => db.names.put("ann", "Ann"))
 }
 
 test "only an officer runs a tender" {
-  draft = Tender { job: Job { title: "Road" }, author_id: "olga" }
-  expect is_allowed(State {}, "olga", db => db.tenders.put("road", draft))
-  expect not is_allowed(State {}, "ann", db => db.tenders.put("road", draft))
+  expect is_allowed(State {}, "olga", noon, db => db.tenders.put("road", road(:draft)))
+  expect not is_allowed(State {}, "ann", noon, db => db.tenders.put("road", road(:draft)))
+  expect may_change(road(:bidding), road(:canceled))
+  expect not may_change(road(:bidding), road(:canceled), user_id: each("ann", ""))
+}
+
+test "a tender only moves forward, and its history is never rewritten" {
+  expect not may_change(road(each(:opened, :canceled)), road(:bidding))
+  expect not may_change(road(:bidding), Tender { ..road(:bidding), history: [] })
+  expect not may_change(road(:canceled), Tender { ..road(:canceled), deadline: noon + 1h })
+  expect is_allowed(town(road(:draft)), "olga", noon, db => db.tenders.remove("road"))
+  expect not is_allowed(town(road(:bidding)), "olga", noon, db => db.tenders.remove("road"))
+}
+
+test "a deadline is never brought forward, or moved once it has come" {
+  later = Tender { ..road(:bidding), deadline: noon + 1h }
+  expect may_change(road(:bidding), later)
+  expect not may_change(road(:bidding), later, now: noon)
+  expect not may_change(later, road(:bidding))
+}
+
+test "bids aren't opened before the deadline" {
+  expect may_change(road(:bidding), road(:opened), user_id: "", now: noon)
+  expect not may_change(road(:bidding), road(:opened), user_id: each("olga", ""))
 }

@@ -1,6 +1,7 @@
 // Reading the town's tenders.
 import fields
 import server/backend { User }
+import ../share/history { Event }
 import ../share/job { Job }
 import ../share/stage { Stage }
 import ./access
@@ -21,7 +22,14 @@ export query list(user: User, db: State) -> List<Listed> {
 }
 
 // A tender, as everyone who may see it does.
-pub data Notice { id: Text, job: Job, stage: Stage, deadline: Moment?, may_run: Bool }
+pub data Notice {
+  id: Text,
+  job: Job,
+  stage: Stage,
+  deadline: Moment?,
+  history: List<Event>,
+  may_run: Bool,
+}
 
 export query one(user: User, db: State, id: Text) -> Notice {
   tender = access.tender(db, user, id)
@@ -30,6 +38,7 @@ export query one(user: User, db: State, id: Text) -> Notice {
     job: tender.job,
     stage: tender.stage,
     deadline: tender.deadline,
+    history: tender.history,
     may_run: access.is_officer(user),
   }
 }

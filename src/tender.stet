@@ -1,0 +1,106 @@
+// A tender as it's saved, and the steps that take it from a draft to its end. Each step refuses in
+// words for the officer. Who may take one is decided in access.stet.
+import calls
+import ../share/history { Event, Happening, Reason }
+import ../share/job { Job }
+import ../share/stage { Stage }
+
+// A deadline can never be brought forward, so this catches a mistyped year.
+const longest_bidding = 366 * 24h
+
+pub data Tender {
+  job: Job,
+  author_id: Text,
+  stage: Stage = :draft,
+  deadline: Moment? = none,
+  history: List<Event> = [],
+} where (stage is :draft) == (deadline is none)
+
+// Who is taking a step, by name, and when.
+pub data Signature { officer: Text, at: Moment }
+
+pub fn Tender.takes_bids(self, now: Moment) -> Bool {
+  @stage is :bidding and @deadline is some(deadline) and now < deadline
+}
+
+pub fn Tender.check_takes_bids(self, now: Moment) {
+  claim succeeds == @takes_bids(now)
+
+  if @takes_bids(now) { return }
+  fail calls.forbidden(match @stage {
+    :draft => "This tender hasn't been published."
+    :canceled => "This tender has been canceled."
+    else => "The deadline has passed."
+  })
+}
+
+pub fn Tender.check_may_edit(self, now: Moment) {
+  if @stage is not :draft { @check_takes_bids(now) }
+}
+
+pub fn Tender.edit_job(edit self, job: Job, by: Signature) {
+  @check_may_edit(by.at)
+  if @stage is not :draft and job != @job {
+    check_has_lines(job)
+    @record(:corrected, by)
+  }
+
+  @job = job
+}
+
+pub fn Tender.publish(edit self, deadline: Moment, by: Signature) {
+  if @stage is not :draft {
+    fail calls.invalid("This tender has already been published.")
+  }
+
+  check_has_lines(@job)
+  check_deadline(deadline, by.at)
+  self = Tender { ..self, stage: :bidding, deadline }
+  @record(:published(deadline), by)
+}
+
+pub fn Tender.extend(edit self, deadline: Moment, by: Signature) {
+  @check_takes_bids(by.at)
+  if @deadline is some(current) and deadline <= current {
+    fail calls.invalid("A deadline can only be moved later.", field: "deadline")
+  }
+
+  check_deadline(deadline, by.at)
+  @deadline = deadline
+  @record(:extended(deadline), by)
+}
+
+pub fn Tender.cancel(edit self, reason: Reason, by: Signature) {
+  @check_takes_bids(by.at)
+  @stage = :canceled
+  @record(:canceled(reason), by)
+}
+
+// Opening is a saved step, and not a comparison with the clock in each query. Otherwise a query
+// could show prices while a last-second extension was being saved, or before a clock was set back.
+pub fn Tender.open(edit self, now: Moment) {
+  if @stage is :bidding and not @takes_bids(now) {
+    @stage = :opened
+    @history.push(Event { at: now, officer: none, what: :opened })
+  }
+}
+
+fn Tender.record(edit self, what: Happening, by: Signature) {
+  @history.push(Event { at: by.at, officer: by.officer, what })
+}
+
+fn check_has_lines(job: Job) {
+  if job.lines.is_empty() {
+    fail calls.invalid("Builders need at least one line to price.")
+  }
+}
+
+fn check_deadline(deadline: Moment, now: Moment) {
+  if deadline <= now {
+    fail calls.invalid("That time has already passed.", field: "deadline")
+  }
+
+  if deadline - now > longest_bidding {
+    fail calls.invalid("Choose a deadline within a year.", field: "deadline")
+  }
+}
