@@ -47,3 +47,12 @@ fieldset[name=code] { display: contents }
   .line-fields > :nth-child(2) { grid-column: 2 / -1 }
   .line-fields > :nth-child(3) { grid-column: 2 }
 }
+
+/* A tender */
+h1 { overflow-wrap: anywhere }
+.form-dialog { width: 30rem }
+.form-dialog > h2 { margin-block-end: 0.75rem }
+.history { display: grid; gap: 0.9rem; padding: 0; list-style: none }
+.history li { padding-inline-start: 0.9rem; border-inline-start: 2px solid var(--border); overflow-wrap: anywhere }
+.history li:first-child { border-color: var(--primary) }
+@media print { .actions { display: none } }

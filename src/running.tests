@@ -1,8 +1,9 @@
 import calls { Edit }
+import test_tabs { css }
 import server/scenarios { kill, start, wait }
 import ./account { joined }
 import ./main { play }
-import ./scenes { mill_road, officer, published }
+import ./scenes { mill_road, officer, published, table_rows }
 import ./drafting
 import ./tenders
 
@@ -62,5 +63,47 @@ test "a tender opens even if the server was down at its deadline, unless it was 
     wait(1s)
     expect olga.send(Server.tenders.one(kept)).stage is :opened
     expect olga.send(Server.tenders.one(canceled)).stage is :canceled
+  })
+}
+
+test "an officer publishes, corrects, extends and cancels, and a builder sees each step"
+    with test_tabs {
+  play(() => {
+    olga = officer()
+    id = olga.send(Server.drafting.start(mill_road()))
+    tab = olga.open_tab("/tenders/{id}")
+    tab.click("Publish")
+    tab.type("Deadline", "2027-02-26T12:00")
+    tab.click("Publish the tender")
+    expect tab.is_visible("That time has already passed.")
+    tab.type("Deadline", "2027-03-05T12:00")
+    tab.click("Publish the tender")
+
+    builder = joined("ann").open_tab("/")
+    expect table_rows(builder, "main")
+      == ["Mill Road storm drain | Taking bids | Mar 5, 2027, 12:00 PM | 4"]
+    builder.click("Mill Road storm drain")
+    expect builder.count(css(".actions")) == 0
+
+    tab.click("Edit")
+    tab.type("Quantity 2", "95")
+    tab.click("Save")
+    tab.click("Extend deadline")
+    tab.type("New deadline", "2027-03-08T15:30")
+    tab.click("Extend")
+    tab.click("Cancel tender")
+    tab.type(css("textarea"), "The grant fell through.")
+    tab.click("Cancel the tender")
+    wait(3s)
+    expect table_rows(builder, ".lines")[1] == "2 Digging in rock | 95 m³"
+    expect builder.texts(css(".history p")) == [
+      "Canceled: The grant fell through.",
+      "Deadline extended to Mar 8, 2027, 3:30 PM",
+      "The job was corrected",
+      "Published, with bids due on Mar 5, 2027, 12:00 PM",
+    ]
+
+    tab.click("Copy to a new draft")
+    expect tab.value("Work 4") == "Manholes" and not tab.address().contains(id)
   })
 }

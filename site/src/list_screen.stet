@@ -3,10 +3,10 @@ import icons { Icon }
 import locale
 import router
 import extra/data_table { FilterOption }
-import widgets/dialog
 import ../../share/job { Job, Title }
 import ../../share/stage { Stage }
 import ../../src/tenders { Listed }
+import ./form_dialog { FormButtons, FormDialog }
 import ./layout { Field, Shell }
 import ./stage_badge { StageBadge }
 import ../../src/account
@@ -57,14 +57,10 @@ view StartDialog(on.close) {
     router.push("/tenders/{id}/edit")
   }
 
-  <dialog.Dialog aria-label="Start a tender" on.close={on.close()}>
+  <FormDialog title="What's the job?" on.close={on.close()}>
     <form on.submit={await start(form)}>
-      <h2>"What's the job?"</h2>
       <Field label="Title" name="title" placeholder="Mill Road storm drain" autofocus/>
-      <footer>
-        <button type="button" on.click={on.close()}>"Cancel"</button>
-        <button class="primary">"Start a draft"</button>
-      </footer>
+      <FormButtons accept="Start a draft" on.close={on.close()}/>
     </form>
-  </dialog.Dialog>
+  </FormDialog>
 }
