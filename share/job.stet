@@ -28,3 +28,5 @@ pub type Lines = List<Line>
 fn has_distinct_ids(lines: [Line]) -> Bool { Set.of(lines.map(line => line.id)).size == lines.size }
 
 pub data Job { title: Title, scope: Scope = "", lines: Lines = [] }
+
+pub fn Job.quantities(self) -> List<Quantity> { @lines.map(line => line.quantity) }

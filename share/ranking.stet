@@ -1,0 +1,63 @@
+// Putting opened bids in order. The server ranks them at the estimated quantities, and the page
+// does at whichever an officer tries.
+import ./job { Quantity, max_lines }
+import ./money { Money, Price, cost }
+
+pub data Builder { id: Text, name: Text }
+
+// A bid whose seal has been broken. It has a price, or none, for each of the job's lines.
+pub data Offer { builder: Builder, prices: List<Price?> }
+
+pub data Ranked { builder: Builder, prices: List<Price>, total: Money }
+
+pub fn Offer.is_complete(self) -> Bool { @prices.all(price => price is not none) }
+
+spec fn stands_for(ranked: Ranked, offer: Offer) -> Bool {
+  ranked.builder == offer.builder
+    and ranked.prices.size == offer.prices.size
+    and every at in 0..offer.prices.size { offer.prices[at] == ranked.prices[at] }
+}
+
+// Returns the complete bids, cheapest first.
+pub fn rank(quantities: [Quantity], offers: [Offer]) -> List<Ranked> {
+  require quantities.size <= max_lines
+  require every offer in offers { offer.prices.size == quantities.size }
+
+  // Every complete bid is ranked, at its own prices, and no other is.
+  claim every ranked in result {
+    any offer in offers { stands_for(ranked, offer) }
+  }
+
+  claim every offer in offers {
+    if offer.is_complete() {
+      any ranked in result { stands_for(ranked, offer) }
+    }
+  }
+
+  claim result.size == offers.count(offer => offer.is_complete())
+
+  claim every ranked in result {
+    ranked.prices.size == quantities.size and ranked.total.units == cost(quantities, ranked.prices)
+  }
+
+  claim every i in 0..result.size {
+    every j in i..result.size { result[i].total <= result[j].total }
+  }
+
+  var ranking = List<Ranked>()
+  for offer in offers {
+    prices = money.all_priced(offer.prices) else continue
+    total = money.total(quantities, prices)
+    ranking.push(Ranked { builder: offer.builder, prices, total })
+  }
+
+  ranking.sort_by(ranked => ranked.total)
+  ranking
+}
+
+// Equal totals share a place, and the next place is skipped, as in 1, 1, 3.
+pub fn Ranked.place_in(self, ranking: [Ranked]) -> Int {
+  claim (result == 1) == (every other in ranking { @total <= other.total })
+
+  1 + ranking.count(other => other.total < @total)
+}
