@@ -2,8 +2,9 @@
 // test the user themselves.
 import calls
 import server/backend { Staff, User }
+import server/private_rows
 import ./roles { Role }
-import ./state { State }
+import ./state { Bid, State }
 import ./tender { Tender }
 
 pub fn is_officer(user: User) -> Bool { user.role >= Role.officer.rank() }
@@ -22,7 +23,52 @@ pub fn tender(db: State, user: User, id: Str) -> Tender {
   fail calls.not_found(no_such_tender)
 }
 
-// Returns a tender for an officer to change.
-pub fn tender_to_run(db: State, _officer: Staff, id: Str) -> Tender {
-  db.tenders.get(id) else fail calls.not_found(no_such_tender)
+// An officer may have bid before they were given the role.
+fn has_stake(db: State, user_id: Str, id: Str) -> Bool { db.bids.has((id, user_id)) }
+
+pub fn may_run(db: State, user: User, id: Str) -> Bool {
+  is_officer(user) and not has_stake(db, user.id, id)
 }
+
+// Returns a tender for an officer to change.
+pub fn tender_to_run(db: State, officer: Staff, id: Str) -> Tender {
+  saved = db.tenders.get(id) else fail calls.not_found(no_such_tender)
+  if has_stake(db, officer.id, id) {
+    fail calls.forbidden("You have a bid on this tender, so another officer has to run it.")
+  }
+
+  saved
+}
+
+// An officer may have lost the role since they ran a tender.
+pub fn may_bid(user: User, saved: Tender) -> Bool {
+  not is_officer(user) and not saved.officer_ids.has(user.id)
+}
+
+pub fn tender_to_bid_on(db: State, user: User, id: Str) -> Tender {
+  saved = tender(db, user, id)
+  if not may_bid(user, saved) {
+    fail calls.forbidden("Officers can't bid, and nor can anyone who has run this tender.")
+  }
+
+  saved
+}
+
+// Only officers are told how many bids are in. A builder who knew would price by it.
+pub fn bid_count(db: State, user: User, id: Str) -> Int? {
+  if is_officer(user) { db.bids.count_under(id) } else { none }
+}
+
+// This is the only way to a bid's prices, as the claim in main.stet says.
+pub fn unseal(db: State, user: User, id: Str, builder_id: Str) -> Bid? {
+  // Until a tender has been opened, a bid is only given to its own builder.
+  claim if result is not none and builder_id != user.id {
+    db.tenders.row(id)?.stage is some(:opened | :awarded | :rejected)
+  }
+
+  if builder_id != user.id and not (try db.tenders.get(id)).stage.is_opened() { return none }
+  stored = try db.bids.get((id, builder_id))
+  stored.read(private_rows.read_as(builder_id))
+}
+
+pub fn own_bid(db: State, user: User, id: Str) -> Bid? { unseal(db, user, id, user.id) }

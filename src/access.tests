@@ -1,10 +1,11 @@
 import server/access_test { Customer }
-import server/scenarios { anonymous }
+import server/scenarios { anonymous, wait }
 import server/two_worlds
 import ./account { joined, signed_in }
 import ./main { play }
 import ./people { invited }
-import ./scenes { published }
+import ./scenes { officer, published, seal, sealing }
+import ./running
 
 // This fails if a user can see or change what's another's, or use what's only for staff. It finds
 // each export by itself, so keep it when you replace the example. If the app is meant to share
@@ -14,14 +15,46 @@ test "each route keeps users apart" with scenarios {
   access_test.run(play, set_up_users, [
     :shared("/_calls/account/join"),
     :shared("/_calls/reset/*"),
-    :shared("/_calls/tenders/*"),  // A published tender is for every builder to read.
+    :shared("/_calls/tenders/*"),  // A published tender is for every builder to read and bid on.
+    :shared_input("/_calls/bidding/*", "id"),
   ])
 }
 
-// The test above lets a `:shared` route send anything. This one plays a scene twice, changing only
-// a secret, and fails if any route then sends an outsider something different. Copy it for each
-// thing that your app hides, such as a private title or a bid.
-test "only staff can tell what a member's email address is" with scenarios {
+// The test above lets a `:shared` route send anything. Each of the next ones plays a scene twice,
+// changing only a secret, and fails if any route then sends an outsider something different.
+test "until the opening, nobody else can tell what a bid's prices are, or whether it's complete"
+    with scenarios {
+  set_time_limit(5m)
+  is_canceled = each(false, true)
+  two_worlds.run(play, worlds => {
+    (olga, ann, bo) = (officer(), joined("ann"), joined("bo"))
+    id = published(olga)
+    seal(bo, id, [15, 25, 35, 45])
+    _ = worlds.secretly_either(
+      owner: ann,
+      outsiders: [copy olga, signed_in("admin"), bo, anonymous()],
+      () => ann.post_call(sealing(ann, id, [10, 20, 30, 40])),
+      () => ann.post_call(sealing(ann, id, [90, none, 70, 60])),
+    )
+
+    if is_canceled {
+      olga.send(Server.running.cancel(id, "No grant"))
+      wait(25h)
+    }
+  })
+}
+
+test "a builder can't tell whether anyone else has bid" with scenarios {
+  set_time_limit(5m)
+  two_worlds.run(play, worlds => {
+    (id, ann, bo) = (published(officer()), joined("ann"), joined("bo"))
+    _ = worlds.secretly(owner: ann, outsiders: [bo], () => ann.post_call(sealing(ann, id, [
+      10, 20, 30, 40,
+    ])))
+  })
+}
+
+test "only officers can tell what a builder's email address is" with scenarios {
   set_time_limit(5m)
   two_worlds.run(play, worlds => {
     (admin, (bo, _)) = (signed_in("admin"), invited("bo"))
@@ -47,7 +80,7 @@ fn set_up_users(name: Str) -> Customer {
   expect signed_out.post("/_calls/sign_out", "").status() == 204
   ((clerk, _), (leaver, leaver_id)) =
     (invited("clerk-{name}", :officer), invited("left-{name}", :officer))
-  _ = published(admin)
+  seal(user, published(admin), [10, 20, 30, 40])
   Customer {
     people: [user],
     staff: [copy admin, copy clerk],  // They may see every user's data.

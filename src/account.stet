@@ -13,7 +13,7 @@ pub type UserName = state.UserName
 pub fn name_of(db: State, user_id: Str) -> Text { db.names.get(user_id) else "" }
 
 pub fn signature(db: State, tx: Tx) -> Signature {
-  Signature { officer: name_of(db, tx.user_id), at: tx.now }
+  Signature { id: tx.user_id, name: name_of(db, tx.user_id), at: tx.now }
 }
 
 export query my_name(user: User, db: State) -> Text { name_of(db, user.id) }

@@ -10,7 +10,7 @@ import ./tender { Tender }
 // Returns the new draft's id.
 export mutation start(officer: Staff, edit db: State, edit tx: Tx, job: Job) -> Text {
   id = tx.new_id()
-  db.tenders.insert(id, Tender { job, author_id: officer.id })
+  db.tenders.insert(id, Tender { job, officer_ids: [officer.id] })
   id
 }
 

@@ -4,6 +4,7 @@ import server/http
 import server/jobs
 import ./account
 import ./account_mail
+import ./bidding
 import ./drafting
 import ./people
 import ./reset
@@ -21,6 +22,7 @@ pub fn config() -> http.Config {
 // A file's add_routes serves its queries and mutations.
 pub fn add(edit router: backend.Router) {
   account.add_routes(edit router)
+  bidding.add_routes(edit router)
   drafting.add_routes(edit router)
   running.add_routes(edit router)
   tenders.add_routes(edit router)

@@ -1,11 +1,14 @@
 // The job that most scenes are about, and short ways to set them up.
-import calls { Seen }
+import calls { Edit, ExportCall, Seen }
 import test_tabs { BrowserTab, css }
 import server/scenarios { TestClient }
 import ../share/job { Job, Line }
 import ./people { invited }
+import ../share/money { Price }
+import ./bidding { Entry }
 import ./drafting
 import ./running
+import ./tenders
 
 pub fn mill_road() -> Job {
   Job {
@@ -27,6 +30,19 @@ pub fn published(by: TestClient, job: Job = mill_road()) -> Text {
   id = by.send(Server.drafting.start(job))
   by.send(Server.running.publish(id, Seen.of(job), Clock.now() + 24h))
   id
+}
+
+// The call with which the builder would seal these prices, having just looked at the tender.
+pub fn sealing(builder: TestClient, id: Str, prices: [Price?]) -> ExportCall<List<Entry>> {
+  job = builder.send(Server.tenders.one(id)).job
+  was = builder.send(Server.bidding.mine(id)).entries
+  entries =
+    List.filled_by(prices.size, at => Entry { line_id: job.lines[at].id, price: prices[at] })
+  Server.bidding.seal(id, Seen.of(job), Edit.of(was, entries))
+}
+
+pub fn seal(builder: TestClient, id: Str, prices: [Price?]) {
+  _ = builder.send(sealing(builder, id, prices))
 }
 
 // Returns the text of each cell in the tables under `selector`, with a row's cells joined by " | ".

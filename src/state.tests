@@ -7,11 +7,11 @@ import ./scenes { mill_road }
 const noon = Moment.epoch() + 12h
 const morning = noon - 1ms
 
-// Olga's tender, whose deadline is at noon.
+// Olga's tender, whose deadline is at noon. Omar helped with it, and has since become a builder.
 fn road(stage: Stage) -> Tender {
   deadline: Moment? = if stage is :draft { none } else { noon }
   history: List<Event> = [Event { at: Moment.epoch(), officer: "Olga", what: :corrected }]
-  Tender { job: mill_road(), author_id: "olga", stage, deadline, history }
+  Tender { job: mill_road(), officer_ids: ["olga", "omar"], stage, deadline, history }
 }
 
 fn town(tender: Tender) -> State {
@@ -63,4 +63,69 @@ test "a deadline is never brought forward, or moved once it has come" {
 test "bids aren't opened before the deadline" {
   expect may_change(road(:bidding), road(:opened), user_id: "", now: noon)
   expect not may_change(road(:bidding), road(:opened), user_id: each("olga", ""))
+}
+
+// ## Bids
+
+fn locked(stage: Stage) -> Tender { Tender { ..road(stage), is_locked: true } }
+
+fn put_bid(edit db: State, builder_id: Str) {
+  bid = Bid { prices: [1, 2, 3, 4], email: "", sealed_at: morning }
+  db.bids.put(("road", builder_id), Private(builder_id, bid))
+}
+
+fn town_with_bid(builder_id: Str, stage: Stage = :bidding) -> State {
+  var db = town(locked(stage))
+  put_bid(edit db, builder_id)
+  db
+}
+
+test "a bid locks the job, which then never changes" {
+  expect not is_allowed(town(road(:bidding)), "ann", morning, db => put_bid(edit db, "ann"))
+  expect may_change(road(:bidding), locked(:bidding), user_id: "ann")
+  expect not may_change(locked(:bidding), road(:bidding))
+
+  var changed = locked(:bidding)
+  changed.job.lines[1].quantity = 81
+  expect not may_change(locked(:bidding), changed)
+}
+
+test "only its builder makes, changes or withdraws a bid" {
+  expect is_allowed(town_with_bid("ann"), "bo", morning, db => put_bid(edit db, "bo"))
+  expect not is_allowed(town_with_bid("ann"), "ann", morning, db => put_bid(edit db, "bo"))
+  expect is_allowed(town_with_bid("ann"), "ann", morning, db => db.bids.remove(("road", "ann")))
+  expect not is_allowed(
+    town_with_bid("ann"),
+    each("bo", "olga"),
+    morning,
+    db => db.bids.remove(("road", "ann")),
+  )
+}
+
+test "a bid only changes before the deadline, even if the clock is set back" {
+  (stage, now): (Stage, Moment) = each((:bidding, noon), (:opened, morning), (:canceled, morning))
+  expect not is_allowed(town_with_bid("ann", stage: stage), "bo", now, db => put_bid(edit db, "bo"))
+  expect not is_allowed(
+    town_with_bid("ann", stage: stage),
+    "ann",
+    now,
+    db => db.bids.remove(("road", "ann")),
+  )
+}
+
+test "nobody both runs a tender and bids on it" {
+  name = each("olga", "omar")
+  expect not is_allowed(town_with_bid("ann"), name, morning, db => put_bid(edit db, name))
+  expect is_allowed(
+    town_with_bid("ann"),
+    "olga",
+    morning,
+    db => db.tenders.put("road", locked(:canceled)),
+  )
+  expect not is_allowed(
+    town_with_bid("olga"),
+    "olga",
+    morning,
+    db => db.tenders.put("road", locked(:canceled)),
+  )
 }

@@ -10,14 +10,15 @@ const longest_bidding = 366 * 24h
 
 pub data Tender {
   job: Job,
-  author_id: Text,
+  officer_ids: List<Text>,  // Everyone who has had a hand in it, none of whom may bid.
   stage: Stage = :draft,
   deadline: Moment? = none,
+  is_locked: Bool = false,  // The first bid locks the job, even if it's later withdrawn.
   history: List<Event> = [],
 } where (stage is :draft) == (deadline is none)
 
-// Who is taking a step, by name, and when.
-pub data Signature { officer: Text, at: Moment }
+// Who is taking a step, and when.
+pub data Signature { id: Text, name: Text, at: Moment }
 
 pub fn Tender.takes_bids(self, now: Moment) -> Bool {
   @stage is :bidding and @deadline is some(deadline) and now < deadline
@@ -36,6 +37,9 @@ pub fn Tender.check_takes_bids(self, now: Moment) {
 
 pub fn Tender.check_may_edit(self, now: Moment) {
   if @stage is not :draft { @check_takes_bids(now) }
+  if @is_locked {
+    fail calls.forbidden("A bid has come in, so the job and its quantities are locked.")
+  }
 }
 
 pub fn Tender.edit_job(edit self, job: Job, by: Signature) {
@@ -46,6 +50,7 @@ pub fn Tender.edit_job(edit self, job: Job, by: Signature) {
   }
 
   @job = job
+  @sign(by)
 }
 
 pub fn Tender.publish(edit self, deadline: Moment, by: Signature) {
@@ -86,7 +91,12 @@ pub fn Tender.open(edit self, now: Moment) {
 }
 
 fn Tender.record(edit self, what: Happening, by: Signature) {
-  @history.push(Event { at: by.at, officer: by.officer, what })
+  @history.push(Event { at: by.at, officer: by.name, what })
+  @sign(by)
+}
+
+fn Tender.sign(edit self, by: Signature) {
+  if not @officer_ids.has(by.id) { @officer_ids.push(by.id) }
 }
 
 fn check_has_lines(job: Job) {

@@ -3,10 +3,13 @@
 // is caught here.
 import ./tender { Tender }
 
-// The clock opens a tender.
+// The clock opens a tender, and a builder's bid locks it.
 pub fn needs_no_officer(was: Tender?, next: Tender?) -> Bool {
   (some(before), some(after)) = (was, next) else return false
-  before.stage is :bidding and after == Tender { ..before, stage: :opened, history: after.history }
+  if before.stage is not :bidding { return false }
+  is_opening = after == Tender { ..before, stage: :opened, history: after.history }
+  is_locking = after == Tender { ..before, is_locked: true }
+  is_opening or is_locking
 }
 
 pub fn keeps_order(was: Tender?, next: Tender?) -> Bool {
@@ -15,9 +18,14 @@ pub fn keeps_order(was: Tender?, next: Tender?) -> Bool {
   if before.stage.is_final() { return after == before }
 
   (after.stage == before.stage or before.stage.may_become(after.stage))
-    and after.author_id == before.author_id
+    and before.officer_ids.all(id => after.officer_ids.has(id))
     and after.history.size >= before.history.size
     and after.history[..before.history.size] == before.history
+}
+
+pub fn keeps_lock(was: Tender?, next: Tender?) -> Bool {
+  before = was else return true
+  not before.is_locked or (next is some(after) and after.is_locked and after.job == before.job)
 }
 
 pub fn keeps_deadline(was: Tender?, next: Tender?, now: Moment) -> Bool {

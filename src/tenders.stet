@@ -28,17 +28,24 @@ pub data Notice {
   stage: Stage,
   deadline: Moment?,
   history: List<Event>,
+  bid_count: Int?,  // This is only for officers.
   may_run: Bool,
+  may_edit: Bool,
+  may_bid: Bool,
 }
 
 export query one(user: User, db: State, id: Text) -> Notice {
   tender = access.tender(db, user, id)
+  may_run = access.may_run(db, user, id)
   Notice {
     id,
     job: tender.job,
     stage: tender.stage,
     deadline: tender.deadline,
     history: tender.history,
-    may_run: access.is_officer(user),
+    bid_count: access.bid_count(db, user, id),
+    may_run,
+    may_edit: may_run and tender.stage is :draft | :bidding and not tender.is_locked,
+    may_bid: tender.stage is :bidding and access.may_bid(user, tender),
   }
 }
