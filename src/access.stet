@@ -1,7 +1,7 @@
 // Who may see and do what. Queries and mutations get their rows from these functions, and don't
 // test the user themselves.
 import calls
-import server/backend { Staff, User }
+import server/backend { Staff, Tx, User }
 import server/private_rows
 import ./roles { Role }
 import ./state { Bid, State }
@@ -30,10 +30,14 @@ pub fn may_run(db: State, user: User, id: Str) -> Bool {
   is_officer(user) and not has_stake(db, user.id, id)
 }
 
+pub fn tender_for_officer(db: State, _officer: Staff, id: Str) -> Tender {
+  db.tenders.get(id) else fail calls.not_found(no_such_tender)
+}
+
 // Returns a tender for an officer to change.
-pub fn tender_to_run(db: State, officer: Staff, id: Str) -> Tender {
-  saved = db.tenders.get(id) else fail calls.not_found(no_such_tender)
-  if has_stake(db, officer.id, id) {
+pub fn tender_to_run(db: State, officer: Staff, tx: Tx, id: Str) -> Tender {
+  saved = tender_for_officer(db, officer, id)
+  if has_stake(db, tx.user_id, id) {
     fail calls.forbidden("You have a bid on this tender, so another officer has to run it.")
   }
 

@@ -15,20 +15,20 @@ export mutation publish(
   seen: Seen<Job>,
   deadline: Moment,
 ) {
-  var tender = access.tender_to_run(db, officer, id)
+  var tender = access.tender_to_run(db, officer, tx, id)
   seen.check_unchanged(tender.job)
   tender.publish(deadline, account.signature(db, tx))
   db.tenders.put(id, tender)
 }
 
 export mutation extend(officer: Staff, edit db: State, edit tx: Tx, id: Text, deadline: Moment) {
-  var tender = access.tender_to_run(db, officer, id)
+  var tender = access.tender_to_run(db, officer, tx, id)
   tender.extend(deadline, account.signature(db, tx))
   db.tenders.put(id, tender)
 }
 
 export mutation cancel(officer: Staff, edit db: State, edit tx: Tx, id: Text, reason: Reason) {
-  var tender = access.tender_to_run(db, officer, id)
+  var tender = access.tender_to_run(db, officer, tx, id)
   tender.cancel(reason, account.signature(db, tx))
   db.tenders.put(id, tender)
 }

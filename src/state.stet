@@ -5,8 +5,8 @@ import server/saved_state
 import server/store
 import ../share/money { Price }
 import ./roles { Role }
+import ./rules
 import ./tender { Tender }
-import ./tender_rules
 
 pub type UserName = Text
   where not it.is_blank() and it.char_count() <= 100, "Enter a name of up to 100 characters."
@@ -51,75 +51,45 @@ pub State is saved_state.Stored {
   staff_role = Role.officer.rank()  // The lowest rank for an export that takes `Staff`.
 
   // This runs after every change, whichever mutation, job or sign-up made it. If a rule is broken,
-  // nothing is saved.
+  // nothing is saved. Each `proved require` says that no change can break the rule above it.
   fn rules(before: State, after: State, edit tx: saved_state.Tx) {
-    State { names, tenders, bids } = after
-    is_officer = tx.role >= Role.officer.rank()
+    // A new table won't compile until it's listed here, as a reminder to give it a rule.
+    State { names, tenders: _, bids: _ } = after
 
-    only_own_name = names.all_changes(before.names, (member_id, _, _) => member_id == tx.user_id)
-    tx.guard_rule("only an officer can set someone else's name", only_own_name or is_officer)
-
-    by_officer = tenders.all_changes(
-      before.tenders,
-      (_, was, next) => is_officer or tender_rules.needs_no_officer(was, next),
+    only_own_name = names.all_changes(before.names, (id, _, _) => id == tx.user_id)
+    tx.guard_rule(
+      "only an officer can set someone else's name",
+      only_own_name or rules.is_officer(tx),
     )
-    tx.guard_rule("only an officer runs a tender", by_officer)
 
-    in_order =
-      tenders.all_changes(before.tenders, (_, was, next) => tender_rules.keeps_order(was, next))
-    tx.guard_rule("a tender only moves forward, and its history is never rewritten", in_order)
+    by_officer =
+      tx.keeps_rule("only an officer runs a tender", rules.run_by_officer(before, after, tx))
+    proved require by_officer
 
-    deadline_holds = tenders.all_changes(
-      before.tenders,
-      (_, was, next) => tender_rules.keeps_deadline(was, next, tx.now),
+    in_order = tx.keeps_rule("a tender only moves forward", rules.in_order(before, after))
+    proved require in_order
+
+    deadline_holds = tx.keeps_rule(
+      "a deadline only moves later, and only before it comes",
+      rules.deadline_holds(before, after, tx),
     )
-    tx.guard_rule("a deadline is never brought forward, or moved once it has come", deadline_holds)
+    proved require deadline_holds
 
-    opens_on_time = tenders.all_changes(
-      before.tenders,
-      (_, was, next) => tender_rules.stays_sealed(was, next, tx.now),
-    )
-    tx.guard_rule("bids aren't opened before the deadline", opens_on_time)
+    stays_sealed = tx.keeps_rule("bids aren't opened early", rules.stays_sealed(before, after, tx))
+    proved require stays_sealed
 
-    stays_locked =
-      tenders.all_changes(before.tenders, (_, was, next) => tender_rules.keeps_lock(was, next))
-    tx.guard_rule("a job that's locked never changes", stays_locked)
+    stays_locked = tx.keeps_rule("a bid locks the job for good", rules.stays_locked(before, after))
+    proved require stays_locked
 
-    locks_job = bids.all_changes(before.bids, ((id, _), _, next) => {
-      next is none
-        or (tenders.get(id) is some(tender)
-          and tender.is_locked
-          and before.tenders.get(id)?.job == tender.job)
-    })
+    by_builder =
+      tx.keeps_rule("only its builder changes a bid", rules.bid_by_builder(before, after, tx))
+    proved require by_builder
 
-    tx.guard_rule("a bid locks the job that it prices", locks_job)
+    in_time = tx.keeps_rule("a bid only changes in time", rules.bid_in_time(before, after, tx))
+    proved require in_time
 
-    by_builder = bids.all_changes(before.bids, ((_, builder_id), _, next) => {
-      builder_id == tx.user_id and (next is none or next?.owner == builder_id)
-    })
-
-    tx.guard_rule("only its builder makes, changes or withdraws a bid", by_builder)
-
-    in_time = bids.all_changes(before.bids, ((id, _), _, _) => {
-      before.tenders.get(id) is some(tender)
-        and tender.stage is :bidding
-        and tender.deadline is some(deadline)
-        and tx.now < deadline
-    })
-
-    tx.guard_rule("a bid only changes before the deadline", in_time)
-
-    by_outsider = bids.all_changes(before.bids, ((id, builder_id), _, next) => {
-      next is none
-        or (not is_officer
-          and tenders.get(id) is some(tender)
-          and not tender.officer_ids.has(builder_id))
-    })
-
-    by_neutral = tenders.all_changes(before.tenders, (id, was, next) => {
-      tender_rules.needs_no_officer(was, next) or was is none or not bids.has((id, tx.user_id))
-    })
-
-    tx.guard_rule("nobody both runs a tender and bids on it", by_outsider and by_neutral)
+    is_neutral =
+      tx.keeps_rule("nobody both runs a tender and bids on it", rules.is_neutral(before, after, tx))
+    proved require is_neutral
   }
 }

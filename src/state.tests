@@ -114,6 +114,8 @@ test "a bid only changes before the deadline, even if the clock is set back" {
 }
 
 test "nobody both runs a tender and bids on it" {
+  unsigned = Tender { ..road(:draft), officer_ids: [] }
+  expect not is_allowed(State {}, "olga", noon, db => db.tenders.put("road", unsigned))
   name = each("olga", "omar")
   expect not is_allowed(town_with_bid("ann"), name, morning, db => put_bid(edit db, name))
   expect is_allowed(

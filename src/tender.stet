@@ -15,7 +15,7 @@ pub data Tender {
   deadline: Moment? = none,
   is_locked: Bool = false,  // The first bid locks the job, even if it's later withdrawn.
   history: List<Event> = [],
-} where (stage is :draft) == (deadline is none)
+} where (stage is :draft) == (deadline is none) and not (stage is :draft and is_locked)
 
 // Who is taking a step, and when.
 pub data Signature { id: Text, name: Text, at: Moment }

@@ -1,0 +1,105 @@
+// The tests behind `State.rules`. Each compares the data before and after one change, where `was`
+// is none for a row that's being added, and `next` for one that's being removed. The mutations
+// don't call these, so a slip in one of them is caught here.
+import server/saved_state { Tx }
+import ./roles { Role }
+import ./state { State }
+import ./tender { Tender }
+
+pub fn is_officer(tx: Tx) -> Bool { tx.role >= Role.officer.rank() }
+
+// ## Tenders
+
+pub fn run_by_officer(before: State, after: State, tx: Tx) -> Bool {
+  is_officer(tx)
+    or after.tenders.all_changes(before.tenders, (_, was, next) => needs_no_officer(was, next))
+}
+
+// The clock opens a tender, and a builder's bid locks it.
+fn needs_no_officer(was: Tender?, next: Tender?) -> Bool {
+  (some(before), some(after)) = (was, next) else return false
+  if before.stage is not :bidding { return false }
+  is_opening = after == Tender { ..before, stage: :opened, history: after.history }
+  is_locking = after == Tender { ..before, is_locked: true }
+  is_opening or is_locking
+}
+
+// A tender starts as a draft, and only a draft is deleted. Its history only grows.
+pub fn in_order(before: State, after: State) -> Bool {
+  after.tenders.all_changes(before.tenders, (_, was, next) => {
+    earlier = was else return next?.stage == :draft
+    later = next else return earlier.stage is :draft
+    if earlier.stage.is_final() { return later == earlier }
+
+    (later.stage == earlier.stage or earlier.stage.may_become(later.stage))
+      and earlier.officer_ids.all(id => later.officer_ids.has(id))
+      and later.history.size >= earlier.history.size
+      and later.history[..earlier.history.size] == earlier.history
+  })
+}
+
+pub fn deadline_holds(before: State, after: State, tx: Tx) -> Bool {
+  after.tenders.all_changes(before.tenders, (_, was, next) => {
+    promised = was?.deadline else return true
+    deadline = next?.deadline else return false
+    deadline == promised or (deadline > promised and tx.now < promised)
+  })
+}
+
+pub fn stays_sealed(before: State, after: State, tx: Tx) -> Bool {
+  after.tenders.all_changes(before.tenders, (_, was, next) => {
+    is_opening = is_opened(next) and not is_opened(was)
+    not is_opening or (was?.deadline is some(deadline) and deadline <= tx.now)
+  })
+}
+
+fn is_opened(tender: Tender?) -> Bool { tender is some(saved) and saved.stage.is_opened() }
+
+// ## Bids
+
+// Saving a bid locks its job just as it was, and a job that's locked never changes.
+pub fn stays_locked(before: State, after: State) -> Bool {
+  bids_lock = after.bids.all_changes(before.bids, ((id, _), _, next) => {
+    next is none or is_locked_as_it_was(before.tenders.get(id), after.tenders.get(id))
+  })
+
+  locks_hold = after.tenders.all_changes(before.tenders, (_, was, next) => {
+    was?.is_locked != true or is_locked_as_it_was(was, next)
+  })
+
+  bids_lock and locks_hold
+}
+
+fn is_locked_as_it_was(was: Tender?, next: Tender?) -> Bool {
+  (some(before), some(after)) = (was, next) else return false
+  after.is_locked and after.job == before.job
+}
+
+pub fn bid_by_builder(before: State, after: State, tx: Tx) -> Bool {
+  after.bids.all_changes(before.bids, ((_, builder_id), _, next) => {
+    builder_id == tx.user_id and (next is none or next?.owner == builder_id)
+  })
+}
+
+pub fn bid_in_time(before: State, after: State, tx: Tx) -> Bool {
+  after.bids.all_changes(before.bids, ((id, _), _, _) => {
+    tender = before.tenders.get(id) else return false
+    tender.stage is :bidding and tender.deadline is some(deadline) and tx.now < deadline
+  })
+}
+
+// Someone's role can change while a tender is under way, so this goes by what they've done.
+pub fn is_neutral(before: State, after: State, tx: Tx) -> Bool {
+  bidders_ran_nothing = after.bids.all_changes(before.bids, ((id, builder_id), _, next) => {
+    tender = after.tenders.get(id) else return false
+    next is none or not (is_officer(tx) or tender.officer_ids.has(builder_id))
+  })
+
+  officers_bid_nothing = after.tenders.all_changes(before.tenders, (id, was, next) => {
+    is_signed = next is none or next?.officer_ids.has(tx.user_id) == true
+    has_bid = was is not none and after.bids.has((id, tx.user_id))
+    needs_no_officer(was, next) or (is_signed and not has_bid)
+  })
+
+  bidders_ran_nothing and officers_bid_nothing
+}
