@@ -55,4 +55,23 @@ h1 { overflow-wrap: anywhere }
 .history { display: grid; gap: 0.9rem; padding: 0; list-style: none }
 .history li { padding-inline-start: 0.9rem; border-inline-start: 2px solid var(--border); overflow-wrap: anywhere }
 .history li:first-child { border-color: var(--primary) }
+.history p { margin: 0 }
+hgroup > .row { margin-block-start: 0.5rem }
+
+/* A panel says where things stand, in a headline and a sentence. */
+.panel { --tone: var(--primary-text); display: flex; flex-wrap: wrap; align-items: center; gap: 0.75rem 1rem; padding: 1.1rem 1.25rem; border-radius: var(--radius); background: var(--selected) }
+.panel.caution { --tone: var(--warning); background: var(--warning-soft) }
+.panel.settled { --tone: var(--success); background: var(--success-soft) }
+.panel > svg { flex: none; width: 1.75rem; height: 1.75rem; color: var(--tone) }
+.panel > div { flex: 1 1 14rem; min-width: 0; overflow-wrap: anywhere }
+.panel h2 { margin: 0; font: 600 1.25rem/1.3 var(--font-heading) }
+.panel p { margin: 0.2rem 0 0 }
+
+/* Pricing */
+.entry { display: inline-grid; justify-items: end; white-space: normal }
+.entry input { width: 8.5rem }
+.total-bar { position: sticky; inset-block-end: 0; z-index: 2; align-items: center; padding-block: 0.75rem; background: var(--background) }
+.bid-total { margin: 0 auto 0 0; color: var(--muted-foreground) }
+.bid-total b { font: 600 1.5rem var(--font-heading); color: var(--foreground) }
+
 @media print { .actions { display: none } }

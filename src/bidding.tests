@@ -1,8 +1,9 @@
-import server/scenarios { TestClient, wait }
+import test_tabs { BrowserTab, css }
+import server/scenarios { TestClient, becomes_true, wait }
 import ./account { joined, signed_in }
 import ./main { play }
 import ./people { invited }
-import ./scenes { mill_road, officer, published, seal, sealing }
+import ./scenes { mill_road, officer, published, seal, sealing, table_rows }
 import ./tenders
 import ./drafting
 import ./running
@@ -88,5 +89,95 @@ test "changing someone's role doesn't let them both run a tender and bid on it" 
     expect not ann.send(Server.tenders.one(id)).may_run
     expect ann.send(Server.running.cancel(id, "I bid too low")) fails e
       and e.message.contains("You have a bid")
+  })
+}
+
+// ## Through the page
+
+fn type_prices(tab: BrowserTab, prices: [Str]) {
+  for at, price in prices { tab.type("Price {at + 1}", price) }
+}
+
+test "a builder prices a job, finishes an incomplete bid, and withdraws it" with test_tabs {
+  play(() => {
+    (olga, tab) = (officer(), joined("ann").open_tab("/"))
+    office = olga.open_tab("/tenders/{published(olga)}")
+    expect office.is_visible("No bids are in") and office.is_visible("Edit")
+    tab.reload()
+    tab.click("Mill Road storm drain")
+    tab.click("Price this job")
+    type_prices(tab, ["18", "", "118.35", "2,400"])
+    expect tab.texts(css(".bid-total")) == ["1 line still to price"]
+    tab.click("Seal my bid")
+    tab.click("Seal it anyway")
+    expect tab.is_visible("Your bid is incomplete")
+    expect table_rows(tab, ".lines") == [
+      "1 Digging in soil | 1,200 m³ | $18.00 | $21,600.00",
+      "2 Digging in rock | 80 m³ | Missing | –",
+      "3 Concrete pipe | 340.5 m | $118.35 | $40,298.18",
+      "4 Manholes | 6 each | $2,400.00 | $14,400.00",
+    ]
+
+    tab.click("Change my bid")
+    tab.type("Price 2", "0")
+    expect tab.texts(css(".bid-total")) == ["Your total $76,298.18"]
+    tab.click("Seal my bid")
+    expect tab.is_visible("Your bid is $76,298.18")
+    wait(3s)
+    expect office.is_visible("1 sealed bid") and not office.is_visible("Edit")
+
+    tab.click("Withdraw")
+    tab.click("Withdraw it")
+    expect tab.is_visible("You haven't bid on this job")
+  })
+}
+
+test "a price that isn't a whole number of cents, or is below zero, stops the bid" with test_tabs {
+  play(() => {
+    (id, ann) = (published(officer()), joined("ann"))
+    tab = ann.open_tab("/tenders/{id}/bid")
+    type_prices(tab, ["18", each("-1", "1.2345", "lots", "10000000.01"), "118.35", "2400"])
+    tab.click("Seal my bid")
+    expect tab.count(css(".field-error")) == 1
+    expect ann.send(Server.bidding.mine(id)).sealed_at is none
+  })
+}
+
+test "prices stay with their lines if the job is corrected while a builder is typing"
+    with test_tabs {
+  play(() => {
+    (olga, ann) = (officer(), joined("ann"))
+    id = published(olga)
+    tab = ann.open_tab("/tenders/{id}/bid")
+    type_prices(tab, ["10", "20", "30", "40"])
+    reversed = Job { ..mill_road(), lines: mill_road().lines.reversed() }
+    _ = olga.send(Server.drafting.save(id, Edit.of(mill_road(), reversed)))
+    wait(3s)
+
+    tab.click("Seal my bid")
+    expect ann.send(Server.bidding.mine(id)).sealed_at is none
+    expect becomes_true(10s, () => {
+      tab.click("Seal my bid")
+      tab.address() == "/tenders/{id}"
+    })
+
+    expect own_prices(ann, id) == [40, 30, 20, 10]
+  })
+}
+
+test "a bid is sealed whatever the network does, and unsent prices outlast a reload"
+    with test_tabs {
+  play(() => {
+    (id, ann) = (published(officer()), joined("ann"))
+    tab = ann.open_tab("/tenders/{id}/bid")
+    type_prices(tab, ["10", "20", "30", "40"])
+    wait(2s)
+    tab.reload()
+    tab.set_network(each(:lost_request(1), :lost_reply(1), :repeat(5s)))
+    tab.click("Seal my bid")
+    wait(45s)
+    expect tab.is_visible("Your bid is $24,055.00")
+    tab.visit("/")
+    expect table_rows(tab, "main")[0].ends_with("| 4 | Complete")
   })
 }

@@ -81,7 +81,7 @@ test "an officer publishes, corrects, extends and cancels, and a builder sees ea
 
     builder = joined("ann").open_tab("/")
     expect table_rows(builder, "main")
-      == ["Mill Road storm drain | Taking bids | Mar 5, 2027, 12:00 PM | 4"]
+      == ["Mill Road storm drain | Taking bids | Mar 5, 2027, 12:00 PM | 4 | None"]
     builder.click("Mill Road storm drain")
     expect builder.count(css(".actions")) == 0
 

@@ -5,9 +5,20 @@ import ../share/history { Event }
 import ../share/job { Job }
 import ../share/stage { Stage }
 import ./access
-import ./state { State }
+import ./state { Bid, State }
 
-pub data Listed { key id: Text, title: Text, stage: Stage, deadline: Moment?, line_count: Int }
+pub type BidStatus = not_made | incomplete | complete
+
+// `bid_count` is only for officers.
+pub data Listed {
+  key id: Text,
+  title: Text,
+  stage: Stage,
+  deadline: Moment?,
+  line_count: Int,
+  bid_count: Int?,
+  own_bid: BidStatus,
+}
 
 pub Listed is fields.Fields
 
@@ -18,7 +29,14 @@ export query list(user: User, db: State) -> List<Listed> {
     stage: tender.stage,
     deadline: tender.deadline,
     line_count: tender.job.lines.size,
+    bid_count: access.bid_count(db, user, id),
+    own_bid: status_of(access.own_bid(db, user, id)),
   })
+}
+
+fn status_of(bid: Bid?) -> BidStatus {
+  sealed = bid else return :not_made
+  if sealed.prices.has(none) { :incomplete } else { :complete }
 }
 
 // A tender, as everyone who may see it does.

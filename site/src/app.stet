@@ -2,6 +2,7 @@
 import calls { CallError }
 import site
 import ./account_screen
+import ./bid_screen
 import ./edit_screen
 import ./layout { Layout }
 import ./list_screen

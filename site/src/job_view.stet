@@ -1,8 +1,9 @@
 // A job's description and its lines.
 import fields
 import ../../share/job { Job, Line }
-import ./figures
-import ./plain_table { PlainTable }
+import ../../share/money { Price }
+import ./figures { dollars }
+import ./plain_table { PlainTable, numbers, words }
 
 // A line, and where it is in its job. People count lines from 1.
 pub data PlacedLine { at: Size, line: Line }
@@ -17,32 +18,75 @@ pub view LineName(row: PlacedLine) {
   <span class="line-name"><span class="line-number">"{row.at + 1} "</span>{row.line.work}</span>
 }
 
-pub view JobView(job: Job) {
-  live columns = [
-    plain_table.words("work", "Work"),
-    plain_table.numbers("estimate", "Estimated quantity"),
-  ]
+pub fn PlacedLine.id(self) -> Text { "{@line.id}" }
 
+pub fn PlacedLine.estimate(self) -> Text { figures.measure(@line.quantity, @line.unit) }
+
+// `own_prices` is for a builder who has bid.
+pub view JobView(job: Job, own_prices: List<Price?>?) {
   <h2>"The job"</h2>
   if not job.scope.is_blank() { <p class="prose">{job.scope}</p> }
   if job.lines.is_empty() {
     <p class="empty">"This job has no lines yet."</p>
-  } else {
-    <PlainTable
-      rows={placed(job.lines)}
-      id_of={row => "{row.line.id}"}
-      columns={@columns}
-      label="Lines"
-      cards={false}
-      class="lines"
-    >
-      view cell(row, field) {
-        if field == "work" {
-          <LineName row={row}/>
+  } else if own_prices is some(prices) {
+    <PricedLines job={job} prices={prices}>
+      view price(row) {
+        if prices.get(row.at) is some(some(price)) {
+          {dollars(price)}
         } else {
-          {figures.measure(row.line.quantity, row.line.unit)}
+          <span class="badge warning">"Missing"</span>
         }
       }
-    </PlainTable>
+    </PricedLines>
+  } else {
+    <BareLines job={job}/>
   }
+}
+
+view BareLines(job: Job) {
+  live columns = [words("work", "Work"), numbers("estimate", "Estimated quantity")]
+
+  <PlainTable
+    rows={placed(job.lines)}
+    id_of={row => row.id()}
+    columns={@columns}
+    label="Lines"
+    cards={false}
+    class="lines"
+  >
+    view cell(row, field) {
+      if field == "work" { <LineName row={row}/> } else { {row.estimate()} }
+    }
+  </PlainTable>
+}
+
+// The lines with one builder's prices, which the caller draws, and what each comes to.
+pub view PricedLines(job: Job, prices: List<Price?>, price: view(PlacedLine)) {
+  live columns = [
+    words("work", "Work"),
+    numbers("estimate", "Estimated quantity"),
+    numbers("price", "Your unit price"),
+    numbers("amount", "Amount"),
+  ]
+
+  <PlainTable
+    rows={placed(job.lines)}
+    id_of={row => row.id()}
+    columns={@columns}
+    label="Lines"
+    class="lines"
+  >
+    view cell(row, field) {
+      match field {
+        "work" => <LineName row={row}/>
+        "estimate" => "{row.estimate()}"
+        "price" => price(row)
+        else => if prices.get(row.at) is some(some(given)) {
+          {dollars(money.amount(row.line.quantity, given))}
+        } else {
+          "–"
+        }
+      }
+    }
+  </PlainTable>
 }

@@ -22,6 +22,11 @@ view ListScreen() at "/" in Shell {
     data_table.column("stage", "Stage", options: @stages, cell_class: "card-top"),
     data_table.column("deadline", "Deadline"),
     data_table.column("line_count", "Lines"),
+    if @is_officer {
+      data_table.column("bid_count", "Bids")
+    } else {
+      data_table.column("own_bid", "Your bid")
+    },
   ]
   live table = data_table.table(@listed, tender => tender.id, @columns)
 
@@ -47,7 +52,13 @@ view Cell(tender: Listed, field: Text) {
     "title" => <a class="row-link" href="/tenders/{tender.id}">{tender.title}</a>
     "stage" => <StageBadge stage={tender.stage}/>
     "deadline" => if tender.deadline is some(deadline) { {locale.date_time(deadline)} }
-    else => "{tender.line_count}"
+    "line_count" => "{tender.line_count}"
+    "bid_count" => if tender.stage is not :draft and tender.bid_count is some(count) { "{count}" }
+    else => match tender.own_bid {
+      :not_made => <span class="muted">"None"</span>
+      :incomplete => <span class="status warning">"Incomplete"</span>
+      :complete => <span class="status success">"Complete"</span>
+    }
   }
 }
 

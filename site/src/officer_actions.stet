@@ -57,7 +57,9 @@ view BiddingActions(notice: Notice) {
   var is_canceling = false
 
   <button class="ghost" on.click={@is_canceling = true}>"Cancel tender"</button>
-  <a class="button" href="/tenders/{notice.id}/edit">"Edit"</a>
+  if notice.may_edit {
+    <a class="button" href="/tenders/{notice.id}/edit">"Edit"</a>
+  }
   <button on.click={@is_extending = true}>"Extend deadline"</button>
   if @is_extending {
     <FormDialog title="Give builders more time" on.close={@is_extending = false}>

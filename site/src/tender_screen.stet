@@ -1,4 +1,5 @@
 // One tender. What it shows depends on who is looking, and on how far the tender has come.
+import icons { Icon }
 import locale
 import widgets/relative_time { RelativeTime }
 import ../../src/tenders { Notice }
@@ -6,18 +7,26 @@ import ./history_view { HistoryView }
 import ./job_view { JobView }
 import ./layout { Shell }
 import ./officer_actions { OfficerActions }
+import ./own_bid { OwnBidPanel }
 import ./stage_badge { StageBadge }
+import ../../src/bidding
 
 view TenderScreen(id: Text) at "/tenders/{id}" in Shell {
   live notice = await Server.tenders.one(id)
+  live own = await Server.bidding.mine(id)
+  live own_prices = @own.sealed_at.map(_ => own_bid.prices_for(@notice.job, @own.entries))
 
   <title>{@notice.job.title}</title>
   <header>
     <TenderHeading notice={@notice}/>
     if @notice.may_run { <OfficerActions notice={@notice}/> }
   </header>
+  if @notice.stage is :bidding {
+    if @notice.bid_count is some(count) { <SealedBids notice={@notice} count={count}/> }
+    <OwnBidPanel notice={@notice} own={@own}/>
+  }
   <div class="columns">
-    <section class="wide"><JobView job={@notice.job}/></section>
+    <section class="wide"><JobView job={@notice.job} own_prices={@own_prices}/></section>
     <section><HistoryView history={@notice.history}/></section>
   </div>
 }
@@ -38,4 +47,23 @@ pub view TenderHeading(notice: Notice) {
       }
     </p>
   </hgroup>
+}
+
+// All that an officer is told about the bids before the deadline.
+view SealedBids(notice: Notice, count: Int) {
+  <div class="panel sealed-bids">
+    <Icon name={if notice.may_edit { icons.inbox } else { icons.lock }}/>
+    <div>
+      <h2>
+        if count == 0 { "No bids are in" } else { {count.with_noun("sealed bid", "sealed bids")} }
+      </h2>
+      <p>
+        if notice.may_edit {
+          "You can still correct the job. It locks when the first bid comes in."
+        } else {
+          "The quantities are locked. Nobody can see another's prices until the bids open by themselves at the deadline."
+        }
+      </p>
+    </div>
+  </div>
 }

@@ -1,0 +1,101 @@
+// Where a builder prices a job and seals the bid.
+import calls
+import drafts
+import editing { Draft }
+import icons { Icon }
+import router
+import widgets/dialog
+import widgets/toasts
+import ../../src/bidding { Entry, OwnBid }
+import ../../src/tenders { Notice }
+import ./figures { dollars }
+import ./job_view { PricedLines }
+import ./layout { Shell }
+import ./own_bid
+import ./tender_screen { TenderHeading }
+
+view BidScreen(id: Text) at "/tenders/{id}/bid" in Shell {
+  live notice = await Server.tenders.one(id)
+  live own = await Server.bidding.mine(id)
+
+  <title>"Your bid for {@notice.job.title}"</title>
+  <header><TenderHeading notice={@notice}/></header>
+  if @notice.may_bid {
+    <BidForm notice={@notice} own={@own}/>
+  } else {
+    <p class="empty">
+      <span>
+        "You can't bid on this tender now. " <a href="/tenders/{id}">"See where it stands."</a>
+      </span>
+    </p>
+  }
+}
+
+view BidForm(notice: Notice, own: OwnBid) {
+  var draft = Draft.of(own.entries)
+  live decision = calls.deciding_on(notice.job)
+  live typed = @draft.map(entry => Entry {
+    line_id: entry.line_id.value() else 0,
+    price: entry.price.value() else none,
+  })
+
+  live prices = own_bid.prices_for(notice.job, @typed)
+  live missing = @prices.count(price => price is none)
+
+  fn seal(change: calls.Edit<List<Entry>>) {
+    if 0 < @missing < @prices.size and not await confirm_incomplete(@missing) { return }
+    await Server.bidding.seal(notice.id, @decision.seen, change)
+    toasts.show("Your bid is sealed.", kind: :success)
+    router.push("/tenders/{notice.id}")
+  }
+
+  <form class="wide-form" edits={edit @draft} key={notice.id} on.submit={await seal(form)}>
+    <p class="muted prose">
+      "Give a price for one unit of each line. Nobody else can see your prices before the deadline, and you can change them until then."
+      if own.sealed_at is not none { " Your sealed bid stands until you seal a new one." }
+    </p>
+    <PricedLines job={notice.job} prices={@prices}>
+      view price(row) {
+        at = @typed.find_where(entry => entry.line_id == row.line.id) else return
+        <div class="entry">
+          <input
+            class="figure"
+            aria-label="Price {row.at + 1}"
+            inputmode="decimal"
+            autocomplete="off"
+            value={edit @draft[at].price}
+          />
+        </div>
+      }
+    </PricedLines>
+    <drafts.Autosave name="bid"/>
+    <footer class="total-bar">
+      <p class="bid-total" role="status">
+        if own_bid.total_of(notice.job, @prices) is some(total) {
+          "Your total " <b>{dollars(total)}</b>
+        } else {
+          "{@missing.with_noun("line", "lines")} still to price"
+        }
+      </p>
+      <button
+        type="button"
+        on.click={
+          form.reset()
+          router.push("/tenders/{notice.id}")
+        }
+      >
+        "Cancel"
+      </button>
+      <button class="primary"><Icon name={icons.lock}/>"Seal my bid"</button>
+    </footer>
+  </form>
+}
+
+fn confirm_incomplete(missing: Int) -> Bool {
+  await dialog.confirm(
+    "Seal a bid with {missing.with_noun("price", "prices")} missing?",
+    detail: "Unless you finish it before the deadline, it will be marked incomplete and won't be ranked.",
+    accept: "Seal it anyway",
+    decline: "Keep pricing",
+  )
+}
