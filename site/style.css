@@ -74,4 +74,9 @@ hgroup > .row { margin-block-start: 0.5rem }
 .bid-total { margin: 0 auto 0 0; color: var(--muted-foreground) }
 .bid-total b { font: 600 1.5rem var(--font-heading); color: var(--foreground) }
 
+/* Results */
+.placed { display: flex; align-items: center; gap: 0.7rem; font-weight: 500; overflow-wrap: anywhere }
+.place { display: inline-grid; flex: none; place-items: center; width: 1.7rem; height: 1.7rem; border-radius: 50%; background: var(--secondary); font-size: 0.85rem; font-weight: 600 }
+.place.first { background: var(--primary); color: var(--primary-foreground) }
+
 @media print { .actions { display: none } }

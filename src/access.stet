@@ -76,3 +76,11 @@ pub fn unseal(db: State, user: User, id: Str, builder_id: Str) -> Bid? {
 }
 
 pub fn own_bid(db: State, user: User, id: Str) -> Bid? { unseal(db, user, id, user.id) }
+
+// Returns every bid on a tender with its builder's id, or nothing until they've been opened. Only
+// officers may be sent the prices.
+pub fn opened_bids(db: State, user: User, id: Str) -> List<(Text, Bid)> {
+  if not tender(db, user, id).stage.is_opened() { return [] }
+  keys = db.bids.all().under(id).keys()
+  keys.filter_map(((_, builder_id)) => (copy builder_id, try unseal(db, user, id, builder_id)))
+}

@@ -17,6 +17,7 @@ test "each route keeps users apart" with scenarios {
     :shared("/_calls/reset/*"),
     :shared("/_calls/tenders/*"),  // A published tender is for every builder to read and bid on.
     :shared_input("/_calls/bidding/*", "id"),
+    :shared("/_calls/opening/standings"),
   ])
 }
 

@@ -6,6 +6,7 @@ import ./account
 import ./account_mail
 import ./bidding
 import ./drafting
+import ./opening
 import ./people
 import ./reset
 import ./running
@@ -26,6 +27,7 @@ pub fn add(edit router: backend.Router) {
   drafting.add_routes(edit router)
   running.add_routes(edit router)
   tenders.add_routes(edit router)
+  opening.add_routes(edit router)
   people.add_routes(edit router)
   reset.add_routes(edit router)
   backend.add_sign_out(edit router, database)

@@ -1,10 +1,11 @@
 // The job that most scenes are about, and short ways to set them up.
 import calls { Edit, ExportCall, Seen }
 import test_tabs { BrowserTab, css }
-import server/scenarios { TestClient }
+import server/scenarios { TestClient, wait }
 import ../share/job { Job, Line }
 import ./people { invited }
 import ../share/money { Price }
+import ./account { joined }
 import ./bidding { Entry }
 import ./drafting
 import ./running
@@ -43,6 +44,19 @@ pub fn sealing(builder: TestClient, id: Str, prices: [Price?]) -> ExportCall<Lis
 
 pub fn seal(builder: TestClient, id: Str, prices: [Price?]) {
   _ = builder.send(sealing(builder, id, prices))
+}
+
+// Five builders bid on Mill Road, and the deadline passes. Ash is cheapest, with a low price for
+// soil and a high one for rock. Elm would be cheaper still, but has left a line out.
+pub fn opened(by: TestClient) -> Text {
+  id = published(by)
+  seal(joined("Dale"), id, [22, 150, 131, 3900])  // $106,405.50
+  seal(joined("Elm"), id, [12, none, 90, 1800])
+  seal(joined("Birch"), id, [24, 140, 118.35, 2400])     // $94,698.18
+  seal(joined("Ash"), id, [14, 310, 112, 2300])          // $93,536.00
+  seal(joined("Cedar"), id, [26.50, 155, 109.90, 2650])  // $97,520.95
+  wait(24h + 1s)
+  id
 }
 
 // Returns the text of each cell in the tables under `selector`, with a row's cells joined by " | ".

@@ -9,11 +9,14 @@ import ./layout { Shell }
 import ./officer_actions { OfficerActions }
 import ./own_bid { OwnBidPanel }
 import ./stage_badge { StageBadge }
+import ./standings_view { StandingsView }
 import ../../src/bidding
+import ../../src/opening
 
 view TenderScreen(id: Text) at "/tenders/{id}" in Shell {
   live notice = await Server.tenders.one(id)
   live own = await Server.bidding.mine(id)
+  live standings = await Server.opening.standings(id)
   live own_prices = @own.sealed_at.map(_ => own_bid.prices_for(@notice.job, @own.entries))
 
   <title>{@notice.job.title}</title>
@@ -25,6 +28,7 @@ view TenderScreen(id: Text) at "/tenders/{id}" in Shell {
     if @notice.bid_count is some(count) { <SealedBids notice={@notice} count={count}/> }
     <OwnBidPanel notice={@notice} own={@own}/>
   }
+  if @notice.stage.is_opened() { <section><StandingsView standings={@standings}/></section> }
   <div class="columns">
     <section class="wide"><JobView job={@notice.job} own_prices={@own_prices}/></section>
     <section><HistoryView history={@notice.history}/></section>

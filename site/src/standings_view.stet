@@ -1,0 +1,65 @@
+// The results of the opening, which everyone sees.
+import locale
+import ../../share/money { Money }
+import ../../src/opening { Standing }
+import ./figures { dollars }
+import ./plain_table { PlainTable, numbers, words }
+
+pub view StandingsView(standings: List<Standing>) {
+  live lowest = standings.first()?.total else 0
+  live columns = [
+    words("builder", "Builder"), numbers("total", "Total"), numbers("above", "Above the cheapest"),
+  ]
+
+  <h2>"Ranking"</h2>
+  if standings.is_empty() {
+    <p class="empty">"Nobody bid on this job."</p>
+  } else {
+    <PlainTable
+      rows={standings}
+      id_of={row => row.builder.id}
+      columns={@columns}
+      label="Ranking"
+      class="standings"
+    >
+      view cell(row, field) {
+        match field {
+          "builder" => <PlacedBuilder standing={row}/>
+          "total" => if row.total is some(total) {
+            <b>{dollars(total)}</b>
+          } else {
+            <span class="badge warning">"Incomplete"</span>
+          }
+          else => if row.total is some(total) {
+            {above(total, @lowest)}
+          } else {
+            <span class="muted">"Not ranked"</span>
+          }
+        }
+      }
+    </PlainTable>
+  }
+}
+
+view PlacedBuilder(standing: Standing) {
+  <span class="placed">
+    <Place place={standing.place}/>
+    <span>
+      {standing.builder.name}
+      if standing.is_own { " " <span class="badge primary">"You"</span> }
+    </span>
+  </span>
+}
+
+pub view Place(place: Int?) {
+  <span class="place" class.first={place == 1}>
+    if place is some(number) { "{number} " } else { "– " }
+  </span>
+}
+
+pub fn above(total: Money, lowest: Money) -> Text {
+  if total == lowest { return "–" }
+  if lowest == 0 { return dollars(total) }
+  share = locale.percent(F64(total - lowest) / F64(lowest), decimals: 1)
+  "{dollars(total - lowest)} ({share})"
+}

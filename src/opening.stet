@@ -1,0 +1,41 @@
+// What the bids turn out to be, once they've been opened.
+import fields
+import server/backend { User }
+import ../share/money { Money }
+import ../share/ranking { Builder, Offer }
+import ./access
+import ./account
+import ./state { State }
+
+// A line of the results, as it would be read out. An incomplete bid has no place and no total.
+pub data Standing { builder: Builder, place: Int?, total: Money?, is_own: Bool }
+
+pub Standing is fields.Fields
+
+// Gives the ranked bids and then the incomplete ones. It's empty until the opening.
+export query standings(user: User, db: State, id: Text) -> List<Standing> {
+  opened = offers(db, user, id)
+  in_order = ranking.rank(access.tender(db, user, id).job.quantities(), opened)
+  ranked = in_order.map(bid => Standing {
+    builder: bid.builder,
+    place: bid.place_in(in_order),
+    total: bid.total,
+    is_own: bid.builder.id == user.id,
+  })
+
+  incomplete = opened.filter(offer => not offer.is_complete()).map(offer => Standing {
+    builder: offer.builder,
+    place: none,
+    total: none,
+    is_own: offer.builder.id == user.id,
+  })
+
+  ranked + incomplete
+}
+
+fn offers(db: State, user: User, id: Str) -> List<Offer> {
+  access.opened_bids(db, user, id).map(((builder_id, bid)) => Offer {
+    builder: Builder { id: builder_id, name: account.name_of(db, builder_id) },
+    prices: bid.prices,
+  })
+}
