@@ -63,7 +63,7 @@ pub fn bid_count(db: State, user: User, id: Str) -> Int? {
   if is_officer(user) { db.bids.count_under(id) } else { none }
 }
 
-// This is the only way to a bid's prices, as the claim in main.stet says.
+// This is a query's only way to a bid's prices, as the claim in main.stet says.
 pub fn unseal(db: State, user: User, id: Str, builder_id: Str) -> Bid? {
   // Until a tender has been opened, a bid is only given to its own builder.
   claim if result is not none and builder_id != user.id {

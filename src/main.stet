@@ -17,8 +17,9 @@ import ./people
 import ./routes
 import ./state { database }
 
-// Only access.unseal can look inside a saved bid. This doesn't cover a copy of its prices.
-claim never uses private_rows.read_as except [access.unseal]
+// Only these can look inside a saved bid, and the rules return nothing. This doesn't cover a copy
+// of its prices.
+claim never uses private_rows.read_as except [access.unseal, state.State.rules]
 
 fn main() {
   system.private_file_modes()  // so that this machine's other users can't read what it saves

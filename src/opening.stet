@@ -2,7 +2,7 @@
 import fields
 import server/backend { User }
 import ../share/money { Money }
-import ../share/ranking { Builder, Offer }
+import ../share/ranking { Builder, Offer, Ranked }
 import ./access
 import ./account
 import ./state { State }
@@ -14,8 +14,7 @@ pub Standing is fields.Fields
 
 // Gives the ranked bids and then the incomplete ones. It's empty until the opening.
 export query standings(user: User, db: State, id: Text) -> List<Standing> {
-  opened = offers(db, user, id)
-  in_order = ranking.rank(access.tender(db, user, id).job.quantities(), opened)
+  in_order = ranking_of(db, user, id)
   ranked = in_order.map(bid => Standing {
     builder: bid.builder,
     place: bid.place_in(in_order),
@@ -23,7 +22,7 @@ export query standings(user: User, db: State, id: Text) -> List<Standing> {
     is_own: bid.builder.id == user.id,
   })
 
-  incomplete = opened.filter(offer => not offer.is_complete()).map(offer => Standing {
+  incomplete = offers(db, user, id).filter(offer => not offer.is_complete()).map(offer => Standing {
     builder: offer.builder,
     place: none,
     total: none,
@@ -31,6 +30,10 @@ export query standings(user: User, db: State, id: Text) -> List<Standing> {
   })
 
   ranked + incomplete
+}
+
+pub fn ranking_of(db: State, user: User, id: Str) -> List<Ranked> {
+  ranking.rank(access.tender(db, user, id).job.quantities(), offers(db, user, id))
 }
 
 fn offers(db: State, user: User, id: Str) -> List<Offer> {

@@ -1,10 +1,11 @@
 // How officers run a tender, and how the clock opens it.
 import calls { Seen }
-import server/backend { Staff, Tx }
+import server/backend { Staff, Tx, User }
 import ../share/history { Reason }
 import ../share/job { Job }
 import ./access
 import ./account
+import ./opening
 import ./state { State }
 
 export mutation publish(
@@ -30,6 +31,26 @@ export mutation extend(officer: Staff, edit db: State, edit tx: Tx, id: Text, de
 export mutation cancel(officer: Staff, edit db: State, edit tx: Tx, id: Text, reason: Reason) {
   var tender = access.tender_to_run(db, officer, tx, id)
   tender.cancel(reason, account.signature(db, tx))
+  db.tenders.put(id, tender)
+}
+
+export mutation award(
+  officer: Staff,
+  edit db: State,
+  edit tx: Tx,
+  id: Text,
+  builder_id: Text,
+  reason: Reason?,
+) {
+  var tender = access.tender_to_run(db, officer, tx, id)
+  ranking = opening.ranking_of(db, User.of_staff(officer), id)
+  tender.award(ranking, builder_id, reason, account.signature(db, tx))
+  db.tenders.put(id, tender)
+}
+
+export mutation reject(officer: Staff, edit db: State, edit tx: Tx, id: Text, reason: Reason) {
+  var tender = access.tender_to_run(db, officer, tx, id)
+  tender.reject(reason, account.signature(db, tx))
   db.tenders.put(id, tender)
 }
 

@@ -1,9 +1,9 @@
 import calls { Edit }
 import test_tabs { css }
-import server/scenarios { kill, start, wait }
-import ./account { joined }
+import server/scenarios { TestClient, kill, start, wait }
+import ./account { joined, signed_in }
 import ./main { play }
-import ./scenes { mill_road, officer, published, table_rows }
+import ./scenes { mill_road, officer, opened, published, table_rows }
 import ./drafting
 import ./tenders
 
@@ -105,5 +105,61 @@ test "an officer publishes, corrects, extends and cancels, and a builder sees ea
 
     tab.click("Copy to a new draft")
     expect tab.value("Work 4") == "Manholes" and not tab.address().contains(id)
+  })
+}
+
+// ## Deciding
+
+fn builder_id(by: TestClient, id: Str, name: Str) -> Text {
+  standings = by.send(Server.opening.standings(id))
+  copy (standings.first_where(it => it.builder.name == name) else panic("they bid")).builder.id
+}
+
+test "passing over the cheapest bid takes a reason, which the builders see" with test_tabs {
+  play(() => {
+    olga = officer()
+    id = opened(olga)
+    tab = olga.open_tab("/tenders/{id}")
+    tab.click("Award the job")
+    expect tab.texts(css(".choices label"))
+      == ["Ash, $93,536.00", "Birch, $94,698.18", "Cedar, $97,520.95", "Dale, $106,405.50"]
+    tab.click("Birch, $94,698.18")
+    tab.click("Make the final award")
+    expect tab.is_visible("Say why the cheapest bid is being passed over.")
+    tab.type(css("textarea"), "The survey found more rock.")
+    tab.click("Make the final award")
+    expect not tab.is_visible("Award the job")
+
+    seen = signed_in("Ash").open_tab("/tenders/{id}").texts(css(".outcome h2, .outcome p"))
+    expect seen == ["Awarded to Birch for $94,698.18", "The survey found more rock."]
+  })
+}
+
+test "an incomplete bid can't win, a builder can't award, and an award is final" {
+  play(() => {
+    olga = officer()
+    id = opened(olga)
+    expect olga.send(Server.running.award(id, builder_id(olga, id, "Elm"), "Cheap")) fails e
+      and e.message == "Only a complete bid can win."
+
+    to_ash = Server.running.award(id, builder_id(olga, id, "Ash"), none)
+    expect signed_in("Ash").send(to_ash) fails e and e.kind is :forbidden
+    olga.send(to_ash)
+    expect olga.send(Server.running.reject(id, "Second thoughts")) fails e
+      and e.message == "This tender has already been decided."
+    expect olga.send(Server.running.reject(published(olga), "Too soon")) fails e
+      and e.message == "The bids haven't been opened."
+  })
+}
+
+test "an officer rejects every bid" with test_tabs {
+  play(() => {
+    olga = officer()
+    tab = olga.open_tab("/tenders/{opened(olga)}")
+    tab.click("Award to nobody")
+    tab.type(css("textarea"), "All over budget.")
+    tab.click("Reject every bid")
+    expect tab.texts(css(".outcome h2, .outcome p"))
+      == ["The job went to nobody", "All over budget."]
   })
 }

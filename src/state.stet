@@ -28,7 +28,7 @@ pub type State {
   pub names: store.Table<Text, UserName> = store.Table(),
   pub tenders: store.Table<Text, Tender, store.InMemory, TenderIndexes> = store.Table(),  // by id
 
-  // By tender and builder. Only access.unseal can look inside one.
+  // By tender and builder. A query can only look inside one through access.unseal.
   pub bids: store.Table<(Text, Text), Private<Bid>> = store.Table(),
 }
 
@@ -91,5 +91,14 @@ pub State is saved_state.Stored {
     is_neutral =
       tx.keeps_rule("nobody both runs a tender and bids on it", rules.is_neutral(before, after, tx))
     proved require is_neutral
+
+    // This has to look inside a bid, which main.stet allows only here and in access.unseal.
+    complete_bid_wins = after.tenders.all_changes(before.tenders, (id, _, next) => {
+      winner_id = next?.winner_id else return true
+      sealed = after.bids.get((id, winner_id)) else return false
+      sealed.read(private_rows.read_as(winner_id))?.prices.has(none) == false
+    })
+
+    tx.guard_rule("only a complete bid wins", complete_bid_wins)
   }
 }

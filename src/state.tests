@@ -131,3 +131,17 @@ test "nobody both runs a tender and bids on it" {
     db => db.tenders.put("road", locked(:canceled)),
   )
 }
+
+test "only a complete bid wins" {
+  var db = town_with_bid("ann", stage: :opened)
+  db.bids.put(("road", "bo"), Private("bo", Bid {
+    prices: [1, none, 3, 4],
+    email: "",
+    sealed_at: morning,
+  }))
+
+  winner = each("ann", "bo", "cy")
+  awarded = Tender { ..locked(:opened), stage: :awarded, winner_id: winner }
+  expect is_allowed(db, "olga", noon, next => next.tenders.put("road", awarded))
+    == (winner == "ann")
+}

@@ -1,8 +1,9 @@
 // A tender as it's saved, and the steps that take it from a draft to its end. Each step refuses in
 // words for the officer. Who may take one is decided in access.stet.
 import calls
-import ../share/history { Event, Happening, Reason }
+import ../share/history { Award, Event, Happening, Reason }
 import ../share/job { Job }
+import ../share/ranking { Ranked }
 import ../share/stage { Stage }
 
 // A deadline can never be brought forward, so this catches a mistyped year.
@@ -14,8 +15,12 @@ pub data Tender {
   stage: Stage = :draft,
   deadline: Moment? = none,
   is_locked: Bool = false,  // The first bid locks the job, even if it's later withdrawn.
+  winner_id: Text? = none,
   history: List<Event> = [],
-} where (stage is :draft) == (deadline is none) and not (stage is :draft and is_locked)
+}
+  where (stage is :draft) == (deadline is none)
+    and not (stage is :draft and is_locked)
+    and (stage is :awarded) == (winner_id is not none)
 
 // Who is taking a step, and when.
 pub data Signature { id: Text, name: Text, at: Moment }
@@ -88,6 +93,37 @@ pub fn Tender.open(edit self, now: Moment) {
     @stage = :opened
     @history.push(Event { at: now, officer: none, what: :opened })
   }
+}
+
+pub fn Tender.award(edit self, ranking: [Ranked], builder_id: Str, reason: Reason?, by: Signature) {
+  // The winner is a ranked bid, and a cheaper one is never passed over without a reason.
+  claim if succeeds {
+    @winner_id == builder_id and any winner in ranking {
+      winner.builder.id == builder_id
+        and (reason is not none or every other in ranking { winner.total <= other.total })
+    }
+  }
+
+  @check_undecided()
+  winner = ranking.first_where(bid => bid.builder.id == builder_id)
+    else fail calls.invalid("Only a complete bid can win.")
+  if reason is none and winner.place_in(ranking) > 1 {
+    fail calls.invalid("Say why the cheapest bid is being passed over.", field: "reason")
+  }
+
+  self = Tender { ..self, stage: :awarded, winner_id: builder_id }
+  @record(:awarded(Award { builder: winner.builder.name, total: winner.total, reason }), by)
+}
+
+pub fn Tender.reject(edit self, reason: Reason, by: Signature) {
+  @check_undecided()
+  @stage = :rejected
+  @record(:rejected(reason), by)
+}
+
+fn Tender.check_undecided(self) {
+  if @stage.is_final() { fail calls.invalid("This tender has already been decided.") }
+  if @stage is not :opened { fail calls.forbidden("The bids haven't been opened.") }
 }
 
 fn Tender.record(edit self, what: Happening, by: Signature) {

@@ -25,5 +25,7 @@ fn describe(what: Happening) -> Text {
     :extended(deadline) => "Deadline extended to {locale.date_time(deadline)}"
     :canceled(reason) => "Canceled: {reason}"
     :opened => "Bids opened"
+    :awarded(award) => "Awarded to {award.builder}"
+    :rejected(reason) => "Every bid was rejected: {reason}"
   }
 }

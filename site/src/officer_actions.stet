@@ -4,12 +4,14 @@ import locale
 import router
 import widgets/dialog
 import ../../src/drafting
+import ../../src/opening { Standing }
 import ../../src/running
 import ../../src/tenders { Notice }
+import ./deciding { DecisionActions }
 import ./form_dialog { FormButtons, FormDialog, ReasonField }
 import ./layout { Field }
 
-pub view OfficerActions(notice: Notice) {
+pub view OfficerActions(notice: Notice, standings: List<Standing>) {
   fn copy_to_draft() {
     id = await Server.drafting.start(notice.job)
     router.push("/tenders/{id}/edit")
@@ -22,6 +24,7 @@ pub view OfficerActions(notice: Notice) {
       <button class="ghost" on.click={await copy_to_draft()}>"Copy to a new draft"</button>
     }
     if notice.stage is :bidding { <BiddingActions notice={notice}/> }
+    if notice.stage is :opened { <DecisionActions id={notice.id} standings={standings}/> }
   </div>
 }
 

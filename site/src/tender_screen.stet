@@ -3,6 +3,7 @@ import icons { Icon }
 import locale
 import widgets/relative_time { RelativeTime }
 import ../../src/tenders { Notice }
+import ./deciding { Outcome }
 import ./history_view { HistoryView }
 import ./job_view { JobView }
 import ./layout { Shell }
@@ -22,8 +23,11 @@ view TenderScreen(id: Text) at "/tenders/{id}" in Shell {
   <title>{@notice.job.title}</title>
   <header>
     <TenderHeading notice={@notice}/>
-    if @notice.may_run { <OfficerActions notice={@notice}/> }
+    if @notice.may_run {
+      <OfficerActions notice={@notice} standings={@standings}/>
+    }
   </header>
+  if @notice.history.last() is some(last) { <Outcome last={last}/> }
   if @notice.stage is :bidding {
     if @notice.bid_count is some(count) { <SealedBids notice={@notice} count={count}/> }
     <OwnBidPanel notice={@notice} own={@own}/>
