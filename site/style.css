@@ -79,4 +79,12 @@ hgroup > .row { margin-block-start: 0.5rem }
 .place { display: inline-grid; flex: none; place-items: center; width: 1.7rem; height: 1.7rem; border-radius: 50%; background: var(--secondary); font-size: 0.85rem; font-weight: 600 }
 .place.first { background: var(--primary); color: var(--primary-foreground) }
 
+.analysis { --gap: 1.5rem }
+.analysis > header { display: flex; flex-wrap: wrap; align-items: end; justify-content: space-between; gap: 0.75rem 2rem }
+label.inline { display: flex; align-items: center; gap: 0.5rem; white-space: nowrap }
+label.inline select { width: auto }
+.line-name small { display: block }
+.prices td:first-child { min-width: 12rem }
+.price .badge { margin-inline-end: 0.25rem }
+
 @media print { .actions { display: none } }

@@ -1,6 +1,6 @@
 // What the bids turn out to be, once they've been opened.
 import fields
-import server/backend { User }
+import server/backend { Staff, User }
 import ../share/money { Money }
 import ../share/ranking { Builder, Offer, Ranked }
 import ./access
@@ -30,6 +30,11 @@ export query standings(user: User, db: State, id: Text) -> List<Standing> {
   })
 
   ranked + incomplete
+}
+
+// Gives every bid's unit prices. It's empty until the opening.
+export query unit_prices(officer: Staff, db: State, id: Text) -> List<Offer> {
+  offers(db, User.of_staff(officer), id)
 }
 
 pub fn ranking_of(db: State, user: User, id: Str) -> List<Ranked> {

@@ -1,4 +1,5 @@
 import test_tabs
+import test_tabs { css }
 import server/scenarios { becomes_true, wait }
 import ./account { joined, signed_in }
 import ./main { play }
@@ -38,5 +39,34 @@ test "a tender that nobody bid on says so" with test_tabs {
     id = published(olga)
     wait(25h)
     expect olga.open_tab("/tenders/{id}").is_visible("Nobody bid on this job.")
+  })
+}
+
+test "an officer sees the unit prices side by side, with the odd ones flagged" with test_tabs {
+  play(() => {
+    olga = officer()
+    tab = olga.open_tab("/tenders/{opened(olga)}")
+    tab.click("Unit prices")
+    expect tab.texts(css(".prices thead th")) == ["Work", "Ash", "Birch", "Cedar", "Dale", "Elm"]
+    expect table_rows(tab, ".prices") == [
+      "1 Digging in soil 1,200 m³ | 42% low $14.00 | $24.00 | $26.50 | $22.00 | $12.00",
+      "2 Digging in rock 80 m³ | 107% high $310.00 | $140.00 | $155.00 | $150.00 | Missing",
+      "3 Concrete pipe 340.5 m | $112.00 | $118.35 | $109.90 | $131.00 | $90.00",
+      "4 Manholes 6 each | $2,300.00 | $2,400.00 | $2,650.00 | 63% high $3,900.00 | $1,800.00",
+      "Total | $93,536.00 | $94,698.18 | $97,520.95 | $106,405.50 | Incomplete",
+    ]
+
+    expect tab.is_visible("3 prices are far from the other bids")
+    tab.type("Flag beyond", "50%")
+    expect tab.texts(css(".price .badge")) == ["107% high", "63% high"]
+  })
+}
+
+test "a builder never gets the others' unit prices" with test_tabs {
+  play(() => {
+    (id, birch) = (opened(officer()), signed_in("Birch"))
+    expect birch.send(Server.opening.unit_prices(id)) fails e and e.kind is :forbidden
+    tab = birch.open_tab("/tenders/{id}?tab=prices")
+    expect tab.received_text().contains("118.35") and not tab.received_text().contains("109.9")
   })
 }

@@ -14,8 +14,14 @@ pub fn placed(lines: [Line]) -> List<PlacedLine> {
   List.filled_by(lines.size, at => PlacedLine { at, line: lines[at] })
 }
 
-pub view LineName(row: PlacedLine) {
-  <span class="line-name"><span class="line-number">"{row.at + 1} "</span>{row.line.work}</span>
+pub view LineName(row: PlacedLine, shows_estimate: Bool = false) {
+  <span class="line-name">
+    <span class="line-number">"{row.at + 1} "</span>
+    <span>
+      {row.line.work}
+      if shows_estimate { " " <small class="muted">{row.estimate()}</small> }
+    </span>
+  </span>
 }
 
 pub fn PlacedLine.id(self) -> Text { "{@line.id}" }

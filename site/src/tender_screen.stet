@@ -3,6 +3,7 @@ import icons { Icon }
 import locale
 import widgets/relative_time { RelativeTime }
 import ../../src/tenders { Notice }
+import ./analysis { Analysis, Tab }
 import ./deciding { Outcome }
 import ./history_view { HistoryView }
 import ./job_view { JobView }
@@ -11,14 +12,15 @@ import ./officer_actions { OfficerActions }
 import ./own_bid { OwnBidPanel }
 import ./stage_badge { StageBadge }
 import ./standings_view { StandingsView }
-import ../../src/bidding
-import ../../src/opening
+import ../../src/bidding { OwnBid }
+import ../../src/opening { Standing }
+import ../../src/account
 
-view TenderScreen(id: Text) at "/tenders/{id}" in Shell {
+view TenderScreen(id: Text, edit tab: Tab = :summary) at "/tenders/{id}" in Shell {
   live notice = await Server.tenders.one(id)
   live own = await Server.bidding.mine(id)
   live standings = await Server.opening.standings(id)
-  live own_prices = @own.sealed_at.map(_ => own_bid.prices_for(@notice.job, @own.entries))
+  live is_officer = await Server.account.is_officer()
 
   <title>{@notice.job.title}</title>
   <header>
@@ -32,10 +34,23 @@ view TenderScreen(id: Text) at "/tenders/{id}" in Shell {
     if @notice.bid_count is some(count) { <SealedBids notice={@notice} count={count}/> }
     <OwnBidPanel notice={@notice} own={@own}/>
   }
-  if @notice.stage.is_opened() { <section><StandingsView standings={@standings}/></section> }
+  if @is_officer and not @standings.is_empty() {
+    <Analysis id={id} job={@notice.job} tab={edit @tab}>
+      <Record notice={@notice} own={@own} standings={@standings}/>
+    </Analysis>
+  } else {
+    <Record notice={@notice} own={@own} standings={@standings}/>
+  }
+}
+
+// The part that everyone sees.
+view Record(notice: Notice, own: OwnBid, standings: List<Standing>) {
+  live own_prices = own.sealed_at.map(_ => own_bid.prices_for(notice.job, own.entries))
+
+  if notice.stage.is_opened() { <section><StandingsView standings={standings}/></section> }
   <div class="columns">
-    <section class="wide"><JobView job={@notice.job} own_prices={@own_prices}/></section>
-    <section><HistoryView history={@notice.history}/></section>
+    <section class="wide"><JobView job={notice.job} own_prices={@own_prices}/></section>
+    <section><HistoryView history={notice.history}/></section>
   </div>
 }
 

@@ -1,0 +1,41 @@
+// What officers see of an opened tender, a tab at a time.
+import widgets/tabs
+import ../../share/flags { Percent }
+import ../../share/job { Job }
+import ../../share/ranking { Offer }
+import ../../src/opening
+import ./prices_view { PricesView }
+
+pub table Tab | label: Str {
+  summary     | "Summary"
+  prices      | "Unit prices"
+}
+
+// `children` is what builders see too.
+pub view Analysis(id: Text, job: Job, edit tab: Tab, children: view()) {
+  live offers = Server.opening.unit_prices(id)
+
+  <tabs.Tabs
+    id="analysis"
+    aria-label="The bids"
+    items={Tab.all}
+    selected={@tab}
+    on.select={@tab = value}
+  >
+    view label(item) { {item.label} }
+  </tabs.Tabs>
+  <tabs.Panel id="analysis" class="stack analysis">
+    if @offers is some(offers) { <Findings job={job} offers={offers} tab={edit @tab}/> }
+    if @tab is :summary { children() }
+  </tabs.Panel>
+}
+
+view Findings(job: Job, offers: List<Offer>, edit tab: Tab) {
+  live ranked = ranking.rank(job.quantities(), offers)
+  var tolerance: Percent = 25
+
+  match @tab {
+    :summary => {}
+    :prices => <PricesView job={job} offers={offers} ranking={@ranked} tolerance={edit @tolerance}/>
+  }
+}

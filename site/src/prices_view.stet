@@ -1,0 +1,104 @@
+// Every bid's unit prices side by side, with the odd ones flagged.
+import fields
+import locale
+import ../../share/flags { OddPrice, Percent }
+import ../../share/job { Job }
+import ../../share/money { Money, Price }
+import ../../share/ranking { Offer, Ranked }
+import ./figures { dollars }
+import ./job_view { LineName, PlacedLine }
+import ./plain_table { PlainTable, numbers, words }
+
+const tolerances: List<Percent> = [10, 25, 50]
+
+// One bid's column. An incomplete bid has no total and no flags.
+data BidColumn { offer: Offer, total: Money?, odd: List<OddPrice> }
+
+// The last row has no line, and shows the totals.
+data PriceRow { line: PlacedLine? }
+
+PriceRow is fields.Fields
+
+fn bid_columns(offers: [Offer], ranking: [Ranked], tolerance: Percent) -> List<BidColumn> {
+  ranked = ranking.map(bid => BidColumn {
+    offer: Offer { builder: bid.builder, prices: bid.prices.map(price => some(price)) },
+    total: bid.total,
+    odd: flags.odd_prices(bid, ranking, tolerance),
+  })
+
+  incomplete = offers.filter(offer => not offer.is_complete())
+  ranked + incomplete.map(offer => BidColumn { offer, total: none, odd: [] })
+}
+
+pub view PricesView(job: Job, offers: List<Offer>, ranking: List<Ranked>, edit tolerance: Percent) {
+  live bids = bid_columns(offers, ranking, @tolerance)
+  live flagged = @bids.sum(bid => bid.odd.size)
+  live rows = job_view.placed(job.lines).map(line => PriceRow { line }) + [PriceRow { line: none }]
+  live columns = [words("work", "Work")]
+    + List.filled_by(@bids.size, at => numbers("{at}", @bids[at].offer.builder.name))
+
+  <header>
+    <hgroup>
+      <h2>"{@flagged.with_noun("price is", "prices are")} far from the other bids"</h2>
+      <p>"Each flag shows how far a price is from the middle of the other complete bids."</p>
+    </hgroup>
+    <label class="inline">
+      "Flag beyond"
+      <select value={edit @tolerance}>
+        for percent in tolerances key percent { <option value="{percent}">"{percent}%"</option> }
+      </select>
+    </label>
+  </header>
+  <PlainTable
+    rows={@rows}
+    id_of={row => row.line?.id() else "total"}
+    columns={@columns}
+    label="Unit prices"
+    cards={false}
+    class="prices"
+  >
+    view cell(row, field) {
+      match (row.line, field.to_int()) {
+        (some(line), none) => <LineName row={line} shows_estimate/>
+        (some(line), some(at)) => if @bids.get(at) is some(bid) {
+          <PriceCell bid={bid} line={line.at}/>
+        }
+        (none, none) => <b>"Total"</b>
+        (none, some(at)) => if @bids.get(at)?.total is some(total) {
+          <b>{dollars(total)}</b>
+        } else {
+          <span class="badge warning">"Incomplete"</span>
+        }
+      }
+    }
+  </PlainTable>
+}
+
+view PriceCell(bid: BidColumn, line: Size) {
+  if bid.offer.prices[line] is some(price) {
+    <span class="price" class.muted={bid.total is none}>
+      if bid.odd.first_where(odd => odd.line == line) is some(odd) {
+        <FlagBadge price={price} odd={odd}/> " "
+      }
+      {dollars(price)}
+    </span>
+  } else {
+    <span class="warning">"Missing"</span>
+  }
+}
+
+view FlagBadge(price: Price, odd: OddPrice) {
+  <span
+    class="badge"
+    class.danger={odd.flag is :high}
+    class.primary={odd.flag is :low}
+    data-tip="The others' middle price is {dollars(odd.usual)}"
+  >
+    {distance(price, odd)}
+  </span>
+}
+
+pub fn distance(price: Price, odd: OddPrice) -> Text {
+  if odd.usual == 0 { return "high" }
+  "{locale.percent(F64((price - odd.usual).abs()) / F64(odd.usual))} {odd.flag.name}"
+}
