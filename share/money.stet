@@ -4,11 +4,15 @@ import ./job { Quantity, max_lines }
 pub type Money = Decimal(2)
 pub type Price = Money where 0 <= it <= 10_000_000, "Enter a price from 0 to 10,000,000."
 
+pub const largest_amount: Money = 100_000_000_000_000
+
+pub type Total = Money where 0 <= it <= largest_amount * max_lines
+
 // What one line costs, to the nearest cent. Half a cent goes up.
 pub fn amount(quantity: Quantity, price: Price) -> Money {
   claim never panics
   claim -50 < result.units * 100 - quantity.units * price.units <= 50
-  claim 0 <= result <= 100_000_000_000_000
+  claim 0 <= result <= largest_amount
 
   Money.units((quantity.units * price.units + 50) / 100)
 }
@@ -20,7 +24,7 @@ pub spec fn cost(quantities: [Quantity], prices: [Price]) -> Int {
   range_list(0, prices.size).sum(at => amount(quantities[at], prices[at]).units)
 }
 
-pub fn total(quantities: [Quantity], prices: [Price]) -> Money {
+pub fn total(quantities: [Quantity], prices: [Price]) -> Total {
   require prices.size == quantities.size <= max_lines
   claim never panics
   claim result.units == cost(quantities, prices)

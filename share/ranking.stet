@@ -1,14 +1,14 @@
 // Putting opened bids in order. The server ranks them at the estimated quantities, and the page
 // does at whichever an officer tries.
 import ./job { Quantity, max_lines }
-import ./money { Money, Price, cost }
+import ./money { Price, Total, cost }
 
 pub data Builder { id: Text, name: Text }
 
 // A bid whose seal has been broken. It has a price, or none, for each of the job's lines.
 pub data Offer { builder: Builder, prices: List<Price?> }
 
-pub data Ranked { builder: Builder, prices: List<Price>, total: Money }
+pub data Ranked { builder: Builder, prices: List<Price>, total: Total }
 
 pub fn Offer.is_complete(self) -> Bool { @prices.all(price => price is not none) }
 
