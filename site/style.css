@@ -87,4 +87,11 @@ label.inline select { width: auto }
 .prices td:first-child { min-width: 12rem }
 .price .badge { margin-inline-end: 0.25rem }
 
+/* Tipping points */
+.point small { display: block }
+.point b { margin-inline-end: 0.25rem; white-space: nowrap }
+.safe-range { position: relative; display: block; width: 100%; min-width: 11rem; height: 0.6rem; border-radius: 1rem; background: color-mix(in oklab, var(--warning-mark) 45%, var(--background)); print-color-adjust: exact }
+.safe-range > span { display: block; height: 100%; border-radius: inherit; background: var(--chart-1) }
+.safe-range::after { content: ""; position: absolute; inset: -0.3rem auto -0.3rem calc(50% - 1px); width: 2px; background: var(--foreground) }
+
 @media print { .actions { display: none } }

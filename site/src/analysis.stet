@@ -5,10 +5,14 @@ import ../../share/job { Job }
 import ../../share/ranking { Offer }
 import ../../src/opening
 import ./prices_view { PricesView }
+import ./risks
+import ./tipping_view { TippingView }
+import ./verdict { Verdict }
 
 pub table Tab | label: Str {
   summary     | "Summary"
   prices      | "Unit prices"
+  tipping     | "Tipping points"
 }
 
 // `children` is what builders see too.
@@ -32,10 +36,17 @@ pub view Analysis(id: Text, job: Job, edit tab: Tab, children: view()) {
 
 view Findings(job: Job, offers: List<Offer>, edit tab: Tab) {
   live ranked = ranking.rank(job.quantities(), offers)
+  live lines = risks.of(job, @ranked)
   var tolerance: Percent = 25
 
   match @tab {
-    :summary => {}
+    :summary => <Verdict ranking={@ranked} weakest={risks.weakest(@lines)}>
+      if @ranked.size > 1 {
+        <button on.click={@tab = :tipping}>"See every line"</button>
+      }
+    </Verdict>
+    :tipping if @ranked.size < 2 => <p class="empty">"It takes two complete bids to compare."</p>
+    :tipping => <TippingView ranking={@ranked} lines={@lines}/>
     :prices => <PricesView job={job} offers={offers} ranking={@ranked} tolerance={edit @tolerance}/>
   }
 }

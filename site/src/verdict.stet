@@ -1,0 +1,53 @@
+// The answer to the officer's question, in a headline and a sentence.
+import icons { Icon }
+import locale
+import ../../share/ranking { Ranked }
+import ./figures
+import ./risks { Risk }
+
+data Finding { headline: Text, detail: Text, is_fragile: Bool = true }
+
+fn finding(ranking: [Ranked], weakest: Risk?) -> Finding {
+  first = ranking.first() else return Finding {
+    headline: "No bid is complete",
+    detail: "A bid with a missing price is never ranked, so there's nothing to compare.",
+  }
+
+  leader = first.builder.name
+  if ranking.size == 1 {
+    return Finding {
+      headline: "{leader} has the only complete bid",
+      detail: "There's nothing to compare its prices with.",
+    }
+  }
+
+  tied = ranking.filter(bid => bid.total == first.total).map(bid => bid.builder.name)
+  if tied.size > 1 {
+    return Finding {
+      headline: "{locale.list(tied)} are tied for cheapest",
+      detail: "The tipping points are measured from {leader}'s bid.",
+    }
+  }
+
+  (some(risk), some(point)) = (weakest, weakest?.nearest()) else return Finding {
+    headline: "{leader} stays cheapest, whichever one line changes",
+    detail: "No single quantity would make another bid cheaper.",
+    is_fragile: false,
+  }
+
+  Finding {
+    headline: "{leader} is cheapest, but not with {risk.describe(point)} “{risk.row.line.work}”",
+    detail: "At {figures.measure(point.quantity, risk.row.line.unit)} instead of {risk.row.estimate()}, {point.builder.name} would be cheapest. No other line takes a smaller change.",
+    is_fragile: risk.is_likely(point),
+  }
+}
+
+pub view Verdict(ranking: List<Ranked>, weakest: Risk?, children: view()) {
+  live found = finding(ranking, weakest)
+
+  <div class="panel verdict" class.caution={@found.is_fragile}>
+    <Icon name={icons.scale}/>
+    <div><h2>{@found.headline}</h2><p>{@found.detail}</p></div>
+    children()
+  </div>
+}

@@ -1,0 +1,78 @@
+// What an officer is shown about the quantities. The figures here were worked out by hand.
+import test_tabs { BrowserTab, css }
+import server/scenarios { wait }
+import ../share/money { Price }
+import ./account { joined }
+import ./main { play }
+import ./scenes { officer, opened, published, seal, table_rows }
+
+with scenarios, test_tabs
+
+fn open_mill_road() -> BrowserTab {
+  olga = officer()
+  olga.open_tab("/tenders/{opened(olga)}")
+}
+
+fn verdict(tab: BrowserTab) -> List<Text> { tab.texts(css(".verdict h2, .verdict p")) }
+
+test "the officer is told which line would tip the result first, and sees every line's points" {
+  play(() => {
+    tab = open_mill_road()
+    expect verdict(tab) == [
+      "Ash is cheapest, but not with 8.6% more “Digging in rock”",
+      "At 86.84 m³ instead of 80 m³, Birch would be cheapest. No other line takes a smaller change.",
+    ]
+
+    // At 157.48 m of pipe, rounding to the cent leaves Ash and Birch equal.
+    tab.click("See every line")
+    expect table_rows(tab, ".tipping") == [
+      "1 Digging in soil 1,200 m³ | 1,083.78 m³ 9.7% less Birch is cheapest |  | No change",
+      "2 Digging in rock 80 m³ | No change |  | 86.84 m³ 8.6% more Birch is cheapest",
+      "3 Concrete pipe 340.5 m | 157.47 m 53.8% less Birch is cheapest |  | 2,238.1 m 557.3% more Cedar is cheapest",
+      "4 Manholes 6 each | No change |  | No change",
+    ]
+
+    expect tab.texts(css(".point .warning")) == ["9.7% less", "8.6% more"]
+    bar = tab.attribute(css(".tipping tr:nth-child(1) .safe-range > span"), "style") else ""
+    expect bar.contains("start: 45.2%") and bar.contains("width: 54.8%")
+  })
+}
+
+// Returns the headline when Ann and Bo have bid these prices.
+fn headline(anns: [Price?], bos: [Price?]) -> Text {
+  olga = officer()
+  id = published(olga)
+  seal(joined("Ann"), id, anns)
+  seal(joined("Bo"), id, bos)
+  wait(25h)
+  tab = olga.open_tab("/tenders/{id}")
+  said = copy verdict(tab)[0]
+
+  // Every tab has to be able to draw these cases.
+  for name in tab.texts(css("[role=tab]")) { tab.click(name) }
+  said
+}
+
+test "no complete bid" {
+  play(() => {
+    expect headline([1, none, 1, 1], [none, 2, 2, 2]) == "No bid is complete"
+  })
+}
+
+test "one complete bid" {
+  play(() => {
+    expect headline([1, none, 1, 1], [2, 2, 2, 2]) == "Bo has the only complete bid"
+  })
+}
+
+test "a tie" {
+  play(() => {
+    expect headline([1, 15, 2, 2], [2, 0, 2, 2]) == "Ann and Bo are tied for cheapest"
+  })
+}
+
+test "a bid that's cheapest on every line" {
+  play(() => {
+    expect headline([3, 3, 3, 3], [0, 0, 0, 0]) == "Bo stays cheapest, whichever one line changes"
+  })
+}
