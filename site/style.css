@@ -88,6 +88,8 @@ label.inline select { width: auto }
 .price .badge { margin-inline-end: 0.25rem }
 
 /* Tipping points */
+.tipping tr:has([aria-pressed=true]) { --row-background: var(--selected) }
+.tipping button { text-align: start }
 .point small { display: block }
 .point b { margin-inline-end: 0.25rem; white-space: nowrap }
 .safe-range { position: relative; display: block; width: 100%; min-width: 11rem; height: 0.6rem; border-radius: 1rem; background: color-mix(in oklab, var(--warning-mark) 45%, var(--background)); print-color-adjust: exact }

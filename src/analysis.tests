@@ -38,6 +38,27 @@ test "the officer is told which line would tip the result first, and sees every 
   })
 }
 
+test "the chart starts on the weakest line, and draws each bid against the cheapest" {
+  play(() => {
+    tab = open_mill_road()
+    tab.click("Tipping points")
+    expect tab.texts(css(".legend li")) == ["Ash", "Birch", "Cedar", "Dale"]
+    expect tab.texts(css(".ends span")) == ["59.48 m³", "100.52 m³"]
+    expect tab.texts(css(".crossing")) == ["Birch at 86.84 m³"]
+    expect tab.attribute(css(".crossing"), "style")?.contains("left: 66.7%") == true
+
+    // The chart spans from Dale's $16,152.70 more to Birch's $2,326.22 less. Birch starts at
+    // $4,650.58 more.
+    ends = ["y1", "y2"].map(name => tab.attribute(css("line.series-2"), name) else "")
+    expect ends.map(end => end.to_float()) == [some(59.8), some(90.0)]
+    expect tab.attribute(css("line.series-1"), "y1") == "79.9"
+
+    tab.click("Chart line 4")
+    expect tab.texts(css(".ends span")) == ["0 each", "12 each"]
+      and tab.count(css(".crossing")) == 0
+  })
+}
+
 // Returns the headline when Ann and Bo have bid these prices.
 fn headline(anns: [Price?], bos: [Price?]) -> Text {
   olga = officer()

@@ -1,26 +1,30 @@
 // For each line, the quantities at which another builder would become cheapest.
+import extra/data_table
 import ../../share/ranking { Ranked }
 import ../../share/tipping { Tipping }
+import ./chart_view { ChartView }
 import ./figures
 import ./job_view { LineName }
 import ./plain_table { PlainTable, words }
 import ./risks { Risk }
 
 pub view TippingView(ranking: List<Ranked>, lines: List<Risk>) {
+  var chosen = risks.weakest(lines)?.row.at else 0
   live leader = ranking.first()?.builder.name else ""
   live columns = [
     words("work", "Work"),
     words("down", "If it falls to"),
-    words("range", "Where {@leader} stays cheapest"),
+    data_table.column("range", "Where {@leader} stays cheapest", cell_class: "wide-only", has_data: false),
     words("up", "If it rises to"),
   ]
 
   <header>
     <hgroup>
       <h2>"Where another builder becomes cheapest"</h2>
-      <p>"Each line is changed by itself. A bar runs from nothing to twice the estimate."</p>
+      <p>"Each line is changed by itself. Choose one to chart it."</p>
     </hgroup>
   </header>
+  if lines.get(@chosen) is some(risk) { <ChartView risk={risk} ranking={ranking}/> }
   <PlainTable
     rows={lines}
     id_of={risk => risk.row.id()}
@@ -30,13 +34,16 @@ pub view TippingView(ranking: List<Ranked>, lines: List<Risk>) {
   >
     view cell(risk, field) {
       match field {
-        "work" => <LineName row={risk.row} shows_estimate/>
+        "work" => <button class="plain" aria-label="Chart line {risk.row.at + 1}" aria-pressed={@chosen == risk.row.at} on.click={@chosen = risk.row.at; Window.focus("chart")}>
+          <LineName row={risk.row} shows_estimate/>
+        </button>
         "down" => <Point risk={risk} point={risk.down}/>
         "up" => <Point risk={risk} point={risk.up}/>
         else => <SafeRange risk={risk}/>
       }
     }
   </PlainTable>
+  <small class="muted wide-only">"Each bar runs from nothing to twice the estimate. It's blue where {@leader} stays cheapest."</small>
 }
 
 view Point(risk: Risk, point: Tipping?) {
