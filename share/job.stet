@@ -9,6 +9,8 @@ pub type Hundredths = Decimal(2)
 pub type Quantity = Hundredths where 0 <= it <= 10_000_000, "Enter a quantity up to 10,000,000."
 pub type Estimate = Quantity where it > 0, "Enter a quantity above 0."
 
+pub fn nearest_quantity(wanted: Hundredths) -> Quantity { Quantity(wanted.clamp(0, 10_000_000)) }
+
 pub type Title = Text
   where not it.is_blank() and it.char_count() <= 120, "Enter a title of up to 120 characters."
 

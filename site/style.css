@@ -96,4 +96,19 @@ label.inline select { width: auto }
 .safe-range > span { display: block; height: 100%; border-radius: inherit; background: var(--chart-1) }
 .safe-range::after { content: ""; position: absolute; inset: -0.3rem auto -0.3rem calc(50% - 1px); width: 2px; background: var(--foreground) }
 
+/* What if */
+.what-if { display: grid; grid-template-columns: minmax(0, 1fr) 21rem; align-items: start; gap: 1rem 2.5rem }
+.slider { display: flex; align-items: center; gap: 0.5rem }
+.slider input { flex: 1; min-width: 5rem }
+.slider > span { min-width: 3rem }
+.new-ranking { position: sticky; inset-block-start: 4.5rem; z-index: 2 }
+.new-ranking.caution { border-color: var(--warning-mark); background: var(--warning-soft) }
+.new-ranking h3 { font: 600 1.25rem/1.3 var(--font-heading) }
+.new-ranking [role=status] { min-height: 4.5rem }
+.new-ranking p { margin-block: 0.25rem 0 }
+@media (max-width: 56rem) {
+  .what-if { grid-template-columns: minmax(0, 1fr) }
+  .new-ranking { position: static; order: -1 }
+}
+
 @media print { .actions { display: none } }

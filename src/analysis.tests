@@ -59,6 +59,43 @@ test "the chart starts on the weakest line, and draws each bid against the cheap
   })
 }
 
+fn tried_ranking(tab: BrowserTab) -> List<Text> { tab.texts(css(".new-ranking :is(h3, p, li)")) }
+
+test "trying real quantities ranks the bids again, and tips just where the app said it would" {
+  play(() => {
+    tab = open_mill_road()
+    tab.click("What if")
+    tab.type("Real quantity 2", "86.83")
+    expect tried_ranking(tab)[0] == "Ash stays cheapest"
+    tab.type("Real quantity 2", "86.84")
+    expect tried_ranking(tab)[0] == "Birch would be cheapest"
+
+    tab.type("Change to line 2", "50")
+    expect tried_ranking(tab) == [
+      "Birch would be cheapest",
+      "Choosing Ash would cost the town $5,637.82 more.",
+      "1 Birch $100,298.18",
+      "2 Cedar $103,720.95",
+      "3 Ash $105,936.00",
+      "4 Dale $112,405.50",
+    ]
+
+    tab.click("Reset")
+    tab.type("Real quantity 3", "157.48")
+    expect tried_ranking(tab)[0] == "Birch and Ash would tie"
+  })
+}
+
+test "changes of 5%, which are each safe, tip the result together" {
+  play(() => {
+    tab = open_mill_road()
+    tab.click("What if")
+    tab.click("±5%")
+    expect tab.texts(css(".slider > span")) == ["-5%", "+5%", "-5%", "-5%"]
+    expect tried_ranking(tab)[2..4] == ["1 Birch $91,083.86", "2 Ash $91,339.76"]
+  })
+}
+
 // Returns the headline when Ann and Bo have bid these prices.
 fn headline(anns: [Price?], bos: [Price?]) -> Text {
   olga = officer()

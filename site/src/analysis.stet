@@ -1,18 +1,20 @@
 // What officers see of an opened tender, a tab at a time.
 import widgets/tabs
 import ../../share/flags { Percent }
-import ../../share/job { Job }
+import ../../share/job { Job, Quantity }
 import ../../share/ranking { Offer }
 import ../../src/opening
 import ./prices_view { PricesView }
 import ./risks
 import ./tipping_view { TippingView }
 import ./verdict { Verdict }
+import ./what_if_view { WhatIfView }
 
 pub table Tab | label: Str {
   summary     | "Summary"
   prices      | "Unit prices"
   tipping     | "Tipping points"
+  what_if     | "What if"
 }
 
 // `children` is what builders see too.
@@ -38,6 +40,7 @@ view Findings(job: Job, offers: List<Offer>, edit tab: Tab) {
   live ranked = ranking.rank(job.quantities(), offers)
   live lines = risks.of(job, @ranked)
   var tolerance: Percent = 25
+  var tried: List<Quantity?> = List.filled(job.lines.size, none)
 
   match @tab {
     :summary => <Verdict ranking={@ranked} weakest={risks.weakest(@lines)}>
@@ -45,8 +48,11 @@ view Findings(job: Job, offers: List<Offer>, edit tab: Tab) {
         <button on.click={@tab = :tipping}>"See every line"</button>
       }
     </Verdict>
-    :tipping if @ranked.size < 2 => <p class="empty">"It takes two complete bids to compare."</p>
+    :tipping | :what_if if @ranked.size < 2 => <p class="empty">
+      "It takes two complete bids to compare."
+    </p>
     :tipping => <TippingView ranking={@ranked} lines={@lines}/>
+    :what_if => <WhatIfView job={job} offers={offers} estimated={@ranked} tried={edit @tried}/>
     :prices => <PricesView job={job} offers={offers} ranking={@ranked} tolerance={edit @tolerance}/>
   }
 }

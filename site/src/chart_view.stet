@@ -23,20 +23,27 @@ pub view ChartView(risk: Risk, ranking: List<Ranked>) {
         is_clear_of_zero = (@shape.y(extra) - @shape.y(0)).abs() > 8.0
         if is_clear_of_zero { <Level shape={@shape} extra={extra}/> }
       }
-      <span class="estimate" style.left="{@shape.x(@line.quantity)}%"><span>"Estimate: {risk.row.estimate()}"</span></span>
+      <span class="estimate" style.left="{@shape.x(@line.quantity)}%">
+        <span>"Estimate: {risk.row.estimate()}"</span>
+      </span>
       for point in risk.points() key point.quantity {
         if point.quantity < @shape.from or point.quantity > @shape.to { continue }
-        <span class="crossing" class.falling={point.quantity < @line.quantity} style.left="{@shape.x(point.quantity)}%" style.top="{@shape.y(0)}%">
+        <span
+          class="crossing"
+          class.falling={point.quantity < @line.quantity}
+          style.left="{@shape.x(point.quantity)}%"
+          style.top="{@shape.y(0)}%"
+        >
           <span>"{point.builder.name} at {measure(point.quantity, @line.unit)}"</span>
         </span>
       }
     </div>
-    <div class="ends"><span>{measure(@shape.from, @line.unit)}</span><span>{measure(@shape.to, @line.unit)}</span></div>
+    <div class="ends">
+      <span>{measure(@shape.from, @line.unit)}</span><span>{measure(@shape.to, @line.unit)}</span>
+    </div>
     <ul class="legend">
       for at, trace in @shape.traces key trace.builder.id {
-        <li class="series-{at + 1}">
-          {trace.builder.name}
-        </li>
+        <li class="series-{at + 1}">{trace.builder.name}</li>
       }
     </ul>
   </figure>
@@ -46,7 +53,13 @@ view Traces(shape: Plot) {
   <svg viewBox="0 0 100 100" preserveAspectRatio="none" aria-hidden="true">
     <rect x="0" y="{shape.y(0)}" width="100" height="{100.0 - shape.y(0)}"/>
     for at, trace in shape.traces key trace.builder.id {
-      <line class="series-{at + 1}" x1="0" y1="{shape.y(trace.start)}" x2="100" y2="{shape.y(trace.end)}"/>
+      <line
+        class="series-{at + 1}"
+        x1="0"
+        y1="{shape.y(trace.start)}"
+        x2="100"
+        y2="{shape.y(trace.end)}"
+      />
     }
   </svg>
 }

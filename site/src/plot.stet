@@ -1,6 +1,6 @@
 // The shape of one line's chart. Each bid is drawn by how much more it costs than today's cheapest,
 // so that one is the level line, and whatever dips below it has overtaken it.
-import ../../share/job { Hundredths, Quantity }
+import ../../share/job { Hundredths, Quantity, nearest_quantity }
 import ../../share/money { Money }
 import ../../share/ranking { Builder, Ranked }
 import ../../share/tipping { Varied }
@@ -17,11 +17,15 @@ pub data Plot { from: Quantity, to: Quantity, low: Money, high: Money, traces: L
 pub fn of(risk: Risk, ranking: [Ranked]) -> Plot {
   varied = Varied { line: risk.row.at, estimate: risk.row.line.quantity }
   reach = reach_of(risk)
-  (from, to) = (within_limits(varied.estimate - reach), within_limits(varied.estimate + reach))
+  (from, to) =
+    (nearest_quantity(varied.estimate - reach), nearest_quantity(varied.estimate + reach))
 
   var traces = List<Trace>()
   for place, bid in ranking {
-    if place >= usual_bids and not risk.points().any(point => point.builder == bid.builder) { continue }
+    if place >= usual_bids and not risk.points().any(point => point.builder == bid.builder) {
+      continue
+    }
+
     start = varied.total_at(bid, from) - varied.total_at(ranking[0], from)
     end = varied.total_at(bid, to) - varied.total_at(ranking[0], to)
     traces.push(Trace { builder: bid.builder, start, end })
@@ -37,8 +41,6 @@ fn reach_of(risk: Risk) -> Hundredths {
   point = risk.nearest() else return estimate
   max((point.quantity - estimate).abs() * 3, estimate.div(10, :up))
 }
-
-fn within_limits(quantity: Hundredths) -> Quantity { Quantity(quantity.clamp(0, 10_000_000)) }
 
 // The percentage of the way from the left edge.
 pub fn Plot.x(self, quantity: Quantity) -> F64 {

@@ -14,7 +14,12 @@ pub view TippingView(ranking: List<Ranked>, lines: List<Risk>) {
   live columns = [
     words("work", "Work"),
     words("down", "If it falls to"),
-    data_table.column("range", "Where {@leader} stays cheapest", cell_class: "wide-only", has_data: false),
+    data_table.column(
+      "range",
+      "Where {@leader} stays cheapest",
+      cell_class: "wide-only",
+      has_data: false,
+    ),
     words("up", "If it rises to"),
   ]
 
@@ -34,7 +39,15 @@ pub view TippingView(ranking: List<Ranked>, lines: List<Risk>) {
   >
     view cell(risk, field) {
       match field {
-        "work" => <button class="plain" aria-label="Chart line {risk.row.at + 1}" aria-pressed={@chosen == risk.row.at} on.click={@chosen = risk.row.at; Window.focus("chart")}>
+        "work" => <button
+          class="plain"
+          aria-label="Chart line {risk.row.at + 1}"
+          aria-pressed={@chosen == risk.row.at}
+          on.click={
+            @chosen = risk.row.at
+            Window.focus("chart")
+          }
+        >
           <LineName row={risk.row} shows_estimate/>
         </button>
         "down" => <Point risk={risk} point={risk.down}/>
@@ -43,7 +56,9 @@ pub view TippingView(ranking: List<Ranked>, lines: List<Risk>) {
       }
     }
   </PlainTable>
-  <small class="muted wide-only">"Each bar runs from nothing to twice the estimate. It's blue where {@leader} stays cheapest."</small>
+  <small class="muted wide-only">
+    "Each bar runs from nothing to twice the estimate. It's blue where {@leader} stays cheapest."
+  </small>
 }
 
 view Point(risk: Risk, point: Tipping?) {

@@ -1,0 +1,126 @@
+// Ranks the bids again at whatever quantities an officer tries. Nothing here is saved.
+import locale
+import ../../share/job { Job, Quantity }
+import ../../share/ranking { Offer, Ranked }
+import ../../share/scenario
+import ./figures { dollars }
+import ./job_view { LineName, PlacedLine }
+import ./plain_table { PlainTable, numbers, words }
+import ./standings_view { Place }
+
+const spreads: List<Int> = [5, 10, 25]
+
+// `tried` has a quantity for each line, or none for one that's left as estimated.
+pub view WhatIfView(
+  job: Job,
+  offers: List<Offer>,
+  estimated: List<Ranked>,
+  edit tried: List<Quantity?>,
+) {
+  live real: List<Quantity> =
+    List.filled_by(job.lines.size, at => @tried[at] else job.lines[at].quantity)
+  live columns = [
+    words("work", "Work"), words("change", "Change"), numbers("real", "Real quantity"),
+  ]
+
+  fn try_worst_case(percent: Int) {
+    @tried =
+      scenario.worst_case(job.quantities(), estimated, percent).map(quantity => some(quantity))
+  }
+
+  <header>
+    <hgroup>
+      <h2>"What if the real quantities differ?"</h2>
+      <p>"Change as many lines as you like. The tender itself stays as it is."</p>
+    </hgroup>
+    <div class="row">
+      <span class="muted">"Worst case for {estimated[0].builder.name}"</span>
+      for percent in spreads key percent {
+        <button class="small" on.click={try_worst_case(percent)}>"±{percent}%"</button>
+      }
+      <button class="small ghost" on.click={@tried.fill(none)}>"Reset"</button>
+    </div>
+  </header>
+  <div class="what-if">
+    <PlainTable
+      rows={job_view.placed(job.lines)}
+      id_of={row => row.id()}
+      columns={@columns}
+      label="Real quantities"
+    >
+      view cell(row, field) {
+        match field {
+          "work" => <LineName row={row} shows_estimate/>
+          "change" => <ChangeSlider
+            row={row}
+            real={@real[row.at]}
+            on.slide={@tried[row.at] = value}
+          />
+          else => <div class="entry">
+            <input
+              class="figure"
+              aria-label="Real quantity {row.at + 1}"
+              inputmode="decimal"
+              placeholder="{locale.number(row.line.quantity)}"
+              value={edit @tried[row.at]}
+            />
+          </div>
+        }
+      }
+    </PlainTable>
+    <NewRanking estimated={estimated} real={ranking.rank(@real, offers)}/>
+  </div>
+}
+
+view ChangeSlider(row: PlacedLine, real: Quantity, on.slide: Quantity) {
+  live estimate = row.line.quantity
+  live percent = (100.0 * F64(real - @estimate) / F64(@estimate)).round().to_int() else 0
+
+  <span class="slider">
+    <input
+      type="range"
+      aria-label="Change to line {row.at + 1}"
+      min="-100"
+      max="100"
+      value={min(@percent, 100)}
+      on.input={on.slide(scenario.changed_by(@estimate, value))}
+    />
+    <span class="figure" class.muted={@percent == 0}>
+      if @percent > 0 { "+{@percent}%" } else { "{@percent}%" }
+    </span>
+  </span>
+}
+
+fn headline(leader: Ranked, real: [Ranked]) -> Text {
+  cheapest = real.filter(bid => bid.total == real[0].total)
+  if cheapest.size > 1 {
+    return "{locale.list(cheapest.map(bid => bid.builder.name))} would tie"
+  }
+
+  if cheapest[0].builder == leader.builder { return "{leader.builder.name} stays cheapest" }
+  "{cheapest[0].builder.name} would be cheapest"
+}
+
+view NewRanking(estimated: List<Ranked>, real: List<Ranked>) {
+  live leader = estimated[0]
+  live leader_now =
+    real.first_where(bid => bid.builder == @leader.builder) else panic("the same bids are ranked")
+  live overpaid = @leader_now.total - real[0].total
+
+  <aside class="card new-ranking" class.caution={@overpaid > 0}>
+    <div role="status">
+      <h3>{headline(@leader, real)}</h3>
+      if @overpaid > 0 {
+        <p>"Choosing {@leader.builder.name} would cost the town {dollars(@overpaid)} more."</p>
+      }
+    </div>
+    <ol class="list">
+      for bid in real key bid.builder.id {
+        <li>
+          <span class="placed"><Place place={bid.place_in(real)}/>"{bid.builder.name} "</span>
+          <b class="end number">{dollars(bid.total)}</b>
+        </li>
+      }
+    </ol>
+  </aside>
+}
