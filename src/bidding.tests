@@ -181,3 +181,17 @@ test "a bid is sealed whatever the network does, and unsent prices outlast a rel
     expect table_rows(tab, "main")[0].ends_with("| 4 | Complete")
   })
 }
+
+test "a column of prices is pasted down the lines, unless it's too long" with test_tabs {
+  play(() => {
+    (id, ann) = (published(officer()), joined("ann"))
+    tab = ann.open_tab("/tenders/{id}/bid")
+    column = "$18.00\n\n118.35\n$2,400.00\n"
+    tab.paste("Price 2", column)
+    expect tab.is_visible("That's more prices than there are lines from here down.")
+    tab.paste("Price 1", column)
+    tab.click("Seal my bid")
+    tab.click("Seal it anyway")
+    expect own_prices(ann, id) == [18, none, 118.35, 2400]
+  })
+}

@@ -12,6 +12,7 @@ import ./figures { dollars }
 import ./job_view { PricedLines }
 import ./layout { Shell }
 import ./own_bid
+import ./pasting
 import ./tender_screen { TenderHeading }
 
 view BidScreen(id: Text) at "/tenders/{id}/bid" in Shell {
@@ -42,6 +43,17 @@ view BidForm(notice: Notice, own: OwnBid) {
   live prices = own_bid.prices_for(notice.job, @typed)
   live missing = @prices.count(price => price is none)
 
+  fn paste_down(first: Size, event: TextEvent) {
+    column = pasting.price_column(event.text)
+    if column.is_empty() { return }
+    event.prevent_default()
+    if first + column.size > @draft.size {
+      return toasts.show("That's more prices than there are lines from here down.", kind: :error)
+    }
+
+    for offset, price in column { editing.enter(edit @draft[first + offset].price, price) }
+  }
+
   fn seal(change: calls.Edit<List<Entry>>) {
     if 0 < @missing < @prices.size and not await confirm_incomplete(@missing) { return }
     await Server.bidding.seal(notice.id, @decision.seen, change)
@@ -51,7 +63,7 @@ view BidForm(notice: Notice, own: OwnBid) {
 
   <form class="wide-form" edits={edit @draft} key={notice.id} on.submit={await seal(form)}>
     <p class="muted prose">
-      "Give a price for one unit of each line. Nobody else can see your prices before the deadline, and you can change them until then."
+      "Give a price for one unit of each line, or paste a column of them from a spreadsheet. Nobody else can see your prices before the deadline, and you can change them until then."
       if own.sealed_at is not none { " Your sealed bid stands until you seal a new one." }
     </p>
     <PricedLines job={notice.job} prices={@prices}>
@@ -64,6 +76,7 @@ view BidForm(notice: Notice, own: OwnBid) {
             inputmode="decimal"
             autocomplete="off"
             value={edit @draft[at].price}
+            on.paste={paste_down(at, event)}
           />
         </div>
       }

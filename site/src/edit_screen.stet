@@ -5,7 +5,9 @@ import icons { Icon }
 import router
 import extra/sortable { Sortable }
 import ../../share/job { Line, Lines, max_lines }
+import ./form_dialog { FormButtons, FormDialog }
 import ./layout { Field, Shell }
+import ./pasting
 import ../../src/drafting
 
 const usual_units: List<Text> = ["m", "m²", "m³", "t", "kg", "each", "hour", "day", "lump sum"]
@@ -13,6 +15,7 @@ const usual_units: List<Text> = ["m", "m²", "m³", "t", "kg", "each", "hour", "
 view EditScreen(id: Text) at "/tenders/{id}/edit" in Shell {
   live job = await Server.drafting.job_to_edit(id)
   var draft = Draft.of(@job)
+  var is_pasting = false
 
   <title>"Edit {@job.title}"</title>
   <h1>"Describe the job"</h1>
@@ -32,7 +35,7 @@ view EditScreen(id: Text) at "/tenders/{id}/edit" in Shell {
         <textarea rows="3" value={edit @draft.scope}></textarea>
       </label>
     </div>
-    <LinesEditor lines={edit @draft.lines}/>
+    <LinesEditor lines={edit @draft.lines} on.ask_to_paste={@is_pasting = true}/>
     <drafts.Autosave name="job"/>
     <footer>
       <button
@@ -47,9 +50,32 @@ view EditScreen(id: Text) at "/tenders/{id}/edit" in Shell {
       <button class="primary">"Save"</button>
     </footer>
   </form>
+  if @is_pasting {
+    <PasteDialog
+      on.rows={
+        pasting.add_lines(edit @draft.lines, value)
+        @is_pasting = false
+      }
+      on.close={@is_pasting = false}
+    />
+  }
 }
 
-view LinesEditor(edit lines: Draft<Lines>) {
+view PasteDialog(on.rows: Text, on.close) {
+  fn accept(rows: Text) { on.rows(rows) }
+
+  <FormDialog title="Lines from a spreadsheet" on.close={on.close()}>
+    <form on.submit={accept(form)}>
+      <label>
+        "Copy three columns, with the work, the quantity and the unit, and paste them here."
+        <textarea name="rows" rows="6" required></textarea>
+      </label>
+      <FormButtons accept="Add these lines" on.close={on.close()}/>
+    </form>
+  </FormDialog>
+}
+
+view LinesEditor(edit lines: Draft<Lines>, on.ask_to_paste) {
   live ids = @lines.map(line => line.id.value() else 0)
 
   fn add_line() {
@@ -87,6 +113,9 @@ view LinesEditor(edit lines: Draft<Lines>) {
   <div class="row">
     <button type="button" disabled={@lines.size >= max_lines} on.click={add_line()}>
       <Icon name={icons.plus}/>"Add a line"
+    </button>
+    <button type="button" class="ghost" on.click={on.ask_to_paste()}>
+      <Icon name={icons.clipboard_paste}/>"Paste from a spreadsheet"
     </button>
   </div>
 }
