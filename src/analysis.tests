@@ -96,6 +96,19 @@ test "changes of 5%, which are each safe, tip the result together" {
   })
 }
 
+test "the download has every price, amount, total and tipping point" {
+  play(() => {
+    tab = open_mill_road()
+    tab.click("Unit prices")
+    tab.click("Download as CSV")
+    rows = tab.downloads()[0].text().replace("\"", "").lines().map(row => Text(row.trim()))
+    expect rows[0].contains("Unit,Dale: unit price,Dale: amount,Elm: unit price,Elm: amount,Birch")
+    expect rows[2]
+      == "2,Digging in rock,80.00,m³,150.00,12000.00,Missing,,140.00,11200.00,310.00,24800.00,155.00,12400.00,,,86.84,Birch"
+    expect rows[5] == ",Total,,,,106405.50,,Incomplete,,94698.18,,93536.00,,97520.95,,,,"
+  })
+}
+
 // Returns the headline when Ann and Bo have bid these prices.
 fn headline(anns: [Price?], bos: [Price?]) -> Text {
   olga = officer()

@@ -1,4 +1,6 @@
 // What officers see of an opened tender, a tab at a time.
+import browser
+import icons { Icon }
 import widgets/tabs
 import ../../share/flags { Percent }
 import ../../share/job { Job, Quantity }
@@ -6,6 +8,7 @@ import ../../share/ranking { Offer }
 import ../../src/opening
 import ./prices_view { PricesView }
 import ./risks
+import ./spreadsheet
 import ./tipping_view { TippingView }
 import ./verdict { Verdict }
 import ./what_if_view { WhatIfView }
@@ -42,6 +45,10 @@ view Findings(job: Job, offers: List<Offer>, edit tab: Tab) {
   var tolerance: Percent = 25
   var tried: List<Quantity?> = List.filled(job.lines.size, none)
 
+  fn download() {
+    Files.download(File([spreadsheet.bid_table(job, offers, @lines)], "{job.title}.csv"))
+  }
+
   match @tab {
     :summary => <Verdict ranking={@ranked} weakest={risks.weakest(@lines)}>
       if @ranked.size > 1 {
@@ -53,6 +60,8 @@ view Findings(job: Job, offers: List<Offer>, edit tab: Tab) {
     </p>
     :tipping => <TippingView ranking={@ranked} lines={@lines}/>
     :what_if => <WhatIfView job={job} offers={offers} estimated={@ranked} tried={edit @tried}/>
-    :prices => <PricesView job={job} offers={offers} ranking={@ranked} tolerance={edit @tolerance}/>
+    :prices => <PricesView job={job} offers={offers} ranking={@ranked} tolerance={edit @tolerance}>
+      <button on.click={download()}><Icon name={icons.download}/>"Download as CSV"</button>
+    </PricesView>
   }
 }

@@ -30,7 +30,13 @@ fn bid_columns(offers: [Offer], ranking: [Ranked], tolerance: Percent) -> List<B
   ranked + incomplete.map(offer => BidColumn { offer, total: none, odd: [] })
 }
 
-pub view PricesView(job: Job, offers: List<Offer>, ranking: List<Ranked>, edit tolerance: Percent) {
+pub view PricesView(
+  job: Job,
+  offers: List<Offer>,
+  ranking: List<Ranked>,
+  edit tolerance: Percent,
+  children: view(),
+) {
   live bids = bid_columns(offers, ranking, @tolerance)
   live flagged = @bids.sum(bid => bid.odd.size)
   live rows = job_view.placed(job.lines).map(line => PriceRow { line }) + [PriceRow { line: none }]
@@ -42,12 +48,15 @@ pub view PricesView(job: Job, offers: List<Offer>, ranking: List<Ranked>, edit t
       <h2>"{@flagged.with_noun("price is", "prices are")} far from the other bids"</h2>
       <p>"Each flag shows how far a price is from the middle of the other complete bids."</p>
     </hgroup>
-    <label class="inline">
-      "Flag beyond"
-      <select value={edit @tolerance}>
-        for percent in tolerances key percent { <option value="{percent}">"{percent}%"</option> }
-      </select>
-    </label>
+    <div class="row actions">
+      <label class="inline">
+        "Flag beyond"
+        <select value={edit @tolerance}>
+          for percent in tolerances key percent { <option value="{percent}">"{percent}%"</option> }
+        </select>
+      </label>
+      children()
+    </div>
   </header>
   <PlainTable
     rows={@rows}

@@ -1,0 +1,45 @@
+// The opened bids as a file for the town's records.
+import csv
+import ../../share/job { Job }
+import ../../share/money { Price }
+import ../../share/ranking { Offer }
+import ../../share/tipping { Tipping }
+import ./job_view { PlacedLine }
+import ./own_bid
+import ./risks { Risk }
+
+// There's a row for each line and one for the totals, and two columns for each bid.
+pub fn bid_table(job: Job, offers: [Offer], lines: [Risk]) -> Text {
+  var sheet = csv.Writer.for_people(',', [:general, :words, :general, :words])
+  names =
+    offers.flat_map(offer => ["{offer.builder.name}: unit price", "{offer.builder.name}: amount"])
+  sheet.write_row(
+    ["Line", "Work", "Quantity", "Unit"]
+      + names
+      + ["Tips if it falls to", "Cheapest then", "Tips if it rises to", "Cheapest then"]
+  )
+
+  for row in job_view.placed(job.lines) {
+    described = ["{row.at + 1}", row.line.work, "{row.line.quantity}", row.line.unit]
+    prices = offers.flat_map(offer => price_cells(row, offer.prices[row.at]))
+    risk = lines.get(row.at)
+    sheet.write_row(described + prices + tipping_cells(risk?.down) + tipping_cells(risk?.up))
+  }
+
+  totals = offers.flat_map(offer => [
+    "",
+    own_bid.total_of(job, offer.prices).map(total => "{total}") else "Incomplete",
+  ])
+  sheet.write_row(["", "Total", "", ""] + totals + ["", "", "", ""])
+  "\u{feff}{sheet.take_text()}"  // Excel needs this mark to read the file as UTF-8.
+}
+
+fn price_cells(row: PlacedLine, price: Price?) -> List<Text> {
+  given = price else return ["Missing", ""]
+  ["{given}", "{money.amount(row.line.quantity, given)}"]
+}
+
+fn tipping_cells(point: Tipping?) -> List<Text> {
+  found = point else return ["", ""]
+  ["{found.quantity}", found.builder.name]
+}
