@@ -76,10 +76,12 @@ hgroup > .row { margin-block-start: 0.5rem }
 
 /* Results */
 .placed { display: flex; align-items: center; gap: 0.7rem; font-weight: 500; overflow-wrap: anywhere }
+.placed small { display: block; font-weight: 400 }
 .place { display: inline-grid; flex: none; place-items: center; width: 1.7rem; height: 1.7rem; border-radius: 50%; background: var(--secondary); font-size: 0.85rem; font-weight: 600 }
 .place.first { background: var(--primary); color: var(--primary-foreground) }
 
-.analysis { --gap: 1.5rem }
+.analysis { gap: 1.75rem }
+.analysis > .columns { column-gap: 2.5rem }
 .analysis > header { display: flex; flex-wrap: wrap; align-items: end; justify-content: space-between; gap: 0.75rem 2rem }
 label.inline { display: flex; align-items: center; gap: 0.5rem; white-space: nowrap }
 label.inline select { width: auto }

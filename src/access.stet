@@ -84,3 +84,7 @@ pub fn opened_bids(db: State, user: User, id: Str) -> List<(Text, Bid)> {
   keys = db.bids.all().under(id).keys()
   keys.filter_map(((_, builder_id)) => (copy builder_id, try unseal(db, user, id, builder_id)))
 }
+
+pub fn bidder_email(db: State, user: User, id: Str, builder_id: Str) -> Text? {
+  if is_officer(user) { unseal(db, user, id, builder_id)?.email } else { none }
+}

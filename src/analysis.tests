@@ -21,15 +21,16 @@ test "the officer is told which line would tip the result first, and sees every 
     expect verdict(tab) == [
       "Ash is cheapest, but not with 8.6% more “Digging in rock”",
       "At 86.84 m³ instead of 80 m³, Birch would be cheapest. No other line takes a smaller change.",
+      "Against the other bids, Ash is 42% low on “Digging in soil” and 107% high on “Digging in rock”.",
     ]
 
     // At 157.48 m of pipe, rounding to the cent leaves Ash and Birch equal.
     tab.click("See every line")
     expect table_rows(tab, ".tipping") == [
-      "1 Digging in soil 1,200 m³ | 1,083.78 m³ 9.7% less Birch is cheapest |  | No change",
-      "2 Digging in rock 80 m³ | No change |  | 86.84 m³ 8.6% more Birch is cheapest",
+      "1 Digging in soil 1,200 m³ | 1,083.78 m³ 9.7% less Birch is cheapest |  | No tipping point",
+      "2 Digging in rock 80 m³ | No tipping point |  | 86.84 m³ 8.6% more Birch is cheapest",
       "3 Concrete pipe 340.5 m | 157.47 m 53.8% less Birch is cheapest |  | 2,238.1 m 557.3% more Cedar is cheapest",
-      "4 Manholes 6 each | No change |  | No change",
+      "4 Manholes 6 each | No tipping point |  | No tipping point",
     ]
 
     expect tab.texts(css(".point .warning")) == ["9.7% less", "8.6% more"]

@@ -8,7 +8,14 @@ import ./account
 import ./state { State }
 
 // A line of the results, as it would be read out. An incomplete bid has no place and no total.
-pub data Standing { builder: Builder, place: Int?, total: Money?, is_own: Bool }
+// `email` is only for officers, who need it to tell two firms of one name apart.
+pub data Standing {
+  builder: Builder,
+  email: Text?,
+  is_own: Bool,
+  place: Int? = none,
+  total: Money? = none,
+}
 
 pub Standing is fields.Fields
 
@@ -16,20 +23,21 @@ pub Standing is fields.Fields
 export query standings(user: User, db: State, id: Text) -> List<Standing> {
   in_order = ranking_of(db, user, id)
   ranked = in_order.map(bid => Standing {
-    builder: bid.builder,
+    ..unranked(db, user, id, bid.builder),
     place: bid.place_in(in_order),
     total: bid.total,
-    is_own: bid.builder.id == user.id,
   })
 
-  incomplete = offers(db, user, id).filter(offer => not offer.is_complete()).map(offer => Standing {
-    builder: offer.builder,
-    place: none,
-    total: none,
-    is_own: offer.builder.id == user.id,
-  })
+  incomplete = offers(db, user, id).filter(offer => not offer.is_complete())
+  ranked + incomplete.map(offer => unranked(db, user, id, offer.builder))
+}
 
-  ranked + incomplete
+fn unranked(db: State, user: User, id: Str, builder: Builder) -> Standing {
+  Standing {
+    builder,
+    email: access.bidder_email(db, user, id, builder.id),
+    is_own: builder.id == user.id,
+  }
 }
 
 // Gives every bid's unit prices. It's empty until the opening.

@@ -46,6 +46,7 @@ test "an officer sees the unit prices side by side, with the odd ones flagged" w
   play(() => {
     olga = officer()
     tab = olga.open_tab("/tenders/{opened(olga)}")
+    expect table_rows(tab, ".standings")[0] == "1 Ash Ash@example.com | $93,536.00 | –"
     tab.click("Unit prices")
     expect tab.texts(css(".prices thead th")) == ["Work", "Ash", "Birch", "Cedar", "Dale", "Elm"]
     expect table_rows(tab, ".prices") == [
@@ -62,11 +63,12 @@ test "an officer sees the unit prices side by side, with the odd ones flagged" w
   })
 }
 
-test "a builder never gets the others' unit prices" with test_tabs {
+test "a builder never gets the others' unit prices or addresses" with test_tabs {
   play(() => {
     (id, birch) = (opened(officer()), signed_in("Birch"))
     expect birch.send(Server.opening.unit_prices(id)) fails e and e.kind is :forbidden
     tab = birch.open_tab("/tenders/{id}?tab=prices")
     expect tab.received_text().contains("118.35") and not tab.received_text().contains("109.9")
+    expect not tab.received_text().contains("@example.com")
   })
 }

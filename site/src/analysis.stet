@@ -50,7 +50,7 @@ view Findings(job: Job, offers: List<Offer>, edit tab: Tab) {
   }
 
   match @tab {
-    :summary => <Verdict ranking={@ranked} weakest={risks.weakest(@lines)}>
+    :summary => <Verdict ranking={@ranked} lines={@lines} tolerance={@tolerance}>
       if @ranked.size > 1 {
         <button on.click={@tab = :tipping}>"See every line"</button>
       }

@@ -47,6 +47,7 @@ view PlacedBuilder(standing: Standing) {
     <span>
       {standing.builder.name}
       if standing.is_own { " " <span class="badge primary">"You"</span> }
+      if standing.email is some(email) { " " <small class="muted">{email}</small> }
     </span>
   </span>
 }

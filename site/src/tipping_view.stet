@@ -69,7 +69,7 @@ view Point(risk: Risk, point: Tipping?) {
       <small class="muted">"{found.builder.name} is cheapest"</small>
     </span>
   } else {
-    <span class="muted">"No change"</span>
+    <span class="muted">"No tipping point"</span>
   }
 }
 

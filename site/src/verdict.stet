@@ -1,8 +1,10 @@
 // The answer to the officer's question, in a headline and a sentence.
 import icons { Icon }
 import locale
+import ../../share/flags { Percent }
 import ../../share/ranking { Ranked }
 import ./figures
+import ./prices_view
 import ./risks { Risk }
 
 data Finding { headline: Text, detail: Text, is_fragile: Bool = true }
@@ -42,12 +44,32 @@ fn finding(ranking: [Ranked], weakest: Risk?) -> Finding {
   }
 }
 
-pub view Verdict(ranking: List<Ranked>, weakest: Risk?, children: view()) {
-  live found = finding(ranking, weakest)
+// A long job may have many flags, and the rest are on their own tab.
+const flags_to_name = 3
+
+// Names the cheapest bid's flagged prices, since those are how a loaded bid shows.
+fn flags_sentence(ranking: [Ranked], lines: [Risk], tolerance: Percent) -> Text? {
+  leader = try ranking.first()
+  odd = flags.odd_prices(leader, ranking, tolerance)
+  if odd.is_empty() { return none }
+  var named = odd[..min(odd.size, flags_to_name)].map(price => {
+    "{prices_view.distance(leader.prices[price.line], price)} on “{lines[price.line].row.line.work}”"
+  })
+
+  if odd.size > named.size { named.push("flagged on {odd.size - named.size} more") }
+  "Against the other bids, {leader.builder.name} is {locale.list(named)}."
+}
+
+pub view Verdict(ranking: List<Ranked>, lines: List<Risk>, tolerance: Percent, children: view()) {
+  live found = finding(ranking, risks.weakest(lines))
 
   <div class="panel verdict" class.caution={@found.is_fragile}>
     <Icon name={icons.scale}/>
-    <div><h2>{@found.headline}</h2><p>{@found.detail}</p></div>
+    <div>
+      <h2>{@found.headline}</h2>
+      <p>{@found.detail}</p>
+      if flags_sentence(ranking, lines, tolerance) is some(sentence) { <p>{sentence}</p> }
+    </div>
     children()
   </div>
 }
