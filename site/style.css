@@ -71,6 +71,10 @@ hgroup > .row { margin-block-start: 0.5rem }
 .entry { display: inline-grid; justify-items: end; white-space: normal }
 .entry input { width: 8.5rem }
 .total-bar { position: sticky; inset-block-end: 0; z-index: 2; align-items: center; padding-block: 0.75rem; background: var(--background) }
+@media (max-width: 48rem) {
+  .total-bar { inset-block-end: 3.5rem }  /* The nav is at the bottom here. */
+  .bid-total { flex-basis: 100% }
+}
 .bid-total { margin: 0 auto 0 0; color: var(--muted-foreground) }
 .bid-total b { font: 600 1.5rem var(--font-heading); color: var(--foreground) }
 
@@ -86,7 +90,8 @@ hgroup > .row { margin-block-start: 0.5rem }
 label.inline { display: flex; align-items: center; gap: 0.5rem; white-space: nowrap }
 label.inline select { width: auto }
 .line-name small { display: block }
-.prices td:first-child { min-width: 12rem }
+.prices tbody :is(td, th):first-child { min-width: min(14rem, 38vw) }
+.prices thead th { white-space: normal }
 .price .badge { margin-inline-end: 0.25rem }
 
 /* Tipping points */
@@ -107,6 +112,8 @@ label.inline select { width: auto }
 .new-ranking.caution { border-color: var(--warning-mark); background: var(--warning-soft) }
 .new-ranking h3 { font: 600 1.25rem/1.3 var(--font-heading) }
 .new-ranking [role=status] { min-height: 4.5rem }
+.new-ranking li { flex-wrap: nowrap; align-items: center }
+.new-ranking li > b { align-self: center; margin-block: 0 }
 .new-ranking p { margin-block: 0.25rem 0 }
 @media (max-width: 56rem) {
   .what-if { grid-template-columns: minmax(0, 1fr) }

@@ -62,6 +62,7 @@ view BidForm(notice: Notice, own: OwnBid) {
   }
 
   <form class="wide-form" edits={edit @draft} key={notice.id} on.submit={await seal(form)}>
+    if not notice.job.scope.is_blank() { <p class="prose">{notice.job.scope}</p> }
     <p class="muted prose">
       "Give a price for one unit of each line, or paste a column of them from a spreadsheet. Nobody else can see your prices before the deadline, and you can change them until then."
       if own.sealed_at is not none { " Your sealed bid stands until you seal a new one." }

@@ -1,5 +1,5 @@
 import fields
-import extra/data_table { Column }
+import extra/data_table { Column, Query }
 
 // A table that shows all of its rows, in the order that they're given. Every row is drawn, so that
 // a form has all of its fields and a printout has every line.
@@ -12,16 +12,17 @@ pub view PlainTable<T: fields.Fields + Owned + Copy>(
   cards: Bool = true,
   ...div,
 ) {
-  live table = data_table.table(rows, id_of, columns, is_paged: false)
+  live one_page = Query { page_size: max(rows.size, 1) }
+  live table = data_table.table(rows, id_of, columns, @one_page)
 
   <div ...>
-    <data_table.Table table={@table} label={label} cards={cards}>
-      view body() {
-        for index, row in @table.page key row.id {
-          <data_table.TableRow table={@table} index={index} row={row} cell={cell}/>
-        }
-      }
-    </data_table.Table>
+    <data_table.Table
+      table={@table}
+      label={label}
+      cards={cards}
+      cell={cell}
+      class.pin-first={not cards}
+    />
   </div>
 }
 

@@ -1,0 +1,41 @@
+// The largest job and the largest figures, from the officer's form through to the opening.
+import calls { Edit }
+import test_tabs { css }
+import server/scenarios { wait }
+import ../share/job { Job, Line, max_lines }
+import ../share/money { Price }
+import ./account { joined }
+import ./main { play }
+import ./scenes { officer, published, seal }
+import ./drafting
+
+with scenarios
+
+fn largest_job() -> Job {
+  work = "🚧".repeat(200)
+  Job {
+    title: "Dam",
+    lines: List.filled_by(max_lines, id => Line { id, work, quantity: 9_999_999.99, unit: "m³" }),
+  }
+}
+
+test "the largest job is saved, priced and compared to the cent" with test_tabs {
+  set_time_limit(3m)
+  play(() => {
+    olga = officer()
+    id = published(olga, job: largest_job())
+    _ = olga.send(Server.drafting.save(id, Edit.of(largest_job(), largest_job())))
+    var prices: List<Price?> = List.filled(max_lines, some(Price(9_999_999.99)))
+    seal(joined("Ann"), id, prices)
+    (prices[0], prices[299]) = (9_999_999.97, 10_000_000)
+    seal(joined("Bo"), id, prices)
+    wait(25h)
+
+    tab = olga.open_tab("/tenders/{id}")
+    expect tab.texts(css(".standings b"))
+      == ["$29,999,999,939,900,000.00", "$29,999,999,940,000,000.00"]
+    expect tab.has_text(css(".verdict"), "At 4,999,999.83 m³ instead of 9,999,999.99 m³, Ann would")
+    tab.click("Tipping points")
+    expect tab.count(css(".tipping tbody tr")) == max_lines
+  })
+}
