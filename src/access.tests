@@ -1,11 +1,16 @@
+import calls { Edit, Seen }
 import server/access_test { Customer }
-import server/scenarios { anonymous, wait }
+import server/request_search
+import server/scenarios { TestClient, anonymous, wait }
 import server/two_worlds
 import ./account { joined, signed_in }
 import ./main { play }
 import ./people { invited }
-import ./scenes { officer, published, seal, sealing }
+import ./scenes { mill_road, officer, published, seal, sealing }
 import ./running
+import ./bidding
+import ./drafting
+import ./opening
 
 // This fails if a user can see or change what's another's, or use what's only for staff. It finds
 // each export by itself, so keep it when you replace the example. If the app is meant to share
@@ -49,9 +54,12 @@ test "a builder can't tell whether anyone else has bid" with scenarios {
   set_time_limit(5m)
   two_worlds.run(play, worlds => {
     (id, ann, bo) = (published(officer()), joined("ann"), joined("bo"))
-    _ = worlds.secretly(owner: ann, outsiders: [bo], () => ann.post_call(sealing(ann, id, [
+    _ = worlds.secretly(owner: ann, outsiders: [copy bo], () => ann.post_call(sealing(ann, id, [
       10, 20, 30, 40,
     ])))
+
+    seal(bo, id, [15, 25, 35, 45])
+    bo.send(Server.bidding.withdraw(id, Seen.of(bo.send(Server.bidding.mine(id)))))
   })
 }
 
@@ -68,6 +76,11 @@ test "only officers can tell what a builder's email address is" with scenarios {
   })
 }
 
+test "no request breaks a rule, or gets a 500" (seed: request_search.Seed) with scenarios {
+  set_time_limit(5m)
+  request_search.run(play, seed, set_up_users)
+}
+
 // List what a lower role may use after `except`, so that a route that's added later is refused too.
 const only_for_admins = """
   /_calls/people/* except /_calls/people/list /_calls/people/invite /_calls/people/withdraw
@@ -81,7 +94,7 @@ fn set_up_users(name: Str) -> Customer {
   expect signed_out.post("/_calls/sign_out", "").status() == 204
   ((clerk, _), (leaver, leaver_id)) =
     (invited("clerk-{name}", :officer), invited("left-{name}", :officer))
-  seal(user, published(admin), [10, 20, 30, 40])
+  run_tenders(admin, user)
   Customer {
     people: [user],
     staff: [copy admin, copy clerk],  // They may see every user's data.
@@ -91,4 +104,24 @@ fn set_up_users(name: Str) -> Customer {
     refused: [(signed_out, "/_calls/account/my_name"), (clerk, only_for_admins)],
     leavers: [(leaver, admin.new_call(Server.people.set_disabled(leaver_id, true)))],
   }
+}
+
+// Takes tenders through each step, so that the tests above have a request of each kind to vary.
+fn run_tenders(admin: TestClient, builder: TestClient) {
+  admin.send(
+    Server.drafting.delete(admin.send(Server.drafting.start(mill_road())), Seen.of(mill_road()))
+  )
+  (awarded, rejected) = (published(admin, due_in: 3s), published(admin, due_in: 3s))
+  seal(builder, awarded, [10, 20, 30, 40])
+  wait(4s)
+  winner = copy admin.send(Server.opening.standings(awarded))[0].builder
+  admin.send(Server.running.award(awarded, winner.id, none))
+  admin.send(Server.running.reject(rejected, "Nobody bid."))
+
+  _ = admin.send(Server.drafting.start(mill_road()))
+  id = published(admin)
+  _ = admin.send(Server.drafting.save(id, Edit.of(mill_road(), mill_road())))
+  seal(builder, id, [10, 20, 30, 40])
+  builder.send(Server.bidding.withdraw(id, Seen.of(builder.send(Server.bidding.mine(id)))))
+  seal(builder, id, [10, 20, 30, 40])
 }

@@ -4,6 +4,7 @@ import ./account { joined }
 import ./main { play }
 import ./scenes { mill_road, officer, table_rows }
 import ./tenders
+import ./running
 
 with scenarios
 
@@ -78,11 +79,13 @@ test "one officer's edit doesn't overwrite or delete another's" {
   })
 }
 
-test "a builder can't see or write a draft" {
+test "a builder can't see, write or publish a draft" {
   play(() => {
     (id, ann) = (officer().send(Server.drafting.start(mill_road())), joined("ann"))
     expect ann.send(Server.tenders.list()).is_empty()
     expect ann.send(Server.tenders.one(id)) fails e and e.kind is :not_found
     expect ann.send(Server.drafting.start(mill_road())) fails e and e.kind is :forbidden
+    expect ann.send(Server.running.publish(id, Seen.of(mill_road()), Clock.now() + 1h)) fails e
+      and e.kind is :forbidden
   })
 }

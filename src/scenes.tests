@@ -26,10 +26,10 @@ pub fn mill_road() -> Job {
 
 pub fn officer(name: Str = "olga") -> TestClient { invited(name, :officer).0 }
 
-// Publishes the job with a deadline that's a day away, and returns the tender's id.
-pub fn published(by: TestClient, job: Job = mill_road()) -> Text {
+// Publishes the job, and returns the tender's id.
+pub fn published(by: TestClient, job: Job = mill_road(), due_in: Duration = 24h) -> Text {
   id = by.send(Server.drafting.start(job))
-  by.send(Server.running.publish(id, Seen.of(job), Clock.now() + 24h))
+  by.send(Server.running.publish(id, Seen.of(job), Clock.now() + due_in))
   id
 }
 
