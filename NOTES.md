@@ -25,13 +25,14 @@ The brief is silent on these. Each line says what the app does today.
 **Builders**
 - Anyone can join as a builder, under their firm's name. Builders see every published tender, and no drafts.
 - A builder can change or withdraw their bid until the deadline.
-- Until the opening, a builder can't tell whether anyone else has bid.
+- Until the opening, a builder isn't told whether anyone else has bid.
 - A price of $0.00 is a price. A blank is a missing one, and a bid needs at least one price.
+- Prices that are typed but not sealed stay on the builder's device until they sign out.
 - A bid is refused if the job has changed since the builder saw it.
 
 **Officers**
 - An admin is an officer who can also give out roles. Every officer can run every tender, unless they have a bid on it from when they were a builder.
-- Until the opening, an officer sees how many bids are in, but not whose.
+- Until the opening, an officer sees how many bids are in, but not whose. After it, they also see each bidder's email address.
 - A published tender can be corrected until its first bid, and its history says so.
 - A deadline is at most a year away. Bids open by themselves when it comes.
 - A tender that's canceled before its deadline is never opened.
@@ -40,4 +41,5 @@ The brief is silent on these. Each line says what the app does today.
 **Figures**
 - Prices are in dollars, up to $10,000,000 a unit. Quantities have up to two decimals, and go up to 10,000,000. A job has up to 300 lines.
 - A line's tipping point is the nearest quantity, above or below the estimate, at which another bid's total is lower than the cheapest bid's, while the other lines stay as estimated.
+- If bids are tied for cheapest, the tipping points are measured from one of them, and the summary says which.
 - Incomplete bids play no part in flags or tipping points.

@@ -35,7 +35,7 @@ fieldset[name=code] { display: contents }
 .wide-form { max-width: none }
 .prose { max-width: 70ch; white-space: pre-line; overflow-wrap: anywhere }
 .figure { text-align: end; font-variant-numeric: tabular-nums }
-.line-name { display: flex; gap: 0.6rem; overflow-wrap: anywhere }
+.line-name { display: flex; padding-block: 0.15rem; gap: 0.6rem; overflow-wrap: anywhere }
 .line-number { flex: none; min-width: 1.2em; color: var(--muted-foreground); font-weight: 400; font-variant-numeric: tabular-nums }
 .line-fields { display: grid; flex: 1; grid-template-columns: 1.5rem 1fr 10rem 8rem 2.25rem; align-items: baseline; gap: 0.5rem }
 .line-fields input { width: 100% }
@@ -65,11 +65,14 @@ hgroup > .row { margin-block-start: 0.5rem }
 .panel > svg { flex: none; width: 1.75rem; height: 1.75rem; color: var(--tone) }
 .panel > div { flex: 1 1 14rem; min-width: 0; overflow-wrap: anywhere }
 .panel h2 { margin: 0; font: 600 1.25rem/1.3 var(--font-heading) }
-.panel p { margin: 0.2rem 0 0 }
+.panel p { margin: 0.2rem 0 0; white-space: pre-line }
 
 /* Pricing */
 .entry { display: inline-grid; justify-items: end; white-space: normal }
-.entry input { width: 8.5rem }
+.entry input { width: 8.5rem; scroll-margin-block: 9rem }
+.entry .field-error { max-width: 11rem }
+.amount { display: inline-block; min-width: 6rem }
+form .prose { margin: 0 }
 .total-bar { position: sticky; inset-block-end: 0; z-index: 2; align-items: center; padding-block: 0.75rem; background: var(--background) }
 @media (max-width: 48rem) {
   .total-bar { inset-block-end: 3.5rem }  /* The nav is at the bottom here. */
@@ -91,7 +94,8 @@ label.inline { display: flex; align-items: center; gap: 0.5rem; white-space: now
 label.inline select { width: auto }
 .line-name small { display: block }
 .prices tbody :is(td, th):first-child { min-width: min(14rem, 38vw) }
-.prices thead th { white-space: normal }
+.prices thead th { padding-block: 0.4rem; vertical-align: bottom; white-space: normal; color: var(--foreground) }
+@media screen { .prices > * { max-height: 80dvh } }  /* The names then stay in view. */
 .price .badge { margin-inline-end: 0.25rem }
 
 /* Tipping points */
@@ -108,16 +112,16 @@ label.inline select { width: auto }
 .slider { display: flex; align-items: center; gap: 0.5rem }
 .slider input { flex: 1; min-width: 5rem }
 .slider > span { min-width: 3rem }
-.new-ranking { position: sticky; inset-block-start: 4.5rem; z-index: 2 }
+.new-ranking { position: sticky; inset-block-start: 4.5rem; max-height: calc(100dvh - 5.5rem); overflow: auto }
 .new-ranking.caution { border-color: var(--warning-mark); background: var(--warning-soft) }
 .new-ranking h3 { font: 600 1.25rem/1.3 var(--font-heading) }
 .new-ranking [role=status] { min-height: 4.5rem }
 .new-ranking li { flex-wrap: nowrap; align-items: center }
-.new-ranking li > b { align-self: center; margin-block: 0 }
+.new-ranking li > b { flex: none; align-self: center; margin-block: 0 }
 .new-ranking p { margin-block: 0.25rem 0 }
 @media (max-width: 56rem) {
   .what-if { grid-template-columns: minmax(0, 1fr) }
-  .new-ranking { position: static; order: -1 }
+  .new-ranking { position: static; order: -1; max-height: none }
 }
 
 @media print { .actions { display: none } }

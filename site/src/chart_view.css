@@ -17,11 +17,12 @@ line { stroke: var(--series); stroke-width: 2.5; vector-effect: non-scaling-stro
 .legend { display: flex; flex-wrap: wrap; justify-content: center; gap: 0.25rem 1.25rem; margin: 0; padding: 0; list-style: none }
 .legend li { display: flex; align-items: center; gap: 0.4rem; margin: 0 }
 .legend li::before { content: ""; width: 1rem; height: 3px; background: var(--series) }
+/* The palette's sixth color is too like its first. */
 .series-1 { --series: var(--chart-1) }
 .series-2 { --series: var(--chart-2) }
 .series-3 { --series: var(--chart-3) }
 .series-4 { --series: var(--chart-4) }
 .series-5 { --series: var(--chart-5) }
-.series-6 { --series: var(--chart-6) }
+.series-6 { --series: light-dark(#b83280, #f38bc4) }
 .series-7 { --series: var(--chart-7) }
 .series-8 { --series: var(--chart-8) }

@@ -34,7 +34,10 @@ pub view ChartView(risk: Risk, ranking: List<Ranked>) {
           style.left="{@shape.x(point.quantity)}%"
           style.top="{@shape.y(0)}%"
         >
-          <span>"{point.builder.name} at {measure(point.quantity, @line.unit)}"</span>
+          <span>
+            <span class="wide-only">"{point.builder.name} at "</span>
+            {measure(point.quantity, @line.unit)}
+          </span>
         </span>
       }
     </div>

@@ -87,11 +87,13 @@ pub view PricedLines(job: Job, prices: List<Price?>, price: view(PlacedLine)) {
         "work" => <LineName row={row}/>
         "estimate" => "{row.estimate()}"
         "price" => price(row)
-        else => if prices.get(row.at) is some(some(given)) {
-          {dollars(money.amount(row.line.quantity, given))}
-        } else {
-          "–"
-        }
+        else => <span class="amount">
+          if prices.get(row.at) is some(some(given)) {
+            {dollars(money.amount(row.line.quantity, given))}
+          } else {
+            "–"
+          }
+        </span>
       }
     }
   </PlainTable>

@@ -21,7 +21,7 @@ pub view PlainTable<T: fields.Fields + Owned + Copy>(
       label={label}
       cards={cards}
       cell={cell}
-      class.pin-first={not cards}
+      class.pin-first={not cards and columns.size > 2}
     />
   </div>
 }

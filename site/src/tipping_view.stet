@@ -14,12 +14,7 @@ pub view TippingView(ranking: List<Ranked>, lines: List<Risk>) {
   live columns = [
     words("work", "Work"),
     words("down", "If it falls to"),
-    data_table.column(
-      "range",
-      "Where {@leader} stays cheapest",
-      cell_class: "wide-only",
-      has_data: false,
-    ),
+    data_table.column("range", "Safe range", cell_class: "wide-only", has_data: false),
     words("up", "If it rises to"),
   ]
 
