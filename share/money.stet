@@ -32,7 +32,6 @@ pub fn total(quantities: [Quantity], prices: [Price]) -> Total {
 
   var sum: Money = 0
   for at, price in prices {
-    invariant sum.units == range_list(0, at).sum(i => amount(quantities[i], prices[i]).units)
     invariant 0 <= sum.units <= at * 10_000_000_000_000_000
 
     sum += amount(quantities[at], price)

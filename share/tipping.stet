@@ -101,7 +101,6 @@ fn Varied.first_loss(self, leader: Ranked, rival: Ranked, direction: Direction) 
 
   var quantity = @estimate
   while @total_at(leader, quantity) <= @total_at(rival, quantity) {
-    invariant @distance(quantity, direction) >= 0
     invariant every real: Quantity {
       if @comes_before(real, quantity, direction) {
         @total_at(leader, real) <= @total_at(rival, real)

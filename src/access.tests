@@ -4,13 +4,13 @@ import server/request_search
 import server/scenarios { TestClient, anonymous, wait }
 import server/two_worlds
 import ./account { joined, signed_in }
-import ./main { play }
-import ./people { invited }
-import ./scenes { mill_road, officer, published, seal, sealing }
-import ./running
 import ./bidding
 import ./drafting
+import ./main { play }
 import ./opening
+import ./people { invited }
+import ./running
+import ./scenes { mill_road, officer, published, seal, sealing }
 
 // This fails if a user can see or change what's another's, or use what's only for staff. It finds
 // each export by itself, so keep it when you replace the example. If the app is meant to share

@@ -1,12 +1,12 @@
 import test_tabs { BrowserTab, css }
 import server/scenarios { TestClient, becomes_true, wait }
 import ./account { joined, signed_in }
+import ./drafting
 import ./main { play }
 import ./people { invited }
+import ./running
 import ./scenes { mill_road, officer, published, seal, sealing, table_rows }
 import ./tenders
-import ./drafting
-import ./running
 
 with scenarios
 

@@ -2,9 +2,9 @@ import test_tabs { BrowserTab, css }
 import server/scenarios
 import ./account { joined }
 import ./main { play }
+import ./running
 import ./scenes { mill_road, officer, table_rows }
 import ./tenders
-import ./running
 
 with scenarios
 

@@ -5,9 +5,9 @@ import server/scenarios { wait }
 import ../share/job { Job, Line, max_lines }
 import ../share/money { Price }
 import ./account { joined }
+import ./drafting
 import ./main { play }
 import ./scenes { officer, published, seal }
-import ./drafting
 
 with scenarios
 

@@ -4,12 +4,12 @@ import test_tabs { css }
 import server/scenarios { kill, start, wait }
 import ./account { joined }
 import ./bidding { more_rock, own_prices }
-import ./main { play }
-import ./scenes { mill_road, officer, opened, published, seal, sealing }
 import ./drafting
-import ./tenders
+import ./main { play }
 import ./opening
 import ./running
+import ./scenes { mill_road, officer, opened, published, seal, sealing }
+import ./tenders
 
 with scenarios
 

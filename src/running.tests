@@ -2,9 +2,9 @@ import calls { Edit }
 import test_tabs { css }
 import server/scenarios { TestClient, kill, start, wait }
 import ./account { joined, signed_in }
+import ./drafting
 import ./main { play }
 import ./scenes { mill_road, officer, opened, published, table_rows }
-import ./drafting
 import ./tenders
 
 with scenarios

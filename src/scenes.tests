@@ -3,11 +3,11 @@ import calls { Edit, ExportCall, Seen }
 import test_tabs { BrowserTab, css }
 import server/scenarios { TestClient, wait }
 import ../share/job { Job, Line }
-import ./people { invited }
 import ../share/money { Price }
 import ./account { joined }
 import ./bidding { Entry }
 import ./drafting
+import ./people { invited }
 import ./running
 import ./tenders
 

@@ -5,10 +5,10 @@ import icons { Icon }
 import router
 import extra/sortable { Sortable }
 import ../../share/job { Line, Lines, max_lines }
+import ../../src/drafting
 import ./form_dialog { FormButtons, FormDialog }
 import ./layout { Field, Shell }
 import ./pasting
-import ../../src/drafting
 
 const usual_units: List<Text> = ["m", "m²", "m³", "t", "kg", "each", "hour", "day", "lump sum"]
 

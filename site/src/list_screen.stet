@@ -5,12 +5,12 @@ import router
 import extra/data_table { FilterOption }
 import ../../share/job { Job, Title }
 import ../../share/stage { Stage }
+import ../../src/account
+import ../../src/drafting
 import ../../src/tenders { Listed }
 import ./form_dialog { FormButtons, FormDialog }
 import ./layout { Field, Shell }
 import ./stage_badge { StageBadge }
-import ../../src/account
-import ../../src/drafting
 
 view ListScreen() at "/" in Shell {
   live listed = await Server.tenders.list()

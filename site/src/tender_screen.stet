@@ -2,6 +2,9 @@
 import icons { Icon }
 import locale
 import widgets/relative_time { RelativeTime }
+import ../../src/account
+import ../../src/bidding { OwnBid }
+import ../../src/opening { Standing }
 import ../../src/tenders { Notice }
 import ./analysis { Analysis, Tab }
 import ./deciding { Outcome }
@@ -12,9 +15,6 @@ import ./officer_actions { OfficerActions }
 import ./own_bid { OwnBidPanel }
 import ./stage_badge { StageBadge }
 import ./standings_view { StandingsView }
-import ../../src/bidding { OwnBid }
-import ../../src/opening { Standing }
-import ../../src/account
 
 view TenderScreen(id: Text, edit tab: Tab = :summary) at "/tenders/{id}" in Shell {
   live notice = await Server.tenders.one(id)
