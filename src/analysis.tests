@@ -24,6 +24,8 @@ test "the officer is told which line would tip the result first, and sees every 
       "Against the other bids, Ash is 42% low on “Digging in soil” and 107% high on “Digging in rock”.",
     ]
 
+    expect tab.count(css(".verdict.caution")) == 1
+
     // At 157.48 m of pipe, rounding to the cent leaves Ash and Birch equal.
     tab.click("See every line")
     expect table_rows(tab, ".tipping") == [
@@ -50,6 +52,7 @@ test "the chart starts on the weakest line, and draws each bid against the cheap
 
     // The chart spans from Dale's $16,152.70 more to Birch's $2,326.22 less. Birch starts at
     // $4,650.58 more.
+    expect tab.texts(css(".level")) == ["Same", "$16K more", "$2.3K less"]
     ends = ["y1", "y2"].map(name => tab.attribute(css("line.series-2"), name) else "")
     expect ends.map(end => end.to_float()) == [some(59.8), some(90.0)]
     expect tab.attribute(css("line.series-1"), "y1") == "79.9"
@@ -57,6 +60,21 @@ test "the chart starts on the weakest line, and draws each bid against the cheap
     tab.click("Chart line 4")
     expect tab.texts(css(".ends span")) == ["0 each", "12 each"]
       and tab.count(css(".crossing")) == 0
+  })
+}
+
+test "a line that tips both ways is charted round its nearer point" {
+  play(() => {
+    olga = officer()
+    id = published(olga)
+    seal(joined("Ann"), id, [10, 0, 0, 100])
+    seal(joined("Bo"), id, [9, 0, 0, 310])  // $60 more, and cheapest from 1,260.01 m³ of soil
+    seal(joined("Cy"), id, [11, 0, 0, 0])   // $600 more, and cheapest at 599.99 m³
+    wait(25h)
+    tab = olga.open_tab("/tenders/{id}?tab=tipping")
+    tab.click("Chart line 1")
+    expect tab.texts(css(".crossing")) == ["Bo at 1,260.01 m³"]
+    expect tab.texts(css(".ends span")) == ["1,019.97 m³", "1,380.03 m³"]
   })
 }
 

@@ -1,6 +1,7 @@
 import test_tabs { BrowserTab, css }
 import server/scenarios { TestClient, becomes_true, wait }
-import ./account { joined, signed_in }
+import ../share/job { Line }
+import ./account { joined, sign_in_by_form, signed_in }
 import ./drafting
 import ./main { play }
 import ./people { invited }
@@ -193,5 +194,34 @@ test "a column of prices is pasted down the lines, unless it's too long" with te
     tab.click("Seal my bid")
     tab.click("Seal it anyway")
     expect own_prices(ann, id) == [18, none, 118.35, 2400]
+  })
+}
+
+test "unsent prices are gone from a shared computer once their builder signs out" with test_tabs {
+  play(() => {
+    (id, ann) = (published(officer()), joined("ann"))
+    tab = ann.open_tab("/tenders/{id}/bid")
+    tab.type("Price 1", "4321.99")
+    wait(2s)
+    tab.set_allowed(:dialogs, true)
+    tab.click("Sign out")
+    sign_in_by_form(tab, "ann", "a-password")
+    tab.visit("/tenders/{id}/bid")
+    expect tab.value("Price 1") == "" and not tab.screen().contains("4321")
+  })
+}
+
+test "a line that's added while a builder is typing is shown as still to price" with test_tabs {
+  play(() => {
+    (olga, ann) = (officer(), joined("ann"))
+    id = published(olga)
+    tab = ann.open_tab("/tenders/{id}/bid")
+    type_prices(tab, ["10", "20", "30", "40"])
+    var job = mill_road()
+    job.lines[0] = Line { id: 5, work: "Fencing", quantity: 100, unit: "m" }
+    _ = olga.send(Server.drafting.save(id, Edit.of(mill_road(), job)))
+    wait(3s)
+    expect tab.value("Price 1") == "" and tab.value("Price 2") == "20"
+    expect tab.texts(css(".bid-total")) == ["1 line still to price"]
   })
 }

@@ -1,7 +1,10 @@
-import test_tabs { open_tab }
+import test_tabs { css, open_tab }
 import server/scenarios { anonymous }
-import ./account { join_by_form }
+import ./account { join_by_form, signed_in }
 import ./main { play }
+import ./scenes { mill_road, officer, opened, published, seal, table_rows }
+import ./drafting
+import ./opening
 
 with scenarios
 
@@ -13,5 +16,26 @@ test "a visitor sees no tenders until they have joined" with test_tabs {
     expect tab.is_visible("There are no tenders yet.") and not tab.is_visible("People")
     open_tab("/").click("Sign out")
     expect tab.is_visible("Sign in")
+  })
+}
+
+test "each tender has its own bids, in the list and at its opening" with test_tabs {
+  play(() => {
+    olga = officer()
+    first = opened(olga)
+    (ash, second) = (signed_in("Ash"), published(olga, job: Job { ..mill_road(), title: "Quay" }))
+    seal(ash, second, [1, 1, none, 1])
+    _ = olga.send(Server.drafting.start(Job { title: "Roof" }))
+
+    office = olga.open_tab("/")
+    expect table_rows(office, "main") == [
+      "Roof | Draft |  | 0 | ",
+      "Quay | Taking bids | Mar 3, 2027, 9:00 AM | 4 | 1",
+      "Mill Road storm drain | Opened | Mar 2, 2027, 9:00 AM | 4 | 5",
+    ]
+
+    expect ash.open_tab("/").texts(css(".status")) == ["Incomplete", "Complete"]
+    expect olga.send(Server.opening.standings(first)).size == 5
+    expect olga.send(Server.opening.unit_prices(second)).is_empty()
   })
 }
