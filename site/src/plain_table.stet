@@ -20,9 +20,14 @@ pub view PlainTable<T: fields.Fields + Owned + Copy>(
       table={@table}
       label={label}
       cards={cards}
-      cell={cell}
       class.pin-first={not cards and columns.size > 2}
-    />
+    >
+      view body() {
+        for index, row in @table.page key row.id {
+          <data_table.TableRow table={@table} index={index} row={row} cell={cell}/>
+        }
+      }
+    </data_table.Table>
   </div>
 }
 
