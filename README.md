@@ -4,7 +4,7 @@ A town officer lists the lines of a building job, and builders seal a unit price
 
     ADMIN_EMAIL=you@example.com ADMIN_PASSWORD=a-long-password stet run --watch
 
-Open http://127.0.0.1:8081 and sign in as that admin, who is an officer too. The server also starts with no settings, but then has nobody who can write a tender. Builders create their own accounts, with a code that `stet run` prints in place of mailing it. Admins make officers on the People screen, and can demote or disable each other. `stet prove` and `stet test` check it, and need Node 22.15 or later, and Chromium.
+Open http://127.0.0.1:8081 and sign in as that admin, who is an officer too. The server also starts with no settings, but then has nobody who can write a tender. Builders create their own accounts, with a code that `stet run` prints in place of mailing it. Admins make officers on the People screen, and can demote or disable each other. `stet prove` and `stet test` check it, and need Node 22.15 or later and Chromium, and Python 3 with `--scripts`.
 
 ## What's proved
 For every change that the server can make (src/state.stet and src/rules.stet):
