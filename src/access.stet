@@ -67,7 +67,12 @@ pub fn bid_count(db: State, user: User, id: Str) -> Int? {
 pub fn unseal(db: State, user: User, id: Str, builder_id: Str) -> Bid? {
   // Until a tender has been opened, a bid is only given to its own builder.
   claim if result is not none and builder_id != user.id {
-    db.tenders.row(id)?.stage is some(:opened | :awarded | :rejected)
+    db.is_opened(id)
+  }
+
+  // A builder always gets their own bid, and an opening keeps none back.
+  claim if builder_id == user.id or db.is_opened(id) {
+    result?.prices == db.prices_of(id, builder_id)
   }
 
   if builder_id != user.id and not (try db.tenders.get(id)).stage.is_opened() { return none }
@@ -80,6 +85,18 @@ pub fn own_bid(db: State, user: User, id: Str) -> Bid? { unseal(db, user, id, us
 // Returns every bid on a tender with its builder's id, or nothing until they've been opened. Only
 // officers may be sent the prices.
 pub fn opened_bids(db: State, user: User, id: Str) -> List<(Text, Bid)> {
+  claim if succeeds {
+    every (builder_id, bid) in result { db.prices_of(id, builder_id) == bid.prices }
+  }
+
+  claim if succeeds and db.is_opened(id) {
+    every builder_id: Text {
+      if db.prices_of(id, builder_id) is not none {
+        any (listed_id, _) in result { listed_id == builder_id }
+      }
+    }
+  }
+
   if not tender(db, user, id).stage.is_opened() { return [] }
   keys = db.bids.all().under(id).keys()
   keys.filter_map(((_, builder_id)) => (copy builder_id, try unseal(db, user, id, builder_id)))

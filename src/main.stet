@@ -19,7 +19,11 @@ import ./state { database }
 
 // Only these can look inside a saved bid, and the rules return nothing. This doesn't cover a copy
 // of its prices.
-claim never uses private_rows.read_as except [access.unseal, state.State.rules]
+claim never uses private_rows.read_as except [
+  access.unseal,
+  state.State.rules,
+  state.State.invariants,
+]
 
 fn main() {
   system.private_file_modes()  // so that this machine's other users can't read what it saves

@@ -50,6 +50,11 @@ pub fn ranking_of(db: State, user: User, id: Str) -> List<Ranked> {
 }
 
 fn offers(db: State, user: User, id: Str) -> List<Offer> {
+  // This is what `ranking.rank` requires, here and on the page.
+  claim if succeeds and db.is_valid() {
+    every offer in result { offer.prices.size == db.tenders.row(id)?.job.lines.size }
+  }
+
   access.opened_bids(db, user, id).map(((builder_id, bid)) => Offer {
     builder: Builder { id: builder_id, name: account.name_of(db, builder_id) },
     prices: bid.prices,

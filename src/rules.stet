@@ -1,6 +1,7 @@
 // The tests behind `State.rules`. Each compares the data before and after one change, where `was`
 // is none for a row that's being added, and `next` for one that's being removed. The mutations
 // don't call these, so a slip in one of them is caught here.
+import server/private_rows
 import server/saved_state { Tx }
 import ./roles { Role }
 import ./state { State }
@@ -63,16 +64,30 @@ pub fn stays_locked(before: State, after: State) -> Bool {
     next is none or is_locked_as_it_was(before.tenders.get(id), after.tenders.get(id))
   })
 
-  locks_hold = after.tenders.all_changes(before.tenders, (_, was, next) => {
+  bids_lock and locks_hold(before, after)
+}
+
+fn locks_hold(before: State, after: State) -> Bool {
+  after.tenders.all_changes(before.tenders, (_, was, next) => {
     was?.is_locked != true or is_locked_as_it_was(was, next)
   })
-
-  bids_lock and locks_hold
 }
 
 fn is_locked_as_it_was(was: Tender?, next: Tender?) -> Bool {
   (some(before), some(after)) = (was, next) else return false
   after.is_locked and after.job == before.job
+}
+
+// Ranking takes this for granted. It could be broken by saving a bid, or by changing its job.
+pub fn bids_fit(before: State, after: State) -> Bool {
+  locks_hold(before, after)
+    and after.bids.all_changes(before.bids, (key, _, next) => next is none or fits(after, key))
+}
+
+fn fits(db: State, key: (Text, Text)) -> Bool {
+  tender = db.tenders.get(key.0) else return false
+  bid = db.bids.get(key)?.read(private_rows.read_as(key.1)) else return false
+  tender.is_locked and bid.prices.size == tender.job.lines.size
 }
 
 pub fn bid_by_builder(before: State, after: State, tx: Tx) -> Bool {

@@ -101,4 +101,34 @@ pub State is saved_state.Stored {
 
     tx.guard_rule("only a complete bid wins", complete_bid_wins)
   }
+
+  // This runs after every change too, and on all the rows when a new release first starts.
+  fn invariants(before: State, after: State, edit checks: saved_state.Checks) {
+    bids_fit = checks.keeps_rule("a bid has an entry for each line", rules.bids_fit(before, after))
+    proved require bids_fit
+
+    proved require if before.is_valid() and checks.have_passed() { after.is_valid() }
+  }
 }
+
+// The prices that are saved for a builder's bid, whoever may see them. Only claims can call this.
+pub spec fn State.prices_of(self, id: Text, builder_id: Text) -> List<Price?>? {
+  (try @bids.row((id, builder_id))).read(private_rows.read_as(builder_id))?.prices
+}
+
+pub spec fn State.is_opened(self, id: Text) -> Bool {
+  @tenders.row(id)?.stage is some(:opened | :awarded | :rejected)
+}
+
+// Every saved bid is its builder's, and has an entry for each line of a job that's locked.
+pub spec fn State.is_valid(self) -> Bool {
+  every id: Text, builder_id: Text {
+    if @bids.row((id, builder_id)) is not none {
+      @tenders.row(id) is some(tender)
+        and tender.is_locked
+        and @prices_of(id, builder_id)?.size == tender.job.lines.size
+    }
+  }
+}
+
+pub proof fn new_state_is_valid() { claim State {}.is_valid() }

@@ -69,8 +69,8 @@ test "bids aren't opened before the deadline" {
 
 fn locked(stage: Stage) -> Tender { Tender { ..road(stage), is_locked: true } }
 
-fn put_bid(edit db: State, builder_id: Str) {
-  bid = Bid { prices: [1, 2, 3, 4], email: "", sealed_at: morning }
+fn put_bid(edit db: State, builder_id: Str, prices: List<Price?> = [1, 2, 3, 4]) {
+  bid = Bid { prices, email: "", sealed_at: morning }
   db.bids.put(("road", builder_id), Private(builder_id, bid))
 }
 
@@ -88,6 +88,13 @@ test "a bid locks the job, which then never changes" {
   var changed = locked(:bidding)
   changed.job.lines[1].quantity = 81
   expect not may_change(locked(:bidding), changed)
+}
+
+test "a bid has an entry for each line of its job, even if some are blank" {
+  (db, size) = (town(locked(:bidding)), each(0, 3, 4, 5))
+  prices = List.filled_by(size, at => if at == 0 { some(Price(1)) } else { none })
+  expect is_allowed(db, "ann", morning, next => put_bid(edit next, "ann", prices: prices))
+    == (size == 4)
 }
 
 test "only its builder makes, changes or withdraws a bid" {
