@@ -20,49 +20,55 @@ fn town(tender: Tender) -> State {
   db
 }
 
-// Olga is an officer, and everyone else is a builder.
-fn is_allowed(before: State, user_id: Str, now: Moment, make_edit: fn(edit State)) -> Bool {
+// Returns the name of the first rule that the edit breaks, so that a later rule can't stand in for
+// one that has been weakened. Olga is an officer, and everyone else is a builder.
+fn broken_by(before: State, user_id: Str, now: Moment, make_edit: fn(edit State)) -> Text? {
   role: Role = if user_id == "olga" { :officer } else { :builder }
   var after = copy before, tx = saved_state.fake_tx(user_id, now, role.rank())
   make_edit(edit after)
   saved_state.run_rules(before, after, edit tx)
-  tx.broken_rule is none
+  tx.broken_rule.map(failure => "{failure.text()}")
 }
 
-fn may_change(before: Tender, after: Tender, user_id: Str = "olga", now: Moment = morning) -> Bool {
-  is_allowed(town(before), user_id, now, db => db.tenders.put("road", after))
+fn change(before: Tender, after: Tender, user_id: Str = "olga", now: Moment = morning) -> Text? {
+  broken_by(town(before), user_id, now, db => db.tenders.put("road", after))
 }
 
 test "only an officer can set someone else's name" {
-  expect is_allowed(State {}, each("ann", "olga"), noon, db => db.names.put("ann", "Ann"))
-  expect not is_allowed(State {}, "bo", noon, db => db.names.put("ann", "Ann"))
+  expect broken_by(State {}, each("ann", "olga"), noon, db => db.names.put("ann", "Ann")) is none
+  expect broken_by(State {}, "bo", noon, db => db.names.put("ann", "Ann"))
+    == "only an officer can set someone else's name"
 }
 
 test "only an officer runs a tender" {
-  expect is_allowed(State {}, "olga", noon, db => db.tenders.put("road", road(:draft)))
-  expect not is_allowed(State {}, "ann", noon, db => db.tenders.put("road", road(:draft)))
-  expect may_change(road(:bidding), road(:canceled))
-  expect not may_change(road(:bidding), road(:canceled), user_id: each("ann", ""))
+  rule = "only an officer runs a tender"
+  expect broken_by(State {}, "olga", noon, db => db.tenders.put("road", road(:draft))) is none
+  expect broken_by(State {}, "ann", noon, db => db.tenders.put("road", road(:draft))) == rule
+  expect change(road(:bidding), road(:canceled)) is none
+  expect change(road(:bidding), road(:canceled), user_id: each("ann", "")) == rule
 }
 
 test "a tender only moves forward, and its history is never rewritten" {
-  expect not may_change(road(each(:opened, :canceled)), road(:bidding))
-  expect not may_change(road(:bidding), Tender { ..road(:bidding), history: [] })
-  expect not may_change(road(:canceled), Tender { ..road(:canceled), deadline: noon + 1h })
-  expect is_allowed(town(road(:draft)), "olga", noon, db => db.tenders.remove("road"))
-  expect not is_allowed(town(road(:bidding)), "olga", noon, db => db.tenders.remove("road"))
+  rule = "a tender only moves forward"
+  expect change(road(each(:opened, :canceled)), road(:bidding)) == rule
+  expect change(road(:bidding), Tender { ..road(:bidding), history: [] }) == rule
+  expect change(road(:canceled), Tender { ..road(:canceled), deadline: noon + 1h }) == rule
+  expect broken_by(town(road(:draft)), "olga", noon, db => db.tenders.remove("road")) is none
+  expect broken_by(town(road(:bidding)), "olga", noon, db => db.tenders.remove("road")) == rule
 }
 
 test "a deadline is never brought forward, or moved once it has come" {
+  rule = "a deadline only moves later, and only before it comes"
   later = Tender { ..road(:bidding), deadline: noon + 1h }
-  expect may_change(road(:bidding), later)
-  expect not may_change(road(:bidding), later, now: noon)
-  expect not may_change(later, road(:bidding))
+  expect change(road(:bidding), later) is none
+  expect change(road(:bidding), later, now: noon) == rule
+  expect change(later, road(:bidding)) == rule
 }
 
 test "bids aren't opened before the deadline" {
-  expect may_change(road(:bidding), road(:opened), user_id: "", now: noon)
-  expect not may_change(road(:bidding), road(:opened), user_id: each("olga", ""))
+  expect change(road(:bidding), road(:opened), user_id: "", now: noon) is none
+  expect change(road(:bidding), road(:opened), user_id: each("olga", ""))
+    == "bids aren't opened early"
 }
 
 // ## Bids
@@ -81,74 +87,58 @@ fn town_with_bid(builder_id: Str, stage: Stage = :bidding) -> State {
 }
 
 test "a bid locks the job, which then never changes" {
-  expect not is_allowed(town(road(:bidding)), "ann", morning, db => put_bid(edit db, "ann"))
-  expect may_change(road(:bidding), locked(:bidding), user_id: "ann")
-  expect not may_change(locked(:bidding), road(:bidding))
+  rule = "a bid locks the job for good"
+  expect broken_by(town(road(:bidding)), "ann", morning, db => put_bid(edit db, "ann")) == rule
+  expect change(road(:bidding), locked(:bidding), user_id: "ann") is none
+  expect change(locked(:bidding), road(:bidding)) == rule
 
   var changed = locked(:bidding)
   changed.job.lines[1].quantity = 81
-  expect not may_change(locked(:bidding), changed)
+  expect change(locked(:bidding), changed) == rule
 }
 
 test "a bid has an entry for each line of its job, even if some are blank" {
   (db, size) = (town(locked(:bidding)), each(0, 3, 4, 5))
   prices = List.filled_by(size, at => if at == 0 { some(Price(1)) } else { none })
-  expect is_allowed(db, "ann", morning, next => put_bid(edit next, "ann", prices: prices))
-    == (size == 4)
+  expect broken_by(db, "ann", morning, next => put_bid(edit next, "ann", prices: prices))
+    == if size == 4 { none } else { some("a bid has an entry for each line") }
 }
 
 test "only its builder makes, changes or withdraws a bid" {
-  expect is_allowed(town_with_bid("ann"), "bo", morning, db => put_bid(edit db, "bo"))
-  expect not is_allowed(town_with_bid("ann"), "ann", morning, db => put_bid(edit db, "bo"))
-  expect is_allowed(town_with_bid("ann"), "ann", morning, db => db.bids.remove(("road", "ann")))
-  expect not is_allowed(
-    town_with_bid("ann"),
-    each("bo", "olga"),
-    morning,
-    db => db.bids.remove(("road", "ann")),
-  )
+  (rule, before) = ("only its builder changes a bid", town_with_bid("ann"))
+  expect broken_by(before, "bo", morning, db => put_bid(edit db, "bo")) is none
+  expect broken_by(before, "ann", morning, db => put_bid(edit db, "bo")) == rule
+  expect broken_by(before, "ann", morning, db => db.bids.remove(("road", "ann"))) is none
+  expect broken_by(before, each("bo", "olga"), morning, db => db.bids.remove(("road", "ann")))
+    == rule
 }
 
 test "a bid only changes before the deadline, even if the clock is set back" {
   (stage, now): (Stage, Moment) = each((:bidding, noon), (:opened, morning), (:canceled, morning))
-  expect not is_allowed(town_with_bid("ann", stage: stage), "bo", now, db => put_bid(edit db, "bo"))
-  expect not is_allowed(
-    town_with_bid("ann", stage: stage),
-    "ann",
-    now,
-    db => db.bids.remove(("road", "ann")),
-  )
+  (rule, before) = ("a bid only changes in time", town_with_bid("ann", stage: stage))
+  expect broken_by(before, "bo", now, db => put_bid(edit db, "bo")) == rule
+  expect broken_by(before, "ann", now, db => db.bids.remove(("road", "ann"))) == rule
 }
 
 test "nobody both runs a tender and bids on it" {
+  rule = "nobody both runs a tender and bids on it"
   unsigned = Tender { ..road(:draft), officer_ids: [] }
-  expect not is_allowed(State {}, "olga", noon, db => db.tenders.put("road", unsigned))
+  expect broken_by(State {}, "olga", noon, db => db.tenders.put("road", unsigned)) == rule
   name = each("olga", "omar")
-  expect not is_allowed(town_with_bid("ann"), name, morning, db => put_bid(edit db, name))
-  expect is_allowed(
-    town_with_bid("ann"),
-    "olga",
-    morning,
-    db => db.tenders.put("road", locked(:canceled)),
-  )
-  expect not is_allowed(
-    town_with_bid("olga"),
-    "olga",
-    morning,
-    db => db.tenders.put("road", locked(:canceled)),
-  )
+  expect broken_by(town_with_bid("ann"), name, morning, db => put_bid(edit db, name)) == rule
+
+  canceled = locked(:canceled)
+  expect broken_by(town_with_bid("ann"), "olga", morning, db => db.tenders.put("road", canceled))
+    is none
+  expect broken_by(town_with_bid("olga"), "olga", morning, db => db.tenders.put("road", canceled))
+    == rule
 }
 
 test "only a complete bid wins" {
   var db = town_with_bid("ann", stage: :opened)
-  db.bids.put(("road", "bo"), Private("bo", Bid {
-    prices: [1, none, 3, 4],
-    email: "",
-    sealed_at: morning,
-  }))
-
+  put_bid(edit db, "bo", prices: [1, none, 3, 4])
   winner = each("ann", "bo", "cy")
   awarded = Tender { ..locked(:opened), stage: :awarded, winner_id: winner }
-  expect is_allowed(db, "olga", noon, next => next.tenders.put("road", awarded))
-    == (winner == "ann")
+  expect broken_by(db, "olga", noon, next => next.tenders.put("road", awarded))
+    == if winner == "ann" { none } else { some("only a complete bid wins") }
 }
