@@ -3,6 +3,8 @@
 // don't call these, so a slip in one of them is caught here.
 import server/private_rows
 import server/saved_state { Tx }
+import ../share/history { Event, Happening }
+import ../share/stage { Stage }
 import ./roles { Role }
 import ./state { State }
 import ./tender { Tender }
@@ -55,6 +57,68 @@ pub fn stays_sealed(before: State, after: State, tx: Tx) -> Bool {
 }
 
 fn is_opened(tender: Tender?) -> Bool { tender is some(saved) and saved.stage.is_opened() }
+
+// ## History
+
+// A published tender's job, deadline and stage only change with an event that says so.
+pub fn is_recorded(before: State, after: State) -> Bool {
+  after.tenders.all_changes(before.tenders, (_, was, next) => {
+    (some(earlier), some(later)) = (was, next) else return true
+    added = new_events(earlier, later)
+    is_corrected = earlier.stage is not :draft and later.job != earlier.job
+    (not is_corrected or added.any(event => event.what is :corrected))
+      and (later.deadline == earlier.deadline
+        or added.any(event => deadline_in(event.what) == later.deadline))
+      and (later.stage == earlier.stage or added.any(event => stage_in(event.what) == later.stage))
+  })
+}
+
+// Each new event says what this change did, when, and which officer did it.
+pub fn is_truthful(before: State, after: State, tx: Tx) -> Bool {
+  after.tenders.all_changes(before.tenders, (_, was, next) => {
+    later = next else return true
+    earlier = was else return later.history.is_empty()
+    name = before.names.get(tx.user_id) else ""
+    new_events(earlier, later).all(event => {
+      is_signed = if event.what is :opened { event.officer is none } else { event.officer == name }
+      is_signed and event.at == tx.now and has_happened(event.what, earlier, later)
+    })
+  })
+}
+
+fn new_events(earlier: Tender, later: Tender) -> [Event] {
+  from later
+
+  later.history[min(earlier.history.size, later.history.size)..]
+}
+
+fn has_happened(what: Happening, earlier: Tender, later: Tender) -> Bool {
+  if deadline_in(what) is some(deadline) {
+    if later.deadline != deadline or earlier.deadline == deadline { return false }
+  }
+
+  if stage_in(what) is some(stage) { return later.stage == stage and earlier.stage != stage }
+  earlier.stage is :bidding and (what is not :corrected or later.job != earlier.job)
+}
+
+fn deadline_in(what: Happening) -> Moment? {
+  match what {
+    :published(deadline) | :extended(deadline) => deadline
+    else => none
+  }
+}
+
+// The stage that an event begins, if it begins one.
+fn stage_in(what: Happening) -> Stage? {
+  match what {
+    :published(_) => :bidding
+    :canceled(_) => :canceled
+    :opened => :opened
+    :awarded(_) => :awarded
+    :rejected(_) => :rejected
+    :corrected | :extended(_) => none
+  }
+}
 
 // ## Bids
 

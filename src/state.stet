@@ -92,6 +92,12 @@ pub State is saved_state.Stored {
       tx.keeps_rule("nobody both runs a tender and bids on it", rules.is_neutral(before, after, tx))
     proved require is_neutral
 
+    is_recorded = tx.keeps_rule("the history leaves nothing out", rules.is_recorded(before, after))
+    proved require is_recorded
+
+    is_truthful = tx.keeps_rule("the history is true", rules.is_truthful(before, after, tx))
+    proved require is_truthful
+
     // This has to look inside a bid, which main.stet allows only here and in access.unseal.
     complete_bid_wins = after.tenders.all_changes(before.tenders, (id, _, next) => {
       winner_id = next?.winner_id else return true

@@ -1,6 +1,7 @@
 // These tests break each rule in `State.rules` on purpose. The mutations never do, so nothing else
 // would notice if a rule were weakened or removed.
-import ../share/history { Event }
+import ../share/history { Event, Happening, Award }
+import ../share/job { Job }
 import ../share/stage { Stage }
 import ./scenes { mill_road }
 
@@ -10,12 +11,17 @@ const morning = noon - 1ms
 // Olga's tender, whose deadline is at noon. Omar helped with it, and has since become a builder.
 fn road(stage: Stage) -> Tender {
   deadline: Moment? = if stage is :draft { none } else { noon }
-  history: List<Event> = [Event { at: Moment.epoch(), officer: "Olga", what: :corrected }]
-  Tender { job: mill_road(), officer_ids: ["olga", "omar"], stage, deadline, history }
+  tender = Tender { job: mill_road(), officer_ids: ["olga", "omar"], stage, deadline }
+  if stage is :draft { tender } else { logged(tender, :published(noon), at: Moment.epoch()) }
+}
+
+fn logged(tender: Tender, what: Happening, at: Moment = morning, by: Text? = "Olga") -> Tender {
+  Tender { ..tender, history: tender.history + [Event { at, officer: by, what }] }
 }
 
 fn town(tender: Tender) -> State {
   var db = State {}
+  db.names.insert("olga", "Olga")
   db.tenders.insert("road", tender)
   db
 }
@@ -44,8 +50,9 @@ test "only an officer runs a tender" {
   rule = "only an officer runs a tender"
   expect broken_by(State {}, "olga", noon, db => db.tenders.put("road", road(:draft))) is none
   expect broken_by(State {}, "ann", noon, db => db.tenders.put("road", road(:draft))) == rule
-  expect change(road(:bidding), road(:canceled)) is none
-  expect change(road(:bidding), road(:canceled), user_id: each("ann", "")) == rule
+  canceled = logged(road(:canceled), :canceled("No grant"))
+  expect change(road(:bidding), canceled) is none
+  expect change(road(:bidding), canceled, user_id: each("ann", "")) == rule
 }
 
 test "a tender only moves forward, and its history is never rewritten" {
@@ -60,15 +67,59 @@ test "a tender only moves forward, and its history is never rewritten" {
 test "a deadline is never brought forward, or moved once it has come" {
   rule = "a deadline only moves later, and only before it comes"
   later = Tender { ..road(:bidding), deadline: noon + 1h }
-  expect change(road(:bidding), later) is none
+  expect change(road(:bidding), logged(later, :extended(noon + 1h))) is none
   expect change(road(:bidding), later, now: noon) == rule
   expect change(later, road(:bidding)) == rule
 }
 
 test "bids aren't opened before the deadline" {
-  expect change(road(:bidding), road(:opened), user_id: "", now: noon) is none
+  opened = logged(road(:opened), :opened, at: noon, by: none)
+  expect change(road(:bidding), opened, user_id: "", now: noon) is none
   expect change(road(:bidding), road(:opened), user_id: each("olga", ""))
     == "bids aren't opened early"
+}
+
+// ## History
+
+fn retitled(stage: Stage) -> Tender {
+  Tender { ..road(stage), job: Job { ..mill_road(), title: "Quay" } }
+}
+
+fn extended() -> Tender { Tender { ..road(:bidding), deadline: noon + 1h } }
+
+test "a correction, a later deadline and each new stage are written in the history" {
+  rule = "the history leaves nothing out"
+  expect change(road(:draft), retitled(:draft)) is none
+  expect change(road(:bidding), logged(retitled(:bidding), :corrected)) is none
+  expect change(road(:bidding), retitled(:bidding)) == rule
+  expect change(road(:bidding), extended()) == rule
+  expect change(road(:bidding), logged(extended(), :extended(noon + 2h))) == rule
+  expect change(road(:draft), Tender { ..road(:bidding), history: [] }) == rule
+  expect change(road(:bidding), road(:canceled)) == rule
+  expect change(road(:bidding), road(:opened), user_id: "", now: noon) == rule
+  expect change(road(:opened), logged(road(:rejected), :canceled("No grant"))) == rule
+}
+
+test "an earlier correction doesn't account for a new one" {
+  expect change(logged(road(:bidding), :corrected), logged(retitled(:bidding), :corrected))
+    == "the history leaves nothing out"
+}
+
+test "the history has nothing that didn't happen" {
+  what: Happening = each(:corrected, :extended(noon), :published(noon), :canceled("No grant"))
+  expect change(road(:bidding), logged(road(:bidding), what)) == "the history is true"
+  expect broken_by(
+    State {},
+    "olga",
+    morning,
+    db => db.tenders.put("road", logged(road(:draft), what)),
+  ) == "the history is true"
+}
+
+test "an event has the real time, and the name of the officer who acted" {
+  (at, by): (Moment, Text?) = each((morning - 1ms, "Olga"), (morning, "Omar"), (morning, none))
+  expect change(road(:bidding), logged(extended(), :extended(noon + 1h), at: at, by: by))
+    == "the history is true"
 }
 
 // ## Bids
@@ -127,7 +178,7 @@ test "nobody both runs a tender and bids on it" {
   name = each("olga", "omar")
   expect broken_by(town_with_bid("ann"), name, morning, db => put_bid(edit db, name)) == rule
 
-  canceled = locked(:canceled)
+  canceled = logged(locked(:canceled), :canceled("No grant"))
   expect broken_by(town_with_bid("ann"), "olga", morning, db => db.tenders.put("road", canceled))
     is none
   expect broken_by(town_with_bid("olga"), "olga", morning, db => db.tenders.put("road", canceled))
@@ -138,7 +189,12 @@ test "only a complete bid wins" {
   var db = town_with_bid("ann", stage: :opened)
   put_bid(edit db, "bo", prices: [1, none, 3, 4])
   winner = each("ann", "bo", "cy")
-  awarded = Tender { ..locked(:opened), stage: :awarded, winner_id: winner }
+  award = Award { builder: "", total: 2405.50, reason: none }
+  awarded = logged(
+    Tender { ..locked(:opened), stage: :awarded, winner_id: winner },
+    :awarded(award),
+    at: noon,
+  )
   expect broken_by(db, "olga", noon, next => next.tenders.put("road", awarded))
     == if winner == "ann" { none } else { some("only a complete bid wins") }
 }
