@@ -66,9 +66,7 @@ pub fn bid_count(db: State, user: User, id: Str) -> Int? {
 // This is a query's only way to a bid's prices, as the claim in main.stet says.
 pub fn unseal(db: State, user: User, id: Str, builder_id: Str) -> Bid? {
   // Until a tender has been opened, a bid is only given to its own builder.
-  claim if result is not none and builder_id != user.id {
-    db.is_opened(id)
-  }
+  claim if result is not none and builder_id != user.id { db.is_opened(id) }
 
   // A builder always gets their own bid, and an opening keeps none back.
   claim if builder_id == user.id or db.is_opened(id) {

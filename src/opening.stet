@@ -46,6 +46,21 @@ export query unit_prices(officer: Staff, db: State, id: Text) -> List<Offer> {
 }
 
 pub fn ranking_of(db: State, user: User, id: Str) -> List<Ranked> {
+  claim if succeeds {
+    every bid in result {
+      db.total_of(id, bid.builder.id) == bid.total.units
+        and bid.builder.name == (db.names.row(bid.builder.id) else "")
+    }
+  }
+
+  claim if succeeds and db.is_opened(id) {
+    every builder_id: Text {
+      if db.total_of(id, builder_id) is not none {
+        any bid in result { bid.builder.id == builder_id }
+      }
+    }
+  }
+
   ranking.rank(access.tender(db, user, id).job.quantities(), offers(db, user, id))
 }
 

@@ -3,7 +3,8 @@
 // don't call these, so a slip in one of them is caught here.
 import server/private_rows
 import server/saved_state { Tx }
-import ../share/history { Event, Happening }
+import ../share/history { Award, Event, Happening }
+import ../share/money { Money }
 import ../share/stage { Stage }
 import ./roles { Role }
 import ./state { State }
@@ -181,4 +182,45 @@ pub fn is_neutral(before: State, after: State, tx: Tx) -> Bool {
   })
 
   bidders_ran_nothing and officers_bid_nothing
+}
+
+// ## Awards
+
+// Tests the award of each tender that this change has given a winner, with that winner's id.
+fn all_awards(before: State, after: State, rule: fn(Text, Text, Award) -> Bool) -> Bool {
+  after.tenders.all_changes(before.tenders, (id, _, next) => {
+    tender = next else return true
+    winner_id = tender.winner_id else return true
+    tender.history.last()?.what is some(:awarded(award)) and rule(id, winner_id, award)
+  })
+}
+
+pub fn complete_bid_wins(before: State, after: State) -> Bool {
+  all_awards(before, after, (id, winner_id, _) => saved_total(after, id, winner_id) is not none)
+}
+
+pub fn award_is_announced(before: State, after: State) -> Bool {
+  all_awards(before, after, (id, winner_id, award) => {
+    award.builder == (after.names.get(winner_id) else "")
+      and saved_total(after, id, winner_id) == award.total
+  })
+}
+
+pub fn award_is_explained(before: State, after: State) -> Bool {
+  all_awards(before, after, (id, _, award) => {
+    award.reason is not none or after.bids.keys_in(:under(id)).all(((_, builder_id)) => {
+      total = saved_total(after, id, builder_id) else return true
+      award.total <= total
+    })
+  })
+}
+
+// What a saved bid comes to, or none if it's incomplete. This doesn't go through the ranking.
+fn saved_total(db: State, id: Str, builder_id: Str) -> Money? {
+  claim result?.units == db.total_of(id, builder_id)
+
+  quantities = (try db.tenders.get(id)).job.quantities()
+  sealed = try db.bids.get((id, builder_id))
+  prices = try money.all_priced((try sealed.read(private_rows.read_as(builder_id))).prices)
+  if prices.size == quantities.size { money.total(quantities, prices) } else { none }
 }

@@ -98,14 +98,21 @@ pub State is saved_state.Stored {
     is_truthful = tx.keeps_rule("the history is true", rules.is_truthful(before, after, tx))
     proved require is_truthful
 
-    // This has to look inside a bid, which main.stet allows only here and in access.unseal.
-    complete_bid_wins = after.tenders.all_changes(before.tenders, (id, _, next) => {
-      winner_id = next?.winner_id else return true
-      sealed = after.bids.get((id, winner_id)) else return false
-      sealed.read(private_rows.read_as(winner_id))?.prices.has(none) == false
-    })
+    complete_bid_wins =
+      tx.keeps_rule("only a complete bid wins", rules.complete_bid_wins(before, after))
+    proved require complete_bid_wins
 
-    tx.guard_rule("only a complete bid wins", complete_bid_wins)
+    is_announced = tx.keeps_rule(
+      "an award gives its winner's name and total",
+      rules.award_is_announced(before, after),
+    )
+    proved require is_announced
+
+    is_explained = tx.keeps_rule(
+      "a cheaper bid is only passed over with a reason",
+      rules.award_is_explained(before, after),
+    )
+    proved require is_explained
   }
 
   // This runs after every change too, and on all the rows when a new release first starts.
@@ -120,6 +127,13 @@ pub State is saved_state.Stored {
 // The prices that are saved for a builder's bid, whoever may see them. Only claims can call this.
 pub spec fn State.prices_of(self, id: Text, builder_id: Text) -> List<Price?>? {
   (try @bids.row((id, builder_id))).read(private_rows.read_as(builder_id))?.prices
+}
+
+// What a saved bid comes to in cents. It's none if there's no such bid, or a price is missing.
+pub spec fn State.total_of(self, id: Text, builder_id: Text) -> Int? {
+  (lines, prices) = ((try @tenders.row(id)).job.lines, try @prices_of(id, builder_id))
+  if prices.size != lines.size or prices.has(none) { return none }
+  money.cost(lines.map(line => line.quantity), prices.map(price => price else 0))
 }
 
 pub spec fn State.is_opened(self, id: Text) -> Bool {

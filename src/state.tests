@@ -1,7 +1,8 @@
 // These tests break each rule in `State.rules` on purpose. The mutations never do, so nothing else
 // would notice if a rule were weakened or removed.
-import ../share/history { Event, Happening, Award }
+import ../share/history { Award, Event, Happening, Reason }
 import ../share/job { Job }
+import ../share/money { Money }
 import ../share/stage { Stage }
 import ./scenes { mill_road }
 
@@ -185,16 +186,38 @@ test "nobody both runs a tender and bids on it" {
     == rule
 }
 
-test "only a complete bid wins" {
-  var db = town_with_bid("ann", stage: :opened)
+// ## Awards
+
+// Ann and Dee are tied for cheapest, at $2,405.50. Bo's bid is incomplete, and Cy's is 6 cents
+// more.
+fn award(winner_id: Str, name: Str, total: Money, reason: Reason? = none) -> Text? {
+  var db = town(locked(:opened))
+  put_bid(edit db, "ann")
   put_bid(edit db, "bo", prices: [1, none, 3, 4])
-  winner = each("ann", "bo", "cy")
-  award = Award { builder: "", total: 2405.50, reason: none }
-  awarded = logged(
-    Tender { ..locked(:opened), stage: :awarded, winner_id: winner },
-    :awarded(award),
-    at: noon,
-  )
-  expect broken_by(db, "olga", noon, next => next.tenders.put("road", awarded))
-    == if winner == "ann" { none } else { some("only a complete bid wins") }
+  put_bid(edit db, "cy", prices: [1, 2, 3, 4.01])
+  put_bid(edit db, "dee")
+  for id in ["ann", "bo", "cy", "dee", "eve"] { db.names.put(id, UserName("{id} & sons")) }
+
+  won = Tender { ..locked(:opened), stage: :awarded, winner_id }
+  awarded = logged(won, :awarded(Award { builder: name, total, reason }), at: noon)
+  broken_by(db, "olga", noon, next => next.tenders.put("road", awarded))
+}
+
+test "only a complete bid wins" {
+  expect award("ann", "ann & sons", 2405.50) is none
+  expect award("bo", "bo & sons", 2245.50) == "only a complete bid wins"
+  expect award("eve", "eve & sons", 0) == "only a complete bid wins"
+}
+
+test "an award gives the name of the winner that's saved, and the total of their saved prices" {
+  rule = "an award gives its winner's name and total"
+  expect award("ann", "dee & sons", 2405.50) == rule
+  expect award("ann", "ann & sons", each(2405.49, 2405.51)) == rule
+  expect award("cy", "cy & sons", 2405.50) == rule
+}
+
+test "passing over a cheaper bid takes a reason, but a tie or an incomplete bid doesn't count" {
+  expect award("cy", "cy & sons", 2405.56) == "a cheaper bid is only passed over with a reason"
+  expect award("cy", "cy & sons", 2405.56, reason: "They can start sooner.") is none
+  expect award("dee", "dee & sons", 2405.50) is none
 }

@@ -100,6 +100,8 @@ pub fn Tender.award(edit self, ranking: [Ranked], builder_id: Str, reason: Reaso
   claim if succeeds {
     @winner_id == builder_id and any winner in ranking {
       winner.builder.id == builder_id
+        and @history.last()?.what
+          == :awarded(Award { builder: winner.builder.name, total: winner.total, reason })
         and (reason is not none or every other in ranking { winner.total <= other.total })
     }
   }
