@@ -35,6 +35,9 @@ pub fn rank(quantities: [Quantity], offers: [Offer]) -> List<Ranked> {
   }
 
   claim result.size == offers.count(offer => offer.is_complete())
+  claim if offers.all_distinct(offer => offer.builder.id) {
+    result.all_distinct(ranked => ranked.builder.id)
+  }
 
   claim every ranked in result {
     ranked.prices.size == quantities.size and ranked.total.units == cost(quantities, ranked.prices)
@@ -58,6 +61,14 @@ pub fn rank(quantities: [Quantity], offers: [Offer]) -> List<Ranked> {
 // Equal totals share a place, and the next place is skipped, as in 1, 1, 3.
 pub fn Ranked.place_in(self, ranking: [Ranked]) -> Int {
   claim (result == 1) == (every other in ranking { @total <= other.total })
+  claim result - 1 == ranking.count(other => other.total < @total)
 
   1 + ranking.count(other => other.total < @total)
+}
+
+// No builder is placed behind a dearer bid, or apart from an equal one.
+pub proof fn places_follow_totals(ranking: [Ranked], a: Ranked, b: Ranked) {
+  require ranking.has(a) and ranking.has(b)
+  claim (a.place_in(ranking) < b.place_in(ranking)) == (a.total < b.total)
+  claim (a.place_in(ranking) == b.place_in(ranking)) == (a.total == b.total)
 }

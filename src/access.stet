@@ -83,6 +83,8 @@ pub fn own_bid(db: State, user: User, id: Str) -> Bid? { unseal(db, user, id, us
 // Returns every bid on a tender with its builder's id, or nothing until they've been opened. Only
 // officers may be sent the prices.
 pub fn opened_bids(db: State, user: User, id: Str) -> List<(Text, Bid)> {
+  claim if succeeds { result.all_distinct(((builder_id, _)) => builder_id) }
+  claim if succeeds and not db.is_opened(id) { result.is_empty() }
   claim if succeeds {
     every (builder_id, bid) in result { db.prices_of(id, builder_id) == bid.prices }
   }
@@ -96,8 +98,10 @@ pub fn opened_bids(db: State, user: User, id: Str) -> List<(Text, Bid)> {
   }
 
   if not tender(db, user, id).stage.is_opened() { return [] }
-  keys = db.bids.all().under(id).keys()
-  keys.filter_map(((_, builder_id)) => (copy builder_id, try unseal(db, user, id, builder_id)))
+  keys = db.bids.keys_in(:under(id))
+  keys.map(((_, builder_id)) => {
+    (copy builder_id, unseal(db, user, id, builder_id) else panic("a saved bid is its builder's"))
+  })
 }
 
 pub fn bidder_email(db: State, user: User, id: Str, builder_id: Str) -> Text? {
