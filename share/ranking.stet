@@ -47,6 +47,11 @@ pub fn rank(quantities: [Quantity], offers: [Offer]) -> List<Ranked> {
     every j in i..result.size { result[i].total <= result[j].total }
   }
 
+  // The order of a tie says nothing about its prices.
+  claim every i in 0..result.size, j in i..result.size {
+    if result[i].total == result[j].total { result[i].builder.id <= result[j].builder.id }
+  }
+
   var ranking = List<Ranked>()
   for offer in offers {
     prices = money.all_priced(offer.prices) else continue
@@ -54,7 +59,7 @@ pub fn rank(quantities: [Quantity], offers: [Offer]) -> List<Ranked> {
     ranking.push(Ranked { builder: offer.builder, prices, total })
   }
 
-  ranking.sort_by(ranked => ranked.total)
+  ranking.sort_by(ranked => (ranked.total, ranked.builder.id[..]))
   ranking
 }
 

@@ -69,9 +69,7 @@ pub fn unseal(db: State, user: User, id: Str, builder_id: Str) -> Bid? {
   claim if result is not none and builder_id != user.id { db.is_opened(id) }
 
   // A builder always gets their own bid, and an opening keeps none back.
-  claim if builder_id == user.id or db.is_opened(id) {
-    result?.prices == db.prices_of(id, builder_id)
-  }
+  claim if builder_id == user.id or db.is_opened(id) { result == db.bid_of(id, builder_id) }
 
   if builder_id != user.id and not (try db.tenders.get(id)).stage.is_opened() { return none }
   stored = try db.bids.get((id, builder_id))
@@ -83,7 +81,10 @@ pub fn own_bid(db: State, user: User, id: Str) -> Bid? { unseal(db, user, id, us
 // Returns every bid on a tender with its builder's id, or nothing until they've been opened. Only
 // officers may be sent the prices.
 pub fn opened_bids(db: State, user: User, id: Str) -> List<(Text, Bid)> {
-  claim if succeeds { result.all_distinct(((builder_id, _)) => builder_id) }
+  claim if succeeds {
+    every i in 0..result.size, j in i + 1..result.size { result[i].0 < result[j].0 }
+  }
+
   claim if succeeds and not db.is_opened(id) { result.is_empty() }
   claim if succeeds {
     every (builder_id, bid) in result { db.prices_of(id, builder_id) == bid.prices }

@@ -21,36 +21,7 @@ pub Standing is fields.Fields
 
 // Gives the ranked bids and then the incomplete ones. It's empty until the opening.
 export query standings(user: User, db: State, id: Text) -> List<Standing> {
-  claim if succeeds and not db.is_opened(id) { result.is_empty() }
-
-  // Every saved bid is listed once, with the total of its saved prices, or none if one is missing.
-  claim if succeeds { result.all_distinct(row => row.builder.id) }
-  claim if succeeds and db.is_opened(id) {
-    every builder_id: Text {
-      (db.prices_of(id, builder_id) is not none)
-        == any row in result { row.builder.id == builder_id }
-    }
-  }
-
-  claim if succeeds {
-    every row in result { row.total?.units == db.total_of(id, row.builder.id) }
-  }
-
-  // The cheapest comes first, and the incomplete bids last.
-  claim if succeeds {
-    every i in 0..result.size, j in i..result.size {
-      if result[j].total is some(later) { result[i].total is some(earlier) and earlier <= later }
-    }
-  }
-
-  // A place is one more than the number of cheaper bids, and an incomplete bid has none.
-  claim if succeeds {
-    every row in result {
-      row.place == row.total.map(
-        total => 1 + result.count(other => other.total is some(less) and less < total)
-      )
-    }
-  }
+  claim if succeeds { are_standings(result, db, user, id) }
 
   in_order = ranking_of(db, user, id)
   ranked = in_order.map(bid => Standing {
@@ -60,7 +31,64 @@ export query standings(user: User, db: State, id: Text) -> List<Standing> {
   })
 
   incomplete = offers(db, user, id).filter(offer => not offer.is_complete())
-  ranked + incomplete.map(offer => unranked(db, user, id, offer.builder))
+  unplaced = incomplete.map(offer => unranked(db, user, id, offer.builder))
+  prove every i in 0..incomplete.size, j in i + 1..incomplete.size {
+    incomplete[i].builder.id < incomplete[j].builder.id
+  }
+
+  prove every i in 0..ranked.size, j in i + 1..ranked.size { is_ahead(ranked[i], ranked[j]) }
+  prove every i in 0..unplaced.size, j in i + 1..unplaced.size {
+    is_ahead(unplaced[i], unplaced[j])
+  }
+
+  prove every bid in in_order {
+    cheaper_than(bid.total, ranked) == in_order.count(other => other.total < bid.total)
+  }
+
+  prove every bid in in_order { cheaper_than(bid.total, unplaced) == 0 }
+  prove every bid in in_order {
+    cheaper_than(bid.total, ranked + unplaced) == bid.place_in(in_order) - 1
+  }
+
+  ranked + unplaced
+}
+
+// Says all that's in the results, and none of it depends on a unit price except through a total.
+pub spec fn are_standings(rows: [Standing], db: State, user: User, id: Text) -> Bool {
+  if not db.is_opened(id) { return rows.is_empty() }
+  has_every_bid = every builder_id: Text {
+    (db.prices_of(id, builder_id) is not none) == any row in rows { row.builder.id == builder_id }
+  }
+
+  has_saved_facts = every row in rows {
+    row.total?.units == db.total_of(id, row.builder.id)
+      and row.builder.name == (db.names.row(row.builder.id) else "")
+      and row.is_own == (row.builder.id == user.id)
+      and row.email
+        == if access.is_officer(user) { db.bid_of(id, row.builder.id)?.email } else { none }
+  }
+
+  // A place is one more than the number of cheaper bids, and an incomplete bid has none.
+  has_places = every row in rows {
+    if row.total is some(total) {
+      row.place == 1 + cheaper_than(total, rows)
+    } else {
+      row.place is none
+    }
+  }
+
+  is_in_order = every i in 0..rows.size, j in i + 1..rows.size { is_ahead(rows[i], rows[j]) }
+  has_every_bid and has_saved_facts and has_places and is_in_order
+}
+
+pub spec fn cheaper_than(total: Money, rows: [Standing]) -> Int {
+  rows.count(row => row.total is some(less) and less < total)
+}
+
+// The cheapest comes first, and the incomplete bids last.
+pub spec fn is_ahead(a: Standing, b: Standing) -> Bool {
+  if a.total == b.total { return a.builder.id < b.builder.id }
+  a.total is some(total) and (if b.total is some(other) { total < other })
 }
 
 fn unranked(db: State, user: User, id: Str, builder: Builder) -> Standing {
@@ -79,7 +107,13 @@ export query unit_prices(officer: Staff, db: State, id: Text) -> List<Offer> {
 }
 
 pub fn ranking_of(db: State, user: User, id: Str) -> List<Ranked> {
-  claim if succeeds { result.all_distinct(bid => bid.builder.id) }
+  claim if succeeds {
+    every i in 0..result.size, j in i + 1..result.size {
+      result[i].total < result[j].total
+        or (result[i].total == result[j].total and result[i].builder.id < result[j].builder.id)
+    }
+  }
+
   claim if succeeds and not db.is_opened(id) { result.is_empty() }
   claim if succeeds {
     every bid in result {
@@ -102,8 +136,13 @@ pub fn ranking_of(db: State, user: User, id: Str) -> List<Ranked> {
 // Whether these are all the bids on an opened tender, as they were sealed, or none on any other.
 spec fn are_saved_bids(listed: [Offer], db: State, id: Text) -> Bool {
   if not db.is_opened(id) { return listed.is_empty() }
-  listed.all_distinct(offer => offer.builder.id)
-    and (every offer in listed { db.prices_of(id, offer.builder.id) == offer.prices })
+  (every i in 0..listed.size, j in i + 1..listed.size {
+    listed[i].builder.id < listed[j].builder.id
+  })
+    and (every offer in listed {
+      db.prices_of(id, offer.builder.id) == offer.prices
+        and offer.builder.name == (db.names.row(offer.builder.id) else "")
+    })
     and every builder_id: Text {
       if db.prices_of(id, builder_id) is not none {
         any offer in listed { offer.builder.id == builder_id }

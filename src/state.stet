@@ -124,9 +124,15 @@ pub State is saved_state.Stored {
   }
 }
 
-// The prices that are saved for a builder's bid, whoever may see them. Only claims can call this.
+// ## What the claims say about the rows
+
+// A builder's saved bid, whoever may see it. Only a claim can call this.
+pub spec fn State.bid_of(self, id: Text, builder_id: Text) -> Bid? {
+  (try @bids.row((id, builder_id))).read(private_rows.read_as(builder_id))
+}
+
 pub spec fn State.prices_of(self, id: Text, builder_id: Text) -> List<Price?>? {
-  (try @bids.row((id, builder_id))).read(private_rows.read_as(builder_id))?.prices
+  @bid_of(id, builder_id)?.prices
 }
 
 // What a saved bid comes to in cents. It's none if there's no such bid, or a price is missing.
