@@ -134,7 +134,7 @@ pub fn ranking_of(db: State, user: User, id: Str) -> List<Ranked> {
 }
 
 // Whether these are all the bids on an opened tender, as they were sealed, or none on any other.
-spec fn are_saved_bids(listed: [Offer], db: State, id: Text) -> Bool {
+pub spec fn are_saved_bids(listed: [Offer], db: State, id: Text) -> Bool {
   if not db.is_opened(id) { return listed.is_empty() }
   (every i in 0..listed.size, j in i + 1..listed.size {
     listed[i].builder.id < listed[j].builder.id

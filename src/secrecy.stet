@@ -1,0 +1,148 @@
+// Proves that the seal holds. Each function makes one call twice, on two sets of data that differ
+// only in what its caller may not know, and claims that they get the same reply. Nothing calls this
+// code.
+import server/backend { Now, Staff, Tx, User }
+import ../share/money { Money }
+import ../share/ranking { Offer }
+import ./access
+import ./bidding { Entry, OwnBid }
+import ./drafting
+import ./opening { Standing }
+import ./roles { Role }
+import ./running
+import ./state { State }
+import ./tenders
+
+// Whether `a` and `b` differ only in what the user may not know.
+spec fn look_alike(a: State, b: State, user: User) -> Bool {
+  identical(a.names, b.names)
+    and identical(a.tenders, b.tenders)
+    and (every id: Text, builder_id: Text { bids_look_alike(a, b, user, id, builder_id) })
+    and (if is_officer(user) {
+      every id: Text { a.bids.count_in(:under(id)) == b.bids.count_in(:under(id)) }
+    })
+}
+
+// Until the opening, another's bid may have any prices, or not be there at all. After it, a builder
+// learns only that it was made, and its total if it has one.
+spec fn bids_look_alike(a: State, b: State, user: User, id: Text, builder_id: Text) -> Bool {
+  if builder_id == user.id or (a.is_opened(id) and is_officer(user)) {
+    return identical(a.bids.row((id, builder_id)), b.bids.row((id, builder_id)))
+  }
+
+  if a.is_opened(id) {
+    (a.bid_of(id, builder_id) is none) == (b.bid_of(id, builder_id) is none)
+      and a.total_of(id, builder_id) == b.total_of(id, builder_id)
+  }
+}
+
+// This doesn't ask access.stet, or a mistake there would change the rule along with the code.
+spec fn is_officer(user: User) -> Bool { user.role >= Role.officer.rank() }
+
+// A refusal could give a secret away too, so it's compared like any other reply.
+type Outcome<T, E> = replied(T) | refused(E)
+
+fn outcome<T, E>(call: fn() -> T fails E) -> Outcome<T, E> {
+  :replied(call() catch failure { return :refused(failure) })
+}
+
+fn same_reply<T, E>(a: State, b: State, call: fn(State) -> T fails E) -> ProofOnly<Bool> {
+  (first, second) = (outcome(() => call(a)), outcome(() => call(b)))
+  proof_only(identical(first, second))
+}
+
+// ## Queries
+
+pub fn list_is_blind(a: State, b: State, user: User) -> ProofOnly<Bool> fails nothing {
+  proved require look_alike(a, b, user)
+  claim result
+
+  same_reply(a, b, db => tenders.list(user, db))
+}
+
+pub fn notice_is_blind(a: State, b: State, user: User, id: Text) -> ProofOnly<Bool> fails nothing {
+  proved require look_alike(a, b, user)
+  claim result
+
+  same_reply(a, b, db => tenders.one(user, db, id))
+}
+
+pub fn own_bid_is_blind(a: State, b: State, user: User, id: Text) -> ProofOnly<Bool> fails nothing {
+  proved require look_alike(a, b, user)
+  claim result
+
+  same_reply(a, b, db => bidding.mine(user, db, id))
+}
+
+pub fn standings_are_blind(a: State, b: State, user: User, id: Text) -> ProofOnly<Bool>
+    fails nothing {
+  proved require look_alike(a, b, user)
+  claim result
+
+  first = outcome(() => opening.standings(user, a, id))
+  second = outcome(() => opening.standings(user, b, id))
+  if (first, second) is (:replied(these), :replied(those)) {
+    proof same_standings(a, b, user, id, these, those)
+  }
+
+  proof_only(identical(first, second))
+}
+
+pub fn unit_prices_are_blind(a: State, b: State, officer: Staff, id: Text) -> ProofOnly<Bool>
+    fails nothing {
+  proved require look_alike(a, b, User.of_staff(officer)) and is_officer(User.of_staff(officer))
+  claim result
+
+  first = outcome(() => opening.unit_prices(officer, a, id))
+  second = outcome(() => opening.unit_prices(officer, b, id))
+  if (first, second) is (:replied(these), :replied(those)) {
+    proof same_offers(a, b, User.of_staff(officer), id, these, those)
+  }
+
+  proof_only(identical(first, second))
+}
+
+proof fn same_standings(
+  a: State,
+  b: State,
+  user: User,
+  id: Text,
+  these: [Standing],
+  those: [Standing],
+) {
+  require look_alike(a, b, user)
+  require opening.are_standings(these, a, user, id) and opening.are_standings(those, b, user, id)
+  claim identical(these, those)
+
+  if not a.is_opened(id) { return }
+  (these_unplaced, those_unplaced) = (these.map(unplaced), those.map(unplaced))
+  prove every row in these {
+    any other in those { identical(unplaced(row), unplaced(other)) }
+  }
+
+  prove every row in those {
+    any other in these { identical(unplaced(row), unplaced(other)) }
+  }
+
+  same_members_sorted(these_unplaced, those_unplaced, opening.is_ahead)
+  prove every total: Money {
+    opening.cheaper_than(total, these) == opening.cheaper_than(total, these_unplaced)
+  }
+
+  prove every total: Money {
+    opening.cheaper_than(total, those) == opening.cheaper_than(total, those_unplaced)
+  }
+
+  prove every at in 0..these.size { identical(unplaced(these[at]), unplaced(those[at])) }
+  prove every at in 0..these.size { identical(these[at], those[at]) }
+}
+
+spec fn unplaced(row: Standing) -> Standing { Standing { ..row, place: none } }
+
+proof fn same_offers(a: State, b: State, user: User, id: Text, these: [Offer], those: [Offer]) {
+  require look_alike(a, b, user) and is_officer(user)
+  require opening.are_saved_bids(these, a, id) and opening.are_saved_bids(those, b, id)
+  claim identical(these, those)
+
+  same_members_sorted(these, those, (x, y) => x.builder.id < y.builder.id)
+}
