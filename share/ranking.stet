@@ -18,6 +18,10 @@ spec fn stands_for(ranked: Ranked, offer: Offer) -> Bool {
     and every at in 0..offer.prices.size { offer.prices[at] == ranked.prices[at] }
 }
 
+pub spec fn Ranked.is_ahead_of(self, other: Ranked) -> Bool {
+  @total < other.total or (@total == other.total and @builder.id < other.builder.id)
+}
+
 // Returns the complete bids, cheapest first.
 pub fn rank(quantities: [Quantity], offers: [Offer]) -> List<Ranked> {
   require quantities.size <= max_lines

@@ -6,6 +6,7 @@ import ../share/job { Job }
 import ../share/money { Price }
 import ./access
 import ./state { Bid, State }
+import ./tender { Tender }
 
 pub data Entry { key line_id: Int, price: Price? }
 
@@ -34,6 +35,22 @@ export mutation seal(
   seen: Seen<Job>,
   change: Edit<List<Entry>>,
 ) -> List<Entry> {
+  // What's saved is what the builder is told was sealed, each price against its own line.
+  claim if succeeds {
+    db.prices_of(id, user.id) == result.map(entry => entry.price)
+      and db.tenders.row(id)?.job == seen.value
+      and result.map(entry => entry.line_id) == seen.value.lines.map(line => line.id)
+  }
+
+  // No copy of a price is left anywhere else.
+  claim if succeeds {
+    identical(db.names, old db.names)
+      and db.bids.differs_only_at(old db.bids, (id, user.id))
+      and db.tenders.differs_only_at(old db.tenders, id)
+      and (old db.tenders).row(id) is some(was)
+      and db.tenders.row(id) == Tender { ..was, is_locked: true }
+  }
+
   var tender = access.tender_to_bid_on(db, user, id)
   tender.check_takes_bids(tx.now)
   seen.check_unchanged(

@@ -13,10 +13,14 @@ import server/http
 import server/private_rows
 import server/saved_state
 import ./access
+import ./bidding
+import ./opening
 import ./people
 import ./routes
+import ./running
 import ./secrecy
 import ./state { database }
+import ./tenders
 
 // Only these can look inside a saved bid, and the rules return nothing. This doesn't cover a copy
 // of its prices.
@@ -24,6 +28,17 @@ claim never uses private_rows.read_as except [
   access.unseal,
   state.State.rules,
   state.State.invariants,
+]
+
+// Only these exports read a bid, and secrecy.stet has a proof for each. A new one needs its own.
+claim never uses access.unseal except [
+  tenders.list,
+  bidding.mine,
+  bidding.seal,
+  bidding.withdraw,
+  opening.standings,
+  opening.unit_prices,
+  running.award,
 ]
 
 fn main() {

@@ -107,30 +107,32 @@ export query unit_prices(officer: Staff, db: State, id: Text) -> List<Offer> {
 }
 
 pub fn ranking_of(db: State, user: User, id: Str) -> List<Ranked> {
-  claim if succeeds {
-    every i in 0..result.size, j in i + 1..result.size {
-      result[i].total < result[j].total
-        or (result[i].total == result[j].total and result[i].builder.id < result[j].builder.id)
-    }
-  }
-
-  claim if succeeds and not db.is_opened(id) { result.is_empty() }
-  claim if succeeds {
-    every bid in result {
-      db.total_of(id, bid.builder.id) == bid.total.units
-        and bid.builder.name == (db.names.row(bid.builder.id) else "")
-    }
-  }
-
-  claim if succeeds and db.is_opened(id) {
-    every builder_id: Text {
-      if db.total_of(id, builder_id) is not none {
-        any bid in result { bid.builder.id == builder_id }
-      }
-    }
+  claim if succeeds { is_saved_ranking(result, db, id) }
+  claim succeeds == (access.tender(db, user, id) succeeds)
+  claim if fails refusal {
+    access.tender(db, user, id) fails first and identical(refusal, first)
   }
 
   ranking.rank(access.tender(db, user, id).job.quantities(), offers(db, user, id))
+}
+
+// Whether these are an opened tender's complete bids, cheapest first, or none on any other.
+pub spec fn is_saved_ranking(bids: [Ranked], db: State, id: Text) -> Bool {
+  if not db.is_opened(id) { return bids.is_empty() }
+  has_every_bid = every builder_id: Text {
+    if db.total_of(id, builder_id) is not none {
+      any bid in bids { bid.builder.id == builder_id }
+    }
+  }
+
+  has_saved_facts = every bid in bids {
+    db.total_of(id, bid.builder.id) == bid.total.units
+      and db.prices_of(id, bid.builder.id)?.map(price => price else 0) == bid.prices
+      and bid.builder.name == (db.names.row(bid.builder.id) else "")
+  }
+
+  is_in_order = every i in 0..bids.size, j in i + 1..bids.size { bids[i].is_ahead_of(bids[j]) }
+  has_every_bid and has_saved_facts and is_in_order
 }
 
 // Whether these are all the bids on an opened tender, as they were sealed, or none on any other.

@@ -1,12 +1,14 @@
 // Proves that the seal holds. Each function makes one call twice, on two sets of data that differ
 // only in what its caller may not know, and claims that they get the same reply. Nothing calls this
 // code.
-import server/backend { Now, Staff, Tx, User }
+import calls { Edit, Seen }
+import server/backend { Staff, Tx, User }
+import ../share/history { Reason }
+import ../share/job { Job }
 import ../share/money { Money }
-import ../share/ranking { Offer }
+import ../share/ranking { Offer, Ranked }
 import ./access
 import ./bidding { Entry, OwnBid }
-import ./drafting
 import ./opening { Standing }
 import ./roles { Role }
 import ./running
@@ -145,4 +147,106 @@ proof fn same_offers(a: State, b: State, user: User, id: Text, these: [Offer], t
   claim identical(these, those)
 
   same_members_sorted(these, those, (x, y) => x.builder.id < y.builder.id)
+}
+
+// ## Mutations
+
+// Whether the caller gets the same reply, and still can't tell the two apart afterward.
+fn same_write<T, E>(
+  edit a: State,
+  edit b: State,
+  user: User,
+  tx: Tx,
+  call: fn(edit State, edit Tx) -> T fails E,
+) -> ProofOnly<Bool> {
+  var tx_a = copy tx, tx_b = copy tx
+
+  // allow(lost-edit): neither change is saved
+  first = outcome(() => call(edit a, edit tx_a))
+
+  // allow(lost-edit): neither change is saved
+  second = outcome(() => call(edit b, edit tx_b))
+  proof_only(identical(first, second) and look_alike(a, b, user))
+}
+
+pub fn sealing_is_blind(
+  edit a: State,
+  edit b: State,
+  user: User,
+  tx: Tx,
+  id: Text,
+  seen: Seen<Job>,
+  change: Edit<List<Entry>>,
+) -> ProofOnly<Bool> fails nothing {
+  proved require look_alike(a, b, user)
+  claim result
+
+  same_write(
+    edit a,
+    edit b,
+    user,
+    tx,
+    (edit db, edit it) => bidding.seal(user, edit db, edit it, id, seen, change),
+  )
+}
+
+pub fn withdrawing_is_blind(
+  edit a: State,
+  edit b: State,
+  user: User,
+  tx: Tx,
+  id: Text,
+  seen: Seen<OwnBid>,
+) -> ProofOnly<Bool> fails nothing {
+  proved require look_alike(a, b, user)
+  claim result
+
+  same_write(
+    edit a,
+    edit b,
+    user,
+    tx,
+    (edit db, edit it) => bidding.withdraw(user, edit db, edit it, id, seen),
+  )
+}
+
+pub fn awarding_is_blind(
+  edit a: State,
+  edit b: State,
+  officer: Staff,
+  tx: Tx,
+  id: Text,
+  builder_id: Text,
+  reason: Reason?,
+) -> ProofOnly<Bool> fails nothing {
+  proved require look_alike(a, b, User.of_staff(officer)) and is_officer(User.of_staff(officer))
+  proved require tx.user_id == User.of_staff(officer).id
+  claim result
+
+  user = User.of_staff(officer)
+  first = outcome(() => opening.ranking_of(a, user, id))
+  second = outcome(() => opening.ranking_of(b, user, id))
+  if (first, second) is (:replied(these), :replied(those)) {
+    proof same_ranking(a, b, user, id, these, those)
+  }
+
+  same_tender = same_reply(a, b, db => access.tender(db, user, id))
+  same_right = same_reply(a, b, db => access.tender_to_run(db, officer, tx, id))
+  prove same_tender and same_right
+  prove identical(first, second)
+  same_write(
+    edit a,
+    edit b,
+    user,
+    tx,
+    (edit db, edit it) => running.award(officer, edit db, edit it, id, builder_id, reason),
+  )
+}
+
+proof fn same_ranking(a: State, b: State, user: User, id: Text, these: [Ranked], those: [Ranked]) {
+  require look_alike(a, b, user) and is_officer(user)
+  require opening.is_saved_ranking(these, a, id) and opening.is_saved_ranking(those, b, id)
+  claim identical(these, those)
+
+  same_members_sorted(these, those, (x, y) => x.is_ahead_of(y))
 }
