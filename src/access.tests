@@ -63,6 +63,53 @@ test "a builder can't tell whether anyone else has bid" with scenarios {
   })
 }
 
+test "until the opening, an officer can't tell whose bids are in" with scenarios {
+  set_time_limit(5m)
+  is_canceled = each(false, true)
+  two_worlds.run(play, worlds => {
+    (olga, ann, bo) = (officer(), joined("ann"), joined("bo"))
+    id = published(olga)
+    (anns, bos) = (sealing(ann, id, [10, 20, 30, 40]), sealing(bo, id, [10, 20, 30, 40]))
+    _ = worlds.secretly_either(
+      owner: ann,
+      outsiders: [copy olga, signed_in("admin")],
+      () => ann.post_call(anns),
+      () => bo.post_call(bos),
+    )
+
+    if is_canceled {
+      olga.send(Server.running.cancel(id, "No grant"))
+      wait(25h)
+    }
+  })
+}
+
+// Both of Ann's complete bids come to $24,055.00, as Bo's does, so the order of a tie is tried too.
+test "after the opening, a builder learns another's total and nothing of its unit prices"
+    with scenarios {
+  set_time_limit(5m)
+  is_complete = each(true, false)
+  two_worlds.run(play, worlds => {
+    (olga, ann, bo) = (officer(), joined("ann"), joined("bo"))
+    id = published(olga)
+    seal(bo, id, [10, 20, 30, 40])
+    _ = worlds.secretly_either(
+      owner: ann,
+      outsiders: [bo, anonymous()],
+      () => ann.post_call(
+        sealing(ann, id, if is_complete { [9, 35, 30, 40] } else { [9, none, 30, 40] })
+      ),
+      () => ann.post_call(
+        sealing(ann, id, if is_complete { [11, 8, 30, 0] } else { [none, none, 7, none] })
+      ),
+    )
+
+    wait(25h)
+    winner = copy olga.send(Server.opening.standings(id))[0].builder
+    olga.send(Server.running.award(id, winner.id, none))
+  })
+}
+
 test "only officers can tell what a builder's email address is" with scenarios {
   set_time_limit(5m)
   two_worlds.run(play, worlds => {
