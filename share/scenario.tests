@@ -13,3 +13,10 @@ test "the worst case favors the rival who gains most, who needn't be the runner-
 test "a lone bid has no worst case" {
   expect worst_case([10], ranking.rank([10], [offer("a", [1])]), 20) == [10]
 }
+
+// At 10.5 of the first line, rounding leaves the bids equal. At 10.49 it makes B a cent cheaper.
+test "rounding can put the worst case just short of the limit" {
+  offers = [offer("a", [10.02, 0]), offer("b", [10.01, 10])]
+  real = worst_case([10, 0.01], ranking.rank([10, 0.01], offers), 5)
+  expect ranking.rank(real, offers)[0].builder.name == "b"
+}

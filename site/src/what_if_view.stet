@@ -2,13 +2,13 @@
 import locale
 import ../../share/job { Job, Quantity }
 import ../../share/ranking { Offer, Ranked }
-import ../../share/scenario
+import ../../share/scenario { Spread }
 import ./figures { dollars }
 import ./job_view { LineName, PlacedLine }
 import ./plain_table { PlainTable, numbers, words }
 import ./standings_view { Place }
 
-const spreads: List<Int> = [5, 10, 25]
+const spreads: List<Spread> = [5, 10, 25]
 
 // `tried` has a quantity for each line, or none for one that's left as estimated.
 pub view WhatIfView(
@@ -23,7 +23,7 @@ pub view WhatIfView(
     words("work", "Work"), words("change", "Change"), numbers("real", "Real quantity"),
   ]
 
-  fn try_worst_case(percent: Int) {
+  fn try_worst_case(percent: Spread) {
     @tried =
       scenario.worst_case(job.quantities(), estimated, percent).map(quantity => some(quantity))
   }
