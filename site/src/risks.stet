@@ -14,23 +14,116 @@ pub data Risk { row: PlacedLine, down: Tipping?, up: Tipping? }
 pub Risk is fields.Fields
 
 pub fn of(job: Job, ranking: [Ranked]) -> List<Risk> {
+  require every bid in ranking {
+    bid.prices.size == job.lines.size and ranking[0].total <= bid.total
+  }
+
+  claim if not ranking.is_empty() { are_risks(result, job, ranking) }
+
   if ranking.is_empty() { return [] }
-  job_view.placed(job.lines).map(row => {
-    varied = Varied { line: row.at, estimate: row.line.quantity }
-    Risk { row, down: varied.tipping_point(ranking, :down), up: varied.tipping_point(ranking, :up) }
+  job_view.placed(job.lines).map(row => at_line(row, ranking))
+}
+
+fn at_line(row: PlacedLine, ranking: [Ranked]) -> Risk {
+  require ranking.size > 0
+  require every bid in ranking { row.at < bid.prices.size and ranking[0].total <= bid.total }
+  claim result.row == row and result.is_true(ranking)
+
+  varied = Varied { line: row.at, estimate: row.line.quantity }
+  Risk { row, down: varied.tipping_point(ranking, :down), up: varied.tipping_point(ranking, :up) }
+}
+
+// Whether there's a true Risk for each of the job's lines.
+spec fn are_risks(risks: [Risk], job: Job, ranking: [Ranked]) -> Bool {
+  risks.size == job.lines.size and every at in 0..risks.size {
+    risks[at].row == PlacedLine { at, line: job.lines[at] } and risks[at].is_true(ranking)
+  }
+}
+
+// The leader is beaten at each point, on the side of the estimate where it's shown, and nowhere
+// between.
+spec fn Risk.is_true(self, ranking: [Ranked]) -> Bool {
+  (if @down is some(point) {
+    point.quantity < @row.line.quantity and @is_beaten_at(point.quantity, ranking)
   })
+    and (if @up is some(point) {
+      point.quantity > @row.line.quantity and @is_beaten_at(point.quantity, ranking)
+    })
+    and every real: Quantity {
+      if (if @down is some(point) { point.quantity < real })
+          and (if @up is some(point) { real < point.quantity }) {
+        not @is_beaten_at(real, ranking)
+      }
+    }
+}
+
+spec fn Risk.is_beaten_at(self, real: Quantity, ranking: [Ranked]) -> Bool {
+  varied = Varied { line: @row.at, estimate: @row.line.quantity }
+  any bid in ranking {
+    @row.at < bid.prices.size
+      and @row.at < ranking[0].prices.size
+      and varied.total_at(bid, real) < varied.total_at(ranking[0], real)
+  }
 }
 
 // Returns the line that takes the smallest change, if any line can tip the result.
 pub fn weakest(risks: [Risk]) -> Risk? {
+  claim if result is some(found) { risks.has(found) and found.nearest() is not none }
+  claim every risk in risks {
+    if risk.nearest() is some(point) {
+      result is some(found)
+        and found.nearest() is some(least)
+        and not is_smaller_change(risk, point.quantity, found, least.quantity)
+    }
+  }
+
   var found: Risk? = none
-  for risk in risks {
+  for at, risk in risks {
+    invariant if found is some(least) { risks.has(least) and least.nearest() is not none }
+    invariant every earlier in risks[..at] {
+      if earlier.nearest() is some(point) {
+        found is some(least)
+          and least.nearest() is some(nearest)
+          and not is_smaller_change(earlier, point.quantity, least, nearest.quantity)
+      }
+    }
+
     room = risk.room() else continue
-    if found?.room() is some(least) and least <= room { continue }
+
+    // Multiplying out compares the two shares exactly, which floats wouldn't.
+    if found is some(least)
+        and least.room() is some(least_room)
+        and least_room * risk.row.line.quantity.units <= room * least.row.line.quantity.units {
+      continue
+    }
+
     found = risk
   }
 
   found
+}
+
+// Whether `real` is nearer to its line's estimate than `other_real` is, as a share of each
+// estimate.
+spec fn is_smaller_change(risk: Risk, real: Quantity, other: Risk, other_real: Quantity) -> Bool {
+  (estimate, other_estimate) = (risk.row.line.quantity.units, other.row.line.quantity.units)
+  (real.units - estimate).abs() * other_estimate
+    < (other_real.units - other_estimate).abs() * estimate
+}
+
+// The summary says that the weakest line's nearest point tips the result, and that no line takes a
+// smaller change. If there's no weakest line, it says that no single quantity would.
+pub proof fn summary_is_true(risks: [Risk], job: Job, ranking: [Ranked], at: Size, real: Quantity) {
+  require are_risks(risks, job, ranking) and at < job.lines.size
+  claim if weakest(risks) is some(found) {
+    found.nearest() is some(point) and found.is_beaten_at(point.quantity, ranking)
+  }
+
+  claim if risks[at].is_beaten_at(real, ranking) {
+    weakest(risks) is some(found)
+      and found.nearest() is some(point)
+      and not is_smaller_change(risks[at], real, found, point.quantity)
+  }
 }
 
 // How far a quantity is from the estimate, as a share of it. It's negative for a fall.
@@ -41,11 +134,20 @@ pub fn Risk.change_to(self, quantity: Quantity) -> F64 {
 pub fn Risk.points(self) -> List<Tipping> { [@down, @up].filter_map(point => point) }
 
 pub fn Risk.nearest(self) -> Tipping? {
+  claim result == @down or result == @up
+  claim every side in [@down, @up] {
+    if side is some(point) {
+      result is some(found)
+        and (found.quantity - @row.line.quantity).abs()
+          <= (point.quantity - @row.line.quantity).abs()
+    }
+  }
+
   @points().min_by(point => (point.quantity - @row.line.quantity).abs())
 }
 
-// The share by which the quantity has to change to tip the result.
-pub fn Risk.room(self) -> F64? { @change_to((try @nearest()).quantity).abs() }
+// By how many hundredths the quantity has to change to tip the result.
+fn Risk.room(self) -> Int? { ((try @nearest()).quantity - @row.line.quantity).abs().units }
 
 pub fn Risk.is_likely(self, point: Tipping) -> Bool {
   @change_to(point.quantity).abs() <= likely_change
