@@ -15,7 +15,7 @@ pub fn own_prices(builder: TestClient, id: Str) -> List<Price?> {
   builder.send(Server.bidding.mine(id)).entries.map(entry => entry.price)
 }
 
-fn take_back(builder: TestClient, id: Str) {
+pub fn take_back(builder: TestClient, id: Str) {
   builder.send(Server.bidding.withdraw(id, Seen.of(builder.send(Server.bidding.mine(id)))))
 }
 

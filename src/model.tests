@@ -1,0 +1,197 @@
+// Plays generated tenders on the server and on a plain model of NOTES.md. The rules about saved
+// data would all hold if the server refused everything, and this is what says that it accepts the
+// rest.
+import calls { Edit }
+import server/scenarios { TestClient, kill, start, wait }
+import ../share/history { Happening, Reason }
+import ../share/job { Estimate, Job, Line }
+import ../share/money { Money, Price }
+import ../share/stage { Stage }
+import ./bidding { own_prices, take_back }
+import ./drafting
+import ./main { play }
+import ./opening
+import ./people { invited }
+import ./running
+import ./scenes { officer, published, seal }
+import ./tenders
+
+type Firm = ann | bo | cy
+
+// There are few prices, so that bids often tie.
+type Cents = Int where 0 <= it <= 3
+
+type Step =
+  | seal(Firm, Cents?, Cents)
+  | withdraw(Firm)
+  | correct
+  | extend
+  | cancel
+  | award(Firm, has_reason: Bool)
+  | reject
+  | wait_an_hour
+  | crash
+
+type Steps = List<Step> where it.size <= 10
+
+// The job has a line of some and a half units, and a line of one.
+data Model {
+  whole_units: Int = 1,
+  hours_left: Int = 3,
+  stage: Stage = :bidding,
+  is_locked: Bool = false,
+  bids: Map<Firm, (Int?, Int)> = Map(),
+  history: List<Text> = ["published"],
+}
+
+fn Model.job(self) -> Job {
+  quantity = Estimate(job.Hundredths.units(@whole_units * 100 + 50))
+  Job {
+    title: "Kerb",
+    lines: [
+      Line { id: 1, work: "Stone", quantity, unit: "m" },
+      Line { id: 2, work: "Sweeping", quantity: 1, unit: "each" },
+    ],
+  }
+}
+
+fn Model.total(self, firm: Firm) -> Int? {
+  (some(first), second) = try @bids.get(firm) else return none
+  @whole_units * first + (first + 1) / 2 + second
+}
+
+fn Model.place(self, firm: Firm) -> Int? {
+  total = try @total(firm)
+  1 + Firm.all.count(other => @total(other) is some(less) and less < total)
+}
+
+fn Model.allows(self, step: Step) -> Bool {
+  match step {
+    :seal(_, _, _) | :withdraw(_) | :extend | :cancel => @stage is :bidding
+    :correct => @stage is :bidding and not @is_locked
+    :award(firm, has_reason) =>
+      @stage is :opened and @place(firm) is some(place) and (place == 1 or has_reason)
+    :reject => @stage is :opened
+    :wait_an_hour | :crash => true
+  }
+}
+
+fn Model.apply(edit self, step: Step) {
+  match step {
+    :seal(firm, first, second) => {
+      @bids[firm] = (first, second)
+      @is_locked = true
+    }
+    :withdraw(firm) => _ = @bids.swap_remove(firm)
+    :correct => {
+      @whole_units += 1
+      @history.push("corrected")
+    }
+    :extend => {
+      @hours_left += 1
+      @history.push("extended")
+    }
+    :cancel => @enter(:canceled, "canceled")
+    :award(firm, _) =>
+      @enter(:awarded, "awarded to {firm.name} for {@total(firm) else panic("it's complete")}")
+    :reject => @enter(:rejected, "rejected")
+    :wait_an_hour => {
+      @hours_left -= 1
+      if @stage is :bidding and @hours_left == 0 { @enter(:opened, "opened") }
+    }
+    :crash => {}
+  }
+}
+
+fn Model.enter(edit self, stage: Stage, event: Str) {
+  @stage = stage
+  @history.push(event)
+}
+
+// ## The real server
+
+type Town { olga: TestClient, firms: List<(TestClient, Text)>, id: Text }
+
+fn price(cents: Int?) -> Price? { Price(Money.units(try cents)) }
+
+fn Town.take_step(self, step: Step, model: Model) {
+  match step {
+    :seal(firm, first, second) => seal(@firms[Int(firm)].0, @id, [price(first), price(second)])
+    :withdraw(firm) => take_back(@firms[Int(firm)].0, @id)
+    :correct => {
+      corrected = Model { ..model, whole_units: model.whole_units + 1 }.job()
+      _ = @olga.send(Server.drafting.save(@id, Edit.of(model.job(), corrected)))
+    }
+    :extend => {
+      deadline = @olga.send(Server.tenders.one(@id)).deadline else panic("it's published")
+      @olga.send(Server.running.extend(@id, deadline + 1h))
+    }
+    :cancel => @olga.send(Server.running.cancel(@id, "No grant"))
+    :award(firm, has_reason) => {
+      reason: Reason? = if has_reason { "Best value" } else { none }
+      @olga.send(Server.running.award(@id, @firms[Int(firm)].1, reason))
+    }
+    :reject => @olga.send(Server.running.reject(@id, "Over budget"))
+    :wait_an_hour => wait(1h)
+    :crash => {
+      kill()
+      start([])
+    }
+  }
+}
+
+fn describe(what: Happening) -> Text {
+  match what {
+    :published(_) => "published"
+    :corrected => "corrected"
+    :extended(_) => "extended"
+    :canceled(_) => "canceled"
+    :opened => "opened"
+    :awarded(award) => "awarded to {award.builder} for {award.total.units}"
+    :rejected(_) => "rejected"
+  }
+}
+
+fn Town.check(self, model: Model) {
+  notice = @olga.send(Server.tenders.one(@id))
+  expect notice.stage == model.stage and notice.job == model.job()
+  expect notice.bid_count == model.bids.size
+  expect notice.history.map(event => describe(event.what)) == model.history
+
+  standings = @firms[0].0.send(Server.opening.standings(@id))
+  is_opened = model.history.has("opened")
+  expect standings.size == if is_opened { model.bids.size } else { 0 }
+  for firm in Firm.all {
+    bid = model.bids.get(firm)
+    expect own_prices(@firms[Int(firm)].0, @id) == [price(bid?.0), price(bid?.1)]
+    row = standings.first_where(it => it.builder.name == firm.name) else continue
+    expect row.total?.units == model.total(firm) and row.place == model.place(firm)
+  }
+}
+
+// Few random lists get as far as an award, so each run also bids, and waits for the opening.
+test "the server accepts and refuses just what a plain model does" (
+  early: Steps,
+  bids: [(Cents?, Cents); 3],
+  late: Steps,
+) with scenarios {
+  set_time_limit(5m)
+  play(() => {
+    var model = Model {}
+    (olga, firms) = (officer(), Firm.all.map(firm => invited(firm.name)))
+    town = Town { id: published(olga, job: model.job(), due_in: 2.5h), olga, firms }
+    sealing = Firm.all.map(firm => Step.seal(firm, bids[Int(firm)].0, bids[Int(firm)].1))
+    waiting = List.filled(3 + early.count(step => step is :extend), Step.wait_an_hour)
+    awarding = Firm.all.map(firm => Step.award(firm, false))
+    for step in early + sealing + waiting + late + awarding {
+      if model.allows(step) {
+        town.take_step(step, model)
+        model.apply(step)
+      } else {
+        expect town.take_step(step, model) fails e and e.kind is :forbidden | :invalid
+      }
+
+      town.check(model)
+    }
+  })
+}
