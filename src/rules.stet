@@ -74,13 +74,15 @@ pub fn is_recorded(before: State, after: State) -> Bool {
   })
 }
 
-// Each new event says what this change did, when, and which officer did it.
+// Each new event says what this change did, when, and which officer did it. A stage begins once.
 pub fn is_truthful(before: State, after: State, tx: Tx) -> Bool {
   after.tenders.all_changes(before.tenders, (_, was, next) => {
     later = next else return true
     earlier = was else return later.history.is_empty()
     name = before.names.get(tx.user_id) else ""
-    new_events(earlier, later).all(event => {
+    added = new_events(earlier, later)
+    if added.count(event => stage_in(event.what) is not none) > 1 { return false }
+    added.all(event => {
       is_signed = if event.what is :opened { event.officer is none } else { event.officer == name }
       is_signed and event.at == tx.now and has_happened(event.what, earlier, later)
     })

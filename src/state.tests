@@ -117,6 +117,11 @@ test "the history has nothing that didn't happen" {
   ) == "the history is true"
 }
 
+test "a stage's event is only written once, so a false one can't go in beside the true one" {
+  twice = logged(logged(road(:canceled), :canceled("No grant")), :canceled("No bids"))
+  expect change(road(:bidding), twice) == "the history is true"
+}
+
 test "an event has the real time, and the name of the officer who acted" {
   (at, by): (Moment, Text?) = each((morning - 1ms, "Olga"), (morning, "Omar"), (morning, none))
   expect change(road(:bidding), logged(extended(), :extended(noon + 1h), at: at, by: by))
