@@ -5,6 +5,7 @@ import ../share/history { Event }
 import ../share/job { Job }
 import ../share/stage { Stage }
 import ./access
+import ./roles { Role }
 import ./state { Bid, State }
 
 pub type BidStatus = not_made | incomplete | complete
@@ -23,6 +24,10 @@ pub data Listed {
 pub Listed is fields.Fields
 
 export query list(user: User, db: State) -> List<Listed> {
+  claim if succeeds and user.role < Role.officer.rank() {
+    every listed in result { listed.stage is not :draft }
+  }
+
   access.tenders(db, user).map(((id, tender)) => Listed {
     id,
     title: tender.job.title,
@@ -53,6 +58,11 @@ pub data Notice {
 }
 
 export query one(user: User, db: State, id: Text) -> Notice {
+  // A builder can read every published tender, and no draft.
+  claim succeeds
+    == (db.tenders.row(id) is some(saved)
+      and (saved.stage is not :draft or user.role >= Role.officer.rank()))
+
   tender = access.tender(db, user, id)
   may_run = access.may_run(db, user, id)
   Notice {
