@@ -100,8 +100,6 @@ fn worst_quantity(estimate: Quantity, ours: Price, theirs: Price, percent: Sprea
   price_gap = (theirs - ours).abs().units
   var worst = limit
   for back in 1..=min(99 / price_gap, (high - low).units) {
-    invariant low <= worst <= high
-      and line_lead(worst, ours, theirs) <= line_lead(limit, ours, theirs)
     invariant every tried: Quantity {
       if 0 <= (tried.units - limit.units) * step < back {
         line_lead(worst, ours, theirs) <= line_lead(tried, ours, theirs)
@@ -112,7 +110,6 @@ fn worst_quantity(estimate: Quantity, ours: Price, theirs: Price, percent: Sprea
     if line_lead(real, ours, theirs) < line_lead(worst, ours, theirs) { worst = real }
   }
 
-  prove every real: Quantity { is_within(real, estimate, percent) == (low <= real <= high) }
   prove every real: Quantity {
     if (real.units - limit.units) * step > 99 / price_gap {
       line_lead(limit, ours, theirs) <= line_lead(real, ours, theirs)

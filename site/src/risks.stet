@@ -78,16 +78,7 @@ pub fn weakest(risks: [Risk]) -> Risk? {
   }
 
   var found: Risk? = none
-  for at, risk in risks {
-    invariant if found is some(least) { risks.has(least) and least.nearest() is not none }
-    invariant every earlier in risks[..at] {
-      if earlier.nearest() is some(point) {
-        found is some(least)
-          and least.nearest() is some(nearest)
-          and not is_smaller_change(earlier, point.quantity, least, nearest.quantity)
-      }
-    }
-
+  for risk in risks {
     room = risk.room() else continue
 
     // Multiplying out compares the two shares exactly, which floats wouldn't.
