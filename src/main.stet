@@ -18,7 +18,7 @@ import ./opening
 import ./people
 import ./routes
 import ./running
-import ./secrecy
+import ./secrecy  // so that a release proves it
 import ./state { database }
 import ./tenders
 

@@ -11,6 +11,10 @@ pub table Role.rank(self) -> Int {
   :admin   => 5
 }
 
+// The code and its claims both go by these ranks. Whoever joins has rank 0, and mustn't be an
+// officer.
+claim Role.builder.rank() == 0 and 0 < Role.officer.rank() < Role.admin.rank()
+
 pub fn with_rank(rank: Int) -> Role {
   Role.all.filter(role => role.rank() <= rank).max_by(role => role.rank()) else :builder
 }

@@ -15,7 +15,8 @@ import ./running
 import ./state { State }
 import ./tenders
 
-// Whether `a` and `b` differ only in what the user may not know.
+// Whether `a` and `b` differ only in what the user may not know. Their tenders have the same locks,
+// so it's left to access.tests that a builder can't see a lock.
 spec fn look_alike(a: State, b: State, user: User) -> Bool {
   identical(a.names, b.names)
     and identical(a.tenders, b.tenders)
