@@ -3,7 +3,7 @@
 ## Open questions
 The brief is silent on these. Each line says what the app does today.
 
-- **Who sees what after the deadline?** Everyone who is signed in sees the builders' names, totals and places, as at a public opening. Only officers see other builders' unit prices.
+- **Who sees what after the deadline?** Everyone who is signed in sees the builders' names, totals and places, as at a public opening. Only officers see other builders' unit prices, though on a job with one line the total gives the price away.
 - **How far is "far from the other bids"?** More than 25% above, or below, most of the other complete bids' prices for that line. An officer can look at 10% or 50% instead.
 - **Do the quantities unlock if the only bid is withdrawn?** No. The officer cancels the tender and copies it to a new draft.
 - **How is a fraction of a cent rounded?** Each line's amount is rounded to the nearest cent, with a half going up, and the total is the sum of those amounts.
@@ -20,12 +20,14 @@ The brief is silent on these. Each line says what the app does today.
 8. Only an officer writes, publishes, extends, cancels or awards a tender.
 9. Nobody both runs a tender and bids on it.
 10. An award, a rejection or a cancellation is final, and a tender's history is never rewritten.
+11. Every correction, later deadline and new stage of a published tender is in its history, and nothing else is.
+12. An award announces the winner's name and the total of their bid, and has a reason if a cheaper bid was passed over.
 
 ## Other rules
 **Builders**
 - Anyone can join as a builder, under their firm's name. Builders see every published tender, and no drafts.
 - A builder can change or withdraw their bid until the deadline.
-- Until the opening, a builder isn't told whether anyone else has bid.
+- Until the opening, a builder isn't told whether anyone else has bid. A correction in the history does show that nobody had by then.
 - A price of $0.00 is a price. A blank is a missing one, and a bid needs at least one price.
 - Prices that are typed but not sealed stay on the builder's device until they sign out.
 - A bid is refused if the job has changed since the builder saw it.
@@ -41,5 +43,6 @@ The brief is silent on these. Each line says what the app does today.
 **Figures**
 - Prices are in dollars, up to $10,000,000 a unit. Quantities have up to two decimals, and go up to 10,000,000. A job has up to 300 lines.
 - A line's tipping point is the nearest quantity, above or below the estimate, at which another bid's total is lower than the cheapest bid's, while the other lines stay as estimated.
+- The worst case is exact to the cent, so rounding can put a quantity just short of the chosen percentage.
 - If bids are tied for cheapest, the tipping points are measured from one of them, and the summary says which.
 - Incomplete bids play no part in flags or tipping points.

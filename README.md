@@ -7,29 +7,48 @@ A town officer lists the lines of a building job, and builders seal a unit price
 Open http://127.0.0.1:8081 and sign in as that admin, who is an officer too. The server also starts with no settings, but then has nobody who can write a tender. Builders create their own accounts, with a code that `stet run` prints in place of mailing it. Admins make officers on the People screen, and can demote or disable each other. `stet prove` and `stet test` check it, and need Node 22.15 or later and Chromium, and Python 3 with `--scripts`.
 
 ## What's proved
-For every change that the server can make (src/state.stet and src/rules.stet):
+The server's proofs trust Stet's store to keep rows, and its sign-in to say who is calling. A proof says nothing of a call that panics.
+
+**Saved data,** for every change that the server can make (src/state.stet and src/rules.stet). Each of these is also checked as a change is saved.
 - Bids aren't opened before the deadline. A deadline is never brought forward, or moved once it has come.
-- A bid locks the job and its quantities for good.
+- A bid locks the job and its quantities for good, and has a price or a blank for each line. Rows that an earlier release saved are tested for that when a new one first starts. They aren't tested for the other rules.
 - Only its builder makes, changes or withdraws a bid, and only before the deadline.
 - Only an officer runs a tender, and nobody both runs one and bids on it.
 - A tender only moves forward, its end is final, and its history only grows.
+- Each correction of a published job, each new deadline and each new stage is written in the history. Every event there happened, at the time and under the officer's name that it gives. That a reason is the one that was typed is only tested.
+- An award goes to a complete bid, and announces that builder's name and the total of their saved prices. It has a reason if any saved bid is cheaper.
 
-For every input, though the code that feeds these and draws their answers is only tested:
-- A query can only read a bid through `access.unseal`, which gives it to no user but its builder until the tender is opened. That each query passes it the real caller, and that nothing else gives a price away, is only tested.
+**The seal,** for the list of tenders, a tender's notice, a builder's own bid, the results, the unit prices, and sealing, withdrawing and awarding (src/secrecy.stet). No other export can read a bid's prices.
+- Until a tender is opened, no reply or refusal depends on another builder's prices, or on whose bids are in. Only an officer's depends on how many there are.
+- After that, a builder's replies depend on another's bid only through its being there, and its total or that it's incomplete.
+- Sealing saves the prices that it confirms, each against its own line, and leaves no copy in the app's tables.
+- This stops short of how long a reply takes, and of the lock that the first bid sets. That a builder can't see the lock, and that no other export tells whose bids are in, are only tested.
+
+**What's sent:**
+- A builder can read every published tender, and neither the list nor a notice gives them a draft.
+- The results list every saved bid once, cheapest first, with the total of its saved prices. Its place is one more than the number of cheaper bids. An incomplete bid comes last, with no total and no place. Only officers get the addresses there.
+- The unit prices that an officer gets are every saved bid's, as they were sealed.
+
+**The figures,** for every input. The page's code that feeds these and draws their answers is only tested.
 - A line's amount is right to the nearest cent, and a total is the sum of the amounts.
-- The ranking has every complete bid and no other, cheapest first, with the right totals. Of the places that are shown, only who comes first is proved.
-- A price is flagged exactly when it's beyond the tolerance from most of the prices that it's compared with. Choosing those, and the percentage on the flag, are only tested.
+- A ranking has every complete bid and no other, cheapest first, with the right totals and places.
+- A price is flagged exactly when it's beyond the tolerance from most of the other ranked bids' prices for its line. It's shown beside a middle one of those, and is beyond the tolerance from that too.
 - At a tipping point, the builder who is named is cheapest and beats the first-ranked bid. No bid beats that one at any nearer quantity on that side, or at any quantity there if no point is given.
-- An award goes to a ranked bid, and has a reason unless that's the cheapest. That the winning bid has every price is also checked on every change.
+- The line that's picked as the weakest tips the result, and no line does with a smaller change, as a share of its estimate. If none is picked, no single quantity would.
+- The worst case keeps every line within the chosen percentage, and no other quantities in that range leave the first-ranked bid worse off against its closest rival.
 
 ## What's only tested
-Everything on the screens, including the chart, the summary, the worst case, pasting and the download. So are accounts, who sees drafts, counts, addresses and opened unit prices, that the bids do open on time, and what happens in a race, a crash or a lost reply.
+- **That valid requests are accepted.** A server that refused everything would keep most of the rules above. src/model.tests plays generated tenders against a plain model, and compares what's accepted, the history and the results.
+- **Everything on the screens,** including the chart, the summary's wording, every percentage, pasting and the download.
+- **The rest of the server:** accounts, who may call each export, that the bids do open on time, and what happens in a race, a crash or a lost reply.
+
+That only an officer sets someone else's name is checked on every change, and isn't proved.
 
 Bids aren't encrypted. Whoever can read the server's disk or backups, or set its clock, can get at them early, so that shouldn't be an officer. Nobody checks that a firm's name is its own, and the app sends no mail about tenders.
 
 ## The code
 - share/ has the arithmetic, which the server and the page both use. Start with money.stet, ranking.stet and tipping.stet.
-- src/ is the server. state.stet is what's saved, tender.stet is a tender's steps, and access.stet says who may see and do what.
+- src/ is the server. state.stet is what's saved, tender.stet is a tender's steps, access.stet says who may see and do what, and secrecy.stet proves the seal.
 - site/ is the page, which starts in site/src/app.stet.
 
 The page uses Stet's look, data_table, sortable, dialog, toasts, tabs and tooltips. It leaves out data_table's grid, since prices and lines are saved together as one form, with a draft that outlasts a reload, where the grid reports each edit by itself. Stet has no part for charts, so that one is drawn by hand.
