@@ -4,6 +4,7 @@ import server/scenarios { TestClient, kill, start, wait }
 import ./account { joined, signed_in }
 import ./drafting
 import ./main { play }
+import ./people { invited }
 import ./scenes { mill_road, officer, opened, published, table_rows }
 import ./tenders
 
@@ -31,6 +32,24 @@ test "publishing takes a line, and a deadline within the coming year" {
       and e.message == "This tender has already been published."
     expect olga.send(Server.drafting.delete(id, seen)) fails e
       and e.message == "A published tender stays on the record."
+  })
+}
+
+// access.tests can't try this, since a draft is only published once.
+test "an officer who has been disabled or demoted can't publish their draft" {
+  play(() => {
+    (admin, (omar, omar_id)) = (signed_in("admin"), invited("omar", :officer))
+    id = omar.send(Server.drafting.start(mill_road()))
+    is_disabled = each(true, false)
+    if is_disabled {
+      admin.send(Server.people.set_disabled(omar_id, true))
+    } else {
+      admin.send(Server.people.set_role(omar_id, :builder))
+    }
+
+    expect omar.send(Server.running.publish(id, Seen.of(mill_road()), Clock.now() + 1h)) fails e
+      and e.kind == if is_disabled { :signed_out } else { :forbidden }
+    expect admin.send(Server.tenders.one(id)).stage is :draft
   })
 }
 
