@@ -18,7 +18,7 @@ The server's proofs trust Stet's store to keep rows, and its sign-in to say who 
 - Each correction of a published job, each new deadline and each new stage is written in the history. Every event there happened, at the time and under the officer's name that it gives. That a reason is the one that was typed is only tested.
 - An award goes to a complete bid, and announces that builder's name and the total of their saved prices. It has a reason if any saved bid is cheaper.
 
-**The seal,** for the list of tenders, a tender's notice, a builder's own bid, the results, the unit prices, and sealing, withdrawing and awarding (src/secrecy.stet). No other export can read a bid's prices.
+**The seal,** for the list of tenders, a tender's notice, a builder's own bid, the results, the unit prices, and sealing, withdrawing and awarding (src/secrecy.stet). No other export can look inside a bid.
 - Until a tender is opened, no reply or refusal depends on another builder's prices, or on whose bids are in. Only an officer's depends on how many there are.
 - After that, a builder's replies depend on another's bid only through its being there, and its total or that it's incomplete.
 - Sealing saves the prices that it confirms, each against its own line, and leaves no copy in the app's tables.
