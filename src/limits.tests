@@ -39,3 +39,23 @@ test "the largest job is saved, priced and compared to the cent" with test_tabs 
     expect tab.count(css(".tipping tbody tr")) == max_lines
   })
 }
+
+// Ann is $60,000 cheaper, but 10 cents a kilo dearer on steel. No other line is worth that lead.
+test "a line that's estimated near the limit can still grow enough to tip the result"
+    with test_tabs {
+  play(() => {
+    others = List.filled_by(20, at => Line { id: at + 1, work: "Pier", quantity: 1, unit: "each" })
+    steel = Line { id: 0, work: "Steel", quantity: 9_500_000, unit: "kg" }
+    olga = officer()
+    id = published(olga, job: Job { title: "Bridge", lines: [steel] + others })
+    seal(joined("Ann"), id, [some(Price(1.10))] + List.filled(20, some(Price(0))))
+    seal(joined("Bo"), id, [some(Price(1))] + List.filled(20, some(Price(50_500))))
+    wait(25h)
+
+    tab = olga.open_tab("/tenders/{id}")
+    expect tab.texts(css(".verdict h2")) == ["Ann is cheapest, but not with 6.4% more “Steel”"]
+    tab.click("What if")
+    tab.click("±25%")
+    expect tab.is_visible("Choosing Ann would cost the town $430,000.00 more.")
+  })
+}
