@@ -9,6 +9,12 @@ pub type Hundredths = Decimal(2)
 pub type Quantity = Hundredths where 0 <= it <= 10_000_000, "Enter a quantity up to 10,000,000."
 pub type Estimate = Quantity where it > 0, "Enter a quantity above 0."
 
+// The claims about tipping points and the worst case are about every Quantity. So that has to
+// include anything from nothing to double, for every line that an officer can list.
+pub proof fn any_line_can_double(estimate: Estimate, real: Hundredths) {
+  claim if 0 <= real.units <= 2 * estimate.units { Quantity.of(real) is not none }
+}
+
 pub fn nearest_quantity(wanted: Hundredths) -> Quantity { Quantity(wanted.clamp(0, 10_000_000)) }
 
 pub type Title = Text
