@@ -41,7 +41,7 @@ The brief is silent on these. Each line says what the app does today.
 - Passing over the cheapest bid, rejecting every bid and canceling each need a reason, which the builders see.
 
 **Figures**
-- Prices are in dollars, up to $10,000,000 a unit. Quantities have up to two decimals, and go up to 10,000,000. A job has up to 300 lines.
+- Prices are in dollars, up to $10,000,000 a unit. Quantities have up to two decimals. An estimate goes up to 10,000,000, and the real quantities that are tried go up to 20,000,000. A job has up to 300 lines.
 - A line's tipping point is the nearest quantity, above or below the estimate, at which another bid's total is lower than the cheapest bid's, while the other lines stay as estimated.
 - The worst case is exact to the cent, so rounding can put a quantity just short of the chosen percentage.
 - If bids are tied for cheapest, the tipping points are measured from one of them, and the summary says which.

@@ -29,7 +29,7 @@ The server's proofs trust Stet's store to keep rows, and its sign-in to say who 
 - The results list every saved bid once, cheapest first, with the total of its saved prices. Its place is one more than the number of cheaper bids. An incomplete bid comes last, with no total and no place. Only officers get the addresses there.
 - The unit prices that an officer gets are every saved bid's, as they were sealed.
 
-**The figures,** for every input. The page's code that feeds these and draws their answers is only tested.
+**The figures,** for every input, with real quantities of up to 20,000,000. That lets every line double, and nothing is said of a larger quantity. The page's code that feeds these and draws their answers is only tested.
 - A line's amount is right to the nearest cent, and a total is the sum of the amounts.
 - A ranking has every complete bid and no other, cheapest first, with the right totals and places.
 - A price is flagged exactly when it's beyond the tolerance from most of the other ranked bids' prices for its line. It's shown beside a middle one of those, and is beyond the tolerance from that too.

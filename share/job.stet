@@ -5,9 +5,14 @@ pub const max_lines = 300
 
 pub type Hundredths = Decimal(2)
 
-// A real quantity may turn out to be nothing, but an estimated one is always something.
-pub type Quantity = Hundredths where 0 <= it <= 10_000_000, "Enter a quantity up to 10,000,000."
-pub type Estimate = Quantity where it > 0, "Enter a quantity above 0."
+pub const largest_quantity: Hundredths = 20_000_000
+
+// A real quantity may turn out to be nothing, or twice the largest estimate.
+pub type Quantity = Hundredths
+  where 0 <= it <= largest_quantity, "Enter a quantity up to 20,000,000."
+
+pub type Estimate = Hundredths
+  where 0 < it <= 10_000_000, "Enter a quantity above 0, up to 10,000,000."
 
 // The claims about tipping points and the worst case are about every Quantity. So that has to
 // include anything from nothing to double, for every line that an officer can list.
@@ -15,7 +20,9 @@ pub proof fn any_line_can_double(estimate: Estimate, real: Hundredths) {
   claim if 0 <= real.units <= 2 * estimate.units { Quantity.of(real) is not none }
 }
 
-pub fn nearest_quantity(wanted: Hundredths) -> Quantity { Quantity(wanted.clamp(0, 10_000_000)) }
+pub fn nearest_quantity(wanted: Hundredths) -> Quantity {
+  Quantity(wanted.clamp(0, largest_quantity))
+}
 
 pub type Title = Text
   where not it.is_blank() and it.char_count() <= 120, "Enter a title of up to 120 characters."

@@ -4,7 +4,7 @@ import ./job { Quantity, max_lines }
 pub type Money = Decimal(2)
 pub type Price = Money where 0 <= it <= 10_000_000, "Enter a price from 0 to 10,000,000."
 
-pub const largest_amount: Money = 100_000_000_000_000
+pub const largest_amount: Money = 200_000_000_000_000
 
 pub type Total = Money where 0 <= it <= largest_amount * max_lines
 
@@ -28,11 +28,11 @@ pub fn total(quantities: [Quantity], prices: [Price]) -> Total {
   require prices.size == quantities.size <= max_lines
   claim never panics
   claim result.units == cost(quantities, prices)
-  claim 0 <= result.units <= prices.size * 10_000_000_000_000_000
+  claim 0 <= result.units <= prices.size * 20_000_000_000_000_000
 
   var sum: Money = 0
   for at, price in prices {
-    invariant 0 <= sum.units <= at * 10_000_000_000_000_000
+    invariant 0 <= sum.units <= at * 20_000_000_000_000_000
 
     sum += amount(quantities[at], price)
   }

@@ -11,6 +11,10 @@ test "the largest job still has an exact total" {
   (quantity, price): (Quantity, Price) = (9_999_999.99, 9_999_999.99)
   expect total(List.filled(max_lines, quantity), List.filled(max_lines, price))
     == 29_999_999_940_000_000
+  expect total(
+    List.filled(max_lines, Quantity(job.largest_quantity)),
+    List.filled(max_lines, price),
+  ) == 59_999_999_940_000_000
 }
 
 test "a price of nothing is a price, and a missing one isn't" {

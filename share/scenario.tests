@@ -2,7 +2,7 @@ import ./ranking { offer }
 
 test "a change is never more than was asked for" {
   expect changed_by(0.99, 10) == 1.08 and changed_by(0.99, -10) == 0.90
-  expect changed_by(80, -100) == 0 and changed_by(9_000_000, 50) == 10_000_000
+  expect changed_by(80, -100) == 0 and changed_by(10_000_000, 100) == 20_000_000
 }
 
 test "the worst case favors the rival who gains most, who needn't be the runner-up" {

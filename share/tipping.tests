@@ -29,7 +29,7 @@ test "a tie is broken by the smallest change, and a lone or copied bid is never 
 }
 
 test "the largest figures don't overflow" {
-  quantities = List.filled(job.max_lines, Quantity(10_000_000))
+  quantities = List.filled(job.max_lines, Quantity(job.largest_quantity))
   var cheap: List<Price?> = List.filled(job.max_lines, some(Price(0)))
   var dear: List<Price?> = List.filled(job.max_lines, some(Price(10_000_000)))
   (cheap[0], dear[0]) = (10_000_000, 0)

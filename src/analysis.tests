@@ -78,6 +78,22 @@ test "a line that tips both ways is charted round its nearer point" {
   })
 }
 
+test "the summary names the largest quantity that it tried, where that could matter" {
+  play(() => {
+    olga = officer()
+    (id, bos_rock) = (published(olga), each(Price(0.99), Price(1)))
+    seal(joined("Ann"), id, [1, 1, 1, 1])
+    seal(joined("Bo"), id, [2, bos_rock, 2, 2])
+    wait(25h)
+    expect verdict(olga.open_tab("/tenders/{id}"))[1]
+      == if bos_rock == 1 {
+        "No single quantity up to 20,000,000 would make another bid cheaper."
+      } else {
+        "At 154,650.51 m³ instead of 80 m³, Bo would be cheapest. No other line takes a smaller change, at any quantity up to 20,000,000."
+      }
+  })
+}
+
 fn tried_ranking(tab: BrowserTab) -> List<Text> { tab.texts(css(".new-ranking :is(h3, p, li)")) }
 
 test "trying real quantities ranks the bids again, and tips just where the app said it would" {

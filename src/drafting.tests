@@ -27,7 +27,7 @@ test "an officer starts a tender, lists its lines, and deletes it" with test_tab
     add_line(tab, 3, "Gutters", "0", "m")
     tab.click("Remove line 2")
     tab.click("Save")
-    expect tab.is_visible("Enter a quantity above 0.")
+    expect tab.is_visible("Enter a quantity above 0, up to 10,000,000.")
     tab.type("Quantity 2", "48")
     tab.click("Save")
     expect table_rows(tab, ".lines") == ["1 Slates | 1,250.5 m²", "2 Gutters | 48 m"]

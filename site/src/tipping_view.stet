@@ -1,5 +1,7 @@
 // For each line, the quantities at which another builder would become cheapest.
+import locale
 import extra/data_table
+import ../../share/job { largest_quantity }
 import ../../share/ranking { Ranked }
 import ../../share/tipping { Tipping }
 import ./chart_view { ChartView }
@@ -21,7 +23,9 @@ pub view TippingView(ranking: List<Ranked>, lines: List<Risk>) {
   <header>
     <hgroup>
       <h2>"Where another builder becomes cheapest"</h2>
-      <p>"Each line is changed by itself. Choose one to chart it."</p>
+      <p>
+        "Each line is changed by itself, to any quantity up to {locale.number(largest_quantity)}. Choose one to chart it."
+      </p>
     </hgroup>
   </header>
   if lines.get(@chosen) is some(risk) { <ChartView risk={risk} ranking={ranking}/> }

@@ -2,6 +2,7 @@
 import icons { Icon }
 import locale
 import ../../share/flags { Percent }
+import ../../share/job { largest_quantity }
 import ../../share/ranking { Ranked }
 import ./figures
 import ./prices_view
@@ -31,15 +32,23 @@ fn finding(ranking: [Ranked], weakest: Risk?) -> Finding {
     }
   }
 
+  // Every line can double within this limit, so only a larger change than that has to mention it.
+  up_to_limit = "up to {locale.number(largest_quantity)}"
   (some(risk), some(point)) = (weakest, weakest?.nearest()) else return Finding {
     headline: "{leader} stays cheapest, whichever one line changes",
-    detail: "No single quantity would make another bid cheaper.",
+    detail: "No single quantity {up_to_limit} would make another bid cheaper.",
     is_fragile: false,
+  }
+
+  caveat = if point.quantity > risk.row.line.quantity * 2 {
+    ", at any quantity {up_to_limit}"
+  } else {
+    ""
   }
 
   Finding {
     headline: "{leader} is cheapest, but not with {risk.describe(point)} “{risk.row.line.work}”",
-    detail: "At {figures.measure(point.quantity, risk.row.line.unit)} instead of {risk.row.estimate()}, {point.builder.name} would be cheapest. No other line takes a smaller change.",
+    detail: "At {figures.measure(point.quantity, risk.row.line.unit)} instead of {risk.row.estimate()}, {point.builder.name} would be cheapest. No other line takes a smaller change{caveat}.",
     is_fragile: risk.is_likely(point),
   }
 }
