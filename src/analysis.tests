@@ -121,6 +121,15 @@ test "trying real quantities ranks the bids again, and tips just where the app s
   })
 }
 
+test "a real quantity that can't be read isn't taken for the estimate" {
+  play(() => {
+    tab = open_mill_road()
+    tab.click("What if")
+    tab.type("Real quantity 2", "120.125")
+    expect not tab.is_visible("Ash stays cheapest")
+  })
+}
+
 test "changes of 5%, which are each safe, tip the result together" {
   play(() => {
     tab = open_mill_road()
