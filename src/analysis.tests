@@ -130,6 +130,34 @@ test "a real quantity that can't be read isn't taken for the estimate" {
   })
 }
 
+// Rock is the only line that changes, and Ash's other lines come to $68,736.00.
+test "the totals are for the quantity that's in the field, or else there are none" {
+  play(() => {
+    tab = open_mill_road()
+    tab.click("What if")
+    ashs: [(Str, Str?)] = [
+      ("100", "$99,736.00"),
+      ("100.005", none),
+      ("", "$93,536.00"),
+      ("-1", none),
+      ("0", "$68,736.00"),
+      ("100 m³", none),
+      ("20,000,000", "$6,200,068,736.00"),
+      ("20000000.01", none),
+      ("12,5", none),
+    ]
+
+    for (typed, total) in ashs {
+      tab.type("Real quantity 2", typed)
+      shown = tab.texts(css(".new-ranking li")).first_where(row => row.contains("Ash"))
+      expect shown?.cut_last(' ').1 == total
+    }
+
+    tab.click("Reset")
+    expect tried_ranking(tab)[0] == "Ash stays cheapest" and tab.value("Real quantity 2") == ""
+  })
+}
+
 test "changes of 5%, which are each safe, tip the result together" {
   play(() => {
     tab = open_mill_road()
