@@ -126,7 +126,7 @@ test "a real quantity that can't be read isn't taken for the estimate" {
     tab = open_mill_road()
     tab.click("What if")
     tab.type("Real quantity 2", "120.125")
-    expect not tab.is_visible("Ash stays cheapest")
+    expect not tab.is_visible("Ash stays cheapest") and tab.is_visible("Check line 2")
   })
 }
 

@@ -1,5 +1,6 @@
 // What officers see of an opened tender, a tab at a time.
 import browser
+import editing { Draft }
 import icons { Icon }
 import widgets/tabs
 import ../../share/flags { Percent }
@@ -43,7 +44,7 @@ view Findings(job: Job, offers: List<Offer>, edit tab: Tab) {
   live ranked = ranking.rank(job.quantities(), offers)
   live lines = risks.of(job, @ranked)
   var tolerance: Percent = 25
-  var tried: List<Quantity?> = List.filled(job.lines.size, none)
+  var tried = Draft.of(List<Quantity?>.filled(job.lines.size, none))
 
   fn download() {
     Files.download(File([spreadsheet.bid_table(job, offers, @lines)], "{job.title}.csv"))

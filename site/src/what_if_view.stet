@@ -1,6 +1,7 @@
 // Ranks the bids again at whatever quantities an officer tries. Nothing here is saved.
+import editing { Draft }
 import locale
-import ../../share/job { Job, Quantity }
+import ../../share/job { Job, Quantity, largest_quantity }
 import ../../share/ranking { Offer, Ranked }
 import ../../share/scenario { Spread }
 import ./figures { dollars }
@@ -10,22 +11,26 @@ import ./standings_view { Place }
 
 const spreads: List<Spread> = [5, 10, 25]
 
-// `tried` has a quantity for each line, or none for one that's left as estimated.
+// `tried` has a quantity for each line, or none for one that's left as estimated. It's a draft, so
+// that a blank can be told from text that doesn't read.
 pub view WhatIfView(
   job: Job,
   offers: List<Offer>,
   estimated: List<Ranked>,
-  edit tried: List<Quantity?>,
+  edit tried: Draft<List<Quantity?>>,
 ) {
-  live real: List<Quantity> =
-    List.filled_by(job.lines.size, at => @tried[at] else job.lines[at].quantity)
+  // A line has none here while its field can't be read.
+  live real: List<Quantity?> = List.filled_by(job.lines.size, at => {
+    if @tried[at].text().is_blank() { job.lines[at].quantity } else { @tried[at].value() }
+  })
   live columns = [
     words("work", "Work"), words("change", "Change"), numbers("real", "Real quantity"),
   ]
 
   fn try_worst_case(percent: Spread) {
-    @tried =
-      scenario.worst_case(job.quantities(), estimated, percent).map(quantity => some(quantity))
+    for at, quantity in scenario.worst_case(job.quantities(), estimated, percent) {
+      @tried[at].set(quantity)
+    }
   }
 
   <header>
@@ -38,7 +43,7 @@ pub view WhatIfView(
       for percent in spreads key percent {
         <button class="small" on.click={try_worst_case(percent)}>"±{percent}%"</button>
       }
-      <button class="small ghost" on.click={@tried.fill(none)}>"Reset"</button>
+      <button class="small ghost" on.click={for edit line in @tried { line.set(none) }}>"Reset"</button>
     </div>
   </header>
   <div class="what-if">
@@ -53,8 +58,8 @@ pub view WhatIfView(
           "work" => <LineName row={row} shows_estimate/>
           "change" => <ChangeSlider
             row={row}
-            real={@real[row.at]}
-            on.slide={@tried[row.at] = value}
+            real={@real[row.at] else row.line.quantity}
+            on.slide={@tried[row.at].set(value)}
           />
           else => <div class="entry">
             <input
@@ -68,7 +73,16 @@ pub view WhatIfView(
         }
       }
     </PlainTable>
-    <NewRanking estimated={estimated} real={ranking.rank(@real, offers)}/>
+    if @real.find(none) is some(at) {
+      <aside class="card new-ranking caution">
+        <div role="status">
+          <h3>"Check line {at + 1}"</h3>
+          <p>"Enter a quantity up to {locale.number(largest_quantity)}, with at most two decimals."</p>
+        </div>
+      </aside>
+    } else {
+      <NewRanking estimated={estimated} real={ranking.rank(@real.filter_map(it => it), offers)}/>
+    }
   </div>
 }
 
