@@ -5,7 +5,7 @@ import ./account { joined, signed_in }
 import ./drafting
 import ./main { play }
 import ./people { invited }
-import ./scenes { mill_road, officer, opened, published, table_rows }
+import ./scenes { mill_road, officer, opened, published, seal, table_rows }
 import ./tenders
 
 with scenarios
@@ -151,6 +151,20 @@ test "passing over the cheapest bid takes a reason, which the builders see" with
 
     seen = signed_in("Ash").open_tab("/tenders/{id}").texts(css(".outcome h2, .outcome p"))
     expect seen == ["Awarded to Birch for $94,698.18", "The survey found more rock."]
+  })
+}
+
+test "an officer can tell two firms of one name apart when awarding" with test_tabs {
+  play(() => {
+    olga = officer()
+    id = published(olga)
+    seal(invited("ash", firm: "Ash").0, id, [10, 20, 30, 40])
+    seal(invited("crook", firm: "Ash").0, id, [10, 20, 30, 40])
+    wait(25h)
+    tab = olga.open_tab("/tenders/{id}")
+    tab.click("Award the job")
+    expect tab.texts(css(".choices label"))
+      == ["Ash (ash@example.com), $24,055.00", "Ash (crook@example.com), $24,055.00"]
   })
 }
 
