@@ -4,6 +4,7 @@ import server/scenarios { wait }
 import ../share/money { Price }
 import ./account { joined }
 import ./main { play }
+import ./people { invited }
 import ./scenes { officer, opened, published, seal, table_rows }
 
 with scenarios, test_tabs
@@ -178,6 +179,30 @@ test "the download has every price, amount, total and tipping point" {
     expect rows[2]
       == "2,Digging in rock,80.00,m³,150.00,12000.00,Missing,,140.00,11200.00,310.00,24800.00,155.00,12400.00,,,86.84,Birch"
     expect rows[5] == ",Total,,,,106405.50,,Incomplete,,94698.18,,93536.00,,97520.95,,,,"
+  })
+}
+
+test "firms whose names read alike are never named to an officer without their addresses" {
+  play(() => {
+    olga = officer()
+    (id, copied) = (published(olga), each("Quarry Co", "QUARRY co", " Quarry  Co "))
+    seal(invited("ann", firm: "Quarry Co").0, id, [14, 310, 112, 2300])
+    seal(invited("bo", firm: copied).0, id, [24, 140, 118.35, 2400])
+    wait(25h)
+
+    tab = olga.open_tab("/tenders/{id}")
+    var shown = List<Text>()
+    for button in ["Unit prices", "Download as CSV", "Tipping points", "What if", "Summary"] {
+      tab.click(button)
+      shown.append(tab.texts(css(".analysis")))
+    }
+
+    tab.click("Award the job")
+    for text in shown + tab.texts(css("dialog")) + [tab.downloads()[0].text()] {
+      after_names = text.lower_ascii().words().list().join("").split_text("quarryco").list()
+      expect after_names.size > 2
+      for rest in after_names[1..] { expect rest.first_bytes(5).contains("@") }
+    }
   })
 }
 
