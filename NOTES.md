@@ -34,7 +34,7 @@ The brief is silent on these. Each line says what the app does today.
 
 **Officers**
 - An admin is an officer who can also give out roles. Every officer can run every tender, unless they have a bid on it from when they were a builder.
-- Until the opening, an officer sees how many bids are in, but not whose. After it, they also see each bidder's email address.
+- Until the opening, an officer sees how many bids are in, but not whose. After it, they also see each bidder's email address, in the ranking and when awarding. If two bidders' names differ only in case or spacing, it follows every name in the comparison and the download too.
 - A published tender can be corrected until its first bid, and its history says so.
 - A deadline is at most a year away. Bids open by themselves when it comes.
 - A tender that's canceled before its deadline is never opened.

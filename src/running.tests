@@ -140,9 +140,13 @@ test "passing over the cheapest bid takes a reason, which the builders see" with
     id = opened(olga)
     tab = olga.open_tab("/tenders/{id}")
     tab.click("Award the job")
-    expect tab.texts(css(".choices label"))
-      == ["Ash, $93,536.00", "Birch, $94,698.18", "Cedar, $97,520.95", "Dale, $106,405.50"]
-    tab.click("Birch, $94,698.18")
+    expect tab.texts(css(".choices label")) == [
+      "Ash (Ash@example.com), $93,536.00",
+      "Birch (Birch@example.com), $94,698.18",
+      "Cedar (Cedar@example.com), $97,520.95",
+      "Dale (Dale@example.com), $106,405.50",
+    ]
+    tab.click("Birch (Birch@example.com), $94,698.18")
     tab.click("Make the final award")
     expect tab.is_visible("Say why the cheapest bid is being passed over.")
     tab.type(css("textarea"), "The survey found more rock.")

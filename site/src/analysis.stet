@@ -6,7 +6,8 @@ import widgets/tabs
 import ../../share/flags { Percent }
 import ../../share/job { Job, Quantity }
 import ../../share/ranking { Offer }
-import ../../src/opening
+import ../../src/opening { Standing }
+import ./firm_names
 import ./prices_view { PricesView }
 import ./risks
 import ./spreadsheet
@@ -22,7 +23,7 @@ pub table Tab | label: Str {
 }
 
 // `children` is what builders see too.
-pub view Analysis(id: Text, job: Job, edit tab: Tab, children: view()) {
+pub view Analysis(id: Text, job: Job, standings: List<Standing>, edit tab: Tab, children: view()) {
   live offers = Server.opening.unit_prices(id)
 
   <tabs.Tabs
@@ -35,7 +36,7 @@ pub view Analysis(id: Text, job: Job, edit tab: Tab, children: view()) {
     view label(item) { {item.label} }
   </tabs.Tabs>
   <tabs.Panel id="analysis" class="stack analysis">
-    if @offers is some(offers) { <Findings job={job} offers={offers} tab={edit @tab}/> }
+    if @offers is some(offers) { <Findings job={job} offers={firm_names.told_apart(offers, standings)} tab={edit @tab}/> }
     if @tab is :summary { children() }
   </tabs.Panel>
 }

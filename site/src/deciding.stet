@@ -4,6 +4,7 @@ import ../../share/history { Event }
 import ../../src/opening { Standing }
 import ../../src/running
 import ./figures { dollars }
+import ./firm_names
 import ./form_dialog { FormButtons, FormDialog, ReasonField }
 
 // Opened bids never change, so these need no check that the screen is up to date.
@@ -37,7 +38,7 @@ view AwardDialog(id: Text, standings: List<Standing>, on.close) {
           total = standing.total else continue
           <label>
             <input type="radio" name="builder_id" value={standing.builder.id} required/>
-            "{standing.builder.name}, {dollars(total)}"
+            "{firm_names.with_address(standing)}, {dollars(total)}"
           </label>
         }
       </fieldset>

@@ -35,7 +35,7 @@ view TenderScreen(id: Text, edit tab: Tab = :summary) at "/tenders/{id}" in Shel
     <OwnBidPanel notice={@notice} own={@own}/>
   }
   if @is_officer and not @standings.is_empty() {
-    <Analysis id={id} job={@notice.job} tab={edit @tab}>
+    <Analysis id={id} job={@notice.job} standings={@standings} tab={edit @tab}>
       <Record notice={@notice} own={@own} standings={@standings}/>
     </Analysis>
   } else {
