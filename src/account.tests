@@ -80,3 +80,19 @@ test "nobody joins without the code that was mailed to their address" with scena
     expect anonymous().send(Server.account.sign_in("bo@example.com", "a-password")) fails _
   })
 }
+
+test "a name can't have characters that don't show, whoever enters it" with scenarios {
+  play(() => {
+    name = UserName(each("Ash\u{202e}", "A\u{200b}sh", "Ash\n\nfor $1.00"))
+    joining = Server.account.join(name, "ann@example.com", "a-password", none)
+    expect anonymous().send(joining) fails e and e.message.contains("characters that don't show")
+    expect invited("bo", firm: name) fails e and e.message.contains("characters that don't show")
+  })
+}
+
+test "a name can be in any script, and have stray spaces round it" with scenarios {
+  play(() => {
+    name: Str = each("Müller & Söhne, GmbH", "大林組", "سازه\u{200c}گستر", " O'Neil ")
+    expect invited("ann", firm: name).0.send(Server.account.my_name()) == name
+  })
+}
