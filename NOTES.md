@@ -25,7 +25,7 @@ The brief is silent on these. Each line says what the app does today.
 
 ## Other rules
 **Builders**
-- Anyone can join as a builder, under their firm's name. Builders see every published tender, and no drafts.
+- Anyone can join as a builder, under their firm's name, which can't have characters that don't show. Builders see every published tender, and no drafts.
 - A builder can change or withdraw their bid until the deadline.
 - Until the opening, a builder isn't told whether anyone else has bid. A correction in the history does show that nobody had by then.
 - A price of $0.00 is a price. A blank is a missing one, and a bid needs at least one price.

@@ -7,6 +7,7 @@ import ./account_mail
 import ./roles { Role }
 import ./state { database, State }
 import ./tender { Signature }
+import ./visible_name
 
 pub type UserName = state.UserName
 
@@ -35,6 +36,7 @@ export mutation join(
   safe to repeat
 
   if not anyone_may_join { fail calls.forbidden("You need an invitation to join.") }
+  visible_name.check(name)
   account_mail.check_can_send()
   backend.sign_up_with_code(edit session, email, password, code, database, (draft, user) => {
     draft.state.names.insert(user.id, name)
