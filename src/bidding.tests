@@ -225,3 +225,21 @@ test "a line that's added while a builder is typing is shown as still to price" 
     expect tab.texts(css(".bid-total")) == ["1 line still to price"]
   })
 }
+
+test "a builder who comes back to unsent prices is told that a line's unit has changed"
+    with test_tabs {
+  play(() => {
+    (olga, ann) = (officer(), joined("ann"))
+    id = published(olga)
+    tab = ann.open_tab("/tenders/{id}/bid")
+    type_prices(tab, ["10", "20", "30", "40"])
+    wait(2s)
+    tab.visit("/")
+    var job = mill_road()
+    job.lines[2] = Line { ..job.lines[2], quantity: 0.34, unit: "km" }
+    _ = olga.send(Server.drafting.save(id, Edit.of(mill_road(), job)))
+    tab.visit("/tenders/{id}/bid")
+    expect tab.value("Price 3") == "30"
+    expect tab.has_text(css("main"), "The town corrected this job on Mar 1, 2027, 9:00 AM")
+  })
+}
