@@ -243,3 +243,30 @@ test "a builder who comes back to unsent prices is told that a line's unit has c
     expect tab.has_text(css("main"), "The town corrected this job on Mar 1, 2027, 9:00 AM")
   })
 }
+
+test "unsent prices come back with a warning exactly if the job has been corrected" with test_tabs {
+  set_time_limit(2m)
+  play(() => {
+    (olga, ann) = (officer(), joined("ann"))
+    id = published(olga)
+    tab = ann.open_tab("/tenders/{id}/bid")
+    type_prices(tab, ["10", "20", "30", "40"])
+    wait(2s)
+    var job = mill_road()
+    match each("nothing", "scope", "work", "quantity") {
+      "scope" => job.scope = "Work only at night."
+      "work" => job.lines[2].work = "Steel pipe"
+      "quantity" => job.lines[2].quantity = 3
+      else => {}
+    }
+
+    is_closed = each(false, true)
+    if is_closed { tab.close() }
+    _ = olga.send(Server.drafting.save(id, Edit.of(mill_road(), job)))
+    olga.send(Server.running.extend(id, Clock.now() + 48h))
+    back = if is_closed { ann.open_tab("/tenders/{id}/bid") } else { tab }
+    back.reload()
+    expect back.value("Price 3") == "30"
+    expect back.has_text(css("main"), "The town corrected this job") == (job != mill_road())
+  })
+}
