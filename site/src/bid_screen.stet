@@ -3,6 +3,7 @@ import calls
 import drafts
 import editing { Draft }
 import icons { Icon }
+import locale
 import router
 import widgets/dialog
 import widgets/toasts
@@ -62,6 +63,7 @@ view BidForm(notice: Notice, own: OwnBid) {
   }
 
   <form class="wide-form" edits={edit @draft} key={notice.id} on.submit={await seal(form)}>
+    <CorrectionWarning notice={notice}/>
     if not notice.job.scope.is_blank() { <p class="prose">{notice.job.scope}</p> }
     <p class="muted prose">
       "Give a price for one unit of each line, or paste a column of them from a spreadsheet. Nobody else can see your prices before the deadline, and you can change them until then."
@@ -103,6 +105,19 @@ view BidForm(notice: Notice, own: OwnBid) {
       <button class="primary"><Icon name={icons.lock}/>"Seal my bid"</button>
     </footer>
   </form>
+}
+
+// Unsent prices outlast a reload, and may have been typed for the job as it was before.
+view CorrectionWarning(notice: Notice) {
+  if notice.history.last_where(event => event.what is :corrected) is some(correction) {
+    <div class="panel caution">
+      <Icon name={icons.triangle_alert}/>
+      <div>
+        <h2>"The town corrected this job on {locale.date_time(correction.at)}"</h2>
+        <p>"If you priced it before then, check each line's work, quantity and unit."</p>
+      </div>
+    </div>
+  }
 }
 
 fn confirm_incomplete(missing: Int) -> Bool {
