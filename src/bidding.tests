@@ -270,3 +270,16 @@ test "unsent prices come back with a warning exactly if the job has been correct
     expect back.has_text(css("main"), "The town corrected this job") == (job != mill_road())
   })
 }
+
+test "unsent prices can still be read once their tender has been canceled" with test_tabs {
+  play(() => {
+    (olga, ann) = (officer(), joined("ann"))
+    id = published(olga)
+    tab = ann.open_tab("/tenders/{id}/bid")
+    tab.type("Price 1", "4321.99")
+    wait(2s)
+    olga.send(Server.running.cancel(id, "To be issued again"))
+    tab.reload()
+    expect tab.screen().contains("4321.99")
+  })
+}

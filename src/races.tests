@@ -128,3 +128,16 @@ test "an officer whose editor is open when the first bid comes is told that it's
     expect tab.has_text(css("body"), "A bid has come in, so the job and its quantities are locked.")
   })
 }
+
+test "an officer can still read a correction that the first bid has overtaken" with test_tabs {
+  play(() => {
+    olga = officer()
+    id = published(olga)
+    tab = olga.open_tab("/tenders/{id}/edit")
+    tab.type("Work 2", "Blasting granite")
+    wait(2s)
+    seal(joined("ann"), id, [10, 20, 30, 40])
+    tab.reload()
+    expect tab.screen().contains("Blasting granite")
+  })
+}
