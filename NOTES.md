@@ -29,7 +29,7 @@ The brief is silent on these. Each line says what the app does today.
 - A builder can change or withdraw their bid until the deadline.
 - Until the opening, a builder isn't told whether anyone else has bid. A correction in the history does show that nobody had by then.
 - A price of $0.00 is a price. A blank is a missing one, and a bid needs at least one price.
-- Prices that are typed but not sealed stay on the builder's device until they sign out.
+- Prices that are typed but not sealed stay on the builder's device until they sign out, and can still be read there once bidding is over.
 - A bid is refused if the job has changed since the builder saw it. The form also gives the time of the latest correction, since unsent prices may be older.
 
 **Officers**

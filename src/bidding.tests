@@ -124,6 +124,7 @@ test "a builder prices a job, finishes an incomplete bid, and withdraws it" with
     expect tab.texts(css(".bid-total")) == ["Your total $76,298.18"]
     tab.click("Seal my bid")
     expect tab.is_visible("Your bid is $76,298.18")
+    expect not tab.is_visible("See what you typed and didn't save")
     wait(3s)
     expect office.is_visible("1 sealed bid") and not office.is_visible("Edit")
 
@@ -281,5 +282,10 @@ test "unsent prices can still be read once their tender has been canceled" with 
     olga.send(Server.running.cancel(id, "To be issued again"))
     tab.reload()
     expect tab.screen().contains("4321.99")
+    tab.visit("/tenders/{id}")
+    tab.click("See what you typed and didn't save")
+    tab.click("Discard")
+    tab.visit("/tenders/{id}")
+    expect not tab.is_visible("See what you typed and didn't save")
   })
 }

@@ -1,4 +1,5 @@
 // One tender. What it shows depends on who is looking, and on how far the tender has come.
+import drafts
 import icons { Icon }
 import locale
 import widgets/relative_time { RelativeTime }
@@ -30,6 +31,7 @@ view TenderScreen(id: Text, edit tab: Tab = :summary) at "/tenders/{id}" in Shel
     }
   </header>
   if @notice.history.last() is some(last) { <Outcome last={last}/> }
+  <UnsavedLinks id={id}/>
   if @notice.stage is :bidding {
     if @notice.bid_count is some(count) { <SealedBids notice={@notice} count={count}/> }
     <OwnBidPanel notice={@notice} own={@own}/>
@@ -40,6 +42,15 @@ view TenderScreen(id: Text, edit tab: Tab = :summary) at "/tenders/{id}" in Shel
     </Analysis>
   } else {
     <Record notice={@notice} own={@own} standings={@standings}/>
+  }
+}
+
+// Nothing else links to a form once it can't be sent.
+view UnsavedLinks(id: Text) {
+  for screen in ["bid", "edit"] key screen {
+    if drafts.on_other_screens().any(draft => draft.path == "/tenders/{id}/{screen}") {
+      <p><a href="/tenders/{id}/{screen}">"See what you typed and didn't save"</a></p>
+    }
   }
 }
 
