@@ -1,15 +1,17 @@
 // Filling fields from cells that were copied in a spreadsheet. A cell that doesn't fit stays in its
 // field as it was, and the form then says what's wrong with it.
 import editing { Draft }
+import unicode
 import extra/data_table/clipboard_text
 import ../../share/job { Lines }
 
 // Takes the dollar sign and the separators from a number such as $1,250.50. Any other comma might
 // be a decimal mark, so it's left for the person to settle.
 pub fn plain_number(cell: Str) -> Text {
-  number = cell.trim().strip_prefix("$") else cell.trim()
+  trimmed = unicode.trim(cell)
+  number = unicode.trim(trimmed.strip_prefix("$") else trimmed)
   groups = number.cut('.').0.split(',').list()
-  is_grouped = groups[0].size <= 3
+  is_grouped = 1 <= groups[0].size <= 3
     and not number.starts_with("0")
     and groups[1..].all(group => group.size == 3)
   if is_grouped and number.cut('.').1?.has(',') != true { number.replace(",", "") } else { number }
