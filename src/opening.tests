@@ -63,6 +63,18 @@ test "an officer sees the unit prices side by side, with the odd ones flagged" w
   })
 }
 
+test "the price that a flag is measured from can be read with the keyboard alone" with test_tabs {
+  play(() => {
+    olga = officer()
+    tab = olga.open_tab("/tenders/{opened(olga)}?tab=prices")
+    tab.focus("Download as CSV")
+    expect becomes_true(10s, () => {
+      tab.press("tab")
+      tab.is_visible("The others' middle price is $24.00")
+    })
+  })
+}
+
 test "a builder never gets the others' unit prices or addresses" with test_tabs {
   play(() => {
     (id, birch) = (opened(officer()), signed_in("Birch"))
