@@ -75,6 +75,17 @@ test "the price that a flag is measured from can be read with the keyboard alone
   })
 }
 
+test "every tooltip on an opened tender is on something that Tab reaches" with test_tabs {
+  play(() => {
+    olga = officer()
+    tab = olga.open_tab("/tenders/{opened(olga)}")
+    for name in tab.texts(css("[role=tab]")) {
+      tab.click(name)
+      expect tab.count(css("[data-tip]:not(a[href], button, input, [tabindex='0'])")) == 0
+    }
+  })
+}
+
 test "a builder never gets the others' unit prices or addresses" with test_tabs {
   play(() => {
     (id, birch) = (opened(officer()), signed_in("Birch"))
