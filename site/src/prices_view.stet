@@ -101,6 +101,7 @@ view FlagBadge(price: Price, odd: OddPrice) {
     class="badge"
     class.danger={odd.flag is :high}
     class.primary={odd.flag is :low}
+    tabindex="0"
     data-tip="The others' middle price is {dollars(odd.usual)}"
   >
     {distance(price, odd)}
