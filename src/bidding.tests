@@ -1,5 +1,5 @@
 import test_tabs { BrowserTab, css }
-import server/scenarios { TestClient, becomes_true, wait }
+import server/scenarios { TestClient, becomes_true, count_files_containing, wait }
 import ../share/job { Line }
 import ./account { joined, sign_in_by_form, signed_in }
 import ./drafting
@@ -131,6 +131,22 @@ test "a builder prices a job, finishes an incomplete bid, and withdraws it" with
     tab.click("Withdraw")
     tab.click("Withdraw it")
     expect tab.is_visible("You haven't bid on this job")
+  })
+}
+
+test "withdrawing doesn't promise an erasure that takes up to two days" with test_tabs {
+  play(() => {
+    (id, ann) = (published(officer(), due_in: 240h), joined("ann"))
+    seal(ann, id, [4321.99, 20, 30, 40])
+    tab = ann.open_tab("/tenders/{id}")
+    tab.click("Withdraw")
+    promise = tab.texts(css("dialog")).join("")
+    tab.click("Withdraw it")
+    tab.close()
+    expect count_files_containing("4321.99") > 0
+    expect promise.contains("never be opened") and not promise.contains("erased")
+    wait(48h)
+    expect count_files_containing("4321.99") == 0
   })
 }
 
