@@ -110,6 +110,24 @@ test "after the opening, a builder learns another's total and nothing of its uni
   })
 }
 
+test "nobody can tell what a withdrawn bid's prices were, even after the opening" with scenarios {
+  set_time_limit(5m)
+  two_worlds.run(play, worlds => {
+    (olga, ann, bo) = (officer(), joined("ann"), joined("bo"))
+    id = published(olga)
+    seal(bo, id, [15, 25, 35, 45])
+    _ = worlds.secretly_either(
+      owner: ann,
+      outsiders: [copy olga, bo],
+      () => ann.post_call(sealing(ann, id, [10, 20, 30, 40])),
+      () => ann.post_call(sealing(ann, id, [90, none, 70, 60])),
+    )
+
+    ann.send(Server.bidding.withdraw(id, Seen.of(ann.send(Server.bidding.mine(id)))))
+    wait(25h)
+  })
+}
+
 test "only officers can tell what a builder's email address is" with scenarios {
   set_time_limit(5m)
   two_worlds.run(play, worlds => {

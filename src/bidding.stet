@@ -77,6 +77,14 @@ fn prices_for(job: Job, entries: [Entry]) -> List<Price?> {
 }
 
 export mutation withdraw(user: User, edit db: State, edit tx: Tx, id: Text, seen: Seen<OwnBid>) {
+  // The bid is gone, and no trace of it is left anywhere else.
+  claim if succeeds {
+    db.bids.row((id, user.id)) is none
+      and db.bids.differs_only_at(old db.bids, (id, user.id))
+      and identical(db.names, old db.names)
+      and identical(db.tenders, old db.tenders)
+  }
+
   tender = access.tender(db, user, id)
   tender.check_takes_bids(tx.now)
   seen.check_unchanged(OwnBid(tender.job, access.own_bid(db, user, id)))
