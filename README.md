@@ -21,7 +21,7 @@ The server's proofs trust Stet's store to keep rows, and its sign-in to say who 
 **The seal,** for the list of tenders, a tender's notice, a builder's own bid, the results, the unit prices, and sealing, withdrawing and awarding (src/secrecy.stet). No other export can look inside a bid.
 - Until a tender is opened, no reply or refusal depends on another builder's prices, or on whose bids are in. Only an officer's depends on how many there are.
 - After that, a builder's replies depend on another's bid only through its being there, and its total or that it's incomplete.
-- Sealing saves the prices that it confirms, each against its own line, and leaves no copy in the app's tables.
+- Sealing saves the prices that it confirms, each against its own line, and leaves no copy in the app's tables. Withdrawing removes that bid, and changes nothing else there.
 - This stops short of how long a reply takes, and of the lock that the first bid sets. That a builder can't see the lock, and that no other export tells whose bids are in, are only tested.
 
 **What's sent:**
@@ -44,7 +44,7 @@ The server's proofs trust Stet's store to keep rows, and its sign-in to say who 
 
 That only an officer sets someone else's name is checked on every change, and isn't proved.
 
-Bids aren't encrypted. Whoever can read the server's disk or backups, or set its clock, can get at them early, so that shouldn't be an officer. Nobody checks that a firm's name is its own, and the app sends no mail about tenders.
+Bids aren't encrypted. Whoever can read the server's disk or backups, or set its clock, can get at them early. So can whoever reads the mail that it sends, by resetting a builder's password, and its log shows who has bid. None of those should be an officer. Prices that were withdrawn or replaced stay on the disk for up to two days, and in any backup. Nobody checks that a firm's name is its own, and the app sends no mail about tenders.
 
 ## The code
 - share/ has the arithmetic, which the server and the page both use. Start with money.stet, ranking.stet and tipping.stet.

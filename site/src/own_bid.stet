@@ -56,7 +56,7 @@ view WithdrawButton(id: Text, own: OwnBid) {
   live decision = calls.deciding_on(own)
 
   fn withdraw() {
-    detail = "Your prices will be erased. You can bid again until the deadline."
+    detail = "Your prices will never be opened. You can bid again until the deadline."
     if await dialog.confirm(
       "Withdraw your bid?",
       detail: detail,
