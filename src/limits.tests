@@ -1,10 +1,11 @@
 // The largest job and the largest figures, from the officer's form through to the opening.
-import calls { Edit }
+import calls { Edit, Seen }
 import test_tabs { css }
 import server/scenarios { wait }
 import ../share/job { Job, Line, max_lines }
 import ../share/money { Price }
 import ./account { joined }
+import ./bidding
 import ./drafting
 import ./main { play }
 import ./scenes { officer, published, seal }
@@ -57,5 +58,23 @@ test "a line that's estimated near the limit can still grow enough to tip the re
     tab.click("What if")
     tab.click("±25%")
     expect tab.is_visible("Choosing Ann would cost the town $430,000.00 more.")
+  })
+}
+
+// The server remembers each save for a day, even one that changes nothing.
+test "an account gets 1,000 saves a day, and using them up stops nobody else" {
+  set_time_limit(3m)
+  play(() => {
+    (id, ann, bo) = (published(officer(), due_in: 72h), joined("ann"), joined("bo"))
+    withdrawing = Server.bidding.withdraw(id, Seen.of(ann.send(Server.bidding.mine(id))))
+    statuses = List.filled_by(
+      1_001,
+      n => ann.with_header("idempotency-key", "key-{n}").post_call(withdrawing).status(),
+    )
+    expect statuses.count(status => status == 200) == 1_000 and statuses.last() == 429
+
+    seal(bo, id, [10, 20, 30, 40])
+    wait(26h)
+    seal(ann, id, [10, 20, 30, 40])
   })
 }
