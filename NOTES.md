@@ -27,6 +27,7 @@ The brief is silent on these. Each line says what the app does today.
 **Builders**
 - Anyone can join as a builder, under their firm's name, which can't have characters that don't show. Builders see every published tender, and no drafts.
 - A builder can change or withdraw their bid until the deadline.
+- Each account, even an officer's, can save 1,000 times in a day.
 - Until the opening, a builder isn't told whether anyone else has bid. A correction in the history does show that nobody had by then.
 - A price of $0.00 is a price. A blank is a missing one, and a bid needs at least one price.
 - Prices that are typed but not sealed stay on the builder's device until they sign out, and can still be read there once bidding is over.

@@ -43,6 +43,9 @@ pub const store_options: saved_state.Options = saved_state.Options {
     names: :confirmed_emails,
     top_role: Role.admin.rank(),  // so that an admin who leaves can be removed by another
   },
+  // Each save is remembered for a day. At the default of 100,000, a few builders could fill the
+  // memory, and their rivals' bids would be refused.
+  max_idempotency_keys_per_caller: 1_000,
 }
 
 pub State is saved_state.Stored {
