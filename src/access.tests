@@ -1,7 +1,8 @@
 import calls { Edit, Seen }
+import test_tabs
 import server/access_test { Customer }
 import server/request_search
-import server/scenarios { TestClient, anonymous, wait }
+import server/scenarios { TestClient, anonymous, becomes_true, wait }
 import server/two_worlds
 import ./account { joined, signed_in }
 import ./bidding
@@ -63,6 +64,22 @@ test "a builder can't tell whether anyone else has bid" with scenarios {
   })
 }
 
+// The tests above only send requests, and an open page is also sent changes as they happen.
+test "a builder's open page is sent nothing when a rival bids" with scenarios, test_tabs {
+  play(() => {
+    (id, ann) = (published(officer()), joined("ann"))
+    tab = joined("bo").open_tab(each("/", "/tenders/{id}", "/tenders/{id}/bid"))
+    wait(3s)
+    before = tab.received_text()
+    seal(ann, id, [10, 20, 30, 40])
+    wait(3s)
+    expect tab.received_text() == before
+
+    signed_in("admin").send(Server.running.extend(id, Clock.now() + 48h))
+    expect becomes_true(3s, () => tab.received_text() != before)
+  })
+}
+
 test "until the opening, an officer can't tell whose bids are in" with scenarios {
   set_time_limit(5m)
   is_canceled = each(false, true)
@@ -113,18 +130,21 @@ test "after the opening, a builder learns another's total and nothing of its uni
 test "nobody can tell what a withdrawn bid's prices were, even after the opening" with scenarios {
   set_time_limit(5m)
   two_worlds.run(play, worlds => {
-    (olga, ann, bo) = (officer(), joined("ann"), joined("bo"))
+    (olga, (ann, ann_id), bo) = (officer(), invited("ann"), joined("bo"))
     id = published(olga)
     seal(bo, id, [15, 25, 35, 45])
     _ = worlds.secretly_either(
       owner: ann,
-      outsiders: [copy olga, bo],
+      outsiders: [copy olga, copy bo],
       () => ann.post_call(sealing(ann, id, [10, 20, 30, 40])),
       () => ann.post_call(sealing(ann, id, [90, none, 70, 60])),
     )
 
     ann.send(Server.bidding.withdraw(id, Seen.of(ann.send(Server.bidding.mine(id)))))
     wait(25h)
+
+    // The test can't find this route's arguments by itself.
+    for outsider in [olga, bo] { _ = outsider.post_call(Server.people.withdraw(ann_id)) }
   })
 }
 

@@ -59,3 +59,17 @@ test "an admin can disable another, even the first, but not themselves" with sce
     expect ann.send(Server.people.set_disabled(ann_id, true)) fails e and e.kind is :forbidden
   })
 }
+
+test "an invitation can be withdrawn, but an account that's in use can't" with scenarios {
+  play(() => {
+    ((olga, _), (ann, ann_id), since) = (invited("olga", :officer), invited("ann"), checkpoint())
+    olga.send(Server.people.invite("bo", "bo@example.com", :builder))
+    code = mailed_code("bo", since)
+    olga.send(Server.people.withdraw(id_of(olga, "bo")))
+    expect anonymous().send(Server.reset.set_password(code, "a-password")) fails _
+
+    expect olga.send(Server.people.withdraw(ann_id)) fails _
+    expect olga.send(Server.people.invite("Crook", "ann@example.com", :builder)) fails _
+    expect ann.send(Server.account.my_name()) == "ann"
+  })
+}
