@@ -159,6 +159,18 @@ test "the totals are for the quantity that's in the field, or else there are non
   })
 }
 
+test "quantities that were tried are kept through another tab, with no warning of lost typing" {
+  play(() => {
+    tab = open_mill_road()
+    tab.click("What if")
+    tab.type("Real quantity 2", "120")
+    tab.click("Summary")
+    expect not tab.screen().contains("You had typed")
+    tab.click("What if")
+    expect tried_ranking(tab)[0] == "Birch would be cheapest"
+  })
+}
+
 test "changes of 5%, which are each safe, tip the result together" {
   play(() => {
     tab = open_mill_road()
