@@ -1,11 +1,12 @@
 // What an officer is shown about the quantities. The figures here were worked out by hand.
 import test_tabs { BrowserTab, css }
 import server/scenarios { wait }
+import ../share/job { Job }
 import ../share/money { Price }
 import ./account { joined }
 import ./main { play }
 import ./people { invited }
-import ./scenes { officer, opened, published, seal, table_rows }
+import ./scenes { mill_road, officer, opened, published, seal, table_rows }
 
 with scenarios, test_tabs
 
@@ -168,6 +169,20 @@ test "quantities that were tried are kept through another tab, with no warning o
     expect not tab.screen().contains("You had typed")
     tab.click("What if")
     expect tried_ranking(tab)[0] == "Birch would be cheapest"
+      and tab.address().ends_with("?tab=what_if")
+  })
+}
+
+test "quantities that were tried for one tender aren't used for the next" {
+  play(() => {
+    olga = officer()
+    quay = published(olga, job: Job { ..mill_road(), title: "Quay" })
+    seal(joined("Ann"), quay, [1, 1, 1, 1])
+    seal(joined("Bo"), quay, [2, 2, 2, 2])
+    tab = olga.open_tab("/tenders/{opened(olga)}?tab=what_if")
+    tab.type("Real quantity 2", "120")
+    for link in ["Tenders", "Quay", "What if"] { tab.click(link) }
+    expect tab.value("Real quantity 2") == "" and tried_ranking(tab)[1] == "1 Ann $1,626.50"
   })
 }
 

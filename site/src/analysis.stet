@@ -1,10 +1,9 @@
 // What officers see of an opened tender, a tab at a time.
 import browser
-import editing { Draft }
 import icons { Icon }
 import widgets/tabs
 import ../../share/flags { Percent }
-import ../../share/job { Job, Quantity }
+import ../../share/job { Job }
 import ../../share/ranking { Offer }
 import ../../src/opening { Standing }
 import ./firm_names
@@ -36,7 +35,9 @@ pub view Analysis(id: Text, job: Job, standings: List<Standing>, edit tab: Tab, 
     view label(item) { {item.label} }
   </tabs.Tabs>
   <tabs.Panel id="analysis" class="stack analysis">
-    if @offers is some(offers) { <Findings job={job} offers={firm_names.told_apart(offers, standings)} tab={edit @tab}/> }
+    if @offers is some(offers) {
+      <Findings job={job} offers={firm_names.told_apart(offers, standings)} tab={edit @tab}/>
+    }
     if @tab is :summary { children() }
   </tabs.Panel>
 }
@@ -45,7 +46,9 @@ view Findings(job: Job, offers: List<Offer>, edit tab: Tab) {
   live ranked = ranking.rank(job.quantities(), offers)
   live lines = risks.of(job, @ranked)
   var tolerance: Percent = 25
-  var tried = Draft.of(List<Quantity?>.filled(job.lines.size, none))
+
+  // What was tried for another tender means nothing here.
+  task start_afresh { what_if_view.reset() }
 
   fn download() {
     Files.download(File([spreadsheet.bid_table(job, offers, @lines)], "{job.title}.csv"))
@@ -61,7 +64,7 @@ view Findings(job: Job, offers: List<Offer>, edit tab: Tab) {
       "It takes two complete bids to compare."
     </p>
     :tipping => <TippingView ranking={@ranked} lines={@lines}/>
-    :what_if => <WhatIfView job={job} offers={offers} estimated={@ranked} tried={edit @tried}/>
+    :what_if => <WhatIfView job={job} offers={offers} estimated={@ranked}/>
     :prices => <PricesView job={job} offers={offers} ranking={@ranked} tolerance={edit @tolerance}>
       <button on.click={download()}><Icon name={icons.download}/>"Download as CSV"</button>
     </PricesView>

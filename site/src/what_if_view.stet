@@ -1,7 +1,7 @@
 // Ranks the bids again at whatever quantities an officer tries. Nothing here is saved.
 import editing { Draft }
 import locale
-import ../../share/job { Job, Quantity, largest_quantity }
+import ../../share/job { Job, Quantity, largest_quantity, max_lines }
 import ../../share/ranking { Offer, Ranked }
 import ../../share/scenario { Spread }
 import ./figures { dollars }
@@ -11,18 +11,21 @@ import ./standings_view { Place }
 
 const spreads: List<Spread> = [5, 10, 25]
 
-// `tried` has a quantity for each line, or none for one that's left as estimated. It's a draft, so
-// that a blank can be told from text that doesn't read.
-pub view WhatIfView(
-  job: Job,
-  offers: List<Offer>,
-  estimated: List<Ranked>,
-  edit tried: Draft<List<Quantity?>>,
-) {
+// A quantity for each line, or none for one that's left as estimated. It's a draft, so that a blank
+// can be told from text that doesn't read. In a view's var, leaving the tab would be reported as
+// lost typing.
+var tried = Draft.of(List<Quantity?>.filled(max_lines, none))
+
+pub fn reset() {
+  for edit line in @tried { line.set(none) }
+}
+
+pub view WhatIfView(job: Job, offers: List<Offer>, estimated: List<Ranked>) {
   // A line has none here while its field can't be read.
   live real: List<Quantity?> = List.filled_by(job.lines.size, at => {
     if @tried[at].text().is_blank() { job.lines[at].quantity } else { @tried[at].value() }
   })
+
   live columns = [
     words("work", "Work"), words("change", "Change"), numbers("real", "Real quantity"),
   ]
@@ -43,7 +46,7 @@ pub view WhatIfView(
       for percent in spreads key percent {
         <button class="small" on.click={try_worst_case(percent)}>"±{percent}%"</button>
       }
-      <button class="small ghost" on.click={for edit line in @tried { line.set(none) }}>"Reset"</button>
+      <button class="small ghost" on.click={reset()}>"Reset"</button>
     </div>
   </header>
   <div class="what-if">
@@ -77,7 +80,9 @@ pub view WhatIfView(
       <aside class="card new-ranking caution">
         <div role="status">
           <h3>"Check line {at + 1}"</h3>
-          <p>"Enter a quantity up to {locale.number(largest_quantity)}, with at most two decimals."</p>
+          <p>
+            "Enter a quantity up to {locale.number(largest_quantity)}, with at most two decimals."
+          </p>
         </div>
       </aside>
     } else {
