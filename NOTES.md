@@ -1,8 +1,12 @@
 # Notes
 
 ## Open questions
-The brief is silent on these. Each line says what the app does today.
+The brief is silent on these. Each line says what the app does today. The first three let someone sway a tender without breaking a rule below, so settle them before a real one is run.
 
+- **May the town shut a builder out while a tender is taking bids?** Yes. Any officer can disable a builder, who then can't bid, change a bid or withdraw it. Their bid still stands and can win, and the history shows nothing. The alternative is that only an admin can, or that it's written in each open tender's history.
+- **Should anyone be able to join, under any name?** Yes, with only an email address. So a bidder can take a rival's name, which is all that an award announces. They can add dummy bids that hide their own flags, or lock a job with a bid that they then withdraw. An officer can bid from a second account, and enough accounts could fill the server's memory. The alternative is for officers to invite each firm, which is one line in share/joining.stet.
+- **What if a bidder is made an officer?** They can't run that tender, or change their bid. But they can withdraw it, see how many bids are in, and see their rivals' unit prices after the opening. The alternative is to refuse the role until the tender has ended.
+- **Is there a shortest time to bid?** No. A deadline can be seconds away, and a job can be corrected just before it. The history shows both.
 - **Who sees what after the deadline?** Everyone who is signed in sees the builders' names, totals and places, as at a public opening. Only officers see other builders' unit prices, though on a job with one line the total gives the price away.
 - **How far is "far from the other bids"?** More than 25% above, or below, most of the other complete bids' prices for that line. An officer can look at 10% or 50% instead.
 - **Do the quantities unlock if the only bid is withdrawn?** No. The officer cancels the tender and copies it to a new draft.
@@ -18,7 +22,7 @@ The brief is silent on these. Each line says what the app does today.
 6. A deadline is never brought forward, and doesn't move once it has come.
 7. Only its builder makes, changes or withdraws a bid, and each builder has one bid on a tender.
 8. Only an officer writes, publishes, extends, cancels or awards a tender.
-9. Nobody both runs a tender and bids on it.
+9. No account both runs a tender and bids on it.
 10. An award, a rejection or a cancellation is final, and a tender's history is never rewritten.
 11. Every correction, later deadline and new stage of a published tender is in its history, and nothing else is.
 12. An award announces the winner's name and the total of their bid, and has a reason if a cheaper bid was passed over.
@@ -29,6 +33,7 @@ The brief is silent on these. Each line says what the app does today.
 - A builder can change or withdraw their bid until the deadline.
 - Each account, even an officer's, can save 1,000 times in a day.
 - Until the opening, a builder isn't told whether anyone else has bid. A correction in the history does show that nobody had by then.
+- A withdrawn bid is never opened.
 - A price of $0.00 is a price. A blank is a missing one, and a bid needs at least one price.
 - Prices that are typed but not sealed stay on the builder's device until they sign out, and can still be read there once bidding is over.
 - A bid is refused if the job has changed since the builder saw it. The form also gives the time of the latest correction, since unsent prices may be older.
@@ -46,4 +51,5 @@ The brief is silent on these. Each line says what the app does today.
 - A line's tipping point is the nearest quantity, above or below the estimate, at which another bid's total is lower than the cheapest bid's, while the other lines stay as estimated.
 - The worst case is exact to the cent, so rounding can put a quantity just short of the chosen percentage.
 - If bids are tied for cheapest, the tipping points are measured from one of them, and the summary says which.
+- While a real quantity that's been typed can't be read, no what-if ranking is shown.
 - Incomplete bids play no part in flags or tipping points.

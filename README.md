@@ -13,7 +13,7 @@ The server's proofs trust Stet's store to keep rows, and its sign-in to say who 
 - Bids aren't opened before the deadline. A deadline is never brought forward, or moved once it has come.
 - A bid locks the job and its quantities for good, and has a price or a blank for each line. Rows that an earlier release saved are tested for that when a new one first starts. They aren't tested for the other rules.
 - Only its builder makes, changes or withdraws a bid, and only before the deadline.
-- Only an officer runs a tender, and nobody both runs one and bids on it.
+- Only an officer runs a tender, and no account both runs one and bids on it. One person can have two accounts.
 - A tender only moves forward, its end is final, and its history only grows.
 - Each correction of a published job, each new deadline and each new stage is written in the history. Every event there happened, at the time and under the officer's name that it gives. That a reason is the one that was typed is only tested.
 - An award goes to a complete bid, and announces that builder's name and the total of their saved prices. It has a reason if any saved bid is cheaper.
@@ -22,7 +22,7 @@ The server's proofs trust Stet's store to keep rows, and its sign-in to say who 
 - Until a tender is opened, no reply or refusal depends on another builder's prices, or on whose bids are in. Only an officer's depends on how many there are.
 - After that, a builder's replies depend on another's bid only through its being there, and its total or that it's incomplete.
 - Sealing saves the prices that it confirms, each against its own line, and leaves no copy in the app's tables. Withdrawing removes that bid, and changes nothing else there.
-- This stops short of how long a reply takes, and of the lock that the first bid sets. That a builder can't see the lock, and that no other export tells whose bids are in, are only tested.
+- This stops short of how long a reply takes, and of the lock that the first bid sets. That a builder can't see the lock or call for the unit prices, and that no other export tells whose bids are in, are only tested.
 
 **What's sent:**
 - A builder can read every published tender, and neither the list nor a notice gives them a draft.
@@ -40,11 +40,11 @@ The server's proofs trust Stet's store to keep rows, and its sign-in to say who 
 ## What's only tested
 - **That valid requests are accepted.** A server that refused everything would keep most of the rules above. src/model.tests plays generated tenders against a plain model, and compares what's accepted, the history and the results.
 - **Everything on the screens,** including the chart, the summary's wording, every percentage, pasting and the download.
-- **The rest of the server:** accounts, who may call each export, that the bids do open on time, and what happens in a race, a crash or a lost reply.
+- **The rest of the server:** accounts and their names, the daily limit on saves, who may call each export, that the bids do open on time, and what happens in a race, a crash or a lost reply.
 
 That only an officer sets someone else's name is checked on every change, and isn't proved.
 
-Bids aren't encrypted. Whoever can read the server's disk or backups, or set its clock, can get at them early. So can whoever reads the mail that it sends, by resetting a builder's password, and its log shows who has bid. None of those should be an officer. Prices that were withdrawn or replaced stay on the disk for up to two days, and in any backup. Nobody checks that a firm's name is its own, and the app sends no mail about tenders.
+Bids aren't encrypted. Whoever can read the server's disk or backups, or set its clock, can get at them early. So can whoever reads the mail that it sends, by resetting a builder's password, and its log shows who has bid. None of those should be an officer. Prices that were withdrawn or replaced stay on the disk for up to two days, and in any backup. Nobody checks that a firm's name is its own, so go by its address. The app sends no mail about tenders.
 
 ## The code
 - share/ has the arithmetic, which the server and the page both use. Start with money.stet, ranking.stet and tipping.stet.
