@@ -3,7 +3,10 @@ import test_tabs { css }
 import server/scenarios { becomes_true, wait }
 import ./account { joined, signed_in }
 import ./main { play }
-import ./scenes { officer, opened, published, seal, table_rows }
+import ./people { invited }
+import ./running
+import ./tenders
+import ./scenes { ditch, officer, opened, published, seal, table_rows }
 
 with scenarios
 
@@ -93,5 +96,46 @@ test "a builder never gets the others' unit prices or addresses" with test_tabs 
     tab = birch.open_tab("/tenders/{id}?tab=prices")
     expect tab.received_text().contains("118.35") and not tab.received_text().contains("109.9")
     expect not tab.received_text().contains("@example.com")
+  })
+}
+
+test "a bidder who is made an officer sees that tender as a builder, and any other as an officer"
+    with test_tabs {
+  play(() => {
+    (olga, (ash, ash_id), birch) = (officer(), invited("ash", firm: "Ash"), joined("Birch"))
+    (id, (cedar, cedar_id)) = (published(olga, job: ditch()), invited("cedar", firm: "Cedar"))
+    seal(ash, id, [10, 300])
+    seal(birch, id, [13, 100])
+    seal(cedar, id, [14, 110])
+    wait(25h)
+    signed_in("admin").send(Server.people.set_role(cedar_id, each(:officer, :admin)))
+    if each(false, true) { olga.send(Server.running.award(id, ash_id, none)) }
+
+    expect cedar.send(Server.opening.unit_prices(id)) fails e and e.kind is :forbidden
+    expect cedar.send(Server.tenders.one(id)).bid_count is none
+    tab = cedar.open_tab("/tenders/{id}?tab=prices")
+    expect table_rows(tab, ".standings") == [
+      "1 Ash | $13,000.00 | –",
+      "2 Birch | $14,000.00 | $1,000.00 (7.7%)",
+      "3 Cedar You | $15,100.00 | $2,100.00 (16.2%)",
+    ]
+    expect table_rows(tab, ".lines")[..2]
+      == ["1 Digging | 1,000 m³ | $14.00 | $14,000.00", "2 Rock | 10 m³ | $110.00 | $1,100.00"]
+    expect tab.count(css("[role=tab]")) == 0 and not tab.received_text().contains("@example.com")
+
+    office = olga.open_tab("/tenders/{id}?tab=prices")
+    expect table_rows(office, ".prices")[1]
+      == "2 Rock 10 m³ | 173% high $300.00 | $100.00 | $110.00"
+
+    later = published(olga, job: ditch())
+    seal(ash, later, [10, 300])
+    seal(birch, later, [13, 100])
+    tab.visit("/")
+    expect tab.texts(css("tbody tr > :last-child")) == ["2", "You bid"]
+    wait(25h)
+    for each_tab in [tab, office] { each_tab.visit("/tenders/{later}") }
+    expect tab.texts(css("main")) == office.texts(css("main"))
+    expect cedar.send(Server.opening.unit_prices(later)).map(offer => offer.prices)
+      == [[10, 300], [13, 100]]
   })
 }

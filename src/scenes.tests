@@ -24,6 +24,18 @@ pub fn mill_road() -> Job {
   }
 }
 
+// Ash's $10 and $300 come to $13,000, Birch's $13 and $100 to $14,000, and Cedar's $14 and $110 to
+// $15,100.
+pub fn ditch() -> Job {
+  Job {
+    title: "Ditch",
+    lines: [
+      Line { id: 1, work: "Digging", quantity: 1000, unit: "m³" },
+      Line { id: 2, work: "Rock", quantity: 10, unit: "m³" },
+    ],
+  }
+}
+
 pub fn officer(name: Str = "olga") -> TestClient { invited(name, :officer).0 }
 
 // Publishes the job, and returns the tender's id.
