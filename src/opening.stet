@@ -65,7 +65,7 @@ pub spec fn are_standings(rows: [Standing], db: State, user: User, id: Text) -> 
       and row.builder.name == (db.names.row(row.builder.id) else "")
       and row.is_own == (row.builder.id == user.id)
       and row.email
-        == if access.is_officer(user) { db.bid_of(id, row.builder.id)?.email } else { none }
+        == if db.is_overseen_by(user, id) { db.bid_of(id, row.builder.id)?.email } else { none }
   }
 
   // A place is one more than the number of cheaper bids, and an incomplete bid has none.
@@ -102,6 +102,9 @@ fn unranked(db: State, user: User, id: Str, builder: Builder) -> Standing {
 // Gives every bid's unit prices. It's empty until the opening.
 export query unit_prices(officer: Staff, db: State, id: Text) -> List<Offer> {
   claim if succeeds { are_saved_bids(result, db, id) }
+
+  // Nobody gets the prices that they bid against.
+  claim if db.bids.row((id, User.of_staff(officer).id)) is not none { fails }
 
   offers(db, User.of_staff(officer), id)
 }

@@ -21,15 +21,15 @@ spec fn look_alike(a: State, b: State, user: User) -> Bool {
   identical(a.names, b.names)
     and identical(a.tenders, b.tenders)
     and (every id: Text, builder_id: Text { bids_look_alike(a, b, user, id, builder_id) })
-    and (if is_officer(user) {
-      every id: Text { a.bids.count_in(:under(id)) == b.bids.count_in(:under(id)) }
-    })
+    and every id: Text {
+      if a.is_overseen_by(user, id) { a.bids.count_in(:under(id)) == b.bids.count_in(:under(id)) }
+    }
 }
 
 // Until the opening, another's bid may have any prices, or not be there at all. After it, a builder
-// learns only that it was made, and its total if it has one.
+// or a rival learns only that it was made, and its total if it has one.
 spec fn bids_look_alike(a: State, b: State, user: User, id: Text, builder_id: Text) -> Bool {
-  if builder_id == user.id or (a.is_opened(id) and is_officer(user)) {
+  if builder_id == user.id or (a.is_opened(id) and a.is_overseen_by(user, id)) {
     return identical(a.bids.row((id, builder_id)), b.bids.row((id, builder_id)))
   }
 
@@ -39,7 +39,6 @@ spec fn bids_look_alike(a: State, b: State, user: User, id: Text, builder_id: Te
   }
 }
 
-// This doesn't ask access.stet, or a mistake there would change the rule along with the code.
 spec fn is_officer(user: User) -> Bool { user.role >= Role.officer.rank() }
 
 // A refusal could give a secret away too, so it's compared like any other reply.
@@ -143,7 +142,7 @@ proof fn same_standings(
 spec fn unplaced(row: Standing) -> Standing { Standing { ..row, place: none } }
 
 proof fn same_offers(a: State, b: State, user: User, id: Text, these: [Offer], those: [Offer]) {
-  require look_alike(a, b, user) and is_officer(user)
+  require look_alike(a, b, user) and a.is_overseen_by(user, id)
   require opening.are_saved_bids(these, a, id) and opening.are_saved_bids(those, b, id)
   claim identical(these, those)
 
@@ -245,7 +244,7 @@ pub fn awarding_is_blind(
 }
 
 proof fn same_ranking(a: State, b: State, user: User, id: Text, these: [Ranked], those: [Ranked]) {
-  require look_alike(a, b, user) and is_officer(user)
+  require look_alike(a, b, user) and a.is_overseen_by(user, id)
   require opening.is_saved_ranking(these, a, id) and opening.is_saved_ranking(those, b, id)
   claim identical(these, those)
 

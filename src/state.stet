@@ -1,4 +1,5 @@
 // What the server saves, and the rules that every change has to follow.
+import server/backend { User }
 import server/members
 import server/private_rows { Private }
 import server/saved_state
@@ -147,6 +148,12 @@ pub spec fn State.total_of(self, id: Text, builder_id: Text) -> Int? {
 
 pub spec fn State.is_opened(self, id: Text) -> Bool {
   @tenders.row(id)?.stage is some(:opened | :awarded | :rejected)
+}
+
+// Whether the user may know more of a tender's bids than a builder does. This doesn't ask
+// access.stet, or a mistake there would change the rule along with the code.
+pub spec fn State.is_overseen_by(self, user: User, id: Text) -> Bool {
+  user.role >= Role.officer.rank() and @bids.row((id, user.id)) is none
 }
 
 // Every saved bid is its builder's, and has an entry for each line of a job that's locked.
