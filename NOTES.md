@@ -1,11 +1,10 @@
 # Notes
 
 ## Open questions
-The brief is silent on these. Each line says what the app does today. The first three let someone sway a tender without breaking a rule below, so settle them before a real one is run.
+The brief is silent on these. Each line says what the app does today. The first two let someone sway a tender without breaking a rule below, so settle them before a real one is run.
 
 - **May the town shut a builder out while a tender is taking bids?** Yes. Any officer can disable a builder, who then can't bid, change a bid or withdraw it. Their bid still stands and can win, and the history shows nothing. The alternative is that only an admin can, or that it's written in each open tender's history.
 - **Should anyone be able to join, under any name?** Yes, with only an email address. So a bidder can take a rival's name, which is all that an award announces. They can add dummy bids that hide their own flags, or lock a job with a bid that they then withdraw. An officer can bid from a second account, and enough accounts could fill the server's memory. The alternative is for officers to invite each firm, which is one line in share/joining.stet.
-- **What if a bidder is made an officer?** They can't run that tender, or change their bid. But they can withdraw it, see how many bids are in, and see their rivals' unit prices after the opening. The alternative is to refuse the role until the tender has ended.
 - **Is there a shortest time to bid?** No. A deadline can be seconds away, and a job can be corrected just before it. The history shows both.
 - **Who sees what after the deadline?** Everyone who is signed in sees the builders' names, totals and places, as at a public opening. Only officers see other builders' unit prices, though on a job with one line the total gives the price away.
 - **How far is "far from the other bids"?** More than 25% above, or below, most of the other complete bids' prices for that line. An officer can look at 10% or 50% instead.
@@ -26,6 +25,7 @@ The brief is silent on these. Each line says what the app does today. The first 
 10. An award, a rejection or a cancellation is final, and a tender's history is never rewritten.
 11. Every correction, later deadline and new stage of a published tender is in its history, and nothing else is.
 12. An award announces the winner's name and the total of their bid, and has a reason if a cheaper bid was passed over.
+13. Nobody who has a bid on a tender ever gets another builder's unit prices for it.
 
 ## Other rules
 **Builders**
@@ -40,6 +40,7 @@ The brief is silent on these. Each line says what the app does today. The first 
 
 **Officers**
 - An admin is an officer who can also give out roles. Every officer can run every tender, unless they have a bid on it from when they were a builder.
+- On a tender that they have a bid on, an officer or admin sees only what a builder sees, at every stage. They get no count of bids, no rival's address or unit prices, and no flags, analysis or download.
 - Until the opening, an officer sees how many bids are in, but not whose. After it, they also see each bidder's email address, in the ranking and when awarding. If two bidders' names differ only in case or spacing, it follows every name in the comparison and the download too.
 - A published tender can be corrected until its first bid, and its history says so.
 - A deadline is at most a year away. Bids open by themselves when it comes.

@@ -19,14 +19,14 @@ The server's proofs trust Stet's store to keep rows, and its sign-in to say who 
 - An award goes to a complete bid, and announces that builder's name and the total of their saved prices. It has a reason if any saved bid is cheaper.
 
 **The seal,** for the list of tenders, a tender's notice, a builder's own bid, the results, the unit prices, and sealing, withdrawing and awarding (src/secrecy.stet). No other export can look inside a bid.
-- Until a tender is opened, no reply or refusal depends on another builder's prices, or on whose bids are in. Only an officer's depends on how many there are.
-- After that, a builder's replies depend on another's bid only through its being there, and its total or that it's incomplete.
+- Until a tender is opened, no reply or refusal depends on another builder's prices, or on whose bids are in. Only those of an officer with no bid on it depend on how many there are.
+- After that, a builder's replies depend on another's bid only through its being there, and its total or that it's incomplete. So do those of an officer or admin who has a bid on that tender, and their call for its unit prices is always refused.
 - Sealing saves the prices that it confirms, each against its own line, and leaves no copy in the app's tables. Withdrawing removes that bid, and changes nothing else there.
 - This stops short of how long a reply takes, and of the lock that the first bid sets. That a builder can't see the lock or call for the unit prices, and that no other export tells whose bids are in, are only tested.
 
 **What's sent:**
 - A builder can read every published tender, and neither the list nor a notice gives them a draft.
-- The results list every saved bid once, cheapest first, with the total of its saved prices. Its place is one more than the number of cheaper bids. An incomplete bid comes last, with no total and no place. Only officers get the addresses there.
+- The results list every saved bid once, cheapest first, with the total of its saved prices. Its place is one more than the number of cheaper bids. An incomplete bid comes last, with no total and no place. Only officers with no bid on that tender get the addresses there.
 - The unit prices that an officer gets are every saved bid's, as they were sealed.
 
 **The figures,** for every input, with real quantities of up to 20,000,000. That lets every line double, and nothing is said of a larger quantity. The page's code that feeds these and draws their answers is only tested.

@@ -26,6 +26,7 @@ pub fn tender(db: State, user: User, id: Str) -> Tender {
 // An officer may have bid before they were given the role.
 fn has_stake(db: State, user_id: Str, id: Str) -> Bool { db.bids.has((id, user_id)) }
 
+// Anyone else sees the tender as a builder does, whatever their role.
 pub fn may_run(db: State, user: User, id: Str) -> Bool {
   is_officer(user) and not has_stake(db, user.id, id)
 }
@@ -58,9 +59,9 @@ pub fn tender_to_bid_on(db: State, user: User, id: Str) -> Tender {
   saved
 }
 
-// Only officers are told how many bids are in. A builder who knew would price by it.
+// Only those who run a tender are told how many bids are in. A builder who knew would price by it.
 pub fn bid_count(db: State, user: User, id: Str) -> Int? {
-  if is_officer(user) { db.bids.count_under(id) } else { none }
+  if may_run(db, user, id) { db.bids.count_under(id) } else { none }
 }
 
 // This is a query's only way to a bid's prices, as the claim in main.stet says.
@@ -78,8 +79,8 @@ pub fn unseal(db: State, user: User, id: Str, builder_id: Str) -> Bid? {
 
 pub fn own_bid(db: State, user: User, id: Str) -> Bid? { unseal(db, user, id, user.id) }
 
-// Returns every bid on a tender with its builder's id, or nothing until they've been opened. Only
-// officers may be sent the prices.
+// Returns every bid on a tender with its builder's id, or nothing until they've been opened. Call
+// `check_may_compare` before you send the prices.
 pub fn opened_bids(db: State, user: User, id: Str) -> List<(Text, Bid)> {
   claim if succeeds {
     every i in 0..result.size, j in i + 1..result.size { result[i].0 < result[j].0 }
@@ -105,6 +106,12 @@ pub fn opened_bids(db: State, user: User, id: Str) -> List<(Text, Bid)> {
   })
 }
 
+pub fn check_may_compare(db: State, user: User, id: Str) {
+  if not may_run(db, user, id) {
+    fail calls.forbidden("Only an officer with no bid on this tender can see its unit prices.")
+  }
+}
+
 pub fn bidder_email(db: State, user: User, id: Str, builder_id: Str) -> Text? {
-  if is_officer(user) { unseal(db, user, id, builder_id)?.email } else { none }
+  if may_run(db, user, id) { unseal(db, user, id, builder_id)?.email } else { none }
 }

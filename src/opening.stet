@@ -8,7 +8,7 @@ import ./account
 import ./state { State }
 
 // A line of the results, as it would be read out. An incomplete bid has no place and no total.
-// `email` is only for officers, who need it to tell two firms of one name apart.
+// `email` is only for those who run the tender, and tells two firms of one name apart.
 pub data Standing {
   builder: Builder,
   email: Text?,
@@ -106,7 +106,9 @@ export query unit_prices(officer: Staff, db: State, id: Text) -> List<Offer> {
   // Nobody gets the prices that they bid against.
   claim if db.bids.row((id, User.of_staff(officer).id)) is not none { fails }
 
-  offers(db, User.of_staff(officer), id)
+  user = User.of_staff(officer)
+  access.check_may_compare(db, user, id)
+  offers(db, user, id)
 }
 
 pub fn ranking_of(db: State, user: User, id: Str) -> List<Ranked> {

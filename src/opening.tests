@@ -132,9 +132,10 @@ test "a bidder who is made an officer sees that tender as a builder, and any oth
     seal(birch, later, [13, 100])
     tab.visit("/")
     expect tab.texts(css("tbody tr > :last-child")) == ["2", "You bid"]
+    for open in [tab, office] { open.close() }
     wait(25h)
-    for each_tab in [tab, office] { each_tab.visit("/tenders/{later}") }
-    expect tab.texts(css("main")) == office.texts(css("main"))
+    expect cedar.open_tab("/tenders/{later}").texts(css("main"))
+      == olga.open_tab("/tenders/{later}").texts(css("main"))
     expect cedar.send(Server.opening.unit_prices(later)).map(offer => offer.prices)
       == [[10, 300], [13, 100]]
   })

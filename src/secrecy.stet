@@ -21,9 +21,13 @@ spec fn look_alike(a: State, b: State, user: User) -> Bool {
   identical(a.names, b.names)
     and identical(a.tenders, b.tenders)
     and (every id: Text, builder_id: Text { bids_look_alike(a, b, user, id, builder_id) })
-    and every id: Text {
-      if a.is_overseen_by(user, id) { a.bids.count_in(:under(id)) == b.bids.count_in(:under(id)) }
-    }
+    and (every id: Text {
+      if a.is_overseen_by(user, id) { same_count(a, b, id) }
+    })
+}
+
+spec fn same_count(a: State, b: State, id: Text) -> Bool {
+  a.bids.count_in(:under(id)) == b.bids.count_in(:under(id))
 }
 
 // Until the opening, another's bid may have any prices, or not be there at all. After it, a builder
@@ -199,6 +203,9 @@ pub fn withdrawing_is_blind(
   seen: Seen<OwnBid>,
 ) -> ProofOnly<Bool> fails nothing {
   proved require look_alike(a, b, user)
+
+  // An officer who withdraws no longer has a bid, and is then told the count like any other.
+  proved require if is_officer(user) { same_count(a, b, id) }
   claim result
 
   same_write(
@@ -224,16 +231,19 @@ pub fn awarding_is_blind(
   claim result
 
   user = User.of_staff(officer)
-  first = outcome(() => opening.ranking_of(a, user, id))
-  second = outcome(() => opening.ranking_of(b, user, id))
-  if (first, second) is (:replied(these), :replied(those)) {
-    proof same_ranking(a, b, user, id, these, those)
+  if access.may_run(a, user, id) {
+    first = outcome(() => opening.ranking_of(a, user, id))
+    second = outcome(() => opening.ranking_of(b, user, id))
+    if (first, second) is (:replied(these), :replied(those)) {
+      proof same_ranking(a, b, user, id, these, those)
+    }
+
+    prove identical(first, second)
   }
 
   same_tender = same_reply(a, b, db => access.tender(db, user, id))
   same_right = same_reply(a, b, db => access.tender_to_run(db, officer, tx, id))
   prove same_tender and same_right
-  prove identical(first, second)
   same_write(
     edit a,
     edit b,

@@ -10,7 +10,7 @@ import ./state { Bid, State }
 
 pub type BidStatus = not_made | incomplete | complete
 
-// `bid_count` is only for officers.
+// `bid_count` is only for those who may run the tender.
 pub data Listed {
   key id: Text,
   title: Text,
@@ -51,7 +51,7 @@ pub data Notice {
   stage: Stage,
   deadline: Moment?,
   history: List<Event>,
-  bid_count: Int?,  // This is only for officers.
+  bid_count: Int?,  // This is only for those who may run it.
   may_run: Bool,
   may_edit: Bool,
   may_bid: Bool,

@@ -53,7 +53,11 @@ view Cell(tender: Listed, field: Text) {
     "stage" => <StageBadge stage={tender.stage}/>
     "deadline" => if tender.deadline is some(deadline) { {locale.date_time(deadline)} }
     "line_count" => "{tender.line_count}"
-    "bid_count" => if tender.stage is not :draft and tender.bid_count is some(count) { "{count}" }
+    "bid_count" => if tender.bid_count is some(count) {
+      if tender.stage is not :draft { "{count}" }
+    } else {
+      <span class="muted">"You bid"</span>
+    }
     else => match tender.own_bid {
       :not_made => <span class="muted">"None"</span>
       :incomplete => <span class="status warning">"Incomplete"</span>

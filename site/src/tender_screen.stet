@@ -3,7 +3,6 @@ import drafts
 import icons { Icon }
 import locale
 import widgets/relative_time { RelativeTime }
-import ../../src/account
 import ../../src/bidding { OwnBid }
 import ../../src/opening { Standing }
 import ../../src/tenders { Notice }
@@ -21,7 +20,6 @@ view TenderScreen(id: Text, edit tab: Tab = :summary) at "/tenders/{id}" in Shel
   live notice = await Server.tenders.one(id)
   live own = await Server.bidding.mine(id)
   live standings = await Server.opening.standings(id)
-  live is_officer = await Server.account.is_officer()
 
   <title>{@notice.job.title}</title>
   <header>
@@ -36,7 +34,7 @@ view TenderScreen(id: Text, edit tab: Tab = :summary) at "/tenders/{id}" in Shel
     if @notice.bid_count is some(count) { <SealedBids notice={@notice} count={count}/> }
     <OwnBidPanel notice={@notice} own={@own}/>
   }
-  if @is_officer and not @standings.is_empty() {
+  if @notice.may_run and not @standings.is_empty() {
     <Analysis id={id} job={@notice.job} standings={@standings} tab={edit @tab}>
       <Record notice={@notice} own={@own} standings={@standings}/>
     </Analysis>
