@@ -10,13 +10,20 @@ import ./people { invited }
 // the result, or fails as it would on the page. `post_call` returns the whole reply.
 pub fn joined(name: Str) -> TestClient {
   if not anyone_may_join { return invited(name).0 }
-  since = checkpoint()
-  _ = post_join(name, none)
-  as_user(name).with_login(post_join(name, mailed_code(name, since)))
+  newcomer(name)
 }
 
-fn post_join(name: Str, code: Text?) -> Reply {
-  anonymous().post_call(Server.account.join(name, "{name}@example.com", "a-password", code))
+// Returns a firm that has joined by itself, and that no officer has looked at. `firm` is the name
+// that's shown, if that isn't the one in its address.
+pub fn newcomer(name: Str, firm: Str? = none) -> TestClient {
+  since = checkpoint()
+  _ = post_join(name, none, firm: firm)
+  as_user(name).with_login(post_join(name, mailed_code(name, since), firm: firm))
+}
+
+fn post_join(name: Str, code: Text?, firm: Str? = none) -> Reply {
+  joining = Server.account.join(firm else name, "{name}@example.com", "a-password", code)
+  anonymous().post_call(joining)
 }
 
 // Returns the code in the newest mail to them, which starts with that or with a link that ends in
