@@ -12,6 +12,19 @@ import ./tender { Tender }
 
 pub fn is_officer(tx: Tx) -> Bool { tx.role >= Role.officer.rank() }
 
+// ## Approval
+
+pub fn approved_by_officer(before: State, after: State, tx: Tx) -> Bool {
+  is_officer(tx) or after.approved.all_changes(before.approved, (_, _, _) => false)
+}
+
+// It only goes with its account, when an unused invitation is deleted.
+pub fn stays_approved(before: State, after: State) -> Bool {
+  after.approved.all_changes(before.approved, (id, _, next) => {
+    next is not none or not after.names.has(id)
+  })
+}
+
 // ## Tenders
 
 pub fn run_by_officer(before: State, after: State, tx: Tx) -> Bool {
@@ -160,6 +173,13 @@ fn fits(db: State, key: (Text, Text)) -> Bool {
 pub fn bid_by_builder(before: State, after: State, tx: Tx) -> Bool {
   after.bids.all_changes(before.bids, ((_, builder_id), _, next) => {
     builder_id == tx.user_id and (next is none or next?.owner == builder_id)
+  })
+}
+
+// An officer may have been approved as a firm, and it's `is_neutral` that keeps them from bidding.
+pub fn bid_by_approved(before: State, after: State) -> Bool {
+  after.bids.all_changes(before.bids, ((_, builder_id), _, next) => {
+    next is none or before.approved.has(builder_id)
   })
 }
 

@@ -27,6 +27,9 @@ pub TenderIndexes is store.Indexes<Text, Tender> {
 pub type State {
   // By user id. Show these to others, and not email addresses.
   pub names: store.Table<Text, UserName> = store.Table(),
+
+  // The accounts that an officer has approved as firms, whatever their roles are now.
+  pub approved: store.Table<Text, ()> = store.Table(),
   pub tenders: store.Table<Text, Tender, store.InMemory, TenderIndexes> = store.Table(),  // by id
 
   // By tender and builder. A query can only look inside one through access.unseal.
@@ -58,13 +61,21 @@ pub State is saved_state.Stored {
   // nothing is saved. Each `proved require` says that no change can break the rule above it.
   fn rules(before: State, after: State, edit tx: saved_state.Tx) {
     // A new table won't compile until it's listed here, as a reminder to give it a rule.
-    State { names, tenders: _, bids: _ } = after
+    State { names, approved: _, tenders: _, bids: _ } = after
 
     only_own_name = names.all_changes(before.names, (id, _, _) => id == tx.user_id)
     tx.guard_rule(
       "only an officer can set someone else's name",
       only_own_name or rules.is_officer(tx),
     )
+
+    officer_approves =
+      tx.keeps_rule("only an officer approves a firm", rules.approved_by_officer(before, after, tx))
+    proved require officer_approves
+
+    stays_approved =
+      tx.keeps_rule("an approval is never taken back", rules.stays_approved(before, after))
+    proved require stays_approved
 
     by_officer =
       tx.keeps_rule("only an officer runs a tender", rules.run_by_officer(before, after, tx))
@@ -88,6 +99,10 @@ pub State is saved_state.Stored {
     by_builder =
       tx.keeps_rule("only its builder changes a bid", rules.bid_by_builder(before, after, tx))
     proved require by_builder
+
+    by_approved =
+      tx.keeps_rule("only an approved firm seals a bid", rules.bid_by_approved(before, after))
+    proved require by_approved
 
     in_time = tx.keeps_rule("a bid only changes in time", rules.bid_in_time(before, after, tx))
     proved require in_time

@@ -20,9 +20,11 @@ fn logged(tender: Tender, what: Happening, at: Moment = morning, by: Text? = "Ol
   Tender { ..tender, history: tender.history + [Event { at, officer: by, what }] }
 }
 
+// Everyone but Zed has been approved as a firm.
 fn town(tender: Tender) -> State {
   var db = State {}
   db.names.insert("olga", "Olga")
+  for id in ["ann", "bo", "olga", "omar"] { db.approved.insert(id, ()) }
   db.tenders.insert("road", tender)
   db
 }
@@ -45,6 +47,27 @@ test "only an officer can set someone else's name" {
   expect broken_by(State {}, each("ann", "olga"), noon, db => db.names.put("ann", "Ann")) is none
   expect broken_by(State {}, "bo", noon, db => db.names.put("ann", "Ann"))
     == "only an officer can set someone else's name"
+}
+
+test "only an officer approves a firm" {
+  expect broken_by(State {}, "olga", noon, db => db.approved.put("zed", ())) is none
+  expect broken_by(
+    town(road(:draft)),
+    each("zed", "ann", ""),
+    noon,
+    db => db.approved.put("zed", ()),
+  ) == "only an officer approves a firm"
+}
+
+test "an approval lasts as long as its account" {
+  var before = town(road(:draft))
+  before.names.put("ann", "Ann")
+  expect broken_by(before, "olga", noon, db => db.approved.remove("ann"))
+    == "an approval is never taken back"
+  expect broken_by(before, "olga", noon, db => {
+    db.approved.remove("ann")
+    db.names.remove("ann")
+  }) is none
 }
 
 test "only an officer runs a tender" {
@@ -168,6 +191,13 @@ test "only its builder makes, changes or withdraws a bid" {
   expect broken_by(before, "ann", morning, db => db.bids.remove(("road", "ann"))) is none
   expect broken_by(before, each("bo", "olga"), morning, db => db.bids.remove(("road", "ann")))
     == rule
+}
+
+test "only an approved firm seals a bid, though anyone may withdraw their own" {
+  before = town_with_bid(each("ann", "zed"))
+  expect broken_by(before, "zed", morning, db => put_bid(edit db, "zed", prices: [4, 3, 2, 1]))
+    == "only an approved firm seals a bid"
+  expect broken_by(before, "zed", morning, db => db.bids.remove(("road", "zed"))) is none
 }
 
 test "a bid only changes before the deadline, even if the clock is set back" {
