@@ -1,10 +1,9 @@
 # Notes
 
 ## Open questions
-The brief is silent on these. Each line says what the app does today. The first two let someone sway a tender without breaking a rule below, so settle them before a real one is run.
+The brief is silent on these. Each line says what the app does today. The first lets someone sway a tender without breaking a rule below, so settle them before a real one is run.
 
 - **May the town shut a builder out while a tender is taking bids?** Yes. Any officer can disable a builder, who then can't bid, change a bid or withdraw it. Their bid still stands and can win, and the history shows nothing. The alternative is that only an admin can, or that it's written in each open tender's history.
-- **Should anyone be able to join, under any name?** Yes, with only an email address. So a bidder can take a rival's name, which is all that an award announces. They can add dummy bids that hide their own flags, or lock a job with a bid that they then withdraw. An officer can bid from a second account, and enough accounts could fill the server's memory. The alternative is for officers to invite each firm, which is one line in share/joining.stet.
 - **Is there a shortest time to bid?** No. A deadline can be seconds away, and a job can be corrected just before it. The history shows both.
 - **Who sees what after the deadline?** Everyone who is signed in sees the builders' names, totals and places, as at a public opening. Only officers see other builders' unit prices, though on a job with one line the total gives the price away.
 - **How far is "far from the other bids"?** More than 25% above, or below, most of the other complete bids' prices for that line. An officer can look at 10% or 50% instead.
@@ -26,10 +25,17 @@ The brief is silent on these. Each line says what the app does today. The first 
 11. Every correction, later deadline and new stage of a published tender is in its history, and nothing else is.
 12. An award announces the winner's name and the total of their bid, and has a reason if a cheaper bid was passed over.
 13. Nobody who has a bid on a tender ever gets another builder's unit prices for it.
+14. Only an approved builder ever seals a bid. Only an officer approves a firm, and that's never taken back.
 
 ## Other rules
+**Accounts**
+- Anyone can join as a builder, under their firm's name, which can't have characters that don't show. The firm then waits for approval.
+- Any officer can approve a waiting firm. That covers every tender, including those that are already taking bids.
+- A firm that's disabled isn't waiting, and can't be approved until it's enabled.
+- An invited builder needs no approval. An officer who is made a builder waits, unless they were approved before.
+
 **Builders**
-- Anyone can join as a builder, under their firm's name, which can't have characters that don't show. Builders see every published tender, and no drafts.
+- Builders see every published tender, and no drafts.
 - A builder can change or withdraw their bid until the deadline.
 - Each account, even an officer's, can save 1,000 times in a day.
 - Until the opening, a builder isn't told whether anyone else has bid. A correction in the history does show that nobody had by then.

@@ -2,12 +2,23 @@
 // test the user themselves.
 import calls
 import server/backend { Staff, Tx, User }
+import server/members { Member }
 import server/private_rows
 import ./roles { Role }
 import ./state { Bid, State }
 import ./tender { Tender }
 
 pub fn is_officer(user: User) -> Bool { user.role >= Role.officer.rank() }
+
+pub fn needs_approval(db: State, user: User) -> Bool {
+  not is_officer(user) and not db.approved.has(user.id)
+}
+
+fn is_builder(member: Member) -> Bool { member.role < Role.officer.rank() }
+
+pub fn is_waiting(db: State, member: Member) -> Bool {
+  is_builder(member) and not member.disabled and not db.approved.has(member.id)
+}
 
 fn may_see(user: User, saved: Tender) -> Bool { saved.stage is not :draft or is_officer(user) }
 
@@ -54,6 +65,10 @@ pub fn tender_to_bid_on(db: State, user: User, id: Str) -> Tender {
   saved = tender(db, user, id)
   if not may_bid(user, saved) {
     fail calls.forbidden("Officers can't bid, and nor can anyone who has run this tender.")
+  }
+
+  if needs_approval(db, user) {
+    fail calls.forbidden("Your firm is waiting for approval, so it can't seal a bid yet.")
   }
 
   saved

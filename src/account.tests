@@ -1,16 +1,18 @@
-// Scenes get their users from `joined`, `signed_in` and `join_by_form`, and from people.tests.
+// Scenes get their users from here and from people.tests. A firm from `joined` has been approved.
 import test_tabs { BrowserTab, open_tab }
 import server/scenarios {
   Checkpoint, Reply, TestClient, anonymous, as_user, becomes_true, checkpoint, last_as_reply,
 }
 import ./main { play }
-import ./people { invited }
+import ./people { id_of, invited }
 
 // `Server.FILE.NAME(…)` makes the call that the page would. A client's `send` sends it and returns
 // the result, or fails as it would on the page. `post_call` returns the whole reply.
 pub fn joined(name: Str) -> TestClient {
   if not anyone_may_join { return invited(name).0 }
-  newcomer(name)
+  (firm, admin) = (newcomer(name), signed_in("admin"))
+  admin.send(Server.people.approve(id_of(admin, name)))
+  firm
 }
 
 // Returns a firm that has joined by itself, and that no officer has looked at. `firm` is the name

@@ -1,14 +1,21 @@
 // A firm that joins by itself waits until an officer approves it.
 import calls { Edit }
-import server/scenarios
+import server/scenarios { TestClient, kill, start, wait }
 import ../share/job { Job }
-import ./account { newcomer }
+import ./account { joined, newcomer, signed_in }
+import ./bidding { own_prices }
 import ./drafting
 import ./main { play }
+import ./people { id_of, invited }
 import ./scenes { ditch, officer, published, seal }
 import ./tenders
 
 with scenarios
+
+// Returns the addresses of the firms that are waiting.
+pub fn waiting(staff: TestClient) -> List<Text> {
+  staff.send(Server.people.list()).filter(it => it.is_waiting).map(it => it.email)
+}
 
 test "a firm that has just joined can read a tender, but can't bid on it or lock it" {
   play(() => {
@@ -17,8 +24,85 @@ test "a firm that has just joined can read a tender, but can't bid on it or lock
     expect ash.send(Server.tenders.one(id)).job == ditch()
     expect seal(ash, id, [10, 300]) fails e and e.message.contains("waiting for approval")
     expect olga.send(Server.tenders.one(id)).bid_count == 0
+    expect waiting(olga) == ["Ash@example.com"]
 
     corrected = Job { ..ditch(), title: "Long ditch" }
     expect olga.send(Server.drafting.save(id, Edit.of(ditch(), corrected))) == corrected
+  })
+}
+
+test "an approval covers the tenders before and after it, and outlasts a restart" {
+  play(() => {
+    olga = officer()
+    (before, ash) = (published(olga, job: ditch()), newcomer("Ash"))
+    olga.send(Server.people.approve(id_of(olga, "Ash")))
+    officer("omar").send(Server.people.approve(id_of(olga, "Ash")))
+    seal(ash, before, [10, 300])
+    kill()
+    start([])
+    seal(ash, before, [11, 300])
+    seal(ash, published(olga, job: ditch()), [12, 300])
+    expect own_prices(ash, before) == [11, 300] and waiting(olga).is_empty()
+  })
+}
+
+test "no builder can approve a firm, and no officer can be approved ahead of time" {
+  play(() => {
+    (olga, ash) = (officer(), newcomer("Ash"))
+    for builder in [ash, joined("Birch")] {
+      expect builder.send(Server.people.approve(id_of(olga, "Ash"))) fails e
+        and e.kind is :forbidden
+    }
+
+    expect olga.send(Server.people.approve(id_of(olga, "olga"))) fails e and e.kind is :invalid
+    expect olga.send(Server.people.approve("nobody")) fails e and e.kind is :not_found
+    expect waiting(olga) == ["Ash@example.com"]
+  })
+}
+
+test "a firm that's disabled isn't waiting, and can't be approved, until it's enabled" {
+  play(() => {
+    (olga, _) = (officer(), newcomer("Ash"))
+    (_, ash_id) = (published(olga), id_of(olga, "Ash"))
+    olga.send(Server.people.set_disabled(ash_id, true))
+    expect waiting(olga).is_empty()
+    expect olga.send(Server.people.approve(ash_id)) fails e and e.kind is :invalid
+    olga.send(Server.people.set_disabled(ash_id, false))
+    expect waiting(olga) == ["Ash@example.com"]
+  })
+}
+
+test "an officer who is made a builder waits, unless they were approved before" {
+  play(() => {
+    (admin, began_as) = (signed_in("admin"), each("officer", "waiting", "approved", "invited"))
+    ann = match began_as {
+      "officer" => officer("ann")
+      "waiting" => newcomer("ann")
+      "approved" => joined("ann")
+      else => invited("ann").0
+    }
+
+    admin.send(Server.people.set_role(id_of(admin, "ann"), :officer))
+    expect waiting(admin).is_empty()
+    id = published(admin, job: ditch())
+    admin.send(Server.people.set_role(id_of(admin, "ann"), :builder))
+    if began_as is "officer" | "waiting" {
+      expect waiting(admin) == ["ann@example.com"]
+      expect seal(ann, id, [10, 300]) fails e and e.message.contains("waiting for approval")
+    } else {
+      expect waiting(admin).is_empty()
+      seal(ann, id, [10, 300])
+    }
+  })
+}
+
+test "a deleted invitation doesn't approve whoever joins with its address later" {
+  play(() => {
+    olga = officer()
+    olga.send(Server.people.invite("Ash", "ash@example.com", :builder))
+    olga.send(Server.people.withdraw(id_of(olga, "ash")))
+    wait(1m)
+    _ = newcomer("ash")
+    expect waiting(olga) == ["ash@example.com"]
   })
 }

@@ -45,6 +45,7 @@ export mutation seal(
   // No copy of a price is left anywhere else.
   claim if succeeds {
     identical(db.names, old db.names)
+      and identical(db.approved, old db.approved)
       and db.bids.differs_only_at(old db.bids, (id, user.id))
       and db.tenders.differs_only_at(old db.tenders, id)
       and (old db.tenders).row(id) is some(was)
@@ -82,6 +83,7 @@ export mutation withdraw(user: User, edit db: State, edit tx: Tx, id: Text, seen
     db.bids.row((id, user.id)) is none
       and db.bids.differs_only_at(old db.bids, (id, user.id))
       and identical(db.names, old db.names)
+      and identical(db.approved, old db.approved)
       and identical(db.tenders, old db.tenders)
   }
 

@@ -83,7 +83,8 @@ test "changing someone's role doesn't let them both run a tender and bid on it" 
     expect seal(omar, id, [1, 2, 3, 4]) fails e and e.kind is :forbidden
     omar.send(Server.running.extend(id, Clock.now() + 48h))
     admin.send(Server.people.set_role(omar_id, :builder))
-    expect seal(omar, id, [1, 2, 3, 4]) fails e and e.kind is :forbidden
+    admin.send(Server.people.approve(omar_id))
+    expect seal(omar, id, [1, 2, 3, 4]) fails e and e.message.contains("has run this tender")
 
     seal(ann, id, [10, 20, 30, 40])
     admin.send(Server.people.set_role(ann_id, :officer))

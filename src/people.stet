@@ -4,9 +4,11 @@
 //
 // Nothing here sets a password or an address, since whoever can do that can sign in as anyone, and
 // read what's private to them. People choose their own passwords, by a link that's mailed to them.
+import calls
 import server/backend { After, Staff, Tx }
 import server/members
 import server/password_reset
+import ./access
 import ./account
 import ./account { UserName }
 import ./account_mail
@@ -34,6 +36,7 @@ pub data Person {
   role: Role,
   is_invited: Bool,
   is_disabled: Bool,
+  is_waiting: Bool,
   may_change: Bool,
 }
 
@@ -45,9 +48,21 @@ export query list(staff: Staff) -> List<Person> {
     role: roles.with_rank(member.role),
     is_invited: member.invited,
     is_disabled: member.disabled,
+    is_waiting: access.is_waiting(database.state(), member),
     may_change: member.role < staff.role
       or (member.role == staff.role and staff.role >= Role.admin.rank() and member.id != staff.id),
   })
+}
+
+// Approving a firm twice does no harm, since two officers may do it at once.
+export mutation approve(_: Staff, edit db: State, edit tx: Tx, id: Text) {
+  if db.approved.has(id) { return }
+  member = tx.members.get(id) else fail calls.not_found()
+  if not access.is_waiting(db, member) {
+    fail calls.invalid("This account is disabled or isn't a builder's, so it can't be approved.")
+  }
+
+  db.approved.put(id, ())
 }
 
 // Adds a member, and mails them a link. Until they've used it, inviting them again sends a new one.
@@ -67,6 +82,7 @@ Invitation is backend.Change {
     member = password_reset.invite(edit tx, @email, members.as_staff(staff), database)
     members.set_role(edit tx, member.id, @role.rank(), members.as_staff(staff), database)
     db.names.put(member.id, @name)
+    if @role is :builder { db.approved.put(member.id, ()) }
   }
 }
 
@@ -74,6 +90,7 @@ Invitation is backend.Change {
 export mutation withdraw(staff: Staff, edit db: State, edit tx: Tx, id: Text) {
   members.withdraw_invitation(edit tx, id, members.as_staff(staff), database)
   db.names.remove(id)
+  db.approved.remove(id)
 }
 
 export mutation set_role(staff: Staff, edit _db: State, edit tx: Tx, id: Text, role: Role) {

@@ -19,6 +19,7 @@ import ./tenders
 // so it's left to access.tests that a builder can't see a lock.
 spec fn look_alike(a: State, b: State, user: User) -> Bool {
   identical(a.names, b.names)
+    and a.approved.row(user.id) == b.approved.row(user.id)
     and identical(a.tenders, b.tenders)
     and (every id: Text, builder_id: Text { bids_look_alike(a, b, user, id, builder_id) })
     and (every id: Text {

@@ -45,6 +45,9 @@ def run_tender():
     officer = new_client()
     officer("account/sign_in", email="admin@example.com", password=PASSWORD)
     builders = {name: join(name) for name in ["ann", "bo"]}
+    for person in officer("people/list"):
+        if person["is_waiting"]:
+            officer("people/approve", id=person["id"])
     lines = [dict(id=n, work="🚧" * 200, quantity=round(9_999_999.99 - n * 0.07, 2), unit="m³") for n in range(300)]
     job = dict(title="Dam", scope="🚧" * 5000, lines=lines)
     bids = {"ann": [9_999_999.99] * 300, "bo": [round(9_999_999.5 - n * 0.13, 2) for n in range(300)]}
