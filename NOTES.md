@@ -32,7 +32,8 @@ The brief is silent on these. Each line says what the app does today. The first 
 - Anyone can join as a builder, under their firm's name, which can't have characters that don't show. The firm then waits for approval.
 - Any officer can approve a waiting firm. That covers every tender, including those that are already taking bids.
 - A firm that's disabled isn't waiting, and can't be approved until it's enabled.
-- An invited builder needs no approval. An officer who is made a builder waits, unless they were approved before.
+- An invited builder needs no approval. Nor does an account that was a builder's, even a disabled one, when approval came in.
+- An officer who is made a builder waits, unless they were approved before.
 
 **Builders**
 - Builders see every published tender, and no drafts.

@@ -14,7 +14,7 @@ pub fn needs_approval(db: State, user: User) -> Bool {
   not is_officer(user) and not db.approved.has(user.id)
 }
 
-fn is_builder(member: Member) -> Bool { member.role < Role.officer.rank() }
+pub fn is_builder(member: Member) -> Bool { member.role < Role.officer.rank() }
 
 pub fn is_waiting(db: State, member: Member) -> Bool {
   is_builder(member) and not member.disabled and not db.approved.has(member.id)

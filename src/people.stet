@@ -8,6 +8,7 @@ import calls
 import server/backend { After, Staff, Tx }
 import server/members
 import server/password_reset
+import server/rules
 import ./access
 import ./account
 import ./account { UserName }
@@ -27,6 +28,19 @@ pub fn add_first_admin() {
     Role.admin.rank(),
     (draft, admin) => { draft.state.names.insert(admin.id, "Admin") },
   )
+}
+
+// Builders who joined before firms had to be approved don't wait, even if they're disabled today.
+pub fn approve_earlier_builders() {
+  if database.state().has_approvals { return }
+  database.change(rules.no_caller(), (db, tx) => {
+    if db.has_approvals { return }
+    for member in tx.members.list().items {
+      if access.is_builder(member) { db.approved.put(member.id, ()) }
+    }
+
+    db.has_approvals = true
+  })
 }
 
 pub data Person {

@@ -14,7 +14,9 @@ pub fn is_officer(tx: Tx) -> Bool { tx.role >= Role.officer.rank() }
 
 // ## Approval
 
+// The exception is the one change that approves the earlier builders, which can't be made again.
 pub fn approved_by_officer(before: State, after: State, tx: Tx) -> Bool {
+  if after.has_approvals != before.has_approvals { return after.has_approvals }
   is_officer(tx) or after.approved.all_changes(before.approved, (_, _, _) => false)
 }
 

@@ -30,6 +30,9 @@ pub type State {
 
   // The accounts that an officer has approved as firms, whatever their roles are now.
   pub approved: store.Table<Text, ()> = store.Table(),
+
+  // This is false until the first start has approved the builders from before there was approval.
+  pub has_approvals: Bool = false,
   pub tenders: store.Table<Text, Tender, store.InMemory, TenderIndexes> = store.Table(),  // by id
 
   // By tender and builder. A query can only look inside one through access.unseal.
@@ -61,7 +64,7 @@ pub State is saved_state.Stored {
   // nothing is saved. Each `proved require` says that no change can break the rule above it.
   fn rules(before: State, after: State, edit tx: saved_state.Tx) {
     // A new table won't compile until it's listed here, as a reminder to give it a rule.
-    State { names, approved: _, tenders: _, bids: _ } = after
+    State { names, approved: _, has_approvals: _, tenders: _, bids: _ } = after
 
     only_own_name = names.all_changes(before.names, (id, _, _) => id == tx.user_id)
     tx.guard_rule(

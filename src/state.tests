@@ -59,6 +59,18 @@ test "only an officer approves a firm" {
   ) == "only an officer approves a firm"
 }
 
+test "the earlier builders are only approved once" {
+  (rule, done) = ("only an officer approves a firm", State { has_approvals: true })
+  before = each(State {}, copy done)
+  broken = broken_by(before, "", noon, db => {
+    db.approved.put("zed", ())
+    db.has_approvals = true
+  })
+
+  expect broken == if before.has_approvals { some(rule) } else { none }
+  expect broken_by(done, "olga", noon, db => { db.has_approvals = false }) == rule
+}
+
 test "an approval lasts as long as its account" {
   var before = town(road(:draft))
   before.names.put("ann", "Ann")

@@ -1,0 +1,2 @@
+
+2684516119 18243 35 2 4600
