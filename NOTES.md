@@ -37,6 +37,7 @@ The brief is silent on these. Each line says what the app does today. The first 
 
 **Builders**
 - Builders see every published tender, and no drafts.
+- A waiting firm can type prices, but can't seal them. The tender and the bid form say so, and the prices are still there once it's approved.
 - A builder can change or withdraw their bid until the deadline.
 - Each account, even an officer's, can save 1,000 times in a day.
 - Until the opening, a builder isn't told whether anyone else has bid. A correction in the history does show that nobody had by then.

@@ -1,6 +1,7 @@
 // A firm that joins by itself waits until an officer approves it.
 import calls { Edit }
-import server/scenarios { TestClient, kill, start, wait }
+import test_tabs { css }
+import server/scenarios { TestClient, becomes_true, kill, start, wait }
 import ../share/job { Job }
 import ./account { joined, newcomer, signed_in }
 import ./bidding { own_prices }
@@ -104,5 +105,33 @@ test "a deleted invitation doesn't approve whoever joins with its address later"
     wait(1m)
     _ = newcomer("ash")
     expect waiting(olga) == ["ash@example.com"]
+  })
+}
+
+// ## Through the page
+
+test "a waiting firm is told so before it types, and seals the same prices once it's approved"
+    with test_tabs {
+  play(() => {
+    (olga, warning) = (officer(), "Your firm is waiting for approval")
+    (id, ash) = (published(olga, job: ditch()), newcomer("Ash"))
+    expect not olga.open_tab("/tenders/{id}").is_visible(warning)
+    tab = ash.open_tab("/tenders/{id}")
+    expect tab.is_visible(warning)
+    tab.click("Price this job")
+    expect tab.is_visible(warning)
+    tab.type("Price 1", "10")
+    tab.type("Price 2", "300")
+    expect tab.is_disabled("Seal my bid")
+    wait(2s)
+
+    is_closed = each(false, true)
+    if is_closed { tab.close() }
+    olga.send(Server.people.approve(id_of(olga, "Ash")))
+    back = if is_closed { ash.open_tab("/tenders/{id}/bid") } else { tab }
+    expect becomes_true(3s, () => not back.is_visible(warning))
+    expect back.value("Price 1") == "10" and back.value("Price 2") == "300"
+    back.click("Seal my bid")
+    expect back.is_visible("Your bid is $13,000.00") and not back.is_visible(warning)
   })
 }

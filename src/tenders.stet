@@ -55,6 +55,7 @@ pub data Notice {
   may_run: Bool,
   may_edit: Bool,
   may_bid: Bool,
+  needs_approval: Bool,  // A firm that may bid can type its prices meanwhile, but not seal them.
 }
 
 export query one(user: User, db: State, id: Text) -> Notice {
@@ -75,5 +76,6 @@ export query one(user: User, db: State, id: Text) -> Notice {
     may_run,
     may_edit: may_run and tender.stage is :draft | :bidding and not tender.is_locked,
     may_bid: tender.stage is :bidding and access.may_bid(user, tender),
+    needs_approval: access.needs_approval(db, user),
   }
 }

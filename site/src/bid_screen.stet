@@ -12,7 +12,7 @@ import ../../src/tenders { Notice }
 import ./figures { dollars }
 import ./job_view { PricedLines }
 import ./layout { Shell }
-import ./own_bid
+import ./own_bid { WaitingPanel }
 import ./pasting
 import ./tender_screen { TenderHeading }
 
@@ -23,6 +23,7 @@ view BidScreen(id: Text) at "/tenders/{id}/bid" in Shell {
   <title>"Your bid for {@notice.job.title}"</title>
   <header><TenderHeading notice={@notice}/></header>
   if @notice.may_bid {
+    <WaitingPanel notice={@notice}/>
     <BidForm notice={@notice} own={@own}/>
   } else {
     <p class="empty">
@@ -102,7 +103,9 @@ view BidForm(notice: Notice, own: OwnBid) {
       >
         "Cancel"
       </button>
-      <button class="primary"><Icon name={icons.lock}/>"Seal my bid"</button>
+      <button class="primary" disabled={notice.needs_approval}>
+        <Icon name={icons.lock}/>"Seal my bid"
+      </button>
     </footer>
   </form>
 }

@@ -52,6 +52,20 @@ pub view OwnBidPanel(notice: Notice, own: OwnBid) {
   }
 }
 
+pub view WaitingPanel(notice: Notice) {
+  if notice.may_bid and notice.needs_approval {
+    <div class="panel caution">
+      <Icon name={icons.hourglass}/>
+      <div>
+        <h2>"Your firm is waiting for approval"</h2>
+        <p>
+          "You can't seal a bid until a town officer has approved it. You can type your prices now, and they stay on this device unless you sign out."
+        </p>
+      </div>
+    </div>
+  }
+}
+
 view WithdrawButton(id: Text, own: OwnBid) {
   live decision = calls.deciding_on(own)
 

@@ -12,7 +12,7 @@ import ./history_view { HistoryView }
 import ./job_view { JobView }
 import ./layout { Shell }
 import ./officer_actions { OfficerActions }
-import ./own_bid { OwnBidPanel }
+import ./own_bid { OwnBidPanel, WaitingPanel }
 import ./stage_badge { StageBadge }
 import ./standings_view { StandingsView }
 
@@ -32,6 +32,7 @@ view TenderScreen(id: Text, edit tab: Tab = :summary) at "/tenders/{id}" in Shel
   <UnsavedLinks id={id}/>
   if @notice.stage is :bidding {
     if @notice.bid_count is some(count) { <SealedBids notice={@notice} count={count}/> }
+    <WaitingPanel notice={@notice}/>
     <OwnBidPanel notice={@notice} own={@own}/>
   }
   if @notice.may_run and not @standings.is_empty() {
