@@ -31,6 +31,7 @@ The brief is silent on these. Each line says what the app does today. The first 
 **Accounts**
 - Anyone can join as a builder, under their firm's name, which can't have characters that don't show. The firm then waits for approval.
 - Any officer can approve a waiting firm. That covers every tender, including those that are already taking bids.
+- Waiting firms come first on the People screen, and one is marked if any other account has its name, ignoring case and spacing. An officer's list of tenders says how many are waiting. Builders learn nothing of them.
 - A firm that's disabled isn't waiting, and can't be approved until it's enabled.
 - An invited builder needs no approval. Nor does an account that was a builder's, even a disabled one, when approval came in.
 - An officer who is made a builder waits, unless they were approved before.

@@ -4,12 +4,12 @@ import server/access_test { Customer }
 import server/request_search
 import server/scenarios { TestClient, anonymous, becomes_true, wait }
 import server/two_worlds
-import ./account { joined, signed_in }
+import ./account { joined, newcomer, signed_in }
 import ./bidding
 import ./drafting
 import ./main { play }
 import ./opening
-import ./people { invited }
+import ./people { id_of, invited }
 import ./running
 import ./scenes { mill_road, officer, published, seal, sealing }
 
@@ -161,6 +161,23 @@ test "only officers can tell what a builder's email address is" with scenarios {
   })
 }
 
+test "a builder can't tell whether another firm has been approved" with scenarios {
+  set_time_limit(5m)
+  two_worlds.run(play, worlds => {
+    (olga, _, bo, cy) = (officer(), newcomer("ann"), joined("bo"), newcomer("cy"))
+    (id, approving) = (published(olga), Server.people.approve(id_of(olga, "ann")))
+    _ = worlds.secretly(
+      owner: olga,
+      outsiders: [bo, cy, anonymous()],
+      () => olga.post_call(approving),
+    )
+
+    for outsider in [bo, cy] {
+      _ = outsider.post_call(sealing(outsider, id, [10, 20, 30, 40]))
+    }
+  })
+}
+
 test "no request breaks a rule, or gets a 500" (seed: request_search.Seed) with scenarios {
   set_time_limit(5m)
   request_search.run(play, seed, set_up_users)
@@ -169,7 +186,7 @@ test "no request breaks a rule, or gets a 500" (seed: request_search.Seed) with 
 // List what a lower role may use after `except`, so that a route that's added later is refused too.
 const only_for_admins = """
   /_calls/people/* except /_calls/people/list /_calls/people/invite /_calls/people/withdraw
-  /_calls/people/set_disabled /_calls/people/approve
+  /_calls/people/set_disabled /_calls/people/approve /_calls/people/waiting_count
   """
 
 // This is called for each of two users, on one server. If the test can't make an export work, it
@@ -179,9 +196,10 @@ fn set_up_users(name: Str) -> Customer {
   expect signed_out.post("/_calls/sign_out", "").status() == 204
   ((clerk, _), (leaver, leaver_id)) =
     (invited("clerk-{name}", :officer), invited("left-{name}", :officer))
+  waiting = newcomer("new-{name}")
   run_tenders(admin, user)
   Customer {
-    people: [user],
+    people: [user, waiting],
     staff: [copy admin, copy clerk],  // They may see every user's data.
     staff_only: [
       "/_calls/people/*", "/_calls/drafting/*", "/_calls/running/*", "/_calls/opening/unit_prices",

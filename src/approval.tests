@@ -135,3 +135,46 @@ test "a waiting firm is told so before it types, and seals the same prices once 
     expect back.is_visible("Your bid is $13,000.00") and not back.is_visible(warning)
   })
 }
+
+test "an officer is told how many firms are waiting, finds them first, and approves one"
+    with test_tabs {
+  play(() => {
+    (olga, birch) = (officer(), joined("Birch"))
+    tab = olga.open_tab("/")
+    expect tab.count(css(".alert")) == 0
+    _ = (newcomer("Ash"), newcomer("Cedar"))
+    expect becomes_true(3s, () => tab.is_visible("2 firms are waiting for approval"))
+    expect not birch.open_tab("/").screen().contains("waiting")
+
+    tab.click("2 firms are waiting for approval")
+    expect tab.texts(css(".list li > div")) == [
+      "Ash (Ash@example.com) builder Waiting for approval",
+      "Cedar (Cedar@example.com) builder Waiting for approval",
+      "Admin (admin@example.com) admin",
+      "olga (olga@example.com) officer",
+      "Birch (Birch@example.com) builder",
+    ]
+
+    tab.click("Approve Ash@example.com")
+    tab.click("Approve the firm")
+    expect waiting(olga) == ["Cedar@example.com"] and not tab.is_visible("Approve Ash@example.com")
+    tab.click("Tenders")
+    expect tab.is_visible("1 firm is waiting for approval")
+  })
+}
+
+test "a waiting firm is marked if another account has its name, and can be disabled mid-tender"
+    with test_tabs {
+  play(() => {
+    (olga, _, name) = (officer(), joined("Ash"), each(" ASH ", "A sh", "Olga", "Ashe"))
+    _ = (published(olga), newcomer("crook", firm: name))
+    (tab, tenders_tab) = (olga.open_tab("/people"), olga.open_tab("/"))
+    expect tab.count(css(".badge", text: "Another account has this name"))
+      == if name == "Ashe" { 0 } else { 1 }
+    expect tenders_tab.is_visible("1 firm is waiting for approval")
+
+    tab.click("Disable crook@example.com")
+    expect tab.count(css(".list .badge")) == 0
+    expect becomes_true(3s, () => tenders_tab.count(css(".alert")) == 0)
+  })
+}

@@ -54,8 +54,9 @@ pub data Person {
   may_change: Bool,
 }
 
+// The waiting firms come first, and otherwise people are in the order that they joined.
 export query list(staff: Staff) -> List<Person> {
-  database.members().list().items.map(member => Person {
+  everyone = database.members().list().items.map(member => Person {
     id: member.id,
     name: account.name_of(database.state(), member.id),
     email: member.name,
@@ -66,6 +67,12 @@ export query list(staff: Staff) -> List<Person> {
     may_change: member.role < staff.role
       or (member.role == staff.role and staff.role >= Role.admin.rank() and member.id != staff.id),
   })
+
+  everyone.sorted_by(person => not person.is_waiting)
+}
+
+export query waiting_count(_: Staff) -> Int {
+  database.members().list().items.count(member => access.is_waiting(database.state(), member))
 }
 
 // Approving a firm twice does no harm, since two officers may do it at once.

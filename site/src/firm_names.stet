@@ -21,4 +21,5 @@ pub fn told_apart(offers: [Offer], standings: [Standing]) -> List<Offer> {
   named
 }
 
-fn as_read(name: Str) -> Text { unicode.words(unicode.name_key(name)).join("") }
+// Names that differ only in case or spacing give the same text.
+pub fn as_read(name: Str) -> Text { unicode.words(unicode.name_key(name)).join("") }

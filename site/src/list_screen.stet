@@ -7,6 +7,7 @@ import ../../share/job { Job, Title }
 import ../../share/stage { Stage }
 import ../../src/account
 import ../../src/drafting
+import ../../src/people
 import ../../src/tenders { Listed }
 import ./form_dialog { FormButtons, FormDialog }
 import ./layout { Field, Shell }
@@ -39,11 +40,22 @@ view ListScreen() at "/" in Shell {
       </button>
     }
   </header>
+  if @is_officer { <WaitingFirms/> }
   if @is_starting { <StartDialog on.close={@is_starting = false}/> }
   if @listed.is_empty() {
     <p class="empty">"There are no tenders yet."</p>
   } else {
     <data_table.DataTable table={@table} label="Tenders" cell={Cell}/>
+  }
+}
+
+view WaitingFirms() {
+  live waiting = Server.people.waiting_count()
+
+  if @waiting is some(count) and count > 0 {
+    <p class="alert warning">
+      <a href="/people">"{count.with_noun("firm is", "firms are")} waiting for approval"</a>
+    </p>
   }
 }
 

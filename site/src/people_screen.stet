@@ -1,18 +1,27 @@
 // The officers' list of accounts. For anyone else the query is refused, and they get the error
 // page.
+import widgets/dialog
 import ../../src/account
 import ../../src/people { Person }
 import ../../src/roles { Role }
+import ./firm_names { as_read }
 import ./layout { Field, Shell }
 
 view PeopleScreen() at "/people" in Shell {
   live everyone = await Server.people.list()
   live is_admin = await Server.account.is_admin()
+  live shared_names = names_of_several(@everyone)
 
   <title>"People"</title>
   <h1>"People"</h1>
   <ul class="list">
-    for person in @everyone { <PersonRow person={person} is_admin={@is_admin}/> }
+    for person in @everyone {
+      <PersonRow
+        person={person}
+        has_namesake={@shared_names.has(as_read(person.name))}
+        is_admin={@is_admin}
+      />
+    }
   </ul>
   <h2>"Invite someone"</h2>
   <form
@@ -39,7 +48,26 @@ view PeopleScreen() at "/people" in Shell {
   </form>
 }
 
-view PersonRow(person: Person, is_admin: Bool) {
+fn names_of_several(everyone: [Person]) -> Set<Text> {
+  var seen = Set<Text>(), shared = Set<Text>()
+  for name in everyone.map(person => as_read(person.name)) {
+    if seen.has(name) { shared.add(name) } else { seen.add(name) }
+  }
+
+  shared
+}
+
+view PersonRow(person: Person, has_namesake: Bool, is_admin: Bool) {
+  fn approve() {
+    if await dialog.confirm(
+      "Approve {person.name}?",
+      detail: "Check that {person.email} is this firm's own address. An approval covers every tender, and can't be taken back.",
+      accept: "Approve the firm",
+    ) {
+      await Server.people.approve(person.id)
+    }
+  }
+
   <li tabindex="-1">
     <div>
       "{person.name} ({person.email})"
@@ -47,7 +75,16 @@ view PersonRow(person: Person, is_admin: Bool) {
         {person.role.name}
         if person.is_invited { ", invited" }
       </small>
+      if person.is_waiting {
+        <span class="row">
+          <span class="badge warning">"Waiting for approval"</span>
+          if has_namesake { <span class="badge danger">"Another account has this name"</span> }
+        </span>
+      }
     </div>
+    if person.is_waiting {
+      <button aria-label="Approve {person.email}" on.click={await approve()}>"Approve"</button>
+    }
     if person.may_change {
       for role in Role.all.filter(it => is_admin and it != person.role) key role {
         <button
