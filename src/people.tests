@@ -1,10 +1,15 @@
-import test_tabs { open_tab }
-import server/scenarios { TestClient, anonymous, checkpoint }
-import ./account { mailed_code, signed_in }
+import calls { Seen }
+import test_tabs { css, open_tab }
+import server/scenarios { TestClient, anonymous, checkpoint, wait }
+import ./account { joined, mailed_code, signed_in }
+import ./bidding { own_prices, take_back }
+import ./drafting
 import ./main { play }
 import ./people
 import ./reset
 import ./roles { Role }
+import ./running
+import ./scenes { ditch, officer, published, seal }
 
 // Returns someone whom the admin has invited, and their account's id. `firm` is the name that's
 // shown, if that isn't the one in their address.
@@ -71,5 +76,70 @@ test "an invitation can be withdrawn, but an account that's in use can't" with s
     expect olga.send(Server.people.withdraw(ann_id)) fails _
     expect olga.send(Server.people.invite("Crook", "ann@example.com", :builder)) fails _
     expect ann.send(Server.account.my_name()) == "ann"
+  })
+}
+
+// ## While a tender is taking bids
+
+const shut_out = "A tender is taking bids, so an approved builder can't be disabled or given another role. Try again once every tender has reached its deadline or been canceled."
+
+test "nobody can shut an approved builder out, and the refusal doesn't say who has bid"
+    with scenarios, test_tabs {
+  play(() => {
+    (olga, admin, birch, _) = (officer(), signed_in("admin"), joined("Birch"), joined("Dogwood"))
+    id = published(olga, job: ditch())
+    seal(birch, id, [13, 100])
+    for firm_id in [id_of(olga, "Birch"), id_of(olga, "Dogwood")] {
+      for staff in [olga, admin] {
+        expect staff.send(Server.people.set_disabled(firm_id, true)) fails e
+          and e.kind is :forbidden
+          and e.message == shut_out
+      }
+
+      for role in [Role.officer, Role.admin] {
+        expect admin.send(Server.people.set_role(firm_id, role)) fails e
+          and e.kind is :forbidden
+          and e.message == shut_out
+      }
+    }
+
+    tab = olga.open_tab("/people")
+    tab.click("Disable Birch@example.com")
+    expect tab.has_text(css("body"), shut_out)
+
+    seal(birch, id, [12, 100])
+    take_back(birch, id)
+    expect own_prices(birch, id) == [none, none]
+  })
+}
+
+test "a builder can be disabled once no tender is taking bids, and enabled at any time"
+    with scenarios {
+  play(() => {
+    (olga, (_, dogwood_id)) = (officer(), invited("dogwood"))
+    (_, second) = (published(olga, due_in: 1h), published(olga, due_in: 48h))
+    draft = olga.send(Server.drafting.start(ditch()))
+    wait(1h + 1s)
+    expect olga.send(Server.people.set_disabled(dogwood_id, true)) fails e and e.message == shut_out
+    olga.send(Server.running.cancel(second, "No grant"))
+    olga.send(Server.people.set_disabled(dogwood_id, true))
+
+    olga.send(Server.running.publish(draft, Seen.of(ditch()), Clock.now() + 1h))
+    olga.send(Server.people.set_disabled(dogwood_id, false))
+    seal(signed_in("dogwood"), draft, [13, 100])
+  })
+}
+
+test "inviting a builder again doesn't give them another role, but their invitation can be deleted"
+    with scenarios {
+  play(() => {
+    admin = signed_in("admin")
+    admin.send(Server.people.invite("Elm", "elm@example.com", :builder))
+    _ = published(admin)
+    expect admin.send(Server.people.invite("Elm", "elm@example.com", :officer)) fails e
+      and e.message == shut_out
+    admin.send(Server.people.invite("Elm", "elm@example.com", :builder))
+    admin.send(Server.people.withdraw(id_of(admin, "elm")))
+    admin.send(Server.people.invite("Elm", "elm@example.com", :officer))
   })
 }
