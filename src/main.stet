@@ -10,6 +10,7 @@ import server/compression
 import server/config
 import server/earlier_pages
 import server/http
+import server/members
 import server/private_rows
 import server/saved_state
 import ./access
@@ -40,6 +41,14 @@ claim never uses access.unseal except [
   opening.unit_prices,
   running.award,
 ]
+
+// `State.rules` can't see an account as it was. So only these can disable one or give it a role,
+// and each claims to leave the approved builders alone while a tender is taking bids.
+claim never uses members.disable except [people.set_disabled]
+claim never uses members.set_role except [people.give_role]
+
+// Nothing removes an account that's in use.
+claim never uses members.remove_account except [members.withdraw_invitation]
 
 fn main() {
   system.private_file_modes()  // so that this machine's other users can't read what it saves

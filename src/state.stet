@@ -174,6 +174,19 @@ pub spec fn State.is_overseen_by(self, user: User, id: Text) -> Bool {
   user.role >= Role.officer.rank() and @bids.row((id, user.id)) is none
 }
 
+// Whether the account is an approved builder's, at a time when some tender is taking bids.
+pub spec fn State.is_protected(self, tx: saved_state.Tx, user_id: Text) -> Bool {
+  tx.members.get(user_id) is some(member)
+    and member.role < Role.officer.rank()
+    and @approved.row(user_id) is not none
+    and any id: Text {
+      @tenders.row(id) is some(tender)
+        and tender.stage is :bidding
+        and tender.deadline is some(deadline)
+        and tx.now < deadline
+    }
+}
+
 // Every saved bid is its builder's, and has an entry for each line of a job that's locked.
 pub spec fn State.is_valid(self) -> Bool {
   every id: Text, builder_id: Text {

@@ -8,7 +8,6 @@ import server/scenarios { kill, start, wait }
 import ./account { newcomer, signed_in }
 import ./approval { waiting }
 import ./bidding { own_prices }
-import ./drafting
 import ./main { play_on }
 import ./opening
 import ./people { id_of, invited }

@@ -78,7 +78,9 @@ view PersonRow(person: Person, has_namesake: Bool, is_admin: Bool) {
       if person.is_waiting {
         <span class="row">
           <span class="badge warning">"Waiting for approval"</span>
-          if has_namesake { <span class="badge danger">"Another account has this name"</span> }
+          if has_namesake {
+            <span class="badge danger">"Another account has this name"</span>
+          }
         </span>
       }
     </div>
