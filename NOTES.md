@@ -1,9 +1,8 @@
 # Notes
 
 ## Open questions
-The brief is silent on these. Each line says what the app does today. The first lets someone sway a tender without breaking a rule below, so settle them before a real one is run.
+The brief is silent on these. Each line says what the app does today.
 
-- **May the town shut a builder out while a tender is taking bids?** Yes. Any officer can disable a builder, who then can't bid, change a bid or withdraw it. Their bid still stands and can win, and the history shows nothing. The alternative is that only an admin can, or that it's written in each open tender's history.
 - **Is there a shortest time to bid?** No. A deadline can be seconds away, and a job can be corrected just before it. The history shows both.
 - **Who sees what after the deadline?** Everyone who is signed in sees the builders' names, totals and places, as at a public opening. Only officers see other builders' unit prices, though on a job with one line the total gives the price away.
 - **How far is "far from the other bids"?** More than 25% above, or below, most of the other complete bids' prices for that line. An officer can look at 10% or 50% instead.
@@ -26,6 +25,7 @@ The brief is silent on these. Each line says what the app does today. The first 
 12. An award announces the winner's name and the total of their bid, and has a reason if a cheaper bid was passed over.
 13. Nobody who has a bid on a tender ever gets another builder's unit prices for it.
 14. Only an approved builder ever seals a bid. Only an officer approves a firm, and that's never taken back.
+15. While any tender is taking bids, no approved builder is disabled or changes role.
 
 ## Other rules
 **Accounts**
@@ -35,6 +35,8 @@ The brief is silent on these. Each line says what the app does today. The first 
 - A firm that's disabled isn't waiting, and can't be approved until it's enabled.
 - An invited builder needs no approval. Nor does an account that was a builder's, even a disabled one, when approval came in.
 - An officer who is made a builder waits, unless they were approved before.
+- Until every published tender has reached its deadline or been canceled, even an admin is refused if they disable an approved builder or give them another role. The refusal says why, and is the same whether or not that builder has bid. It covers an invited builder who hasn't accepted yet.
+- At any time, a waiting firm can be disabled or made an officer, an account can be enabled, an unused invitation can be deleted, and officers and admins can be changed.
 
 **Builders**
 - Builders see every published tender, and no drafts.

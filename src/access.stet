@@ -20,6 +20,23 @@ pub fn is_waiting(db: State, member: Member) -> Bool {
   is_builder(member) and not member.disabled and not db.approved.has(member.id)
 }
 
+// Call this before disabling an account or giving it another role. It doesn't look at the bids, so
+// its answer can't tell an officer whose are in.
+pub fn check_may_shut_out(db: State, tx: Tx, user_id: Str) {
+  claim fails == db.is_protected(tx, user_id)
+
+  member = tx.members.get(user_id) else return
+  if is_builder(member) and db.approved.has(user_id) and any_takes_bids(db, tx.now) {
+    fail calls.forbidden(
+      "A tender is taking bids, so an approved builder can't be disabled or given another role. Try again once every tender has reached its deadline or been canceled."
+    )
+  }
+}
+
+fn any_takes_bids(db: State, now: Moment) -> Bool {
+  db.tenders.all().values().any(saved => saved.takes_bids(now))
+}
+
 fn may_see(user: User, saved: Tender) -> Bool { saved.stage is not :draft or is_officer(user) }
 
 // Returns the tenders that the user may see, newest first, with their ids.

@@ -87,9 +87,10 @@ test "changing someone's role doesn't let them both run a tender and bid on it" 
     expect seal(omar, id, [1, 2, 3, 4]) fails e and e.message.contains("has run this tender")
 
     seal(ann, id, [10, 20, 30, 40])
+    wait(49h)
     admin.send(Server.people.set_role(ann_id, :officer))
     expect not ann.send(Server.tenders.one(id)).may_run
-    expect ann.send(Server.running.cancel(id, "I bid too low")) fails e
+    expect ann.send(Server.running.reject(id, "I bid too low")) fails e
       and e.message.contains("You have a bid")
   })
 }

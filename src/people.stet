@@ -1,6 +1,6 @@
 // What officers and admins do to other people's accounts. Each can change those of a lower rank,
 // and admins can also demote or disable each other. Nobody can change their own, so an admin is
-// always left.
+// always left. While a tender is taking bids, nobody can shut an approved builder out.
 //
 // Nothing here sets a password or an address, since whoever can do that can sign in as anyone, and
 // read what's private to them. People choose their own passwords, by a link that's mailed to them.
@@ -124,6 +124,7 @@ pub fn give_role(staff: Staff, db: State, edit tx: Tx, id: Text, role: Role) {
     rank == Role.builder.rank() or not db.is_protected(old tx, changed_id)
   }
 
+  if role is not :builder { access.check_may_shut_out(db, tx, id) }
   members.set_role(edit tx, id, role.rank(), members.as_staff(staff), database)
 }
 
@@ -140,6 +141,7 @@ export mutation set_disabled(
   }
 
   if is_disabled {
+    access.check_may_shut_out(db, tx, id)
     members.disable(edit tx, id, members.as_staff(staff), database)
   } else {
     members.enable(edit tx, id, members.as_staff(staff), database)

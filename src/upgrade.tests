@@ -46,6 +46,8 @@ test "the builders in older data needn't wait, and nor need one who is then invi
     }
 
     expect olga.send(Server.tenders.one(id)).bid_count == 5
+    expect olga.send(Server.people.set_disabled(id_of(olga, "Birch"), true)) fails e
+      and e.message.contains("A tender is taking bids")
   })
 }
 
@@ -59,7 +61,7 @@ test "a later start approves nobody, and the officers in older data were never a
   })
 }
 
-test "an officer whose bid is still sealed isn't told how many are in, even after a cancellation"
+test "an officer whose bid is still sealed can't run its tender, and isn't told how many are in"
     with test_tabs {
   play_on_old_data(id => {
     (cedar, is_canceled) = (signed_in("Cedar"), each(false, true))
@@ -70,6 +72,8 @@ test "an officer whose bid is still sealed isn't told how many are in, even afte
     expect cedar.send(Server.tenders.one(id)).bid_count is none
     expect cedar.send(Server.tenders.list())[0].bid_count is none
     expect cedar.send(Server.opening.unit_prices(id)) fails e and e.kind is :forbidden
+    expect cedar.send(Server.running.cancel(id, "I bid too low")) fails e
+      and e.message.contains("You have a bid")
     tab = cedar.open_tab("/tenders/{id}")
     expect tab.count(css(".sealed-bids")) == 0
     expect tab.is_visible("Your bid is $15,100.00") == not is_canceled
