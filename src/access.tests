@@ -10,6 +10,7 @@ import ./drafting
 import ./main { play }
 import ./opening
 import ./people { id_of, invited }
+import ./roles { Role }
 import ./running
 import ./scenes { mill_road, officer, published, seal, sealing }
 
@@ -197,6 +198,8 @@ fn set_up_users(name: Str) -> Customer {
   ((clerk, _), (leaver, leaver_id)) =
     (invited("clerk-{name}", :officer), invited("left-{name}", :officer))
   waiting = newcomer("new-{name}")
+  (_, spare_id) = invited("spare-{name}", :officer)
+  for role in [Role.admin, Role.officer] { admin.send(Server.people.set_role(spare_id, role)) }
   run_tenders(admin, user)
   Customer {
     people: [user, waiting],

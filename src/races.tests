@@ -2,11 +2,12 @@
 import tasks
 import test_tabs { css }
 import server/scenarios { kill, start, wait }
-import ./account { joined }
+import ./account { joined, newcomer }
 import ./bidding { more_rock, own_prices }
 import ./drafting
 import ./main { play }
 import ./opening
+import ./people { id_of }
 import ./running
 import ./scenes { mill_road, officer, opened, published, seal, sealing }
 import ./tenders
@@ -67,6 +68,27 @@ test "of two officers who decide at once, one does" {
       expect officers[0].send(Server.tenders.one(id)).history
           .count(event => event.what is :awarded(_))
         == 1
+    })
+  })
+}
+
+test "of an approval and a disabling that are sent together mid-tender, exactly one is saved" {
+  play(() => {
+    (olga, omar, ann) = (officer(), officer("omar"), newcomer("ann"))
+    (id, ann_id) = (published(olga), id_of(olga, "ann"))
+    bid = sealing(ann, id, [10, 20, 30, 40])
+    simulate(only: [], () => {
+      first = each(0, 1, 2)
+      replies = tasks.map_index(3, i => match (first + i) % 3 {
+        0 => olga.post_call(Server.people.approve(ann_id))
+        1 => omar.post_call(Server.people.set_disabled(ann_id, true))
+        else => ann.post_call(bid)
+      })
+
+      saved = List.filled_by(3, call => replies[(call + 3 - first) % 3].status() == 200)
+      (is_approved, is_disabled, is_sealed) = (saved[0], saved[1], saved[2])
+      expect is_approved != is_disabled and (is_approved or not is_sealed)
+      expect olga.send(Server.tenders.one(id)).bid_count == if is_sealed { 1 } else { 0 }
     })
   })
 }
