@@ -6,6 +6,7 @@
 :root { --font-heading: "Iowan Old Style", Charter, "Bitstream Charter", Cambria, Georgia, serif }
 
 .narrow-form { max-width: 28rem }
+.waiting-firm { min-width: min(22rem, 100%) }  /* Its badges need the room. */
 
 /* Signing in */
 .welcome {

@@ -69,7 +69,7 @@ view PersonRow(person: Person, has_namesake: Bool, is_admin: Bool) {
   }
 
   <li tabindex="-1">
-    <div>
+    <div class.waiting-firm={person.is_waiting}>
       "{person.name} ({person.email})"
       <small>
         {person.role.name}
