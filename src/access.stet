@@ -34,7 +34,7 @@ pub fn check_may_shut_out(db: State, tx: Tx, user_id: Str) {
 }
 
 fn any_takes_bids(db: State, now: Moment) -> Bool {
-  db.tenders.all().values().any(saved => saved.takes_bids(now))
+  db.tenders.keys_in(:all).any(id => db.tenders.read(id, saved => saved.takes_bids(now)) == true)
 }
 
 fn may_see(user: User, saved: Tender) -> Bool { saved.stage is not :draft or is_officer(user) }
