@@ -1,14 +1,12 @@
 # Notes
 
 ## Open questions
-The brief is silent on these. Each line says what the app does today.
+Each line says what the app does today.
 
-- **Is there a shortest time to bid?** No. A deadline can be seconds away, and a job can be corrected just before it. The history shows both.
-- **Who sees what after the deadline?** Everyone who is signed in sees the builders' names, totals and places, as at a public opening. Only officers see other builders' unit prices, though on a job with one line the total gives the price away.
-- **How far is "far from the other bids"?** More than 25% above, or below, most of the other complete bids' prices for that line. An officer can look at 10% or 50% instead.
-- **Do the quantities unlock if the only bid is withdrawn?** No. The officer cancels the tender and copies it to a new draft.
-- **How is a fraction of a cent rounded?** Each line's amount is rounded to the nearest cent, with a half going up, and the total is the sum of those amounts.
-- **Who wins a tie?** Equal totals share a place, and the officer chooses between them.
+- **Should the People screen hide rivals' addresses from an officer who has bid?** It doesn't. Their tender shows them none, but People lists every account's name and address to every officer, since any of them can approve a firm.
+- **Should it be on record when an officer keeps a firm out in the ways that are left?** It isn't, except in the server's log. An officer can disable a builder before a tender is published, leave a firm waiting or disable it, or delete its unused invitation. Nor does the app show who approved a firm.
+- **How does the town stop an approved builder whose account is stolen mid-tender?** It can't disable them without canceling every tender that's taking bids, so the builder has to reset their password. If tenders always overlap, no approved builder can ever be disabled.
+- **Should there be a limit on waiting firms?** There's none, so enough of them could still fill the People screen, or the server's memory.
 
 ## Rules that always hold
 1. Nobody, not even an officer or an admin, sees another's prices before the deadline.
@@ -44,22 +42,26 @@ The brief is silent on these. Each line says what the app does today.
 - A builder can change or withdraw their bid until the deadline.
 - Each account, even an officer's, can save 1,000 times in a day.
 - Until the opening, a builder isn't told whether anyone else has bid. A correction in the history does show that nobody had by then.
-- A withdrawn bid is never opened.
+- A withdrawn bid is never opened. The job stays locked even if that was the only bid, so to change it, an officer cancels the tender and copies it to a new draft.
+- After the opening, everyone who is signed in sees the builders' names, totals and places. Only officers see other builders' unit prices, though on a job with one line the total shows the price.
 - A price of $0.00 is a price. A blank is a missing one, and a bid needs at least one price.
 - Prices that are typed but not sealed stay on the builder's device until they sign out, and can still be read there once bidding is over.
 - A bid is refused if the job has changed since the builder saw it. The form also gives the time of the latest correction, since unsent prices may be older.
 
 **Officers**
 - An admin is an officer who can also give out roles. Every officer can run every tender, unless they have a bid on it from when they were a builder.
-- On a tender that they have a bid on, an officer or admin sees only what a builder sees, at every stage. They get no count of bids, no rival's address or unit prices, and no flags, analysis or download.
+- On a tender that they have a bid on, an officer or admin sees only what a builder sees, at every stage. They get no count of bids, no rival's address or unit prices, and no flags, analysis or download. Their list of tenders says "You bid" in place of the count.
 - Until the opening, an officer sees how many bids are in, but not whose. After it, they also see each bidder's email address, in the ranking and when awarding. If two bidders' names differ only in case or spacing, it follows every name in the comparison and the download too.
 - A published tender can be corrected until its first bid, and its history says so.
-- A deadline is at most a year away. Bids open by themselves when it comes.
+- A deadline is at most a year away, and bids open by themselves when it comes. There's no shortest time to bid, so it can be seconds away, and a job can be corrected just before it.
 - A tender that's canceled before its deadline is never opened.
 - Passing over the cheapest bid, rejecting every bid and canceling each need a reason, which the builders see.
 
 **Figures**
 - Prices are in dollars, up to $10,000,000 a unit. Quantities have up to two decimals. An estimate goes up to 10,000,000, and the real quantities that are tried go up to 20,000,000. A job has up to 300 lines.
+- Each line's amount is rounded to the nearest cent, with a half going up, and the total is the sum of those amounts.
+- Equal totals share a place, and the officer chooses between them.
+- A price is flagged if it's more than 25% above, or below, most of the other complete bids' prices for its line. An officer can look at 10% or 50% instead.
 - A line's tipping point is the nearest quantity, above or below the estimate, at which another bid's total is lower than the cheapest bid's, while the other lines stay as estimated.
 - The worst case is exact to the cent, so rounding can put a quantity just short of the chosen percentage.
 - If bids are tied for cheapest, the tipping points are measured from one of them, and the summary says which.

@@ -4,7 +4,9 @@ A town officer lists the lines of a building job, and builders seal a unit price
 
     ADMIN_EMAIL=you@example.com ADMIN_PASSWORD=a-long-password stet run --watch
 
-Open http://127.0.0.1:8081 and sign in as that admin, who is an officer too. The server also starts with no settings, but then has nobody who can write a tender. Builders create their own accounts, with a code that `stet run` prints in place of mailing it. Admins make officers on the People screen, and can demote or disable each other. `stet prove` and `stet test` check it, and need Node 22.15 or later and Chromium, and Python 3 with `--scripts`.
+Open http://127.0.0.1:8081 and sign in as that admin, who is an officer too. The server also starts with no settings, but then has nobody who can write a tender. Builders create their own accounts, with a code that `stet run` prints in place of mailing it. They can't seal a bid until an officer approves their firm on the People screen. Admins make officers there, and can demote or disable each other. `stet prove` and `stet test` check it, and need Node 22.15 or later and Chromium, and Python 3 with `--scripts`.
+
+**Approval rests on the officer's own check of the firm.** The app only knows that the firm can read mail at its address, and marks a name that another account has, ignoring case and spacing. It doesn't notice look-alike letters. An approval is never taken back, so check first. **Officers should approve promptly,** since a firm that's still waiting at a deadline misses that tender. Their list of tenders says how many are waiting, and no mail is sent about it.
 
 ## What's proved
 The server's proofs trust Stet's store to keep rows, and its sign-in to say who is calling. A proof says nothing of a call that panics.
@@ -13,14 +15,19 @@ The server's proofs trust Stet's store to keep rows, and its sign-in to say who 
 - Bids aren't opened before the deadline. A deadline is never brought forward, or moved once it has come.
 - A bid locks the job and its quantities for good, and has a price or a blank for each line. Rows that an earlier release saved are tested for that when a new one first starts. They aren't tested for the other rules.
 - Only its builder makes, changes or withdraws a bid, and only before the deadline.
+- Only an approved builder seals a bid. Only an officer approves a firm, apart from one change that approves the builders in older data. That this change picks the right accounts is only tested.
+- An approval is only removed along with its account's name, as when an unused invitation is deleted.
 - Only an officer runs a tender, and no account both runs one and bids on it. One person can have two accounts.
 - A tender only moves forward, its end is final, and its history only grows.
 - Each correction of a published job, each new deadline and each new stage is written in the history. Every event there happened, at the time and under the officer's name that it gives. That a reason is the one that was typed is only tested.
 - An award goes to a complete bid, and announces that builder's name and the total of their saved prices. It has a reason if any saved bid is cheaper.
 
+**Accounts,** for every call that disables one or gives it a role (src/people.stet and src/main.stet). While any tender is taking bids, no approved builder is disabled or given another role. That the refusal is the same whether or not they've bid is only tested.
+
 **The seal,** for the list of tenders, a tender's notice, a builder's own bid, the results, the unit prices, and sealing, withdrawing and awarding (src/secrecy.stet). No other export can look inside a bid.
 - Until a tender is opened, no reply or refusal depends on another builder's prices, or on whose bids are in. Only those of an officer with no bid on it depend on how many there are.
 - After that, a builder's replies depend on another's bid only through its being there, and its total or that it's incomplete. So do those of an officer or admin who has a bid on that tender, and their call for its unit prices is always refused.
+- None of these replies depends on whether another firm has been approved.
 - Sealing saves the prices that it confirms, each against its own line, and leaves no copy in the app's tables. Withdrawing removes that bid, and changes nothing else there.
 - This stops short of how long a reply takes, and of the lock that the first bid sets. That a builder can't see the lock or call for the unit prices, and that no other export tells whose bids are in, are only tested.
 
@@ -38,13 +45,13 @@ The server's proofs trust Stet's store to keep rows, and its sign-in to say who 
 - The worst case keeps every line within the chosen percentage, and no other quantities in that range leave the first-ranked bid worse off against its closest rival.
 
 ## What's only tested
-- **That valid requests are accepted.** A server that refused everything would keep most of the rules above. src/model.tests plays generated tenders against a plain model, and compares what's accepted, the history and the results.
+- **That valid requests are accepted.** A server that refused everything would keep most of the rules above. src/model.tests plays generated tenders against a plain model, and compares what's accepted, the history and the results. src/accounts_model.tests does the same for approving, disabling and roles.
 - **Everything on the screens,** including the chart, the summary's wording, every percentage, pasting and the download.
-- **The rest of the server:** accounts and their names, the daily limit on saves, who may call each export, that the bids do open on time, and what happens in a race, a crash or a lost reply.
+- **The rest of the server:** joining, names, who counts as waiting, starting on older data, the daily limit on saves, who may call each export, that the bids do open on time, and what happens in a race, a crash or a lost reply.
 
 That only an officer sets someone else's name is checked on every change, and isn't proved.
 
-Bids aren't encrypted. Whoever can read the server's disk or backups, or set its clock, can get at them early. So can whoever reads the mail that it sends, by resetting a builder's password, and its log shows who has bid. None of those should be an officer. Prices that were withdrawn or replaced stay on the disk for up to two days, and in any backup. Nobody checks that a firm's name is its own, so go by its address. The app sends no mail about tenders.
+Bids aren't encrypted. Whoever can read the server's disk or backups, or set its clock, can get at them early. So can whoever reads the mail that it sends, by resetting a builder's password, and its log shows who has bid. None of those should be an officer. Prices that were withdrawn or replaced stay on the disk for up to two days, and in any backup. The app sends no mail about tenders.
 
 ## The code
 - share/ has the arithmetic, which the server and the page both use. Start with money.stet, ranking.stet and tipping.stet.
@@ -54,6 +61,8 @@ Bids aren't encrypted. Whoever can read the server's disk or backups, or set its
 The page uses Stet's look, data_table, sortable, dialog, toasts, tabs and tooltips. It leaves out data_table's grid, since prices and lines are saved together as one form, with a draft that outlasts a reload, where the grid reports each edit by itself. Stet has no part for charts, so that one is drawn by hand.
 
 ## Putting it online
+The first start on data from before firms were approved counts every builder there as approved, so look over the People screen beforehand. Going back to that release then takes a backup.
+
 Stet's pages are experimental, and `stet doc KNOWN.pages` lists their known bugs.
 
 For a hosting service, run `stet release --verify --target x86_64-linux-gnu` and then `stet deploy docker`, which adds a Dockerfile and out/backup. Ship everything in out/, and give it these settings. `stet doc DEPLOY BACKUPS` has the rest.
