@@ -3,14 +3,12 @@
 ## Open questions
 Each line says what the app does today.
 
-- **Should the People screen hide rivals' addresses from an officer who has bid?** It doesn't. Their tender shows them none, but People lists every account's name and address to every officer, since any of them can approve a firm.
-- **Should it be on record when an officer keeps a firm out in the ways that are left?** It isn't, except in the server's log. An officer can disable a builder before a tender is published, leave a firm waiting or disable it, or delete its unused invitation. Nor does the app show who approved a firm.
-- **How does the town stop an approved builder whose account is stolen mid-tender?** It can't disable them without canceling every tender that's taking bids, so the builder has to reset their password. If tenders always overlap, no approved builder can ever be disabled.
-- **Should there be a limit on waiting firms?** There's none, so enough of them could still fill the People screen, or the server's memory.
+- **Should an officer who bid on a tender be kept from the ranges of its copy?** They aren't. A copy has ranges of its own, and they have no bid on it. So if another officer makes one, they can read there what the original's ranges were.
+- **Should reading a tender's ranges bar an officer from bidding on it later?** It doesn't, and only changing them does. An officer who has only looked, and is then made a builder and approved, can bid with what they remember. So can one who set the ranges, on a copy that someone else made.
 
 ## Rules that always hold
 1. Nobody, not even an officer or an admin, sees another's prices before the deadline.
-2. Once a bid is in, the lines and their quantities never change, and nor does the rest of the job's description.
+2. Once a bid is in, the lines, their kinds and their quantities never change, and nor does the rest of the job's description.
 3. A total comes from the unit prices, and is exact to the cent. Nobody types one.
 4. A bid with a missing price is marked incomplete. It's never ranked, and can't win.
 5. No bid is made, changed or withdrawn once the deadline has come.
@@ -24,6 +22,9 @@ Each line says what the app does today.
 13. Nobody who has a bid on a tender ever gets another builder's unit prices for it.
 14. Only an approved builder ever seals a bid. Only an officer approves a firm, and that's never taken back.
 15. While any tender is taking bids, no approved builder is disabled or changes role.
+16. Nothing that a builder, or an officer with a bid on the tender, is sent depends on its ranges.
+17. Every range fits its line, and never changes once the deadline has come or the tender has been canceled.
+18. No quantities in the ranges make a bid cost more above another than its risk, and some reach any risk above $0.00.
 
 ## Other rules
 **Accounts**
@@ -35,6 +36,10 @@ Each line says what the app does today.
 - An officer who is made a builder waits, unless they were approved before.
 - Until every published tender has reached its deadline or been canceled, even an admin is refused if they disable an approved builder or give them another role. The refusal says why, and is the same whether or not that builder has bid. It covers an invited builder who hasn't accepted yet.
 - At any time, a waiting firm can be disabled or made an officer, an account can be enabled, an unused invitation can be deleted, and officers and admins can be changed.
+- The People screen lists every account's name and address to every officer, even one who has bid, since any of them can approve a firm.
+- Only the server's log records who approved a firm, or who kept one out by disabling it or deleting its invitation. Nothing records that one was left waiting.
+- An approved builder whose account is stolen mid-tender has to reset their password. If tenders always overlap, no approved builder can be disabled.
+- There's no limit on how many firms can be waiting.
 
 **Builders**
 - Builders see every published tender, and no drafts.
@@ -45,17 +50,28 @@ Each line says what the app does today.
 - A withdrawn bid is never opened. The job stays locked even if that was the only bid, so to change it, an officer cancels the tender and copies it to a new draft.
 - After the opening, everyone who is signed in sees the builders' names, totals and places. Only officers see other builders' unit prices, though on a job with one line the total shows the price.
 - A price of $0.00 is a price. A blank is a missing one, and a bid needs at least one price.
+- A price can be typed or pasted as a spreadsheet writes it, as in "$1,014.50".
 - Prices that are typed but not sealed stay on the builder's device until they sign out, and can still be read there once bidding is over.
 - A bid is refused if the job has changed since the builder saw it. The form also gives the time of the latest correction, since unsent prices may be older.
 
 **Officers**
 - An admin is an officer who can also give out roles. Every officer can run every tender, unless they have a bid on it from when they were a builder.
-- On a tender that they have a bid on, an officer or admin sees only what a builder sees, at every stage. They get no count of bids, no rival's address or unit prices, and no flags, analysis or download. Their list of tenders says "You bid" in place of the count.
+- On a tender that they have a bid on, an officer or admin sees only what a builder sees, at every stage. They get no count of bids, no rival's address or unit prices, and no ranges, risks, flags, analysis or download. Their list of tenders says "You bid" in place of the count. They can copy the job to a new draft, which gets no ranges.
 - Until the opening, an officer sees how many bids are in, but not whose. After it, they also see each bidder's email address, in the ranking and when awarding. If two bidders' names differ only in case or spacing, it follows every name in the comparison and the download too.
 - A published tender can be corrected until its first bid, and its history says so.
 - A deadline is at most a year away, and bids open by themselves when it comes. There's no shortest time to bid, so it can be seconds away, and a job can be corrected just before it.
+- A deadline is shown in the reader's time zone, and names it.
 - A tender that's canceled before its deadline is never opened.
 - Passing over the cheapest bid, rejecting every bid and canceling each need a reason, which the builders see.
+
+**Kinds and ranges**
+- A line is measured, counted (whole numbers only) or a lump sum (always 1). It's measured unless an officer says otherwise, as is every line from before there were kinds. The kind is part of the job, so builders see it.
+- Estimates, ranges, tipping points and What if all keep to the kind. So a counted line tips at a whole number, and a lump sum never does.
+- An officer can give a measured or counted line a lowest and a highest likely quantity, both or neither. They include the estimate, and lie between 0 and 20,000,000. An edit that leaves a range unfit for its line is refused.
+- Otherwise the range is 25% either side, rounded toward the estimate, and is marked as assumed. A lump sum has no range, not even an assumed one.
+- Ranges can change after the job locks, until the deadline or a cancellation. That counts as running the tender, but isn't a correction. It leaves nothing in the history, and never gets a bid refused.
+- A range follows its line when lines are reordered, and into a copy, which then has ranges of its own.
+- A pasted line has the work, the quantity and the unit, and then perhaps the kind, the lowest and the highest.
 
 **Figures**
 - Prices are in dollars, up to $10,000,000 a unit. Quantities have up to two decimals. An estimate goes up to 10,000,000, and the real quantities that are tried go up to 20,000,000. A job has up to 300 lines.
@@ -63,7 +79,12 @@ Each line says what the app does today.
 - Equal totals share a place, and the officer chooses between them.
 - A price is flagged if it's more than 25% above, or below, most of the other complete bids' prices for its line. An officer can look at 10% or 50% instead.
 - A line's tipping point is the nearest quantity, above or below the estimate, at which another bid's total is lower than the cheapest bid's, while the other lines stay as estimated.
-- The worst case is exact to the cent, so rounding can put a quantity just short of the chosen percentage.
-- If bids are tied for cheapest, the tipping points are measured from one of them, and the summary says which.
-- While a real quantity that's been typed can't be read, no what-if ranking is shown.
-- Incomplete bids play no part in flags or tipping points.
+- Every tipping point is shown, but only one inside its line's range, ends included, is drawn as a warning.
+- A ranked bid's risk is the most that it could cost above another ranked bid, with all lines anywhere in their ranges at once. It's never below $0.00.
+- With two or more ranked bids, the officer's ranking, award dialog and download show each risk. The first two mark the smallest as safest, and ties share the mark. Risk plays no part in places or in the rules for awards.
+- If the cheapest bid's risk is $0.00, the summary says that no bid is cheaper anywhere in the ranges. Otherwise it gives the risk, the rival, and up to three lines whose changes add most to it, and a button puts that worst case into What if. Ties go to the rival who is ranked first, and to the earlier line. It also says how many ranges are assumed.
+- A risk and a worst case are exact to the cent, so rounding can put a quantity just short of the end of its range, or of the chosen percentage.
+- What if, and its percentage buttons, can go outside the ranges.
+- If bids are tied for cheapest, the tipping points and the summary's risk are measured from one of them, and the summary says which.
+- While a real quantity that's been typed can't be read, or doesn't suit its line's kind, no what-if ranking is shown.
+- Incomplete bids play no part in flags, tipping points or risks.
