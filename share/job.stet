@@ -35,7 +35,22 @@ pub type Work = Text
 pub type Unit = Text
   where not it.is_blank() and it.char_count() <= 20, "Enter a unit of up to 20 characters."
 
-pub data Line { key id: Int, work: Work, quantity: Estimate, unit: Unit }
+pub table Kind | label: Str {
+  measured     | "Measured"
+  counted      | "Counted"
+  lump_sum     | "Lump sum"
+}
+
+pub fn Kind.allows(self, quantity: Hundredths) -> Bool {
+  match self {
+    :measured => true
+    :counted => quantity.units % 100 == 0
+    :lump_sum => quantity == 1
+  }
+}
+
+pub data Line { key id: Int, work: Work, quantity: Estimate, unit: Unit, kind: Kind = :measured }
+  where kind.allows(quantity), "A counted line takes a whole number, and a lump sum is always 1."
 
 pub type Lines = List<Line>
   where it.size <= max_lines and has_distinct_ids(it), "A job can have up to 300 different lines."

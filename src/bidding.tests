@@ -115,10 +115,10 @@ test "a builder prices a job, finishes an incomplete bid, and withdraws it" with
     tab.click("Seal it anyway")
     expect tab.is_visible("Your bid is incomplete")
     expect table_rows(tab, ".lines") == [
-      "1 Digging in soil | 1,200 m³ | $18.00 | $21,600.00",
-      "2 Digging in rock | 80 m³ | Missing | –",
-      "3 Concrete pipe | 340.5 m | $118.35 | $40,298.18",
-      "4 Manholes | 6 each | $2,400.00 | $14,400.00",
+      "1 Digging in soil | Measured | 1,200 m³ | $18.00 | $21,600.00",
+      "2 Digging in rock | Measured | 80 m³ | Missing | –",
+      "3 Concrete pipe | Measured | 340.5 m | $118.35 | $40,298.18",
+      "4 Manholes | Measured | 6 each | $2,400.00 | $14,400.00",
     ]
 
     tab.click("Change my bid")

@@ -3,7 +3,7 @@ import server/scenarios
 import ./account { joined }
 import ./main { play }
 import ./running
-import ./scenes { mill_road, officer, table_rows }
+import ./scenes { mill_road, officer, published, seal, table_rows, water_main }
 import ./tenders
 
 with scenarios
@@ -30,7 +30,8 @@ test "an officer starts a tender, lists its lines, and deletes it" with test_tab
     expect tab.is_visible("Enter a quantity above 0, up to 10,000,000.")
     tab.type("Quantity 2", "48")
     tab.click("Save")
-    expect table_rows(tab, ".lines") == ["1 Slates | 1,250.5 m²", "2 Gutters | 48 m"]
+    expect table_rows(tab, ".lines")
+      == ["1 Slates | Measured | 1,250.5 m²", "2 Gutters | Measured | 48 m"]
 
     tab.click("Delete")
     tab.click("Delete it")
@@ -49,7 +50,8 @@ test "lines are pasted from a spreadsheet, and one that doesn't fit is pointed o
     expect tab.count(css(".field-error")) == 1 and tab.value("Quantity 2") == "some"
     tab.type("Quantity 2", "48")
     tab.click("Save")
-    expect table_rows(tab, ".lines") == ["1 Slates | 1,250.5 m²", "2 Gutters | 48 m"]
+    expect table_rows(tab, ".lines")
+      == ["1 Slates | Measured | 1,250.5 m²", "2 Gutters | Measured | 48 m"]
   })
 }
 
@@ -87,5 +89,38 @@ test "a builder can't see, write or publish a draft" {
     expect ann.send(Server.drafting.start(mill_road())) fails e and e.kind is :forbidden
     expect ann.send(Server.running.publish(id, Seen.of(mill_road()), Clock.now() + 1h)) fails e
       and e.kind is :forbidden
+  })
+}
+
+// ## Kinds
+
+test "a line's kind is corrected like the rest of the job, is shown to builders, and locks"
+    with test_tabs {
+  play(() => {
+    (olga, ash) = (officer(), joined("Ash"))
+    id = published(olga, job: water_main())
+    tab = olga.open_tab("/tenders/{id}/edit")
+    tab.type("Kind 3", "Counted")
+    tab.click("Save")
+    expect tab.is_visible("The job was corrected")
+    expect table_rows(ash.open_tab("/tenders/{id}"), ".lines") == [
+      "1 Mobilization | Lump sum | 1 lump sum",
+      "2 Digging | Measured | 1,000 m³",
+      "3 Rock | Counted | 10 m³",
+      "4 Hydrants | Counted | 5 each",
+    ]
+
+    seal(ash, id, [9000, 10, 300, 2400])
+    undoing = Edit.of(olga.send(Server.tenders.one(id)).job, water_main())
+    expect olga.send(Server.drafting.save(id, undoing)) fails e and e.message.contains("locked")
+  })
+}
+
+test "the server refuses 5.5 hydrants, or two of a lump sum" {
+  play(() => {
+    (fit, unfit) = each((":5.00", ":5.50"), (":1.00", ":2.00"))
+    starting = Server.drafting.start(water_main())
+    reply = officer().post(starting.path, starting.body.replace(fit, unfit))
+    expect reply.status() == 400 and reply.body.contains("a lump sum is always 1")
   })
 }

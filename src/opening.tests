@@ -119,8 +119,10 @@ test "a bidder who is made an officer sees that tender as a builder, and any oth
       "2 Birch | $14,000.00 | $1,000.00 (7.7%)",
       "3 Cedar You | $15,100.00 | $2,100.00 (16.2%)",
     ]
-    expect table_rows(tab, ".lines")[..2]
-      == ["1 Digging | 1,000 m³ | $14.00 | $14,000.00", "2 Rock | 10 m³ | $110.00 | $1,100.00"]
+    expect table_rows(tab, ".lines")[..2] == [
+      "1 Digging | Measured | 1,000 m³ | $14.00 | $14,000.00",
+      "2 Rock | Measured | 10 m³ | $110.00 | $1,100.00",
+    ]
     expect tab.count(css("[role=tab]")) == 0 and not tab.received_text().contains("@example.com")
 
     office = olga.open_tab("/tenders/{id}?tab=prices")

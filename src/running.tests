@@ -114,7 +114,7 @@ test "an officer publishes, corrects, extends and cancels, and a builder sees ea
     tab.type(css("textarea"), "The grant fell through.")
     tab.click("Cancel the tender")
     wait(3s)
-    expect table_rows(builder, ".lines")[1] == "2 Digging in rock | 95 m³"
+    expect table_rows(builder, ".lines")[1] == "2 Digging in rock | Measured | 95 m³"
     expect builder.texts(css(".history p")) == [
       "Canceled: The grant fell through.",
       "Deadline extended to Mar 8, 2027, 3:30 PM",

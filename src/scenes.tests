@@ -36,6 +36,18 @@ pub fn ditch() -> Job {
   }
 }
 
+pub fn water_main() -> Job {
+  Job {
+    title: "Water main",
+    lines: [
+      Line { id: 1, work: "Mobilization", quantity: 1, unit: "lump sum", kind: :lump_sum },
+      Line { id: 2, work: "Digging", quantity: 1000, unit: "m³" },
+      Line { id: 3, work: "Rock", quantity: 10, unit: "m³" },
+      Line { id: 4, work: "Hydrants", quantity: 5, unit: "each", kind: :counted },
+    ],
+  }
+}
+
 pub fn officer(name: Str = "olga") -> TestClient { invited(name, :officer).0 }
 
 // Publishes the job, and returns the tender's id.

@@ -79,3 +79,26 @@ test "an officer whose bid is still sealed can't run its tender, and isn't told 
     expect tab.is_visible("Your bid is $15,100.00") == not is_canceled
   })
 }
+
+// ## From before lines had kinds
+
+// Commit 4f58bda saved these in the same way. The water main has been opened, with the bids in
+// scenes.tests.
+const opened_journal: [u8] = embed "before_kinds/state.0"
+const spare_journal: [u8] = embed "before_kinds/state.1"
+
+test "older lines are measured, and keep their totals, flags and tipping points" with test_tabs {
+  files: [(Str, [u8])] = [("data/state.0", opened_journal), ("data/state.1", spare_journal)]
+  play_on(files, () => {
+    wait(52h)
+    tab = signed_in("olga").open_tab("/")
+    tab.click("Water main")
+    expect tab.texts(css(".lines tbody tr > :nth-child(2)")) == List.filled(4, Text("Measured"))
+    expect tab.texts(css(".standings b")) == ["$34,000.00", "$35,250.00", "$37,600.00"]
+
+    tab.click("Unit prices")
+    expect tab.texts(css(".price .badge")) == ["50% high", "44% low", "173% high"]
+    tab.click("Tipping points")
+    expect tab.texts(css(".point b")) == ["1.32 lump sum", "868.42 m³", "16.26 m³", "7.78 each"]
+  })
+}

@@ -4,7 +4,7 @@ import editing { Draft }
 import icons { Icon }
 import router
 import extra/sortable { Sortable }
-import ../../share/job { Line, Lines, max_lines }
+import ../../share/job { Kind, Line, Lines, max_lines }
 import ../../src/drafting
 import ./form_dialog { FormButtons, FormDialog }
 import ./layout { Field, Shell }
@@ -91,6 +91,7 @@ view LinesEditor(edit lines: Draft<Lines>, on.ask_to_paste) {
   } else {
     <div class="line-fields line-headings" aria-hidden="true">
       <span></span><span>"Work"</span><span>"Estimated quantity"</span><span>"Unit"</span>
+      <span>"Kind"</span>
     </div>
     <Sortable
       items={@ids}
@@ -142,6 +143,11 @@ view LineFields(number: Int, edit line: Draft<Line>, on.remove) {
     </div>
     <div>
       <input aria-label="Unit {number}" placeholder="Unit" list="units" value={edit @line.unit}/>
+    </div>
+    <div>
+      <select aria-label="Kind {number}" value={edit @line.kind}>
+        for kind in Kind.all { <option value={kind.name}>{kind.label}</option> }
+      </select>
     </div>
     <button
       type="button"

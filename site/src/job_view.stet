@@ -50,7 +50,11 @@ pub view JobView(job: Job, own_prices: List<Price?>?) {
 }
 
 view BareLines(job: Job) {
-  live columns = [words("work", "Work"), numbers("estimate", "Estimated quantity")]
+  live columns = [
+    words("work", "Work"),
+    words("kind", "Kind"),
+    numbers("estimate", "Estimated quantity"),
+  ]
 
   <PlainTable
     rows={placed(job.lines)}
@@ -61,7 +65,11 @@ view BareLines(job: Job) {
     class="lines"
   >
     view cell(row, field) {
-      if field == "work" { <LineName row={row}/> } else { {row.estimate()} }
+      match field {
+        "work" => <LineName row={row}/>
+        "kind" => "{row.line.kind.label}"
+        else => "{row.estimate()}"
+      }
     }
   </PlainTable>
 }
@@ -70,6 +78,7 @@ view BareLines(job: Job) {
 pub view PricedLines(job: Job, prices: List<Price?>, price: view(PlacedLine)) {
   live columns = [
     words("work", "Work"),
+    words("kind", "Kind"),
     numbers("estimate", "Estimated quantity"),
     numbers("price", "Your unit price"),
     numbers("amount", "Amount"),
@@ -85,6 +94,7 @@ pub view PricedLines(job: Job, prices: List<Price?>, price: view(PlacedLine)) {
     view cell(row, field) {
       match field {
         "work" => <LineName row={row}/>
+        "kind" => "{row.line.kind.label}"
         "estimate" => "{row.estimate()}"
         "price" => price(row)
         else => <span class="amount">
