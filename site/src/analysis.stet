@@ -8,7 +8,7 @@ import ../../share/ranking { Offer }
 import ../../src/opening { Standing }
 import ./firm_names
 import ./prices_view { PricesView }
-import ./risks
+import ./margins
 import ./spreadsheet
 import ./tipping_view { TippingView }
 import ./verdict { Verdict }
@@ -44,7 +44,7 @@ pub view Analysis(id: Text, job: Job, standings: List<Standing>, edit tab: Tab, 
 
 view Findings(job: Job, offers: List<Offer>, edit tab: Tab) {
   live ranked = ranking.rank(job.quantities(), offers)
-  live lines = risks.of(job, @ranked)
+  live lines = margins.of(job, @ranked)
   var tolerance: Percent = 25
 
   // What was tried for another tender means nothing here.

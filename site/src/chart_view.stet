@@ -5,12 +5,12 @@ import ../../share/money { Money }
 import ../../share/ranking { Ranked }
 import ./figures { measure }
 import ./plot { Plot }
-import ./risks { Risk }
+import ./margins { Margin }
 
-pub view ChartView(risk: Risk, ranking: List<Ranked>) {
-  live shape = plot.of(risk, ranking)
+pub view ChartView(margin: Margin, ranking: List<Ranked>) {
+  live shape = plot.of(margin, ranking)
   live leader = ranking[0].builder.name
-  live line = risk.row.line
+  live line = margin.row.line
 
   <figure id="chart" class="card chart" tabindex="-1">
     <figcaption>
@@ -24,9 +24,9 @@ pub view ChartView(risk: Risk, ranking: List<Ranked>) {
         if is_clear_of_zero { <Level shape={@shape} extra={extra}/> }
       }
       <span class="estimate" style.left="{@shape.x(@line.quantity)}%">
-        <span>"Estimate: {risk.row.estimate()}"</span>
+        <span>"Estimate: {margin.row.estimate()}"</span>
       </span>
-      for point in risk.points() key point.quantity {
+      for point in margin.points() key point.quantity {
         if point.quantity < @shape.from or point.quantity > @shape.to { continue }
         <span
           class="crossing"

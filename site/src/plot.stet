@@ -4,7 +4,7 @@ import ../../share/job { Hundredths, Quantity, nearest_quantity }
 import ../../share/money { Money }
 import ../../share/ranking { Builder, Ranked }
 import ../../share/tipping { Varied }
-import ./risks { Risk }
+import ./margins { Margin }
 
 // Any more would be hard to tell apart. A bid that takes over is drawn whatever its place.
 const usual_bids = 6
@@ -14,15 +14,15 @@ pub data Trace { builder: Builder, start: Money, end: Money }
 
 pub data Plot { from: Quantity, to: Quantity, low: Money, high: Money, traces: List<Trace> }
 
-pub fn of(risk: Risk, ranking: [Ranked]) -> Plot {
-  varied = Varied { line: risk.row.at, estimate: risk.row.line.quantity }
-  reach = reach_of(risk)
+pub fn of(margin: Margin, ranking: [Ranked]) -> Plot {
+  varied = Varied { line: margin.row.at, estimate: margin.row.line.quantity }
+  reach = reach_of(margin)
   (from, to) =
     (nearest_quantity(varied.estimate - reach), nearest_quantity(varied.estimate + reach))
 
   var traces = List<Trace>()
   for place, bid in ranking {
-    if place >= usual_bids and not risk.points().any(point => point.builder == bid.builder) {
+    if place >= usual_bids and not margin.points().any(point => point.builder == bid.builder) {
       continue
     }
 
@@ -36,9 +36,9 @@ pub fn of(risk: Risk, ranking: [Ranked]) -> Plot {
 }
 
 // How far the chart goes on each side of the estimate. That's well past the nearest tipping point.
-fn reach_of(risk: Risk) -> Hundredths {
-  estimate: Hundredths = risk.row.line.quantity
-  point = risk.nearest() else return estimate
+fn reach_of(margin: Margin) -> Hundredths {
+  estimate: Hundredths = margin.row.line.quantity
+  point = margin.nearest() else return estimate
   max((point.quantity - estimate).abs() * 3, estimate.div(10, :up))
 }
 

@@ -6,10 +6,10 @@ import ../../share/ranking { Offer }
 import ../../share/tipping { Tipping }
 import ./job_view { PlacedLine }
 import ./own_bid
-import ./risks { Risk }
+import ./margins { Margin }
 
 // There's a row for each line and one for the totals, and two columns for each bid.
-pub fn bid_table(job: Job, offers: [Offer], lines: [Risk]) -> Text {
+pub fn bid_table(job: Job, offers: [Offer], lines: [Margin]) -> Text {
   var sheet = csv.Writer.for_people(',', [:general, :words, :general, :words])
   names =
     offers.flat_map(offer => ["{offer.builder.name}: unit price", "{offer.builder.name}: amount"])
@@ -22,8 +22,8 @@ pub fn bid_table(job: Job, offers: [Offer], lines: [Risk]) -> Text {
   for row in job_view.placed(job.lines) {
     described = ["{row.at + 1}", row.line.work, "{row.line.quantity}", row.line.unit]
     prices = offers.flat_map(offer => price_cells(row, offer.prices[row.at]))
-    risk = lines.get(row.at)
-    sheet.write_row(described + prices + tipping_cells(risk?.down) + tipping_cells(risk?.up))
+    margin = lines.get(row.at)
+    sheet.write_row(described + prices + tipping_cells(margin?.down) + tipping_cells(margin?.up))
   }
 
   totals = offers.flat_map(offer => [

@@ -8,10 +8,10 @@ import ./chart_view { ChartView }
 import ./figures
 import ./job_view { LineName }
 import ./plain_table { PlainTable, words }
-import ./risks { Risk }
+import ./margins { Margin }
 
-pub view TippingView(ranking: List<Ranked>, lines: List<Risk>) {
-  var chosen = risks.weakest(lines)?.row.at else 0
+pub view TippingView(ranking: List<Ranked>, lines: List<Margin>) {
+  var chosen = margins.weakest(lines)?.row.at else 0
   live leader = ranking.first()?.builder.name else ""
   live columns = [
     words("work", "Work"),
@@ -28,30 +28,30 @@ pub view TippingView(ranking: List<Ranked>, lines: List<Risk>) {
       </p>
     </hgroup>
   </header>
-  if lines.get(@chosen) is some(risk) { <ChartView risk={risk} ranking={ranking}/> }
+  if lines.get(@chosen) is some(margin) { <ChartView margin={margin} ranking={ranking}/> }
   <PlainTable
     rows={lines}
-    id_of={risk => risk.row.id()}
+    id_of={margin => margin.row.id()}
     columns={@columns}
     label="Tipping points"
     class="tipping"
   >
-    view cell(risk, field) {
+    view cell(margin, field) {
       match field {
         "work" => <button
           class="plain"
-          aria-label="Chart line {risk.row.at + 1}"
-          aria-pressed={@chosen == risk.row.at}
+          aria-label="Chart line {margin.row.at + 1}"
+          aria-pressed={@chosen == margin.row.at}
           on.click={
-            @chosen = risk.row.at
+            @chosen = margin.row.at
             Window.focus("chart")
           }
         >
-          <LineName row={risk.row} shows_estimate/>
+          <LineName row={margin.row} shows_estimate/>
         </button>
-        "down" => <Point risk={risk} point={risk.down}/>
-        "up" => <Point risk={risk} point={risk.up}/>
-        else => <SafeRange risk={risk}/>
+        "down" => <Point margin={margin} point={margin.down}/>
+        "up" => <Point margin={margin} point={margin.up}/>
+        else => <SafeRange margin={margin}/>
       }
     }
   </PlainTable>
@@ -60,11 +60,11 @@ pub view TippingView(ranking: List<Ranked>, lines: List<Risk>) {
   </small>
 }
 
-view Point(risk: Risk, point: Tipping?) {
+view Point(margin: Margin, point: Tipping?) {
   if point is some(found) {
     <span class="point">
-      <b>"{figures.measure(found.quantity, risk.row.line.unit)} "</b>
-      <span class="badge" class.warning={risk.is_likely(found)}>"{risk.describe(found)} "</span>
+      <b>"{figures.measure(found.quantity, margin.row.line.unit)} "</b>
+      <span class="badge" class.warning={margin.is_likely(found)}>"{margin.describe(found)} "</span>
       <small class="muted">"{found.builder.name} is cheapest"</small>
     </span>
   } else {
@@ -73,13 +73,13 @@ view Point(risk: Risk, point: Tipping?) {
 }
 
 // The cells on either side say the same in words.
-view SafeRange(risk: Risk) {
+view SafeRange(margin: Margin) {
   fn percent_along(point: Tipping) -> F64 {
-    min(50.0 + 50.0 * risk.change_to(point.quantity), 100.0)
+    min(50.0 + 50.0 * margin.change_to(point.quantity), 100.0)
   }
 
-  live start = risk.down.map(point => percent_along(point)) else 0.0
-  live end = risk.up.map(point => percent_along(point)) else 100.0
+  live start = margin.down.map(point => percent_along(point)) else 0.0
+  live end = margin.up.map(point => percent_along(point)) else 100.0
 
   <span class="safe-range" aria-hidden="true">
     <span

@@ -6,11 +6,11 @@ import ../../share/job { largest_quantity }
 import ../../share/ranking { Ranked }
 import ./figures
 import ./prices_view
-import ./risks { Risk }
+import ./margins { Margin }
 
 data Finding { headline: Text, detail: Text, is_fragile: Bool = true }
 
-fn finding(ranking: [Ranked], weakest: Risk?) -> Finding {
+fn finding(ranking: [Ranked], weakest: Margin?) -> Finding {
   first = ranking.first() else return Finding {
     headline: "No bid is complete",
     detail: "A bid with a missing price is never ranked, so there's nothing to compare.",
@@ -34,22 +34,22 @@ fn finding(ranking: [Ranked], weakest: Risk?) -> Finding {
 
   // Every line can double within this limit, so only a larger change than that has to mention it.
   up_to_limit = "up to {locale.number(largest_quantity)}"
-  (some(risk), some(point)) = (weakest, weakest?.nearest()) else return Finding {
+  (some(margin), some(point)) = (weakest, weakest?.nearest()) else return Finding {
     headline: "{leader} stays cheapest, whichever one line changes",
     detail: "No single quantity {up_to_limit} would make another bid cheaper.",
     is_fragile: false,
   }
 
-  caveat = if point.quantity > risk.row.line.quantity * 2 {
+  caveat = if point.quantity > margin.row.line.quantity * 2 {
     ", at any quantity {up_to_limit}"
   } else {
     ""
   }
 
   Finding {
-    headline: "{leader} is cheapest, but not with {risk.describe(point)} “{risk.row.line.work}”",
-    detail: "At {figures.measure(point.quantity, risk.row.line.unit)} instead of {risk.row.estimate()}, {point.builder.name} would be cheapest. No other line takes a smaller change{caveat}.",
-    is_fragile: risk.is_likely(point),
+    headline: "{leader} is cheapest, but not with {margin.describe(point)} “{margin.row.line.work}”",
+    detail: "At {figures.measure(point.quantity, margin.row.line.unit)} instead of {margin.row.estimate()}, {point.builder.name} would be cheapest. No other line takes a smaller change{caveat}.",
+    is_fragile: margin.is_likely(point),
   }
 }
 
@@ -57,7 +57,7 @@ fn finding(ranking: [Ranked], weakest: Risk?) -> Finding {
 const flags_to_name = 3
 
 // Names the cheapest bid's flagged prices, since those are how a loaded bid shows.
-fn flags_sentence(ranking: [Ranked], lines: [Risk], tolerance: Percent) -> Text? {
+fn flags_sentence(ranking: [Ranked], lines: [Margin], tolerance: Percent) -> Text? {
   leader = try ranking.first()
   odd = flags.odd_prices(leader, ranking, tolerance)
   if odd.is_empty() { return none }
@@ -69,8 +69,8 @@ fn flags_sentence(ranking: [Ranked], lines: [Risk], tolerance: Percent) -> Text?
   "Against the other bids, {leader.builder.name} is {locale.list(named)}."
 }
 
-pub view Verdict(ranking: List<Ranked>, lines: List<Risk>, tolerance: Percent, children: view()) {
-  live found = finding(ranking, risks.weakest(lines))
+pub view Verdict(ranking: List<Ranked>, lines: List<Margin>, tolerance: Percent, children: view()) {
+  live found = finding(ranking, margins.weakest(lines))
 
   <div class="panel verdict" class.caution={@found.is_fragile}>
     <Icon name={icons.scale}/>

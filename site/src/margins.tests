@@ -1,10 +1,10 @@
 import ../../share/job { Estimate, Line }
 import ../../share/ranking { Builder }
 
-fn falling(at: Size, estimate: Estimate, to: Quantity) -> Risk {
+fn falling(at: Size, estimate: Estimate, to: Quantity) -> Margin {
   line = Line { id: at, work: "Digging", quantity: estimate, unit: "m³" }
   down = Tipping { quantity: to, builder: Builder { id: "bo", name: "Bo" } }
-  Risk { row: PlacedLine { at, line }, down, up: none }
+  Margin { row: PlacedLine { at, line }, down, up: none }
 }
 
 test "the weakest line is found exactly, even where floats can't tell two changes apart" {

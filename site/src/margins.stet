@@ -9,40 +9,40 @@ import ./job_view { PlacedLine }
 // A change of up to a quarter is common on a building site, so it's drawn as a warning.
 const likely_change = 0.25
 
-pub data Risk { row: PlacedLine, down: Tipping?, up: Tipping? }
+pub data Margin { row: PlacedLine, down: Tipping?, up: Tipping? }
 
-pub Risk is fields.Fields
+pub Margin is fields.Fields
 
-pub fn of(job: Job, ranking: [Ranked]) -> List<Risk> {
+pub fn of(job: Job, ranking: [Ranked]) -> List<Margin> {
   require every bid in ranking {
     bid.prices.size == job.lines.size and ranking[0].total <= bid.total
   }
 
-  claim if not ranking.is_empty() { are_risks(result, job, ranking) }
+  claim if not ranking.is_empty() { are_margins(result, job, ranking) }
 
   if ranking.is_empty() { return [] }
   job_view.placed(job.lines).map(row => at_line(row, ranking))
 }
 
-fn at_line(row: PlacedLine, ranking: [Ranked]) -> Risk {
+fn at_line(row: PlacedLine, ranking: [Ranked]) -> Margin {
   require ranking.size > 0
   require every bid in ranking { row.at < bid.prices.size and ranking[0].total <= bid.total }
   claim result.row == row and result.is_true(ranking)
 
   varied = Varied { line: row.at, estimate: row.line.quantity }
-  Risk { row, down: varied.tipping_point(ranking, :down), up: varied.tipping_point(ranking, :up) }
+  Margin { row, down: varied.tipping_point(ranking, :down), up: varied.tipping_point(ranking, :up) }
 }
 
-// Whether there's a true Risk for each of the job's lines.
-spec fn are_risks(risks: [Risk], job: Job, ranking: [Ranked]) -> Bool {
-  risks.size == job.lines.size and every at in 0..risks.size {
-    risks[at].row == PlacedLine { at, line: job.lines[at] } and risks[at].is_true(ranking)
+// Whether there's a true Margin for each of the job's lines.
+spec fn are_margins(margins: [Margin], job: Job, ranking: [Ranked]) -> Bool {
+  margins.size == job.lines.size and every at in 0..margins.size {
+    margins[at].row == PlacedLine { at, line: job.lines[at] } and margins[at].is_true(ranking)
   }
 }
 
 // The leader is beaten at each point, on the side of the estimate where it's shown, and nowhere
 // between.
-spec fn Risk.is_true(self, ranking: [Ranked]) -> Bool {
+spec fn Margin.is_true(self, ranking: [Ranked]) -> Bool {
   (if @down is some(point) {
     point.quantity < @row.line.quantity and @is_beaten_at(point.quantity, ranking)
   })
@@ -57,7 +57,7 @@ spec fn Risk.is_true(self, ranking: [Ranked]) -> Bool {
     }
 }
 
-spec fn Risk.is_beaten_at(self, real: Quantity, ranking: [Ranked]) -> Bool {
+spec fn Margin.is_beaten_at(self, real: Quantity, ranking: [Ranked]) -> Bool {
   varied = Varied { line: @row.at, estimate: @row.line.quantity }
   any bid in ranking {
     @row.at < bid.prices.size
@@ -67,28 +67,28 @@ spec fn Risk.is_beaten_at(self, real: Quantity, ranking: [Ranked]) -> Bool {
 }
 
 // Returns the line that takes the smallest change, if any line can tip the result.
-pub fn weakest(risks: [Risk]) -> Risk? {
-  claim if result is some(found) { risks.has(found) and found.nearest() is not none }
-  claim every risk in risks {
-    if risk.nearest() is some(point) {
+pub fn weakest(margins: [Margin]) -> Margin? {
+  claim if result is some(found) { margins.has(found) and found.nearest() is not none }
+  claim every margin in margins {
+    if margin.nearest() is some(point) {
       result is some(found)
         and found.nearest() is some(least)
-        and not is_smaller_change(risk, point.quantity, found, least.quantity)
+        and not is_smaller_change(margin, point.quantity, found, least.quantity)
     }
   }
 
-  var found: Risk? = none
-  for risk in risks {
-    room = risk.room() else continue
+  var found: Margin? = none
+  for margin in margins {
+    room = margin.room() else continue
 
     // Multiplying out compares the two shares exactly, which floats wouldn't.
     if found is some(least)
         and least.room() is some(least_room)
-        and least_room * risk.row.line.quantity.units <= room * least.row.line.quantity.units {
+        and least_room * margin.row.line.quantity.units <= room * least.row.line.quantity.units {
       continue
     }
 
-    found = risk
+    found = margin
   }
 
   found
@@ -96,35 +96,46 @@ pub fn weakest(risks: [Risk]) -> Risk? {
 
 // Whether `real` is nearer to its line's estimate than `other_real` is, as a share of each
 // estimate.
-spec fn is_smaller_change(risk: Risk, real: Quantity, other: Risk, other_real: Quantity) -> Bool {
-  (estimate, other_estimate) = (risk.row.line.quantity.units, other.row.line.quantity.units)
+spec fn is_smaller_change(
+  margin: Margin,
+  real: Quantity,
+  other: Margin,
+  other_real: Quantity,
+) -> Bool {
+  (estimate, other_estimate) = (margin.row.line.quantity.units, other.row.line.quantity.units)
   (real.units - estimate).abs() * other_estimate
     < (other_real.units - other_estimate).abs() * estimate
 }
 
 // The summary says that the weakest line's nearest point tips the result, and that no line takes a
 // smaller change. If there's no weakest line, it says that no single quantity would.
-pub proof fn summary_is_true(risks: [Risk], job: Job, ranking: [Ranked], at: Size, real: Quantity) {
-  require are_risks(risks, job, ranking) and at < job.lines.size
-  claim if weakest(risks) is some(found) {
+pub proof fn summary_is_true(
+  margins: [Margin],
+  job: Job,
+  ranking: [Ranked],
+  at: Size,
+  real: Quantity,
+) {
+  require are_margins(margins, job, ranking) and at < job.lines.size
+  claim if weakest(margins) is some(found) {
     found.nearest() is some(point) and found.is_beaten_at(point.quantity, ranking)
   }
 
-  claim if risks[at].is_beaten_at(real, ranking) {
-    weakest(risks) is some(found)
+  claim if margins[at].is_beaten_at(real, ranking) {
+    weakest(margins) is some(found)
       and found.nearest() is some(point)
-      and not is_smaller_change(risks[at], real, found, point.quantity)
+      and not is_smaller_change(margins[at], real, found, point.quantity)
   }
 }
 
 // How far a quantity is from the estimate, as a share of it. It's negative for a fall.
-pub fn Risk.change_to(self, quantity: Quantity) -> F64 {
+pub fn Margin.change_to(self, quantity: Quantity) -> F64 {
   F64(quantity - @row.line.quantity) / F64(@row.line.quantity)
 }
 
-pub fn Risk.points(self) -> List<Tipping> { [@down, @up].filter_map(point => point) }
+pub fn Margin.points(self) -> List<Tipping> { [@down, @up].filter_map(point => point) }
 
-pub fn Risk.nearest(self) -> Tipping? {
+pub fn Margin.nearest(self) -> Tipping? {
   claim result == @down or result == @up
   claim every side in [@down, @up] {
     if side is some(point) {
@@ -138,14 +149,14 @@ pub fn Risk.nearest(self) -> Tipping? {
 }
 
 // By how many hundredths the quantity has to change to tip the result.
-fn Risk.room(self) -> Int? { ((try @nearest()).quantity - @row.line.quantity).abs().units }
+fn Margin.room(self) -> Int? { ((try @nearest()).quantity - @row.line.quantity).abs().units }
 
-pub fn Risk.is_likely(self, point: Tipping) -> Bool {
+pub fn Margin.is_likely(self, point: Tipping) -> Bool {
   @change_to(point.quantity).abs() <= likely_change
 }
 
 // Words a change, as in "8.6% more". It's rounded up, so that the change that's named is enough.
-pub fn Risk.describe(self, point: Tipping) -> Text {
+pub fn Margin.describe(self, point: Tipping) -> Text {
   change = point.quantity - @row.line.quantity
   thousandths = (change.abs().units * 1000).ceil_div(@row.line.quantity.units)
   size = locale.percent(F64(thousandths) / 1000.0, max_decimals: 1)
