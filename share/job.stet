@@ -49,6 +49,15 @@ pub fn Kind.allows(self, quantity: Hundredths) -> Bool {
   }
 }
 
+// Rounds a change toward nothing, until a line of this kind can make it.
+pub fn Kind.shorten(self, change: Hundredths) -> Hundredths {
+  match self {
+    :measured => change
+    :counted => Hundredths.units(change.units / 100 * 100)
+    :lump_sum => 0
+  }
+}
+
 pub data Line { key id: Int, work: Work, quantity: Estimate, unit: Unit, kind: Kind = :measured }
   where kind.allows(quantity), "A counted line takes a whole number, and a lump sum is always 1."
 

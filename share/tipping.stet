@@ -1,6 +1,6 @@
 // Finding the quantity of a line at which another builder would become cheapest, while the other
 // lines stay as estimated. It uses the same rounding as the totals do, so it's exact.
-import ./job { Hundredths, Quantity }
+import ./job { Hundredths, Kind, Quantity }
 import ./money { Money, amount, cost, largest_amount }
 import ./ranking { Builder, Ranked }
 
@@ -9,7 +9,8 @@ pub type Direction = down | up
 pub data Tipping { quantity: Quantity, builder: Builder }
 
 // One line of the job, by its position, with the quantity at which the bids were ranked.
-pub data Varied { line: Size, estimate: Quantity }
+pub data Varied { line: Size, estimate: Quantity, kind: Kind = :measured }
+  where kind.allows(estimate)
 
 // What a bid would come to if the line's quantity were different.
 pub fn Varied.total_at(self, bid: Ranked, quantity: Quantity) -> Money {
@@ -40,10 +41,13 @@ fn Varied.distance(self, quantity: Quantity, direction: Direction) -> Int {
   if direction is :up { quantity.units - @estimate.units } else { @estimate.units - quantity.units }
 }
 
-// Returns the nearest quantity in that direction at which the first of the ranked bids is beaten.
+// Returns the nearest quantity in that direction at which the first of the ranked bids is beaten,
+// of those that the line's kind allows.
 pub fn Varied.tipping_point(self, ranking: [Ranked], direction: Direction) -> Tipping? {
   require ranking.size > 0
   require every bid in ranking { @line < bid.prices.size and ranking[0].total <= bid.total }
+  claim if result is some(found) { @kind.allows(found.quantity) }
+  claim if @kind is :lump_sum { result is none }
 
   // The builder who is named is cheaper there than the leader, and nobody is cheaper still.
   claim if result is some(found) {
@@ -69,24 +73,30 @@ pub fn Varied.tipping_point(self, ranking: [Ranked], direction: Direction) -> Ti
   Tipping { quantity, builder: winner.builder }
 }
 
-// Whether `real` is on the way from the estimate to `end`. With no end, the way goes on for good.
+// Whether the line could be `real` on the way from the estimate to `end`. With no end, the way goes
+// on for good.
 spec fn Varied.comes_before(self, real: Quantity, end: Quantity?, direction: Direction) -> Bool {
-  0 <= @distance(real, direction)
+  @kind.allows(real)
+    and 0 <= @distance(real, direction)
     and (if end is some(stop) { @distance(real, direction) < @distance(stop, direction) })
 }
 
 // Rounding moves a total by under a cent, so a rival can't be cheaper until they would be without
-// it. This leaps to there, and then goes a hundredth at a time, for at most 100 steps.
+// it. This leaps to there, and then goes a hundredth at a time, for at most 100 steps. A counted
+// line's amounts are never rounded, so one leap is enough.
 fn Varied.first_loss(self, leader: Ranked, rival: Ranked, direction: Direction) -> Quantity? {
   require @line < leader.prices.size and @line < rival.prices.size and leader.total <= rival.total
   claim if result is some(found) {
-    @distance(found, direction) > 0 and @total_at(rival, found) < @total_at(leader, found)
+    @kind.allows(found)
+      and @distance(found, direction) > 0
+      and @total_at(rival, found) < @total_at(leader, found)
   }
 
   claim every real: Quantity {
     if @comes_before(real, result, direction) { @total_at(leader, real) <= @total_at(rival, real) }
   }
 
+  if @kind is :lump_sum { return none }
   lead_elsewhere = @total_at(rival, 0) - @total_at(leader, 0)
   if lead_elsewhere > largest_amount { return none }
 
@@ -101,6 +111,7 @@ fn Varied.first_loss(self, leader: Ranked, rival: Ranked, direction: Direction) 
 
   var quantity = @estimate
   while @total_at(leader, quantity) <= @total_at(rival, quantity) {
+    invariant @kind.allows(quantity)
     invariant every real: Quantity {
       if @comes_before(real, quantity, direction) {
         @total_at(leader, real) <= @total_at(rival, real)
@@ -110,14 +121,15 @@ fn Varied.first_loss(self, leader: Ranked, rival: Ranked, direction: Direction) 
     // This is in hundredths of a cent.
     unrounded_lead = lead_elsewhere.units * 100 + quantity.units * price_gap
     if unrounded_lead >= 0 and loss_per_step <= 0 { return none }
-    steps = if unrounded_lead < 0 { 1 } else { unrounded_lead / loss_per_step + 1 }
+    safe_steps = if unrounded_lead < 0 { 0 } else { unrounded_lead / loss_per_step }
     prove every real: Quantity {
       if unrounded_lead >= 0
-          and 0 <= @distance(real, direction) - @distance(quantity, direction) < steps {
+          and 0 <= @distance(real, direction) - @distance(quantity, direction) <= safe_steps {
         lead_elsewhere.units * 100 + real.units * price_gap >= 0
       }
     }
 
+    steps = if @kind is :counted { (safe_steps / 100 + 1) * 100 } else { safe_steps + 1 }
     quantity = try Quantity.of(Hundredths.units(quantity.units + step * steps))
   }
 

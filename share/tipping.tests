@@ -1,8 +1,14 @@
 import ./money { Price }
 import ./ranking { Offer, offer }
 
-fn tip(quantities: [Quantity], offers: [Offer], line: Size, direction: Direction) -> Text {
-  found = Varied { line, estimate: quantities[line] }.tipping_point(
+fn tip(
+  quantities: [Quantity],
+  offers: [Offer],
+  line: Size,
+  direction: Direction,
+  kind: Kind = :measured,
+) -> Text {
+  found = Varied { line, estimate: quantities[line], kind }.tipping_point(
     ranking.rank(quantities, offers),
     direction,
   )
@@ -14,6 +20,19 @@ test "a rival has to be cheaper, and not just equal" {
   offers = [offer("a", [2, 10]), offer("b", [3.10, 9])]
   expect tip([10, 5], offers, 1, :up) == "b at 11.01" and tip([10, 5], offers, 1, :down) == "never"
   expect tip([10, 5], offers, 0, :down) == "b at 4.54" and tip([10, 5], offers, 0, :up) == "never"
+}
+
+test "a counted line tips at a whole number, and a lump sum never does" {
+  offers = [offer("a", [2, 10]), offer("b", [3.10, 9])]
+  expect tip([10, 5], offers, 1, :up, kind: :counted) == "b at 12.00"
+  expect tip([10, 5], offers, 0, :down, kind: :counted) == "b at 4.00"
+  expect tip([10, 1], offers, 1, each(Direction.down, Direction.up), kind: :lump_sum) == "never"
+}
+
+test "a counted line names who is cheapest at the whole number, and not on the way there" {
+  offers = [offer("a", [100, 100]), offer("b", [111, 90]), offer("c", [250, 0])]
+  expect tip([1, 1], offers, 1, :up) == "b at 1.11"
+  expect tip([1, 1], offers, 1, :up, kind: :counted) == "c at 2.00"
 }
 
 test "the builder who takes over needn't be the runner-up" {
@@ -50,19 +69,21 @@ test "it agrees with ranking the bids again at every quantity" (
     Price(Money.units(cents[at].0)),
     Price(Money.units(cents[at].1)),
   ]))
-  quantities: List<Quantity> = [Quantity(Hundredths.units(estimate)), 0.50]
+  (kind, stride) = each((Kind.measured, 1), (Kind.counted, 100))
+  start = Int(estimate) * stride % 13_500
+  quantities: List<Quantity> = [Quantity(Hundredths.units(start)), 0.50]
   leader = copy ranking.rank(quantities, offers)[0].builder
   direction = each(Direction.down, Direction.up)
 
   // Beyond 135, even a cent's difference in price outweighs the whole of the other line.
-  var expected = "never", units = Int(estimate)
+  var expected = "never", units = start
   while expected == "never" and 0 <= units <= 13_500 {
     real = Quantity(Hundredths.units(units))
     ranked = ranking.rank([real, 0.50], offers)
     cheapest = ranked.filter(bid => bid.total == ranked[0].total)
     if not cheapest.any(bid => bid.builder == leader) { expected = "at {real}" }
-    units += if direction is :up { 1 } else { -1 }
+    units += if direction is :up { stride } else { -stride }
   }
 
-  expect tip(quantities, offers, 0, direction).ends_with(expected)
+  expect tip(quantities, offers, 0, direction, kind: kind).ends_with(expected)
 }

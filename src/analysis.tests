@@ -6,7 +6,9 @@ import ../share/money { Price }
 import ./account { joined }
 import ./main { play }
 import ./people { invited }
-import ./scenes { mill_road, officer, opened, published, seal, table_rows }
+import ./scenes {
+  mill_road, officer, open_water_main, opened, published, seal, table_rows, water_main,
+}
 
 with scenarios, test_tabs
 
@@ -77,6 +79,19 @@ test "a line that tips both ways is charted round its nearer point" {
     tab.click("Chart line 1")
     expect tab.texts(css(".crossing")) == ["Bo at 1,260.01 m³"]
     expect tab.texts(css(".ends span")) == ["1,019.97 m³", "1,380.03 m³"]
+  })
+}
+
+test "hydrants tip and are charted at whole numbers, and a lump sum has no point or chart" {
+  play(() => {
+    olga = officer()
+    id = published(olga, job: water_main())
+    open_water_main(id)
+    tab = olga.open_tab("/tenders/{id}?tab=tipping")
+    expect tab.texts(css(".point b")) == ["868.42 m³", "16.26 m³", "8 each"]
+    tab.click("Chart line 4")
+    expect tab.texts(css(".ends span")) == ["0 each", "14 each"]
+    expect not tab.is_visible("Chart line 1")
   })
 }
 

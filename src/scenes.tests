@@ -83,6 +83,15 @@ pub fn opened(by: TestClient) -> Text {
   id
 }
 
+// Four builders bid on the water main, and the deadline passes. Dale's bid is incomplete.
+pub fn open_water_main(id: Str) {
+  seal(joined("Ash"), id, [9000, 10, 300, 2400])  // $34,000.00
+  seal(joined("Birch"), id, [5000, 19.50, 100, 1950])  // $35,250.00
+  seal(joined("Cedar"), id, [6000, 18, 110, 2500])  // $37,600.00
+  seal(joined("Dale"), id, [1000, 5, none, 1000])
+  wait(24h + 1s)
+}
+
 // Returns the text of each cell in the tables under `selector`, with a row's cells joined by " | ".
 pub fn table_rows(tab: BrowserTab, selector: Str) -> List<Text> {
   count = tab.count(css("{selector} tbody tr"))

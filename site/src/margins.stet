@@ -24,12 +24,16 @@ pub fn of(job: Job, ranking: [Ranked]) -> List<Margin> {
   job_view.placed(job.lines).map(row => at_line(row, ranking))
 }
 
+pub fn varying(row: PlacedLine) -> Varied {
+  Varied { line: row.at, estimate: row.line.quantity, kind: row.line.kind }
+}
+
 fn at_line(row: PlacedLine, ranking: [Ranked]) -> Margin {
   require ranking.size > 0
   require every bid in ranking { row.at < bid.prices.size and ranking[0].total <= bid.total }
   claim result.row == row and result.is_true(ranking)
 
-  varied = Varied { line: row.at, estimate: row.line.quantity }
+  varied = varying(row)
   Margin { row, down: varied.tipping_point(ranking, :down), up: varied.tipping_point(ranking, :up) }
 }
 
@@ -57,9 +61,10 @@ spec fn Margin.is_true(self, ranking: [Ranked]) -> Bool {
     }
 }
 
+// Whether the line can come to `real`, and another bid would be cheaper if it did.
 spec fn Margin.is_beaten_at(self, real: Quantity, ranking: [Ranked]) -> Bool {
   varied = Varied { line: @row.at, estimate: @row.line.quantity }
-  any bid in ranking {
+  @row.line.kind.allows(real) and any bid in ranking {
     @row.at < bid.prices.size
       and @row.at < ranking[0].prices.size
       and varied.total_at(bid, real) < varied.total_at(ranking[0], real)

@@ -3,7 +3,6 @@
 import ../../share/job { Hundredths, Quantity, nearest_quantity }
 import ../../share/money { Money }
 import ../../share/ranking { Builder, Ranked }
-import ../../share/tipping { Varied }
 import ./margins { Margin }
 
 // Any more would be hard to tell apart. A bid that takes over is drawn whatever its place.
@@ -15,8 +14,10 @@ pub data Trace { builder: Builder, start: Money, end: Money }
 pub data Plot { from: Quantity, to: Quantity, low: Money, high: Money, traces: List<Trace> }
 
 pub fn of(margin: Margin, ranking: [Ranked]) -> Plot {
-  varied = Varied { line: margin.row.at, estimate: margin.row.line.quantity }
-  reach = reach_of(margin)
+  require margin.row.line.kind is not :lump_sum
+
+  varied = margins.varying(margin.row)
+  reach = varied.kind.shorten(reach_of(margin))
   (from, to) =
     (nearest_quantity(varied.estimate - reach), nearest_quantity(varied.estimate + reach))
 

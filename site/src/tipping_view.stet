@@ -11,7 +11,7 @@ import ./plain_table { PlainTable, words }
 import ./margins { Margin }
 
 pub view TippingView(ranking: List<Ranked>, lines: List<Margin>) {
-  var chosen = margins.weakest(lines)?.row.at else 0
+  var chosen = first_to_chart(lines)
   live leader = ranking.first()?.builder.name else ""
   live columns = [
     words("work", "Work"),
@@ -28,7 +28,7 @@ pub view TippingView(ranking: List<Ranked>, lines: List<Margin>) {
       </p>
     </hgroup>
   </header>
-  if lines.get(@chosen) is some(margin) { <ChartView margin={margin} ranking={ranking}/> }
+  if @chosen is some(at) and lines.get(at) is some(margin) { <ChartView margin={margin} ranking={ranking}/> }
   <PlainTable
     rows={lines}
     id_of={margin => margin.row.id()}
@@ -38,6 +38,7 @@ pub view TippingView(ranking: List<Ranked>, lines: List<Margin>) {
   >
     view cell(margin, field) {
       match field {
+        "work" if margin.row.line.kind is :lump_sum => <LineName row={margin.row} shows_estimate/>
         "work" => <button
           class="plain"
           aria-label="Chart line {margin.row.at + 1}"
@@ -51,13 +52,19 @@ pub view TippingView(ranking: List<Ranked>, lines: List<Margin>) {
         </button>
         "down" => <Point margin={margin} point={margin.down}/>
         "up" => <Point margin={margin} point={margin.up}/>
-        else => <SafeRange margin={margin}/>
+        else => if margin.row.line.kind is not :lump_sum { <SafeRange margin={margin}/> }
       }
     }
   </PlainTable>
   <small class="muted wide-only">
     "Each bar runs from nothing to twice the estimate. It's blue where {@leader} stays cheapest."
   </small>
+}
+
+// A lump sum never changes, so it has no chart.
+fn first_to_chart(lines: [Margin]) -> Size? {
+  if margins.weakest(lines) is some(weakest) { return weakest.row.at }
+  lines.first_where(margin => margin.row.line.kind is not :lump_sum)?.row.at
 }
 
 view Point(margin: Margin, point: Tipping?) {
