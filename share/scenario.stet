@@ -1,105 +1,98 @@
 // Changing several quantities at once. Small changes that are each safe can tip the result
 // together.
-import ./job { Hundredths, Quantity, max_lines, nearest_quantity }
+import ./job { Hundredths, Quantity, max_lines }
 import ./money { Money, Price, amount, cost, total }
 import ./ranking { Ranked }
+import ./spans { Span, are_inside }
 
-// The change is rounded toward the estimate, so it's never more than was asked for.
-pub fn changed_by(estimate: Quantity, percent: Int) -> Quantity {
-  nearest_quantity(estimate + Hundredths.units(estimate.units * percent / 100))
+// `rival` is a position in the ranking, and `lead` is how much dearer that bid is at `real`.
+pub data WorstCase { rival: Size, real: List<Quantity>, lead: Money }
+
+// Returns the quantities, each inside its span, at which the bid at that position does worst
+// against any rival.
+pub fn worst_case(spans: [Span], ranking: [Ranked], at: Size) -> WorstCase? {
+  require at < ranking.size and spans.size <= max_lines
+  require every bid in ranking { bid.prices.size == spans.size }
+  claim (result is none) == (ranking.size == 1)
+  claim if result is some(worst) { worst.is_worst(spans, ranking, at, ranking.size) }
+
+  var found: WorstCase? = none
+  for rival in 0..ranking.size {
+    invariant if found is some(worst) {
+      worst.is_worst(spans, ranking, at, rival)
+    } else {
+      rival == 0 or (rival == 1 and at == 0)
+    }
+
+    if rival == at { continue }
+    real = favoring(ranking[rival], ranking[at], spans)
+    ahead = total(real, ranking[rival].prices) - total(real, ranking[at].prices)
+    if found is some(worst) and worst.lead <= ahead { continue }
+    found = WorstCase { rival, real, lead: ahead }
+  }
+
+  found
 }
 
-pub type Spread = Int where 0 <= it <= 100
+// Wherever the quantities fall in their spans, none of the first `count` bids does better than this
+// rival does here, and none that's listed earlier does as well.
+pub spec fn WorstCase.is_worst(
+  self,
+  spans: [Span],
+  ranking: [Ranked],
+  at: Size,
+  count: Int,
+) -> Bool {
+  require at < ranking.size and count <= ranking.size
+  require every bid in ranking { bid.prices.size == spans.size }
 
-// Returns the quantities, each within `percent` of its estimate, at which the first of the ranked
-// bids does worst against any rival.
-pub fn worst_case(estimates: [Quantity], ranking: [Ranked], percent: Spread) -> List<Quantity> {
-  require ranking.size > 0 and estimates.size <= max_lines
-  require every bid in ranking { bid.prices.size == estimates.size }
-  claim are_within(result, estimates, percent)
-
-  // Wherever the quantities fall in that range, no rival does better than one of them does here.
-  claim ranking.size == 1 or any closest in ranking[1..] {
-    every real: List<Quantity> {
-      if are_within(real, estimates, percent) {
-        every rival in ranking[1..] {
-          lead(ranking[0], closest, result) <= lead(ranking[0], rival, real)
-        }
+  @rival < count
+    and @rival != at
+    and are_inside(@real, spans)
+    and @lead.units == lead(ranking[at], ranking[@rival], @real)
+    and every other in 0..count, real: List<Quantity> {
+      if other != at and are_inside(real, spans) {
+        theirs = lead(ranking[at], ranking[other], real)
+        if other < @rival { @lead.units < theirs } else { @lead.units <= theirs }
       }
     }
-  }
-
-  leader = ranking[0]
-  closest = ranking[1..].min_by(rival => least_lead(rival, leader, estimates, percent))
-    else return estimates
-  favoring(closest, leader, estimates, percent)
 }
 
-fn least_lead(rival: Ranked, leader: Ranked, estimates: [Quantity], percent: Spread) -> Money {
-  require leader.prices.size == rival.prices.size == estimates.size and estimates.size <= max_lines
-  claim result.units == lead(leader, rival, favoring(rival, leader, estimates, percent))
+// By how many cents the bid is cheaper than the rival.
+pub spec fn lead(bid: Ranked, rival: Ranked, real: [Quantity]) -> Int {
+  require bid.prices.size == rival.prices.size == real.size
+
+  cost(real, rival.prices) - cost(real, bid.prices)
+}
+
+fn favoring(rival: Ranked, bid: Ranked, spans: [Span]) -> List<Quantity> {
+  require bid.prices.size == rival.prices.size == spans.size
+  claim are_inside(result, spans)
   claim every real: List<Quantity> {
-    if are_within(real, estimates, percent) { result.units <= lead(leader, rival, real) }
+    if are_inside(real, spans) { lead(bid, rival, result) <= lead(bid, rival, real) }
   }
 
-  real = favoring(rival, leader, estimates, percent)
-  total(real, rival.prices) - total(real, leader.prices)
-}
-
-spec fn is_within(real: Quantity, estimate: Quantity, percent: Int) -> Bool {
-  (real.units - estimate.units).abs() * 100 <= estimate.units * percent
-}
-
-spec fn are_within(real: [Quantity], estimates: [Quantity], percent: Int) -> Bool {
-  real.size == estimates.size
-    and every at in 0..real.size { is_within(real[at], estimates[at], percent) }
-}
-
-// By how many cents the leader is cheaper than the rival.
-spec fn lead(leader: Ranked, rival: Ranked, real: [Quantity]) -> Int {
-  require leader.prices.size == rival.prices.size == real.size
-
-  cost(real, rival.prices) - cost(real, leader.prices)
-}
-
-fn favoring(
-  rival: Ranked,
-  leader: Ranked,
-  estimates: [Quantity],
-  percent: Spread,
-) -> List<Quantity> {
-  require leader.prices.size == rival.prices.size == estimates.size
-  claim are_within(result, estimates, percent)
-  claim every real: List<Quantity> {
-    if are_within(real, estimates, percent) {
-      lead(leader, rival, result) <= lead(leader, rival, real)
-    }
-  }
-
-  worst = List.filled_by(
-    estimates.size,
-    at => worst_quantity(estimates[at], leader.prices[at], rival.prices[at], percent),
-  )
-  worst
+  List.filled_by(spans.size, at => worst_quantity(spans[at], bid.prices[at], rival.prices[at]))
 }
 
 // There's more of whatever the rival is cheaper at, and less of whatever they're dearer at. If the
 // prices are under a dollar apart, rounding can give the rival another cent just short of the
-// limit.
-fn worst_quantity(estimate: Quantity, ours: Price, theirs: Price, percent: Spread) -> Quantity {
-  claim is_within(result, estimate, percent)
+// limit. Whole numbers are never rounded.
+fn worst_quantity(span: Span, ours: Price, theirs: Price) -> Quantity {
+  claim span.has(result)
   claim every real: Quantity {
-    if is_within(real, estimate, percent) {
+    if span.has(real) {
       line_lead(result, ours, theirs) <= line_lead(real, ours, theirs)
     }
   }
 
-  if theirs == ours { return estimate }
-  (low, high) = (changed_by(estimate, -percent), changed_by(estimate, percent))
+  if theirs == ours { return span.estimate }
+  (low, high) = (span.lowest, span.highest)
   (limit, step) = if theirs < ours { (high, -1) } else { (low, 1) }
   price_gap = (theirs - ours).abs().units
+  reach = if span.kind is :measured { min(99 / price_gap, (high - low).units) } else { 0 }
   var worst = limit
-  for back in 1..=min(99 / price_gap, (high - low).units) {
+  for back in 1..=reach {
     invariant every tried: Quantity {
       if 0 <= (tried.units - limit.units) * step < back {
         line_lead(worst, ours, theirs) <= line_lead(tried, ours, theirs)

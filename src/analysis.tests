@@ -211,6 +211,30 @@ test "changes of 5%, which are each safe, tip the result together" {
   })
 }
 
+test "what if keeps a lump sum at 1, and hydrants at whole numbers" {
+  play(() => {
+    olga = officer()
+    id = published(olga, job: water_main())
+    open_water_main(id)
+    tab = olga.open_tab("/tenders/{id}?tab=what_if")
+    expect tab.count(css(".what-if tbody tr:first-child input")) == 0
+    tab.type("Real quantity 4", "5.5")
+    expect tried_ranking(tab) == ["Check line 4", "Enter a whole number up to 20,000,000."]
+
+    for (percent, hydrants) in [("1", 5.0), ("39", 6.0), ("-50", 3.0)] {
+      tab.type("Change to line 4", percent)
+      expect tab.value("Real quantity 4").to_float() == hydrants
+      expect tab.value("Change to line 4") == percent
+    }
+
+    tab.click("±10%")
+    expect [2, 3, 4].filter_map(line => tab.value("Real quantity {line}").to_float())
+      == [900.0, 11.0, 5.0]
+    expect tried_ranking(tab)[..3]
+      == ["Ash stays cheapest", "1 Ash $33,300.00", "2 Birch $33,400.00"]
+  })
+}
+
 test "the download has every price, amount, total and tipping point" {
   play(() => {
     tab = open_mill_road()

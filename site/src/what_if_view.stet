@@ -1,9 +1,10 @@
 // Ranks the bids again at whatever quantities an officer tries. Nothing here is saved.
 import editing { Draft }
 import locale
-import ../../share/job { Job, Quantity, largest_quantity, max_lines }
+import ../../share/job { Job, Kind, Quantity, largest_quantity, max_lines }
 import ../../share/ranking { Offer, Ranked }
-import ../../share/scenario { Spread }
+import ../../share/scenario
+import ../../share/spans { Spread }
 import ./figures { dollars }
 import ./job_view { LineName, PlacedLine }
 import ./plain_table { PlainTable, numbers, words }
@@ -20,10 +21,16 @@ pub fn reset() {
   for edit line in @tried { line.set(none) }
 }
 
+pub fn fill_in(real: [Quantity]) {
+  for at, quantity in real { @tried[at].set(quantity) }
+}
+
 pub view WhatIfView(job: Job, offers: List<Offer>, estimated: List<Ranked>) {
-  // A line has none here while its field can't be read.
+  // A line has none here while its field can't be read, or doesn't suit its kind.
   live real: List<Quantity?> = List.filled_by(job.lines.size, at => {
-    if @tried[at].text().is_blank() { job.lines[at].quantity } else { @tried[at].value() }
+    line = job.lines[at]
+    quantity: Quantity = if @tried[at].text().is_blank() { line.quantity } else { try @tried[at].value() }
+    if line.kind.allows(quantity) { some(quantity) } else { none }
   })
 
   live columns = [
@@ -31,9 +38,8 @@ pub view WhatIfView(job: Job, offers: List<Offer>, estimated: List<Ranked>) {
   ]
 
   fn try_worst_case(percent: Spread) {
-    for at, quantity in scenario.worst_case(job.quantities(), estimated, percent) {
-      @tried[at].set(quantity)
-    }
+    worst = scenario.worst_case(job.lines.map(line => spans.within(line, percent)), estimated, 0)
+    fill_in(worst?.real else panic("it takes two bids to compare"))
   }
 
   <header>
@@ -59,6 +65,8 @@ pub view WhatIfView(job: Job, offers: List<Offer>, estimated: List<Ranked>) {
       view cell(row, field) {
         match field {
           "work" => <LineName row={row} shows_estimate/>
+          "change" if row.line.kind is :lump_sum => <span class="muted">"A lump sum doesn't change"</span>
+          "real" if row.line.kind is :lump_sum => "1"
           "change" => <ChangeSlider
             row={row}
             real={@real[row.at] else row.line.quantity}
@@ -80,9 +88,7 @@ pub view WhatIfView(job: Job, offers: List<Offer>, estimated: List<Ranked>) {
       <aside class="card new-ranking caution">
         <div role="status">
           <h3>"Check line {at + 1}"</h3>
-          <p>
-            "Enter a quantity up to {locale.number(largest_quantity)}, with at most two decimals."
-          </p>
+          <p>{what_to_enter(job.lines[at].kind)}</p>
         </div>
       </aside>
     } else {
@@ -91,9 +97,19 @@ pub view WhatIfView(job: Job, offers: List<Offer>, estimated: List<Ranked>) {
   </div>
 }
 
+fn what_to_enter(kind: Kind) -> Text {
+  largest = locale.number(largest_quantity)
+  if kind is :counted { return "Enter a whole number up to {largest}." }
+  "Enter a quantity up to {largest}, with at most two decimals."
+}
+
 view ChangeSlider(row: PlacedLine, real: Quantity, on.slide: Quantity) {
   live estimate = row.line.quantity
   live percent = (100.0 * F64(real - @estimate) / F64(@estimate)).round().to_int() else 0
+
+  // It may take many steps to reach the next whole number, so the handle stays where it was put.
+  var asked = 0
+  live handle = if spans.changed_by(row.line, @asked) == real { @asked } else { min(@percent, 100) }
 
   <span class="slider">
     <input
@@ -101,8 +117,11 @@ view ChangeSlider(row: PlacedLine, real: Quantity, on.slide: Quantity) {
       aria-label="Change to line {row.at + 1}"
       min="-100"
       max="100"
-      value={min(@percent, 100)}
-      on.input={on.slide(scenario.changed_by(@estimate, value))}
+      value={@handle}
+      on.input={
+        @asked = value
+        on.slide(spans.changed_by(row.line, value))
+      }
     />
     <span class="figure" class.muted={@percent == 0}>
       if @percent > 0 { "+{@percent}%" } else { "{@percent}%" }
