@@ -208,6 +208,45 @@ pub fn is_neutral(before: State, after: State, tx: Tx) -> Bool {
   bidders_ran_nothing and officers_bid_nothing
 }
 
+// ## Ranges
+
+// The officer is then on the tender's list, so `is_neutral` keeps them from bidding on it.
+pub fn ranges_by_officer(before: State, after: State, tx: Tx) -> Bool {
+  after.ranges.all_changes(before.ranges, (id, _, _) => {
+    is_signed = after.tenders.get(id)?.officer_ids.has(tx.user_id) != false
+    has_bid = before.tenders.has(id) and before.bids.has((id, tx.user_id))
+    is_officer(tx) and is_signed and not has_bid
+  })
+}
+
+pub fn ranges_in_time(before: State, after: State, tx: Tx) -> Bool {
+  after.ranges.all_changes(before.ranges, (id, _, _) => {
+    tender = before.tenders.get(id) else return true
+    deadline = tender.deadline else return true
+    tender.stage is :bidding and tx.now < deadline
+  })
+}
+
+// This could be broken by saving a range, or by changing its job.
+pub fn ranges_fit(before: State, after: State) -> Bool {
+  after.ranges.all_changes(before.ranges, (id, _, _) => has_fit_ranges(after, id))
+    and after.tenders.all_changes(before.tenders, (id, was, next) => {
+      was?.job == next?.job or has_fit_ranges(after, id)
+    })
+}
+
+fn has_fit_ranges(db: State, id: Str) -> Bool {
+  stored = db.ranges.get(id) else return true
+  saved = stored.read(private_rows.read_as(id)) else return false
+  lines = db.tenders.get(id)?.job.lines else return false
+  if saved.size != lines.size { return false }
+  for at, range in saved {
+    if range is some(given) and not given.fits(lines[at]) { return false }
+  }
+
+  true
+}
+
 // ## Awards
 
 // Tests the award of each tender that this change has given a winner, with that winner's id.

@@ -5,6 +5,7 @@ import server/private_rows { Private }
 import server/saved_state
 import server/store
 import ../share/money { Price }
+import ../share/ranges { Range }
 import ./roles { Role }
 import ./rules
 import ./tender { Tender }
@@ -37,6 +38,10 @@ pub type State {
 
   // By tender and builder. A query can only look inside one through access.unseal.
   pub bids: store.Table<(Text, Text), Private<Bid>> = store.Table(),
+
+  // By tender, with a range or none for each line in order. A tender from before there were ranges
+  // may have no row.
+  pub ranges: store.Table<Text, Private<List<Range?>>> = store.Table(),
 }
 
 pub State is store.Tables
@@ -64,7 +69,7 @@ pub State is saved_state.Stored {
   // nothing is saved. Each `proved require` says that no change can break the rule above it.
   fn rules(before: State, after: State, edit tx: saved_state.Tx) {
     // A new table won't compile until it's listed here, as a reminder to give it a rule.
-    State { names, approved: _, has_approvals: _, tenders: _, bids: _ } = after
+    State { names, approved: _, has_approvals: _, tenders: _, bids: _, ranges: _ } = after
 
     only_own_name = names.all_changes(before.names, (id, _, _) => id == tx.user_id)
     tx.guard_rule(
@@ -114,6 +119,16 @@ pub State is saved_state.Stored {
       tx.keeps_rule("nobody both runs a tender and bids on it", rules.is_neutral(before, after, tx))
     proved require is_neutral
 
+    ranges_by_officer = tx.keeps_rule(
+      "changing a range is running the tender",
+      rules.ranges_by_officer(before, after, tx),
+    )
+    proved require ranges_by_officer
+
+    ranges_in_time =
+      tx.keeps_rule("a range only changes in time", rules.ranges_in_time(before, after, tx))
+    proved require ranges_in_time
+
     is_recorded = tx.keeps_rule("the history leaves nothing out", rules.is_recorded(before, after))
     proved require is_recorded
 
@@ -141,6 +156,9 @@ pub State is saved_state.Stored {
   fn invariants(before: State, after: State, edit checks: saved_state.Checks) {
     bids_fit = checks.keeps_rule("a bid has an entry for each line", rules.bids_fit(before, after))
     proved require bids_fit
+
+    ranges_fit = checks.keeps_rule("every range fits its line", rules.ranges_fit(before, after))
+    proved require ranges_fit
 
     proved require if before.is_valid() and checks.have_passed() { after.is_valid() }
   }

@@ -4,7 +4,7 @@ import ../share/history { Award, Event, Happening, Reason }
 import ../share/job { Job }
 import ../share/money { Money }
 import ../share/stage { Stage }
-import ./scenes { mill_road }
+import ./scenes { mill_road, water_main }
 
 const noon = Moment.epoch() + 12h
 const morning = noon - 1ms
@@ -231,6 +231,60 @@ test "nobody both runs a tender and bids on it" {
     is none
   expect broken_by(town_with_bid("olga"), "olga", morning, db => db.tenders.put("road", canceled))
     == rule
+}
+
+// ## Ranges
+
+// The line is counted from 0.
+fn put_range(edit db: State, line: Size = 1, range: Range = Range { lowest: 40, highest: 240 }) {
+  saved = List.filled_by(4, at => if at == line { some(range) } else { none })
+  db.ranges.put("road", Private("road", saved))
+}
+
+test "only an officer who is on the tender's list, and has no bid, changes a range" {
+  rule = "changing a range is running the tender"
+  unsigned = Tender { ..road(:bidding), officer_ids: [] }
+  expect broken_by(town_with_bid("ann"), "olga", morning, db => put_range(edit db)) is none
+  expect broken_by(town_with_bid("ann"), each("omar", ""), morning, db => put_range(edit db))
+    == rule
+  expect broken_by(town_with_bid("olga"), "olga", morning, db => put_range(edit db)) == rule
+  expect broken_by(town(unsigned), "olga", morning, db => put_range(edit db)) == rule
+}
+
+test "ranges are fixed by the deadline or a cancellation, even if the clock is set back" {
+  (stage, now): (Stage, Moment) = each((:bidding, noon), (:opened, morning), (:canceled, morning))
+  var before = town(road(stage))
+  rule = "a range only changes in time"
+  expect broken_by(before, "olga", now, db => put_range(edit db)) == rule
+  put_range(edit before)
+  expect broken_by(before, "olga", now, db => db.ranges.remove("road")) == rule
+}
+
+test "a range includes its line's estimate, and keeps to its kind" {
+  before = town(Tender { ..road(:draft), job: water_main() })
+  tried: [(Size, Range, Bool)] = [
+    (0, Range { lowest: 1, highest: 1 }, false),
+    (2, Range { lowest: 10, highest: 10 }, true),
+    (2, Range { lowest: 10.01, highest: 40 }, false),
+    (2, Range { lowest: 5, highest: 9.99 }, false),
+    (3, Range { lowest: 4, highest: 6 }, true),
+    (3, Range { lowest: 4.5, highest: 6 }, false),
+    (3, Range { lowest: 4, highest: 6.5 }, false),
+  ]
+
+  for (line, range, fits) in tried {
+    expect broken_by(before, "olga", noon, db => put_range(edit db, line, range))
+      == if fits { none } else { some("every range fits its line") }
+  }
+}
+
+test "a job can't be changed or deleted from under its ranges" {
+  var before = town(road(:draft)), changed = road(:draft)
+  put_range(edit before)
+  if each(true, false) { changed.job.lines[1].quantity = 241 } else { changed.job.lines = [] }
+  rule = "every range fits its line"
+  expect broken_by(before, "olga", noon, db => db.tenders.put("road", changed)) == rule
+  expect broken_by(before, "olga", noon, db => db.tenders.remove("road")) == rule
 }
 
 // ## Awards
