@@ -38,15 +38,15 @@ fieldset[name=code] { display: contents }
 .figure { text-align: end; font-variant-numeric: tabular-nums }
 .line-name { display: flex; padding-block: 0.15rem; gap: 0.6rem; overflow-wrap: anywhere }
 .line-number { flex: none; min-width: 1.2em; color: var(--muted-foreground); font-weight: 400; font-variant-numeric: tabular-nums }
-.line-fields { display: grid; flex: 1; grid-template-columns: 1.5rem 1fr 10rem 8rem 8rem 2.25rem; align-items: baseline; gap: 0.5rem }
+.line-fields { display: grid; flex: 1; grid-template-columns: 1.5rem 1fr 8.5rem 7rem 8rem 7.5rem 7.5rem 2.25rem; align-items: baseline; gap: 0.5rem }
 .line-fields :is(input, select) { width: 100% }
 .line-fields > button { align-self: start }
 .line-headings { margin-block-end: -0.75rem; padding-inline: 2.75rem 0.5rem; font-size: 0.875rem; color: var(--muted-foreground) }
-@media (max-width: 40rem) {
+@media (max-width: 64rem) {
   .line-headings { display: none }
   .line-fields { grid-template-columns: 1.25rem 1fr 1fr 2.25rem }
   .line-fields > :nth-child(2) { grid-column: 2 / -1 }
-  .line-fields > :is(:nth-child(3), :nth-child(5)) { grid-column: 2 }
+  .line-fields > :is(:nth-child(3), :nth-child(5), :nth-child(6)) { grid-column: 2 }
   .line-fields > button { grid-column: 4 }
 }
 

@@ -4,6 +4,7 @@ import calls
 import server/backend { Staff, Tx, User }
 import server/members { Member }
 import server/private_rows
+import ../share/ranges { Range }
 import ./roles { Role }
 import ./state { Bid, State }
 import ./tender { Tender }
@@ -59,7 +60,7 @@ pub fn may_run(db: State, user: User, id: Str) -> Bool {
   is_officer(user) and not has_stake(db, user.id, id)
 }
 
-pub fn tender_for_officer(db: State, _officer: Staff, id: Str) -> Tender {
+fn tender_for_officer(db: State, _officer: Staff, id: Str) -> Tender {
   db.tenders.get(id) else fail calls.not_found(no_such_tender)
 }
 
@@ -146,4 +147,23 @@ pub fn check_may_compare(db: State, user: User, id: Str) {
 
 pub fn bidder_email(db: State, user: User, id: Str, builder_id: Str) -> Text? {
   if may_run(db, user, id) { unseal(db, user, id, builder_id)?.email } else { none }
+}
+
+// Returns a tender to someone who may know its ranges.
+pub fn tender_to_plan(db: State, user: User, id: Str) -> Tender {
+  saved = tender(db, user, id)
+  if not may_run(db, user, id) {
+    fail calls.forbidden("Only an officer with no bid on this tender can see its ranges.")
+  }
+
+  saved
+}
+
+// This is a query's only way to a tender's ranges, as the claim in main.stet says. Anyone who may
+// not run it gets none of them.
+pub fn ranges_of(db: State, user: User, id: Str) -> List<Range?> {
+  claim result == if db.is_overseen_by(user, id) { db.ranges_of(id) } else { [] }
+
+  if not may_run(db, user, id) { return [] }
+  db.ranges.get(id)?.read(private_rows.read_as(id)) else []
 }

@@ -1,4 +1,4 @@
-import calls { Edit, Seen }
+import calls { Seen }
 import test_tabs
 import server/access_test { Customer }
 import server/request_search
@@ -12,7 +12,7 @@ import ./opening
 import ./people { id_of, invited }
 import ./roles { Role }
 import ./running
-import ./scenes { mill_road, officer, published, seal, sealing }
+import ./scenes { correction, mill_road, officer, published, seal, sealing }
 
 // This fails if a user can see or change what's another's, or use what's only for staff. It finds
 // each export by itself, so keep it when you replace the example. If the app is meant to share
@@ -226,7 +226,7 @@ fn run_tenders(admin: TestClient, builder: TestClient) {
 
   _ = admin.send(Server.drafting.start(mill_road()))
   id = published(admin)
-  _ = admin.send(Server.drafting.save(id, Edit.of(mill_road(), mill_road())))
+  _ = admin.send(Server.drafting.save(id, correction(mill_road(), mill_road())))
   seal(builder, id, [10, 20, 30, 40])
   builder.send(Server.bidding.withdraw(id, Seen.of(builder.send(Server.bidding.mine(id)))))
   seal(builder, id, [10, 20, 30, 40])

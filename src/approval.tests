@@ -1,5 +1,4 @@
 // A firm that joins by itself waits until an officer approves it.
-import calls { Edit }
 import test_tabs { css }
 import server/scenarios { TestClient, becomes_true, kill, start, wait }
 import ../share/job { Job }
@@ -8,7 +7,8 @@ import ./bidding { own_prices }
 import ./drafting
 import ./main { play }
 import ./people { id_of, invited }
-import ./scenes { ditch, officer, published, seal }
+import ./plan { Plan }
+import ./scenes { correction, ditch, officer, published, seal }
 import ./tenders
 
 with scenarios
@@ -28,7 +28,7 @@ test "a firm that has just joined can read a tender, but can't bid on it or lock
     expect waiting(olga) == ["Ash@example.com"]
 
     corrected = Job { ..ditch(), title: "Long ditch" }
-    expect olga.send(Server.drafting.save(id, Edit.of(ditch(), corrected))) == corrected
+    expect olga.send(Server.drafting.save(id, correction(ditch(), corrected))) == Plan(corrected)
   })
 }
 

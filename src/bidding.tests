@@ -5,8 +5,9 @@ import ./account { joined, sign_in_by_form, signed_in }
 import ./drafting
 import ./main { play }
 import ./people { invited }
+import ./plan { Plan }
 import ./running
-import ./scenes { mill_road, officer, published, seal, sealing, table_rows }
+import ./scenes { correction, mill_road, officer, published, seal, sealing, table_rows }
 import ./tenders
 
 with scenarios
@@ -19,10 +20,10 @@ pub fn take_back(builder: TestClient, id: Str) {
   builder.send(Server.bidding.withdraw(id, Seen.of(builder.send(Server.bidding.mine(id)))))
 }
 
-pub fn more_rock() -> Edit<Job> {
+pub fn more_rock() -> Edit<Plan> {
   var job = mill_road()
   job.lines[1].quantity = 400
-  Edit.of(mill_road(), job)
+  correction(mill_road(), job)
 }
 
 test "a builder changes and withdraws one bid, and the quantities stay locked" {
@@ -171,7 +172,7 @@ test "prices stay with their lines if the job is corrected while a builder is ty
     tab = ann.open_tab("/tenders/{id}/bid")
     type_prices(tab, ["10", "20", "30", "40"])
     reversed = Job { ..mill_road(), lines: mill_road().lines.reversed() }
-    _ = olga.send(Server.drafting.save(id, Edit.of(mill_road(), reversed)))
+    _ = olga.send(Server.drafting.save(id, correction(mill_road(), reversed)))
     wait(3s)
 
     tab.click("Seal my bid")
@@ -238,7 +239,7 @@ test "a line that's added while a builder is typing is shown as still to price" 
     type_prices(tab, ["10", "20", "30", "40"])
     var job = mill_road()
     job.lines[0] = Line { id: 5, work: "Fencing", quantity: 100, unit: "m" }
-    _ = olga.send(Server.drafting.save(id, Edit.of(mill_road(), job)))
+    _ = olga.send(Server.drafting.save(id, correction(mill_road(), job)))
     wait(3s)
     expect tab.value("Price 1") == "" and tab.value("Price 2") == "20"
     expect tab.texts(css(".bid-total")) == ["1 line still to price"]
@@ -256,7 +257,7 @@ test "a builder who comes back to unsent prices is told that a line's unit has c
     tab.visit("/")
     var job = mill_road()
     job.lines[2] = Line { ..job.lines[2], quantity: 0.34, unit: "km" }
-    _ = olga.send(Server.drafting.save(id, Edit.of(mill_road(), job)))
+    _ = olga.send(Server.drafting.save(id, correction(mill_road(), job)))
     tab.visit("/tenders/{id}/bid")
     expect tab.value("Price 3") == "30"
     expect tab.has_text(css("main"), "The town corrected this job on Mar 1, 2027, 9:00 AM")
@@ -281,7 +282,7 @@ test "unsent prices come back with a warning exactly if the job has been correct
 
     is_closed = each(false, true)
     if is_closed { tab.close() }
-    _ = olga.send(Server.drafting.save(id, Edit.of(mill_road(), job)))
+    _ = olga.send(Server.drafting.save(id, correction(mill_road(), job)))
     olga.send(Server.running.extend(id, Clock.now() + 48h))
     back = if is_closed { ann.open_tab("/tenders/{id}/bid") } else { tab }
     back.reload()

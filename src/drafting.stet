@@ -1,9 +1,11 @@
 // How officers write a tender.
 import calls { Edit, Seen }
-import server/backend { Now, Staff, Tx }
+import server/backend { Now, Staff, Tx, User }
+import server/private_rows { Private }
 import ../share/job { Job }
 import ./access
 import ./account
+import ./plan { Plan }
 import ./state { State }
 import ./tender { Tender }
 
@@ -14,23 +16,28 @@ export mutation start(_: Staff, edit db: State, edit tx: Tx, job: Job) -> Text {
   id
 }
 
-export query job_to_edit(officer: Staff, db: State, now: Now, id: Text) -> Job {
-  tender = access.tender_for_officer(db, officer, id)
+export query job_to_edit(officer: Staff, db: State, now: Now, id: Text) -> Plan {
+  user = User.of_staff(officer)
+  tender = access.tender_to_plan(db, user, id)
   tender.check_may_edit(now)
-  tender.job
+  Plan(tender.job, access.ranges_of(db, user, id))
 }
 
+// Once the job is locked, this can still change its ranges.
 export mutation save(
   officer: Staff,
   edit db: State,
   edit tx: Tx,
   id: Text,
-  change: Edit<Job>,
-) -> Job {
+  change: Edit<Plan>,
+) -> Plan {
   var tender = access.tender_to_run(db, officer, tx, id)
-  tender.edit_job(change.over(tender.job), account.signature(db, tx))
+  typed = change.over(Plan(tender.job, access.ranges_of(db, User.of_staff(officer), id)))
+  (job, given) = typed.split()
+  tender.replan(job, account.signature(db, tx))
   db.tenders.put(id, tender)
-  tender.job
+  db.ranges.put(id, Private(id, given))
+  typed
 }
 
 export mutation delete(officer: Staff, edit db: State, edit tx: Tx, id: Text, seen: Seen<Job>) {
@@ -41,4 +48,5 @@ export mutation delete(officer: Staff, edit db: State, edit tx: Tx, id: Text, se
 
   seen.check_unchanged(tender.job)
   db.tenders.remove(id)
+  db.ranges.remove(id)
 }

@@ -3,7 +3,7 @@ import server/scenarios
 import ./account { joined }
 import ./main { play }
 import ./running
-import ./scenes { mill_road, officer, published, seal, table_rows, water_main }
+import ./scenes { correction, mill_road, officer, published, seal, table_rows, water_main }
 import ./tenders
 
 with scenarios
@@ -71,10 +71,10 @@ test "one officer's edit doesn't overwrite or delete another's" {
   play(() => {
     (olga, omar) = (officer(), officer("omar"))
     id = olga.send(Server.drafting.start(mill_road()))
-    renamed = Edit.of(mill_road(), Job { ..mill_road(), title: "Mill Road, first stage" })
+    renamed = correction(mill_road(), Job { ..mill_road(), title: "Mill Road, first stage" })
     _ = omar.send(Server.drafting.save(id, renamed))
 
-    emptied = Edit.of(mill_road(), Job { ..mill_road(), lines: [] })
+    emptied = correction(mill_road(), Job { ..mill_road(), lines: [] })
     expect olga.send(Server.drafting.save(id, emptied)) fails e and e.code == "changed_elsewhere"
     expect olga.send(Server.drafting.delete(id, Seen.of(mill_road()))) fails e
       and e.code == "changed_elsewhere"
@@ -111,7 +111,7 @@ test "a line's kind is corrected like the rest of the job, is shown to builders,
     ]
 
     seal(ash, id, [9000, 10, 300, 2400])
-    undoing = Edit.of(olga.send(Server.tenders.one(id)).job, water_main())
+    undoing = correction(olga.send(Server.tenders.one(id)).job, water_main())
     expect olga.send(Server.drafting.save(id, undoing)) fails e and e.message.contains("locked")
   })
 }

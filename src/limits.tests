@@ -1,5 +1,5 @@
 // The largest job and the largest figures, from the officer's form through to the opening.
-import calls { Edit, Seen }
+import calls { Seen }
 import test_tabs { css }
 import server/scenarios { wait }
 import ../share/job { Job, Line, max_lines }
@@ -8,7 +8,7 @@ import ./account { joined }
 import ./bidding
 import ./drafting
 import ./main { play }
-import ./scenes { officer, published, seal }
+import ./scenes { correction, officer, published, seal }
 
 with scenarios
 
@@ -25,7 +25,7 @@ test "the largest job is saved, priced and compared to the cent" with test_tabs 
   play(() => {
     olga = officer()
     id = published(olga, job: largest_job())
-    _ = olga.send(Server.drafting.save(id, Edit.of(largest_job(), largest_job())))
+    _ = olga.send(Server.drafting.save(id, correction(largest_job(), largest_job())))
     var prices: List<Price?> = List.filled(max_lines, some(Price(9_999_999.99)))
     seal(joined("Ann"), id, prices)
     (prices[0], prices[299]) = (9_999_999.97, 10_000_000)

@@ -23,10 +23,11 @@ import ./secrecy  // so that a release proves it
 import ./state { database }
 import ./tenders
 
-// Only these can look inside a saved bid, and the rules return nothing. This doesn't cover a copy
-// of its prices.
+// Only these can look inside a saved bid or a tender's ranges, and the rules return nothing. This
+// doesn't cover a copy of either.
 claim never uses private_rows.read_as except [
   access.unseal,
+  access.ranges_of,
   state.State.rules,
   state.State.invariants,
 ]

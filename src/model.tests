@@ -1,7 +1,6 @@
 // Plays generated tenders on the server and on a plain model of NOTES.md. The rules about saved
 // data would all hold if the server refused everything, and this is what says that it accepts the
 // rest.
-import calls { Edit }
 import server/scenarios { TestClient, kill, start, wait }
 import ../share/history { Happening, Reason }
 import ../share/job { Estimate, Job, Line }
@@ -13,7 +12,7 @@ import ./main { play }
 import ./opening
 import ./people { invited }
 import ./running
-import ./scenes { officer, published, seal }
+import ./scenes { correction, officer, published, seal }
 import ./tenders
 
 type Firm = ann | bo | cy
@@ -120,7 +119,7 @@ fn Town.take_step(self, step: Step, model: Model) {
     :withdraw(firm) => take_back(@firms[Int(firm)].0, @id)
     :correct => {
       corrected = Model { ..model, whole_units: model.whole_units + 1 }.job()
-      _ = @olga.send(Server.drafting.save(@id, Edit.of(model.job(), corrected)))
+      _ = @olga.send(Server.drafting.save(@id, correction(model.job(), corrected)))
     }
     :extend => {
       deadline = @olga.send(Server.tenders.one(@id)).deadline else panic("it's published")

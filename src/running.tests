@@ -1,11 +1,10 @@
-import calls { Edit }
 import test_tabs { css }
 import server/scenarios { TestClient, kill, start, wait }
 import ./account { joined, signed_in }
 import ./drafting
 import ./main { play }
 import ./people { invited }
-import ./scenes { mill_road, officer, opened, published, seal, table_rows }
+import ./scenes { correction, mill_road, officer, opened, published, seal, table_rows }
 import ./tenders
 
 with scenarios
@@ -17,7 +16,7 @@ test "publishing takes a line, and a deadline within the coming year" {
     expect olga.send(Server.running.publish(id, Seen.of(bare), Clock.now() + 1h)) fails e
       and e.message == "Builders need at least one line to price."
 
-    _ = olga.send(Server.drafting.save(id, Edit.of(bare, mill_road())))
+    _ = olga.send(Server.drafting.save(id, correction(bare, mill_road())))
     expect olga.send(Server.running.publish(id, Seen.of(bare), Clock.now() + 1h)) fails e
       and e.code == "changed_elsewhere"
     seen = Seen.of(mill_road())

@@ -2,12 +2,13 @@
 import calls { Edit, ExportCall, Seen }
 import test_tabs { BrowserTab, css }
 import server/scenarios { TestClient, wait }
-import ../share/job { Job, Line }
+import ../share/job { Job, Line, Quantity }
 import ../share/money { Price }
 import ./account { joined }
 import ./bidding { Entry }
 import ./drafting
 import ./people { invited }
+import ./plan { Plan }
 import ./running
 import ./tenders
 
@@ -57,6 +58,24 @@ pub fn published(by: TestClient, job: Job = mill_road(), due_in: Duration = 24h)
   id
 }
 
+// Digging may be 950 to 1,100 m³, and rock from 5 m³. Hydrants have no range.
+pub fn water_plan(most_rock: Quantity = 40) -> Plan {
+  var planned = Plan(water_main())
+  (planned.lines[1].lowest, planned.lines[1].highest) = (950, 1100)
+  (planned.lines[2].lowest, planned.lines[2].highest) = (5, most_rock)
+  planned
+}
+
+// Publishes the water main with these ranges, and returns the tender's id.
+pub fn published_with(by: TestClient, planned: Plan) -> Text {
+  id = published(by, job: water_main())
+  _ = by.send(Server.drafting.save(id, Edit.of(Plan(water_main()), planned)))
+  id
+}
+
+// An edit of a job that has no ranges.
+pub fn correction(was: Job, now: Job) -> Edit<Plan> { Edit.of(Plan(was), Plan(now)) }
+
 // The call with which the builder would seal these prices, having just looked at the tender.
 pub fn sealing(builder: TestClient, id: Str, prices: [Price?]) -> ExportCall<List<Entry>> {
   job = builder.send(Server.tenders.one(id)).job
@@ -85,9 +104,9 @@ pub fn opened(by: TestClient) -> Text {
 
 // Four builders bid on the water main, and the deadline passes. Dale's bid is incomplete.
 pub fn open_water_main(id: Str) {
-  seal(joined("Ash"), id, [9000, 10, 300, 2400])  // $34,000.00
+  seal(joined("Ash"), id, [9000, 10, 300, 2400])       // $34,000.00
   seal(joined("Birch"), id, [5000, 19.50, 100, 1950])  // $35,250.00
-  seal(joined("Cedar"), id, [6000, 18, 110, 2500])  // $37,600.00
+  seal(joined("Cedar"), id, [6000, 18, 110, 2500])     // $37,600.00
   seal(joined("Dale"), id, [1000, 5, none, 1000])
   wait(24h + 1s)
 }

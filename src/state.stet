@@ -40,7 +40,7 @@ pub type State {
   pub bids: store.Table<(Text, Text), Private<Bid>> = store.Table(),
 
   // By tender, with a range or none for each line in order. A tender from before there were ranges
-  // may have no row.
+  // may have no row. A query can only look inside one through access.ranges_of.
   pub ranges: store.Table<Text, Private<List<Range?>>> = store.Table(),
 }
 
@@ -180,6 +180,10 @@ pub spec fn State.total_of(self, id: Text, builder_id: Text) -> Int? {
   (lines, prices) = ((try @tenders.row(id)).job.lines, try @prices_of(id, builder_id))
   if prices.size != lines.size or prices.has(none) { return none }
   money.cost(lines.map(line => line.quantity), prices.map(price => price else 0))
+}
+
+pub spec fn State.ranges_of(self, id: Text) -> List<Range?> {
+  @ranges.row(id)?.read(private_rows.read_as(id)) else []
 }
 
 pub spec fn State.is_opened(self, id: Text) -> Bool {

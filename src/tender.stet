@@ -40,21 +40,31 @@ pub fn Tender.check_takes_bids(self, now: Moment) {
   })
 }
 
-pub fn Tender.check_may_edit(self, now: Moment) {
+// Ranges are fixed before anyone can see a price to fit them to.
+pub fn Tender.check_may_plan(self, now: Moment) {
   if @stage is not :draft { @check_takes_bids(now) }
+}
+
+pub fn Tender.check_may_edit(self, now: Moment) {
+  @check_may_plan(now)
   if @is_locked {
     fail calls.forbidden("A bid has come in, so the job and its quantities are locked.")
   }
 }
 
-pub fn Tender.edit_job(edit self, job: Job, by: Signature) {
-  @check_may_edit(by.at)
-  if @stage is not :draft and job != @job {
-    check_has_lines(job)
-    @record(:corrected, by)
+// If only the ranges are changing, `job` is the same, and that isn't a correction.
+pub fn Tender.replan(edit self, job: Job, by: Signature) {
+  @check_may_plan(by.at)
+  if job != @job {
+    @check_may_edit(by.at)
+    if @stage is not :draft {
+      check_has_lines(job)
+      @record(:corrected, by)
+    }
+
+    @job = job
   }
 
-  @job = job
   @sign(by)
 }
 

@@ -4,8 +4,9 @@ import editing { Draft }
 import icons { Icon }
 import router
 import extra/sortable { Sortable }
-import ../../share/job { Kind, Line, Lines, max_lines }
+import ../../share/job { Kind, max_lines }
 import ../../src/drafting
+import ../../src/plan { PlannedLine }
 import ./form_dialog { FormButtons, FormDialog }
 import ./layout { Field, Shell }
 import ./pasting
@@ -75,7 +76,7 @@ view PasteDialog(on.rows: Text, on.close) {
   </FormDialog>
 }
 
-view LinesEditor(edit lines: Draft<Lines>, on.ask_to_paste) {
+view LinesEditor(edit lines: Draft<List<PlannedLine>>, on.ask_to_paste) {
   live ids = @lines.map(line => line.id.value() else 0)
 
   fn add_line() {
@@ -89,9 +90,10 @@ view LinesEditor(edit lines: Draft<Lines>, on.ask_to_paste) {
   if @lines.is_empty() {
     <p class="empty">"List each kind of work, with the quantity that you expect."</p>
   } else {
+    <RangeHint/>
     <div class="line-fields line-headings" aria-hidden="true">
       <span></span><span>"Work"</span><span>"Estimated quantity"</span><span>"Unit"</span>
-      <span>"Kind"</span>
+      <span>"Kind"</span><span>"Lowest likely"</span><span>"Highest likely"</span>
     </div>
     <Sortable
       items={@ids}
@@ -121,7 +123,7 @@ view LinesEditor(edit lines: Draft<Lines>, on.ask_to_paste) {
   </div>
 }
 
-view LineFields(number: Int, edit line: Draft<Line>, on.remove) {
+view LineFields(number: Int, edit line: Draft<PlannedLine>, on.remove) {
   <div class="line-fields">
     <span class="line-number">"{number}"</span>
     <div>
@@ -149,6 +151,7 @@ view LineFields(number: Int, edit line: Draft<Line>, on.remove) {
         for kind in Kind.all { <option value={kind.name}>{kind.label}</option> }
       </select>
     </div>
+    <RangeFields number={number} line={edit @line}/>
     <button
       type="button"
       class="ghost icon"
@@ -157,5 +160,32 @@ view LineFields(number: Int, edit line: Draft<Line>, on.remove) {
     >
       <Icon name={icons.x}/>
     </button>
+  </div>
+}
+
+view RangeHint() {
+  <p class="muted prose">
+    "A measured or counted line can have a lowest and a highest likely quantity, which builders never see. If you leave both blank, 25% either side is assumed."
+  </p>
+}
+
+view RangeFields(number: Int, edit line: Draft<PlannedLine>) {
+  <div>
+    <input
+      class="figure"
+      aria-label="Lowest {number}"
+      placeholder="Lowest"
+      inputmode="decimal"
+      value={edit @line.lowest}
+    />
+  </div>
+  <div>
+    <input
+      class="figure"
+      aria-label="Highest {number}"
+      placeholder="Highest"
+      inputmode="decimal"
+      value={edit @line.highest}
+    />
   </div>
 }

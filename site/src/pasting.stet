@@ -3,7 +3,7 @@
 import editing { Draft }
 import unicode
 import extra/data_table/clipboard_text
-import ../../share/job { Lines }
+import ../../src/plan { PlannedLine }
 
 // Takes the dollar sign and the separators from a number such as $1,250.50. Any other comma might
 // be a decimal mark, so it's left for the person to settle.
@@ -18,7 +18,7 @@ pub fn plain_number(cell: Str) -> Text {
 }
 
 // Adds a line for each row, whose cells are the work, the quantity and the unit.
-pub fn add_lines(edit lines: Draft<Lines>, pasted: Str) {
+pub fn add_lines(edit lines: Draft<List<PlannedLine>>, pasted: Str) {
   for cells in clipboard_text.read(pasted) {
     if cells.all(cell => cell.is_blank()) { continue }
     edit line = lines.add()

@@ -28,7 +28,9 @@ pub view TippingView(ranking: List<Ranked>, lines: List<Margin>) {
       </p>
     </hgroup>
   </header>
-  if @chosen is some(at) and lines.get(at) is some(margin) { <ChartView margin={margin} ranking={ranking}/> }
+  if @chosen is some(at) and lines.get(at) is some(margin) {
+    <ChartView margin={margin} ranking={ranking}/>
+  }
   <PlainTable
     rows={lines}
     id_of={margin => margin.row.id()}

@@ -29,7 +29,12 @@ pub view WhatIfView(job: Job, offers: List<Offer>, estimated: List<Ranked>) {
   // A line has none here while its field can't be read, or doesn't suit its kind.
   live real: List<Quantity?> = List.filled_by(job.lines.size, at => {
     line = job.lines[at]
-    quantity: Quantity = if @tried[at].text().is_blank() { line.quantity } else { try @tried[at].value() }
+    quantity: Quantity = if @tried[at].text().is_blank() {
+      line.quantity
+    } else {
+      try @tried[at].value()
+    }
+
     if line.kind.allows(quantity) { some(quantity) } else { none }
   })
 
@@ -65,7 +70,9 @@ pub view WhatIfView(job: Job, offers: List<Offer>, estimated: List<Ranked>) {
       view cell(row, field) {
         match field {
           "work" => <LineName row={row} shows_estimate/>
-          "change" if row.line.kind is :lump_sum => <span class="muted">"A lump sum doesn't change"</span>
+          "change" if row.line.kind is :lump_sum => <span class="muted">
+            "A lump sum doesn't change"
+          </span>
           "real" if row.line.kind is :lump_sum => "1"
           "change" => <ChangeSlider
             row={row}

@@ -1,0 +1,69 @@
+// A job with its ranges, as an officer's forms have it. They're saved apart, so that a builder is
+// only ever sent the job.
+import calls
+import ../share/job { Estimate, Job, Kind, Line, Lines, Quantity, Scope, Title, Unit, Work }
+import ../share/ranges { Range }
+
+pub data PlannedLine {
+  key id: Int,
+  work: Work,
+  quantity: Estimate,
+  unit: Unit,
+  kind: Kind = :measured,
+  lowest: Quantity? = none,
+  highest: Quantity? = none,
+}
+
+pub data Plan { title: Title, scope: Scope = "", lines: List<PlannedLine> = [] }
+
+// `saved` has a range or none for each line, or else is empty.
+pub fn Plan.new(job: Job, saved: [Range?] = []) -> Plan {
+  lines = List.filled_by(job.lines.size, at => {
+    Line { id, work, quantity, unit, kind } = job.lines[at]
+    range = saved.get(at) else none
+    PlannedLine { id, work, quantity, unit, kind, lowest: range?.lowest, highest: range?.highest }
+  })
+
+  Plan { title: job.title, scope: job.scope, lines }
+}
+
+// Refuses a plan that doesn't add up, naming the field that's wrong.
+pub fn Plan.split(self) -> (Job, List<Range?>) {
+  var lines = List<Line>(), given = List<Range?>()
+  for at, planned in @lines {
+    if planned.problem() is some((field, message)) {
+      fail calls.invalid(message, field: "lines[{at}].{field}")
+    }
+
+    PlannedLine { id, work, quantity, unit, kind, lowest: _, highest: _ } = planned
+    lines.push(Line { id, work, quantity, unit, kind })
+    given.push(planned.range())
+  }
+
+  distinct = Lines.of(lines) else fail calls.invalid("A job can have up to 300 different lines.")
+  (Job { title: @title, scope: @scope, lines: distinct }, given)
+}
+
+fn PlannedLine.range(self) -> Range? { Range { lowest: try @lowest, highest: try @highest } }
+
+const not_whole = "A counted line takes whole numbers."
+
+// Returns a field's name, and what's wrong with it.
+fn PlannedLine.problem(self) -> (Text, Text)? {
+  if not @kind.allows(@quantity) {
+    return ("quantity", if @kind is :lump_sum { "A lump sum is always 1." } else { not_whole })
+  }
+
+  if @lowest is none and @highest is none { return none }
+  if @kind is :lump_sum {
+    return (if @lowest is none { "highest" } else { "lowest" }, "A lump sum has no range.")
+  }
+
+  lowest = @lowest else return ("lowest", "Give both ends of the range, or neither.")
+  highest = @highest else return ("highest", "Give both ends of the range, or neither.")
+  if not @kind.allows(lowest) { return ("lowest", not_whole) }
+  if not @kind.allows(highest) { return ("highest", not_whole) }
+  if lowest > @quantity { return ("lowest", "This can't be above the estimate.") }
+  if highest < @quantity { return ("highest", "This can't be below the estimate.") }
+  none
+}

@@ -1,0 +1,73 @@
+import calls { Edit }
+import test_tabs { css }
+import server/scenarios
+import ./drafting
+import ./main { play }
+import ./scenes { officer, published, published_with, water_main, water_plan }
+
+with scenarios
+
+// The water main's plan, with these figures for the line at that position.
+fn water_plan_with(at: Size, quantity: Estimate, lowest: Quantity?, highest: Quantity?) -> Plan {
+  var planned = water_plan()
+  planned.lines[at] = PlannedLine { ..planned.lines[at], quantity, lowest, highest }
+  planned
+}
+
+test "the server refuses an estimate or a range that doesn't fit its line" {
+  play(() => {
+    olga = officer()
+    id = published_with(olga, water_plan())
+    refused: [(Plan, Str)] = [
+      (water_plan_with(3, 5.5, none, none), "A counted line takes whole numbers."),
+      (water_plan_with(0, 2, none, none), "A lump sum is always 1."),
+      (water_plan_with(0, 1, 1, 1), "A lump sum has no range."),
+      (water_plan_with(3, 5, 4.5, 6), "A counted line takes whole numbers."),
+      (water_plan_with(3, 5, 4, 6.5), "A counted line takes whole numbers."),
+      (water_plan_with(2, 10, 11, 40), "This can't be above the estimate."),
+      (water_plan_with(2, 10, 5, none), "Give both ends of the range, or neither."),
+      (water_plan_with(2, 10, none, 40), "Give both ends of the range, or neither."),
+      (water_plan_with(2, 50, 5, 40), "This can't be below the estimate."),
+    ]
+
+    for (planned, message) in refused {
+      expect olga.send(Server.drafting.save(id, Edit.of(water_plan(), planned))) fails e
+        and e.message == message
+    }
+
+    expect olga.send(Server.drafting.job_to_edit(id)) == water_plan()
+    widest = water_plan_with(3, 5, 0, 20_000_000)
+    expect olga.send(Server.drafting.save(id, Edit.of(water_plan(), widest))) == widest
+  })
+}
+
+test "a plan can't have more lines than a job, or the same one twice" {
+  line = copy water_plan().lines[1]
+  lines = each(List.filled(2, line), List.filled_by(301, id => PlannedLine { ..line, id }))
+  expect Plan { title: "Dam", lines }.split() fails e and e.message.contains("300 different lines")
+}
+
+test "an officer types ranges beside the lines, and is shown which doesn't fit" with test_tabs {
+  play(() => {
+    olga = officer()
+    id = published(olga, job: water_main())
+    tab = olga.open_tab("/tenders/{id}/edit")
+    tab.type("Lowest 2", "950")
+    tab.type("Highest 2", "1,100")
+    tab.type("Lowest 3", "5")
+    tab.click("Save")
+    expect tab.texts(css(".field-error")) == ["Give both ends of the range, or neither."]
+    expect tab.is_focused("Highest 3")
+    tab.type("Highest 3", "40")
+    tab.click("Save")
+    expect olga.send(Server.drafting.job_to_edit(id)) == water_plan()
+    expect tab.count(css(".history li")) == 1
+
+    tab.click("Edit")
+    tab.type("Quantity 3", "50")
+    tab.type("Highest 3", "80")
+    tab.click("Save")
+    expect olga.send(Server.drafting.job_to_edit(id)) == water_plan_with(2, 50, 5, 80)
+    expect tab.is_visible("The job was corrected")
+  })
+}
