@@ -70,6 +70,9 @@ view PasteDialog(on.rows: Text, on.close) {
       <label>
         "Copy three columns, with the work, the quantity and the unit, and paste them here."
         <textarea name="rows" rows="6" required></textarea>
+        <small>
+          "Three more are optional: the kind (measured, counted or lump sum), and the lowest and highest likely quantities."
+        </small>
       </label>
       <FormButtons accept="Add these lines" on.close={on.close()}/>
     </form>

@@ -17,7 +17,8 @@ pub fn plain_number(cell: Str) -> Text {
   if is_grouped and number.cut('.').1?.has(',') != true { number.replace(",", "") } else { number }
 }
 
-// Adds a line for each row, whose cells are the work, the quantity and the unit.
+// Adds a line for each row, whose cells are the work, the quantity and the unit, and then perhaps the
+// kind, the lowest and the highest.
 pub fn add_lines(edit lines: Draft<List<PlannedLine>>, pasted: Str) {
   for cells in clipboard_text.read(pasted) {
     if cells.all(cell => cell.is_blank()) { continue }
@@ -26,6 +27,12 @@ pub fn add_lines(edit lines: Draft<List<PlannedLine>>, pasted: Str) {
     editing.enter(edit line.work, cells[0].trim())
     editing.enter(edit line.quantity, plain_number(cells.get(1) else ""))
     editing.enter(edit line.unit, (cells.get(2) else "").trim())
+    if cells.get(3) is some(kind) and not unicode.trim(kind).is_empty() {
+      editing.enter(edit line.kind, unicode.words(unicode.lower(kind)).join("_"))
+    }
+
+    editing.enter(edit line.lowest, plain_number(cells.get(4) else ""))
+    editing.enter(edit line.highest, plain_number(cells.get(5) else ""))
   }
 }
 
