@@ -159,11 +159,13 @@ pub fn tender_to_plan(db: State, user: User, id: Str) -> Tender {
   saved
 }
 
-// This is a query's only way to a tender's ranges, as the claim in main.stet says. Anyone who may
-// not run it gets none of them.
+// Returns a range or none for each line, and only nones to anyone who may not run the tender. This
+// is a query's only way to them, as the claim in main.stet says.
 pub fn ranges_of(db: State, user: User, id: Str) -> List<Range?> {
-  claim result == if db.is_overseen_by(user, id) { db.ranges_of(id) } else { [] }
+  lines = tender(db, user, id).job.lines
+  if may_run(db, user, id) and db.ranges.get(id) is some(stored) {
+    return stored.read(private_rows.read_as(id)) else panic("saved ranges are their tender's")
+  }
 
-  if not may_run(db, user, id) { return [] }
-  db.ranges.get(id)?.read(private_rows.read_as(id)) else []
+  lines.map(_ => none)
 }

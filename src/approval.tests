@@ -7,8 +7,7 @@ import ./bidding { own_prices }
 import ./drafting
 import ./main { play }
 import ./people { id_of, invited }
-import ./plan { Plan }
-import ./scenes { correction, ditch, officer, published, seal }
+import ./scenes { bare_plan, correction, ditch, officer, published, seal }
 import ./tenders
 
 with scenarios
@@ -28,7 +27,8 @@ test "a firm that has just joined can read a tender, but can't bid on it or lock
     expect waiting(olga) == ["Ash@example.com"]
 
     corrected = Job { ..ditch(), title: "Long ditch" }
-    expect olga.send(Server.drafting.save(id, correction(ditch(), corrected))) == Plan(corrected)
+    expect olga.send(Server.drafting.save(id, correction(ditch(), corrected)))
+      == bare_plan(corrected)
   })
 }
 

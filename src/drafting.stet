@@ -3,6 +3,7 @@ import calls { Edit, Seen }
 import server/backend { Now, Staff, Tx, User }
 import server/private_rows { Private }
 import ../share/job { Job }
+import ../share/ranges { Range }
 import ./access
 import ./account
 import ./plan { Plan }
@@ -11,8 +12,20 @@ import ./tender { Tender }
 
 // Returns the new draft's id.
 export mutation start(_: Staff, edit db: State, edit tx: Tx, job: Job) -> Text {
+  add_draft(edit db, edit tx, job, job.lines.map(_ => none))
+}
+
+// Returns the new draft's id. It only gets the ranges if this officer may know them.
+export mutation start_from(officer: Staff, edit db: State, edit tx: Tx, id: Text) -> Text {
+  user = User.of_staff(officer)
+  (job, given) = (access.tender(db, user, id).job, access.ranges_of(db, user, id))
+  add_draft(edit db, edit tx, job, given)
+}
+
+fn add_draft(edit db: State, edit tx: Tx, job: Job, given: List<Range?>) -> Text {
   id = tx.new_id()
   db.tenders.insert(id, Tender { job, officer_ids: [copy tx.user_id] })
+  db.ranges.put(id, Private(id, given))
   id
 }
 

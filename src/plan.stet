@@ -16,11 +16,12 @@ pub data PlannedLine {
 
 pub data Plan { title: Title, scope: Scope = "", lines: List<PlannedLine> = [] }
 
-// `saved` has a range or none for each line, or else is empty.
-pub fn Plan.new(job: Job, saved: [Range?] = []) -> Plan {
+pub fn Plan.new(job: Job, saved: [Range?]) -> Plan {
+  require saved.size == job.lines.size
+
   lines = List.filled_by(job.lines.size, at => {
     Line { id, work, quantity, unit, kind } = job.lines[at]
-    range = saved.get(at) else none
+    range = saved[at]
     PlannedLine { id, work, quantity, unit, kind, lowest: range?.lowest, highest: range?.highest }
   })
 

@@ -1,10 +1,13 @@
 import calls { Edit, ExportCall }
 import test_tabs { BrowserTab, css }
-import server/scenarios
+import server/scenarios { TestClient }
 import ./account { signed_in }
 import ./drafting
 import ./main { play }
-import ./scenes { officer, published, published_with, water_main, water_plan }
+import ./people { id_of }
+import ./scenes {
+  bare_plan, officer, open_water_main, published, published_with, water_main, water_plan,
+}
 
 with scenarios
 
@@ -118,5 +121,47 @@ test "a pasted job with too many lines isn't saved" with test_tabs {
   play(() => {
     (tab, _) = pasted("Pier\t1\teach\n".repeat(301))
     expect tab.screen().contains("A job can have up to 300 different lines.")
+  })
+}
+
+// Returns the editor, and the new draft's id.
+fn copied(by: TestClient, id: Str) -> (BrowserTab, Text) {
+  tab = by.open_tab("/tenders/{id}")
+  tab.click("Copy to a new draft")
+  draft_id = Text(tab.address().split('/').list()[2])
+  (tab, draft_id)
+}
+
+test "a range follows its line into a copy and to the top, and is then the copy's own"
+    with test_tabs {
+  play(() => {
+    (olga, omar) = (officer(), officer("omar"))
+    id = published_with(olga, water_plan())
+    (tab, draft_id) = copied(omar, id)
+    tab.type("Highest 2", "1200")
+    tab.focus("Move line 3")
+    for key in ["space", "up", "up", "space"] { tab.press(key) }
+    tab.click("Save")
+    expect omar.send(Server.drafting.job_to_edit(draft_id)).lines.map(describe) == [
+      "Rock, 10.00, m³, Measured, 5.00 to 40.00",
+      "Mobilization, 1.00, lump sum, Lump sum, no range",
+      "Digging, 1000.00, m³, Measured, 950.00 to 1200.00",
+      "Hydrants, 5.00, each, Counted, no range",
+    ]
+
+    expect olga.send(Server.drafting.job_to_edit(id)) == water_plan()
+  })
+}
+
+test "a copy by an officer who bid has the kinds and no ranges, and another's has both"
+    with test_tabs {
+  play(() => {
+    olga = officer()
+    id = published_with(olga, water_plan())
+    open_water_main(id)
+    signed_in("admin").send(Server.people.set_role(id_of(olga, "Cedar"), :officer))
+    cedar = signed_in("Cedar")
+    expect cedar.send(Server.drafting.job_to_edit(copied(cedar, id).1)) == bare_plan(water_main())
+    expect olga.send(Server.drafting.job_to_edit(copied(olga, id).1)) == water_plan()
   })
 }

@@ -58,9 +58,11 @@ pub fn published(by: TestClient, job: Job = mill_road(), due_in: Duration = 24h)
   id
 }
 
+pub fn bare_plan(job: Job) -> Plan { Plan(job, job.lines.map(_ => none)) }
+
 // Digging may be 950 to 1,100 m³, and rock from 5 m³. Hydrants have no range.
 pub fn water_plan(most_rock: Quantity = 40) -> Plan {
-  var planned = Plan(water_main())
+  var planned = bare_plan(water_main())
   (planned.lines[1].lowest, planned.lines[1].highest) = (950, 1100)
   (planned.lines[2].lowest, planned.lines[2].highest) = (5, most_rock)
   planned
@@ -69,12 +71,12 @@ pub fn water_plan(most_rock: Quantity = 40) -> Plan {
 // Publishes the water main with these ranges, and returns the tender's id.
 pub fn published_with(by: TestClient, planned: Plan) -> Text {
   id = published(by, job: water_main())
-  _ = by.send(Server.drafting.save(id, Edit.of(Plan(water_main()), planned)))
+  _ = by.send(Server.drafting.save(id, Edit.of(bare_plan(water_main()), planned)))
   id
 }
 
 // An edit of a job that has no ranges.
-pub fn correction(was: Job, now: Job) -> Edit<Plan> { Edit.of(Plan(was), Plan(now)) }
+pub fn correction(was: Job, now: Job) -> Edit<Plan> { Edit.of(bare_plan(was), bare_plan(now)) }
 
 // The call with which the builder would seal these prices, having just looked at the tender.
 pub fn sealing(builder: TestClient, id: Str, prices: [Price?]) -> ExportCall<List<Entry>> {

@@ -182,10 +182,6 @@ pub spec fn State.total_of(self, id: Text, builder_id: Text) -> Int? {
   money.cost(lines.map(line => line.quantity), prices.map(price => price else 0))
 }
 
-pub spec fn State.ranges_of(self, id: Text) -> List<Range?> {
-  @ranges.row(id)?.read(private_rows.read_as(id)) else []
-}
-
 pub spec fn State.is_opened(self, id: Text) -> Bool {
   @tenders.row(id)?.stage is some(:opened | :awarded | :rejected)
 }

@@ -12,20 +12,24 @@ import ./form_dialog { FormButtons, FormDialog, ReasonField }
 import ./layout { Field }
 
 pub view OfficerActions(notice: Notice, standings: List<Standing>) {
-  fn copy_to_draft() {
-    id = await Server.drafting.start(notice.job)
-    router.push("/tenders/{id}/edit")
-  }
-
   <div class="row actions">
     if notice.stage is :draft {
       <DraftActions notice={notice}/>
     } else {
-      <button class="ghost" on.click={await copy_to_draft()}>"Copy to a new draft"</button>
+      <CopyButton id={notice.id}/>
     }
     if notice.stage is :bidding { <BiddingActions notice={notice}/> }
     if notice.stage is :opened { <DecisionActions id={notice.id} standings={standings}/> }
   </div>
+}
+
+pub view CopyButton(id: Text) {
+  fn copy_to_draft() {
+    draft_id = await Server.drafting.start_from(id)
+    router.push("/tenders/{draft_id}/edit")
+  }
+
+  <button class="ghost" on.click={await copy_to_draft()}>"Copy to a new draft"</button>
 }
 
 view DraftActions(notice: Notice) {

@@ -17,8 +17,8 @@ pub fn plain_number(cell: Str) -> Text {
   if is_grouped and number.cut('.').1?.has(',') != true { number.replace(",", "") } else { number }
 }
 
-// Adds a line for each row, whose cells are the work, the quantity and the unit, and then perhaps the
-// kind, the lowest and the highest.
+// Adds a line for each row, whose cells are the work, the quantity and the unit, and then perhaps
+// the kind, the lowest and the highest.
 pub fn add_lines(edit lines: Draft<List<PlannedLine>>, pasted: Str) {
   for cells in clipboard_text.read(pasted) {
     if cells.all(cell => cell.is_blank()) { continue }

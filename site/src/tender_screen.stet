@@ -3,6 +3,7 @@ import drafts
 import icons { Icon }
 import locale
 import widgets/relative_time { RelativeTime }
+import ../../src/account
 import ../../src/bidding { OwnBid }
 import ../../src/opening { Standing }
 import ../../src/tenders { Notice }
@@ -11,7 +12,7 @@ import ./deciding { Outcome }
 import ./history_view { HistoryView }
 import ./job_view { JobView }
 import ./layout { Shell }
-import ./officer_actions { OfficerActions }
+import ./officer_actions { CopyButton, OfficerActions }
 import ./own_bid { OwnBidPanel, WaitingPanel }
 import ./stage_badge { StageBadge }
 import ./standings_view { StandingsView }
@@ -20,12 +21,15 @@ view TenderScreen(id: Text, edit tab: Tab = :summary) at "/tenders/{id}" in Shel
   live notice = await Server.tenders.one(id)
   live own = await Server.bidding.mine(id)
   live standings = await Server.opening.standings(id)
+  live is_officer = await Server.account.is_officer()
 
   <title>{@notice.job.title}</title>
   <header>
     <TenderHeading notice={@notice}/>
     if @notice.may_run {
       <OfficerActions notice={@notice} standings={@standings}/>
+    } else if @is_officer {
+      <div class="row actions"><CopyButton id={id}/></div>
     }
   </header>
   if @notice.history.last() is some(last) { <Outcome last={last}/> }
