@@ -36,6 +36,13 @@ export query job_to_edit(officer: Staff, db: State, now: Now, id: Text) -> Plan 
   Plan(tender.job, access.ranges_of(db, user, id))
 }
 
+export query ranges_to_edit(officer: Staff, db: State, now: Now, id: Text) -> Plan {
+  user = User.of_staff(officer)
+  tender = access.tender_to_plan(db, user, id)
+  tender.check_may_plan(now)
+  Plan(tender.job, access.ranges_of(db, user, id))
+}
+
 // Once the job is locked, this can still change its ranges.
 export mutation save(
   officer: Staff,

@@ -1,9 +1,10 @@
 // Plays generated tenders on the server and on a plain model of NOTES.md. The rules about saved
 // data would all hold if the server refused everything, and this is what says that it accepts the
 // rest.
+import calls { Edit }
 import server/scenarios { TestClient, kill, start, wait }
 import ../share/history { Happening, Reason }
-import ../share/job { Estimate, Job, Line }
+import ../share/job { Estimate, Job, Line, Quantity }
 import ../share/money { Money, Price }
 import ../share/stage { Stage }
 import ./bidding { own_prices, take_back }
@@ -11,8 +12,9 @@ import ./drafting
 import ./main { play }
 import ./opening
 import ./people { invited }
+import ./plan { Plan }
 import ./running
-import ./scenes { correction, officer, published, seal }
+import ./scenes { bare_plan, officer, published, seal }
 import ./tenders
 
 type Firm = ann | bo | cy
@@ -20,10 +22,14 @@ type Firm = ann | bo | cy
 // There are few prices, so that bids often tie.
 type Cents = Int where 0 <= it <= 3
 
+// The top of the first line's range, which starts at nothing.
+type Top = Int where 1 <= it <= 4
+
 type Step =
   | seal(Firm, Cents?, Cents)
   | withdraw(Firm)
   | correct
+  | set_range(Top?)
   | extend
   | cancel
   | award(Firm, has_reason: Bool)
@@ -36,6 +42,7 @@ type Steps = List<Step> where it.size <= 10
 // The job has a line of some and a half units, and a line of one.
 data Model {
   whole_units: Int = 1,
+  top: Top? = none,
   hours_left: Int = 3,
   stage: Stage = :bidding,
   is_locked: Bool = false,
@@ -54,6 +61,16 @@ fn Model.job(self) -> Job {
   }
 }
 
+fn Model.plan(self) -> Plan {
+  var planned = bare_plan(@job())
+  if @top is some(top) {
+    planned.lines[0].lowest = 0
+    planned.lines[0].highest = Quantity(job.Hundredths.units(top * 100))
+  }
+
+  planned
+}
+
 fn Model.total(self, firm: Firm) -> Int? {
   (some(first), second) = try @bids.get(firm) else return none
   @whole_units * first + (first + 1) / 2 + second
@@ -64,10 +81,13 @@ fn Model.place(self, firm: Firm) -> Int? {
   1 + Firm.all.count(other => @total(other) is some(less) and less < total)
 }
 
+fn is_under(whole_units: Int, top: Top?) -> Bool { top.map(most => whole_units < most) else true }
+
 fn Model.allows(self, step: Step) -> Bool {
   match step {
     :seal(_, _, _) | :withdraw(_) | :extend | :cancel => @stage is :bidding
-    :correct => @stage is :bidding and not @is_locked
+    :correct => @stage is :bidding and not @is_locked and is_under(@whole_units + 1, @top)
+    :set_range(top) => @stage is :bidding and is_under(@whole_units, top)
     :award(firm, has_reason) =>
       @stage is :opened and @place(firm) is some(place) and (place == 1 or has_reason)
     :reject => @stage is :opened
@@ -86,6 +106,7 @@ fn Model.apply(edit self, step: Step) {
       @whole_units += 1
       @history.push("corrected")
     }
+    :set_range(top) => @top = top
     :extend => {
       @hours_left += 1
       @history.push("extended")
@@ -118,8 +139,12 @@ fn Town.take_step(self, step: Step, model: Model) {
     :seal(firm, first, second) => seal(@firms[Int(firm)].0, @id, [price(first), price(second)])
     :withdraw(firm) => take_back(@firms[Int(firm)].0, @id)
     :correct => {
-      corrected = Model { ..model, whole_units: model.whole_units + 1 }.job()
-      _ = @olga.send(Server.drafting.save(@id, correction(model.job(), corrected)))
+      corrected = Model { ..model, whole_units: model.whole_units + 1 }.plan()
+      _ = @olga.send(Server.drafting.save(@id, Edit.of(model.plan(), corrected)))
+    }
+    :set_range(top) => {
+      changed = Model { ..model, top }.plan()
+      _ = @olga.send(Server.drafting.save(@id, Edit.of(model.plan(), changed)))
     }
     :extend => {
       deadline = @olga.send(Server.tenders.one(@id)).deadline else panic("it's published")

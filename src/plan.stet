@@ -1,6 +1,7 @@
 // A job with its ranges, as an officer's forms have it. They're saved apart, so that a builder is
 // only ever sent the job.
 import calls
+import fields
 import ../share/job { Estimate, Job, Kind, Line, Lines, Quantity, Scope, Title, Unit, Work }
 import ../share/ranges { Range }
 
@@ -13,6 +14,8 @@ pub data PlannedLine {
   lowest: Quantity? = none,
   highest: Quantity? = none,
 }
+
+pub PlannedLine is fields.Fields
 
 pub data Plan { title: Title, scope: Scope = "", lines: List<PlannedLine> = [] }
 

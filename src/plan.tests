@@ -1,13 +1,16 @@
 import calls { Edit, ExportCall }
 import test_tabs { BrowserTab, css }
-import server/scenarios { TestClient }
-import ./account { signed_in }
+import server/scenarios { TestClient, kill, start, wait }
+import ./account { joined, signed_in }
 import ./drafting
 import ./main { play }
-import ./people { id_of }
+import ./people { id_of, invited }
+import ./running
 import ./scenes {
-  bare_plan, officer, open_water_main, published, published_with, water_main, water_plan,
+  bare_plan, officer, open_water_main, published, published_with, seal, water_main, water_plan,
+  widening,
 }
+import ./tenders
 
 with scenarios
 
@@ -163,5 +166,69 @@ test "a copy by an officer who bid has the kinds and no ranges, and another's ha
     cedar = signed_in("Cedar")
     expect cedar.send(Server.drafting.job_to_edit(copied(cedar, id).1)) == bare_plan(water_main())
     expect olga.send(Server.drafting.job_to_edit(copied(olga, id).1)) == water_plan()
+  })
+}
+
+// ## Once the job is locked
+
+test "a range changes under a sealed bid and an open form, and neither builder is sent a thing"
+    with test_tabs {
+  play(() => {
+    (olga, ash) = (officer(), joined("Ash"))
+    id = published_with(olga, water_plan(12))
+    seal(ash, id, [9000, 10, 300, 2400])
+    (ashs, birchs) = (ash.open_tab("/tenders/{id}"), joined("Birch").open_tab("/tenders/{id}/bid"))
+    for at, price in ["5,000.00", "19.50", "100", "1950"] { birchs.type("Price {at + 1}", price) }
+    wait(3s)
+    sent = (ashs.received_text(), birchs.received_text(), ash.send(Server.tenders.one(id)))
+
+    var recounted = water_plan(12)
+    recounted.lines[2].kind = :counted
+    expect olga.send(Server.drafting.save(id, Edit.of(water_plan(12), recounted))) fails e
+      and e.message.contains("locked")
+    tab = olga.open_tab("/tenders/{id}")
+    tab.click("Change ranges")
+    expect not tab.is_visible("Highest 1")
+    tab.type("Highest 3", "9")
+    tab.click("Save")
+    expect tab.texts(css(".field-error")) == ["This can't be below the estimate."]
+    tab.type("Highest 3", "40")
+    tab.click("Save")
+    wait(3s)
+    expect sent == (ashs.received_text(), birchs.received_text(), ash.send(Server.tenders.one(id)))
+
+    birchs.click("Seal my bid")
+    expect birchs.is_visible("Your bid is $35,250.00")
+    kill()
+    start([])
+    expect olga.send(Server.drafting.ranges_to_edit(id)) == water_plan(40)
+  })
+}
+
+test "from the deadline or a cancellation on, not even an admin changes a range" {
+  play(() => {
+    (admin, is_canceled) = (signed_in("admin"), each(false, true))
+    id = published_with(admin, water_plan(12))
+    if is_canceled { admin.send(Server.running.cancel(id, "No grant")) } else { wait(24h) }
+    refusal = if is_canceled {
+      "This tender has been canceled."
+    } else {
+      "The deadline has passed."
+    }
+
+    expect admin.send(widening(id)) fails e and e.message == refusal
+    expect admin.send(Server.drafting.ranges_to_edit(id)) fails e and e.message == refusal
+  })
+}
+
+test "an officer who has changed a range can't become a builder and bid" {
+  play(() => {
+    (admin, (omar, omar_id)) = (signed_in("admin"), invited("omar", :officer))
+    id = published_with(admin, water_plan(12))
+    seal(joined("Ash"), id, [9000, 10, 300, 2400])
+    _ = omar.send(widening(id))
+    admin.send(Server.people.set_role(omar_id, :builder))
+    admin.send(Server.people.approve(omar_id))
+    expect seal(omar, id, [1, 2, 3, 4]) fails e and e.message.contains("has run this tender")
   })
 }

@@ -75,6 +75,11 @@ pub fn published_with(by: TestClient, planned: Plan) -> Text {
   id
 }
 
+// The call that raises the top of rock's range from 12 to 40.
+pub fn widening(id: Str) -> ExportCall<Plan> {
+  Server.drafting.save(id, Edit.of(water_plan(12), water_plan(40)))
+}
+
 // An edit of a job that has no ranges.
 pub fn correction(was: Job, now: Job) -> Edit<Plan> { Edit.of(bare_plan(was), bare_plan(now)) }
 

@@ -7,6 +7,7 @@ import ./edit_screen
 import ./layout { Layout }
 import ./list_screen
 import ./people_screen
+import ./ranges_screen
 import ./reset_screens
 import ./sign_in { Welcome }
 import ./tender_screen

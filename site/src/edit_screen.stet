@@ -10,6 +10,7 @@ import ../../src/plan { PlannedLine }
 import ./form_dialog { FormButtons, FormDialog }
 import ./layout { Field, Shell }
 import ./pasting
+import ./ranges_screen { RangeEnd, RangeHint }
 
 const usual_units: List<Text> = ["m", "m²", "m³", "t", "kg", "each", "hour", "day", "lump sum"]
 
@@ -154,7 +155,8 @@ view LineFields(number: Int, edit line: Draft<PlannedLine>, on.remove) {
         for kind in Kind.all { <option value={kind.name}>{kind.label}</option> }
       </select>
     </div>
-    <RangeFields number={number} line={edit @line}/>
+    <div><RangeEnd name="Lowest" number={number} value={edit @line.lowest}/></div>
+    <div><RangeEnd name="Highest" number={number} value={edit @line.highest}/></div>
     <button
       type="button"
       class="ghost icon"
@@ -163,32 +165,5 @@ view LineFields(number: Int, edit line: Draft<PlannedLine>, on.remove) {
     >
       <Icon name={icons.x}/>
     </button>
-  </div>
-}
-
-view RangeHint() {
-  <p class="muted prose">
-    "A measured or counted line can have a lowest and a highest likely quantity, which builders never see. If you leave both blank, 25% either side is assumed."
-  </p>
-}
-
-view RangeFields(number: Int, edit line: Draft<PlannedLine>) {
-  <div>
-    <input
-      class="figure"
-      aria-label="Lowest {number}"
-      placeholder="Lowest"
-      inputmode="decimal"
-      value={edit @line.lowest}
-    />
-  </div>
-  <div>
-    <input
-      class="figure"
-      aria-label="Highest {number}"
-      placeholder="Highest"
-      inputmode="decimal"
-      value={edit @line.highest}
-    />
   </div>
 }

@@ -67,6 +67,7 @@ view BiddingActions(notice: Notice) {
   if notice.may_edit {
     <a class="button" href="/tenders/{notice.id}/edit">"Edit"</a>
   }
+  <a class="button" href="/tenders/{notice.id}/ranges">"Change ranges"</a>
   <button on.click={@is_extending = true}>"Extend deadline"</button>
   if @is_extending {
     <FormDialog title="Give builders more time" on.close={@is_extending = false}>

@@ -50,7 +50,7 @@ view TenderScreen(id: Text, edit tab: Tab = :summary) at "/tenders/{id}" in Shel
 
 // Nothing else links to a form once it can't be sent.
 view UnsavedLinks(id: Text) {
-  for screen in ["bid", "edit"] key screen {
+  for screen in ["bid", "edit", "ranges"] key screen {
     if drafts.on_other_screens().any(draft => draft.path == "/tenders/{id}/{screen}") {
       <p><a href="/tenders/{id}/{screen}">"See what you typed and didn't save"</a></p>
     }

@@ -1,0 +1,89 @@
+// Where an officer changes a tender's ranges, which they can still do once its job is locked.
+import drafts
+import editing { Draft }
+import router
+import ../../share/job { Quantity }
+import ../../src/drafting
+import ./figures
+import ./layout { Shell }
+import ./plain_table { PlainTable, numbers, words }
+
+view RangesScreen(id: Text) at "/tenders/{id}/ranges" in Shell {
+  live plan = await Server.drafting.ranges_to_edit(id)
+  var draft = Draft.of(@plan)
+  live columns = [
+    words("work", "Work"),
+    words("kind", "Kind"),
+    numbers("estimate", "Estimated quantity"),
+    numbers("lowest", "Lowest likely"),
+    numbers("highest", "Highest likely"),
+  ]
+
+  live ids = @draft.lines.map(line => line.id.value() else 0)
+
+  <title>"Ranges for {@plan.title}"</title>
+  <hgroup>
+    <h1>"Likely ranges for {@plan.title}"</h1>
+    <p>"You can change these until the deadline. After that they're fixed."</p>
+  </hgroup>
+  <form
+    class="wide-form"
+    edits={edit @draft}
+    key={id}
+    on.submit={
+      await Server.drafting.save(id, form)
+      router.push("/tenders/{id}")
+    }
+  >
+    <RangeHint/>
+    <PlainTable rows={@plan.lines} id_of={line => "{line.id}"} columns={@columns} label="Ranges">
+      view cell(line, field) {
+        at = @ids.find(line.id) else return
+        match field {
+          "work" => <span class="line-name">
+            <span class="line-number">"{at + 1} "</span>{line.work}
+          </span>
+          "kind" => "{line.kind.label}"
+          "estimate" => "{figures.measure(line.quantity, line.unit)}"
+          _ if line.kind is :lump_sum => "–"
+          "lowest" => <div class="entry">
+            <RangeEnd name="Lowest" number={at + 1} value={edit @draft.lines[at].lowest}/>
+          </div>
+          else => <div class="entry">
+            <RangeEnd name="Highest" number={at + 1} value={edit @draft.lines[at].highest}/>
+          </div>
+        }
+      }
+    </PlainTable>
+    <drafts.Autosave name="ranges"/>
+    <footer>
+      <button
+        type="button"
+        on.click={
+          form.reset()
+          router.push("/tenders/{id}")
+        }
+      >
+        "Cancel"
+      </button>
+      <button class="primary">"Save"</button>
+    </footer>
+  </form>
+}
+
+pub view RangeHint() {
+  <p class="muted prose">
+    "A measured or counted line can have a lowest and a highest likely quantity, which builders never see. If you leave both blank, 25% either side is assumed."
+  </p>
+}
+
+pub view RangeEnd(name: Str, number: Int, edit value: Draft<Quantity?>) {
+  <input
+    class="figure"
+    aria-label="{name} {number}"
+    placeholder={name}
+    inputmode="decimal"
+    autocomplete="off"
+    value={edit @value}
+  />
+}
