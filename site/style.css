@@ -95,7 +95,7 @@ form .prose { margin: 0 }
 .analysis > header { display: flex; flex-wrap: wrap; align-items: end; justify-content: space-between; gap: 0.75rem 2rem }
 label.inline { display: flex; align-items: center; gap: 0.5rem; white-space: nowrap }
 label.inline select { width: auto }
-.line-name small { display: block }
+.line-name small, td .likely small { display: block }
 .prices tbody :is(td, th):first-child { min-width: min(14rem, 38vw) }
 .prices thead th { padding-block: 0.4rem; vertical-align: bottom; white-space: normal; color: var(--foreground) }
 @media screen { .prices > * { max-height: 80dvh } }  /* The names then stay in view. */

@@ -1,13 +1,17 @@
 // What an officer is shown about the quantities. The figures here were worked out by hand.
+import calls { Edit }
 import test_tabs { BrowserTab, css }
 import server/scenarios { wait }
 import ../share/job { Job }
 import ../share/money { Price }
 import ./account { joined }
+import ./drafting
 import ./main { play }
 import ./people { invited }
+import ./plan { Plan }
 import ./scenes {
-  mill_road, officer, open_water_main, opened, published, seal, table_rows, water_main,
+  bare_plan, mill_road, officer, open_water_main, opened, published, published_with, seal,
+  table_rows, water_plan,
 }
 
 with scenarios, test_tabs
@@ -15,6 +19,13 @@ with scenarios, test_tabs
 fn open_mill_road() -> BrowserTab {
   olga = officer()
   olga.open_tab("/tenders/{opened(olga)}")
+}
+
+pub fn open_water_plan(planned: Plan = water_plan()) -> BrowserTab {
+  olga = officer()
+  id = published_with(olga, planned)
+  open_water_main(id)
+  olga.open_tab("/tenders/{id}")
 }
 
 fn verdict(tab: BrowserTab) -> List<Text> { tab.texts(css(".verdict h2, .verdict p")) }
@@ -33,10 +44,10 @@ test "the officer is told which line would tip the result first, and sees every 
     // At 157.48 m of pipe, rounding to the cent leaves Ash and Birch equal.
     tab.click("See every line")
     expect table_rows(tab, ".tipping") == [
-      "1 Digging in soil 1,200 m³ | 1,083.78 m³ 9.7% less Birch is cheapest |  | No tipping point",
-      "2 Digging in rock 80 m³ | No tipping point |  | 86.84 m³ 8.6% more Birch is cheapest",
-      "3 Concrete pipe 340.5 m | 157.47 m 53.8% less Birch is cheapest |  | 2,238.1 m 557.3% more Cedar is cheapest",
-      "4 Manholes 6 each | No tipping point |  | No tipping point",
+      "1 Digging in soil 1,200 m³ | 900 to 1,500 m³ assumed | 1,083.78 m³ 9.7% less Birch is cheapest |  | No tipping point",
+      "2 Digging in rock 80 m³ | 60 to 100 m³ assumed | No tipping point |  | 86.84 m³ 8.6% more Birch is cheapest",
+      "3 Concrete pipe 340.5 m | 255.38 to 425.62 m assumed | 157.47 m 53.8% less Birch is cheapest |  | 2,238.1 m 557.3% more Cedar is cheapest",
+      "4 Manholes 6 each | 4.5 to 7.5 each assumed | No tipping point |  | No tipping point",
     ]
 
     expect tab.texts(css(".point .warning")) == ["9.7% less", "8.6% more"]
@@ -71,6 +82,9 @@ test "a line that tips both ways is charted round its nearer point" {
   play(() => {
     olga = officer()
     id = published(olga)
+    var narrow = bare_plan(mill_road())
+    (narrow.lines[0].lowest, narrow.lines[0].highest) = (1150, 1250)
+    _ = olga.send(Server.drafting.save(id, Edit.of(bare_plan(mill_road()), narrow)))
     seal(joined("Ann"), id, [10, 0, 0, 100])
     seal(joined("Bo"), id, [9, 0, 0, 310])  // $60 more, and cheapest from 1,260.01 m³ of soil
     seal(joined("Cy"), id, [11, 0, 0, 0])   // $600 more, and cheapest at 599.99 m³
@@ -84,14 +98,30 @@ test "a line that tips both ways is charted round its nearer point" {
 
 test "hydrants tip and are charted at whole numbers, and a lump sum has no point or chart" {
   play(() => {
-    olga = officer()
-    id = published(olga, job: water_main())
-    open_water_main(id)
-    tab = olga.open_tab("/tenders/{id}?tab=tipping")
+    tab = open_water_plan()
+    tab.click("Tipping points")
     expect tab.texts(css(".point b")) == ["868.42 m³", "16.26 m³", "8 each"]
     tab.click("Chart line 4")
     expect tab.texts(css(".ends span")) == ["0 each", "14 each"]
     expect not tab.is_visible("Chart line 1")
+  })
+}
+
+test "the tables and the chart show each range, and only a point inside one is a warning" {
+  play(() => {
+    tab = open_water_plan()
+    shown: List<Text> = ["Always 1", "950 to 1,100 m³", "5 to 40 m³", "4 to 6 each assumed"]
+    expect tab.texts(css(".lines tbody tr > :last-child")) == shown
+    tab.click("Tipping points")
+    expect tab.texts(css(".tipping tbody tr > :nth-child(2)")) == shown
+    expect tab.texts(css(".point .warning")) == ["62.6% more"]
+    expect tab.texts(css(".crossing:not(.warning)")) == ["Birch at 868.42 m³"]
+
+    tab.click("Chart line 3")
+    expect tab.texts(css(".crossing.warning")) == ["Birch at 16.26 m³"]
+    expect tab.texts(css(".ends span, .band-key")) == ["0 m³", "40 m³", "Likely range: 5 to 40 m³"]
+    band = tab.attribute(css(".band"), "style") else ""
+    expect band.contains("left: 12.5%") and band.contains("right: 0")
   })
 }
 
@@ -213,10 +243,8 @@ test "changes of 5%, which are each safe, tip the result together" {
 
 test "what if keeps a lump sum at 1, and hydrants at whole numbers" {
   play(() => {
-    olga = officer()
-    id = published(olga, job: water_main())
-    open_water_main(id)
-    tab = olga.open_tab("/tenders/{id}?tab=what_if")
+    tab = open_water_plan()
+    tab.click("What if")
     expect tab.count(css(".what-if tbody tr:first-child input")) == 0
     tab.type("Real quantity 4", "5.5")
     expect tried_ranking(tab) == ["Check line 4", "Enter a whole number up to 20,000,000."]

@@ -30,8 +30,10 @@ test "an officer starts a tender, lists its lines, and deletes it" with test_tab
     expect tab.is_visible("Enter a quantity above 0, up to 10,000,000.")
     tab.type("Quantity 2", "48")
     tab.click("Save")
-    expect table_rows(tab, ".lines")
-      == ["1 Slates | Measured | 1,250.5 m²", "2 Gutters | Measured | 48 m"]
+    expect table_rows(tab, ".lines") == [
+      "1 Slates | Measured | 1,250.5 m² | 937.88 to 1,563.12 m² assumed",
+      "2 Gutters | Measured | 48 m | 36 to 60 m assumed",
+    ]
 
     tab.click("Delete")
     tab.click("Delete it")
@@ -50,8 +52,10 @@ test "lines are pasted from a spreadsheet, and one that doesn't fit is pointed o
     expect tab.count(css(".field-error")) == 1 and tab.value("Quantity 2") == "some"
     tab.type("Quantity 2", "48")
     tab.click("Save")
-    expect table_rows(tab, ".lines")
-      == ["1 Slates | Measured | 1,250.5 m²", "2 Gutters | Measured | 48 m"]
+    expect table_rows(tab, ".lines") == [
+      "1 Slates | Measured | 1,250.5 m² | 937.88 to 1,563.12 m² assumed",
+      "2 Gutters | Measured | 48 m | 36 to 60 m assumed",
+    ]
   })
 }
 

@@ -182,6 +182,16 @@ fn Town.check(self, model: Model) {
   expect notice.bid_count == model.bids.size
   expect notice.history.map(event => describe(event.what)) == model.history
 
+  stone = copy (@olga.send(Server.tenders.likely_ranges(@id)) else panic("she runs it"))[0]
+  estimate = model.whole_units * 100 + 50
+  expect stone.is_assumed == (model.top is none)
+  expect (stone.span.lowest.units, stone.span.highest.units)
+    == if model.top is some(top) {
+      (0, top * 100)
+    } else {
+      (estimate - estimate / 4, estimate + estimate / 4)
+    }
+
   standings = @firms[0].0.send(Server.opening.standings(@id))
   is_opened = model.history.has("opened")
   expect standings.size == if is_opened { model.bids.size } else { 0 }

@@ -182,6 +182,11 @@ pub spec fn State.total_of(self, id: Text, builder_id: Text) -> Int? {
   money.cost(lines.map(line => line.quantity), prices.map(price => price else 0))
 }
 
+// The range that's saved for the line at that position, whoever may see it.
+pub spec fn State.range_of(self, id: Text, at: Int) -> Range? {
+  try (try (try @ranges.row(id)).read(private_rows.read_as(id))).get(at)
+}
+
 pub spec fn State.is_opened(self, id: Text) -> Bool {
   @tenders.row(id)?.stage is some(:opened | :awarded | :rejected)
 }

@@ -3,6 +3,7 @@ import fields
 import server/backend { User }
 import ../share/history { Event }
 import ../share/job { Job }
+import ../share/ranges { Likely }
 import ../share/stage { Stage }
 import ./access
 import ./roles { Role }
@@ -78,4 +79,21 @@ export query one(user: User, db: State, id: Text) -> Notice {
     may_bid: tender.stage is :bidding and access.may_bid(user, tender),
     needs_approval: access.needs_approval(db, user),
   }
+}
+
+// Gives each line's range, or none to anyone who may not run the tender.
+export query likely_ranges(user: User, db: State, id: Text) -> List<Likely>? {
+  claim if succeeds { (result is not none) == db.is_overseen_by(user, id) }
+  claim if succeeds and result is some(found) {
+    db.tenders.row(id) is some(saved)
+      and found.size == saved.job.lines.size
+      and every at in 0..found.size {
+        found[at].stands_for(saved.job.lines[at], db.range_of(id, at))
+      }
+  }
+
+  lines = access.tender(db, user, id).job.lines
+  if not access.may_run(db, user, id) { return none }
+  given = access.ranges_of(db, user, id)
+  List.filled_by(lines.size, at => ranges.likely(lines[at], given[at]))
 }

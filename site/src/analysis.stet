@@ -4,6 +4,7 @@ import icons { Icon }
 import widgets/tabs
 import ../../share/flags { Percent }
 import ../../share/job { Job }
+import ../../share/ranges { Likely }
 import ../../share/ranking { Offer }
 import ../../src/opening { Standing }
 import ./firm_names
@@ -22,7 +23,14 @@ pub table Tab | label: Str {
 }
 
 // `children` is what builders see too.
-pub view Analysis(id: Text, job: Job, standings: List<Standing>, edit tab: Tab, children: view()) {
+pub view Analysis(
+  id: Text,
+  job: Job,
+  likely: List<Likely>,
+  standings: List<Standing>,
+  edit tab: Tab,
+  children: view(),
+) {
   live offers = Server.opening.unit_prices(id)
 
   <tabs.Tabs
@@ -36,13 +44,18 @@ pub view Analysis(id: Text, job: Job, standings: List<Standing>, edit tab: Tab, 
   </tabs.Tabs>
   <tabs.Panel id="analysis" class="stack analysis">
     if @offers is some(offers) {
-      <Findings job={job} offers={firm_names.told_apart(offers, standings)} tab={edit @tab}/>
+      <Findings
+        job={job}
+        likely={likely}
+        offers={firm_names.told_apart(offers, standings)}
+        tab={edit @tab}
+      />
     }
     if @tab is :summary { children() }
   </tabs.Panel>
 }
 
-view Findings(job: Job, offers: List<Offer>, edit tab: Tab) {
+view Findings(job: Job, likely: List<Likely>, offers: List<Offer>, edit tab: Tab) {
   live ranked = ranking.rank(job.quantities(), offers)
   live lines = margins.of(job, @ranked)
   var tolerance: Percent = 25
@@ -63,7 +76,7 @@ view Findings(job: Job, offers: List<Offer>, edit tab: Tab) {
     :tipping | :what_if if @ranked.size < 2 => <p class="empty">
       "It takes two complete bids to compare."
     </p>
-    :tipping => <TippingView ranking={@ranked} lines={@lines}/>
+    :tipping => <TippingView ranking={@ranked} lines={@lines} likely={likely}/>
     :what_if => <WhatIfView job={job} offers={offers} estimated={@ranked}/>
     :prices => <PricesView job={job} offers={offers} ranking={@ranked} tolerance={edit @tolerance}>
       <button on.click={download()}><Icon name={icons.download}/>"Download as CSV"</button>

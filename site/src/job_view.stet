@@ -1,7 +1,9 @@
 // A job's description and its lines.
 import fields
+import locale
 import ../../share/job { Job, Line }
 import ../../share/money { Price }
+import ../../share/ranges { Likely }
 import ./figures { dollars }
 import ./plain_table { PlainTable, numbers, words }
 
@@ -28,8 +30,19 @@ pub fn PlacedLine.id(self) -> Text { "{@line.id}" }
 
 pub fn PlacedLine.estimate(self) -> Text { figures.measure(@line.quantity, @line.unit) }
 
-// `own_prices` is for a builder who has bid.
-pub view JobView(job: Job, own_prices: List<Price?>?) {
+pub view LikelyRange(likely: Likely, unit: Str) {
+  if likely.span.kind is :lump_sum {
+    <span class="muted">"Always 1"</span>
+  } else {
+    <span class="likely">
+      "{locale.number(likely.span.lowest)} to {figures.measure(likely.span.highest, unit)}"
+      if likely.is_assumed { " " <small class="muted">"assumed"</small> }
+    </span>
+  }
+}
+
+// `own_prices` is for a builder who has bid, and `likely` for an officer who hasn't.
+pub view JobView(job: Job, own_prices: List<Price?>?, likely: List<Likely>?) {
   <h2>"The job"</h2>
   if not job.scope.is_blank() { <p class="prose">{job.scope}</p> }
   if job.lines.is_empty() {
@@ -45,30 +58,34 @@ pub view JobView(job: Job, own_prices: List<Price?>?) {
       }
     </PricedLines>
   } else {
-    <BareLines job={job}/>
+    <BareLines job={job} likely={likely}/>
   }
 }
 
-view BareLines(job: Job) {
+view BareLines(job: Job, likely: List<Likely>?) {
   live columns = [
     words("work", "Work"),
     words("kind", "Kind"),
     numbers("estimate", "Estimated quantity"),
+    numbers("range", "Likely range"),
   ]
 
   <PlainTable
     rows={placed(job.lines)}
     id_of={row => row.id()}
-    columns={@columns}
+    columns={if likely is none { @columns[..3] } else { @columns }}
     label="Lines"
-    cards={false}
+    cards={likely is not none}
     class="lines"
   >
     view cell(row, field) {
       match field {
         "work" => <LineName row={row}/>
         "kind" => "{row.line.kind.label}"
-        else => "{row.estimate()}"
+        "estimate" => "{row.estimate()}"
+        else => if likely?.first_where(it => it.line_id == row.line.id) is some(found) {
+          <LikelyRange likely={found} unit={row.line.unit}/>
+        }
       }
     }
   </PlainTable>

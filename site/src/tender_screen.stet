@@ -3,6 +3,7 @@ import drafts
 import icons { Icon }
 import locale
 import widgets/relative_time { RelativeTime }
+import ../../share/ranges { Likely }
 import ../../src/account
 import ../../src/bidding { OwnBid }
 import ../../src/opening { Standing }
@@ -21,6 +22,7 @@ view TenderScreen(id: Text, edit tab: Tab = :summary) at "/tenders/{id}" in Shel
   live notice = await Server.tenders.one(id)
   live own = await Server.bidding.mine(id)
   live standings = await Server.opening.standings(id)
+  live likely = await Server.tenders.likely_ranges(id)
   live is_officer = await Server.account.is_officer()
 
   <title>{@notice.job.title}</title>
@@ -39,12 +41,12 @@ view TenderScreen(id: Text, edit tab: Tab = :summary) at "/tenders/{id}" in Shel
     <WaitingPanel notice={@notice}/>
     <OwnBidPanel notice={@notice} own={@own}/>
   }
-  if @notice.may_run and not @standings.is_empty() {
-    <Analysis id={id} job={@notice.job} standings={@standings} tab={edit @tab}>
-      <Record notice={@notice} own={@own} standings={@standings}/>
+  if @likely is some(likely) and not @standings.is_empty() {
+    <Analysis id={id} job={@notice.job} likely={likely} standings={@standings} tab={edit @tab}>
+      <Record notice={@notice} own={@own} likely={@likely} standings={@standings}/>
     </Analysis>
   } else {
-    <Record notice={@notice} own={@own} standings={@standings}/>
+    <Record notice={@notice} own={@own} likely={@likely} standings={@standings}/>
   }
 }
 
@@ -58,12 +60,14 @@ view UnsavedLinks(id: Text) {
 }
 
 // The part that everyone sees.
-view Record(notice: Notice, own: OwnBid, standings: List<Standing>) {
+view Record(notice: Notice, own: OwnBid, likely: List<Likely>?, standings: List<Standing>) {
   live own_prices = own.sealed_at.map(_ => own_bid.prices_for(notice.job, own.entries))
 
   if notice.stage.is_opened() { <section><StandingsView standings={standings}/></section> }
   <div class="columns">
-    <section class="wide"><JobView job={notice.job} own_prices={@own_prices}/></section>
+    <section class="wide">
+      <JobView job={notice.job} own_prices={@own_prices} likely={likely}/>
+    </section>
     <section><HistoryView history={notice.history}/></section>
   </div>
 }

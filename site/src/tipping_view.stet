@@ -2,19 +2,21 @@
 import locale
 import extra/data_table
 import ../../share/job { largest_quantity }
+import ../../share/ranges { Likely }
 import ../../share/ranking { Ranked }
 import ../../share/tipping { Tipping }
 import ./chart_view { ChartView }
 import ./figures
-import ./job_view { LineName }
+import ./job_view { LikelyRange, LineName }
 import ./plain_table { PlainTable, words }
 import ./margins { Margin }
 
-pub view TippingView(ranking: List<Ranked>, lines: List<Margin>) {
+pub view TippingView(ranking: List<Ranked>, lines: List<Margin>, likely: List<Likely>) {
   var chosen = first_to_chart(lines)
   live leader = ranking.first()?.builder.name else ""
   live columns = [
     words("work", "Work"),
+    words("likely", "Likely range"),
     words("down", "If it falls to"),
     data_table.column("range", "Safe range", cell_class: "wide-only", has_data: false),
     words("up", "If it rises to"),
@@ -24,12 +26,12 @@ pub view TippingView(ranking: List<Ranked>, lines: List<Margin>) {
     <hgroup>
       <h2>"Where another builder becomes cheapest"</h2>
       <p>
-        "Each line is changed by itself, to any quantity up to {locale.number(largest_quantity)}. Choose one to chart it."
+        "Each line is changed by itself, to any quantity up to {locale.number(largest_quantity)}. A point that's inside its likely range is a warning. Choose a line to chart it."
       </p>
     </hgroup>
   </header>
   if @chosen is some(at) and lines.get(at) is some(margin) {
-    <ChartView margin={margin} ranking={ranking}/>
+    <ChartView margin={margin} likely={likely[at]} ranking={ranking}/>
   }
   <PlainTable
     rows={lines}
@@ -52,8 +54,9 @@ pub view TippingView(ranking: List<Ranked>, lines: List<Margin>) {
         >
           <LineName row={margin.row} shows_estimate/>
         </button>
-        "down" => <Point margin={margin} point={margin.down}/>
-        "up" => <Point margin={margin} point={margin.up}/>
+        "likely" => <LikelyRange likely={likely[margin.row.at]} unit={margin.row.line.unit}/>
+        "down" => <Point margin={margin} likely={likely[margin.row.at]} point={margin.down}/>
+        "up" => <Point margin={margin} likely={likely[margin.row.at]} point={margin.up}/>
         else => if margin.row.line.kind is not :lump_sum { <SafeRange margin={margin}/> }
       }
     }
@@ -69,11 +72,13 @@ fn first_to_chart(lines: [Margin]) -> Size? {
   lines.first_where(margin => margin.row.line.kind is not :lump_sum)?.row.at
 }
 
-view Point(margin: Margin, point: Tipping?) {
+view Point(margin: Margin, likely: Likely, point: Tipping?) {
   if point is some(found) {
     <span class="point">
       <b>"{figures.measure(found.quantity, margin.row.line.unit)} "</b>
-      <span class="badge" class.warning={margin.is_likely(found)}>"{margin.describe(found)} "</span>
+      <span class="badge" class.warning={likely.span.has(found.quantity)}>
+        "{margin.describe(found)} "
+      </span>
       <small class="muted">"{found.builder.name} is cheapest"</small>
     </span>
   } else {
