@@ -55,6 +55,7 @@ h1 { overflow-wrap: anywhere }
 .form-dialog { width: 30rem }
 .form-dialog > h2 { margin-block-end: 0.75rem }
 .choices label { overflow-wrap: anywhere }
+.choices small { display: block }
 .history { display: grid; gap: 0.9rem; padding: 0; list-style: none }
 .history li { padding-inline-start: 0.9rem; border-inline-start: 2px solid var(--border); overflow-wrap: anywhere }
 .history li:first-child { border-color: var(--primary) }

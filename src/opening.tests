@@ -49,7 +49,8 @@ test "an officer sees the unit prices side by side, with the odd ones flagged" w
   play(() => {
     olga = officer()
     tab = olga.open_tab("/tenders/{opened(olga)}")
-    expect table_rows(tab, ".standings")[0] == "1 Ash Ash@example.com | $93,536.00 | –"
+    expect table_rows(tab, ".standings")[0]
+      == "1 Ash Ash@example.com | $93,536.00 | – | $5,928.34 Safest"
     tab.click("Unit prices")
     expect tab.texts(css(".prices thead th")) == ["Work", "Ash", "Birch", "Cedar", "Dale", "Elm"]
     expect table_rows(tab, ".prices") == [

@@ -140,12 +140,12 @@ test "passing over the cheapest bid takes a reason, which the builders see" with
     tab = olga.open_tab("/tenders/{id}")
     tab.click("Award the job")
     expect tab.texts(css(".choices label")) == [
-      "Ash (Ash@example.com), $93,536.00",
-      "Birch (Birch@example.com), $94,698.18",
-      "Cedar (Cedar@example.com), $97,520.95",
-      "Dale (Dale@example.com), $106,405.50",
+      "Ash (Ash@example.com), $93,536.00 Risk $5,928.34 Safest",
+      "Birch (Birch@example.com), $94,698.18 Risk $8,252.69",
+      "Cedar (Cedar@example.com), $97,520.95 Risk $11,538.70",
+      "Dale (Dale@example.com), $106,405.50 Risk $22,486.78",
     ]
-    tab.click("Birch (Birch@example.com), $94,698.18")
+    tab.click("Birch (Birch@example.com), $94,698.18 Risk $8,252.69")
     tab.click("Make the final award")
     expect tab.is_visible("Say why the cheapest bid is being passed over.")
     tab.type(css("textarea"), "The survey found more rock.")
@@ -166,8 +166,10 @@ test "an officer can tell two firms of one name apart when awarding" with test_t
     wait(25h)
     tab = olga.open_tab("/tenders/{id}")
     tab.click("Award the job")
-    expect tab.texts(css(".choices label"))
-      == ["Ash (ash@example.com), $24,055.00", "Ash (crook@example.com), $24,055.00"]
+    expect tab.texts(css(".choices label")) == [
+      "Ash (ash@example.com), $24,055.00 Risk $0.00 Safest",
+      "Ash (crook@example.com), $24,055.00 Risk $0.00 Safest",
+    ]
   })
 }
 

@@ -6,6 +6,7 @@ import ../../share/flags { Percent }
 import ../../share/job { Job }
 import ../../share/ranges { Likely }
 import ../../share/ranking { Offer }
+import ../../share/risk { Risk }
 import ../../src/opening { Standing }
 import ./firm_names
 import ./prices_view { PricesView }
@@ -24,15 +25,14 @@ pub table Tab | label: Str {
 
 // `children` is what builders see too.
 pub view Analysis(
-  id: Text,
   job: Job,
   likely: List<Likely>,
   standings: List<Standing>,
+  offers: List<Offer>?,
+  risks: List<Risk>,
   edit tab: Tab,
   children: view(),
 ) {
-  live offers = Server.opening.unit_prices(id)
-
   <tabs.Tabs
     id="analysis"
     aria-label="The bids"
@@ -43,11 +43,12 @@ pub view Analysis(
     view label(item) { {item.label} }
   </tabs.Tabs>
   <tabs.Panel id="analysis" class="stack analysis">
-    if @offers is some(offers) {
+    if offers is some(opened) {
       <Findings
         job={job}
         likely={likely}
-        offers={firm_names.told_apart(offers, standings)}
+        offers={firm_names.told_apart(opened, standings)}
+        risks={risks}
         tab={edit @tab}
       />
     }
@@ -55,7 +56,13 @@ pub view Analysis(
   </tabs.Panel>
 }
 
-view Findings(job: Job, likely: List<Likely>, offers: List<Offer>, edit tab: Tab) {
+view Findings(
+  job: Job,
+  likely: List<Likely>,
+  offers: List<Offer>,
+  risks: List<Risk>,
+  edit tab: Tab,
+) {
   live ranked = ranking.rank(job.quantities(), offers)
   live lines = margins.of(job, @ranked)
   var tolerance: Percent = 25
@@ -64,7 +71,9 @@ view Findings(job: Job, likely: List<Likely>, offers: List<Offer>, edit tab: Tab
   task start_afresh { what_if_view.reset() }
 
   fn download() {
-    Files.download(File([spreadsheet.bid_table(job, offers, @lines)], "{job.title}.csv"))
+    Files.download(
+      File([spreadsheet.bid_table(job, likely, offers, risks, @lines)], "{job.title}.csv")
+    )
   }
 
   match @tab {

@@ -42,7 +42,7 @@ pub view LikelyRange(likely: Likely, unit: Str) {
 }
 
 // `own_prices` is for a builder who has bid, and `likely` for an officer who hasn't.
-pub view JobView(job: Job, own_prices: List<Price?>?, likely: List<Likely>?) {
+pub view JobView(job: Job, own_prices: List<Price?>?, likely: [Likely]?) {
   <h2>"The job"</h2>
   if not job.scope.is_blank() { <p class="prose">{job.scope}</p> }
   if job.lines.is_empty() {
@@ -62,7 +62,7 @@ pub view JobView(job: Job, own_prices: List<Price?>?, likely: List<Likely>?) {
   }
 }
 
-view BareLines(job: Job, likely: List<Likely>?) {
+view BareLines(job: Job, likely: [Likely]?) {
   live columns = [
     words("work", "Work"),
     words("kind", "Kind"),

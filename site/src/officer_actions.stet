@@ -3,6 +3,7 @@ import calls
 import locale
 import router
 import widgets/dialog
+import ../../share/risk { Risk }
 import ../../src/drafting
 import ../../src/opening { Standing }
 import ../../src/running
@@ -11,7 +12,7 @@ import ./deciding { DecisionActions }
 import ./form_dialog { FormButtons, FormDialog, ReasonField }
 import ./layout { Field }
 
-pub view OfficerActions(notice: Notice, standings: List<Standing>) {
+pub view OfficerActions(notice: Notice, standings: List<Standing>, risks: List<Risk>) {
   <div class="row actions">
     if notice.stage is :draft {
       <DraftActions notice={notice}/>
@@ -19,7 +20,9 @@ pub view OfficerActions(notice: Notice, standings: List<Standing>) {
       <CopyButton id={notice.id}/>
     }
     if notice.stage is :bidding { <BiddingActions notice={notice}/> }
-    if notice.stage is :opened { <DecisionActions id={notice.id} standings={standings}/> }
+    if notice.stage is :opened {
+      <DecisionActions id={notice.id} standings={standings} risks={risks}/>
+    }
   </div>
 }
 

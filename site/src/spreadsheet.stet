@@ -2,14 +2,23 @@
 import csv
 import ../../share/job { Job }
 import ../../share/money { Price }
+import ../../share/ranges { Likely }
 import ../../share/ranking { Offer }
+import ../../share/risk { Risk }
 import ../../share/tipping { Tipping }
 import ./job_view { PlacedLine }
 import ./own_bid
 import ./margins { Margin }
 
-// There's a row for each line and one for the totals, and two columns for each bid.
-pub fn bid_table(job: Job, offers: [Offer], lines: [Margin]) -> Text {
+// There's a row for each line, one for the totals and one for the risks, and two columns for each
+// bid.
+pub fn bid_table(
+  job: Job,
+  likely: [Likely],
+  offers: [Offer],
+  risks: [Risk],
+  lines: [Margin],
+) -> Text {
   var sheet = csv.Writer.for_people(',', [:general, :words, :general, :words])
   names =
     offers.flat_map(offer => ["{offer.builder.name}: unit price", "{offer.builder.name}: amount"])
@@ -17,20 +26,33 @@ pub fn bid_table(job: Job, offers: [Offer], lines: [Margin]) -> Text {
     ["Line", "Work", "Quantity", "Unit"]
       + names
       + ["Tips if it falls to", "Cheapest then", "Tips if it rises to", "Cheapest then"]
+      + ["Kind", "Lowest likely", "Highest likely", "Range"]
   )
 
   for row in job_view.placed(job.lines) {
     described = ["{row.at + 1}", row.line.work, "{row.line.quantity}", row.line.unit]
     prices = offers.flat_map(offer => price_cells(row, offer.prices[row.at]))
     margin = lines.get(row.at)
-    sheet.write_row(described + prices + tipping_cells(margin?.down) + tipping_cells(margin?.up))
+    sheet.write_row(
+      described
+        + prices
+        + tipping_cells(margin?.down)
+        + tipping_cells(margin?.up)
+        + range_cells(likely[row.at])
+    )
   }
 
   totals = offers.flat_map(offer => [
     "",
     own_bid.total_of(job, offer.prices).map(total => "{total}") else "Incomplete",
   ])
-  sheet.write_row(["", "Total", "", ""] + totals + ["", "", "", ""])
+  at_risk = offers.flat_map(offer => [
+    "",
+    risks.first_where(it => it.builder_id == offer.builder.id).map(it => "{it.amount}") else "",
+  ])
+  blanks = List.filled(8, Text(""))
+  sheet.write_row(["", "Total", "", ""] + totals + blanks)
+  sheet.write_row(["", "Risk", "", ""] + at_risk + blanks)
   "\u{feff}{sheet.take_text()}"  // Excel needs this mark to read the file as UTF-8.
 }
 
@@ -42,4 +64,15 @@ fn price_cells(row: PlacedLine, price: Price?) -> List<Text> {
 fn tipping_cells(point: Tipping?) -> List<Text> {
   found = point else return ["", ""]
   ["{found.quantity}", found.builder.name]
+}
+
+fn range_cells(likely: Likely) -> List<Text> {
+  span = likely.span
+  if span.kind is :lump_sum { return [span.kind.label, "", "", ""] }
+  [
+    span.kind.label,
+    "{span.lowest}",
+    "{span.highest}",
+    if likely.is_assumed { "Assumed" } else { "Given" },
+  ]
 }

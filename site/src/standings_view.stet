@@ -1,14 +1,16 @@
-// The results of the opening, which everyone sees.
+// The results of the opening, which everyone sees. Only those who run the tender have any risks.
 import locale
 import ../../share/money { Money }
+import ../../share/risk { Risk }
 import ../../src/opening { Standing }
 import ./figures { dollars }
 import ./plain_table { PlainTable, numbers, words }
 
-pub view StandingsView(standings: List<Standing>) {
+pub view StandingsView(standings: List<Standing>, risks: List<Risk>) {
   live lowest = standings.first()?.total else 0
   live columns = [
     words("builder", "Builder"), numbers("total", "Total"), numbers("above", "Above the cheapest"),
+    numbers("risk", "Risk"),
   ]
 
   <h2>"Ranking"</h2>
@@ -18,7 +20,7 @@ pub view StandingsView(standings: List<Standing>) {
     <PlainTable
       rows={standings}
       id_of={row => row.builder.id}
-      columns={@columns}
+      columns={if risks.is_empty() { @columns[..3] } else { @columns }}
       label="Ranking"
       class="standings"
     >
@@ -30,6 +32,11 @@ pub view StandingsView(standings: List<Standing>) {
           } else {
             <span class="badge warning">"Incomplete"</span>
           }
+          "risk" => if risks.first_where(it => it.builder_id == row.builder.id) is some(found) {
+            <RiskAmount risk={found}/>
+          } else {
+            "–"
+          }
           else => if row.total is some(total) {
             {above(total, @lowest)}
           } else {
@@ -39,6 +46,18 @@ pub view StandingsView(standings: List<Standing>) {
       }
     </PlainTable>
   }
+  if not risks.is_empty() {
+    <small class="muted">
+      "A bid's risk is the most that it could cost above another, with every line anywhere in its likely range."
+    </small>
+  }
+}
+
+pub view RiskAmount(risk: Risk) {
+  <span>
+    {dollars(risk.amount)}
+    if risk.is_safest { " " <span class="badge success">"Safest"</span> }
+  </span>
 }
 
 view PlacedBuilder(standing: Standing) {

@@ -4,6 +4,7 @@ import icons { Icon }
 import locale
 import widgets/relative_time { RelativeTime }
 import ../../share/ranges { Likely }
+import ../../share/risk { Risk }
 import ../../src/account
 import ../../src/bidding { OwnBid }
 import ../../src/opening { Standing }
@@ -17,6 +18,7 @@ import ./officer_actions { CopyButton, OfficerActions }
 import ./own_bid { OwnBidPanel, WaitingPanel }
 import ./stage_badge { StageBadge }
 import ./standings_view { StandingsView }
+import ../../share/ranking
 
 view TenderScreen(id: Text, edit tab: Tab = :summary) at "/tenders/{id}" in Shell {
   live notice = await Server.tenders.one(id)
@@ -26,28 +28,57 @@ view TenderScreen(id: Text, edit tab: Tab = :summary) at "/tenders/{id}" in Shel
   live is_officer = await Server.account.is_officer()
 
   <title>{@notice.job.title}</title>
-  <header>
-    <TenderHeading notice={@notice}/>
-    if @notice.may_run {
-      <OfficerActions notice={@notice} standings={@standings}/>
-    } else if @is_officer {
-      <div class="row actions"><CopyButton id={id}/></div>
-    }
-  </header>
-  if @notice.history.last() is some(last) { <Outcome last={last}/> }
-  <UnsavedLinks id={id}/>
-  if @notice.stage is :bidding {
-    if @notice.bid_count is some(count) { <SealedBids notice={@notice} count={count}/> }
-    <WaitingPanel notice={@notice}/>
-    <OwnBidPanel notice={@notice} own={@own}/>
-  }
   if @likely is some(likely) and not @standings.is_empty() {
-    <Analysis id={id} job={@notice.job} likely={likely} standings={@standings} tab={edit @tab}>
-      <Record notice={@notice} own={@own} likely={@likely} standings={@standings}/>
-    </Analysis>
+    <Compared notice={@notice} own={@own} likely={likely} standings={@standings} tab={edit @tab}/>
   } else {
-    <Record notice={@notice} own={@own} likely={@likely} standings={@standings}/>
+    <Top notice={@notice}>
+      if @notice.may_run {
+        <OfficerActions notice={@notice} standings={@standings} risks={[]}/>
+      } else if @is_officer {
+        <div class="row actions"><CopyButton id={id}/></div>
+      }
+    </Top>
+    if @notice.stage is :bidding {
+      if @notice.bid_count is some(count) { <SealedBids notice={@notice} count={count}/> }
+      <WaitingPanel notice={@notice}/>
+      <OwnBidPanel notice={@notice} own={@own}/>
+    }
+    <Record notice={@notice} own={@own} likely={@likely} standings={@standings} risks={[]}/>
   }
+}
+
+// The screen for an officer who has opened bids to compare.
+view Compared(
+  notice: Notice,
+  own: OwnBid,
+  likely: List<Likely>,
+  standings: List<Standing>,
+  edit tab: Tab,
+) {
+  live offers = Server.opening.unit_prices(notice.id)
+  live risks = risk.of_each(
+    likely.map(line => line.span),
+    ranking.rank(notice.job.quantities(), @offers else []),
+  )
+
+  <Top notice={notice}><OfficerActions notice={notice} standings={standings} risks={@risks}/></Top>
+  <Analysis
+    job={notice.job}
+    likely={likely}
+    standings={standings}
+    offers={@offers}
+    risks={@risks}
+    tab={edit @tab}
+  >
+    <Record notice={notice} own={own} likely={likely} standings={standings} risks={@risks}/>
+  </Analysis>
+}
+
+// `children` is the buttons beside the heading.
+view Top(notice: Notice, children: view()) {
+  <header><TenderHeading notice={notice}/>children()</header>
+  if notice.history.last() is some(last) { <Outcome last={last}/> }
+  <UnsavedLinks id={notice.id}/>
 }
 
 // Nothing else links to a form once it can't be sent.
@@ -60,10 +91,18 @@ view UnsavedLinks(id: Text) {
 }
 
 // The part that everyone sees.
-view Record(notice: Notice, own: OwnBid, likely: List<Likely>?, standings: List<Standing>) {
+view Record(
+  notice: Notice,
+  own: OwnBid,
+  likely: [Likely]?,
+  standings: List<Standing>,
+  risks: List<Risk>,
+) {
   live own_prices = own.sealed_at.map(_ => own_bid.prices_for(notice.job, own.entries))
 
-  if notice.stage.is_opened() { <section><StandingsView standings={standings}/></section> }
+  if notice.stage.is_opened() {
+    <section><StandingsView standings={standings} risks={risks}/></section>
+  }
   <div class="columns">
     <section class="wide">
       <JobView job={notice.job} own_prices={@own_prices} likely={likely}/>
