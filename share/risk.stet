@@ -1,6 +1,6 @@
 // What the town stands to lose by choosing each bid, if the quantities stay in their ranges.
 import ./job { Quantity, max_lines }
-import ./money { Money, cost }
+import ./money { Money, amount, cost }
 import ./ranking { Ranked }
 import ./scenario
 import ./spans { Span, are_inside }
@@ -58,4 +58,57 @@ spec fn is_risk(risk: Money, spans: [Span], ranking: [Ranked], at: Int) -> Bool 
   }
 
   risk >= 0 and is_never_passed and (risk == 0 or is_reached)
+}
+
+// A line whose change from its estimate to `quantity` adds to what a bid costs above its rival.
+pub data Cause { line: Size, quantity: Quantity, adds: Money }
+
+const causes_to_name = 3
+
+// Returns the lines that add most at those real quantities.
+pub fn main_causes(spans: [Span], real: [Quantity], bid: Ranked, rival: Ranked) -> List<Cause> {
+  require bid.prices.size == rival.prices.size == real.size == spans.size
+  claim result.size <= 3
+  claim every cause in result {
+    cause.line < real.size
+      and cause.quantity == real[cause.line]
+      and cause.adds > 0
+      and cause.adds.units == added_by(cause.line, spans, real, bid, rival)
+  }
+
+  claim every i in 0..result.size, j in i + 1..result.size {
+    result[i].is_ahead_of(result[j].line, result[j].adds.units)
+  }
+
+  // A line that adds anything is only left out for three that come ahead of it.
+  claim every line in 0..real.size {
+    adds = added_by(line, spans, real, bid, rival)
+    if adds > 0 and every cause in result { cause.line != line } {
+      result.size == 3 and every cause in result { cause.is_ahead_of(line, adds) }
+    }
+  }
+
+  var found = List<Cause>()
+  for line, quantity in real {
+    (ours, theirs) = (bid.prices[line], rival.prices[line])
+    adds = scenario.line_lead(spans[line].estimate, ours, theirs)
+      - scenario.line_lead(quantity, ours, theirs)
+    if adds > 0 { found.push(Cause { line, quantity, adds }) }
+  }
+
+  found.sort_by(cause => (-cause.adds, cause.line))
+  found.truncate(causes_to_name)
+  found
+}
+
+spec fn Cause.is_ahead_of(self, line: Int, adds: Int) -> Bool {
+  @adds.units > adds or (@adds.units == adds and @line < line)
+}
+
+spec fn added_by(line: Int, spans: [Span], real: [Quantity], bid: Ranked, rival: Ranked) -> Int {
+  require bid.prices.size == rival.prices.size == real.size == spans.size and 0 <= line < real.size
+
+  (ours, theirs, estimate) = (bid.prices[line], rival.prices[line], spans[line].estimate)
+  (amount(real[line], ours).units - amount(estimate, ours).units)
+    - (amount(real[line], theirs).units - amount(estimate, theirs).units)
 }

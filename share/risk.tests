@@ -24,6 +24,17 @@ test "it takes two complete bids to have a risk" {
   expect described([]).is_empty()
 }
 
+test "the three lines that add most are named, and a tie goes to the earlier line" {
+  lines = List.filled(5, spans.within(line_of(10), 20))
+  ranked =
+    ranking.rank([10, 10, 10, 10, 10], [offer("a", [5, 5, 5, 5, 5]), offer("b", [5, 6, 4, 6, 8])])
+  expect main_causes(lines, [10, 8, 12, 8, 8], ranked[0], ranked[1]) == [
+    Cause { line: 4, quantity: 8, adds: 6 },
+    Cause { line: 1, quantity: 8, adds: 2 },
+    Cause { line: 2, quantity: 12, adds: 2 },
+  ]
+}
+
 fn hundredths(count: Int) -> Quantity { Quantity(Hundredths.units(count)) }
 
 fn span_from(kind: Kind, low: Int, width: Int) -> Span {

@@ -120,6 +120,6 @@ proof fn outweighs_rounding(a: Quantity, b: Quantity, ours: Price, theirs: Price
   }
 }
 
-fn line_lead(quantity: Quantity, ours: Price, theirs: Price) -> Money {
+pub fn line_lead(quantity: Quantity, ours: Price, theirs: Price) -> Money {
   amount(quantity, theirs) - amount(quantity, ours)
 }

@@ -12,6 +12,16 @@ test "the worst case favors the rival who gains most, who needn't be the runner-
   expect worst_within(20, [10, 10, 10], offers) is some([12, 8, 10])
 }
 
+test "of two rivals who gain as much, the one who is ranked first is favored" {
+  offers = [
+    offer("a", [10, 10]),
+    offer("b", [13, 8]),
+    offer("c", [9.75, 10.25]),
+    offer("d", [10.25, 9.75]),
+  ]
+  expect worst_within(20, [10, 10], offers) is some([12, 8])
+}
+
 test "a lone bid has no worst case" { expect worst_within(20, [10], [offer("a", [1])]) is none }
 
 // At 10.5 of the first line, rounding leaves the bids equal. At 10.49 it makes B a cent cheaper.

@@ -28,14 +28,15 @@ pub fn open_water_plan(planned: Plan = water_plan()) -> BrowserTab {
   olga.open_tab("/tenders/{id}")
 }
 
-fn verdict(tab: BrowserTab) -> List<Text> { tab.texts(css(".verdict h2, .verdict p")) }
+pub fn verdict(tab: BrowserTab) -> List<Text> { tab.texts(css(".verdict h2, .verdict p")) }
 
-test "the officer is told which line would tip the result first, and sees every line's points" {
+test "the officer is told what the cheapest bid risks, and sees every line's points" {
   play(() => {
     tab = open_mill_road()
     expect verdict(tab) == [
-      "Ash is cheapest, but not with 8.6% more “Digging in rock”",
-      "At 86.84 m³ instead of 80 m³, Birch would be cheapest. No other line takes a smaller change.",
+      "Ash is cheapest, but could cost $5,928.34 more than Birch",
+      "The changes that add most are “Digging in rock” at 100 m³ ($3,400.00), “Digging in soil” at 900 m³ ($3,000.00), and “Concrete pipe” at 255.38 m ($540.52).",
+      "4 ranges are assumed.",
       "Against the other bids, Ash is 42% low on “Digging in soil” and 107% high on “Digging in rock”.",
     ]
 
@@ -125,23 +126,24 @@ test "the tables and the chart show each range, and only a point inside one is a
   })
 }
 
-test "the summary names the largest quantity that it tried, where that could matter" {
+test "a point far outside its range is still shown, as is the largest quantity that was tried" {
   play(() => {
     olga = officer()
     (id, bos_rock) = (published(olga), each(Price(0.99), Price(1)))
     seal(joined("Ann"), id, [1, 1, 1, 1])
     seal(joined("Bo"), id, [2, bos_rock, 2, 2])
     wait(25h)
-    expect verdict(olga.open_tab("/tenders/{id}"))[1]
-      == if bos_rock == 1 {
-        "No single quantity up to 20,000,000 would make another bid cheaper."
-      } else {
-        "At 154,650.51 m³ instead of 80 m³, Bo would be cheapest. No other line takes a smaller change, at any quantity up to 20,000,000."
-      }
+    tab = olga.open_tab("/tenders/{id}")
+    expect verdict(tab)[1] == "No bid is cheaper anywhere in the ranges."
+    tab.click("See every line")
+    expect tab.screen().contains("to any quantity up to 20,000,000")
+    expect tab.texts(css(".point b")).join("") == if bos_rock == 1 { "" } else { "154,650.51 m³" }
   })
 }
 
-fn tried_ranking(tab: BrowserTab) -> List<Text> { tab.texts(css(".new-ranking :is(h3, p, li)")) }
+pub fn tried_ranking(tab: BrowserTab) -> List<Text> {
+  tab.texts(css(".new-ranking :is(h3, p, li)"))
+}
 
 test "trying real quantities ranks the bids again, and tips just where the app said it would" {
   play(() => {
@@ -335,6 +337,6 @@ test "a tie" {
 
 test "a bid that's cheapest on every line" {
   play(() => {
-    expect headline([3, 3, 3, 3], [0, 0, 0, 0]) == "Bo stays cheapest, whichever one line changes"
+    expect headline([3, 3, 3, 3], [0, 0, 0, 0]) == "Bo stays cheapest"
   })
 }

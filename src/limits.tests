@@ -35,8 +35,9 @@ test "the largest job is saved, priced and compared to the cent" with test_tabs 
     tab = olga.open_tab("/tenders/{id}")
     expect tab.texts(css(".standings b"))
       == ["$29,999,999,939,900,000.00", "$29,999,999,940,000,000.00"]
-    expect tab.has_text(css(".verdict"), "At 4,999,999.83 m³ instead of 9,999,999.99 m³, Ann would")
+    expect tab.texts(css(".standings tbody tr > :last-child")) == ["$0.00 Safest", "$175,000.00"]
     tab.click("Tipping points")
+    expect tab.texts(css(".crossing")) == ["Ann at 4,999,999.83 m³"]
     expect tab.count(css(".tipping tbody tr")) == max_lines
   })
 }
@@ -54,7 +55,10 @@ test "a line that's estimated near the limit can still grow enough to tip the re
     wait(25h)
 
     tab = olga.open_tab("/tenders/{id}")
-    expect tab.texts(css(".verdict h2")) == ["Ann is cheapest, but not with 6.4% more “Steel”"]
+    expect tab.texts(css(".verdict h2"))
+      == ["Ann is cheapest, but could cost $430,000.00 more than Bo"]
+    tab.click("Tipping points")
+    expect tab.texts(css(".point .warning")) == ["6.4% more"]
     tab.click("What if")
     tab.click("±25%")
     expect tab.is_visible("Choosing Ann would cost the town $430,000.00 more.")

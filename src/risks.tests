@@ -1,13 +1,13 @@
 // What an officer is shown of each bid's risk. The figures here were worked out by hand.
 import test_tabs { css }
-import server/scenarios
-import ./account { signed_in }
-import ./analysis { open_water_plan }
+import server/scenarios { wait }
+import ./account { joined, signed_in }
+import ./analysis { open_water_plan, tried_ranking, verdict }
 import ./drafting
 import ./main { play }
 import ./people { id_of }
 import ./running
-import ./scenes { table_rows }
+import ./scenes { ditch, officer, published, seal, table_rows, water_plan, widening }
 import ./tenders
 
 with scenarios, test_tabs
@@ -32,6 +32,82 @@ test "the ranking and the award dialog show each risk, and the safest bid still 
     tab.click(css(".choices label:nth-of-type(2) input"))
     tab.click("Make the final award")
     expect tab.is_visible("Say why the cheapest bid is being passed over.")
+  })
+}
+
+test "the summary gives the cheapest bid's risk and its causes, and a button tries them" {
+  play(() => {
+    tab = open_water_plan()
+    expect verdict(tab) == [
+      "Ash is cheapest, but could cost $5,675.00 more than Birch",
+      "The changes that add most are “Rock” at 40 m³ ($6,000.00), “Digging” at 950 m³ ($475.00), and “Hydrants” at 6 each ($450.00).",
+      "1 range is assumed.",
+      "Against the other bids, Ash is 50% high on “Mobilization”, 44% low on “Digging”, and 173% high on “Rock”.",
+    ]
+
+    tab.click("Try this worst case")
+    expect tried_ranking(tab) == [
+      "Birch would be cheapest",
+      "Choosing Ash would cost the town $5,675.00 more.",
+      "1 Birch $39,225.00",
+      "2 Cedar $42,500.00",
+      "3 Ash $44,900.00",
+    ]
+  })
+}
+
+test "lines that can't tip the result alone still have a risk together" {
+  play(() => {
+    tab = open_water_plan(water_plan(12))
+    expect verdict(tab)[0] == "Ash is cheapest, but could cost $75.00 more than Birch"
+    expect table_rows(tab, ".standings")[0].ends_with("| $75.00 Safest")
+    tab.click("See every line")
+    expect tab.count(css(".point")) == 3 and tab.count(css(".point .warning")) == 0
+  })
+}
+
+test "a tie at the end of a range is no risk, and a hundredth more is" {
+  play(() => {
+    is_past = each(false, true)
+    var planned = water_plan(if is_past { 16.26 } else { 16.25 })
+    (planned.lines[1].lowest, planned.lines[1].highest) = (1000, 1000)
+    (planned.lines[3].lowest, planned.lines[3].highest) = (5, 5)
+    tab = open_water_plan(planned)
+    if is_past {
+      expect verdict(tab)[..2] == [
+        "Ash is cheapest, but could cost $2.00 more than Birch",
+        "The change that adds most is “Rock” at 16.26 m³ ($1,252.00).",
+      ]
+    } else {
+      expect verdict(tab)[..3] == [
+        "Ash stays cheapest",
+        "No bid is cheaper anywhere in the ranges.",
+        "No range is assumed.",
+      ]
+      expect table_rows(tab, ".standings")[0].ends_with("| $0.00 Safest")
+    }
+
+    expect tab.is_visible("Try this worst case") == is_past
+    expect tab.is_visible(css(".verdict.caution")) == is_past
+    tab.click("See every line")
+    expect tab.count(css(".point .warning")) == if is_past { 1 } else { 0 }
+  })
+}
+
+test "the summary of a tie still gives a risk" {
+  play(() => {
+    olga = officer()
+    id = published(olga, job: ditch())
+    seal(joined("Ann"), id, [10, 110])
+    seal(joined("Bo"), id, [10.10, 100])
+    wait(25h)
+    expect verdict(olga.open_tab("/tenders/{id}")) == [
+      "Ann and Bo are tied for cheapest",
+      "The tipping points and this summary are measured from Ann's bid.",
+      "It could cost $50.00 more than Bo.",
+      "The changes that add most are “Digging” at 750 m³ ($25.00) and “Rock” at 12.5 m³ ($25.00).",
+      "2 ranges are assumed.",
+    ]
   })
 }
 
@@ -68,7 +144,7 @@ test "no builder, and no officer who bid, gets a range or a risk, even after the
     for call in [
       Server.drafting.job_to_edit(id),
       Server.drafting.ranges_to_edit(id),
-      scenes.widening(id),
+      widening(id),
     ] {
       expect cedar.send(call) fails e and e.kind is :forbidden
     }

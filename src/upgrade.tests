@@ -95,6 +95,8 @@ test "older lines are measured, and keep their totals, flags and tipping points"
     tab.click("Water main")
     expect tab.texts(css(".lines tbody tr > :nth-child(2)")) == List.filled(4, Text("Measured"))
     expect tab.texts(css(".standings b")) == ["$34,000.00", "$35,250.00", "$37,600.00"]
+    expect tab.is_visible("Ash is cheapest, but could cost $3,187.50 more than Birch")
+    expect tab.is_visible("4 ranges are assumed.")
 
     tab.click("Unit prices")
     expect tab.texts(css(".price .badge")) == ["50% high", "44% low", "173% high"]

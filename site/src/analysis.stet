@@ -3,7 +3,7 @@ import browser
 import icons { Icon }
 import widgets/tabs
 import ../../share/flags { Percent }
-import ../../share/job { Job }
+import ../../share/job { Job, Quantity }
 import ../../share/ranges { Likely }
 import ../../share/ranking { Offer }
 import ../../share/risk { Risk }
@@ -70,6 +70,11 @@ view Findings(
   // What was tried for another tender means nothing here.
   task start_afresh { what_if_view.reset() }
 
+  fn try_out(real: [Quantity]) {
+    what_if_view.fill_in(real)
+    @tab = :what_if
+  }
+
   fn download() {
     Files.download(
       File([spreadsheet.bid_table(job, likely, offers, risks, @lines)], "{job.title}.csv")
@@ -77,7 +82,13 @@ view Findings(
   }
 
   match @tab {
-    :summary => <Verdict ranking={@ranked} lines={@lines} tolerance={@tolerance}>
+    :summary => <Verdict
+      job={job}
+      likely={likely}
+      ranking={@ranked}
+      tolerance={@tolerance}
+      on.try_out={try_out(value)}
+    >
       if @ranked.size > 1 {
         <button on.click={@tab = :tipping}>"See every line"</button>
       }

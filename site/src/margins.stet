@@ -6,9 +6,6 @@ import ../../share/ranking { Ranked }
 import ../../share/tipping { Tipping, Varied }
 import ./job_view { PlacedLine }
 
-// A change of up to a quarter is common on a building site, so it's drawn as a warning.
-const likely_change = 0.25
-
 pub data Margin { row: PlacedLine, down: Tipping?, up: Tipping? }
 
 pub Margin is fields.Fields
@@ -112,9 +109,9 @@ spec fn is_smaller_change(
     < (other_real.units - other_estimate).abs() * estimate
 }
 
-// The summary says that the weakest line's nearest point tips the result, and that no line takes a
-// smaller change. If there's no weakest line, it says that no single quantity would.
-pub proof fn summary_is_true(
+// The chart starts on the weakest line. Its nearest point tips the result, and no line takes a
+// smaller change. If there's no weakest line, no single quantity would.
+pub proof fn weakest_is_true(
   margins: [Margin],
   job: Job,
   ranking: [Ranked],
@@ -155,10 +152,6 @@ pub fn Margin.nearest(self) -> Tipping? {
 
 // By how many hundredths the quantity has to change to tip the result.
 fn Margin.room(self) -> Int? { ((try @nearest()).quantity - @row.line.quantity).abs().units }
-
-pub fn Margin.is_likely(self, point: Tipping) -> Bool {
-  @change_to(point.quantity).abs() <= likely_change
-}
 
 // Words a change, as in "8.6% more". It's rounded up, so that the change that's named is enough.
 pub fn Margin.describe(self, point: Tipping) -> Text {
