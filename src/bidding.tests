@@ -157,7 +157,12 @@ test "a price that isn't a whole number of cents, or is below zero, stops the bi
   play(() => {
     (id, ann) = (published(officer()), joined("ann"))
     tab = ann.open_tab("/tenders/{id}/bid")
-    type_prices(tab, ["18", each("-1", "1.2345", "lots", "10000000.01"), "118.35", "2400"])
+    type_prices(tab, [
+      "18",
+      each("-1", "1.2345", "lots", "10000000.01", "$12,5", "$1.234", "$-1", "1$4"),
+      "118.35",
+      "2400",
+    ])
     tab.click("Seal my bid")
     expect tab.count(css(".field-error")) == 1
     expect ann.send(Server.bidding.mine(id)).sealed_at is none
@@ -200,6 +205,25 @@ test "a bid is sealed whatever the network does, and unsent prices outlast a rel
     expect tab.is_visible("Your bid is $24,055.00")
     tab.visit("/")
     expect table_rows(tab, "main")[0].ends_with("| 4 | Complete")
+  })
+}
+
+test "a price that's typed with a dollar sign is taken as a pasted one is" with test_tabs {
+  play(() => {
+    (id, ann) = (published(officer()), joined("ann"))
+    tab = ann.open_tab("/tenders/{id}/bid")
+    type_prices(tab, ["$1,014.50", " $ 0 ", "$2", "$"])
+    expect tab.value("Price 1") == "$1,014.50" and tab.value("Price 4") == "$"
+    expect tab.texts(css(".bid-total")) == ["1 line still to price"]
+    tab.type("Price 4", "$3")
+    if each(false, true) {
+      wait(2s)
+      tab.reload()
+    }
+
+    expect tab.texts(css(".bid-total")) == ["Your total $1,218,099.00"]
+    tab.click("Seal my bid")
+    expect own_prices(ann, id) == [1014.50, 0, 2, 3]
   })
 }
 

@@ -178,7 +178,7 @@ test "a range changes under a sealed bid and an open form, and neither builder i
     id = published_with(olga, water_plan(12))
     seal(ash, id, [9000, 10, 300, 2400])
     (ashs, birchs) = (ash.open_tab("/tenders/{id}"), joined("Birch").open_tab("/tenders/{id}/bid"))
-    for at, price in ["5,000.00", "19.50", "100", "1950"] { birchs.type("Price {at + 1}", price) }
+    for at, price in ["$5,000.00", "19.50", "100", "1950"] { birchs.type("Price {at + 1}", price) }
     wait(3s)
     sent = (ashs.received_text(), birchs.received_text(), ash.send(Server.tenders.one(id)))
 

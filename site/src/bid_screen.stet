@@ -56,6 +56,13 @@ view BidForm(notice: Notice, own: OwnBid) {
     for offset, price in column { editing.enter(edit @draft[first + offset].price, price) }
   }
 
+  // The field reads any other number by itself, in the way that the builder's language writes it.
+  fn read_dollars(at: Size, text: Str) {
+    if text.has('$') {
+      editing.enter(edit @draft[at].price, pasting.plain_number(text), shown: text)
+    }
+  }
+
   fn seal(change: calls.Edit<List<Entry>>) {
     if 0 < @missing < @prices.size and not await confirm_incomplete(@missing) { return }
     await Server.bidding.seal(notice.id, @decision.seen, change)
@@ -80,6 +87,7 @@ view BidForm(notice: Notice, own: OwnBid) {
             inputmode="decimal"
             autocomplete="off"
             value={edit @draft[at].price}
+            on.input={read_dollars(at, value)}
             on.paste={paste_down(at, event)}
           />
         </div>
