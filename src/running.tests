@@ -1,6 +1,7 @@
-import test_tabs { css }
+import test_tabs { css, open_blank_tab }
+import time
 import server/scenarios { TestClient, kill, start, wait }
-import ./account { joined, signed_in }
+import ./account { joined, sign_in_by_form, signed_in }
 import ./drafting
 import ./main { play }
 import ./people { invited }
@@ -99,7 +100,7 @@ test "an officer publishes, corrects, extends and cancels, and a builder sees ea
 
     builder = joined("ann").open_tab("/")
     expect table_rows(builder, "main")
-      == ["Mill Road storm drain | Taking bids | Mar 5, 2027, 12:00 PM | 4 | None"]
+      == ["Mill Road storm drain | Taking bids | Mar 5, 2027, 12:00:00 PM UTC | 4 | None"]
     builder.click("Mill Road storm drain")
     expect builder.count(css(".actions")) == 0
 
@@ -116,13 +117,36 @@ test "an officer publishes, corrects, extends and cancels, and a builder sees ea
     expect table_rows(builder, ".lines")[1] == "2 Digging in rock | Measured | 95 m³"
     expect builder.texts(css(".history p")) == [
       "Canceled: The grant fell through.",
-      "Deadline extended to Mar 8, 2027, 3:30 PM",
+      "Deadline extended to Mar 8, 2027, 3:30:00 PM UTC",
       "The job was corrected",
-      "Published, with bids due on Mar 5, 2027, 12:00 PM",
+      "Published, with bids due on Mar 5, 2027, 12:00:00 PM UTC",
     ]
 
     tab.click("Copy to a new draft")
     expect tab.value("Work 4") == "Manholes" and not tab.address().contains(id)
+  })
+}
+
+test "a deadline is shown in the reader's time zone, and names it" with test_tabs {
+  play(() => {
+    olga = officer()
+    id = olga.send(Server.drafting.start(mill_road()))
+    deadline = time.parse("2027-03-20T16:00:00Z") else panic("it's a time")
+    olga.send(Server.running.publish(id, Seen.of(mill_road()), deadline))
+    tab = open_blank_tab()
+    tab.set_time_zone("America/New_York")
+    tab.visit("/")
+    sign_in_by_form(tab, "olga", "a-password")
+
+    // The clocks there go forward between now and then.
+    shown = "Mar 20, 2027, 12:00:00 PM EDT"
+    expect tab.is_visible(shown)
+    for button in ["Mill Road storm drain", "Extend deadline"] { tab.click(button) }
+    for part in [".deadline", ".history", "dialog"] { expect tab.has_text(css(part), shown) }
+    tab.close()
+    wait(20 * 24h)
+    later = signed_in("olga").open_tab("/tenders/{id}", browser: "abroad")
+    expect later.is_visible("Bidding closed on Mar 20, 2027, 4:00:00 PM UTC")
   })
 }
 

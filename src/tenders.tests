@@ -30,8 +30,8 @@ test "each tender has its own bids, in the list and at its opening" with test_ta
     office = olga.open_tab("/")
     expect table_rows(office, "main") == [
       "Roof | Draft |  | 0 | ",
-      "Quay | Taking bids | Mar 3, 2027, 9:00 AM | 4 | 1",
-      "Mill Road storm drain | Opened | Mar 2, 2027, 9:00 AM | 4 | 5",
+      "Quay | Taking bids | Mar 3, 2027, 9:00:01 AM UTC | 4 | 1",
+      "Mill Road storm drain | Opened | Mar 2, 2027, 9:00:00 AM UTC | 4 | 5",
     ]
 
     expect ash.open_tab("/").texts(css(".status")) == ["Incomplete", "Complete"]

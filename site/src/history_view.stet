@@ -1,6 +1,7 @@
 // What has happened to a tender, newest first.
 import locale
 import ../../share/history { Event, Happening }
+import ./figures
 
 pub view HistoryView(history: List<Event>) {
   <h2>"History"</h2>
@@ -20,9 +21,9 @@ pub view HistoryView(history: List<Event>) {
 
 fn describe(what: Happening) -> Text {
   match what {
-    :published(deadline) => "Published, with bids due on {locale.date_time(deadline)}"
+    :published(deadline) => "Published, with bids due on {figures.with_zone(deadline)}"
     :corrected => "The job was corrected"
-    :extended(deadline) => "Deadline extended to {locale.date_time(deadline)}"
+    :extended(deadline) => "Deadline extended to {figures.with_zone(deadline)}"
     :canceled(reason) => "Canceled: {reason}"
     :opened => "Bids opened"
     :awarded(award) => "Awarded to {award.builder}"

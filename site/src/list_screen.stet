@@ -1,6 +1,5 @@
 // The first screen, which lists the town's tenders.
 import icons { Icon }
-import locale
 import router
 import extra/data_table { FilterOption }
 import ../../share/job { Job, Title }
@@ -9,6 +8,7 @@ import ../../src/account
 import ../../src/drafting
 import ../../src/people
 import ../../src/tenders { Listed }
+import ./figures
 import ./form_dialog { FormButtons, FormDialog }
 import ./layout { Field, Shell }
 import ./stage_badge { StageBadge }
@@ -63,7 +63,7 @@ view Cell(tender: Listed, field: Text) {
   match field {
     "title" => <a class="row-link" href="/tenders/{tender.id}">{tender.title}</a>
     "stage" => <StageBadge stage={tender.stage}/>
-    "deadline" => if tender.deadline is some(deadline) { {locale.date_time(deadline)} }
+    "deadline" => if tender.deadline is some(deadline) { {figures.with_zone(deadline)} }
     "line_count" => "{tender.line_count}"
     "bid_count" => if tender.bid_count is some(count) {
       if tender.stage is not :draft { "{count}" }

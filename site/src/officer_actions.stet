@@ -9,6 +9,7 @@ import ../../src/opening { Standing }
 import ../../src/running
 import ../../src/tenders { Notice }
 import ./deciding { DecisionActions }
+import ./figures
 import ./form_dialog { FormButtons, FormDialog, ReasonField }
 import ./layout { Field }
 
@@ -81,7 +82,7 @@ view BiddingActions(notice: Notice) {
         }
       >
         if notice.deadline is some(deadline) {
-          <p>"Bids are now due on {locale.date_time(deadline)}."</p>
+          <p>"Bids are now due on {figures.with_zone(deadline)}."</p>
         }
         <DeadlineField label="New deadline"/>
         <FormButtons accept="Extend" on.close={@is_extending = false}/>

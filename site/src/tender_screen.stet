@@ -1,7 +1,6 @@
 // One tender. What it shows depends on who is looking, and on how far the tender has come.
 import drafts
 import icons { Icon }
-import locale
 import widgets/relative_time { RelativeTime }
 import ../../share/ranges { Likely }
 import ../../share/risk { Risk }
@@ -11,6 +10,7 @@ import ../../src/opening { Standing }
 import ../../src/tenders { Notice }
 import ./analysis { Analysis, Tab }
 import ./deciding { Outcome }
+import ./figures
 import ./history_view { HistoryView }
 import ./job_view { JobView }
 import ./layout { Shell }
@@ -119,10 +119,10 @@ pub view TenderHeading(notice: Notice) {
       if notice.deadline is some(deadline) {
         if notice.stage is :bidding {
           <span class="deadline">
-            "Due {locale.date_time(deadline)}, " <RelativeTime at={deadline}/>
+            "Due {figures.with_zone(deadline)}, " <RelativeTime at={deadline}/>
           </span>
         } else if notice.stage.is_opened() {
-          <span class="deadline">"Bidding closed on {locale.date_time(deadline)}"</span>
+          <span class="deadline">"Bidding closed on {figures.with_zone(deadline)}"</span>
         }
       }
     </p>
