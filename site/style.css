@@ -90,6 +90,7 @@ form .prose { margin: 0 }
 .placed small { display: block; font-weight: 400 }
 .place { display: inline-grid; flex: none; place-items: center; width: 1.7rem; height: 1.7rem; border-radius: 50%; background: var(--secondary); font-size: 0.85rem; font-weight: 600 }
 .place.first { background: var(--primary); color: var(--primary-foreground) }
+@media (min-width: 48rem) { .standings .risk { display: inline-flex; flex-direction: row-reverse; align-items: baseline; gap: 0.5rem } }  /* The amounts then line up. */
 
 .analysis { gap: 1.75rem }
 .analysis > .columns { column-gap: 2.5rem }
@@ -107,7 +108,9 @@ label.inline select { width: auto }
 .tipping button { text-align: start }
 .point small { display: block }
 .point b { margin-inline-end: 0.25rem; white-space: nowrap }
-.safe-range { position: relative; display: block; width: 100%; min-width: 11rem; height: 0.6rem; border-radius: 1rem; background: color-mix(in oklab, var(--warning-mark) 45%, var(--background)); print-color-adjust: exact }
+.safe-range { position: relative; display: block; width: 100%; min-width: 11rem; height: 0.6rem; border-radius: 1rem; background: linear-gradient(to right, var(--below, var(--border)) 50%, var(--above, var(--border)) 50%); print-color-adjust: exact }
+.safe-range.warns-below { --below: var(--warning-mark) }
+.safe-range.warns-above { --above: var(--warning-mark) }
 .safe-range > span { display: block; height: 100%; border-radius: inherit; background: var(--chart-1) }
 .safe-range::after { content: ""; position: absolute; inset: -0.3rem auto -0.3rem calc(50% - 1px); width: 2px; background: var(--foreground) }
 

@@ -116,6 +116,7 @@ test "the tables and the chart show each range, and only a point inside one is a
     tab.click("Tipping points")
     expect tab.texts(css(".tipping tbody tr > :nth-child(2)")) == shown
     expect tab.texts(css(".point .warning")) == ["62.6% more"]
+    expect tab.count(css(".warns-above")) == 1 and tab.count(css(".warns-below")) == 0
     expect tab.texts(css(".crossing:not(.warning)")) == ["Birch at 868.42 m³"]
 
     tab.click("Chart line 3")

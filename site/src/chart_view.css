@@ -6,7 +6,7 @@ line { stroke: var(--series); stroke-width: 2.5; vector-effect: non-scaling-stro
 
 .band, .band-key::before { border-inline: 1px solid var(--muted-foreground); background: color-mix(in oklab, var(--foreground) 7%, transparent) }
 .band { position: absolute; inset-block: 0 }
-.band-key { margin: 0; text-align: center }
+.band-key { margin: 0 auto }
 .band-key::before { content: ""; display: inline-block; width: 1rem; height: 0.8rem; margin-inline-end: 0.4rem }
 .level { position: absolute; inset-inline-end: calc(100% + 0.5rem); translate: 0 -50%; white-space: nowrap; color: var(--muted-foreground) }
 .estimate { position: absolute; inset-block: 0; border-inline-start: 1px dashed var(--input) }

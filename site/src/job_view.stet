@@ -75,7 +75,6 @@ view BareLines(job: Job, likely: [Likely]?) {
     id_of={row => row.id()}
     columns={if likely is none { @columns[..3] } else { @columns }}
     label="Lines"
-    cards={likely is not none}
     class="lines"
   >
     view cell(row, field) {

@@ -54,7 +54,7 @@ pub view StandingsView(standings: List<Standing>, risks: List<Risk>) {
 }
 
 pub view RiskAmount(risk: Risk) {
-  <span>
+  <span class="risk">
     {dollars(risk.amount)}
     if risk.is_safest { " " <span class="badge success">"Safest"</span> }
   </span>

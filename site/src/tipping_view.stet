@@ -57,7 +57,9 @@ pub view TippingView(ranking: List<Ranked>, lines: List<Margin>, likely: List<Li
         "likely" => <LikelyRange likely={likely[margin.row.at]} unit={margin.row.line.unit}/>
         "down" => <Point margin={margin} likely={likely[margin.row.at]} point={margin.down}/>
         "up" => <Point margin={margin} likely={likely[margin.row.at]} point={margin.up}/>
-        else => if margin.row.line.kind is not :lump_sum { <SafeRange margin={margin}/> }
+        else => if margin.row.line.kind is not :lump_sum {
+          <SafeRange margin={margin} likely={likely[margin.row.at]}/>
+        }
       }
     }
   </PlainTable>
@@ -87,15 +89,24 @@ view Point(margin: Margin, likely: Likely, point: Tipping?) {
 }
 
 // The cells on either side say the same in words.
-view SafeRange(margin: Margin) {
+view SafeRange(margin: Margin, likely: Likely) {
   fn percent_along(point: Tipping) -> F64 {
     min(50.0 + 50.0 * margin.change_to(point.quantity), 100.0)
+  }
+
+  fn is_warning(point: Tipping?) -> Bool {
+    point is some(found) and likely.span.has(found.quantity)
   }
 
   live start = margin.down.map(point => percent_along(point)) else 0.0
   live end = margin.up.map(point => percent_along(point)) else 100.0
 
-  <span class="safe-range" aria-hidden="true">
+  <span
+    class="safe-range"
+    class.warns-below={is_warning(margin.down)}
+    class.warns-above={is_warning(margin.up)}
+    aria-hidden="true"
+  >
     <span
       style.margin-inline-start="{@start.round_to(1)}%"
       style.width="{(@end - @start).round_to(1)}%"

@@ -101,7 +101,7 @@ pub view Verdict(
       for i, detail in @found.details key i { <p>{detail}</p> }
       if flags_sentence(job, ranking, tolerance) is some(sentence) { <p>{sentence}</p> }
     </div>
-    <span class="stack">
+    <span class="row">
       if @loss is some(worst) {
         <button on.click={on.try_out(worst.real)}>"Try this worst case"</button>
       }
