@@ -1,4 +1,4 @@
-import calls { Seen }
+import calls { Edit, Seen }
 import test_tabs
 import server/access_test { Customer }
 import server/request_search
@@ -12,7 +12,10 @@ import ./opening
 import ./people { id_of, invited }
 import ./roles { Role }
 import ./running
-import ./scenes { correction, mill_road, officer, published, seal, sealing }
+import ./scenes {
+  bare_plan, correction, mill_road, officer, published, published_with, seal, sealing, water_main,
+  water_plan,
+}
 
 // This fails if a user can see or change what's another's, or use what's only for staff. It finds
 // each export by itself, so keep it when you replace the example. If the app is meant to share
@@ -149,6 +152,33 @@ test "nobody can tell what a withdrawn bid's prices were, even after the opening
   })
 }
 
+test "no builder, and no officer with a bid, can tell what a tender's ranges are" with scenarios {
+  set_time_limit(5m)
+  is_awarded = each(false, true)
+  two_worlds.run(play, worlds => {
+    (olga, ann, (cy, cy_id)) = (officer(), joined("ann"), invited("cy"))
+    id = published(olga, job: water_main())
+    seal(cy, id, [6000, 18, 110, 2500])
+    ranging = Server.drafting.save(id, Edit.of(bare_plan(water_main()), water_plan()))
+    _ = worlds.secretly(
+      owner: olga,
+      outsiders: [copy ann, copy cy, anonymous()],
+      () => olga.post_call(ranging),
+    )
+
+    seal(ann, id, [9000, 10, 300, 2400])
+    if is_awarded {
+      wait(25h)
+      signed_in("admin").send(Server.people.set_role(cy_id, :admin))
+      olga.send(Server.running.award(id, cy_id, "Best value"))
+
+      // A refusal mustn't say whether a guess was right, and a copy mustn't bring them along.
+      _ = cy.post_call(ranging)
+      _ = cy.send(Server.drafting.job_to_edit(cy.send(Server.drafting.start_from(id))))
+    }
+  })
+}
+
 test "only officers can tell what a builder's email address is" with scenarios {
   set_time_limit(5m)
   two_worlds.run(play, worlds => {
@@ -225,6 +255,7 @@ fn run_tenders(admin: TestClient, builder: TestClient) {
   admin.send(Server.running.reject(rejected, "Nobody bid."))
 
   _ = admin.send(Server.drafting.start(mill_road()))
+  _ = admin.send(Server.drafting.start_from(published_with(admin, water_plan())))
   id = published(admin)
   _ = admin.send(Server.drafting.save(id, correction(mill_road(), mill_road())))
   seal(builder, id, [10, 20, 30, 40])

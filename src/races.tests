@@ -1,4 +1,5 @@
 // What happens when people act at the same moment, or the server crashes as they do.
+import calls { Edit }
 import tasks
 import test_tabs { css }
 import server/scenarios { kill, start, wait }
@@ -9,7 +10,9 @@ import ./main { play }
 import ./opening
 import ./people { id_of }
 import ./running
-import ./scenes { mill_road, officer, opened, published, seal, sealing }
+import ./scenes {
+  mill_road, officer, opened, published, published_with, seal, sealing, water_plan, widening,
+}
 import ./tenders
 
 with scenarios
@@ -50,6 +53,27 @@ test "builders who bid as the deadline strikes are ranked exactly if they were t
       ranked = olga.send(Server.opening.standings(id)).map(standing => standing.builder.name)
       for i, name in names { expect ranked.has(name) == (replies[i].status() == 200) }
       expect ranked.has("ann") and not ranked.has("di")
+    })
+  })
+}
+
+test "of two changes to a range that are sent with a first bid, one is saved, and so is the bid" {
+  play(() => {
+    (olga, omar, ann) = (officer(), officer("omar"), joined("ann"))
+    id = published_with(olga, water_plan(12))
+    bid = sealing(ann, id, [10, 20, 30, 40])
+    simulate(only: [], () => {
+      first = each(0, 1, 2)
+      replies = tasks.map_index(3, i => match (first + i) % 3 {
+        0 => olga.post_call(widening(id))
+        1 => omar.post_call(Server.drafting.save(id, Edit.of(water_plan(12), water_plan(20))))
+        else => ann.post_call(bid)
+      })
+
+      saved = List.filled_by(3, call => replies[(call + 3 - first) % 3].status() == 200)
+      expect saved[0] != saved[1] and saved[2]
+      expect olga.send(Server.drafting.ranges_to_edit(id))
+        == water_plan(if saved[0] { 40 } else { 20 })
     })
   })
 }

@@ -60,10 +60,21 @@ def run_tender():
         priced = [dict(line_id=n, price=price) for n, price in enumerate(bids[name])]
         builder("bidding/seal", id=tender, seen=job, change=dict(was=blank, now=priced))
 
+    bare = dict(job, lines=[dict(line, lowest=None, highest=None) for line in lines])
+    widest = dict(job, lines=[dict(line, lowest=0.01, highest=20_000_000) for line in lines])
+    officer("drafting/save", id=tender, change=dict(was=bare, now=widest))
+    officer("drafting/save", id=tender, change=dict(was=widest, now=widest))
+
     standings = wait_for(lambda: officer("opening/standings", id=tender))
     assert datetime.now(timezone.utc) >= deadline.replace(microsecond=0), "the bids opened early"
     found = [(standing["builder"]["name"], Decimal(standing["total"])) for standing in standings]
     assert found == [(name, total(lines, bids[name])) for name in ["bo", "ann"]], found
+
+    copy = officer("drafting/start_from", id=tender)
+    spans = [line["span"] for line in officer("tenders/likely_ranges", id=tender)]
+    for ranges in [spans] + [officer(f"drafting/{name}", id=copy)["lines"] for name in ["job_to_edit", "ranges_to_edit"]]:
+        assert [Decimal(line["highest"]) for line in ranges] == [20_000_000] * 300
+    assert builders["ann"]("tenders/likely_ranges", id=tender) is None
 
 
 settings = dict(os.environ, SMTP="log", ADMIN_EMAIL="admin@example.com", ADMIN_PASSWORD=PASSWORD)
