@@ -90,6 +90,14 @@ pub fn main_causes(spans: [Span], real: [Quantity], bid: Ranked, rival: Ranked) 
 
   var found = List<Cause>()
   for line, quantity in real {
+    invariant every cause in found { cause.line < line }
+    invariant found.all_distinct(cause => cause.line)
+    invariant every earlier in 0..line {
+      if added_by(earlier, spans, real, bid, rival) > 0 {
+        any cause in found { cause.line == earlier }
+      }
+    }
+
     (ours, theirs) = (bid.prices[line], rival.prices[line])
     adds = scenario.line_lead(spans[line].estimate, ours, theirs)
       - scenario.line_lead(quantity, ours, theirs)

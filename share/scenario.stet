@@ -72,7 +72,25 @@ fn favoring(rival: Ranked, bid: Ranked, spans: [Span]) -> List<Quantity> {
     if are_inside(real, spans) { lead(bid, rival, result) <= lead(bid, rival, real) }
   }
 
-  List.filled_by(spans.size, at => worst_quantity(spans[at], bid.prices[at], rival.prices[at]))
+  worst =
+    List.filled_by(spans.size, at => worst_quantity(spans[at], bid.prices[at], rival.prices[at]))
+  prove every real: List<Quantity> {
+    if are_inside(real, spans) { lead(bid, rival, worst) <= lead(bid, rival, real) }
+  } by {
+    if are_inside(real, spans) { worse_on_every_line(bid, rival, worst, real) }
+  }
+
+  worst
+}
+
+proof fn worse_on_every_line(bid: Ranked, rival: Ranked, a: [Quantity], b: [Quantity]) {
+  require bid.prices.size == rival.prices.size == a.size == b.size
+  require every at in 0..a.size {
+    line_lead(a[at], bid.prices[at], rival.prices[at])
+      <= line_lead(b[at], bid.prices[at], rival.prices[at])
+  }
+
+  claim lead(bid, rival, a) <= lead(bid, rival, b)
 }
 
 // There's more of whatever the rival is cheaper at, and less of whatever they're dearer at. If the

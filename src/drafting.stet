@@ -18,7 +18,7 @@ export mutation start(_: Staff, edit db: State, edit tx: Tx, job: Job) -> Text {
 // Returns the new draft's id. It only gets the ranges if this officer may know them.
 export mutation start_from(officer: Staff, edit db: State, edit tx: Tx, id: Text) -> Text {
   user = User.of_staff(officer)
-  (job, given) = (access.tender(db, user, id).job, access.ranges_of(db, user, id))
+  (job, given) = Plan(access.tender(db, user, id).job, access.ranges_of(db, user, id)).split()
   add_draft(edit db, edit tx, job, given)
 }
 
@@ -51,6 +51,15 @@ export mutation save(
   id: Text,
   change: Edit<Plan>,
 ) -> Plan {
+  // Each range is saved as it's confirmed, against its own line.
+  claim if succeeds {
+    db.tenders.row(id) is some(saved)
+      and saved.job.lines.size == result.lines.size
+      and every at in 0..result.lines.size {
+        result.lines[at].is_saved_as(saved.job.lines[at], db.range_of(id, at))
+      }
+  }
+
   var tender = access.tender_to_run(db, officer, tx, id)
   typed = change.over(Plan(tender.job, access.ranges_of(db, User.of_staff(officer), id)))
   (job, given) = typed.split()

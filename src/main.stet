@@ -15,6 +15,7 @@ import server/private_rows
 import server/saved_state
 import ./access
 import ./bidding
+import ./drafting
 import ./opening
 import ./people
 import ./routes
@@ -41,6 +42,15 @@ claim never uses access.unseal except [
   opening.standings,
   opening.unit_prices,
   running.award,
+]
+
+// The same goes for a tender's ranges.
+claim never uses access.ranges_of except [
+  tenders.likely_ranges,
+  drafting.job_to_edit,
+  drafting.ranges_to_edit,
+  drafting.save,
+  drafting.start_from,
 ]
 
 // `State.rules` can't see an account as it was. So only these can disable one or give it a role,

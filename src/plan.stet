@@ -33,6 +33,11 @@ pub fn Plan.new(job: Job, saved: [Range?]) -> Plan {
 
 // Refuses a plan that doesn't add up, naming the field that's wrong.
 pub fn Plan.split(self) -> (Job, List<Range?>) {
+  claim if succeeds { result.0.lines.size == result.1.size == @lines.size }
+  claim if succeeds {
+    every at in 0..@lines.size { @lines[at].is_saved_as(result.0.lines[at], result.1[at]) }
+  }
+
   var lines = List<Line>(), given = List<Range?>()
   for at, planned in @lines {
     if planned.problem() is some((field, message)) {
@@ -46,6 +51,14 @@ pub fn Plan.split(self) -> (Job, List<Range?>) {
 
   distinct = Lines.of(lines) else fail calls.invalid("A job can have up to 300 different lines.")
   (Job { title: @title, scope: @scope, lines: distinct }, given)
+}
+
+// Whether the line and its range are just what was typed, and fit each other.
+pub spec fn PlannedLine.is_saved_as(self, line: Line, range: Range?) -> Bool {
+  (@id, @quantity, @kind) == (line.id, line.quantity, line.kind)
+    and @lowest == range?.lowest
+    and @highest == range?.highest
+    and (if range is some(given) { given.fits(line) })
 }
 
 fn PlannedLine.range(self) -> Range? { Range { lowest: try @lowest, highest: try @highest } }

@@ -1,15 +1,17 @@
-// Proves that the seal holds. Each function makes one call twice, on two sets of data that differ
-// only in what its caller may not know, and claims that they get the same reply. Nothing calls this
-// code.
+// Proves that the seal holds, and that the ranges stay secret. Each function makes one call twice,
+// on two sets of data that differ only in what its caller may not know, and claims that they get
+// the same reply. Nothing calls this code.
 import calls { Edit, Seen }
-import server/backend { Staff, Tx, User }
+import server/backend { Now, Staff, Tx, User }
 import ../share/history { Reason }
 import ../share/job { Job }
 import ../share/money { Money }
 import ../share/ranking { Offer, Ranked }
 import ./access
 import ./bidding { Entry, OwnBid }
+import ./drafting
 import ./opening { Standing }
+import ./plan { Plan }
 import ./roles { Role }
 import ./running
 import ./state { State }
@@ -23,12 +25,16 @@ spec fn look_alike(a: State, b: State, user: User) -> Bool {
     and identical(a.tenders, b.tenders)
     and (every id: Text, builder_id: Text { bids_look_alike(a, b, user, id, builder_id) })
     and (every id: Text {
-      if a.is_overseen_by(user, id) { same_count(a, b, id) }
+      if a.is_overseen_by(user, id) { same_count(a, b, id) and same_ranges(a, b, id) }
     })
 }
 
 spec fn same_count(a: State, b: State, id: Text) -> Bool {
   a.bids.count_in(:under(id)) == b.bids.count_in(:under(id))
+}
+
+spec fn same_ranges(a: State, b: State, id: Text) -> Bool {
+  identical(a.ranges.row(id), b.ranges.row(id))
 }
 
 // Until the opening, another's bid may have any prices, or not be there at all. After it, a builder
@@ -205,8 +211,8 @@ pub fn withdrawing_is_blind(
 ) -> ProofOnly<Bool> fails nothing {
   proved require look_alike(a, b, user)
 
-  // An officer who withdraws no longer has a bid, and is then told the count like any other.
-  proved require if is_officer(user) { same_count(a, b, id) }
+  // An officer who withdraws no longer has a bid, and is then told as much as any other.
+  proved require if is_officer(user) { same_count(a, b, id) and same_ranges(a, b, id) }
   claim result
 
   same_write(
@@ -260,4 +266,68 @@ proof fn same_ranking(a: State, b: State, user: User, id: Text, these: [Ranked],
   claim identical(these, those)
 
   same_members_sorted(these, those, (x, y) => x.is_ahead_of(y))
+}
+
+// ## The exports that read ranges
+
+pub fn likely_ranges_are_blind(a: State, b: State, user: User, id: Text) -> ProofOnly<Bool>
+    fails nothing {
+  proved require look_alike(a, b, user)
+  claim result
+
+  same_reply(a, b, db => tenders.likely_ranges(user, db, id))
+}
+
+pub fn forms_are_blind(a: State, b: State, officer: Staff, now: Now, id: Text) -> ProofOnly<Bool>
+    fails nothing {
+  proved require look_alike(a, b, User.of_staff(officer))
+  claim result
+
+  same_job = same_reply(a, b, db => drafting.job_to_edit(officer, db, now, id))
+  same_form = same_reply(a, b, db => drafting.ranges_to_edit(officer, db, now, id))
+  proof_only(same_job and same_form)
+}
+
+pub fn saving_is_blind(
+  edit a: State,
+  edit b: State,
+  officer: Staff,
+  tx: Tx,
+  id: Text,
+  change: Edit<Plan>,
+) -> ProofOnly<Bool> fails nothing {
+  proved require look_alike(a, b, User.of_staff(officer))
+  proved require tx.user_id == User.of_staff(officer).id
+  claim result
+
+  user = User.of_staff(officer)
+  same_right = same_reply(a, b, db => access.tender_to_run(db, officer, tx, id))
+  same_given = same_reply(a, b, db => access.ranges_of(db, user, id))
+  prove same_right and same_given
+  same_write(
+    edit a,
+    edit b,
+    user,
+    tx,
+    (edit db, edit it) => drafting.save(officer, edit db, edit it, id, change),
+  )
+}
+
+pub fn copying_is_blind(
+  edit a: State,
+  edit b: State,
+  officer: Staff,
+  tx: Tx,
+  id: Text,
+) -> ProofOnly<Bool> fails nothing {
+  proved require look_alike(a, b, User.of_staff(officer))
+  claim result
+
+  same_write(
+    edit a,
+    edit b,
+    User.of_staff(officer),
+    tx,
+    (edit db, edit it) => drafting.start_from(officer, edit db, edit it, id),
+  )
 }
