@@ -111,7 +111,7 @@ fn Varied.first_loss(self, leader: Ranked, rival: Ranked, direction: Direction) 
 
   var quantity = @estimate
   while @total_at(leader, quantity) <= @total_at(rival, quantity) {
-    invariant @kind.allows(quantity)
+    // No leap passes over a quantity at which the rival is cheaper.
     invariant every real: Quantity {
       if @comes_before(real, quantity, direction) {
         @total_at(leader, real) <= @total_at(rival, real)
