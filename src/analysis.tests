@@ -11,7 +11,7 @@ import ./people { invited }
 import ./plan { Plan }
 import ./scenes {
   bare_plan, mill_road, officer, open_water_main, opened, published, published_with, seal,
-  table_rows, water_plan,
+  table_rows, water_main, water_plan,
 }
 
 with scenarios, test_tabs
@@ -339,5 +339,20 @@ test "a tie" {
 test "a bid that's cheapest on every line" {
   play(() => {
     expect headline([3, 3, 3, 3], [0, 0, 0, 0]) == "Bo stays cheapest"
+  })
+}
+
+test "a job of nothing but lump sums" {
+  play(() => {
+    olga = officer()
+    id = published(olga, job: Job { title: "Survey", lines: [copy water_main().lines[0]] })
+    seal(joined("Ann"), id, [900])
+    seal(joined("Bo"), id, [1000])
+    wait(25h)
+    tab = olga.open_tab("/tenders/{id}")
+    expect verdict(tab)[1..]
+      == ["No bid is cheaper anywhere in the ranges.", "No range is assumed."]
+    for button in ["Tipping points", "What if", "±25%"] { tab.click(button) }
+    expect tried_ranking(tab) == ["Ann stays cheapest", "1 Ann $900.00", "2 Bo $1,000.00"]
   })
 }
