@@ -68,7 +68,7 @@ Each line says what the app does today.
 - A line is measured, counted (whole numbers only) or a lump sum (always 1). It's measured unless an officer says otherwise, as is every line from before there were kinds. The kind is part of the job, so builders see it.
 - Estimates, ranges, tipping points and What if all keep to the kind. So a counted line tips at a whole number, and a lump sum never does.
 - An officer can give a measured or counted line a lowest and a highest likely quantity, both or neither. They include the estimate, and lie between 0 and 20,000,000. An edit that leaves a range unfit for its line is refused.
-- Otherwise the range is 25% either side, rounded toward the estimate, and is marked as assumed. A lump sum has no range, not even an assumed one.
+- A line with none has a range of 25% either side, rounded toward the estimate, which is marked as assumed. A lump sum has no range, not even an assumed one.
 - Ranges can change after the job locks, until the deadline or a cancellation. That counts as running the tender, but isn't a correction. It leaves nothing in the history, and never gets a bid refused.
 - A range follows its line when lines are reordered, and into a copy, which then has ranges of its own.
 - A pasted line has the work, the quantity and the unit, and then perhaps the kind, the lowest and the highest.

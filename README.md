@@ -1,6 +1,6 @@
 # Tender Opening
 
-A town officer lists the lines of a building job, and builders seal a unit price for each. At the deadline the bids open by themselves. The app ranks the totals, flags prices that are far from the other bids, and shows for each line the quantity at which another builder would become cheapest. The officer can then try other quantities, download the figures, and award the job. NOTES.md has the rules.
+A town officer lists the lines of a building job, and builders seal a unit price for each. At the deadline the bids open by themselves. The app ranks the totals, flags prices that are far from the other bids, and shows for each line the quantity at which another builder would become cheapest. Each line is measured, counted or a lump sum, and officers can give it a likely range that builders never see. From those it works out each bid's risk, which is the most that it could cost above another. The officer can then try other quantities, download the figures, and award the job. NOTES.md has the rules.
 
     ADMIN_EMAIL=you@example.com ADMIN_PASSWORD=a-long-password stet run --watch
 
@@ -13,7 +13,9 @@ The server's proofs trust Stet's store to keep rows, and its sign-in to say who 
 
 **Saved data,** for every change that the server can make (src/state.stet and src/rules.stet). Each of these is also checked as a change is saved.
 - Bids aren't opened before the deadline. A deadline is never brought forward, or moved once it has come.
-- A bid locks the job and its quantities for good, and has a price or a blank for each line. Rows that an earlier release saved are tested for that when a new one first starts. They aren't tested for the other rules.
+- A bid locks the job, with its kinds and quantities, for good, and has a price or a blank for each line.
+- Every range includes its line's estimate and keeps to its kind, and a lump sum has none. Rows that an earlier release saved are tested for this rule and the one above when a new one first starts. They aren't tested for the others.
+- No range changes once the deadline has come or the tender has been canceled. Only an officer with no bid on the tender changes one, and that counts as running it.
 - Only its builder makes, changes or withdraws a bid, and only before the deadline.
 - Only an approved builder seals a bid. Only an officer approves a firm, apart from one change that approves the builders in older data. That this change picks the right accounts is only tested.
 - An approval is only removed along with its account's name, as when an unused invitation is deleted.
@@ -31,37 +33,46 @@ The server's proofs trust Stet's store to keep rows, and its sign-in to say who 
 - Sealing saves the prices that it confirms, each against its own line, and leaves no copy in the app's tables. Withdrawing removes that bid, and changes nothing else there.
 - This stops short of how long a reply takes, and of the lock that the first bid sets. That a builder can't see the lock or call for the unit prices, and that no other export tells whose bids are in, are only tested.
 
+**The ranges' secrecy,** for all of those, and for reading, saving and copying a job with its ranges (src/secrecy.stet). No other export can look inside them.
+- No reply or refusal to a builder, or to an officer with a bid on the tender, depends on its ranges. Nor does a copy that such an officer makes.
+- A copy that another officer makes has ranges of its own, which every officer can read.
+- That an open page is sent nothing when a range changes is only tested.
+
 **What's sent:**
 - A builder can read every published tender, and neither the list nor a notice gives them a draft.
 - The results list every saved bid once, cheapest first, with the total of its saved prices. Its place is one more than the number of cheaper bids. An incomplete bid comes last, with no total and no place. Only officers with no bid on that tender get the addresses there.
 - The unit prices that an officer gets are every saved bid's, as they were sealed.
+- Saving a job stores each range that it confirms against its own line. The ranges that an officer's figures come from are those, or else 25% either side and marked as assumed. That the forms and a copy start from the saved ranges is only tested.
 
-**The figures,** for every input, with real quantities of up to 20,000,000. That lets every line double, and nothing is said of a larger quantity. The page's code that feeds these and draws their answers is only tested.
+**The figures,** for every input, with real quantities of up to 20,000,000. That lets every line double. Nothing is said of a larger quantity, or of one that a line's kind doesn't allow. The page's code that feeds these and draws their answers is only tested.
 - A line's amount is right to the nearest cent, and a total is the sum of the amounts.
 - A ranking has every complete bid and no other, cheapest first, with the right totals and places.
 - A price is flagged exactly when it's beyond the tolerance from most of the other ranked bids' prices for its line. It's shown beside a middle one of those, and is beyond the tolerance from that too.
-- At a tipping point, the builder who is named is cheapest and beats the first-ranked bid. No bid beats that one at any nearer quantity on that side, or at any quantity there if no point is given.
-- The line that's picked as the weakest tips the result, and no line does with a smaller change, as a share of its estimate. If none is picked, no single quantity would.
-- The worst case keeps every line within the chosen percentage, and no other quantities in that range leave the first-ranked bid worse off against its closest rival.
+- A counted line tips at a whole number, and a lump sum never does. At a tipping point, the builder who is named is cheapest and beats the first-ranked bid. No bid beats that one at any nearer quantity on that side, or at any quantity there if no point is given.
+- The line that's picked as the weakest, where the chart starts, tips the result, and no line does with a smaller change, as a share of its estimate. If none is picked, no single quantity would.
+- A worst case keeps every line to its kind, and within its range or the chosen percentage. No other quantities there leave the bid worse off against any rival, and of rivals who do equally well, it names the one who is ranked first.
+- With two or more ranked bids, each has a risk of $0.00 or more. No quantities in the ranges make it cost more above another than that, and some reach any risk above $0.00. Just those with the smallest risk are safest.
+- The lines that are picked for the summary are those that add most to the worst case, up to three, with the right amounts. A tie goes to the earlier line.
 
 ## What's only tested
-- **That valid requests are accepted.** A server that refused everything would keep most of the rules above. src/model.tests plays generated tenders against a plain model, and compares what's accepted, the history and the results. src/accounts_model.tests does the same for approving, disabling and roles.
+- **That valid requests are accepted.** A server that refused everything would keep most of the rules above. src/model.tests plays generated tenders against a plain model, and compares what's accepted, the history, the ranges and the results. src/accounts_model.tests does the same for approving, disabling and roles.
+- **Which quantities each kind allows,** since the code and the claims share that one definition.
 - **Everything on the screens,** including the chart, the summary's wording, every percentage, pasting and the download.
 - **The rest of the server:** joining, names, who counts as waiting, starting on older data, the daily limit on saves, who may call each export, that the bids do open on time, and what happens in a race, a crash or a lost reply.
 
 That only an officer sets someone else's name is checked on every change, and isn't proved.
 
-Bids aren't encrypted. Whoever can read the server's disk or backups, or set its clock, can get at them early. So can whoever reads the mail that it sends, by resetting a builder's password, and its log shows who has bid. None of those should be an officer. Prices that were withdrawn or replaced stay on the disk for up to two days, and in any backup. The app sends no mail about tenders.
+Bids and ranges aren't encrypted. Whoever can read the server's disk or backups, or set its clock, can get at them early. So can whoever reads the mail that it sends, by resetting a builder's password, and its log shows who has bid. None of those should be an officer. Prices that were withdrawn or replaced stay on the disk for up to two days, and in any backup. The app sends no mail about tenders.
 
 ## The code
-- share/ has the arithmetic, which the server and the page both use. Start with money.stet, ranking.stet and tipping.stet.
-- src/ is the server. state.stet is what's saved, tender.stet is a tender's steps, access.stet says who may see and do what, and secrecy.stet proves the seal.
+- share/ has the arithmetic, which the server and the page both use. Start with money.stet, ranking.stet, tipping.stet and risk.stet.
+- src/ is the server. state.stet is what's saved, tender.stet is a tender's steps, access.stet says who may see and do what, and secrecy.stet proves the seal and the ranges' secrecy.
 - site/ is the page, which starts in site/src/app.stet.
 
-The page uses Stet's look, data_table, sortable, dialog, toasts, tabs and tooltips. It leaves out data_table's grid, since prices and lines are saved together as one form, with a draft that outlasts a reload, where the grid reports each edit by itself. Stet has no part for charts, so that one is drawn by hand.
+The page uses Stet's look, data_table, sortable, dialog, toasts, tabs and tooltips. It leaves out data_table's grid, since prices, lines and ranges are saved together as one form, with a draft that outlasts a reload, where the grid reports each edit by itself. Stet has no part for charts, so that one is drawn by hand.
 
 ## Putting it online
-The first start on data from before firms were approved counts every builder there as approved, so look over the People screen beforehand. Going back to that release then takes a backup.
+The first start on data from before firms were approved counts every builder there as approved, so look over the People screen beforehand. Going back to that release then takes a backup. So does going back to one from before lines had kinds and ranges.
 
 Stet's pages are experimental, and `stet doc KNOWN.pages` lists their known bugs.
 
