@@ -3,8 +3,7 @@
 ## Open questions
 Each line says what the app does today.
 
-- **Should an officer who bid on a tender be kept from the ranges of its copy?** They aren't. A copy has ranges of its own, and they have no bid on it. So if another officer makes one, they can read there what the original's ranges were.
-- **Should reading a tender's ranges bar an officer from bidding on it later?** It doesn't, and only changing them does. An officer who has only looked, and is then made a builder and approved, can bid with what they remember. So can one who set the ranges, on a copy that someone else made.
+- **What should an officer see as the last awarded price, if they bid on that earlier tender and lost?** They see "–", and blanks in the download. The ticket would show them the winner's unit price, which rule 13 forbids. An older award isn't shown in its place, since it would pass for the last one. An officer who won that tender does see the price, which is their own.
 
 ## Rules that always hold
 1. Nobody, not even an officer or an admin, sees another's prices before the deadline.
@@ -25,6 +24,8 @@ Each line says what the app does today.
 16. Nothing that a builder, or an officer with a bid on the tender, is sent depends on its ranges.
 17. Every range fits its line, and never changes once the deadline has come or the tender has been canceled.
 18. No quantities in the ranges make a bid cost more above another than its risk, and some reach any risk above $0.00.
+19. A last awarded price is what the winner sealed for a matching line of the tender that's named beside it.
+20. A last awarded price changes no total, place, flag, tipping point or risk.
 
 ## Other rules
 **Accounts**
@@ -70,7 +71,8 @@ Each line says what the app does today.
 - An officer can give a measured or counted line a lowest and a highest likely quantity, both or neither. They include the estimate, and lie between 0 and 20,000,000. An edit that leaves a range unfit for its line is refused.
 - A line with none has a range of 25% either side, rounded toward the estimate, which is marked as assumed. A lump sum has no range, not even an assumed one.
 - Ranges can change after the job locks, until the deadline or a cancellation. That counts as running the tender, but isn't a correction. It leaves nothing in the history, and never gets a bid refused.
-- A range follows its line when lines are reordered, and into a copy, which then has ranges of its own.
+- A range follows its line when lines are reordered, and into a copy, which then has ranges of its own. Every officer with no bid on the copy can read those, even one who bid on the original.
+- Reading a tender's ranges doesn't bar an officer from bidding on it later, once they're an approved builder. Only changing them does, and that doesn't extend to a copy that someone else made.
 - A pasted line has the work, the quantity and the unit, and then perhaps the kind, the lowest and the highest.
 
 **Figures**
@@ -80,6 +82,7 @@ Each line says what the app does today.
 - A price is flagged if it's more than 25% above, or below, most of the other complete bids' prices for its line. An officer can look at 10% or 50% instead.
 - A line's tipping point is the nearest quantity, above or below the estimate, at which another bid's total is lower than the cheapest bid's, while the other lines stay as estimated.
 - Every tipping point is shown, but only one inside its line's range, ends included, is drawn as a warning.
+- The chart starts on the line whose warning takes the smallest change, as a share of its estimate. With no warning, it starts on the line whose tipping point does, or else on the first that isn't a lump sum. A tie goes to the earlier line.
 - A ranked bid's risk is the most that it could cost above another ranked bid, with all lines anywhere in their ranges at once. It's never below $0.00.
 - With two or more ranked bids, the officer's ranking, award dialog and download show each risk. The first two mark the smallest as safest, and ties share the mark. Risk plays no part in places or in the rules for awards.
 - If the cheapest bid's risk is $0.00, the summary says that no bid is cheaper anywhere in the ranges. Otherwise it gives the risk, the rival, and up to three lines whose changes add most to it, and a button puts that worst case into What if. Ties go to the rival who is ranked first, and to the earlier line. It also says how many ranges are assumed.
@@ -88,3 +91,12 @@ Each line says what the app does today.
 - If bids are tied for cheapest, the tipping points and the summary's risk are measured from one of them, and the summary says which.
 - While a real quantity that's been typed can't be read, or doesn't suit its line's kind, no what-if ranking is shown.
 - Incomplete bids play no part in flags, tipping points or risks.
+
+**Last awarded prices**
+- Beside each line, the Unit prices tab gives the winner's unit price on the most recently awarded tender that has a matching line, with that tender's title and the date of the award, in the reader's time zone. It doesn't matter which officer ran it.
+- Lines match if they have the same work and the same unit, ignoring case and spacing as firms' names do. A measured line can match a counted one. A lump sum, on either tender, matches nothing.
+- Only awards made before this tender's deadline count, so its own never does, and nor does one made at that very moment.
+- Of awards made at the same moment, the newer tender's counts. That's the one whose draft was started later, as in the list of tenders. Of its matching lines, the earlier counts.
+- With no price to give, the cell shows "–". A price of $0.00 is a price.
+- The download's last two columns have the price and the tender's title, or blanks.
+- Builders get none of this, and nor does an officer with a bid on the tender that's being compared.
