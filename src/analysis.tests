@@ -11,7 +11,7 @@ import ./people { invited }
 import ./plan { Plan }
 import ./scenes {
   bare_plan, mill_road, officer, open_water_main, opened, published, published_with, seal,
-  table_rows, water_main, water_plan,
+  short_mill_road, table_rows, water_main, water_plan,
 }
 
 with scenarios, test_tabs
@@ -79,6 +79,28 @@ test "the chart starts on the weakest line, and draws each bid against the cheap
   })
 }
 
+test "the chart starts on a line that has a warning, before one that takes a smaller change" {
+  play(() => {
+    (olga, job, has_warning) = (officer(), short_mill_road(), each(true, false))
+    id = published(olga, job: job)
+    lines = water_plan(if has_warning { 40 } else { 12 }).lines[..3]
+    _ = olga.send(Server.drafting.save(id, Edit.of(bare_plan(job), Plan {
+      title: job.title,
+      lines,
+    })))
+
+    seal(joined("Ash"), id, [9000, 10, 300])
+    seal(joined("Birch"), id, [5000, 19.50, 100])
+    wait(25h)
+
+    tab = olga.open_tab("/tenders/{id}?tab=tipping")
+    expect tab.texts(css(".point b")) == ["631.57 m³", "27.51 m³"]
+    expect tab.texts(css(".point .warning")).join("")
+      == if has_warning { "175.1% more" } else { "" }
+    expect tab.texts(css("#chart b")) == [if has_warning { "Rock:" } else { "Digging:" }]
+  })
+}
+
 test "a line that tips both ways is charted round its nearer point" {
   play(() => {
     olga = officer()
@@ -117,13 +139,13 @@ test "the tables and the chart show each range, and only a point inside one is a
     expect tab.texts(css(".tipping tbody tr > :nth-child(2)")) == shown
     expect tab.texts(css(".point .warning")) == ["62.6% more"]
     expect tab.count(css(".warns-above")) == 1 and tab.count(css(".warns-below")) == 0
-    expect tab.texts(css(".crossing:not(.warning)")) == ["Birch at 868.42 m³"]
-
-    tab.click("Chart line 3")
     expect tab.texts(css(".crossing.warning")) == ["Birch at 16.26 m³"]
     expect tab.texts(css(".ends span, .band-key")) == ["0 m³", "40 m³", "Likely range: 5 to 40 m³"]
     band = tab.attribute(css(".band"), "style") else ""
     expect band.contains("left: 12.5%") and band.contains("right: 0")
+
+    tab.click("Chart line 2")
+    expect tab.texts(css(".crossing:not(.warning)")) == ["Birch at 868.42 m³"]
   })
 }
 

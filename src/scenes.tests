@@ -49,6 +49,10 @@ pub fn water_main() -> Job {
   }
 }
 
+// The water main without its hydrants. Ash's $9,000, $10 and $300 come to $22,000, and Birch's
+// $5,000, $19.50 and $100 to $25,500.
+pub fn short_mill_road() -> Job { Job { title: "Mill Road", lines: water_main().lines[..3] } }
+
 pub fn officer(name: Str = "olga") -> TestClient { invited(name, :officer).0 }
 
 // Publishes the job, and returns the tender's id.

@@ -2,6 +2,7 @@
 import fields
 import locale
 import ../../share/job { Job, Quantity }
+import ../../share/ranges { Likely }
 import ../../share/ranking { Ranked }
 import ../../share/tipping { Tipping, Varied }
 import ./job_view { PlacedLine }
@@ -68,6 +69,26 @@ spec fn Margin.is_beaten_at(self, real: Quantity, ranking: [Ranked]) -> Bool {
   }
 }
 
+// Returns the position of the line that the chart starts on. A lump sum never changes, so it has no
+// chart.
+pub fn first_to_chart(margins: [Margin], likely: [Likely]) -> Size? {
+  require likely.size == margins.size
+
+  warnings = List.filled_by(margins.size, at => margins[at].warnings(likely[at]))
+  if weakest(warnings) is some(found) { return found.row.at }
+  if weakest(margins) is some(found) { return found.row.at }
+  margins.first_where(margin => margin.row.line.kind is not :lump_sum)?.row.at
+}
+
+// Keeps only the points inside the line's range. The nearer point may not be one of them.
+fn Margin.warnings(self, likely: Likely) -> Margin {
+  Margin { row: @row, down: if_likely(@down, likely), up: if_likely(@up, likely) }
+}
+
+fn if_likely(point: Tipping?, likely: Likely) -> Tipping? {
+  if likely.span.has((try point).quantity) { point } else { none }
+}
+
 // Returns the line that takes the smallest change, if any line can tip the result.
 pub fn weakest(margins: [Margin]) -> Margin? {
   claim if result is some(found) { margins.has(found) and found.nearest() is not none }
@@ -109,8 +130,8 @@ spec fn is_smaller_change(
     < (other_real.units - other_estimate).abs() * estimate
 }
 
-// The chart starts on the weakest line. Its nearest point tips the result, and no line takes a
-// smaller change. If there's no weakest line, no single quantity would.
+// With no warning, the chart starts on the weakest line. Its nearest point tips the result, and no
+// line takes a smaller change. If there's no weakest line, no single quantity would.
 pub proof fn weakest_is_true(
   margins: [Margin],
   job: Job,

@@ -1,4 +1,5 @@
 import ../../share/job { Estimate, Line }
+import ../../share/ranges { Range }
 import ../../share/ranking { Builder }
 
 fn falling(at: Size, estimate: Estimate, to: Quantity) -> Margin {
@@ -15,4 +16,39 @@ test "the weakest line is found exactly, even where floats can't tell two change
 test "of two lines that take the same change, the first is named" {
   expect weakest([falling(0, 0.30, 0.20), falling(1, 3, 2)])?.row.at == 0
   expect weakest([falling(0, 3, 2), falling(1, 0.30, 0.20)])?.row.at == 0
+}
+
+// Each line's range is from half its estimate to three times it.
+fn charted(lines: [Margin]) -> Size? {
+  likely = lines.map(margin => {
+    line = margin.row.line
+    range = Range {
+      lowest: Quantity(line.quantity.div(2, :up)),
+      highest: Quantity(line.quantity * 3),
+    }
+
+    ranges.likely(line, range)
+  })
+
+  first_to_chart(lines, likely)
+}
+
+fn rising(margin: Margin, to: Quantity) -> Margin {
+  Margin { ..margin, up: Tipping { quantity: to, builder: Builder { id: "cy", name: "Cy" } } }
+}
+
+test "a line is judged by its warning, and not by a nearer point that's outside its range" {
+  // These fall by 51% and 90%, which is harmless, and rise by 150% and 100%.
+  lines = [rising(falling(0, 100, 49), 250), rising(falling(1, 1000, 100), 2000)]
+  expect weakest(lines)?.row.at == 0 and charted(lines) == 1
+}
+
+test "a point at the very end of its range is a warning" {
+  expect charted([falling(0, 100, 49.99), rising(falling(1, 100, 0), 300)]) == 1
+  expect charted([falling(0, 100, 49.99), rising(falling(1, 100, 0), 300.01)]) == 0
+}
+
+test "of two warnings that take the same change, the earlier line's is charted" {
+  expect charted([falling(0, 10, 1), falling(1, 10, 6), rising(falling(2, 100, 0), 140)]) == 1
+  expect charted([falling(0, 10, 1), rising(falling(1, 100, 0), 140), falling(2, 10, 6)]) == 1
 }

@@ -12,7 +12,7 @@ import ./plain_table { PlainTable, words }
 import ./margins { Margin }
 
 pub view TippingView(ranking: List<Ranked>, lines: List<Margin>, likely: List<Likely>) {
-  var chosen = first_to_chart(lines)
+  var chosen = margins.first_to_chart(lines, likely)
   live leader = ranking.first()?.builder.name else ""
   live columns = [
     words("work", "Work"),
@@ -66,12 +66,6 @@ pub view TippingView(ranking: List<Ranked>, lines: List<Margin>, likely: List<Li
   <small class="muted wide-only">
     "Each bar runs from nothing to twice the estimate. It's blue where {@leader} stays cheapest."
   </small>
-}
-
-// A lump sum never changes, so it has no chart.
-fn first_to_chart(lines: [Margin]) -> Size? {
-  if margins.weakest(lines) is some(weakest) { return weakest.row.at }
-  lines.first_where(margin => margin.row.line.kind is not :lump_sum)?.row.at
 }
 
 view Point(margin: Margin, likely: Likely, point: Tipping?) {
