@@ -149,6 +149,12 @@ pub fn bidder_email(db: State, user: User, id: Str, builder_id: Str) -> Text? {
   if may_run(db, user, id) { unseal(db, user, id, builder_id)?.email } else { none }
 }
 
+// Returns none if nobody has won, or to anyone who bid against the winner, even as an officer.
+pub fn winning_bid(db: State, user: User, id: Str) -> Bid? {
+  winner_id = try db.tenders.get(id)?.winner_id
+  if winner_id == user.id or may_run(db, user, id) { unseal(db, user, id, winner_id) } else { none }
+}
+
 // Returns a tender to someone who may know its ranges.
 pub fn tender_to_plan(db: State, user: User, id: Str) -> Tender {
   saved = tender(db, user, id)

@@ -14,6 +14,7 @@ import server/members
 import server/private_rows
 import server/saved_state
 import ./access
+import ./awards
 import ./bidding
 import ./drafting
 import ./opening
@@ -41,6 +42,7 @@ claim never uses access.unseal except [
   bidding.withdraw,
   opening.standings,
   opening.unit_prices,
+  awards.last_prices,
   running.award,
 ]
 

@@ -4,6 +4,7 @@ import server/http
 import server/jobs
 import ./account
 import ./account_mail
+import ./awards
 import ./bidding
 import ./drafting
 import ./opening
@@ -28,6 +29,7 @@ pub fn add(edit router: backend.Router) {
   running.add_routes(edit router)
   tenders.add_routes(edit router)
   opening.add_routes(edit router)
+  awards.add_routes(edit router)
   people.add_routes(edit router)
   reset.add_routes(edit router)
   backend.add_sign_out(edit router, database)

@@ -40,6 +40,12 @@ pub fn Tender.check_takes_bids(self, now: Moment) {
   })
 }
 
+// An award is final, so it's the last event.
+pub fn Tender.awarded_at(self) -> Moment? {
+  last = try @history.last()
+  if last.what is :awarded(_) { last.at } else { none }
+}
+
 // Ranges are fixed before anyone can see a price to fit them to.
 pub fn Tender.check_may_plan(self, now: Moment) {
   if @stage is not :draft { @check_takes_bids(now) }

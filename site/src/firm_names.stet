@@ -1,5 +1,5 @@
 // Anyone can join under any name, so officers tell firms apart by their addresses.
-import unicode
+import ../../share/names { as_read }
 import ../../share/ranking { Offer }
 import ../../src/opening { Standing }
 
@@ -20,6 +20,3 @@ pub fn told_apart(offers: [Offer], standings: [Standing]) -> List<Offer> {
 
   named
 }
-
-// Names that differ only in case or spacing give the same text.
-pub fn as_read(name: Str) -> Text { unicode.words(unicode.name_key(name)).join("") }

@@ -1,10 +1,10 @@
 // The officers' list of accounts. For anyone else the query is refused, and they get the error
 // page.
 import widgets/dialog
+import ../../share/names { as_read }
 import ../../src/account
 import ../../src/people { Person }
 import ../../src/roles { Role }
-import ./firm_names { as_read }
 import ./layout { Field, Shell }
 
 view PeopleScreen() at "/people" in Shell {

@@ -1,0 +1,152 @@
+// The last awarded prices. The figures here were worked out by hand.
+import server/scenarios { TestClient, kill, move_clock, start, wait }
+import ../share/job { Job }
+import ./account { joined, signed_in }
+import ./drafting
+import ./main { play }
+import ./opening
+import ./people { id_of }
+import ./roles { Role }
+import ./running
+import ./scenes { officer, published, seal, short_mill_road }
+
+with scenarios
+
+fn elm_street() -> Job {
+  Job {
+    title: "Elm Street",
+    lines: [
+      Line { id: 1, work: "Mobilization", quantity: 1, unit: "lump sum", kind: :lump_sum },
+      Line { id: 2, work: "Rock", quantity: 20, unit: "m³" },
+      Line { id: 3, work: "Digging", quantity: 500, unit: "m³" },
+      Line { id: 4, work: "Hydrants", quantity: 5, unit: "each", kind: :counted },
+    ],
+  }
+}
+
+fn oak_lane() -> Job {
+  Job {
+    title: "Oak Lane",
+    lines: [
+      Line { id: 1, work: "ROCK", quantity: 30, unit: "m³" },
+      Line { id: 2, work: "Rock", quantity: 5, unit: "m³" },
+      Line { id: 3, work: "Digging", quantity: 900, unit: "t" },
+    ],
+  }
+}
+
+fn award(by: TestClient, id: Str, firm: Str) {
+  by.send(Server.running.award(id, id_of(by, firm), "Best value"))
+}
+
+// Omar runs Mill Road, and passes over Ash for Birch on March 2.
+fn awarded_mill_road() -> Text {
+  omar = officer("omar")
+  id = published(omar, job: short_mill_road())
+  seal(joined("Ash"), id, [9000, 10, 300])
+  seal(joined("Birch"), id, [5000, 19.50, 100])
+  wait(24h + 1s)
+  award(omar, id, "Birch")
+  id
+}
+
+// This takes two days.
+fn opened_elm_street(by: TestClient) -> Text {
+  id = published(by, job: elm_street(), due_in: 48h)
+  seal(joined("Cedar"), id, [6000, 110, 18, 2500])  // $29,700.00
+  seal(joined("Dale"), id, [8000, 320, 12, 2400])   // $32,400.00
+  wait(48h + 1s)
+  id
+}
+
+fn last_awarded(reader: TestClient, id: Str) -> List<Text> {
+  reader.send(Server.awards.last_prices(id))
+    .map(last => last.map(it => "{it.price} {it.title}") else "–")
+}
+
+const from_mill_road: List<Text> = ["–", "100.00 Mill Road", "19.50 Mill Road", "–"]
+
+test "the latest award counts, whenever it was published, and then its earlier line" {
+  play(() => {
+    (olga, rock) = (officer(), each(Price(140), Price(0)))
+    oak = published(olga, job: oak_lane(), due_in: 1h)
+    seal(joined("Fir"), oak, [rock, 155, 7])
+    _ = awarded_mill_road()
+    wait(1m)
+    award(olga, oak, "Fir")
+    expect last_awarded(olga, opened_elm_street(olga))
+      == ["–", "{rock} Oak Lane", "19.50 Mill Road", "–"]
+  })
+}
+
+type Fate = taking_bids | canceled | undecided | rejected | awarded_late
+
+test "a tender counts for nothing unless it was awarded before this one's deadline" {
+  play(() => {
+    (olga, fate) =
+      (officer(), each(Fate.taking_bids, :canceled, :undecided, :rejected, :awarded_late))
+    oak = published(
+      olga,
+      job: oak_lane(),
+      due_in: if fate is :taking_bids | :canceled { 200h } else { 1h },
+    )
+    seal(joined("Fir"), oak, [140, 155, 7])
+    _ = awarded_mill_road()
+    if fate is :canceled { olga.send(Server.running.cancel(oak, "No grant")) }
+    if fate is :rejected { olga.send(Server.running.reject(oak, "Over budget")) }
+    elm = opened_elm_street(olga)
+    if fate is :awarded_late { award(olga, oak, "Fir") }
+    expect last_awarded(olga, elm) == from_mill_road
+  })
+}
+
+test "a tender's own award changes nothing, even by a clock that's behind, and nor does a restart" {
+  play(() => {
+    (mill, olga) = (awarded_mill_road(), officer())
+    elm = opened_elm_street(olga)
+    if each(false, true) { move_clock(-1h) }
+    award(olga, elm, "Cedar")
+    kill()
+    start([])
+    expect last_awarded(olga, elm) == from_mill_road
+    expect last_awarded(olga, mill) == ["–", "–", "–"]
+  })
+}
+
+test "a draft has no deadline, and so no last awarded prices" {
+  play(() => {
+    (_, olga) = (awarded_mill_road(), officer())
+    expect last_awarded(olga, olga.send(Server.drafting.start(elm_street())))
+      == ["–", "–", "–", "–"]
+  })
+}
+
+test "an officer who lost Mill Road gets neither its prices nor older ones, and its winner does" {
+  play(() => {
+    olga = officer()
+    oak = published(olga, job: oak_lane(), due_in: 1h)
+    seal(joined("Fir"), oak, [140, 155, 7])
+    wait(2h)
+    award(olga, oak, "Fir")
+    _ = awarded_mill_road()
+    elm = opened_elm_street(olga)
+    for firm in ["Ash", "Birch"] {
+      signed_in("admin").send(Server.people.set_role(id_of(olga, firm), :officer))
+    }
+
+    expect last_awarded(signed_in("Ash"), elm) == ["–", "–", "–", "–"]
+    expect last_awarded(signed_in("Birch"), elm) == from_mill_road
+  })
+}
+
+test "a builder can't call for last awarded prices, and nor can an officer who bid" {
+  play(() => {
+    (mill, olga) = (awarded_mill_road(), officer())
+    (elm, role) = (opened_elm_street(olga), each(Role.builder, :officer, :admin))
+    signed_in("admin").send(Server.people.set_role(id_of(olga, "Dale"), role))
+    refused: List<Text> = if role is :builder { [elm, mill] } else { [elm] }
+    for id in refused {
+      expect last_awarded(signed_in("Dale"), id) fails e and e.kind is :forbidden
+    }
+  })
+}
