@@ -101,6 +101,7 @@ label.inline select { width: auto }
 .prices tbody :is(td, th):first-child { min-width: min(14rem, 38vw) }
 .prices thead th { padding-block: 0.4rem; vertical-align: bottom; white-space: normal; color: var(--foreground) }
 @media screen { .prices > * { max-height: 80dvh } }  /* The names then stay in view. */
+.last-price small { display: block; width: max-content; max-width: min(12rem, 28vw); margin-inline-start: auto; white-space: normal; overflow-wrap: anywhere }
 .price .badge { margin-inline-end: 0.25rem }
 
 /* Tipping points */

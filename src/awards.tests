@@ -1,4 +1,5 @@
 // The last awarded prices. The figures here were worked out by hand.
+import test_tabs { css }
 import server/scenarios { TestClient, kill, move_clock, start, wait }
 import ../share/job { Job }
 import ./account { joined, signed_in }
@@ -8,7 +9,7 @@ import ./opening
 import ./people { id_of }
 import ./roles { Role }
 import ./running
-import ./scenes { officer, published, seal, short_mill_road }
+import ./scenes { officer, published, seal, short_mill_road, table_rows }
 
 with scenarios
 
@@ -66,16 +67,46 @@ fn last_awarded(reader: TestClient, id: Str) -> List<Text> {
 
 const from_mill_road: List<Text> = ["–", "100.00 Mill Road", "19.50 Mill Road", "–"]
 
-test "the latest award counts, whenever it was published, and then its earlier line" {
+test "the Unit prices tab shows each last awarded price, and every other figure stays as it was"
+    with test_tabs {
+  play(() => {
+    (olga, has_award) = (officer(), each(true, false))
+    if has_award { _ = awarded_mill_road() }
+    tab = olga.open_tab("/tenders/{opened_elm_street(olga)}")
+    expect table_rows(tab, ".standings") == [
+      "1 Cedar Cedar@example.com | $29,700.00 | – | $0.00 Safest",
+      "2 Dale Dale@example.com | $32,400.00 | $2,700.00 (9.1%) | $4,600.00",
+    ]
+
+    tab.click("Tipping points")
+    expect tab.texts(css(".point b")) == ["7.14 m³", "950.01 m³", "33 each"]
+
+    tab.click("Unit prices")
+    rock: Str = if has_award { "$100.00 Mill Road Mar 2, 2027" } else { "–" }
+    digging: Str = if has_award { "$19.50 Mill Road Mar 2, 2027" } else { "–" }
+    expect tab.texts(css(".prices thead th")) == ["Work", "Last awarded", "Cedar", "Dale"]
+    expect table_rows(tab, ".prices") == [
+      "1 Mobilization 1 lump sum | – | $6,000.00 | 33% high $8,000.00",
+      "2 Rock 20 m³ | {rock} | 66% low $110.00 | 191% high $320.00",
+      "3 Digging 500 m³ | {digging} | 50% high $18.00 | 33% low $12.00",
+      "4 Hydrants 5 each | – | $2,500.00 | $2,400.00",
+      "Total |  | $29,700.00 | $32,400.00",
+    ]
+  })
+}
+
+test "the latest award counts, whenever it was published, and then its earlier line"
+    with test_tabs {
   play(() => {
     (olga, rock) = (officer(), each(Price(140), Price(0)))
     oak = published(olga, job: oak_lane(), due_in: 1h)
     seal(joined("Fir"), oak, [rock, 155, 7])
     _ = awarded_mill_road()
-    wait(1m)
+    wait(24h)
     award(olga, oak, "Fir")
-    expect last_awarded(olga, opened_elm_street(olga))
-      == ["–", "{rock} Oak Lane", "19.50 Mill Road", "–"]
+    tab = olga.open_tab("/tenders/{opened_elm_street(olga)}?tab=prices")
+    expect tab.texts(css(".prices tbody tr > :nth-child(2)"))[..4]
+      == ["–", "${rock} Oak Lane Mar 3, 2027", "$19.50 Mill Road Mar 2, 2027", "–"]
   })
 }
 
@@ -139,7 +170,7 @@ test "an officer who lost Mill Road gets neither its prices nor older ones, and 
   })
 }
 
-test "a builder can't call for last awarded prices, and nor can an officer who bid" {
+test "a builder gets no last awarded price, and nor does an officer who bid" with test_tabs {
   play(() => {
     (mill, olga) = (awarded_mill_road(), officer())
     (elm, role) = (opened_elm_street(olga), each(Role.builder, :officer, :admin))
@@ -148,5 +179,13 @@ test "a builder can't call for last awarded prices, and nor can an officer who b
     for id in refused {
       expect last_awarded(signed_in("Dale"), id) fails e and e.kind is :forbidden
     }
+
+    for screen in ["", "?tab=prices", "/bid"] {
+      tab = signed_in("Dale").open_tab("/tenders/{elm}{screen}")
+      expect not tab.screen().contains("Last awarded")
+      expect not tab.received_text().contains("awarded_at")
+    }
+
+    expect olga.open_tab("/tenders/{elm}?tab=prices").received_text().contains("awarded_at")
   })
 }

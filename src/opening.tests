@@ -52,13 +52,14 @@ test "an officer sees the unit prices side by side, with the odd ones flagged" w
     expect table_rows(tab, ".standings")[0]
       == "1 Ash Ash@example.com | $93,536.00 | – | $5,928.34 Safest"
     tab.click("Unit prices")
-    expect tab.texts(css(".prices thead th")) == ["Work", "Ash", "Birch", "Cedar", "Dale", "Elm"]
+    expect tab.texts(css(".prices thead th"))
+      == ["Work", "Last awarded", "Ash", "Birch", "Cedar", "Dale", "Elm"]
     expect table_rows(tab, ".prices") == [
-      "1 Digging in soil 1,200 m³ | 42% low $14.00 | $24.00 | $26.50 | $22.00 | $12.00",
-      "2 Digging in rock 80 m³ | 107% high $310.00 | $140.00 | $155.00 | $150.00 | Missing",
-      "3 Concrete pipe 340.5 m | $112.00 | $118.35 | $109.90 | $131.00 | $90.00",
-      "4 Manholes 6 each | $2,300.00 | $2,400.00 | $2,650.00 | 63% high $3,900.00 | $1,800.00",
-      "Total | $93,536.00 | $94,698.18 | $97,520.95 | $106,405.50 | Incomplete",
+      "1 Digging in soil 1,200 m³ | – | 42% low $14.00 | $24.00 | $26.50 | $22.00 | $12.00",
+      "2 Digging in rock 80 m³ | – | 107% high $310.00 | $140.00 | $155.00 | $150.00 | Missing",
+      "3 Concrete pipe 340.5 m | – | $112.00 | $118.35 | $109.90 | $131.00 | $90.00",
+      "4 Manholes 6 each | – | $2,300.00 | $2,400.00 | $2,650.00 | 63% high $3,900.00 | $1,800.00",
+      "Total |  | $93,536.00 | $94,698.18 | $97,520.95 | $106,405.50 | Incomplete",
     ]
 
     expect tab.is_visible("3 prices are far from the other bids")
@@ -128,7 +129,7 @@ test "a bidder who is made an officer sees that tender as a builder, and any oth
 
     office = olga.open_tab("/tenders/{id}?tab=prices")
     expect table_rows(office, ".prices")[1]
-      == "2 Rock 10 m³ | 173% high $300.00 | $100.00 | $110.00"
+      == "2 Rock 10 m³ | – | 173% high $300.00 | $100.00 | $110.00"
 
     later = published(olga, job: ditch())
     seal(ash, later, [10, 300])

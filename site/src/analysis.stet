@@ -25,6 +25,7 @@ pub table Tab | label: Str {
 
 // `children` is what builders see too.
 pub view Analysis(
+  id: Text,
   job: Job,
   likely: List<Likely>,
   standings: List<Standing>,
@@ -45,6 +46,7 @@ pub view Analysis(
   <tabs.Panel id="analysis" class="stack analysis">
     if offers is some(opened) {
       <Findings
+        id={id}
         job={job}
         likely={likely}
         offers={firm_names.told_apart(opened, standings)}
@@ -57,6 +59,7 @@ pub view Analysis(
 }
 
 view Findings(
+  id: Text,
   job: Job,
   likely: List<Likely>,
   offers: List<Offer>,
@@ -98,7 +101,7 @@ view Findings(
     </p>
     :tipping => <TippingView ranking={@ranked} lines={@lines} likely={likely}/>
     :what_if => <WhatIfView job={job} offers={offers} estimated={@ranked}/>
-    :prices => <PricesView job={job} offers={offers} ranking={@ranked} tolerance={edit @tolerance}>
+    :prices => <PricesView id={id} job={job} offers={offers} ranking={@ranked} tolerance={edit @tolerance}>
       <button on.click={download()}><Icon name={icons.download}/>"Download as CSV"</button>
     </PricesView>
   }

@@ -1,10 +1,11 @@
-// Every bid's unit prices side by side, with the odd ones flagged.
+// Every bid's unit prices side by side, with the odd ones flagged, and the last awarded ones.
 import fields
 import locale
 import ../../share/flags { OddPrice, Percent }
 import ../../share/job { Job }
 import ../../share/money { Money, Price }
 import ../../share/ranking { Offer, Ranked }
+import ../../src/awards { LastPrice }
 import ./figures { dollars }
 import ./job_view { LineName, PlacedLine }
 import ./plain_table { PlainTable, numbers, words }
@@ -31,16 +32,18 @@ fn bid_columns(offers: [Offer], ranking: [Ranked], tolerance: Percent) -> List<B
 }
 
 pub view PricesView(
+  id: Text,
   job: Job,
   offers: List<Offer>,
   ranking: List<Ranked>,
   edit tolerance: Percent,
   children: view(),
 ) {
+  live last_prices = Server.awards.last_prices(id)
   live bids = bid_columns(offers, ranking, @tolerance)
   live flagged = @bids.sum(bid => bid.odd.size)
   live rows = job_view.placed(job.lines).map(line => PriceRow { line }) + [PriceRow { line: none }]
-  live columns = [words("work", "Work")]
+  live columns = [words("work", "Work"), numbers("last", "Last awarded")]
     + List.filled_by(@bids.size, at => numbers("{at}", @bids[at].offer.builder.name))
 
   <header>
@@ -68,11 +71,14 @@ pub view PricesView(
   >
     view cell(row, field) {
       match (row.line, field.to_int()) {
+        (some(line), _) if field == "last" => if @last_prices is some(found) {
+          <LastPriceCell last={found[line.at]}/>
+        }
         (some(line), none) => <LineName row={line} shows_estimate/>
         (some(line), some(at)) => if @bids.get(at) is some(bid) {
           <PriceCell bid={bid} line={line.at}/>
         }
-        (none, none) => <b>"Total"</b>
+        (none, none) => if field == "work" { <b>"Total"</b> }
         (none, some(at)) => if @bids.get(at)?.total is some(total) {
           <b>{dollars(total)}</b>
         } else {
@@ -81,6 +87,18 @@ pub view PricesView(
       }
     }
   </PlainTable>
+}
+
+view LastPriceCell(last: LastPrice?) {
+  if last is some(found) {
+    <span class="last-price">
+      "{dollars(found.price)} "
+      <small class="muted">"{found.title} "</small>
+      <small class="muted">{locale.moment_date(found.awarded_at)}</small>
+    </span>
+  } else {
+    <span class="muted">"–"</span>
+  }
 }
 
 view PriceCell(bid: BidColumn, line: Size) {

@@ -63,6 +63,7 @@ view Compared(
 
   <Top notice={notice}><OfficerActions notice={notice} standings={standings} risks={@risks}/></Top>
   <Analysis
+    id={notice.id}
     job={notice.job}
     likely={likely}
     standings={standings}
