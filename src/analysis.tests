@@ -296,8 +296,8 @@ test "the download has every price, amount, total and tipping point" {
     rows = tab.downloads()[0].text().replace("\"", "").lines().map(row => Text(row.trim()))
     expect rows[0].contains("Unit,Dale: unit price,Dale: amount,Elm: unit price,Elm: amount,Birch")
     expect rows[2]
-      == "2,Digging in rock,80.00,m³,150.00,12000.00,Missing,,140.00,11200.00,310.00,24800.00,155.00,12400.00,,,86.84,Birch,Measured,60.00,100.00,Assumed"
-    expect rows[5] == ",Total,,,,106405.50,,Incomplete,,94698.18,,93536.00,,97520.95,,,,,,,,"
+      == "2,Digging in rock,80.00,m³,150.00,12000.00,Missing,,140.00,11200.00,310.00,24800.00,155.00,12400.00,,,86.84,Birch,Measured,60.00,100.00,Assumed,,"
+    expect rows[5] == ",Total,,,,106405.50,,Incomplete,,94698.18,,93536.00,,97520.95,,,,,,,,,,"
   })
 }
 

@@ -1,7 +1,7 @@
 // The last awarded prices. The figures here were worked out by hand.
 import test_tabs { css }
-import server/scenarios { TestClient, kill, move_clock, start, wait }
-import ../share/job { Job }
+import server/scenarios { TestClient, becomes_true, kill, move_clock, start, wait }
+import ../share/job { Job, Title }
 import ./account { joined, signed_in }
 import ./drafting
 import ./main { play }
@@ -41,9 +41,9 @@ fn award(by: TestClient, id: Str, firm: Str) {
 }
 
 // Omar runs Mill Road, and passes over Ash for Birch on March 2.
-fn awarded_mill_road() -> Text {
+fn awarded_mill_road(title: Title = "Mill Road") -> Text {
   omar = officer("omar")
-  id = published(omar, job: short_mill_road())
+  id = published(omar, job: Job { ..short_mill_road(), title })
   seal(joined("Ash"), id, [9000, 10, 300])
   seal(joined("Birch"), id, [5000, 19.50, 100])
   wait(24h + 1s)
@@ -92,6 +92,34 @@ test "the Unit prices tab shows each last awarded price, and every other figure 
       "4 Hydrants 5 each | – | $2,500.00 | $2,400.00",
       "Total |  | $29,700.00 | $32,400.00",
     ]
+  })
+}
+
+test "the download ends each row with the last awarded price and its tender" with test_tabs {
+  play(() => {
+    // A spreadsheet mustn't take a title for a formula or a date.
+    title = each(Title("Mill Road"), Title("=1+1"), Title("3-4"))
+    cell = if title == "Mill Road" { "{title}" } else { "'{title}" }
+    (_, olga) = (awarded_mill_road(title: title), officer())
+    tab = olga.open_tab("/tenders/{opened_elm_street(olga)}?tab=prices")
+    tab.click("Download as CSV")
+    rows = tab.downloads()[0].text().replace("\"", "").lines().map(row => Text(row.trim()))
+    expect rows.map(row => row.split(',').list()[16..].join(","))
+      == ["Last awarded,Last awarded tender", ",", "100.00,{cell}", "19.50,{cell}", ",", ",", ","]
+  })
+}
+
+test "prices that haven't come yet aren't shown or downloaded as missing" with test_tabs {
+  play(() => {
+    (_, olga) = (awarded_mill_road(), officer())
+    tab = olga.open_tab("/tenders/{opened_elm_street(olga)}")
+    tab.set_network(:offline)
+    tab.click("Unit prices")
+    expect table_rows(tab, ".prices")[1] == "2 Rock 20 m³ |  | 66% low $110.00 | 191% high $320.00"
+    expect tab.is_disabled("Download as CSV")
+    tab.set_network(:ok)
+    expect becomes_true(20s, () => tab.count(css(".last-price")) == 2)
+    expect not tab.is_disabled("Download as CSV")
   })
 }
 

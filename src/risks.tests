@@ -118,14 +118,14 @@ test "the download has each line's kind and range, and each bid's risk" {
     tab.click("Download as CSV")
     rows = tab.downloads()[0].text().replace("\"", "").lines().map(row => Text(row.trim()))
     expect rows[..5].map(row => row.split(',').list()[16..].join(",")) == [
-      "Kind,Lowest likely,Highest likely,Range",
-      "Lump sum,,,",
-      "Measured,950.00,1100.00,Given",
-      "Measured,5.00,40.00,Given",
-      "Counted,4.00,6.00,Assumed",
+      "Kind,Lowest likely,Highest likely,Range,Last awarded,Last awarded tender",
+      "Lump sum,,,,,",
+      "Measured,950.00,1100.00,Given,,",
+      "Measured,5.00,40.00,Given,,",
+      "Counted,4.00,6.00,Assumed,,",
     ]
 
-    expect rows[6] == ",Risk,,,,5675.00,,3650.00,,5450.00,,,,,,,,,,"
+    expect rows[6] == ",Risk,,,,5675.00,,3650.00,,5450.00,,,,,,,,,,,,"
   })
 }
 

@@ -1,12 +1,12 @@
 // What officers see of an opened tender, a tab at a time.
 import browser
-import icons { Icon }
 import widgets/tabs
 import ../../share/flags { Percent }
 import ../../share/job { Job, Quantity }
 import ../../share/ranges { Likely }
 import ../../share/ranking { Offer }
 import ../../share/risk { Risk }
+import ../../src/awards { LastPrice }
 import ../../src/opening { Standing }
 import ./firm_names
 import ./prices_view { PricesView }
@@ -78,10 +78,9 @@ view Findings(
     @tab = :what_if
   }
 
-  fn download() {
-    Files.download(
-      File([spreadsheet.bid_table(job, likely, offers, risks, @lines)], "{job.title}.csv")
-    )
+  fn download(last_prices: [LastPrice?]) {
+    sheet = spreadsheet.bid_table(job, likely, offers, risks, @lines, last_prices)
+    Files.download(File([sheet], "{job.title}.csv"))
   }
 
   match @tab {
@@ -101,8 +100,13 @@ view Findings(
     </p>
     :tipping => <TippingView ranking={@ranked} lines={@lines} likely={likely}/>
     :what_if => <WhatIfView job={job} offers={offers} estimated={@ranked}/>
-    :prices => <PricesView id={id} job={job} offers={offers} ranking={@ranked} tolerance={edit @tolerance}>
-      <button on.click={download()}><Icon name={icons.download}/>"Download as CSV"</button>
-    </PricesView>
+    :prices => <PricesView
+      id={id}
+      job={job}
+      offers={offers}
+      ranking={@ranked}
+      tolerance={edit @tolerance}
+      on.download={download(value)}
+    />
   }
 }

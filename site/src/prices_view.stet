@@ -1,5 +1,6 @@
 // Every bid's unit prices side by side, with the odd ones flagged, and the last awarded ones.
 import fields
+import icons { Icon }
 import locale
 import ../../share/flags { OddPrice, Percent }
 import ../../share/job { Job }
@@ -37,7 +38,7 @@ pub view PricesView(
   offers: List<Offer>,
   ranking: List<Ranked>,
   edit tolerance: Percent,
-  children: view(),
+  on.download: List<LastPrice?>,
 ) {
   live last_prices = Server.awards.last_prices(id)
   live bids = bid_columns(offers, ranking, @tolerance)
@@ -58,7 +59,12 @@ pub view PricesView(
           for percent in tolerances key percent { <option value="{percent}">"{percent}%"</option> }
         </select>
       </label>
-      children()
+      <button
+        disabled={@last_prices is none}
+        on.click={if @last_prices is some(found) { on.download(found) }}
+      >
+        <Icon name={icons.download}/>"Download as CSV"
+      </button>
     </div>
   </header>
   <PlainTable

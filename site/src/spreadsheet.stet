@@ -6,6 +6,7 @@ import ../../share/ranges { Likely }
 import ../../share/ranking { Offer }
 import ../../share/risk { Risk }
 import ../../share/tipping { Tipping }
+import ../../src/awards { LastPrice }
 import ./job_view { PlacedLine }
 import ./own_bid
 import ./margins { Margin }
@@ -18,16 +19,21 @@ pub fn bid_table(
   offers: [Offer],
   risks: [Risk],
   lines: [Margin],
+  last_prices: [LastPrice?],
 ) -> Text {
-  var sheet = csv.Writer.for_people(',', [:general, :words, :general, :words])
   names =
     offers.flat_map(offer => ["{offer.builder.name}: unit price", "{offer.builder.name}: amount"])
-  sheet.write_row(
-    ["Line", "Work", "Quantity", "Unit"]
+  headings: List<Text> = ["Line", "Work", "Quantity", "Unit"]
       + names
       + ["Tips if it falls to", "Cheapest then", "Tips if it rises to", "Cheapest then"]
       + ["Kind", "Lowest likely", "Highest likely", "Range"]
-  )
+      + ["Last awarded", "Last awarded tender"]
+
+  // A spreadsheet would otherwise take a title such as "3-4" for a date.
+  var formats = List.filled(headings.size, csv.ColumnFormat.general)
+  for at in [1, 3, headings.size - 1] { formats[at] = :words }
+  var sheet = csv.Writer.for_people(',', formats)
+  sheet.write_row(headings)
 
   for row in job_view.placed(job.lines) {
     described = ["{row.at + 1}", row.line.work, "{row.line.quantity}", row.line.unit]
@@ -39,6 +45,7 @@ pub fn bid_table(
         + tipping_cells(margin?.down)
         + tipping_cells(margin?.up)
         + range_cells(likely[row.at])
+        + last_price_cells(last_prices[row.at])
     )
   }
 
@@ -50,7 +57,7 @@ pub fn bid_table(
     "",
     risks.first_where(it => it.builder_id == offer.builder.id).map(it => "{it.amount}") else "",
   ])
-  blanks = List.filled(8, Text(""))
+  blanks = List.filled(10, Text(""))
   sheet.write_row(["", "Total", "", ""] + totals + blanks)
   sheet.write_row(["", "Risk", "", ""] + at_risk + blanks)
   "\u{feff}{sheet.take_text()}"  // Excel needs this mark to read the file as UTF-8.
@@ -75,4 +82,9 @@ fn range_cells(likely: Likely) -> List<Text> {
     "{span.highest}",
     if likely.is_assumed { "Assumed" } else { "Given" },
   ]
+}
+
+fn last_price_cells(last: LastPrice?) -> List<Text> {
+  found = last else return ["", ""]
+  ["{found.price}", found.title]
 }
