@@ -1,7 +1,8 @@
 // The last awarded prices. The figures here were worked out by hand.
 import test_tabs { css }
 import server/scenarios { TestClient, becomes_true, kill, move_clock, start, wait }
-import ../share/job { Job, Title }
+import ../share/history { Award, Event, Happening }
+import ../share/job { Job, Kind, Title }
 import ./account { joined, signed_in }
 import ./drafting
 import ./main { play }
@@ -10,6 +11,7 @@ import ./people { id_of }
 import ./roles { Role }
 import ./running
 import ./scenes { officer, published, seal, short_mill_road, table_rows }
+import ./tender { Tender }
 
 with scenarios
 
@@ -216,4 +218,94 @@ test "a builder gets no last awarded price, and nor does an officer who bid" wit
 
     expect olga.open_tab("/tenders/{elm}?tab=prices").received_text().contains("awarded_at")
   })
+}
+
+// ## Which line a price is taken from
+// A scene can't make two awards at one moment, so these tenders are put straight into the tables.
+
+// Spellings with the same `meaning` differ only in case or spacing.
+table Spelling | typed: Str          | meaning: Int {
+  plain        | "Béton armé"        | 1
+  capitals     | "BÉTON ARMÉ"        | 1
+  spaced       | " béton\u{a0} armé" | 1
+  joined       | "Bétonarmé"         | 1
+  no_accents   | "Beton arme"        | 2
+}
+
+data Sketch { work: Spelling, unit: Spelling, kind: Kind }
+
+// The deadline is at 2 ms.
+type Instant = Int where 0 <= it <= 3
+
+type Sketches = List<Sketch> where it.size <= 4
+
+data Past { lines: Sketches, decided_at: Instant, is_awarded: Bool }
+
+type Town = List<Past> where it.size <= 6
+
+fn Sketch.line(self, id: Int) -> Line {
+  Line { id, work: @work.typed, quantity: 1, unit: @unit.typed, kind: @kind }
+}
+
+fn Past.tender(self) -> Tender {
+  lines = List.filled_by(@lines.size, at => @lines[at].line(at))
+  what: Happening = if @is_awarded {
+    :awarded(Award { builder: "Ann", total: 0, reason: none })
+  } else {
+    :rejected("Over budget")
+  }
+
+  Tender {
+    job: Job { title: "Wall", lines },
+    officer_ids: [],
+    stage: if @is_awarded { :awarded } else { :rejected },
+    deadline: Moment.epoch(),
+    winner_id: if @is_awarded { "ann" } else { none },
+    history: [Event { at: Moment.epoch() + 1ms * @decided_at, officer: "Olga", what }],
+  }
+}
+
+// The ticket's words, for tenders that are listed oldest first.
+fn plain_search(town: [Past], wanted: Sketch) -> (Text, Int)? {
+  if wanted.kind is :lump_sum { return none }
+  for instant in reverse 0..2 {
+    for number, past in reverse town {
+      if not past.is_awarded or past.decided_at != instant { continue }
+      for at, line in past.lines {
+        if line.kind is not :lump_sum
+            and line.work.meaning == wanted.work.meaning
+            and line.unit.meaning == wanted.unit.meaning {
+          return ("{number}", at)
+        }
+      }
+    }
+  }
+
+  none
+}
+
+fn real_search(town: [Past], wanted: Sketch) -> (Text, Int)? {
+  var db = State {}
+  for number, past in town { db.tenders.insert("{number}", past.tender()) }
+  latest = latest_lines(db, "own", Moment.epoch() + 2ms)
+  found = try latest.get(try match_key(wanted.line(0)))
+  (found.id, found.at)
+}
+
+test "a price is taken from the line that a plain search finds" (town: Town, wanted: Sketch) {
+  expect real_search(town, wanted) == plain_search(town, wanted)
+}
+
+test "a tie goes to the newer tender's earlier line, and an award at the deadline is too late" {
+  wanted = Sketch { work: :plain, unit: :plain, kind: :measured }
+  lines: Sketches = [
+    Sketch { ..wanted, kind: :lump_sum },
+    Sketch { work: :spaced, unit: :capitals, kind: :counted },
+    wanted,
+  ]
+
+  instants: [Instant] = [1, 1, 0, 2]
+  town = instants.map(decided_at => Past { lines, decided_at, is_awarded: true })
+  expect real_search(town, wanted) == ("1", 1)
+  expect real_search(town, lines[0]) is none
 }
