@@ -6,7 +6,6 @@ import ../share/job { Job, Kind, Title }
 import ./account { joined, signed_in }
 import ./drafting
 import ./main { play }
-import ./opening
 import ./people { id_of }
 import ./roles { Role }
 import ./running

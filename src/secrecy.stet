@@ -4,10 +4,11 @@
 import calls { Edit, Seen }
 import server/backend { Now, Staff, Tx, User }
 import ../share/history { Reason }
-import ../share/job { Job }
+import ../share/job { Job, Line }
 import ../share/money { Money }
 import ../share/ranking { Offer, Ranked }
 import ./access
+import ./awards { LastPrice }
 import ./bidding { Entry, OwnBid }
 import ./drafting
 import ./opening { Standing }
@@ -115,6 +116,22 @@ pub fn unit_prices_are_blind(a: State, b: State, officer: Staff, id: Text) -> Pr
   proof_only(identical(first, second))
 }
 
+pub fn last_prices_are_blind(a: State, b: State, officer: Staff, id: Text) -> ProofOnly<Bool>
+    fails nothing {
+  proved require look_alike(a, b, User.of_staff(officer)) and is_officer(User.of_staff(officer))
+  claim result
+
+  first = outcome(() => awards.last_prices(officer, a, id))
+  second = outcome(() => awards.last_prices(officer, b, id))
+  if (first, second) is (:replied(these), :replied(those)) and a.tenders.get(id) is some(saved) {
+    prove every at in 0..these.size { identical(these[at], those[at]) } by {
+      same_last_price(a, b, User.of_staff(officer), id, saved.job.lines[at], these[at], those[at])
+    }
+  }
+
+  proof_only(identical(first, second))
+}
+
 proof fn same_standings(
   a: State,
   b: State,
@@ -158,6 +175,32 @@ proof fn same_offers(a: State, b: State, user: User, id: Text, these: [Offer], t
   claim identical(these, those)
 
   same_members_sorted(these, those, (x, y) => x.builder.id < y.builder.id)
+}
+
+proof fn same_last_price(
+  a: State,
+  b: State,
+  user: User,
+  id: Text,
+  line: Line,
+  this: LastPrice?,
+  that: LastPrice?,
+) {
+  require look_alike(a, b, user) and is_officer(user)
+  require awards.is_last_price(this, a, user, id, line)
+    and awards.is_last_price(that, b, user, id, line)
+  claim identical(this, that)
+
+  prove every source: Text, at: Size {
+    awards.is_match(a, id, line, source, at) == awards.is_match(b, id, line, source, at)
+  }
+
+  prove every source: Text, at: Size, other: Text, other_at: Size {
+    if awards.is_first_match(a, id, line, source, at)
+        and awards.is_first_match(b, id, line, other, other_at) {
+      source == other and at == other_at
+    }
+  }
 }
 
 // ## Mutations

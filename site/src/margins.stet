@@ -74,10 +74,57 @@ spec fn Margin.is_beaten_at(self, real: Quantity, ranking: [Ranked]) -> Bool {
 pub fn first_to_chart(margins: [Margin], likely: [Likely]) -> Size? {
   require likely.size == margins.size
 
+  // If any line has a warning, it's the line with the first of the smallest.
+  claim if any at in 0..margins.size, real: Quantity { margins[at].warns_at(real, likely[at]) } {
+    any at in 0..margins.size, real: Quantity {
+      result == margins[at].row.at and is_first_warning(margins, likely, at, real)
+    }
+  } else if weakest(margins) is some(found) {
+    result == found.row.at
+  }
+
   warnings = List.filled_by(margins.size, at => margins[at].warnings(likely[at]))
-  if weakest(warnings) is some(found) { return found.row.at }
+  prove every at in 0..margins.size {
+    if warnings[at].nearest() is some(point) { margins[at].warns_at(point.quantity, likely[at]) }
+  }
+
+  prove every at in 0..margins.size, real: Quantity {
+    if margins[at].warns_at(real, likely[at]) {
+      warnings[at].nearest() is some(point)
+        and (point.quantity - margins[at].row.line.quantity).abs()
+          <= (real - margins[at].row.line.quantity).abs()
+    }
+  }
+
+  if weakest(warnings) is some(found) {
+    prove any at in 0..margins.size {
+      warnings[at] == found
+        and found.nearest() is some(least)
+        and is_first_warning(margins, likely, at, least.quantity)
+    }
+
+    return found.row.at
+  }
+
   if weakest(margins) is some(found) { return found.row.at }
   margins.first_where(margin => margin.row.line.kind is not :lump_sum)?.row.at
+}
+
+spec fn Margin.warns_at(self, real: Quantity, likely: Likely) -> Bool {
+  (@down?.quantity == real or @up?.quantity == real) and likely.span.has(real)
+}
+
+// No warning takes a smaller change than this one, and none on an earlier line takes as small a
+// one.
+spec fn is_first_warning(margins: [Margin], likely: [Likely], first: Int, least: Quantity) -> Bool {
+  require 0 <= first < margins.size == likely.size
+
+  margins[first].warns_at(least, likely[first]) and every at in 0..margins.size, real: Quantity {
+    if margins[at].warns_at(real, likely[at]) {
+      not is_smaller_change(margins[at], real, margins[first], least)
+        and (at >= first or is_smaller_change(margins[first], least, margins[at], real))
+    }
+  }
 }
 
 // Keeps only the points inside the line's range. The nearer point may not be one of them.
@@ -97,6 +144,17 @@ pub fn weakest(margins: [Margin]) -> Margin? {
       result is some(found)
         and found.nearest() is some(least)
         and not is_smaller_change(margin, point.quantity, found, least.quantity)
+    }
+  }
+
+  // Every line before it takes a larger change, if it tips at all.
+  claim if result is some(found) and found.nearest() is some(least) {
+    any first in 0..margins.size {
+      margins[first] == found and every at in 0..first {
+        if margins[at].nearest() is some(point) {
+          is_smaller_change(found, least.quantity, margins[at], point.quantity)
+        }
+      }
     }
   }
 

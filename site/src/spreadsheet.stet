@@ -24,10 +24,10 @@ pub fn bid_table(
   names =
     offers.flat_map(offer => ["{offer.builder.name}: unit price", "{offer.builder.name}: amount"])
   headings: List<Text> = ["Line", "Work", "Quantity", "Unit"]
-      + names
-      + ["Tips if it falls to", "Cheapest then", "Tips if it rises to", "Cheapest then"]
-      + ["Kind", "Lowest likely", "Highest likely", "Range"]
-      + ["Last awarded", "Last awarded tender"]
+    + names
+    + ["Tips if it falls to", "Cheapest then", "Tips if it rises to", "Cheapest then"]
+    + ["Kind", "Lowest likely", "Highest likely", "Range"]
+    + ["Last awarded", "Last awarded tender"]
 
   // A spreadsheet would otherwise take a title such as "3-4" for a date.
   var formats = List.filled(headings.size, csv.ColumnFormat.general)
