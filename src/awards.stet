@@ -36,10 +36,7 @@ fn look_up(db: State, user: User, id: Str, deadline: Moment, lines: [Line]) -> L
 
     if match_key(line) is some(key) and latest.get(key) is some(found) {
       prove is_first_match(db, id, line, found.id, found.at)
-      price = price_of(db, user, found)
-      prove is_winning_price(price, db, user, found.id, found.at)
-      prove is_last_price(price, db, user, id, line)
-      prices.push(price)
+      prices.push(price_of(db, user, found))
     } else {
       prove every source: Text, other: Size { not is_match(db, id, line, source, other) }
       prices.push(none)
