@@ -1,6 +1,6 @@
 #!/usr/bin/env python3
 # Takes the largest job through the built server, on the real clock, and checks the totals against
-# Python's decimals.
+# Python's decimals. A copy of it then gets the winner's prices as its last awarded ones.
 import http.cookiejar, json, os, re, subprocess, time, urllib.request, uuid
 from datetime import datetime, timedelta, timezone
 from decimal import ROUND_HALF_UP, Decimal
@@ -48,7 +48,7 @@ def run_tender():
     for person in officer("people/list"):
         if person["is_waiting"]:
             officer("people/approve", id=person["id"])
-    lines = [dict(id=n, work="🚧" * 200, quantity=round(9_999_999.99 - n * 0.07, 2), unit="m³") for n in range(300)]
+    lines = [dict(id=n, work="🚧" * 197 + f"{n:03}", quantity=round(9_999_999.99 - n * 0.07, 2), unit="m³") for n in range(300)]
     job = dict(title="Dam", scope="🚧" * 5000, lines=lines)
     bids = {"ann": [9_999_999.99] * 300, "bo": [round(9_999_999.5 - n * 0.13, 2) for n in range(300)]}
 
@@ -75,6 +75,11 @@ def run_tender():
     for ranges in [spans] + [officer(f"drafting/{name}", id=copy)["lines"] for name in ["job_to_edit", "ranges_to_edit"]]:
         assert [Decimal(line["highest"]) for line in ranges] == [20_000_000] * 300
     assert builders["ann"]("tenders/likely_ranges", id=tender) is None
+
+    officer("running/award", id=tender, builder_id=standings[0]["builder"]["id"], reason=None)
+    officer("running/publish", id=copy, seen=job, deadline=(deadline + timedelta(days=1)).isoformat(timespec="seconds"))
+    last = [(Decimal(line["price"]), line["title"]) for line in officer("awards/last_prices", id=copy)]
+    assert last == [(Decimal(str(price)), "Dam") for price in bids["bo"]], last
 
 
 settings = dict(os.environ, SMTP="log", ADMIN_EMAIL="admin@example.com", ADMIN_PASSWORD=PASSWORD)
