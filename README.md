@@ -1,6 +1,6 @@
 # Tender Opening
 
-A town officer lists the lines of a building job, and builders seal a unit price for each. At the deadline the bids open by themselves. The app ranks the totals, flags prices that are far from the other bids, and shows for each line the quantity at which another builder would become cheapest. Each line is measured, counted or a lump sum, and officers can give it a likely range that builders never see. From those it works out each bid's risk, which is the most that it could cost above another. The officer can then try other quantities, download the figures, and award the job. NOTES.md has the rules.
+A town officer lists the lines of a building job, and builders seal a unit price for each. At the deadline the bids open by themselves. The app ranks the totals, flags prices that are far from the other bids, and shows for each line the price that the town last awarded, and the quantity at which another builder would become cheapest. Each line is measured, counted or a lump sum, and officers can give it a likely range that builders never see. From those it works out each bid's risk, which is the most that it could cost above another. The officer can then try other quantities, download the figures, and award the job. NOTES.md has the rules.
 
     ADMIN_EMAIL=you@example.com ADMIN_PASSWORD=a-long-password stet run --watch
 
@@ -26,9 +26,9 @@ The server's proofs trust Stet's store to keep rows, and its sign-in to say who 
 
 **Accounts,** for every call that disables one or gives it a role (src/people.stet and src/main.stet). While any tender is taking bids, no approved builder is disabled or given another role. That the refusal is the same whether or not they've bid is only tested.
 
-**The seal,** for the list of tenders, a tender's notice, a builder's own bid, the results, the unit prices, and sealing, withdrawing and awarding (src/secrecy.stet). No other export can look inside a bid.
+**The seal,** for the list of tenders, a tender's notice, a builder's own bid, the results, the unit prices, the last awarded prices, and sealing, withdrawing and awarding (src/secrecy.stet). No other export can look inside a bid.
 - Until a tender is opened, no reply or refusal depends on another builder's prices, or on whose bids are in. Only those of an officer with no bid on it depend on how many there are.
-- After that, a builder's replies depend on another's bid only through its being there, and its total or that it's incomplete. So do those of an officer or admin who has a bid on that tender, and their call for its unit prices is always refused.
+- After that, a builder's replies depend on another's bid only through its being there, and its total or that it's incomplete. So do those of an officer or admin who has a bid on that tender, and their call for its unit prices is always refused. They get none of their rivals' prices as another tender's last awarded ones, either.
 - None of these replies depends on whether another firm has been approved.
 - Sealing saves the prices that it confirms, each against its own line, and leaves no copy in the app's tables. Withdrawing removes that bid, and changes nothing else there.
 - This stops short of how long a reply takes, and of the lock that the first bid sets. That a builder can't see the lock or call for the unit prices, and that no other export tells whose bids are in, are only tested.
@@ -42,6 +42,7 @@ The server's proofs trust Stet's store to keep rows, and its sign-in to say who 
 - A builder can read every published tender, and neither the list nor a notice gives them a draft.
 - The results list every saved bid once, cheapest first, with the total of its saved prices. Its place is one more than the number of cheaper bids. An incomplete bid comes last, with no total and no place. Only officers with no bid on that tender get the addresses there.
 - The unit prices that an officer gets are every saved bid's, as they were sealed.
+- A last awarded price is what the winner sealed for a matching line, and comes with that tender's title and the time of its award. Of the other tenders' awards before this one's deadline, it's from the latest that has a match. Ties go to the newer tender, and then to its earlier line. It's given whenever there's such a line, except to an officer who bid against that winner. Only officers with no bid on this tender can call for them.
 - Saving a job stores each range that it confirms against its own line. The ranges that an officer's figures come from are those, or else 25% either side and marked as assumed. That the forms and a copy start from the saved ranges is only tested.
 
 **The figures,** for every input, with real quantities of up to 20,000,000. That lets every line double. Nothing is said of a larger quantity, or of one that a line's kind doesn't allow. The page's code that feeds these and draws their answers is only tested.
@@ -49,7 +50,7 @@ The server's proofs trust Stet's store to keep rows, and its sign-in to say who 
 - A ranking has every complete bid and no other, cheapest first, with the right totals and places.
 - A price is flagged exactly when it's beyond the tolerance from most of the other ranked bids' prices for its line. It's shown beside a middle one of those, and is beyond the tolerance from that too.
 - A counted line tips at a whole number, and a lump sum never does. At a tipping point, the builder who is named is cheapest and beats the first-ranked bid. No bid beats that one at any nearer quantity on that side, or at any quantity there if no point is given.
-- The line that's picked as the weakest, where the chart starts, tips the result, and no line does with a smaller change, as a share of its estimate. If none is picked, no single quantity would.
+- If any line has a warning, the chart's first line is the one whose warning takes the smallest change, as a share of its estimate, or the earlier in a tie. Otherwise it's the weakest line. That one tips the result, and no line does with a smaller change. If there's no weakest line, no single quantity would.
 - A worst case keeps every line to its kind, and within its range or the chosen percentage. No other quantities there leave the bid worse off against any rival, and of rivals who do equally well, it names the one who is ranked first.
 - With two or more ranked bids, each has a risk of $0.00 or more. No quantities in the ranges make it cost more above another than that, and some reach any risk above $0.00. Just those with the smallest risk are safest.
 - The lines that are picked for the summary are those that add most to the worst case, up to three, with the right amounts. A tie goes to the earlier line.
@@ -57,7 +58,8 @@ The server's proofs trust Stet's store to keep rows, and its sign-in to say who 
 ## What's only tested
 - **That valid requests are accepted.** A server that refused everything would keep most of the rules above. src/model.tests plays generated tenders against a plain model, and compares what's accepted, the history, the ranges and the results. src/accounts_model.tests does the same for approving, disabling and roles.
 - **Which quantities each kind allows,** since the code and the claims share that one definition.
-- **Everything on the screens,** including the chart, the summary's wording, every percentage, pasting and the download.
+- **Which lines match,** for the same reason. src/awards.tests compares the search for a last awarded price with a plain one.
+- **Everything on the screens,** including the chart, the summary's wording, every percentage, pasting and the download, and that a last awarded price changes no other figure there.
 - **The rest of the server:** joining, names, who counts as waiting, starting on older data, the daily limit on saves, who may call each export, that the bids do open on time, and what happens in a race, a crash or a lost reply.
 
 That only an officer sets someone else's name is checked on every change, and isn't proved.
@@ -66,7 +68,7 @@ Bids and ranges aren't encrypted. Whoever can read the server's disk or backups,
 
 ## The code
 - share/ has the arithmetic, which the server and the page both use. Start with money.stet, ranking.stet, tipping.stet and risk.stet.
-- src/ is the server. state.stet is what's saved, tender.stet is a tender's steps, access.stet says who may see and do what, and secrecy.stet proves the seal and the ranges' secrecy.
+- src/ is the server. state.stet is what's saved, tender.stet is a tender's steps, awards.stet finds the last awarded prices, access.stet says who may see and do what, and secrecy.stet proves the seal and the ranges' secrecy.
 - site/ is the page, which starts in site/src/app.stet.
 
 The page uses Stet's look, data_table, sortable, dialog, toasts, tabs and tooltips. It leaves out data_table's grid, since prices, lines and ranges are saved together as one form, with a draft that outlasts a reload, where the grid reports each edit by itself. Stet has no part for charts, so that one is drawn by hand.
