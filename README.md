@@ -9,12 +9,12 @@ Open http://127.0.0.1:8081 and sign in as that admin, who is an officer too. The
 **Approval rests on the officer's own check of the firm.** The app only knows that the firm can read mail at its address, and marks a name that another account has, ignoring case and spacing. It doesn't notice look-alike letters. An approval is never taken back, so check first. **Officers should approve promptly,** since a firm that's still waiting at a deadline misses that tender. Their list of tenders says how many are waiting, and no mail is sent about it.
 
 ## What's proved
-The server's proofs trust Stet's store to keep rows, and its sign-in to say who is calling. A proof says nothing of a call that panics.
+The server's proofs trust Stet's store to keep rows, and its sign-in to say who is calling. A proof says nothing of a call that panics. No proof covers the forms, so it's only tested that the prices, lines and ranges that get saved are the ones that were typed or pasted.
 
-**Saved data,** for every change that the server can make (src/state.stet and src/rules.stet). Each of these is also checked as a change is saved.
+**Saved data,** for every change that the server can make (src/state.stet and src/rules.stet). Each of these is also checked as a change is saved. Data from an earlier release is only checked for its bids and ranges fitting their jobs.
 - Bids aren't opened before the deadline. A deadline is never brought forward, or moved once it has come.
 - A bid locks the job, with its kinds and quantities, for good, and has a price or a blank for each line.
-- Every range includes its line's estimate and keeps to its kind, and a lump sum has none. Rows that an earlier release saved are tested for this rule and the one above when a new one first starts. They aren't tested for the others.
+- Every range includes its line's estimate and keeps to its kind, and a lump sum has none.
 - No range changes once the deadline has come or the tender has been canceled. Only an officer with no bid on the tender changes one, and that counts as running it.
 - Only its builder makes, changes or withdraws a bid, and only before the deadline.
 - Only an approved builder seals a bid. Only an officer approves a firm, apart from one change that approves the builders in older data. That this change picks the right accounts is only tested.
@@ -24,34 +24,35 @@ The server's proofs trust Stet's store to keep rows, and its sign-in to say who 
 - Each correction of a published job, each new deadline and each new stage is written in the history. Every event there happened, at the time and under the officer's name that it gives. That a reason is the one that was typed is only tested.
 - An award goes to a complete bid, and announces that builder's name and the total of their saved prices. It has a reason if any saved bid is cheaper.
 
-**Accounts,** for every call that disables one or gives it a role (src/people.stet and src/main.stet). While any tender is taking bids, no approved builder is disabled or given another role. That the refusal is the same whether or not they've bid is only tested.
+**Accounts,** for every call that disables one or gives it a role (src/people.stet and src/main.stet). While any tender is taking bids, no approved builder is disabled or given another role. An invitation that a builder hasn't used can still be deleted. That the refusal is the same whether or not they've bid is only tested.
 
 **The seal,** for the list of tenders, a tender's notice, a builder's own bid, the results, the unit prices, the last awarded prices, and sealing, withdrawing and awarding (src/secrecy.stet). No other export can look inside a bid.
-- Until a tender is opened, no reply or refusal depends on another builder's prices, or on whose bids are in. Only those of an officer with no bid on it depend on how many there are.
-- After that, a builder's replies depend on another's bid only through its being there, and its total or that it's incomplete. So do those of an officer or admin who has a bid on that tender, and their call for its unit prices is always refused. They get none of their rivals' prices as another tender's last awarded ones, either.
+- Until a tender is opened, no reply or refusal depends on another builder's prices, or on whose bids are in. Only an officer with no bid on it can learn how many there are.
+- After that, all that a builder learns of another's bid is who made it, and its total or that it's incomplete. On a job with one line, the total does give the price away.
+- An officer or admin who has a bid on the tender learns no more than a builder. They're refused its unit prices, and never get a rival's as another tender's last awarded price.
 - None of these replies depends on whether another firm has been approved.
-- Sealing saves the prices that it confirms, each against its own line, and leaves no copy in the app's tables. Withdrawing removes that bid, and changes nothing else there.
+- Sealing saves the prices that its reply lists, each against its own line, and leaves no copy in the app's tables. Withdrawing removes that bid, and changes nothing else there.
 - This stops short of how long a reply takes, and of the lock that the first bid sets. That a builder can't see the lock or call for the unit prices, and that no other export tells whose bids are in, are only tested.
 
 **The ranges' secrecy,** for all of those, and for reading, saving and copying a job with its ranges (src/secrecy.stet). No other export can look inside them.
 - No reply or refusal to a builder, or to an officer with a bid on the tender, depends on its ranges. Nor does a copy that such an officer makes.
-- A copy that another officer makes has ranges of its own, which every officer can read.
+- Two ways to learn them remain. A copy that another officer makes starts with the same ranges, which an officer who bid on the original can read there. And an officer who has only read a tender's ranges can be made a builder, and bid on it.
 - That an open page is sent nothing when a range changes is only tested.
 
 **What's sent:**
-- A builder can read every published tender, and neither the list nor a notice gives them a draft.
+- A builder can open every published tender, and is never sent a draft in the list or as a notice. That the list leaves none out, and that a notice gives the saved job, deadline and history, are only tested.
 - The results list every saved bid once, cheapest first, with the total of its saved prices. Its place is one more than the number of cheaper bids. An incomplete bid comes last, with no total and no place. Only officers with no bid on that tender get the addresses there.
 - The unit prices that an officer gets are every saved bid's, as they were sealed.
 - A last awarded price is what the winner sealed for a matching line, and comes with that tender's title and the time of its award. Of the other tenders' awards before this one's deadline, it's from the latest that has a match. Ties go to the newer tender, and then to its earlier line. It's given whenever there's such a line, except to an officer who bid against that winner. Only officers with no bid on this tender can call for them.
-- Saving a job stores each range that it confirms against its own line. The ranges that an officer's figures come from are those, or else 25% either side and marked as assumed. That the forms and a copy start from the saved ranges is only tested.
+- Saving a job stores the ranges that its reply lists, each against its own line. An officer is sent those ranges for the figures, or for a line that has none, 25% either side, marked as assumed. That the forms and a copy start from the saved ranges is only tested.
 
 **The figures,** for every input, with real quantities of up to 20,000,000. That lets every line double. Nothing is said of a larger quantity, or of one that a line's kind doesn't allow. The page's code that feeds these and draws their answers is only tested.
 - A line's amount is right to the nearest cent, and a total is the sum of the amounts.
 - A ranking has every complete bid and no other, cheapest first, with the right totals and places.
 - A price is flagged exactly when it's beyond the tolerance from most of the other ranked bids' prices for its line. It's shown beside a middle one of those, and is beyond the tolerance from that too.
-- A counted line tips at a whole number, and a lump sum never does. At a tipping point, the builder who is named is cheapest and beats the first-ranked bid. No bid beats that one at any nearer quantity on that side, or at any quantity there if no point is given.
-- If any line has a warning, the chart's first line is the one whose warning takes the smallest change, as a share of its estimate, or the earlier in a tie. Otherwise it's the weakest line. That one tips the result, and no line does with a smaller change. If there's no weakest line, no single quantity would.
-- A worst case keeps every line to its kind, and within its range or the chosen percentage. No other quantities there leave the bid worse off against any rival, and of rivals who do equally well, it names the one who is ranked first.
+- A counted line only tips at a whole number, and a lump sum has no tipping point. At a tipping point, the builder who is named is cheapest and beats the first-ranked bid. No bid beats that one at any nearer quantity on that side, or at any quantity there if no point is given.
+- A warning is a tipping point inside its line's range. The chart starts on the line whose warning takes the smallest change, as a share of its estimate, or the earlier line in a tie. With no warning, it starts on the line that tips with the smallest change, if any line tips.
+- A bid's worst case keeps every line to its kind, and within its range or the chosen percentage. No other such quantities leave the bid worse off against any rival. If rivals tie, it names the one who is ranked first.
 - With two or more ranked bids, each has a risk of $0.00 or more. No quantities in the ranges make it cost more above another than that, and some reach any risk above $0.00. Just those with the smallest risk are safest.
 - The lines that are picked for the summary are those that add most to the worst case, up to three, with the right amounts. A tie goes to the earlier line.
 
