@@ -98,7 +98,7 @@ test "changing someone's role doesn't let them both run a tender and bid on it" 
 
 // ## Through the page
 
-fn type_prices(tab: BrowserTab, prices: [Str]) {
+pub fn type_prices(tab: BrowserTab, prices: [Str]) {
   for at, price in prices { tab.type("Price {at + 1}", price) }
 }
 

@@ -25,6 +25,18 @@ pub fn mill_road() -> Job {
   }
 }
 
+pub fn round_mill_road() -> Job {
+  Job {
+    title: "Mill Road",
+    lines: [
+      Line { id: 1, work: "Digging", quantity: 1000, unit: "m³" },
+      Line { id: 2, work: "Rock", quantity: 10, unit: "m³" },
+      Line { id: 3, work: "Pipe", quantity: 100, unit: "m" },
+      Line { id: 4, work: "Manholes", quantity: 6, unit: "each" },
+    ],
+  }
+}
+
 // Ash's $10 and $300 come to $13,000, Birch's $13 and $100 to $14,000, and Cedar's $14 and $110 to
 // $15,100.
 pub fn ditch() -> Job {
@@ -86,6 +98,15 @@ pub fn widening(id: Str) -> ExportCall<Plan> {
 
 // An edit of a job that has no ranges.
 pub fn correction(was: Job, now: Job) -> Edit<Plan> { Edit.of(bare_plan(was), bare_plan(now)) }
+
+// Changes the job as it now stands, and gives the open pages time to hear of it.
+pub fn correct(by: TestClient, id: Str, change: fn(edit Plan)) {
+  was = by.send(Server.drafting.job_to_edit(id))
+  var now = copy was
+  change(edit now)
+  _ = by.send(Server.drafting.save(id, Edit.of(was, now)))
+  wait(3s)
+}
 
 // The call with which the builder would seal these prices, having just looked at the tender.
 pub fn sealing(builder: TestClient, id: Str, prices: [Price?]) -> ExportCall<List<Entry>> {

@@ -1,0 +1,78 @@
+// What a form saves when the job is corrected while it's open.
+import test_tabs { BrowserTab, css }
+import server/scenarios { TestClient, wait }
+import ./account { joined }
+import ./bidding { own_prices, type_prices }
+import ./main { play }
+import ./plan { PlannedLine }
+import ./scenes { correct, officer, published, round_mill_road }
+
+with scenarios, test_tabs
+
+// The first press may be stopped, to say that the job has changed. Nothing else is asked.
+fn send_form(tab: BrowserTab, button: Str) {
+  form = tab.address()
+  for _ in 0..2 {
+    if tab.address() == form { tab.click(button) }
+    if tab.is_visible("Seal it anyway") { tab.click("Seal it anyway") }
+    expect not tab.is_visible("Keep mine")
+  }
+
+  expect tab.address() != form
+}
+
+// ## The bid form
+
+fn shown_prices(tab: BrowserTab) -> List<Text> {
+  List.filled_by(tab.count(css(".lines tbody tr")), at => tab.value("Price {at + 1}"))
+}
+
+// Ash types these prices, and Rock is then removed, or replaced.
+fn ash_loses_rock(
+  typed: [Str],
+  replacement: PlannedLine? = none,
+) -> (TestClient, Text, BrowserTab) {
+  (olga, ash) = (officer(), joined("Ash"))
+  id = published(olga, job: round_mill_road())
+  tab = ash.open_tab("/tenders/{id}/bid")
+  type_prices(tab, typed)
+  correct(olga, id, (edit plan) => {
+    if replacement is some(line) { plan.lines[1] = line } else { _ = plan.lines.remove(1) }
+  })
+
+  (ash, id, tab)
+}
+
+test "once a line is removed, a pasted column goes down the lines that are left" {
+  play(() => {
+    typed: List<Str> = if each(false, true) { ["", "20"] } else { ["10", "20", "30", "40"] }
+    (ash, id, tab) = ash_loses_rock(typed)
+    tab.paste("Price 1", "11\n21\n31\n41")
+    expect tab.is_visible("That's more prices than there are lines from here down.")
+    tab.paste("Price 1", "11\n31\n41")
+    expect shown_prices(tab) == ["11", "31", "41"]
+    expect tab.texts(css(".bid-total")) == ["Your total $14,346.00"]
+    send_form(tab, "Seal my bid")
+    expect own_prices(ash, id) == [11, 31, 41] and tab.is_visible("Your bid is $14,346.00")
+  })
+}
+
+test "a removed line's price is dropped with no question, even if it couldn't be read" {
+  play(() => {
+    (ash, id, tab) = ash_loses_rock(["10", each("20", "lots"), "30", "40"])
+    if each(false, true) { tab.reload() }
+    send_form(tab, "Seal my bid")
+    expect own_prices(ash, id) == [10, 30, 40] and tab.is_visible("Your bid is $13,240.00")
+  })
+}
+
+test "a line that takes a removed one's place starts blank, and takes a pasted price" {
+  play(() => {
+    topsoil = PlannedLine { id: 5, work: "Topsoil", quantity: 50, unit: "m³" }
+    (ash, id, tab) = ash_loses_rock(["10", "20", "30", "40"], replacement: topsoil)
+    expect shown_prices(tab) == ["10", "", "30", "40"]
+    tab.paste("Price 1", "11\n21\n31\n41")
+    send_form(tab, "Seal my bid")
+    expect own_prices(ash, id) == [11, 21, 31, 41] and tab.is_visible("Your bid is $15,396.00")
+  })
+}
