@@ -1,11 +1,12 @@
 // What a form saves when the job is corrected while it's open.
 import test_tabs { BrowserTab, css }
 import server/scenarios { TestClient, wait }
+import ../share/money { Money, Price }
 import ./account { joined }
 import ./bidding { own_prices, type_prices }
 import ./main { play }
-import ./plan { PlannedLine }
-import ./scenes { correct, officer, published, round_mill_road }
+import ./plan { Plan, PlannedLine }
+import ./scenes { bare_plan, correct, officer, published, round_mill_road }
 
 with scenarios, test_tabs
 
@@ -19,6 +20,27 @@ fn send_form(tab: BrowserTab, button: Str) {
   }
 
   expect tab.address() != form
+}
+
+// A position among the lines that there are, which wraps around.
+type Spot = Int where 0 <= it <= 3
+
+type Correction = remove(Spot) | insert(Spot) | replace(Spot) | move_to_top(Spot) | add_one(Spot)
+
+// A published job always keeps a line.
+fn Correction.apply(self, edit plan: Plan, new_id: Int) {
+  (count, added) =
+    (plan.lines.size, PlannedLine { id: new_id, work: "Extra", quantity: 50, unit: "m" })
+  match self {
+    :remove(spot) => if count > 1 { _ = plan.lines.remove(spot % count) }
+    :insert(spot) => plan.lines.insert(spot % count, added)
+    :replace(spot) => plan.lines[spot % count] = added
+    :move_to_top(spot) => {
+      moved = plan.lines.remove(spot % count)
+      plan.lines.insert(0, moved)
+    }
+    :add_one(spot) => plan.lines[spot % count].quantity += 1
+  }
 }
 
 // ## The bid form
@@ -74,5 +96,55 @@ test "a line that takes a removed one's place starts blank, and takes a pasted p
     tab.paste("Price 1", "11\n21\n31\n41")
     send_form(tab, "Seal my bid")
     expect own_prices(ash, id) == [11, 21, 31, 41] and tab.is_visible("Your bid is $15,396.00")
+  })
+}
+
+type BidStep = type_in(Spot) | paste(Spot, is_long: Bool) | correct(Correction) | reload
+type BidSteps = List<BidStep> where it.size <= 8
+
+// No price is entered twice, so one that lands on another line is noticed.
+test "each line shows and seals the last price entered beside it, whatever was corrected" (
+  steps: BidSteps,
+) {
+  set_time_limit(5m)
+  play(() => {
+    (olga, ash) = (officer(), joined("Ash"))
+    id = published(olga, job: round_mill_road())
+    tab = ash.open_tab("/tenders/{id}/bid")
+    type_prices(tab, ["1", "2", "3", "4"])
+    var job = bare_plan(round_mill_road()), entered = Map.of(job.lines, line => (line.id, line.id))
+    for number, step in steps + [BidStep.type_in(0)] {
+      fresh = 10 * (number + 1)
+      match step {
+        :type_in(spot) => {
+          at = spot % job.lines.size
+          tab.type("Price {at + 1}", "{fresh}")
+          entered[job.lines[at].id] = fresh
+        }
+        :paste(spot, is_long) => {
+          first = spot % job.lines.size
+          column = List.filled_by(if is_long { 3 } else { 2 }, offset => fresh + offset)
+          tab.paste("Price {first + 1}", column.map(price => "{price}").join("\n"))
+          if first + column.size <= job.lines.size {
+            for offset, price in column { entered[job.lines[first + offset].id] = price }
+          }
+        }
+        :correct(correction) => {
+          correction.apply(edit job, fresh)
+          correct(olga, id, (edit plan) => correction.apply(edit plan, fresh))
+        }
+        :reload => {
+          wait(2s)
+          tab.reload()
+        }
+      }
+
+      expect shown_prices(tab)
+        == job.lines.map(line => entered.get(line.id).map(price => "{price}") else "")
+    }
+
+    send_form(tab, "Seal my bid")
+    expect own_prices(ash, id)
+      == job.lines.map(line => entered.get(line.id).map(price => Price(Money.units(price * 100))))
   })
 }
