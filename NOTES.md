@@ -26,6 +26,7 @@ Each line says what the app does today.
 18. No quantities in the ranges make a bid cost more above another than its risk, and some reach any risk above $0.00.
 19. A last awarded price is what the winner sealed for a matching line of the tender that's named beside it.
 20. A last awarded price changes no total, place, flag, tipping point or risk.
+21. The prices that a builder sees beside the lines are the ones that get sealed, whatever was corrected while the form was open.
 
 ## Other rules
 **Accounts**
@@ -54,6 +55,8 @@ Each line says what the app does today.
 - A price can be typed or pasted as a spreadsheet writes it, as in "$1,014.50".
 - Prices that are typed but not sealed stay on the builder's device until they sign out, and can still be read there once bidding is over.
 - A bid is refused if the job has changed since the builder saw it. The form also gives the time of the latest correction, since unsent prices may be older.
+- A correction stops an open bid form once, however much it changed. A removed line's price is dropped with no question, and a new line starts blank. If the form was closed when a priced line was removed, the unsent prices are only listed, to copy.
+- A pasted column of prices goes down the lines that are shown, and is refused whole if it's too long.
 
 **Officers**
 - An admin is an officer who can also give out roles. Every officer can run every tender, unless they have a bid on it from when they were a builder.

@@ -99,6 +99,49 @@ test "a line that takes a removed one's place starts blank, and takes a pasted p
   })
 }
 
+test "a correction stops one press, and one that's stopped for another reason doesn't count" {
+  play(() => {
+    (olga, ash) = (officer(), joined("Ash"))
+    id = published(olga, job: round_mill_road())
+    tab = ash.open_tab("/tenders/{id}/bid")
+    type_prices(tab, ["10", "20", "30", each("lots", "")])
+    change: Correction = each(:add_one(0), :remove(1))
+    correct(olga, id, (edit plan) => change.apply(edit plan, 5))
+    tab.click("Seal my bid")
+    if tab.is_visible("Keep pricing") { tab.click("Keep pricing") }
+    tab.type("Price {shown_prices(tab).size}", "40")
+    tab.click("Seal my bid")
+    expect tab.has_text(css(".form-error"), "this has changed since you opened it")
+
+    correct(olga, id, (edit plan) => plan.lines[0].unit = "t")
+    tab.click("Seal my bid")
+    expect ash.send(Server.bidding.mine(id)).sealed_at is none
+    tab.click("Seal my bid")
+    expect own_prices(ash, id).last() == some(Price(40))
+  })
+}
+
+test "a builder whose seal is overtaken by a line's removal is told so, and can seal again" {
+  play(() => {
+    (olga, ash) = (officer(), joined("Ash"))
+    id = published(olga, job: round_mill_road())
+    tab = ash.open_tab("/tenders/{id}/bid")
+    is_being_asked = each(false, true)
+    type_prices(tab, ["10", if is_being_asked { "" } else { "20" }, "30", "40"])
+    if not is_being_asked { tab.set_network(:late_request(2s)) }
+    tab.click("Seal my bid")
+    expect not tab.screen().contains("isn't sealed yet")
+    correct(olga, id, (edit plan) => _ = plan.lines.remove(1))
+    tab.set_network(:ok)
+    if is_being_asked { tab.click("Seal it anyway") }
+    wait(9s)
+    expect tab.screen().contains("isn't sealed yet") and own_prices(ash, id) == [none, none, none]
+    tab.click("Seal my bid")
+    expect own_prices(ash, id) == [10, 30, 40]
+    expect not tab.is_visible("See what you typed and didn't save")
+  })
+}
+
 type BidStep = type_in(Spot) | paste(Spot, is_long: Bool) | correct(Correction) | reload
 type BidSteps = List<BidStep> where it.size <= 8
 

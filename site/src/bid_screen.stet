@@ -1,16 +1,19 @@
 // Where a builder prices a job and seals the bid.
+import browser
 import calls
 import drafts
 import editing { Draft }
 import icons { Icon }
 import locale
+import page
 import router
 import widgets/dialog
 import widgets/toasts
+import ../../share/job { Line }
 import ../../src/bidding { Entry, OwnBid }
 import ../../src/tenders { Notice }
 import ./figures { dollars }
-import ./job_view { PricedLines }
+import ./job_view { PlacedLine, PricedLines }
 import ./layout { Shell }
 import ./own_bid { WaitingPanel }
 import ./pasting
@@ -34,6 +37,8 @@ view BidScreen(id: Text) at "/tenders/{id}/bid" in Shell {
   }
 }
 
+const busy_form = "form[aria-busy]"
+
 view BidForm(notice: Notice, own: OwnBid) {
   var draft = Draft.of(own.entries)
   live decision = calls.deciding_on(notice.job)
@@ -44,16 +49,45 @@ view BidForm(notice: Notice, own: OwnBid) {
 
   live prices = own_bid.prices_for(notice.job, @typed)
   live missing = @prices.count(price => price is none)
+  live line_ids = own.entries.map(entry => entry.line_id)
+  var form_element: HTMLFormElement? = none
+  var has_started_over = false
 
-  fn paste_down(first: Size, event: TextEvent) {
-    column = pasting.price_column(event.text)
+  // A form takes a change of lines for a rival edit. It would keep a removed line that was priced,
+  // and ask about that or a new one. So it starts over, and each line gets back its own price.
+  task follow_lines {
+    var begun_on = @line_ids
+    loop {
+      await until @line_ids != begun_on or @line_ids != @typed.map(entry => entry.line_id)
+
+      // Reset in the middle of a seal, it would leave the old prices listed as unsaved.
+      if page.exists(busy_form) { await Window.wait_for_match(busy_form) }
+      begun_on = @line_ids
+      @has_started_over = true
+      earlier = copy @draft
+      await (@form_element else panic("the form has been drawn")).reset()
+      await next_draw()
+      for edit entry in @draft {
+        was = earlier.first_where(it => it.line_id.value() == entry.line_id.value()) else continue
+        entry.price = was.price
+      }
+    }
+  }
+
+  // A line that has only just been added has no entry yet, and so no field.
+  fn entry_for(line: Line) -> Size? { @typed.find_where(entry => entry.line_id == line.id) }
+
+  fn paste_down(first: PlacedLine, event: TextEvent) {
+    (column, lines) = (pasting.price_column(event.text), notice.job.lines[first.at..])
     if column.is_empty() { return }
     event.prevent_default()
-    if first + column.size > @draft.size {
+    if column.size > lines.size {
       return toasts.show("That's more prices than there are lines from here down.", kind: :error)
     }
 
-    for offset, price in column { editing.enter(edit @draft[first + offset].price, price) }
+    for offset, price in column {
+      if entry_for(lines[offset]) is some(at) { editing.enter(edit @draft[at].price, price) }
+    }
   }
 
   // The field reads any other number by itself, in the way that the builder's language writes it.
@@ -70,7 +104,13 @@ view BidForm(notice: Notice, own: OwnBid) {
     router.push("/tenders/{notice.id}")
   }
 
-  <form class="wide-form" edits={edit @draft} key={notice.id} on.submit={await seal(form)}>
+  <form
+    class="wide-form"
+    edits={edit @draft}
+    key={notice.id}
+    on.mount={@form_element = element}
+    on.submit={await seal(form)}
+  >
     <CorrectionWarning notice={notice}/>
     if not notice.job.scope.is_blank() { <p class="prose">{notice.job.scope}</p> }
     <p class="muted prose">
@@ -79,7 +119,7 @@ view BidForm(notice: Notice, own: OwnBid) {
     </p>
     <PricedLines job={notice.job} prices={@prices}>
       view price(row) {
-        at = @typed.find_where(entry => entry.line_id == row.line.id) else return
+        at = entry_for(row.line) else return
         <div class="entry">
           <input
             class="figure"
@@ -88,12 +128,18 @@ view BidForm(notice: Notice, own: OwnBid) {
             autocomplete="off"
             value={edit @draft[at].price}
             on.input={read_dollars(at, value)}
-            on.paste={paste_down(at, event)}
+            on.paste={paste_down(row, event)}
           />
         </div>
       }
     </PricedLines>
     <drafts.Autosave name="bid"/>
+    // Starting over clears the refusal of a seal that the correction overtook.
+    if @has_started_over and own.sealed_at is none {
+      <p class="alert warning" role="alert">
+        "The job's lines have changed, and your bid isn't sealed yet. Check your prices first."
+      </p>
+    }
     <footer class="total-bar">
       <p class="bid-total" role="status">
         if own_bid.total_of(notice.job, @prices) is some(total) {
