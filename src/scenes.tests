@@ -1,10 +1,10 @@
 // The job that most scenes are about, and short ways to set them up.
 import calls { Edit, ExportCall, Seen }
-import test_tabs { BrowserTab, css }
+import test_tabs { BrowserTab, css, open_blank_tab }
 import server/scenarios { TestClient, wait }
 import ../share/job { Job, Line, Quantity }
 import ../share/money { Price }
-import ./account { joined }
+import ./account { joined, sign_in_by_form }
 import ./bidding { Entry }
 import ./drafting
 import ./people { invited }
@@ -141,6 +141,15 @@ pub fn open_water_main(id: Str) {
   seal(joined("Cedar"), id, [6000, 18, 110, 2500])     // $37,600.00
   seal(joined("Dale"), id, [1000, 5, none, 1000])
   wait(24h + 1s)
+}
+
+// Signs in, in a browser of its own that has this language.
+pub fn open_in(language: Str, name: Str, address: Str) -> BrowserTab {
+  tab = open_blank_tab("{name}-{language}")
+  tab.set_language(language)
+  tab.visit(address)
+  sign_in_by_form(tab, name, "a-password")
+  tab
 }
 
 // Returns the text of each cell in the tables under `selector`, with a row's cells joined by " | ".

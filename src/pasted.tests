@@ -1,0 +1,78 @@
+// What's saved of the cells that are pasted from a spreadsheet.
+import test_tabs { BrowserTab, css }
+import server/scenarios { TestClient }
+import ../share/job { Job }
+import ./account { joined }
+import ./bidding { own_prices }
+import ./drafting
+import ./main { play }
+import ./plan { PlannedLine }
+import ./scenes { officer, open_in, published, round_mill_road }
+
+with scenarios, test_tabs
+
+// An officer's editor, with the tender that it's for.
+data Editor { olga: TestClient, id: Text, tab: BrowserTab }
+
+fn empty_editor(language: Str = "en-US") -> Editor {
+  olga = officer()
+  id = olga.send(Server.drafting.start(Job { title: "Mill Road" }))
+  Editor { tab: open_in(language, "olga", "/tenders/{id}/edit"), olga, id }
+}
+
+fn Editor.paste(self, rows: Str) {
+  @tab.click("Paste from a spreadsheet")
+  @tab.type(css("dialog textarea"), rows)
+  @tab.click("Add these lines")
+}
+
+// Returns the lines that the draft has afterward.
+fn Editor.save(self) -> List<PlannedLine> {
+  @tab.click("Save")
+  @olga.send(Server.drafting.job_to_edit(@id)).lines
+}
+
+// ## Commas
+
+test "in German, a pasted quantity of 12,500 is refused in its field, and so is a highest of 1,250" {
+  play(() => {
+    editor = empty_editor("de")
+    (row, field, cell) = each(
+      ("Rock\t12,500\tm³", "Quantity 1", "12,500"),
+      ("Rock\t10\tm³\t\t5\t1,250", "Highest 1", "1,250"),
+    )
+
+    editor.paste(row)
+    expect editor.save().is_empty()
+    expect editor.tab.value(field) == cell and editor.tab.is_focused(field)
+    expect editor.tab.count(css(".field-error")) == 1
+  })
+}
+
+test "a pasted 12,5 is twelve and a half in German, and 12,500 is still 12500 in English" {
+  play(() => {
+    is_german = each(true, false)
+    editor = empty_editor(if is_german { "de" } else { "en-US" })
+    editor.paste(if is_german { "Rock\t12,5\tm³" } else { "Rock\t12,500\tm³" })
+    expect editor.save().map(line => line.quantity.units)
+      == [if is_german { 12_50 } else { 12_500_00 }]
+  })
+}
+
+test "in German, a pasted price of 1,250 is refused, and those that can only be one number aren't" {
+  play(() => {
+    (id, ash) = (published(officer(), job: round_mill_road()), joined("Ash"))
+    tab = open_in("de", "Ash", "/tenders/{id}/bid")
+    tab.paste("Price 1", "12,5\n1,250\n1,014.50\n40")
+    tab.click("Seal my bid")
+    expect tab.value("Price 2") == "1,250" and tab.is_focused("Price 2")
+    expect tab.count(css(".field-error")) == 1 and own_prices(ash, id) == [none, none, none, none]
+
+    tab.paste("Price 3", "1,250,000\n1,250.")
+    expect tab.texts(css(".amount"))[2..] == ["$125,000,000.00", "$7,500.00"]
+    tab.paste("Price 1", "12,5\n$1,250\n1,014.50\n40")
+    expect tab.texts(css(".bid-total")) == ["Your total $126,690.00"]
+    tab.click("Seal my bid")
+    expect own_prices(ash, id) == [12.5, 1250, 1014.5, 40]
+  })
+}
