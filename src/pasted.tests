@@ -76,3 +76,70 @@ test "in German, a pasted price of 1,250 is refused, and those that can only be 
     expect own_prices(ash, id) == [12.5, 1250, 1014.5, 40]
   })
 }
+
+// The browser's region counts too, and not just its language.
+table Language | tag: Str | has_decimal_comma: Bool {
+  american     | "en-US"  | false
+  german       | "de"     | true
+  swiss        | "de-CH"  | false
+  french       | "fr"     | true
+  mexican      | "es-MX"  | false
+  brazilian    | "pt-BR"  | true
+}
+
+type Whole = Int where 1 <= it <= 1_200
+type Digits = Int where 0 <= it <= 999
+type Places = Int where 1 <= it <= 3
+
+// Returns a number with one comma, and the hundredths that it stands for, or none if it's refused.
+fn with_comma(language: Language, whole: Whole, digits: Digits, places: Places) -> (Text, Int?) {
+  after = digits % 10.pow(places)
+  cell = "{whole},{after.zero_pad(places)}"
+  match (language.has_decimal_comma, places) {
+    (true, 1 | 2) => (cell, whole * 100 + after * 10.pow(2 - places))
+    (false, 3) if whole < 1_000 => (cell, (whole * 1_000 + after) * 100)
+    else => (cell, none)
+  }
+}
+
+test "a price with a comma is sealed or refused alike, whether it's typed or pasted" (
+  language: Language,
+  whole: Whole,
+  digits: Digits,
+  places: Places,
+) {
+  set_time_limit(5m)
+  play(() => {
+    (cell, meant) = with_comma(language, whole, digits, places)
+    (id, ash) = (published(officer(), job: round_mill_road()), joined("Ash"))
+    tab = open_in(language.tag, "Ash", "/tenders/{id}/bid")
+    tab.paste("Price 1", "1\n{cell}\n3\n4")
+    if each(false, true) { tab.type("Price 2", cell) }
+    tab.click("Seal my bid")
+    expect own_prices(ash, id)[1]?.units == meant
+    if meant is none {
+      expect tab.value("Price 2") == cell and tab.is_focused("Price 2")
+    }
+  })
+}
+
+test "a pasted quantity or range with a comma is saved or refused just as such a price is" (
+  language: Language,
+  whole: Whole,
+  digits: Digits,
+  places: Places,
+) {
+  set_time_limit(5m)
+  play(() => {
+    (cell, meant) = with_comma(language, whole, digits, places)
+    editor = empty_editor(language.tag)
+    editor.paste("Rock\t{cell}\tm³\t\t{cell}\t{cell}")
+    saved = editor.save().first()
+    expect [saved?.quantity.units, saved?.lowest?.units, saved?.highest?.units]
+      == [meant, meant, meant]
+    if meant is none {
+      expect ["Quantity 1", "Lowest 1", "Highest 1"].all(field => editor.tab.value(field) == cell)
+      expect editor.tab.count(css(".field-error")) == 3
+    }
+  })
+}
