@@ -52,7 +52,7 @@ Each line says what the app does today.
 - A withdrawn bid is never opened. The job stays locked even if that was the only bid, so to change it, an officer cancels the tender and copies it to a new draft.
 - After the opening, everyone who is signed in sees the builders' names, totals and places. Only officers see other builders' unit prices, though on a job with one line the total shows the price.
 - A price of $0.00 is a price. A blank is a missing one, and a bid needs at least one price.
-- A price can be typed or pasted as a spreadsheet writes it, as in "$1,014.50".
+- A price can be typed or pasted as a spreadsheet writes it, as in "$1,014.50". README.md says how a comma is read where it's the decimal mark.
 - Prices that are typed but not sealed stay on the builder's device until they sign out, and can still be read there once bidding is over.
 - A bid is refused if the job has changed since the builder saw it. The form also gives the time of the latest correction, since unsent prices may be older.
 - A correction stops an open bid form once, however much it changed. A removed line's price is dropped with no question, and a new line starts blank. If the form was closed when a priced line was removed, the unsent prices are only listed, to copy.

@@ -8,6 +8,8 @@ Open http://127.0.0.1:8081 and sign in as that admin, who is an officer too. The
 
 **Approval rests on the officer's own check of the firm.** The app only knows that the firm can read mail at its address, and marks a name that another account has, ignoring case and spacing. It doesn't notice look-alike letters. An approval is never taken back, so check first. **Officers should approve promptly,** since a firm that's still waiting at a deadline misses that tender. Their list of tenders says how many are waiting, and no mail is sent about it.
 
+**In a browser whose language has a decimal comma,** such as German, a pasted quantity, range or price like "12,500" could be two numbers. It stays in its field and is refused, as when it's typed, and "12,5" is 12.5. A cell with a dollar sign, a point or several commas is read the English way, as in "$1,250" or "1,014.50", so "1.250,50" is refused. The app only knows the browser's language, and not the spreadsheet's, so in an English browser "12,500" is always 12500.
+
 ## What's proved
 The server's proofs trust Stet's store to keep rows, and its sign-in to say who is calling. A proof says nothing of a call that panics. No proof covers the forms, so it's only tested that the prices, lines and ranges that get saved are the ones that were typed or pasted.
 

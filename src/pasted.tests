@@ -1,6 +1,6 @@
 // What's saved of the cells that are pasted from a spreadsheet.
 import test_tabs { BrowserTab, css }
-import server/scenarios { TestClient }
+import server/scenarios { TestClient, wait }
 import ../share/job { Job }
 import ./account { joined }
 import ./bidding { own_prices }
@@ -64,6 +64,11 @@ test "in German, a pasted price of 1,250 is refused, and those that can only be 
     (id, ash) = (published(officer(), job: round_mill_road()), joined("Ash"))
     tab = open_in("de", "Ash", "/tenders/{id}/bid")
     tab.paste("Price 1", "12,5\n1,250\n1,014.50\n40")
+    if each(false, true) {
+      wait(2s)
+      tab.reload()
+    }
+
     tab.click("Seal my bid")
     expect tab.value("Price 2") == "1,250" and tab.is_focused("Price 2")
     expect tab.count(css(".field-error")) == 1 and own_prices(ash, id) == [none, none, none, none]

@@ -86,7 +86,8 @@ view BidForm(notice: Notice, own: OwnBid) {
     }
 
     for offset, price in column {
-      if entry_for(lines[offset]) is some(at) { editing.enter(edit @draft[at].price, price) }
+      at = entry_for(lines[offset]) else continue
+      editing.enter(edit @draft[at].price, price.text, shown: price.shown)
     }
   }
 
