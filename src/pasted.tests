@@ -1,22 +1,23 @@
 // What's saved of the cells that are pasted from a spreadsheet.
 import test_tabs { BrowserTab, css }
 import server/scenarios { TestClient, wait }
-import ../share/job { Job }
+import ../share/job { Job, Line, Unit, Work }
 import ./account { joined }
 import ./bidding { own_prices }
 import ./drafting
 import ./main { play }
 import ./plan { PlannedLine }
-import ./scenes { officer, open_in, published, round_mill_road }
+import ./scenes { officer, open_in, published, round_mill_road, seal }
+import ./tenders
 
 with scenarios, test_tabs
 
 // An officer's editor, with the tender that it's for.
 data Editor { olga: TestClient, id: Text, tab: BrowserTab }
 
-fn empty_editor(language: Str = "en-US") -> Editor {
+fn draft_editor(language: Str = "en-US", lines: List<Line> = []) -> Editor {
   olga = officer()
-  id = olga.send(Server.drafting.start(Job { title: "Mill Road" }))
+  id = olga.send(Server.drafting.start(Job { title: "Mill Road", lines }))
   Editor { tab: open_in(language, "olga", "/tenders/{id}/edit"), olga, id }
 }
 
@@ -32,11 +33,19 @@ fn Editor.save(self) -> List<PlannedLine> {
   @olga.send(Server.drafting.job_to_edit(@id)).lines
 }
 
+// Returns the first line's work and unit, as builders would be sent them.
+fn Editor.saved_words(self) -> (Text, Text) {
+  line = copy @olga.send(Server.tenders.one(@id)).job.lines[0]
+  (line.work, line.unit)
+}
+
+fn Editor.add_to(self, field: Str, ending: Str) { @tab.type(field, @tab.value(field) + ending) }
+
 // ## Commas
 
 test "in German, a pasted quantity of 12,500 is refused in its field, and so is a highest of 1,250" {
   play(() => {
-    editor = empty_editor("de")
+    editor = draft_editor(language: "de")
     (row, field, cell) = each(
       ("Rock\t12,500\tm³", "Quantity 1", "12,500"),
       ("Rock\t10\tm³\t\t5\t1,250", "Highest 1", "1,250"),
@@ -52,7 +61,7 @@ test "in German, a pasted quantity of 12,500 is refused in its field, and so is 
 test "a pasted 12,5 is twelve and a half in German, and 12,500 is still 12500 in English" {
   play(() => {
     is_german = each(true, false)
-    editor = empty_editor(if is_german { "de" } else { "en-US" })
+    editor = draft_editor(language: if is_german { "de" } else { "en-US" })
     editor.paste(if is_german { "Rock\t12,5\tm³" } else { "Rock\t12,500\tm³" })
     expect editor.save().map(line => line.quantity.units)
       == [if is_german { 12_50 } else { 12_500_00 }]
@@ -137,7 +146,7 @@ test "a pasted quantity or range with a comma is saved or refused just as such a
   set_time_limit(5m)
   play(() => {
     (cell, meant) = with_comma(language, whole, digits, places)
-    editor = empty_editor(language.tag)
+    editor = draft_editor(language: language.tag)
     editor.paste("Rock\t{cell}\tm³\t\t{cell}\t{cell}")
     saved = editor.save().first()
     expect [saved?.quantity.units, saved?.lowest?.units, saved?.highest?.units]
@@ -146,5 +155,39 @@ test "a pasted quantity or range with a comma is saved or refused just as such a
       expect ["Quantity 1", "Lowest 1", "Highest 1"].all(field => editor.tab.value(field) == cell)
       expect editor.tab.count(css(".field-error")) == 3
     }
+  })
+}
+
+// ## Line breaks
+
+// Earlier releases saved a pasted break as it was.
+fn broken_pipe() -> Line {
+  Line { id: 1, work: "Pipe, class 3\n150 mm", quantity: 100, unit: "lin.\nm" }
+}
+
+test "a break in a pasted or a saved line is a space, and stays one when the line is edited" {
+  play(() => {
+    was_saved = each(false, true)
+    editor = draft_editor(lines: if was_saved { [broken_pipe()] } else { [] })
+    if not was_saved { editor.paste("\"Pipe, class 3\n150 mm\"\t100\t\"lin.\nm\"") }
+    editor.add_to("Work 1", " PVC")
+    editor.tab.click("Save")
+    expect editor.saved_words() == ("Pipe, class 3 150 mm PVC", "lin. m")
+  })
+}
+
+test "a new range leaves a job with a break as it was saved, and isn't a correction" {
+  play(() => {
+    (olga, job) = (officer(), Job { title: "Mill Road", lines: [broken_pipe()] })
+    id = published(olga, job: job)
+    (screen, is_locked) = each(("ranges", true), ("ranges", false), ("edit", false))
+    if is_locked { seal(joined("Ash"), id, [120]) }
+    tab = olga.open_tab("/tenders/{id}/{screen}")
+    tab.type("Lowest 1", "90")
+    tab.type("Highest 1", "150")
+    tab.click("Save")
+    expect tab.texts(css(".likely")) == ["90 to 150 lin. m"]
+    notice = olga.send(Server.tenders.one(id))
+    expect notice.job == job and notice.history.size == 1
   })
 }
