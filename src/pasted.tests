@@ -23,7 +23,7 @@ fn draft_editor(language: Str = "en-US", lines: List<Line> = []) -> Editor {
 
 fn Editor.paste(self, rows: Str) {
   @tab.click("Paste from a spreadsheet")
-  @tab.type(css("dialog textarea"), rows)
+  @tab.paste(css("dialog textarea"), rows)
   @tab.click("Add these lines")
 }
 
@@ -189,5 +189,44 @@ test "a new range leaves a job with a break as it was saved, and isn't a correct
     expect tab.texts(css(".likely")) == ["90 to 150 lin. m"]
     notice = olga.send(Server.tenders.one(id))
     expect notice.job == job and notice.history.size == 1
+  })
+}
+
+// What may come between two words, and how a field is to show it.
+table Gap    | text: Str  | shown: Str {
+  space      | " "        | " "
+  spaces     | "  "       | "  "
+  newline    | "\n"       | " "
+  windows    | "\r\n"     | " "
+  old_mac    | "\r"       | " "
+  blank_line | "\n\n"     | " "
+  padded     | " \n  "    | " "
+  soft       | "\u{b}"    | " "
+  separator  | "\u{2028}" | " "
+}
+
+type Gaps = List<Gap> where it.size <= 3
+type Source = pasted | saved | copied
+
+test "a line's words stay apart, and are saved as they're shown, wherever the line came from" (
+  gaps: Gaps,
+  source: Source,
+) {
+  set_time_limit(5m)
+  play(() => {
+    words = "3" + gaps.map(gap => "{gap.text}5").join("")
+    shown = "3" + gaps.map(gap => "{gap.shown}5").join("")
+    line = Line { id: 1, work: Work(words), quantity: 100, unit: Unit(words) }
+    var editor = draft_editor(lines: if source is :pasted { [] } else { [line] })
+    if source is :pasted { editor.paste("\"{words}\"\t100\t\"{words}\"") }
+    if source is :copied {
+      editor.id = editor.olga.send(Server.drafting.start_from(editor.id))
+      editor.tab.visit("/tenders/{editor.id}/edit")
+    }
+
+    expect editor.tab.value("Work 1") == shown and editor.tab.value("Unit 1") == shown
+    editor.add_to("Quantity 1", "0")
+    editor.tab.click("Save")
+    expect editor.saved_words() == (shown, shown)
   })
 }
