@@ -77,6 +77,7 @@ Each line says what the app does today.
 - A range follows its line when lines are reordered, and into a copy, which then has ranges of its own. Every officer with no bid on the copy can read those, even one who bid on the original.
 - Reading a tender's ranges doesn't bar an officer from bidding on it later, once they're an approved builder. Only changing them does, and that doesn't extend to a copy that someone else made.
 - A pasted line has the work, the quantity and the unit, and then perhaps the kind, the lowest and the highest.
+- A break in a line's work or unit, with any space around it, becomes one space when it's pasted. A job that was saved with one shows a space in the editor, and gets that in a copy or at its next real edit. Changing only its ranges leaves it as it was saved.
 
 **Figures**
 - Prices are in dollars, up to $10,000,000 a unit. Quantities have up to two decimals. An estimate goes up to 10,000,000, and the real quantities that are tried go up to 20,000,000. A job has up to 300 lines.

@@ -39,8 +39,6 @@ fn Editor.saved_words(self) -> (Text, Text) {
   (line.work, line.unit)
 }
 
-fn Editor.add_to(self, field: Str, ending: Str) { @tab.type(field, @tab.value(field) + ending) }
-
 // ## Commas
 
 test "in German, a pasted quantity of 12,500 is refused in its field, and so is a highest of 1,250" {
@@ -170,7 +168,7 @@ test "a break in a pasted or a saved line is a space, and stays one when the lin
     was_saved = each(false, true)
     editor = draft_editor(lines: if was_saved { [broken_pipe()] } else { [] })
     if not was_saved { editor.paste("\"Pipe, class 3\n150 mm\"\t100\t\"lin.\nm\"") }
-    editor.add_to("Work 1", " PVC")
+    editor.tab.type("Work 1", editor.tab.value("Work 1") + " PVC")
     editor.tab.click("Save")
     expect editor.saved_words() == ("Pipe, class 3 150 mm PVC", "lin. m")
   })
@@ -225,7 +223,7 @@ test "a line's words stay apart, and are saved as they're shown, wherever the li
     }
 
     expect editor.tab.value("Work 1") == shown and editor.tab.value("Unit 1") == shown
-    editor.add_to("Quantity 1", "0")
+    editor.tab.type("Quantity 1", "90")
     editor.tab.click("Save")
     expect editor.saved_words() == (shown, shown)
   })

@@ -58,10 +58,10 @@ pub fn Tender.check_may_edit(self, now: Moment) {
   }
 }
 
-// If only the ranges are changing, `job` is the same, and that isn't a correction.
+// If only the ranges are changing, `job` reads the same, and that isn't a correction.
 pub fn Tender.replan(edit self, job: Job, by: Signature) {
   @check_may_plan(by.at)
-  if job != @job {
+  if not job.reads_as(@job) {
     @check_may_edit(by.at)
     if @stage is not :draft {
       check_has_lines(job)

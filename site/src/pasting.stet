@@ -4,6 +4,7 @@ import browser
 import editing { Draft }
 import unicode
 import extra/data_table/clipboard_text
+import ../../share/job { on_one_line }
 import ../../src/plan { PlannedLine }
 
 // Takes the dollar sign and the separators from a number such as $1,250.50. Any other comma might
@@ -45,9 +46,9 @@ pub fn add_lines(edit lines: Draft<List<PlannedLine>>, pasted: Str) {
     (quantity, lowest, highest) = (number_at(cells, 1), number_at(cells, 4), number_at(cells, 5))
     edit line = lines.add()
     line.id.set(Random.below(1 << 50))
-    editing.enter(edit line.work, cells[0].trim())
+    editing.enter(edit line.work, on_one_line(cells[0].trim()))
     editing.enter(edit line.quantity, quantity.text, shown: quantity.shown)
-    editing.enter(edit line.unit, (cells.get(2) else "").trim())
+    editing.enter(edit line.unit, on_one_line((cells.get(2) else "").trim()))
     if cells.get(3) is some(kind) and not unicode.trim(kind).is_empty() {
       editing.enter(edit line.kind, unicode.words(unicode.lower(kind)).join("_"))
     }
