@@ -2,10 +2,11 @@
 // the paper's width, but doesn't split it into sheets.
 import test_tabs { BrowserTab, css }
 import server/scenarios { wait }
-import ../share/job { Job }
-import ../share/money { Price }
+import ../share/job { Estimate, Job, Line, Work, max_lines }
+import ../share/money { Money, Price }
 import ./main { play }
 import ./people { invited }
+import ./running
 import ./scenes { officer, published, round_mill_road, seal }
 
 with scenarios, test_tabs
@@ -45,9 +46,17 @@ fn expect_nothing_cut(tab: BrowserTab, paper: Paper) {
   expect boxes.all(box => box.x >= 0.0 and box.x + box.width <= F64(paper.width) + 0.5)
 }
 
-// Opens these bids, and returns an officer's Unit prices tab.
-fn compared(job: Job, bids: [(Text, List<Price?>)]) -> BrowserTab {
+// Opens these bids, and returns an officer's Unit prices tab. If the job was awarded before, that
+// was at the first bid's prices.
+fn compared(job: Job, bids: [(Text, List<Price?>)], was_awarded: Bool = false) -> BrowserTab {
   olga = officer()
+  if was_awarded {
+    (earlier, (winner, winner_id)) = (published(olga, job: job), invited("winner"))
+    seal(winner, earlier, bids[0].1)
+    wait(25h)
+    olga.send(Server.running.award(earlier, winner_id, none))
+  }
+
   id = published(olga, job: job)
   for at, (name, prices) in bids { seal(invited("firm-{at}", firm: name).0, id, prices) }
   wait(25h)
@@ -79,5 +88,92 @@ test "eight bids are printed whole, and the screen is then as it was" {
 
     tab.set_printing(false)
     expect tab.count(css(".prices table")) == 1 and comparison(tab, 4) == on_screen
+  })
+}
+
+// How large a job's figures are, and how long its words, none of which has a space to wrap at.
+table Scale | quantity: Estimate | top_price: Int | letters: Int {
+  ordinary  | 100                | 900            | 5
+  wordy     | 100                | 900            | 98
+  costly    | 1_000              | 90_000         | 12
+  largest   | 10_000_000         | 10_000_000     | 98
+}
+
+fn Scale.job(self, line_count: Size) -> Job {
+  lines = List.filled_by(line_count, id => Line {
+    id,
+    work: Work("W".repeat(2 * @letters) + "{id}"),
+    quantity: @quantity,
+    unit: "m",
+  })
+
+  Job { title: job.Title("W".repeat(@letters)), lines }
+}
+
+// No two prices are the same. The first bid's are far above the rest, and the fifth is incomplete.
+fn Scale.bids(self, count: Size, line_count: Size) -> List<(Text, List<Price?>)> {
+  List.filled_by(count, bid => {
+    prices = List.filled_by(line_count, line => {
+      cents = if bid == 0 { @top_price * 100 - line } else { 1 + bid * line_count + line }
+      if bid == 4 and line == 0 { none } else { some(Price(Money.units(cents))) }
+    })
+
+    ("W".repeat(@letters) + "{bid}", prices)
+  })
+}
+
+fn expect_printed_whole(tab: BrowserTab, bid_count: Size, line_count: Size) {
+  on_screen = comparison(tab, line_count)
+  expect on_screen.size == (line_count + 1) * (bid_count + 1)
+  for paper in Paper.all {
+    print_on(tab, paper)
+    expect_nothing_cut(tab, paper)
+    expect comparison(tab, line_count) == on_screen
+
+    // Shrinking the table to fit wouldn't do.
+    expect tab.bounding_boxes(css(".price")).all(box => box.height >= 13.0)
+    tab.set_printing(false)
+  }
+}
+
+test "the paper has every cell that the screen has, however many bids and however wide" {
+  set_time_limit(3m)
+  play(() => {
+    (scale, count): (Scale, Size) = (each(:ordinary, :wordy, :costly, :largest), each(1, 4, 9))
+    expect_printed_whole(compared(scale.job(3), scale.bids(count, 3), was_awarded: true), count, 3)
+  })
+}
+
+test "30 bids on 300 lines are printed whole" {
+  set_time_limit(5m)
+  play(() => {
+    tab = compared(Scale.ordinary.job(max_lines), Scale.ordinary.bids(30, max_lines))
+    expect_printed_whole(tab, 30, max_lines)
+  })
+}
+
+test "the other tabs' rankings are printed whole too, whichever way the paper is turned" {
+  set_time_limit(3m)
+  play(() => {
+    scale: Scale = each(:ordinary, :largest)
+    tab = compared(scale.job(3), scale.bids(30, 3))
+    for (name, ranking, count) in [
+      ("Summary", ".standings tbody tr", 30),
+      ("What if", ".new-ranking li", 29),
+    ] {
+      tab.click(name)
+      for (width, height) in [
+        (Paper.a4.width, Paper.a4.height),
+        (Paper.a4.height, Paper.a4.width),
+      ] {
+        tab.resize(width, height)
+        tab.set_printing(true)
+        (rows, panel) = (tab.bounding_boxes(css(ranking)), tab.bounding_box(css(".analysis")))
+        expect rows.size == count and not tab.overflows_horizontally(css("html, {ranking}"))
+        expect rows.all(row => row.x + row.width <= F64(width) + 0.5)
+        expect rows.all(row => row.y + row.height <= panel.y + panel.height + 0.5)
+        tab.set_printing(false)
+      }
+    }
   })
 }
