@@ -27,6 +27,7 @@ Each line says what the app does today.
 19. A last awarded price is what the winner sealed for a matching line of the tender that's named beside it.
 20. A last awarded price changes no total, place, flag, tipping point or risk.
 21. The prices that a builder sees beside the lines are the ones that get sealed, whatever was corrected while the form was open.
+22. A printed comparison has every bid that the screen has.
 
 ## Other rules
 **Accounts**
@@ -95,6 +96,7 @@ Each line says what the app does today.
 - If bids are tied for cheapest, the tipping points and the summary's risk are measured from one of them, and the summary says which.
 - While a real quantity that's been typed can't be read, or doesn't suit its line's kind, no what-if ranking is shown.
 - Incomplete bids play no part in flags, tipping points or risks.
+- On paper, Unit prices repeats the lines and their last awarded prices for every four bids, in the screen's order. It takes three at a time if a total reaches $10 million, and two from $10 billion. Each group says which bids it has, and each sheet repeats their names.
 
 **Last awarded prices**
 - Beside each line, the Unit prices tab gives the winner's unit price on the most recently awarded tender that has a matching line, with that tender's title and the date of the award, in the reader's time zone. It doesn't matter which officer ran it.

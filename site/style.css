@@ -120,7 +120,7 @@ label.inline select { width: auto }
 .slider { display: flex; align-items: center; gap: 0.5rem }
 .slider input { flex: 1; min-width: 5rem }
 .slider > span { min-width: 3rem }
-.new-ranking { position: sticky; inset-block-start: 4.5rem; max-height: calc(100dvh - 5.5rem); overflow: auto }
+@media screen { .new-ranking { position: sticky; inset-block-start: 4.5rem; max-height: calc(100dvh - 5.5rem); overflow: auto } }
 .new-ranking.caution { border-color: var(--warning-mark); background: var(--warning-soft) }
 .new-ranking h3 { font: 600 1.25rem/1.3 var(--font-heading) }
 .new-ranking [role=status] { min-height: 4.5rem }
@@ -132,4 +132,17 @@ label.inline select { width: auto }
   .new-ranking { position: static; order: -1; max-height: none }
 }
 
-@media print { .actions { display: none } }
+/* Paper */
+@media print {
+  .actions, .on-screen { display: none }
+  .standings td { white-space: normal }
+  .analysis > header, .new-ranking [role=status] { overflow-wrap: anywhere }
+}
+@media screen { .on-paper { display: none } }
+.on-paper h3 { margin-block: 0 0.5rem; break-after: avoid }
+.on-paper table { font-size: 0.8125rem }
+.on-paper tr { break-inside: avoid }
+.on-paper .prices :is(td, th) { width: 15%; padding-inline: 0.3rem; white-space: normal }
+.on-paper .prices tr > :is(td, th):first-child { width: 25%; min-width: 7.5rem }
+.on-paper .prices :is(thead th, .badge, small) { white-space: normal; overflow-wrap: anywhere }
+.on-paper .last-price small { width: auto; max-width: 8rem }

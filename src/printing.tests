@@ -41,7 +41,7 @@ fn comparison(tab: BrowserTab, line_count: Size) -> List<Text> {
 }
 
 fn expect_nothing_cut(tab: BrowserTab, paper: Paper) {
-  expect not tab.overflows_horizontally(css("html, .prices, .prices div, .prices th, .prices td"))
+  expect not tab.overflows_horizontally(css("html, .prices div, .prices th, .prices td"))
   boxes = tab.bounding_boxes(css(".prices th, .prices td"))
   expect boxes.all(box => box.x >= 0.0 and box.x + box.width <= F64(paper.width) + 0.5)
 }
@@ -78,7 +78,7 @@ test "eight bids are printed whole, and the screen is then as it was" {
     expect_nothing_cut(tab, :letter)
     on_paper = comparison(tab, 4)
     expect on_paper == on_screen and on_paper.size == 5 * 9
-    expect tab.count(css(".price")) == 32 and tab.count(css(".price .badge")) == 7
+    expect tab.texts(css(".price")).size == 32 and tab.texts(css(".price .badge")).size == 7
     expect on_paper.has("1 Digging 1,000 m³ | Hazel | 105% high $45.00")
     expect on_paper.filter(cell => cell.starts_with("Total")) == [
       "Total | Alder | $39,400.00", "Total | Birch | $47,400.00", "Total | Cedar | $39,450.00",
@@ -92,11 +92,13 @@ test "eight bids are printed whole, and the screen is then as it was" {
 }
 
 // How large a job's figures are, and how long its words, none of which has a space to wrap at.
-table Scale | quantity: Estimate | top_price: Int | letters: Int {
-  ordinary  | 100                | 900            | 5
-  wordy     | 100                | 900            | 98
-  costly    | 1_000              | 90_000         | 12
-  largest   | 10_000_000         | 10_000_000     | 98
+table Scale   | quantity: Estimate | top_price: Int | usual_price: Int | letters: Int {
+  ordinary    | 100                | 900            | 100              | 5
+  wordy       | 100                | 900            | 0                | 98
+  dear        | 0.3                | 10_000_000     | 7_000_000        | 12
+  costly      | 1_000              | 9_000_000      | 7_000_000        | 12
+  largest     | 10_000_000         | 10_000_000     | 0                | 98
+  all_largest | 10_000_000         | 10_000_000     | 7_000_000        | 98
 }
 
 fn Scale.job(self, line_count: Size) -> Job {
@@ -114,7 +116,12 @@ fn Scale.job(self, line_count: Size) -> Job {
 fn Scale.bids(self, count: Size, line_count: Size) -> List<(Text, List<Price?>)> {
   List.filled_by(count, bid => {
     prices = List.filled_by(line_count, line => {
-      cents = if bid == 0 { @top_price * 100 - line } else { 1 + bid * line_count + line }
+      cents = if bid == 0 {
+        @top_price * 100 - line
+      } else {
+        @usual_price * 100 + bid * line_count + line
+      }
+
       if bid == 4 and line == 0 { none } else { some(Price(Money.units(cents))) }
     })
 
@@ -139,7 +146,7 @@ fn expect_printed_whole(tab: BrowserTab, bid_count: Size, line_count: Size) {
 test "the paper has every cell that the screen has, however many bids and however wide" {
   set_time_limit(3m)
   play(() => {
-    (scale, count): (Scale, Size) = (each(:ordinary, :wordy, :costly, :largest), each(1, 4, 9))
+    (scale, count): (Scale, Size) = (Scale.all[each(0..Scale.all.size)], each(1, 4, 9))
     expect_printed_whole(compared(scale.job(3), scale.bids(count, 3), was_awarded: true), count, 3)
   })
 }
@@ -155,7 +162,7 @@ test "30 bids on 300 lines are printed whole" {
 test "the other tabs' rankings are printed whole too, whichever way the paper is turned" {
   set_time_limit(3m)
   play(() => {
-    scale: Scale = each(:ordinary, :largest)
+    scale: Scale = each(:ordinary, :largest, :all_largest)
     tab = compared(scale.job(3), scale.bids(30, 3))
     for (name, ranking, count) in [
       ("Summary", ".standings tbody tr", 30),

@@ -1,4 +1,5 @@
 // Every bid's unit prices side by side, with the odd ones flagged, and the last awarded ones.
+import browser
 import fields
 import icons { Icon }
 import locale
@@ -43,9 +44,17 @@ pub view PricesView(
   live last_prices = Server.awards.last_prices(id)
   live bids = bid_columns(offers, ranking, @tolerance)
   live flagged = @bids.sum(bid => bid.odd.size)
-  live rows = job_view.placed(job.lines).map(line => PriceRow { line }) + [PriceRow { line: none }]
-  live columns = [words("work", "Work"), numbers("last", "Last awarded")]
-    + List.filled_by(@bids.size, at => numbers("{at}", @bids[at].offer.builder.name))
+  var is_printing = false
+
+  // The tables for paper are only drawn when they're wanted, since they double the cells.
+  task follow_printing {
+    paper = window.match_media("print")
+    @is_printing = paper.matches
+    paper.on_change(change => @is_printing = change.matches)
+    window.on_beforeprint(_ => @is_printing = true)
+    window.on_afterprint(_ => @is_printing = paper.matches)
+    await until false
+  }
 
   <header>
     <hgroup>
@@ -67,25 +76,67 @@ pub view PricesView(
       </button>
     </div>
   </header>
+  <PriceTable
+    job={job}
+    bids={@bids}
+    last_prices={@last_prices}
+    class="prices"
+    class.on-screen={@is_printing}
+  />
+  if @is_printing {
+    <PaperTables job={job} bids={@bids} last_prices={@last_prices}/>
+  }
+}
+
+// Paper can't scroll, so the lines are repeated for each few bids.
+view PaperTables(job: Job, bids: List<BidColumn>, last_prices: List<LastPrice?>?) {
+  live across = bids_across_paper(bids)
+
+  for number, group in bids.chunks(@across) key number {
+    first = number * @across + 1
+    <div class="on-paper">
+      if group.size < bids.size {
+        <h3>
+          if group.size == 1 { "Bid {first}" } else { "Bids {first} to {first + group.size - 1}" }
+          " of {bids.size}"
+        </h3>
+      }
+      <PriceTable job={job} bids={group} last_prices={last_prices} class="prices"/>
+    </div>
+  }
+}
+
+// Words can wrap, but a figure can't. Beside the lines and the last awarded prices, upright A4 has
+// room for four totals as long as $9,999,999.99, or two of the very largest.
+fn bids_across_paper(bids: [BidColumn]) -> Size {
+  longest = bids.filter_map(bid => bid.total).map(total => dollars(total).char_count()).max() else 0
+  if longest <= 13 { 4 } else if longest <= 17 { 3 } else { 2 }
+}
+
+view PriceTable(job: Job, bids: List<BidColumn>, last_prices: List<LastPrice?>?, ...div) {
+  live rows = job_view.placed(job.lines).map(line => PriceRow { line }) + [PriceRow { line: none }]
+  live columns = [words("work", "Work"), numbers("last", "Last awarded")]
+    + List.filled_by(bids.size, at => numbers("{at}", bids[at].offer.builder.name))
+
   <PlainTable
     rows={@rows}
     id_of={row => row.line?.id() else "total"}
     columns={@columns}
     label="Unit prices"
     cards={false}
-    class="prices"
+    ...
   >
     view cell(row, field) {
       match (row.line, field.to_int()) {
-        (some(line), _) if field == "last" => if @last_prices is some(found) {
+        (some(line), _) if field == "last" => if last_prices is some(found) {
           <LastPriceCell last={found[line.at]}/>
         }
         (some(line), none) => <LineName row={line} shows_estimate/>
-        (some(line), some(at)) => if @bids.get(at) is some(bid) {
+        (some(line), some(at)) => if bids.get(at) is some(bid) {
           <PriceCell bid={bid} line={line.at}/>
         }
         (none, none) => if field == "work" { <b>"Total"</b> }
-        (none, some(at)) => if @bids.get(at)?.total is some(total) {
+        (none, some(at)) => if bids.get(at)?.total is some(total) {
           <b>{dollars(total)}</b>
         } else {
           <span class="badge warning">"Incomplete"</span>
