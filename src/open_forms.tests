@@ -6,7 +6,8 @@ import ./account { joined }
 import ./bidding { own_prices, type_prices }
 import ./main { play }
 import ./plan { Plan, PlannedLine }
-import ./scenes { bare_plan, correct, officer, published, round_mill_road }
+import ./scenes { bare_plan, correct, officer, published, round_mill_road, seal }
+import ./tenders
 
 with scenarios, test_tabs
 
@@ -189,5 +190,39 @@ test "each line shows and seals the last price entered beside it, whatever was c
     send_form(tab, "Seal my bid")
     expect own_prices(ash, id)
       == job.lines.map(line => entered.get(line.id).map(price => Price(Money.units(price * 100))))
+  })
+}
+
+// ## The form for ranges
+
+fn type_range(tab: BrowserTab, number: Int, lowest: Int, highest: Int) {
+  tab.type("Lowest {number}", "{lowest}")
+  tab.type("Highest {number}", "{highest}")
+}
+
+// Takes up any offer to keep what was typed.
+fn insist_on_saving(tab: BrowserTab) {
+  tab.click("Save")
+  while tab.is_visible("Keep mine") { tab.click(css("button", text: "Keep mine")) }
+
+  if tab.address().ends_with("/ranges") { tab.click("Save") }
+}
+
+test "ranges are saved for the lines that are left, and a removed line stays removed" {
+  play(() => {
+    (olga, omar) = (officer(), officer("omar"))
+    id = published(olga, job: round_mill_road())
+    tab = olga.open_tab("/tenders/{id}/ranges")
+    type_range(tab, 1, 900, 1500)
+    type_range(tab, 2, 5, 40)
+    correct(omar, id, (edit plan) => _ = plan.lines.remove(1))
+    if each(false, true) { seal(joined("Ash"), id, [10, 30, 40]) }
+    insist_on_saving(tab)
+
+    notice = olga.send(Server.tenders.one(id))
+    expect notice.job.lines.map(line => line.work) == ["Digging", "Pipe", "Manholes"]
+    expect notice.history.count(event => event.what is :corrected) == 1
+    expect tab.texts(css(".likely"))
+      == ["900 to 1,500 m³", "75 to 125 m assumed", "4.5 to 7.5 each assumed"]
   })
 }
