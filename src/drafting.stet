@@ -69,6 +69,23 @@ export mutation save(
   typed
 }
 
+// This is what "Change ranges" calls.
+export mutation save_ranges(
+  officer: Staff,
+  edit db: State,
+  edit tx: Tx,
+  id: Text,
+  change: Edit<Plan>,
+) -> Plan {
+  // Whatever is sent, no tender's job or history changes.
+  claim every any_id: Text {
+    db.tenders.row(any_id)?.job == (old db.tenders).row(any_id)?.job
+      and db.tenders.row(any_id)?.history == (old db.tenders).row(any_id)?.history
+  }
+
+  save(officer, edit db, edit tx, id, change)
+}
+
 export mutation delete(officer: Staff, edit db: State, edit tx: Tx, id: Text, seen: Seen<Job>) {
   tender = access.tender_to_run(db, officer, tx, id)
   if tender.stage is not :draft {

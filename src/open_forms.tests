@@ -4,6 +4,7 @@ import server/scenarios { TestClient, wait }
 import ../share/money { Money, Price }
 import ./account { joined }
 import ./bidding { own_prices, type_prices }
+import ./drafting
 import ./main { play }
 import ./plan { Plan, PlannedLine }
 import ./scenes { bare_plan, correct, officer, published, round_mill_road, seal }
@@ -26,7 +27,13 @@ fn send_form(tab: BrowserTab, button: Str) {
 // A position among the lines that there are, which wraps around.
 type Spot = Int where 0 <= it <= 3
 
-type Correction = remove(Spot) | insert(Spot) | replace(Spot) | move_to_top(Spot) | add_one(Spot)
+type Correction =
+  | remove(Spot)
+  | insert(Spot)
+  | replace(Spot)
+  | move_to_top(Spot)
+  | add_one(Spot)
+  | make_lump_sum(Spot)
 
 // A published job always keeps a line.
 fn Correction.apply(self, edit plan: Plan, new_id: Int) {
@@ -40,7 +47,13 @@ fn Correction.apply(self, edit plan: Plan, new_id: Int) {
       moved = plan.lines.remove(spot % count)
       plan.lines.insert(0, moved)
     }
-    :add_one(spot) => plan.lines[spot % count].quantity += 1
+    :add_one(spot) => if plan.lines[spot % count].kind is :measured {
+      plan.lines[spot % count].quantity += 1
+    }
+    :make_lump_sum(spot) => {
+      edit line = plan.lines[spot % count]
+      (line.kind, line.quantity) = (:lump_sum, 1)
+    }
   }
 }
 
@@ -224,5 +237,49 @@ test "ranges are saved for the lines that are left, and a removed line stays rem
     expect notice.history.count(event => event.what is :corrected) == 1
     expect tab.texts(css(".likely"))
       == ["900 to 1,500 m³", "75 to 125 m assumed", "4.5 to 7.5 each assumed"]
+  })
+}
+
+type RangeStep = type_in(Spot) | correct(Correction) | reload
+type RangeSteps = List<RangeStep> where it.size <= 6
+
+test "the ranges that show are saved, and the job isn't touched, whatever was corrected" (
+  steps: RangeSteps,
+  gets_a_bid: Bool,
+) {
+  set_time_limit(5m)
+  play(() => {
+    (olga, omar) = (officer(), officer("omar"))
+    id = published(olga, job: round_mill_road())
+    tab = olga.open_tab("/tenders/{id}/ranges")
+    var job = bare_plan(round_mill_road()), highest = Map<Int, Int>()
+    for number, step in [RangeStep.type_in(0), RangeStep.type_in(1)] + steps {
+      fresh = 2_000 + number
+      match step {
+        :type_in(spot) => {
+          at = spot % job.lines.size
+          if job.lines[at].kind is :lump_sum { continue }
+          type_range(tab, at + 1, 0, fresh)
+          highest[job.lines[at].id] = fresh
+        }
+        :correct(correction) => {
+          correction.apply(edit job, fresh)
+          correct(omar, id, (edit plan) => correction.apply(edit plan, fresh))
+        }
+        :reload => {
+          wait(2s)
+          tab.reload()
+        }
+      }
+    }
+
+    if gets_a_bid { seal(joined("Ash"), id, job.lines.map(_ => some(Price(1)))) }
+    before = olga.send(Server.tenders.one(id))
+    insist_on_saving(tab)
+    expect olga.send(Server.tenders.one(id)) == before
+    expect olga.send(Server.drafting.ranges_to_edit(id)).lines.map(line => line.highest?.units)
+      == job.lines.map(line => {
+        if line.kind is :lump_sum { none } else { highest.get(line.id).map(top => top * 100) }
+      })
   })
 }

@@ -31,7 +31,7 @@ view RangesScreen(id: Text) at "/tenders/{id}/ranges" in Shell {
     edits={edit @draft}
     key={id}
     on.submit={
-      await Server.drafting.save(id, form)
+      await Server.drafting.save_ranges(id, form)
       router.push("/tenders/{id}")
     }
   >
