@@ -28,6 +28,7 @@ Each line says what the app does today.
 20. A last awarded price changes no total, place, flag, tipping point or risk.
 21. The prices that a builder sees beside the lines are the ones that get sealed, whatever was corrected while the form was open.
 22. A printed comparison has every bid that the screen has.
+23. Saving on "Change ranges" never changes the job or its history.
 
 ## Other rules
 **Accounts**
@@ -75,6 +76,7 @@ Each line says what the app does today.
 - An officer can give a measured or counted line a lowest and a highest likely quantity, both or neither. They include the estimate, and lie between 0 and 20,000,000. An edit that leaves a range unfit for its line is refused.
 - A line with none has a range of 25% either side, rounded toward the estimate, which is marked as assumed. A lump sum has no range, not even an assumed one.
 - Ranges can change after the job locks, until the deadline or a cancellation. That counts as running the tender, but isn't a correction. It leaves nothing in the history, and never gets a bid refused.
+- If the job is corrected while "Change ranges" is open, the first Save is stopped to say so. A range that was typed for a line that's since been removed, or made a lump sum, is dropped with no question.
 - A range follows its line when lines are reordered, and into a copy, which then has ranges of its own. Every officer with no bid on the copy can read those, even one who bid on the original.
 - Reading a tender's ranges doesn't bar an officer from bidding on it later, once they're an approved builder. Only changing them does, and that doesn't extend to a copy that someone else made.
 - A pasted line has the work, the quantity and the unit, and then perhaps the kind, the lowest and the highest.

@@ -174,6 +174,7 @@ test "no builder, and no officer with a bid, can tell what a tender's ranges are
 
       // A refusal mustn't say whether a guess was right, and a copy mustn't bring them along.
       _ = cy.post_call(ranging)
+      _ = cy.post_call(Server.drafting.save_ranges(id, Edit.of(water_plan(), water_plan())))
       _ = cy.send(Server.drafting.job_to_edit(cy.send(Server.drafting.start_from(id))))
     }
   })
@@ -259,6 +260,7 @@ fn run_tenders(admin: TestClient, builder: TestClient) {
   _ = admin.send(Server.drafting.start_from(published_with(admin, water_plan())))
   id = published(admin)
   _ = admin.send(Server.drafting.save(id, correction(mill_road(), mill_road())))
+  _ = admin.send(Server.drafting.save_ranges(id, correction(mill_road(), mill_road())))
   seal(builder, id, [10, 20, 30, 40])
   builder.send(Server.bidding.withdraw(id, Seen.of(builder.send(Server.bidding.mine(id)))))
   seal(builder, id, [10, 20, 30, 40])

@@ -43,6 +43,15 @@ export query ranges_to_edit(officer: Staff, db: State, now: Now, id: Text) -> Pl
   Plan(tender.job, access.ranges_of(db, user, id))
 }
 
+// Whether each of the plan's ranges is saved, against its own line.
+spec fn is_saved(plan: Plan, db: State, id: Text) -> Bool {
+  db.tenders.row(id) is some(saved)
+    and saved.job.lines.size == plan.lines.size
+    and every at in 0..plan.lines.size {
+      plan.lines[at].is_saved_as(saved.job.lines[at], db.range_of(id, at))
+    }
+}
+
 // Once the job is locked, this can still change its ranges.
 export mutation save(
   officer: Staff,
@@ -51,14 +60,7 @@ export mutation save(
   id: Text,
   change: Edit<Plan>,
 ) -> Plan {
-  // Each range is saved as it's confirmed, against its own line.
-  claim if succeeds {
-    db.tenders.row(id) is some(saved)
-      and saved.job.lines.size == result.lines.size
-      and every at in 0..result.lines.size {
-        result.lines[at].is_saved_as(saved.job.lines[at], db.range_of(id, at))
-      }
-  }
+  claim if succeeds { is_saved(result, db, id) }
 
   var tender = access.tender_to_run(db, officer, tx, id)
   typed = change.over(Plan(tender.job, access.ranges_of(db, User.of_staff(officer), id)))
@@ -69,7 +71,7 @@ export mutation save(
   typed
 }
 
-// This is what "Change ranges" calls.
+// Saves only the plan's ranges, on the lines that the job has now.
 export mutation save_ranges(
   officer: Staff,
   edit db: State,
@@ -83,7 +85,16 @@ export mutation save_ranges(
       and db.tenders.row(any_id)?.history == (old db.tenders).row(any_id)?.history
   }
 
-  save(officer, edit db, edit tx, id, change)
+  claim if succeeds { is_saved(result, db, id) }
+
+  var tender = access.tender_to_run(db, officer, tx, id)
+  was = Plan(tender.job, access.ranges_of(db, User.of_staff(officer), id))
+  planned = was.with_ranges_of(change.over(was))
+  (_, given) = planned.split()
+  tender.sign_for_ranges(account.signature(db, tx))
+  db.tenders.put(id, tender)
+  db.ranges.put(id, Private(id, given))
+  planned
 }
 
 export mutation delete(officer: Staff, edit db: State, edit tx: Tx, id: Text, seen: Seen<Job>) {

@@ -52,6 +52,7 @@ claim never uses access.ranges_of except [
   drafting.job_to_edit,
   drafting.ranges_to_edit,
   drafting.save,
+  drafting.save_ranges,
   drafting.start_from,
 ]
 

@@ -14,7 +14,7 @@ import ./opening
 import ./people { invited }
 import ./plan { Plan }
 import ./running
-import ./scenes { bare_plan, officer, published, seal }
+import ./scenes { bare_plan, officer, published, ranging, seal }
 import ./tenders
 
 type Firm = ann | bo | cy
@@ -29,7 +29,7 @@ type Step =
   | seal(Firm, Cents?, Cents)
   | withdraw(Firm)
   | correct
-  | set_range(Top?)
+  | set_range(Top?, in_editor: Bool)
   | extend
   | cancel
   | award(Firm, has_reason: Bool)
@@ -87,7 +87,7 @@ fn Model.allows(self, step: Step) -> Bool {
   match step {
     :seal(_, _, _) | :withdraw(_) | :extend | :cancel => @stage is :bidding
     :correct => @stage is :bidding and not @is_locked and is_under(@whole_units + 1, @top)
-    :set_range(top) => @stage is :bidding and is_under(@whole_units, top)
+    :set_range(top, _) => @stage is :bidding and is_under(@whole_units, top)
     :award(firm, has_reason) =>
       @stage is :opened and @place(firm) is some(place) and (place == 1 or has_reason)
     :reject => @stage is :opened
@@ -106,7 +106,7 @@ fn Model.apply(edit self, step: Step) {
       @whole_units += 1
       @history.push("corrected")
     }
-    :set_range(top) => @top = top
+    :set_range(top, _) => @top = top
     :extend => {
       @hours_left += 1
       @history.push("extended")
@@ -142,10 +142,8 @@ fn Town.take_step(self, step: Step, model: Model) {
       corrected = Model { ..model, whole_units: model.whole_units + 1 }.plan()
       _ = @olga.send(Server.drafting.save(@id, Edit.of(model.plan(), corrected)))
     }
-    :set_range(top) => {
-      changed = Model { ..model, top }.plan()
-      _ = @olga.send(Server.drafting.save(@id, Edit.of(model.plan(), changed)))
-    }
+    :set_range(top, in_editor) =>
+      _ = @olga.send(ranging(@id, model.plan(), Model { ..model, top }.plan(), in_editor))
     :extend => {
       deadline = @olga.send(Server.tenders.one(@id)).deadline else panic("it's published")
       @olga.send(Server.running.extend(@id, deadline + 1h))

@@ -213,10 +213,12 @@ fn type_range(tab: BrowserTab, number: Int, lowest: Int, highest: Int) {
   tab.type("Highest {number}", "{highest}")
 }
 
-// Takes up any offer to keep what was typed.
+// Takes up each offer to keep what was typed, as there is for a range on a line that's new.
 fn insist_on_saving(tab: BrowserTab) {
   tab.click("Save")
-  while tab.is_visible("Keep mine") { tab.click(css("button", text: "Keep mine")) }
+  while tab.is_visible("Keep mine") {
+    tab.click(css(".form-error:not(.form-error:has(button) ~ *) button", text: "Keep mine"))
+  }
 
   if tab.address().ends_with("/ranges") { tab.click("Save") }
 }
@@ -230,13 +232,44 @@ test "ranges are saved for the lines that are left, and a removed line stays rem
     type_range(tab, 2, 5, 40)
     correct(omar, id, (edit plan) => _ = plan.lines.remove(1))
     if each(false, true) { seal(joined("Ash"), id, [10, 30, 40]) }
-    insist_on_saving(tab)
+    send_form(tab, "Save")
 
     notice = olga.send(Server.tenders.one(id))
     expect notice.job.lines.map(line => line.work) == ["Digging", "Pipe", "Manholes"]
     expect notice.history.count(event => event.what is :corrected) == 1
     expect tab.texts(css(".likely"))
       == ["900 to 1,500 m³", "75 to 125 m assumed", "4.5 to 7.5 each assumed"]
+  })
+}
+
+test "a range that was typed for what's now a lump sum doesn't stop the others" {
+  play(() => {
+    (olga, omar) = (officer(), officer("omar"))
+    id = published(olga, job: round_mill_road())
+    tab = olga.open_tab("/tenders/{id}/ranges")
+    type_range(tab, 1, 900, 1500)
+    type_range(tab, 2, 5, 40)
+    correct(omar, id, (edit plan) => Correction.make_lump_sum(1).apply(edit plan, 5))
+    send_form(tab, "Save")
+    expect tab.texts(css(".likely"))[0] == "900 to 1,500 m³" and tab.is_visible("Always 1")
+  })
+}
+
+test "an officer whose save is overtaken by a line's removal is told so, and can save again" {
+  play(() => {
+    (olga, omar) = (officer(), officer("omar"))
+    id = published(olga, job: round_mill_road())
+    tab = olga.open_tab("/tenders/{id}/ranges")
+    type_range(tab, 1, 900, 1500)
+    type_range(tab, 2, 5, 40)
+    tab.set_network(:late_request(2s))
+    tab.click("Save")
+    correct(omar, id, (edit plan) => _ = plan.lines.remove(1))
+    tab.set_network(:ok)
+    wait(9s)
+    expect tab.has_text(css(".form-error"), "this has changed since you saw it")
+    send_form(tab, "Save")
+    expect tab.texts(css(".likely"))[0] == "900 to 1,500 m³" and tab.count(css(".likely")) == 3
   })
 }
 

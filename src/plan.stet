@@ -31,6 +31,16 @@ pub fn Plan.new(job: Job, saved: [Range?]) -> Plan {
   Plan { title: job.title, scope: job.scope, lines }
 }
 
+// A line that `typed` doesn't have keeps its range.
+pub fn Plan.with_ranges_of(self, typed: Plan) -> Plan {
+  lines = @lines.map(line => {
+    source = typed.lines.first_where(it => it.id == line.id) else line
+    PlannedLine { ..line, lowest: source.lowest, highest: source.highest }
+  })
+
+  Plan { ..self, lines }
+}
+
 // Refuses a plan that doesn't add up, naming the field that's wrong.
 pub fn Plan.split(self) -> (Job, List<Range?>) {
   claim if succeeds { result.0.lines.size == result.1.size == @lines.size }

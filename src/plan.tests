@@ -205,6 +205,22 @@ test "a range changes under a sealed bid and an open form, and neither builder i
   })
 }
 
+test "a save of ranges ignores the rest of its plan, and takes each range by its line" {
+  play(() => {
+    olga = officer()
+    id = published_with(olga, water_plan(12))
+    before = olga.send(Server.tenders.one(id))
+    var sent = Plan { ..water_plan(40), title: "Another" }
+    sent.lines[2].quantity = 30
+    sent.lines[1].id = 99
+    sent.lines.reverse()
+    saving = Server.drafting.save_ranges(id, Edit.of(water_plan(12), sent))
+    expect olga.send(saving) == water_plan(40)
+    expect olga.send(Server.drafting.ranges_to_edit(id)) == water_plan(40)
+    expect olga.send(Server.tenders.one(id)) == before
+  })
+}
+
 test "from the deadline or a cancellation on, not even an admin changes a range" {
   play(() => {
     (admin, is_canceled) = (signed_in("admin"), each(false, true))

@@ -61,11 +61,11 @@ test "of two changes to a range that are sent with a first bid, one is saved, an
   play(() => {
     (olga, omar, ann) = (officer(), officer("omar"), joined("ann"))
     id = published_with(olga, water_plan(12))
-    bid = sealing(ann, id, [10, 20, 30, 40])
+    (bid, wider) = (sealing(ann, id, [10, 20, 30, 40]), widening(id))
     simulate(only: [], () => {
       first = each(0, 1, 2)
       replies = tasks.map_index(3, i => match (first + i) % 3 {
-        0 => olga.post_call(widening(id))
+        0 => olga.post_call(wider)
         1 => omar.post_call(Server.drafting.save(id, Edit.of(water_plan(12), water_plan(20))))
         else => ann.post_call(bid)
       })
@@ -74,6 +74,29 @@ test "of two changes to a range that are sent with a first bid, one is saved, an
       expect saved[0] != saved[1] and saved[2]
       expect olga.send(Server.drafting.ranges_to_edit(id))
         == water_plan(if saved[0] { 40 } else { 20 })
+    })
+  })
+}
+
+test "of ranges and a line's removal that are sent together, one is saved, and nothing is undone" {
+  play(() => {
+    (olga, omar) = (officer(), officer("omar"))
+    id = published_with(olga, water_plan(12))
+    var shorter = water_plan(12)
+    _ = shorter.lines.remove(2)
+    wider = Server.drafting.save_ranges(id, Edit.of(water_plan(12), water_plan(40)))
+    simulate(only: [], () => {
+      ranger = each(0, 1)
+      replies = tasks.map_index(2, i => if i == ranger {
+        olga.post_call(wider)
+      } else {
+        omar.post_call(Server.drafting.save(id, Edit.of(water_plan(12), shorter)))
+      })
+
+      was_removed = replies[1 - ranger].status() == 200
+      expect (replies[ranger].status() == 200) != was_removed
+      expect olga.send(Server.drafting.ranges_to_edit(id))
+        == if was_removed { shorter } else { water_plan(40) }
     })
   })
 }

@@ -91,9 +91,15 @@ pub fn published_with(by: TestClient, planned: Plan) -> Text {
   id
 }
 
-// The call that raises the top of rock's range from 12 to 40.
+// The call that changes ranges, from the editor or else from "Change ranges".
+pub fn ranging(id: Str, was: Plan, now: Plan, in_editor: Bool) -> ExportCall<Plan> {
+  if in_editor { return Server.drafting.save(id, Edit.of(was, now)) }
+  Server.drafting.save_ranges(id, Edit.of(was, now))
+}
+
+// The call that raises the top of rock's range from 12 to 40. A test runs once for each form.
 pub fn widening(id: Str) -> ExportCall<Plan> {
-  Server.drafting.save(id, Edit.of(water_plan(12), water_plan(40)))
+  ranging(id, water_plan(12), water_plan(40), each(false, true))
 }
 
 // An edit of a job that has no ranges.

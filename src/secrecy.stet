@@ -356,6 +356,31 @@ pub fn saving_is_blind(
   )
 }
 
+pub fn saving_ranges_is_blind(
+  edit a: State,
+  edit b: State,
+  officer: Staff,
+  tx: Tx,
+  id: Text,
+  change: Edit<Plan>,
+) -> ProofOnly<Bool> fails nothing {
+  proved require look_alike(a, b, User.of_staff(officer))
+  proved require tx.user_id == User.of_staff(officer).id
+  claim result
+
+  user = User.of_staff(officer)
+  same_right = same_reply(a, b, db => access.tender_to_run(db, officer, tx, id))
+  same_given = same_reply(a, b, db => access.ranges_of(db, user, id))
+  prove same_right and same_given
+  same_write(
+    edit a,
+    edit b,
+    user,
+    tx,
+    (edit db, edit it) => drafting.save_ranges(officer, edit db, edit it, id, change),
+  )
+}
+
 pub fn copying_is_blind(
   edit a: State,
   edit b: State,

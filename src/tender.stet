@@ -74,6 +74,12 @@ pub fn Tender.replan(edit self, job: Job, by: Signature) {
   @sign(by)
 }
 
+// Changing a range counts as running the tender, and leaves no other trace in it.
+pub fn Tender.sign_for_ranges(edit self, by: Signature) {
+  @check_may_plan(by.at)
+  @sign(by)
+}
+
 pub fn Tender.publish(edit self, deadline: Moment, by: Signature) {
   if @stage is not :draft {
     fail calls.invalid("This tender has already been published.")

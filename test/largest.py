@@ -63,6 +63,8 @@ def run_tender():
     bare = dict(job, lines=[dict(line, lowest=None, highest=None) for line in lines])
     widest = dict(job, lines=[dict(line, lowest=0.01, highest=20_000_000) for line in lines])
     officer("drafting/save", id=tender, change=dict(was=bare, now=widest))
+    officer("drafting/save_ranges", id=tender, change=dict(was=widest, now=bare))
+    officer("drafting/save_ranges", id=tender, change=dict(was=bare, now=widest))
     officer("drafting/save", id=tender, change=dict(was=widest, now=widest))
 
     standings = wait_for(lambda: officer("opening/standings", id=tender))

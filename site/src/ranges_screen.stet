@@ -21,6 +21,21 @@ view RangesScreen(id: Text) at "/tenders/{id}/ranges" in Shell {
 
   live ids = @draft.lines.map(line => line.id.value() else 0)
 
+  // The draft keeps what was typed for a line that's since been removed, or made a lump sum. That
+  // has no field, so it would stop the form with no way to clear it.
+  task drop_hidden_ranges {
+    restart on @draft, @plan
+
+    kinds = Map.of(@plan.lines, line => (line.id, line.kind))
+    @draft.lines.retain(line => kinds.has(line.id.value() else 0))
+    for edit line in @draft.lines {
+      if kinds.get(line.id.value() else 0) is some(:lump_sum) {
+        line.lowest.set(none)
+        line.highest.set(none)
+      }
+    }
+  }
+
   <title>"Ranges for {@plan.title}"</title>
   <hgroup>
     <h1>"Likely ranges for {@plan.title}"</h1>
