@@ -1,9 +1,7 @@
 # Notes
 
 ## Open questions
-Each line says what the app does today.
-
-- **What should an officer see as the last awarded price, if they bid on that earlier tender and lost?** They see "–", and blanks in the download. The ticket would show them the winner's unit price, which rule 13 forbids. An older award isn't shown in its place, since it would pass for the last one. An officer who won that tender does see the price, which is their own.
+There are none.
 
 ## Rules that always hold
 1. Nobody, not even an officer or an admin, sees another's prices before the deadline.
@@ -106,5 +104,6 @@ Each line says what the app does today.
 - Only awards made before this tender's deadline count, so its own never does, and nor does one made at that very moment.
 - Of awards made at the same moment, the newer tender's counts. That's the one whose draft was started later, as in the list of tenders. Of its matching lines, the earlier counts.
 - With no price to give, the cell shows "–". A price of $0.00 is a price.
+- An officer who bid on that earlier tender and lost sees "–", and blanks in the download, because of rule 13. No older award is shown in its place, since it would pass for the last one. An officer who won it does see the price, which is their own.
 - The download's last two columns have the price and the tender's title, or blanks.
 - Builders get none of this, and nor does an officer with a bid on the tender that's being compared.
