@@ -60,7 +60,7 @@ view BidForm(notice: Notice, own: OwnBid) {
     loop {
       await until @line_ids != begun_on or @line_ids != @typed.map(entry => entry.line_id)
 
-      // Reset in the middle of a seal, it would leave the old prices listed as unsaved.
+      // A reset in the middle of a seal would leave the old prices listed as unsaved.
       if page.exists(busy_form) { await Window.wait_for_match(busy_form) }
       begun_on = @line_ids
       @has_started_over = true
@@ -85,8 +85,9 @@ view BidForm(notice: Notice, own: OwnBid) {
       return toasts.show("That's more prices than there are lines from here down.", kind: :error)
     }
 
+    entries = lines.map(line => entry_for(line))
     for offset, price in column {
-      at = entry_for(lines[offset]) else continue
+      at = entries[offset] else continue
       editing.enter(edit @draft[at].price, price.text, shown: price.shown)
     }
   }
