@@ -28,6 +28,8 @@ The server's proofs trust Stet's store to keep rows, and its sign-in to say who 
 
 **Accounts,** for every call that disables one or gives it a role (src/people.stet and src/main.stet). While any tender is taking bids, no approved builder is disabled or given another role. An invitation that a builder hasn't used can still be deleted. That the refusal is the same whether or not they've bid is only tested.
 
+**Changing ranges,** for the call that "Change ranges" makes (src/drafting.stet). Whatever it's sent, no tender's job or history changes. That the form makes this call, and that each typed range goes to its own line, are only tested.
+
 **The seal,** for the list of tenders, a tender's notice, a builder's own bid, the results, the unit prices, the last awarded prices, and sealing, withdrawing and awarding (src/secrecy.stet). No other export can look inside a bid.
 - Until a tender is opened, no reply or refusal depends on another builder's prices, or on whose bids are in. Only an officer with no bid on it can learn how many there are.
 - After that, all that a builder learns of another's bid is who made it, and its total or that it's incomplete. On a job with one line, the total does give the price away.
@@ -46,7 +48,7 @@ The server's proofs trust Stet's store to keep rows, and its sign-in to say who 
 - The results list every saved bid once, cheapest first, with the total of its saved prices. Its place is one more than the number of cheaper bids. An incomplete bid comes last, with no total and no place. Only officers with no bid on that tender get the addresses there.
 - The unit prices that an officer gets are every saved bid's, as they were sealed.
 - A last awarded price is what the winner sealed for a matching line, and comes with that tender's title and the time of its award. Of the other tenders' awards before this one's deadline, it's from the latest that has a match. Ties go to the newer tender, and then to its earlier line. It's given whenever there's such a line, except to an officer who bid against that winner. Only officers with no bid on this tender can call for them.
-- Saving a job stores the ranges that its reply lists, each against its own line. An officer is sent those ranges for the figures, or for a line that has none, 25% either side, marked as assumed. That the forms and a copy start from the saved ranges is only tested.
+- Saving a job, or just its ranges, stores the ranges that its reply lists, each against its own line. An officer is sent those ranges for the figures, or for a line that has none, 25% either side, marked as assumed. That the forms and a copy start from the saved ranges is only tested.
 
 **The figures,** for every input, with real quantities of up to 20,000,000. That lets every line double. Nothing is said of a larger quantity, or of one that a line's kind doesn't allow. The page's code that feeds these and draws their answers is only tested.
 - A line's amount is right to the nearest cent, and a total is the sum of the amounts.
@@ -63,6 +65,9 @@ The server's proofs trust Stet's store to keep rows, and its sign-in to say who 
 - **Which quantities each kind allows,** since the code and the claims share that one definition.
 - **Which lines match,** for the same reason. src/awards.tests compares the search for a last awarded price with a plain one.
 - **Everything on the screens,** including the chart, the summary's wording, every percentage, pasting and the download, and that a last awarded price changes no other figure there.
+- **That an open form follows a correction.** src/open_forms.tests plays generated typing, pasting and corrections against the forms for a bid and for ranges, and checks that what shows is what's saved.
+- **How pasted commas and line breaks are read.** src/pasted.tests tries generated numbers in six languages, and each kind of break.
+- **That a printout has every bid.** src/printing.tests compares it with the screen, in Chromium, at the widths of Letter and A4. It doesn't split the page into sheets, so that each sheet repeats the builders' names was only checked by hand.
 - **The rest of the server:** joining, names, who counts as waiting, starting on older data, the daily limit on saves, who may call each export, that the bids do open on time, and what happens in a race, a crash or a lost reply.
 
 That only an officer sets someone else's name is checked on every change, and isn't proved.
