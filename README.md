@@ -6,10 +6,6 @@ A town officer lists the lines of a building job, and builders seal a unit price
 
 Open http://127.0.0.1:8081 and sign in as that admin, who is an officer too. The server also starts with no settings, but then has nobody who can write a tender. Builders create their own accounts, with a code that `stet run` prints in place of mailing it. They can't seal a bid until an officer approves their firm on the People screen. Admins make officers there, and can demote or disable each other. `stet prove` and `stet test` check it, and need Node 22.15 or later and Chromium, and Python 3 with `--scripts`.
 
-**Approval rests on the officer's own check of the firm.** The app only knows that the firm can read mail at its address, and marks a name that another account has, ignoring case and spacing. It doesn't notice look-alike letters. An approval is never taken back, so check first. **Officers should approve promptly,** since a firm that's still waiting at a deadline misses that tender. Their list of tenders says how many are waiting, and no mail is sent about it.
-
-**In a browser whose language has a decimal comma,** such as German, a pasted quantity, range or price like "12,500" could be two numbers. It stays in its field and is refused, as when it's typed, and "12,5" is 12.5. A cell with a dollar sign, a point or several commas is read the English way, as in "$1,250" or "1,014.50", so "1.250,50" is refused. The app only knows the browser's language, and not the spreadsheet's, so in an English browser "12,500" is always 12500.
-
 ## What's proved
 The server's proofs trust Stet's store to keep rows, and its sign-in to say who is calling. A proof says nothing of a call that panics. No proof covers the forms, so it's only tested that the prices, lines and ranges that get saved are the ones that were typed or pasted.
 
@@ -32,7 +28,7 @@ The server's proofs trust Stet's store to keep rows, and its sign-in to say who 
 
 **The seal,** for the list of tenders, a tender's notice, a builder's own bid, the results, the unit prices, the last awarded prices, and sealing, withdrawing and awarding (src/secrecy.stet). No other export can look inside a bid.
 - Until a tender is opened, no reply or refusal depends on another builder's prices, or on whose bids are in. Only an officer with no bid on it can learn how many there are.
-- After that, all that a builder learns of another's bid is who made it, and its total or that it's incomplete. On a job with one line, the total does give the price away.
+- After that, all that a builder learns of another's bid is who made it, and its total or that it's incomplete.
 - An officer or admin who has a bid on the tender learns no more than a builder. They're refused its unit prices, and never get a rival's as another tender's last awarded price.
 - None of these replies depends on whether another firm has been approved.
 - Sealing saves the prices that its reply lists, each against its own line, and leaves no copy in the app's tables. Withdrawing removes that bid, and changes nothing else there.
@@ -40,7 +36,6 @@ The server's proofs trust Stet's store to keep rows, and its sign-in to say who 
 
 **The ranges' secrecy,** for all of those, and for reading, saving and copying a job with its ranges (src/secrecy.stet). No other export can look inside them.
 - No reply or refusal to a builder, or to an officer with a bid on the tender, depends on its ranges. Nor does a copy that such an officer makes.
-- Two ways to learn them remain. A copy that another officer makes starts with the same ranges, which an officer who bid on the original can read there. And an officer who has only read a tender's ranges can be made a builder, and bid on it.
 - That an open page is sent nothing when a range changes is only tested.
 
 **What's sent:**
@@ -72,7 +67,34 @@ The server's proofs trust Stet's store to keep rows, and its sign-in to say who 
 
 That only an officer sets someone else's name is checked on every change, and isn't proved.
 
-Bids and ranges aren't encrypted. Whoever can read the server's disk or backups, or set its clock, can get at them early. So can whoever reads the mail that it sends, by resetting a builder's password, and its log shows who has bid. None of those should be an officer. Prices that were withdrawn or replaced stay on the disk for up to two days, and in any backup. The app sends no mail about tenders.
+## Known limits
+**Typing and pasting**
+- Unsealed prices are kept only on the builder's device, where they can still be read after the deadline. They're erased when the builder signs out, when a sign-in expires or the password is changed elsewhere, and by Cancel, which doesn't ask.
+- Removing a priced line empties a closed bid form, and lists its prices by their old line numbers.
+- A range that's typed for a line that a colleague has just added brings a needless question, "Keep mine".
+- An inch mark in one pasted row splits another row's two-line cell.
+- The app knows the browser's language, and not the spreadsheet's. So an English browser always reads a pasted "12,500" as 12500, and a German one refuses "1.250,50".
+
+**Accounts**
+- The app only knows that a firm can read mail at its address. An approval is never taken back, so an officer has to check the firm first.
+- Names that differ by a joiner (U+200C), Turkish case, an apostrophe or a look-alike letter aren't marked as the same. Lines that differ in those ways don't share a last awarded price.
+- "Make admin" takes one click, even for a waiting firm.
+- A stolen or dishonest builder's account can't be disabled while any tender is taking bids. Its owner can reset the password.
+- No mail is sent about waiting firms or about tenders, even when one is extended or canceled. A firm that's still waiting at a deadline misses that tender.
+
+**Deadlines and fairness**
+- If the server is down at a deadline, the bids open as it starts, and it's then too late to extend.
+- The time left comes from the device's clock.
+- An officer can favor a builder by setting a deadline that's seconds away, or by correcting the job just before it. They can also disable a waiting firm or delete its invitation, which only the server's log records, or leave it waiting, which nothing records.
+- A builder can lock a job by sealing one price and withdrawing it. To change the job, an officer then cancels the tender and copies it to a new draft.
+
+**Secrets**
+- On a job with one line, a total gives its unit price away.
+- An officer who has only read a tender's ranges can be made a builder and bid on it. A colleague's copy of a tender has the same ranges, so an officer who bid on the original can read them there, and the one who wrote them can be made a builder and bid on the copy.
+- Bids and ranges aren't encrypted. Whoever can read the server's disk or backups, or set its clock, can get at them early. So can whoever reads the mail that it sends, by resetting a builder's password, and its log shows who has bid. None of those people should be an officer.
+- Prices that were withdrawn or replaced stay on the disk for up to two days, and in any backup.
+
+Stet's pages are experimental, and `stet doc KNOWN.pages` lists their known bugs.
 
 ## The code
 - share/ has the arithmetic, which the server and the page both use. Start with money.stet, ranking.stet, tipping.stet and risk.stet.
@@ -83,8 +105,6 @@ The page uses Stet's look, data_table, sortable, dialog, toasts, tabs and toolti
 
 ## Putting it online
 The first start on data from before firms were approved counts every builder there as approved, so look over the People screen beforehand. Going back to that release then takes a backup. So does going back to one from before lines had kinds and ranges.
-
-Stet's pages are experimental, and `stet doc KNOWN.pages` lists their known bugs.
 
 For a hosting service, run `stet release --verify --target x86_64-linux-gnu` and then `stet deploy docker`, which adds a Dockerfile and out/backup. Ship everything in out/, and give it these settings. `stet doc DEPLOY BACKUPS` has the rest.
 - HOST=0.0.0.0 serves other machines, and PORT is 8080 by default. HOSTS lists the names that people call it by, separated by commas, such as notes.example.com or a router's nas.lan or nas.fritz.box. The server refuses any other, apart from an address or a local name such as localhost.
