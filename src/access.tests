@@ -12,10 +12,8 @@ import ./opening
 import ./people { id_of, invited }
 import ./roles { Role }
 import ./running
-import ./scenes {
-  bare_plan, correction, mill_road, officer, published, published_with, seal, sealing, water_main,
-  water_plan,
-}
+import ./sample_jobs { bare_plan, storm_drain, water_main, water_plan }
+import ./scenes { correction, officer, published, published_with, seal, sealing }
 
 // This fails if a user can see or change what's another's, or use what's only for staff. It finds
 // each export by itself, so keep it when you replace the example. If the app is meant to share
@@ -247,7 +245,7 @@ fn set_up_users(name: Str) -> Customer {
 // Takes tenders through each step, so that the tests above have a request of each kind to vary.
 fn run_tenders(admin: TestClient, builder: TestClient) {
   admin.send(
-    Server.drafting.delete(admin.send(Server.drafting.start(mill_road())), Seen.of(mill_road()))
+    Server.drafting.delete(admin.send(Server.drafting.start(storm_drain())), Seen.of(storm_drain()))
   )
   (awarded, rejected) = (published(admin, due_in: 3s), published(admin, due_in: 3s))
   seal(builder, awarded, [10, 20, 30, 40])
@@ -256,11 +254,11 @@ fn run_tenders(admin: TestClient, builder: TestClient) {
   admin.send(Server.running.award(awarded, winner.id, none))
   admin.send(Server.running.reject(rejected, "Nobody bid."))
 
-  _ = admin.send(Server.drafting.start(mill_road()))
+  _ = admin.send(Server.drafting.start(storm_drain()))
   _ = admin.send(Server.drafting.start_from(published_with(admin, water_plan())))
   id = published(admin)
-  _ = admin.send(Server.drafting.save(id, correction(mill_road(), mill_road())))
-  _ = admin.send(Server.drafting.save_ranges(id, correction(mill_road(), mill_road())))
+  _ = admin.send(Server.drafting.save(id, correction(storm_drain(), storm_drain())))
+  _ = admin.send(Server.drafting.save_ranges(id, correction(storm_drain(), storm_drain())))
   seal(builder, id, [10, 20, 30, 40])
   builder.send(Server.bidding.withdraw(id, Seen.of(builder.send(Server.bidding.mine(id)))))
   seal(builder, id, [10, 20, 30, 40])

@@ -6,7 +6,8 @@ import ./main { play }
 import ./people { id_of, invited }
 import ./roles { Role }
 import ./running
-import ./scenes { ditch, published, seal }
+import ./sample_jobs { ditch }
+import ./scenes { published, seal }
 
 type Origin = joined | invited_builder | invited_officer
 

@@ -9,30 +9,26 @@ import ./drafting
 import ./main { play }
 import ./people { invited }
 import ./plan { Plan }
-import ./scenes {
-  bare_plan, mill_road, officer, open_water_main, opened, published, published_with, seal,
-  short_mill_road, table_rows, water_main, water_plan,
-}
+import ./sample_jobs { bare_plan, short_water_main, storm_drain, water_main, water_plan }
+import ./scenes { officer, opened_storm_drain, opened_water_main, published, seal, table_rows }
 
 with scenarios, test_tabs
 
-fn open_mill_road() -> BrowserTab {
+fn storm_drain_tab() -> BrowserTab {
   olga = officer()
-  olga.open_tab("/tenders/{opened(olga)}")
+  olga.open_tab("/tenders/{opened_storm_drain(olga)}")
 }
 
-pub fn open_water_plan(planned: Plan = water_plan()) -> BrowserTab {
+pub fn water_main_tab(planned: Plan = water_plan()) -> BrowserTab {
   olga = officer()
-  id = published_with(olga, planned)
-  open_water_main(id)
-  olga.open_tab("/tenders/{id}")
+  olga.open_tab("/tenders/{opened_water_main(olga, planned)}")
 }
 
 pub fn verdict(tab: BrowserTab) -> List<Text> { tab.texts(css(".verdict h2, .verdict p")) }
 
 test "the officer is told what the cheapest bid risks, and sees every line's points" {
   play(() => {
-    tab = open_mill_road()
+    tab = storm_drain_tab()
     expect verdict(tab) == [
       "Ash is cheapest, but could cost $5,928.34 more than Birch",
       "The changes that add most are “Digging in rock” at 100 m³ ($3,400.00), “Digging in soil” at 900 m³ ($3,000.00), and “Concrete pipe” at 255.38 m ($540.52).",
@@ -59,7 +55,7 @@ test "the officer is told what the cheapest bid risks, and sees every line's poi
 
 test "the chart starts on the weakest line, and draws each bid against the cheapest" {
   play(() => {
-    tab = open_mill_road()
+    tab = storm_drain_tab()
     tab.click("Tipping points")
     expect tab.texts(css(".legend li")) == ["Ash", "Birch", "Cedar", "Dale"]
     expect tab.texts(css(".ends span")) == ["59.48 m³", "100.52 m³"]
@@ -81,7 +77,7 @@ test "the chart starts on the weakest line, and draws each bid against the cheap
 
 test "the chart starts on a line that has a warning, before one that takes a smaller change" {
   play(() => {
-    (olga, job, has_warning) = (officer(), short_mill_road(), each(true, false))
+    (olga, job, has_warning) = (officer(), short_water_main(), each(true, false))
     id = published(olga, job: job)
     lines = water_plan(if has_warning { 40 } else { 12 }).lines[..3]
     _ = olga.send(Server.drafting.save(id, Edit.of(bare_plan(job), Plan {
@@ -105,9 +101,9 @@ test "a line that tips both ways is charted round its nearer point" {
   play(() => {
     olga = officer()
     id = published(olga)
-    var narrow = bare_plan(mill_road())
+    var narrow = bare_plan(storm_drain())
     (narrow.lines[0].lowest, narrow.lines[0].highest) = (1150, 1250)
-    _ = olga.send(Server.drafting.save(id, Edit.of(bare_plan(mill_road()), narrow)))
+    _ = olga.send(Server.drafting.save(id, Edit.of(bare_plan(storm_drain()), narrow)))
     seal(joined("Ann"), id, [10, 0, 0, 100])
     seal(joined("Bo"), id, [9, 0, 0, 310])  // $60 more, and cheapest from 1,260.01 m³ of soil
     seal(joined("Cy"), id, [11, 0, 0, 0])   // $600 more, and cheapest at 599.99 m³
@@ -121,7 +117,7 @@ test "a line that tips both ways is charted round its nearer point" {
 
 test "hydrants tip and are charted at whole numbers, and a lump sum has no point or chart" {
   play(() => {
-    tab = open_water_plan()
+    tab = water_main_tab()
     tab.click("Tipping points")
     expect tab.texts(css(".point b")) == ["868.42 m³", "16.26 m³", "8 each"]
     tab.click("Chart line 4")
@@ -132,7 +128,7 @@ test "hydrants tip and are charted at whole numbers, and a lump sum has no point
 
 test "the tables and the chart show each range, and only a point inside one is a warning" {
   play(() => {
-    tab = open_water_plan()
+    tab = water_main_tab()
     shown: List<Text> = ["Always 1", "950 to 1,100 m³", "5 to 40 m³", "4 to 6 each assumed"]
     expect tab.texts(css(".lines tbody tr > :last-child")) == shown
     tab.click("Tipping points")
@@ -170,7 +166,7 @@ pub fn tried_ranking(tab: BrowserTab) -> List<Text> {
 
 test "trying real quantities ranks the bids again, and tips just where the app said it would" {
   play(() => {
-    tab = open_mill_road()
+    tab = storm_drain_tab()
     tab.click("What if")
     tab.type("Real quantity 2", "86.83")
     expect tried_ranking(tab)[0] == "Ash stays cheapest"
@@ -195,7 +191,7 @@ test "trying real quantities ranks the bids again, and tips just where the app s
 
 test "a real quantity that can't be read isn't taken for the estimate" {
   play(() => {
-    tab = open_mill_road()
+    tab = storm_drain_tab()
     tab.click("What if")
     tab.type("Real quantity 2", "120.125")
     expect not tab.is_visible("Ash stays cheapest") and tab.is_visible("Check line 2")
@@ -205,7 +201,7 @@ test "a real quantity that can't be read isn't taken for the estimate" {
 // Rock is the only line that changes, and Ash's other lines come to $68,736.00.
 test "the totals are for the quantity that's in the field, or else there are none" {
   play(() => {
-    tab = open_mill_road()
+    tab = storm_drain_tab()
     tab.click("What if")
     ashs: [(Str, Str?)] = [
       ("100", "$99,736.00"),
@@ -232,7 +228,7 @@ test "the totals are for the quantity that's in the field, or else there are non
 
 test "quantities that were tried are kept through another tab, with no warning of lost typing" {
   play(() => {
-    tab = open_mill_road()
+    tab = storm_drain_tab()
     tab.click("What if")
     tab.type("Real quantity 2", "120")
     tab.click("Summary")
@@ -246,10 +242,10 @@ test "quantities that were tried are kept through another tab, with no warning o
 test "quantities that were tried for one tender aren't used for the next" {
   play(() => {
     olga = officer()
-    quay = published(olga, job: Job { ..mill_road(), title: "Quay" })
+    quay = published(olga, job: Job { ..storm_drain(), title: "Quay" })
     seal(joined("Ann"), quay, [1, 1, 1, 1])
     seal(joined("Bo"), quay, [2, 2, 2, 2])
-    tab = olga.open_tab("/tenders/{opened(olga)}?tab=what_if")
+    tab = olga.open_tab("/tenders/{opened_storm_drain(olga)}?tab=what_if")
     tab.type("Real quantity 2", "120")
     for link in ["Tenders", "Quay", "What if"] { tab.click(link) }
     expect tab.value("Real quantity 2") == "" and tried_ranking(tab)[1] == "1 Ann $1,626.50"
@@ -258,7 +254,7 @@ test "quantities that were tried for one tender aren't used for the next" {
 
 test "changes of 5%, which are each safe, tip the result together" {
   play(() => {
-    tab = open_mill_road()
+    tab = storm_drain_tab()
     tab.click("What if")
     tab.click("±5%")
     expect tab.texts(css(".slider > span")) == ["-5%", "+5%", "-5%", "-5%"]
@@ -268,7 +264,7 @@ test "changes of 5%, which are each safe, tip the result together" {
 
 test "what if keeps a lump sum at 1, and hydrants at whole numbers" {
   play(() => {
-    tab = open_water_plan()
+    tab = water_main_tab()
     tab.click("What if")
     expect tab.count(css(".what-if tbody tr:first-child input")) == 0
     tab.type("Real quantity 4", "5.5")
@@ -290,7 +286,7 @@ test "what if keeps a lump sum at 1, and hydrants at whole numbers" {
 
 test "the download has every price, amount, total and tipping point" {
   play(() => {
-    tab = open_mill_road()
+    tab = storm_drain_tab()
     tab.click("Unit prices")
     tab.click("Download as CSV")
     rows = tab.downloads()[0].text().replace("\"", "").lines().map(row => Text(row.trim()))

@@ -7,7 +7,8 @@ import ./bidding { own_prices }
 import ./drafting
 import ./main { play }
 import ./people { id_of, invited }
-import ./scenes { bare_plan, correction, ditch, officer, published, seal }
+import ./sample_jobs { bare_plan, ditch }
+import ./scenes { correction, officer, published, seal }
 import ./tenders
 
 with scenarios

@@ -9,7 +9,8 @@ import ./main { play }
 import ./people { id_of }
 import ./roles { Role }
 import ./running
-import ./scenes { officer, published, seal, short_mill_road, table_rows }
+import ./sample_jobs { short_water_main }
+import ./scenes { officer, published, seal, table_rows }
 import ./tender { Tender }
 
 with scenarios
@@ -41,10 +42,10 @@ fn award(by: TestClient, id: Str, firm: Str) {
   by.send(Server.running.award(id, id_of(by, firm), "Best value"))
 }
 
-// Omar runs Mill Road, and passes over Ash for Birch on March 2.
-fn awarded_mill_road(title: Title = "Mill Road") -> Text {
+// Omar runs the water main, and passes over Ash for Birch on March 2.
+fn awarded_water_main(title: Title = "Water main") -> Text {
   omar = officer("omar")
-  id = published(omar, job: Job { ..short_mill_road(), title })
+  id = published(omar, job: Job { ..short_water_main(), title })
   seal(joined("Ash"), id, [9000, 10, 300])
   seal(joined("Birch"), id, [5000, 19.50, 100])
   wait(24h + 1s)
@@ -66,13 +67,13 @@ fn last_awarded(reader: TestClient, id: Str) -> List<Text> {
     .map(last => last.map(it => "{it.price} {it.title}") else "–")
 }
 
-const from_mill_road: List<Text> = ["–", "100.00 Mill Road", "19.50 Mill Road", "–"]
+const from_water_main: List<Text> = ["–", "100.00 Water main", "19.50 Water main", "–"]
 
 test "the Unit prices tab shows each last awarded price, and every other figure stays as it was"
     with test_tabs {
   play(() => {
     (olga, has_award) = (officer(), each(true, false))
-    if has_award { _ = awarded_mill_road() }
+    if has_award { _ = awarded_water_main() }
     tab = olga.open_tab("/tenders/{opened_elm_street(olga)}")
     expect table_rows(tab, ".standings") == [
       "1 Cedar Cedar@example.com | $29,700.00 | – | $0.00 Safest",
@@ -83,8 +84,8 @@ test "the Unit prices tab shows each last awarded price, and every other figure 
     expect tab.texts(css(".point b")) == ["7.14 m³", "950.01 m³", "33 each"]
 
     tab.click("Unit prices")
-    rock: Str = if has_award { "$100.00 Mill Road Mar 2, 2027" } else { "–" }
-    digging: Str = if has_award { "$19.50 Mill Road Mar 2, 2027" } else { "–" }
+    rock: Str = if has_award { "$100.00 Water main Mar 2, 2027" } else { "–" }
+    digging: Str = if has_award { "$19.50 Water main Mar 2, 2027" } else { "–" }
     expect tab.texts(css(".prices thead th")) == ["Work", "Last awarded", "Cedar", "Dale"]
     expect table_rows(tab, ".prices") == [
       "1 Mobilization 1 lump sum | – | $6,000.00 | 33% high $8,000.00",
@@ -99,9 +100,9 @@ test "the Unit prices tab shows each last awarded price, and every other figure 
 test "the download ends each row with the last awarded price and its tender" with test_tabs {
   play(() => {
     // A spreadsheet mustn't take a title for a formula or a date.
-    title = each(Title("Mill Road"), Title("=1+1"), Title("3-4"))
-    cell = if title == "Mill Road" { "{title}" } else { "'{title}" }
-    (_, olga) = (awarded_mill_road(title: title), officer())
+    title = each(Title("Water main"), Title("=1+1"), Title("3-4"))
+    cell = if title == "Water main" { "{title}" } else { "'{title}" }
+    (_, olga) = (awarded_water_main(title: title), officer())
     tab = olga.open_tab("/tenders/{opened_elm_street(olga)}?tab=prices")
     tab.click("Download as CSV")
     rows = tab.downloads()[0].text().replace("\"", "").lines().map(row => Text(row.trim()))
@@ -112,7 +113,7 @@ test "the download ends each row with the last awarded price and its tender" wit
 
 test "prices that haven't come yet aren't shown or downloaded as missing" with test_tabs {
   play(() => {
-    (_, olga) = (awarded_mill_road(), officer())
+    (_, olga) = (awarded_water_main(), officer())
     tab = olga.open_tab("/tenders/{opened_elm_street(olga)}")
     tab.set_network(:offline)
     tab.click("Unit prices")
@@ -130,12 +131,12 @@ test "the latest award counts, whenever it was published, and then its earlier l
     (olga, rock) = (officer(), each(Price(140), Price(0)))
     oak = published(olga, job: oak_lane(), due_in: 1h)
     seal(joined("Fir"), oak, [rock, 155, 7])
-    _ = awarded_mill_road()
+    _ = awarded_water_main()
     wait(24h)
     award(olga, oak, "Fir")
     tab = olga.open_tab("/tenders/{opened_elm_street(olga)}?tab=prices")
     expect tab.texts(css(".prices tbody tr > :nth-child(2)"))[..4]
-      == ["–", "${rock} Oak Lane Mar 3, 2027", "$19.50 Mill Road Mar 2, 2027", "–"]
+      == ["–", "${rock} Oak Lane Mar 3, 2027", "$19.50 Water main Mar 2, 2027", "–"]
   })
 }
 
@@ -151,60 +152,60 @@ test "a tender counts for nothing unless it was awarded before this one's deadli
       due_in: if fate is :taking_bids | :canceled { 200h } else { 1h },
     )
     seal(joined("Fir"), oak, [140, 155, 7])
-    _ = awarded_mill_road()
+    _ = awarded_water_main()
     if fate is :canceled { olga.send(Server.running.cancel(oak, "No grant")) }
     if fate is :rejected { olga.send(Server.running.reject(oak, "Over budget")) }
     elm = opened_elm_street(olga)
     if fate is :awarded_late { award(olga, oak, "Fir") }
-    expect last_awarded(olga, elm) == from_mill_road
+    expect last_awarded(olga, elm) == from_water_main
   })
 }
 
 test "a tender's own award changes nothing, even by a clock that's behind, and nor does a restart" {
   play(() => {
-    (mill, olga) = (awarded_mill_road(), officer())
+    (water, olga) = (awarded_water_main(), officer())
     elm = opened_elm_street(olga)
     if each(false, true) { move_clock(-1h) }
     award(olga, elm, "Cedar")
     kill()
     start([])
-    expect last_awarded(olga, elm) == from_mill_road
-    expect last_awarded(olga, mill) == ["–", "–", "–"]
+    expect last_awarded(olga, elm) == from_water_main
+    expect last_awarded(olga, water) == ["–", "–", "–"]
   })
 }
 
 test "a draft has no deadline, and so no last awarded prices" {
   play(() => {
-    (_, olga) = (awarded_mill_road(), officer())
+    (_, olga) = (awarded_water_main(), officer())
     expect last_awarded(olga, olga.send(Server.drafting.start(elm_street())))
       == ["–", "–", "–", "–"]
   })
 }
 
-test "an officer who lost Mill Road gets neither its prices nor older ones, and its winner does" {
+test "an officer who lost the water main gets neither its prices nor older ones, and its winner does" {
   play(() => {
     olga = officer()
     oak = published(olga, job: oak_lane(), due_in: 1h)
     seal(joined("Fir"), oak, [140, 155, 7])
     wait(2h)
     award(olga, oak, "Fir")
-    _ = awarded_mill_road()
+    _ = awarded_water_main()
     elm = opened_elm_street(olga)
     for firm in ["Ash", "Birch"] {
       signed_in("admin").send(Server.people.set_role(id_of(olga, firm), :officer))
     }
 
     expect last_awarded(signed_in("Ash"), elm) == ["–", "–", "–", "–"]
-    expect last_awarded(signed_in("Birch"), elm) == from_mill_road
+    expect last_awarded(signed_in("Birch"), elm) == from_water_main
   })
 }
 
 test "a builder gets no last awarded price, and nor does an officer who bid" with test_tabs {
   play(() => {
-    (mill, olga) = (awarded_mill_road(), officer())
+    (water, olga) = (awarded_water_main(), officer())
     (elm, role) = (opened_elm_street(olga), each(Role.builder, :officer, :admin))
     signed_in("admin").send(Server.people.set_role(id_of(olga, "Dale"), role))
-    refused: List<Text> = if role is :builder { [elm, mill] } else { [elm] }
+    refused: List<Text> = if role is :builder { [elm, water] } else { [elm] }
     for id in refused {
       expect last_awarded(signed_in("Dale"), id) fails e and e.kind is :forbidden
     }

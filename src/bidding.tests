@@ -7,7 +7,8 @@ import ./main { play }
 import ./people { invited }
 import ./plan { Plan }
 import ./running
-import ./scenes { correction, mill_road, officer, published, seal, sealing, table_rows }
+import ./sample_jobs { storm_drain }
+import ./scenes { correction, officer, published, seal, sealing, table_rows }
 import ./tenders
 
 with scenarios
@@ -21,9 +22,9 @@ pub fn take_back(builder: TestClient, id: Str) {
 }
 
 pub fn more_rock() -> Edit<Plan> {
-  var job = mill_road()
+  var job = storm_drain()
   job.lines[1].quantity = 400
-  correction(mill_road(), job)
+  correction(storm_drain(), job)
 }
 
 test "a builder changes and withdraws one bid, and the quantities stay locked" {
@@ -108,7 +109,7 @@ test "a builder prices a job, finishes an incomplete bid, and withdraws it" with
     office = olga.open_tab("/tenders/{published(olga)}")
     expect office.is_visible("No bids are in") and office.is_visible("Edit")
     tab.reload()
-    tab.click("Mill Road storm drain")
+    tab.click("Storm drain")
     tab.click("Price this job")
     type_prices(tab, ["18", "", "118.35", "2,400"])
     expect tab.texts(css(".bid-total")) == ["1 line still to price"]
@@ -176,8 +177,8 @@ test "prices stay with their lines if the job is corrected while a builder is ty
     id = published(olga)
     tab = ann.open_tab("/tenders/{id}/bid")
     type_prices(tab, ["10", "20", "30", "40"])
-    reversed = Job { ..mill_road(), lines: mill_road().lines.reversed() }
-    _ = olga.send(Server.drafting.save(id, correction(mill_road(), reversed)))
+    reversed = Job { ..storm_drain(), lines: storm_drain().lines.reversed() }
+    _ = olga.send(Server.drafting.save(id, correction(storm_drain(), reversed)))
     wait(3s)
 
     tab.click("Seal my bid")
@@ -261,9 +262,9 @@ test "a line that's added while a builder is typing is shown as still to price" 
     id = published(olga)
     tab = ann.open_tab("/tenders/{id}/bid")
     type_prices(tab, ["10", "20", "30", "40"])
-    var job = mill_road()
+    var job = storm_drain()
     job.lines[0] = Line { id: 5, work: "Fencing", quantity: 100, unit: "m" }
-    _ = olga.send(Server.drafting.save(id, correction(mill_road(), job)))
+    _ = olga.send(Server.drafting.save(id, correction(storm_drain(), job)))
     wait(3s)
     expect tab.value("Price 1") == "" and tab.value("Price 2") == "20"
     expect tab.texts(css(".bid-total")) == ["1 line still to price"]
@@ -279,9 +280,9 @@ test "a builder who comes back to unsent prices is told that a line's unit has c
     type_prices(tab, ["10", "20", "30", "40"])
     wait(2s)
     tab.visit("/")
-    var job = mill_road()
+    var job = storm_drain()
     job.lines[2] = Line { ..job.lines[2], quantity: 0.34, unit: "km" }
-    _ = olga.send(Server.drafting.save(id, correction(mill_road(), job)))
+    _ = olga.send(Server.drafting.save(id, correction(storm_drain(), job)))
     tab.visit("/tenders/{id}/bid")
     expect tab.value("Price 3") == "30"
     expect tab.has_text(css("main"), "The town corrected this job on Mar 1, 2027, 9:00 AM")
@@ -296,7 +297,7 @@ test "unsent prices come back with a warning exactly if the job has been correct
     tab = ann.open_tab("/tenders/{id}/bid")
     type_prices(tab, ["10", "20", "30", "40"])
     wait(2s)
-    var job = mill_road()
+    var job = storm_drain()
     match each("nothing", "scope", "work", "quantity") {
       "scope" => job.scope = "Work only at night."
       "work" => job.lines[2].work = "Steel pipe"
@@ -306,12 +307,12 @@ test "unsent prices come back with a warning exactly if the job has been correct
 
     is_closed = each(false, true)
     if is_closed { tab.close() }
-    _ = olga.send(Server.drafting.save(id, correction(mill_road(), job)))
+    _ = olga.send(Server.drafting.save(id, correction(storm_drain(), job)))
     olga.send(Server.running.extend(id, Clock.now() + 48h))
     back = if is_closed { ann.open_tab("/tenders/{id}/bid") } else { tab }
     back.reload()
     expect back.value("Price 3") == "30"
-    expect back.has_text(css("main"), "The town corrected this job") == (job != mill_road())
+    expect back.has_text(css("main"), "The town corrected this job") == (job != storm_drain())
   })
 }
 

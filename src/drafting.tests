@@ -3,7 +3,8 @@ import server/scenarios
 import ./account { joined }
 import ./main { play }
 import ./running
-import ./scenes { correction, mill_road, officer, published, seal, table_rows, water_main }
+import ./sample_jobs { storm_drain, water_main }
+import ./scenes { correction, officer, published, seal, table_rows }
 import ./tenders
 
 with scenarios
@@ -62,7 +63,7 @@ test "lines are pasted from a spreadsheet, and one that doesn't fit is pointed o
 test "lines are put in order by the keys" with test_tabs {
   play(() => {
     olga = officer()
-    id = olga.send(Server.drafting.start(mill_road()))
+    id = olga.send(Server.drafting.start(storm_drain()))
     tab = olga.open_tab("/tenders/{id}/edit")
     tab.focus("Move line 1")
     for key in ["space", "down", "down", "space"] { tab.press(key) }
@@ -74,24 +75,24 @@ test "lines are put in order by the keys" with test_tabs {
 test "one officer's edit doesn't overwrite or delete another's" {
   play(() => {
     (olga, omar) = (officer(), officer("omar"))
-    id = olga.send(Server.drafting.start(mill_road()))
-    renamed = correction(mill_road(), Job { ..mill_road(), title: "Mill Road, first stage" })
+    id = olga.send(Server.drafting.start(storm_drain()))
+    renamed = correction(storm_drain(), Job { ..storm_drain(), title: "Storm drain, first stage" })
     _ = omar.send(Server.drafting.save(id, renamed))
 
-    emptied = correction(mill_road(), Job { ..mill_road(), lines: [] })
+    emptied = correction(storm_drain(), Job { ..storm_drain(), lines: [] })
     expect olga.send(Server.drafting.save(id, emptied)) fails e and e.code == "changed_elsewhere"
-    expect olga.send(Server.drafting.delete(id, Seen.of(mill_road()))) fails e
+    expect olga.send(Server.drafting.delete(id, Seen.of(storm_drain()))) fails e
       and e.code == "changed_elsewhere"
   })
 }
 
 test "a builder can't see, write or publish a draft" {
   play(() => {
-    (id, ann) = (officer().send(Server.drafting.start(mill_road())), joined("ann"))
+    (id, ann) = (officer().send(Server.drafting.start(storm_drain())), joined("ann"))
     expect ann.send(Server.tenders.list()).is_empty()
     expect ann.send(Server.tenders.one(id)) fails e and e.kind is :not_found
-    expect ann.send(Server.drafting.start(mill_road())) fails e and e.kind is :forbidden
-    expect ann.send(Server.running.publish(id, Seen.of(mill_road()), Clock.now() + 1h)) fails e
+    expect ann.send(Server.drafting.start(storm_drain())) fails e and e.kind is :forbidden
+    expect ann.send(Server.running.publish(id, Seen.of(storm_drain()), Clock.now() + 1h)) fails e
       and e.kind is :forbidden
   })
 }

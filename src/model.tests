@@ -14,7 +14,8 @@ import ./opening
 import ./people { invited }
 import ./plan { Plan }
 import ./running
-import ./scenes { bare_plan, officer, published, ranging, seal }
+import ./sample_jobs { bare_plan }
+import ./scenes { officer, published, ranging, seal }
 import ./tenders
 
 type Firm = ann | bo | cy

@@ -7,7 +7,8 @@ import ./bidding { own_prices, type_prices }
 import ./drafting
 import ./main { play }
 import ./plan { Plan, PlannedLine }
-import ./scenes { bare_plan, correct, officer, published, round_mill_road, seal }
+import ./sample_jobs { bare_plan, mill_road }
+import ./scenes { correct, officer, published, seal }
 import ./tenders
 
 with scenarios, test_tabs
@@ -69,7 +70,7 @@ fn ash_loses_rock(
   replacement: PlannedLine? = none,
 ) -> (TestClient, Text, BrowserTab) {
   (olga, ash) = (officer(), joined("Ash"))
-  id = published(olga, job: round_mill_road())
+  id = published(olga, job: mill_road())
   tab = ash.open_tab("/tenders/{id}/bid")
   type_prices(tab, typed)
   correct(olga, id, (edit plan) => {
@@ -116,7 +117,7 @@ test "a line that takes a removed one's place starts blank, and takes a pasted p
 test "a correction stops one press, and one that's stopped for another reason doesn't count" {
   play(() => {
     (olga, ash) = (officer(), joined("Ash"))
-    id = published(olga, job: round_mill_road())
+    id = published(olga, job: mill_road())
     tab = ash.open_tab("/tenders/{id}/bid")
     type_prices(tab, ["10", "20", "30", each("lots", "")])
     change: Correction = each(:add_one(0), :remove(1))
@@ -138,7 +139,7 @@ test "a correction stops one press, and one that's stopped for another reason do
 test "a builder whose seal is overtaken by a line's removal is told so, and can seal again" {
   play(() => {
     (olga, ash) = (officer(), joined("Ash"))
-    id = published(olga, job: round_mill_road())
+    id = published(olga, job: mill_road())
     tab = ash.open_tab("/tenders/{id}/bid")
     is_being_asked = each(false, true)
     type_prices(tab, ["10", if is_being_asked { "" } else { "20" }, "30", "40"])
@@ -166,10 +167,10 @@ test "each line shows and seals the last price entered beside it, whatever was c
   set_time_limit(5m)
   play(() => {
     (olga, ash) = (officer(), joined("Ash"))
-    id = published(olga, job: round_mill_road())
+    id = published(olga, job: mill_road())
     tab = ash.open_tab("/tenders/{id}/bid")
     type_prices(tab, ["1", "2", "3", "4"])
-    var job = bare_plan(round_mill_road()), entered = Map.of(job.lines, line => (line.id, line.id))
+    var job = bare_plan(mill_road()), entered = Map.of(job.lines, line => (line.id, line.id))
     for number, step in steps + [BidStep.type_in(0)] {
       fresh = 10 * (number + 1)
       match step {
@@ -226,7 +227,7 @@ fn insist_on_saving(tab: BrowserTab) {
 test "ranges are saved for the lines that are left, and a removed line stays removed" {
   play(() => {
     (olga, omar) = (officer(), officer("omar"))
-    id = published(olga, job: round_mill_road())
+    id = published(olga, job: mill_road())
     tab = olga.open_tab("/tenders/{id}/ranges")
     type_range(tab, 1, 900, 1500)
     type_range(tab, 2, 5, 40)
@@ -245,7 +246,7 @@ test "ranges are saved for the lines that are left, and a removed line stays rem
 test "a range that was typed for what's now a lump sum doesn't stop the others" {
   play(() => {
     (olga, omar) = (officer(), officer("omar"))
-    id = published(olga, job: round_mill_road())
+    id = published(olga, job: mill_road())
     tab = olga.open_tab("/tenders/{id}/ranges")
     type_range(tab, 1, 900, 1500)
     type_range(tab, 2, 5, 40)
@@ -258,7 +259,7 @@ test "a range that was typed for what's now a lump sum doesn't stop the others" 
 test "an officer whose save is overtaken by a line's removal is told so, and can save again" {
   play(() => {
     (olga, omar) = (officer(), officer("omar"))
-    id = published(olga, job: round_mill_road())
+    id = published(olga, job: mill_road())
     tab = olga.open_tab("/tenders/{id}/ranges")
     type_range(tab, 1, 900, 1500)
     type_range(tab, 2, 5, 40)
@@ -283,9 +284,9 @@ test "the ranges that show are saved, and the job isn't touched, whatever was co
   set_time_limit(5m)
   play(() => {
     (olga, omar) = (officer(), officer("omar"))
-    id = published(olga, job: round_mill_road())
+    id = published(olga, job: mill_road())
     tab = olga.open_tab("/tenders/{id}/ranges")
-    var job = bare_plan(round_mill_road()), highest = Map<Int, Int>()
+    var job = bare_plan(mill_road()), highest = Map<Int, Int>()
     for number, step in [RangeStep.type_in(0), RangeStep.type_in(1)] + steps {
       fresh = 2_000 + number
       match step {

@@ -5,14 +5,15 @@ import ./account { joined, signed_in }
 import ./main { play }
 import ./people { invited }
 import ./running
+import ./sample_jobs { ditch }
+import ./scenes { officer, opened_storm_drain, published, seal, table_rows }
 import ./tenders
-import ./scenes { ditch, officer, opened, published, seal, table_rows }
 
 with scenarios
 
 test "the opening ranks the complete bids, and marks the incomplete one" with test_tabs {
   play(() => {
-    id = opened(officer())
+    id = opened_storm_drain(officer())
     expect table_rows(signed_in("Birch").open_tab("/tenders/{id}"), ".standings") == [
       "1 Ash | $93,536.00 | –",
       "2 Birch You | $94,698.18 | $1,162.18 (1.2%)",
@@ -48,7 +49,7 @@ test "a tender that nobody bid on says so" with test_tabs {
 test "an officer sees the unit prices side by side, with the odd ones flagged" with test_tabs {
   play(() => {
     olga = officer()
-    tab = olga.open_tab("/tenders/{opened(olga)}")
+    tab = olga.open_tab("/tenders/{opened_storm_drain(olga)}")
     expect table_rows(tab, ".standings")[0]
       == "1 Ash Ash@example.com | $93,536.00 | – | $5,928.34 Safest"
     tab.click("Unit prices")
@@ -71,7 +72,7 @@ test "an officer sees the unit prices side by side, with the odd ones flagged" w
 test "the price that a flag is measured from can be read with the keyboard alone" with test_tabs {
   play(() => {
     olga = officer()
-    tab = olga.open_tab("/tenders/{opened(olga)}?tab=prices")
+    tab = olga.open_tab("/tenders/{opened_storm_drain(olga)}?tab=prices")
     tab.focus("Download as CSV")
     expect becomes_true(10s, () => {
       tab.press("tab")
@@ -83,7 +84,7 @@ test "the price that a flag is measured from can be read with the keyboard alone
 test "every tooltip on an opened tender is on something that Tab reaches" with test_tabs {
   play(() => {
     olga = officer()
-    tab = olga.open_tab("/tenders/{opened(olga)}")
+    tab = olga.open_tab("/tenders/{opened_storm_drain(olga)}")
     for name in tab.texts(css("[role=tab]")) {
       tab.click(name)
       expect tab.count(css("[data-tip]:not(a[href], button, input, [tabindex='0'])")) == 0
@@ -93,7 +94,7 @@ test "every tooltip on an opened tender is on something that Tab reaches" with t
 
 test "a builder never gets the others' unit prices or addresses" with test_tabs {
   play(() => {
-    (id, birch) = (opened(officer()), signed_in("Birch"))
+    (id, birch) = (opened_storm_drain(officer()), signed_in("Birch"))
     expect birch.send(Server.opening.unit_prices(id)) fails e and e.kind is :forbidden
     tab = birch.open_tab("/tenders/{id}?tab=prices")
     expect tab.received_text().contains("118.35") and not tab.received_text().contains("109.9")

@@ -7,7 +7,8 @@ import ./bidding { own_prices }
 import ./drafting
 import ./main { play }
 import ./plan { PlannedLine }
-import ./scenes { officer, open_in, published, round_mill_road, seal }
+import ./sample_jobs { mill_road }
+import ./scenes { officer, open_in, published, seal }
 import ./tenders
 
 with scenarios, test_tabs
@@ -68,7 +69,7 @@ test "a pasted 12,5 is twelve and a half in German, and 12,500 is still 12500 in
 
 test "in German, a pasted price of 1,250 is refused, and those that can only be one number aren't" {
   play(() => {
-    (id, ash) = (published(officer(), job: round_mill_road()), joined("Ash"))
+    (id, ash) = (published(officer(), job: mill_road()), joined("Ash"))
     tab = open_in("de", "Ash", "/tenders/{id}/bid")
     tab.paste("Price 1", "12,5\n1,250\n1,014.50\n40")
     if each(false, true) {
@@ -123,7 +124,7 @@ test "a price with a comma is sealed or refused alike, whether it's typed or pas
   set_time_limit(5m)
   play(() => {
     (cell, meant) = with_comma(language, whole, digits, places)
-    (id, ash) = (published(officer(), job: round_mill_road()), joined("Ash"))
+    (id, ash) = (published(officer(), job: mill_road()), joined("Ash"))
     tab = open_in(language.tag, "Ash", "/tenders/{id}/bid")
     tab.paste("Price 1", "1\n{cell}\n3\n4")
     if each(false, true) { tab.type("Price 2", cell) }

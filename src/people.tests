@@ -9,7 +9,8 @@ import ./people
 import ./reset
 import ./roles { Role }
 import ./running
-import ./scenes { ditch, officer, published, seal }
+import ./sample_jobs { ditch }
+import ./scenes { officer, published, seal }
 
 // Returns someone whom the admin has invited, and their account's id. `firm` is the name that's
 // shown, if that isn't the one in their address.

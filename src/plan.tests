@@ -6,10 +6,8 @@ import ./drafting
 import ./main { play }
 import ./people { id_of, invited }
 import ./running
-import ./scenes {
-  bare_plan, officer, open_water_main, published, published_with, seal, water_main, water_plan,
-  widening,
-}
+import ./sample_jobs { bare_plan, water_main, water_plan }
+import ./scenes { officer, opened_water_main, published, published_with, seal, widening }
 import ./tenders
 
 with scenarios
@@ -160,8 +158,7 @@ test "a copy by an officer who bid has the kinds and no ranges, and another's ha
     with test_tabs {
   play(() => {
     olga = officer()
-    id = published_with(olga, water_plan())
-    open_water_main(id)
+    id = opened_water_main(olga)
     signed_in("admin").send(Server.people.set_role(id_of(olga, "Cedar"), :officer))
     cedar = signed_in("Cedar")
     expect cedar.send(Server.drafting.job_to_edit(copied(cedar, id).1)) == bare_plan(water_main())

@@ -7,7 +7,8 @@ import ../share/money { Money, Price }
 import ./main { play }
 import ./people { invited }
 import ./running
-import ./scenes { officer, published, round_mill_road, seal }
+import ./sample_jobs { mill_road }
+import ./scenes { officer, published, seal }
 
 with scenarios, test_tabs
 
@@ -72,7 +73,7 @@ const eight_bids: List<(Text, List<Price?>)> = [
 test "eight bids are printed whole, and the screen is then as it was" {
   set_time_limit(2m)
   play(() => {
-    tab = compared(round_mill_road(), eight_bids)
+    tab = compared(mill_road(), eight_bids)
     on_screen = comparison(tab, 4)
     print_on(tab, :letter)
     expect_nothing_cut(tab, :letter)

@@ -10,9 +10,8 @@ import ./main { play }
 import ./opening
 import ./people { id_of }
 import ./running
-import ./scenes {
-  mill_road, officer, opened, published, published_with, seal, sealing, water_plan, widening,
-}
+import ./sample_jobs { storm_drain, water_plan }
+import ./scenes { officer, opened_storm_drain, published, published_with, seal, sealing, widening }
 import ./tenders
 
 with scenarios
@@ -31,7 +30,7 @@ test "of a correction and a first bid that are sent together, exactly one is sav
       })
 
       notice = olga.send(Server.tenders.one(id))
-      expect (notice.job == mill_road()) == (notice.bid_count == 1)
+      expect (notice.job == storm_drain()) == (notice.bid_count == 1)
     })
   })
 }
@@ -104,7 +103,7 @@ test "of ranges and a line's removal that are sent together, one is saved, and n
 test "of two officers who decide at once, one does" {
   play(() => {
     officers = [officer(), officer("omar")]
-    id = opened(officers[0])
+    id = opened_storm_drain(officers[0])
     standings = officers[0].send(Server.opening.standings(id))
     simulate(only: [], () => {
       replies = tasks.map_index(

@@ -2,19 +2,20 @@
 import test_tabs { css }
 import server/scenarios { wait }
 import ./account { joined, signed_in }
-import ./analysis { open_water_plan, tried_ranking, verdict }
+import ./analysis { tried_ranking, verdict, water_main_tab }
 import ./drafting
 import ./main { play }
 import ./people { id_of }
 import ./running
-import ./scenes { ditch, officer, published, seal, table_rows, water_plan, widening }
+import ./sample_jobs { ditch, water_plan }
+import ./scenes { officer, published, seal, table_rows, widening }
 import ./tenders
 
 with scenarios, test_tabs
 
 test "the ranking and the award dialog show each risk, and the safest bid still needs a reason" {
   play(() => {
-    tab = open_water_plan()
+    tab = water_main_tab()
     expect table_rows(tab, ".standings") == [
       "1 Ash Ash@example.com | $34,000.00 | – | $5,675.00",
       "2 Birch Birch@example.com | $35,250.00 | $1,250.00 (3.7%) | $3,650.00 Safest",
@@ -37,7 +38,7 @@ test "the ranking and the award dialog show each risk, and the safest bid still 
 
 test "the summary gives the cheapest bid's risk and its causes, and a button tries them" {
   play(() => {
-    tab = open_water_plan()
+    tab = water_main_tab()
     expect verdict(tab) == [
       "Ash is cheapest, but could cost $5,675.00 more than Birch",
       "The changes that add most are “Rock” at 40 m³ ($6,000.00), “Digging” at 950 m³ ($475.00), and “Hydrants” at 6 each ($450.00).",
@@ -58,7 +59,7 @@ test "the summary gives the cheapest bid's risk and its causes, and a button tri
 
 test "lines that can't tip the result alone still have a risk together" {
   play(() => {
-    tab = open_water_plan(water_plan(12))
+    tab = water_main_tab(water_plan(12))
     expect verdict(tab)[0] == "Ash is cheapest, but could cost $75.00 more than Birch"
     expect table_rows(tab, ".standings")[0].ends_with("| $75.00 Safest")
     tab.click("See every line")
@@ -72,7 +73,7 @@ test "a tie at the end of a range is no risk, and a hundredth more is" {
     var planned = water_plan(if is_past { 16.26 } else { 16.25 })
     (planned.lines[1].lowest, planned.lines[1].highest) = (1000, 1000)
     (planned.lines[3].lowest, planned.lines[3].highest) = (5, 5)
-    tab = open_water_plan(planned)
+    tab = water_main_tab(planned)
     if is_past {
       expect verdict(tab)[..2] == [
         "Ash is cheapest, but could cost $2.00 more than Birch",
@@ -113,7 +114,7 @@ test "the summary of a tie still gives a risk" {
 
 test "the download has each line's kind and range, and each bid's risk" {
   play(() => {
-    tab = open_water_plan()
+    tab = water_main_tab()
     tab.click("Unit prices")
     tab.click("Download as CSV")
     rows = tab.downloads()[0].text().replace("\"", "").lines().map(row => Text(row.trim()))
@@ -131,7 +132,7 @@ test "the download has each line's kind and range, and each bid's risk" {
 
 test "no builder, and no officer who bid, gets a range or a risk, even after the award" {
   play(() => {
-    open_water_plan().close()
+    water_main_tab().close()
     (olga, cedar) = (signed_in("olga"), signed_in("Cedar"))
     id = copy olga.send(Server.tenders.list())[0].id
     signed_in("admin")

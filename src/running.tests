@@ -5,7 +5,8 @@ import ./account { joined, sign_in_by_form, signed_in }
 import ./drafting
 import ./main { play }
 import ./people { invited }
-import ./scenes { correction, mill_road, officer, opened, published, seal, table_rows }
+import ./sample_jobs { storm_drain }
+import ./scenes { correction, officer, opened_storm_drain, published, seal, table_rows }
 import ./tenders
 
 with scenarios
@@ -17,17 +18,17 @@ test "publishing takes a line, and a deadline within the coming year" {
     expect olga.send(Server.running.publish(id, Seen.of(bare), Clock.now() + 1h)) fails e
       and e.message == "Builders need at least one line to price."
 
-    _ = olga.send(Server.drafting.save(id, correction(bare, mill_road())))
+    _ = olga.send(Server.drafting.save(id, correction(bare, storm_drain())))
     expect olga.send(Server.running.publish(id, Seen.of(bare), Clock.now() + 1h)) fails e
       and e.code == "changed_elsewhere"
-    seen = Seen.of(mill_road())
+    seen = Seen.of(storm_drain())
     expect olga.send(Server.running.publish(id, seen, Clock.now() - 1ms)) fails e
       and e.message == "That time has already passed."
     expect olga.send(Server.running.publish(id, seen, Clock.now() + 367 * 24h)) fails e
       and e.message == "Choose a deadline within a year."
 
     olga.send(Server.running.publish(id, seen, Clock.now() + 1h))
-    expect joined("ann").send(Server.tenders.one(id)).job == mill_road()
+    expect joined("ann").send(Server.tenders.one(id)).job == storm_drain()
     expect olga.send(Server.running.publish(id, seen, Clock.now() + 1m)) fails e
       and e.message == "This tender has already been published."
     expect olga.send(Server.drafting.delete(id, seen)) fails e
@@ -39,7 +40,7 @@ test "publishing takes a line, and a deadline within the coming year" {
 test "an officer who has been disabled or demoted can't publish their draft" {
   play(() => {
     (admin, (omar, omar_id)) = (signed_in("admin"), invited("omar", :officer))
-    id = omar.send(Server.drafting.start(mill_road()))
+    id = omar.send(Server.drafting.start(storm_drain()))
     is_disabled = each(true, false)
     if is_disabled {
       admin.send(Server.people.set_disabled(omar_id, true))
@@ -47,7 +48,7 @@ test "an officer who has been disabled or demoted can't publish their draft" {
       admin.send(Server.people.set_role(omar_id, :builder))
     }
 
-    expect omar.send(Server.running.publish(id, Seen.of(mill_road()), Clock.now() + 1h)) fails e
+    expect omar.send(Server.running.publish(id, Seen.of(storm_drain()), Clock.now() + 1h)) fails e
       and e.kind == if is_disabled { :signed_out } else { :forbidden }
     expect admin.send(Server.tenders.one(id)).stage is :draft
   })
@@ -89,7 +90,7 @@ test "an officer publishes, corrects, extends and cancels, and a builder sees ea
     with test_tabs {
   play(() => {
     olga = officer()
-    id = olga.send(Server.drafting.start(mill_road()))
+    id = olga.send(Server.drafting.start(storm_drain()))
     tab = olga.open_tab("/tenders/{id}")
     tab.click("Publish")
     tab.type("Deadline", "2027-02-26T12:00")
@@ -100,8 +101,8 @@ test "an officer publishes, corrects, extends and cancels, and a builder sees ea
 
     builder = joined("ann").open_tab("/")
     expect table_rows(builder, "main")
-      == ["Mill Road storm drain | Taking bids | Mar 5, 2027, 12:00:00 PM UTC | 4 | None"]
-    builder.click("Mill Road storm drain")
+      == ["Storm drain | Taking bids | Mar 5, 2027, 12:00:00 PM UTC | 4 | None"]
+    builder.click("Storm drain")
     expect builder.count(css(".actions")) == 0
 
     tab.click("Edit")
@@ -130,9 +131,9 @@ test "an officer publishes, corrects, extends and cancels, and a builder sees ea
 test "a deadline is shown in the reader's time zone, and names it" with test_tabs {
   play(() => {
     olga = officer()
-    id = olga.send(Server.drafting.start(mill_road()))
+    id = olga.send(Server.drafting.start(storm_drain()))
     deadline = time.parse("2027-03-20T16:00:00Z") else panic("it's a time")
-    olga.send(Server.running.publish(id, Seen.of(mill_road()), deadline))
+    olga.send(Server.running.publish(id, Seen.of(storm_drain()), deadline))
     tab = open_blank_tab()
     tab.set_time_zone("America/New_York")
     tab.visit("/")
@@ -141,7 +142,7 @@ test "a deadline is shown in the reader's time zone, and names it" with test_tab
     // The clocks there go forward between now and then.
     shown = "Mar 20, 2027, 12:00:00 PM EDT"
     expect tab.is_visible(shown)
-    for button in ["Mill Road storm drain", "Extend deadline"] { tab.click(button) }
+    for button in ["Storm drain", "Extend deadline"] { tab.click(button) }
     for part in [".deadline", ".history", "dialog"] { expect tab.has_text(css(part), shown) }
     tab.close()
     wait(20 * 24h)
@@ -160,7 +161,7 @@ fn builder_id(by: TestClient, id: Str, name: Str) -> Text {
 test "passing over the cheapest bid takes a reason, which the builders see" with test_tabs {
   play(() => {
     olga = officer()
-    id = opened(olga)
+    id = opened_storm_drain(olga)
     tab = olga.open_tab("/tenders/{id}")
     tab.click("Award the job")
     expect tab.texts(css(".choices label")) == [
@@ -200,7 +201,7 @@ test "an officer can tell two firms of one name apart when awarding" with test_t
 test "an incomplete bid can't win, a builder can't award, and an award is final" {
   play(() => {
     olga = officer()
-    id = opened(olga)
+    id = opened_storm_drain(olga)
     expect olga.send(Server.running.award(id, builder_id(olga, id, "Elm"), "Cheap")) fails e
       and e.message == "Only a complete bid can win."
 
@@ -217,7 +218,7 @@ test "an incomplete bid can't win, a builder can't award, and an award is final"
 test "an officer rejects every bid" with test_tabs {
   play(() => {
     olga = officer()
-    tab = olga.open_tab("/tenders/{opened(olga)}")
+    tab = olga.open_tab("/tenders/{opened_storm_drain(olga)}")
     tab.click("Award to nobody")
     tab.type(css("textarea"), "All over budget.")
     tab.click("Reject every bid")

@@ -1,8 +1,8 @@
-// The job that most scenes are about, and short ways to set them up.
+// Short ways to set a scene up.
 import calls { Edit, ExportCall, Seen }
 import test_tabs { BrowserTab, css, open_blank_tab }
 import server/scenarios { TestClient, wait }
-import ../share/job { Job, Line, Quantity }
+import ../share/job { Job }
 import ../share/money { Price }
 import ./account { joined, sign_in_by_form }
 import ./bidding { Entry }
@@ -10,78 +10,16 @@ import ./drafting
 import ./people { invited }
 import ./plan { Plan }
 import ./running
+import ./sample_jobs { bare_plan, storm_drain, water_main, water_plan }
 import ./tenders
-
-pub fn mill_road() -> Job {
-  Job {
-    title: "Mill Road storm drain",
-    scope: "Replace the drain between Church Street and the river. One lane has to stay open.",
-    lines: [
-      Line { id: 1, work: "Digging in soil", quantity: 1200, unit: "m³" },
-      Line { id: 2, work: "Digging in rock", quantity: 80, unit: "m³" },
-      Line { id: 3, work: "Concrete pipe", quantity: 340.5, unit: "m" },
-      Line { id: 4, work: "Manholes", quantity: 6, unit: "each" },
-    ],
-  }
-}
-
-pub fn round_mill_road() -> Job {
-  Job {
-    title: "Mill Road",
-    lines: [
-      Line { id: 1, work: "Digging", quantity: 1000, unit: "m³" },
-      Line { id: 2, work: "Rock", quantity: 10, unit: "m³" },
-      Line { id: 3, work: "Pipe", quantity: 100, unit: "m" },
-      Line { id: 4, work: "Manholes", quantity: 6, unit: "each" },
-    ],
-  }
-}
-
-// Ash's $10 and $300 come to $13,000, Birch's $13 and $100 to $14,000, and Cedar's $14 and $110 to
-// $15,100.
-pub fn ditch() -> Job {
-  Job {
-    title: "Ditch",
-    lines: [
-      Line { id: 1, work: "Digging", quantity: 1000, unit: "m³" },
-      Line { id: 2, work: "Rock", quantity: 10, unit: "m³" },
-    ],
-  }
-}
-
-pub fn water_main() -> Job {
-  Job {
-    title: "Water main",
-    lines: [
-      Line { id: 1, work: "Mobilization", quantity: 1, unit: "lump sum", kind: :lump_sum },
-      Line { id: 2, work: "Digging", quantity: 1000, unit: "m³" },
-      Line { id: 3, work: "Rock", quantity: 10, unit: "m³" },
-      Line { id: 4, work: "Hydrants", quantity: 5, unit: "each", kind: :counted },
-    ],
-  }
-}
-
-// The water main without its hydrants. Ash's $9,000, $10 and $300 come to $22,000, and Birch's
-// $5,000, $19.50 and $100 to $25,500.
-pub fn short_mill_road() -> Job { Job { title: "Mill Road", lines: water_main().lines[..3] } }
 
 pub fn officer(name: Str = "olga") -> TestClient { invited(name, :officer).0 }
 
 // Publishes the job, and returns the tender's id.
-pub fn published(by: TestClient, job: Job = mill_road(), due_in: Duration = 24h) -> Text {
+pub fn published(by: TestClient, job: Job = storm_drain(), due_in: Duration = 24h) -> Text {
   id = by.send(Server.drafting.start(job))
   by.send(Server.running.publish(id, Seen.of(job), Clock.now() + due_in))
   id
-}
-
-pub fn bare_plan(job: Job) -> Plan { Plan(job, job.lines.map(_ => none)) }
-
-// Digging may be 950 to 1,100 m³, and rock from 5 m³. Hydrants have no range.
-pub fn water_plan(most_rock: Quantity = 40) -> Plan {
-  var planned = bare_plan(water_main())
-  (planned.lines[1].lowest, planned.lines[1].highest) = (950, 1100)
-  (planned.lines[2].lowest, planned.lines[2].highest) = (5, most_rock)
-  planned
 }
 
 // Publishes the water main with these ranges, and returns the tender's id.
@@ -127,9 +65,9 @@ pub fn seal(builder: TestClient, id: Str, prices: [Price?]) {
   _ = builder.send(sealing(builder, id, prices))
 }
 
-// Five builders bid on Mill Road, and the deadline passes. Ash is cheapest, with a low price for
-// soil and a high one for rock. Elm would be cheaper still, but has left a line out.
-pub fn opened(by: TestClient) -> Text {
+// Five builders bid on the storm drain, and the deadline passes. Ash is cheapest, with a low price
+// for soil and a high one for rock. Elm would be cheaper still, but has left a line out.
+pub fn opened_storm_drain(by: TestClient) -> Text {
   id = published(by)
   seal(joined("Dale"), id, [22, 150, 131, 3900])  // $106,405.50
   seal(joined("Elm"), id, [12, none, 90, 1800])
@@ -141,12 +79,14 @@ pub fn opened(by: TestClient) -> Text {
 }
 
 // Four builders bid on the water main, and the deadline passes. Dale's bid is incomplete.
-pub fn open_water_main(id: Str) {
+pub fn opened_water_main(by: TestClient, planned: Plan = water_plan()) -> Text {
+  id = published_with(by, planned)
   seal(joined("Ash"), id, [9000, 10, 300, 2400])       // $34,000.00
   seal(joined("Birch"), id, [5000, 19.50, 100, 1950])  // $35,250.00
   seal(joined("Cedar"), id, [6000, 18, 110, 2500])     // $37,600.00
   seal(joined("Dale"), id, [1000, 5, none, 1000])
   wait(24h + 1s)
+  id
 }
 
 // Signs in, in a browser of its own that has this language.

@@ -4,7 +4,7 @@ import ../share/history { Award, Event, Happening, Reason }
 import ../share/job { Job }
 import ../share/money { Money }
 import ../share/stage { Stage }
-import ./scenes { mill_road, water_main }
+import ./sample_jobs { storm_drain, water_main }
 
 const noon = Moment.epoch() + 12h
 const morning = noon - 1ms
@@ -12,7 +12,7 @@ const morning = noon - 1ms
 // Olga's tender, whose deadline is at noon. Omar helped with it, and has since become a builder.
 fn road(stage: Stage) -> Tender {
   deadline: Moment? = if stage is :draft { none } else { noon }
-  tender = Tender { job: mill_road(), officer_ids: ["olga", "omar"], stage, deadline }
+  tender = Tender { job: storm_drain(), officer_ids: ["olga", "omar"], stage, deadline }
   if stage is :draft { tender } else { logged(tender, :published(noon), at: Moment.epoch()) }
 }
 
@@ -118,7 +118,7 @@ test "bids aren't opened before the deadline" {
 // ## History
 
 fn retitled(stage: Stage) -> Tender {
-  Tender { ..road(stage), job: Job { ..mill_road(), title: "Quay" } }
+  Tender { ..road(stage), job: Job { ..storm_drain(), title: "Quay" } }
 }
 
 fn extended() -> Tender { Tender { ..road(:bidding), deadline: noon + 1h } }

@@ -2,9 +2,10 @@ import test_tabs { css, open_tab }
 import server/scenarios { anonymous }
 import ./account { join_by_form, signed_in }
 import ./main { play }
-import ./scenes { mill_road, officer, opened, published, seal, table_rows }
 import ./drafting
 import ./opening
+import ./sample_jobs { storm_drain }
+import ./scenes { officer, opened_storm_drain, published, seal, table_rows }
 
 with scenarios
 
@@ -22,8 +23,8 @@ test "a visitor sees no tenders until they have joined" with test_tabs {
 test "each tender has its own bids, in the list and at its opening" with test_tabs {
   play(() => {
     olga = officer()
-    first = opened(olga)
-    (ash, second) = (signed_in("Ash"), published(olga, job: Job { ..mill_road(), title: "Quay" }))
+    first = opened_storm_drain(olga)
+    (ash, second) = (signed_in("Ash"), published(olga, job: Job { ..storm_drain(), title: "Quay" }))
     seal(ash, second, [1, 1, none, 1])
     _ = olga.send(Server.drafting.start(Job { title: "Roof" }))
 
@@ -31,7 +32,7 @@ test "each tender has its own bids, in the list and at its opening" with test_ta
     expect table_rows(office, "main") == [
       "Roof | Draft |  | 0 | ",
       "Quay | Taking bids | Mar 3, 2027, 9:00:01 AM UTC | 4 | 1",
-      "Mill Road storm drain | Opened | Mar 2, 2027, 9:00:00 AM UTC | 4 | 5",
+      "Storm drain | Opened | Mar 2, 2027, 9:00:00 AM UTC | 4 | 5",
     ]
 
     expect ash.open_tab("/").texts(css(".status")) == ["Incomplete", "Complete"]
