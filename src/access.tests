@@ -4,16 +4,15 @@ import server/access_test { Customer }
 import server/request_search
 import server/scenarios { TestClient, anonymous, becomes_true, wait }
 import server/two_worlds
-import ./account { joined, newcomer, signed_in }
-import ./bidding
 import ./drafting
 import ./main { play }
 import ./opening
-import ./people { id_of, invited }
+import ./people
 import ./roles { Role }
 import ./running
 import ./sample_jobs { bare_plan, storm_drain, water_main, water_plan }
-import ./scenes { correction, officer, published, published_with, seal, sealing }
+import ./scenes { correction, published, published_with, seal, sealing, take_back }
+import ./users { id_of, invited, joined, newcomer, officer, signed_in }
 
 // This fails if a user can see or change what's another's, or use what's only for staff. It finds
 // each export by itself, so keep it when you replace the example. If the app is meant to share
@@ -62,7 +61,7 @@ test "a builder can't tell whether anyone else has bid" with scenarios {
     ])))
 
     seal(bo, id, [15, 25, 35, 45])
-    bo.send(Server.bidding.withdraw(id, Seen.of(bo.send(Server.bidding.mine(id)))))
+    take_back(bo, id)
   })
 }
 
@@ -142,7 +141,7 @@ test "nobody can tell what a withdrawn bid's prices were, even after the opening
       () => ann.post_call(sealing(ann, id, [90, none, 70, 60])),
     )
 
-    ann.send(Server.bidding.withdraw(id, Seen.of(ann.send(Server.bidding.mine(id)))))
+    take_back(ann, id)
     wait(25h)
 
     // The test can't find this route's arguments by itself.
@@ -260,6 +259,6 @@ fn run_tenders(admin: TestClient, builder: TestClient) {
   _ = admin.send(Server.drafting.save(id, correction(storm_drain(), storm_drain())))
   _ = admin.send(Server.drafting.save_ranges(id, correction(storm_drain(), storm_drain())))
   seal(builder, id, [10, 20, 30, 40])
-  builder.send(Server.bidding.withdraw(id, Seen.of(builder.send(Server.bidding.mine(id)))))
+  take_back(builder, id)
   seal(builder, id, [10, 20, 30, 40])
 }

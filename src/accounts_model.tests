@@ -1,13 +1,13 @@
 // Plays generated changes to one account, among tenders that come and go, on the server and on a
 // plain model of NOTES.md.
 import server/scenarios { TestClient, kill, start, wait }
-import ./account { newcomer, signed_in }
 import ./main { play }
-import ./people { id_of, invited }
+import ./people
 import ./roles { Role }
 import ./running
 import ./sample_jobs { ditch }
 import ./scenes { published, seal }
+import ./users { id_of, invited, newcomer, signed_in }
 
 type Origin = joined | invited_builder | invited_officer
 

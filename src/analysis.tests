@@ -1,30 +1,20 @@
 // What an officer is shown about the quantities. The figures here were worked out by hand.
 import calls { Edit }
-import test_tabs { BrowserTab, css }
+import test_tabs { css }
 import server/scenarios { wait }
 import ../share/job { Job }
 import ../share/money { Price }
-import ./account { joined }
 import ./drafting
 import ./main { play }
-import ./people { invited }
 import ./plan { Plan }
 import ./sample_jobs { bare_plan, short_water_main, storm_drain, water_main, water_plan }
-import ./scenes { officer, opened_storm_drain, opened_water_main, published, seal, table_rows }
+import ./scenes { opened_storm_drain, published, seal }
+import ./screens {
+  download_rows, storm_drain_tab, table_rows, tried_ranking, verdict, water_main_tab,
+}
+import ./users { invited, joined, officer }
 
 with scenarios, test_tabs
-
-fn storm_drain_tab() -> BrowserTab {
-  olga = officer()
-  olga.open_tab("/tenders/{opened_storm_drain(olga)}")
-}
-
-pub fn water_main_tab(planned: Plan = water_plan()) -> BrowserTab {
-  olga = officer()
-  olga.open_tab("/tenders/{opened_water_main(olga, planned)}")
-}
-
-pub fn verdict(tab: BrowserTab) -> List<Text> { tab.texts(css(".verdict h2, .verdict p")) }
 
 test "the officer is told what the cheapest bid risks, and sees every line's points" {
   play(() => {
@@ -160,10 +150,6 @@ test "a point far outside its range is still shown, as is the largest quantity t
   })
 }
 
-pub fn tried_ranking(tab: BrowserTab) -> List<Text> {
-  tab.texts(css(".new-ranking :is(h3, p, li)"))
-}
-
 test "trying real quantities ranks the bids again, and tips just where the app said it would" {
   play(() => {
     tab = storm_drain_tab()
@@ -287,9 +273,7 @@ test "what if keeps a lump sum at 1, and hydrants at whole numbers" {
 test "the download has every price, amount, total and tipping point" {
   play(() => {
     tab = storm_drain_tab()
-    tab.click("Unit prices")
-    tab.click("Download as CSV")
-    rows = tab.downloads()[0].text().replace("\"", "").lines().map(row => Text(row.trim()))
+    rows = download_rows(tab)
     expect rows[0].contains("Unit,Dale: unit price,Dale: amount,Elm: unit price,Elm: amount,Birch")
     expect rows[2]
       == "2,Digging in rock,80.00,m³,150.00,12000.00,Missing,,140.00,11200.00,310.00,24800.00,155.00,12400.00,,,86.84,Birch,Measured,60.00,100.00,Assumed,,"

@@ -1,22 +1,17 @@
 // A firm that joins by itself waits until an officer approves it.
 import test_tabs { css }
-import server/scenarios { TestClient, becomes_true, kill, start, wait }
+import server/scenarios { becomes_true, kill, start, wait }
 import ../share/job { Job }
-import ./account { joined, newcomer, signed_in }
-import ./bidding { own_prices }
 import ./drafting
 import ./main { play }
-import ./people { id_of, invited }
+import ./people
 import ./sample_jobs { bare_plan, ditch }
-import ./scenes { correction, officer, published, seal }
+import ./scenes { correction, own_prices, published, seal }
+import ./screens { type_prices }
 import ./tenders
+import ./users { id_of, invited, joined, newcomer, officer, signed_in, waiting }
 
 with scenarios
-
-// Returns the addresses of the firms that are waiting.
-pub fn waiting(staff: TestClient) -> List<Text> {
-  staff.send(Server.people.list()).filter(it => it.is_waiting).map(it => it.email)
-}
 
 test "a firm that has just joined can read a tender, but can't bid on it or lock it" {
   play(() => {
@@ -121,8 +116,7 @@ test "a waiting firm is told so before it types, and seals the same prices once 
     expect tab.is_visible(warning)
     tab.click("Price this job")
     expect tab.is_visible(warning)
-    tab.type("Price 1", "10")
-    tab.type("Price 2", "300")
+    type_prices(tab, ["10", "300"])
     expect tab.is_disabled("Seal my bid")
     wait(2s)
 

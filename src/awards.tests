@@ -3,15 +3,16 @@ import test_tabs { css }
 import server/scenarios { TestClient, becomes_true, kill, move_clock, start, wait }
 import ../share/history { Award, Event, Happening }
 import ../share/job { Job, Kind, Title }
-import ./account { joined, signed_in }
 import ./drafting
 import ./main { play }
-import ./people { id_of }
+import ./people
 import ./roles { Role }
 import ./running
 import ./sample_jobs { short_water_main }
-import ./scenes { officer, published, seal, table_rows }
+import ./scenes { published, seal }
+import ./screens { download_rows, table_rows }
 import ./tender { Tender }
+import ./users { id_of, joined, officer, signed_in }
 
 with scenarios
 
@@ -104,8 +105,7 @@ test "the download ends each row with the last awarded price and its tender" wit
     cell = if title == "Water main" { "{title}" } else { "'{title}" }
     (_, olga) = (awarded_water_main(title: title), officer())
     tab = olga.open_tab("/tenders/{opened_elm_street(olga)}?tab=prices")
-    tab.click("Download as CSV")
-    rows = tab.downloads()[0].text().replace("\"", "").lines().map(row => Text(row.trim()))
+    rows = download_rows(tab)
     expect rows.map(row => row.split(',').list()[16..].join(","))
       == ["Last awarded,Last awarded tender", ",", "100.00,{cell}", "19.50,{cell}", ",", ",", ","]
   })

@@ -1,31 +1,17 @@
-import test_tabs { BrowserTab, css }
-import server/scenarios { TestClient, becomes_true, count_files_containing, wait }
+import test_tabs { css }
+import server/scenarios { becomes_true, count_files_containing, wait }
 import ../share/job { Line }
-import ./account { joined, sign_in_by_form, signed_in }
 import ./drafting
 import ./main { play }
-import ./people { invited }
-import ./plan { Plan }
+import ./people
 import ./running
 import ./sample_jobs { storm_drain }
-import ./scenes { correction, officer, published, seal, sealing, table_rows }
+import ./scenes { correction, more_rock, own_prices, published, seal, sealing, take_back }
+import ./screens { table_rows, type_prices }
 import ./tenders
+import ./users { invited, joined, officer, sign_in_by_form, signed_in }
 
 with scenarios
-
-pub fn own_prices(builder: TestClient, id: Str) -> List<Price?> {
-  builder.send(Server.bidding.mine(id)).entries.map(entry => entry.price)
-}
-
-pub fn take_back(builder: TestClient, id: Str) {
-  builder.send(Server.bidding.withdraw(id, Seen.of(builder.send(Server.bidding.mine(id)))))
-}
-
-pub fn more_rock() -> Edit<Plan> {
-  var job = storm_drain()
-  job.lines[1].quantity = 400
-  correction(storm_drain(), job)
-}
 
 test "a builder changes and withdraws one bid, and the quantities stay locked" {
   play(() => {
@@ -98,10 +84,6 @@ test "changing someone's role doesn't let them both run a tender and bid on it" 
 }
 
 // ## Through the page
-
-pub fn type_prices(tab: BrowserTab, prices: [Str]) {
-  for at, price in prices { tab.type("Price {at + 1}", price) }
-}
 
 test "a builder prices a job, finishes an incomplete bid, and withdraws it" with test_tabs {
   play(() => {

@@ -1,11 +1,12 @@
 import test_tabs { BrowserTab, css }
 import server/scenarios
-import ./account { joined }
 import ./main { play }
 import ./running
 import ./sample_jobs { storm_drain, water_main }
-import ./scenes { correction, officer, published, seal, table_rows }
+import ./scenes { correction, published, seal }
+import ./screens { table_rows }
 import ./tenders
+import ./users { joined, officer }
 
 with scenarios
 

@@ -4,11 +4,11 @@ import test_tabs { css }
 import server/scenarios { wait }
 import ../share/job { Job, Line, max_lines }
 import ../share/money { Price }
-import ./account { joined }
 import ./bidding
 import ./drafting
 import ./main { play }
-import ./scenes { correction, officer, published, seal }
+import ./scenes { correction, published, seal }
+import ./users { joined, officer }
 
 with scenarios
 

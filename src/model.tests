@@ -7,16 +7,15 @@ import ../share/history { Happening, Reason }
 import ../share/job { Estimate, Job, Line, Quantity }
 import ../share/money { Money, Price }
 import ../share/stage { Stage }
-import ./bidding { own_prices, take_back }
 import ./drafting
 import ./main { play }
 import ./opening
-import ./people { invited }
 import ./plan { Plan }
 import ./running
 import ./sample_jobs { bare_plan }
-import ./scenes { officer, published, ranging, seal }
+import ./scenes { own_prices, published, ranging, seal, take_back }
 import ./tenders
+import ./users { invited, officer }
 
 type Firm = ann | bo | cy
 

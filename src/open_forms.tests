@@ -2,14 +2,15 @@
 import test_tabs { BrowserTab, css }
 import server/scenarios { TestClient, wait }
 import ../share/money { Money, Price }
-import ./account { joined }
-import ./bidding { own_prices, type_prices }
+import ./bidding
 import ./drafting
 import ./main { play }
 import ./plan { Plan, PlannedLine }
 import ./sample_jobs { bare_plan, mill_road }
-import ./scenes { correct, officer, published, seal }
+import ./scenes { correct, own_prices, published, seal }
+import ./screens { shown_prices, type_prices, type_range }
 import ./tenders
+import ./users { joined, officer }
 
 with scenarios, test_tabs
 
@@ -59,10 +60,6 @@ fn Correction.apply(self, edit plan: Plan, new_id: Int) {
 }
 
 // ## The bid form
-
-fn shown_prices(tab: BrowserTab) -> List<Text> {
-  List.filled_by(tab.count(css(".lines tbody tr")), at => tab.value("Price {at + 1}"))
-}
 
 // Ash types these prices, and Rock is then removed, or replaced.
 fn ash_loses_rock(
@@ -208,11 +205,6 @@ test "each line shows and seals the last price entered beside it, whatever was c
 }
 
 // ## The form for ranges
-
-fn type_range(tab: BrowserTab, number: Int, lowest: Int, highest: Int) {
-  tab.type("Lowest {number}", "{lowest}")
-  tab.type("Highest {number}", "{highest}")
-}
 
 // Takes up each offer to keep what was typed, as there is for a range on a line that's new.
 fn insist_on_saving(tab: BrowserTab) {

@@ -1,13 +1,14 @@
 import test_tabs
 import test_tabs { css }
 import server/scenarios { becomes_true, wait }
-import ./account { joined, signed_in }
 import ./main { play }
-import ./people { invited }
+import ./people
 import ./running
 import ./sample_jobs { ditch }
-import ./scenes { officer, opened_storm_drain, published, seal, table_rows }
+import ./scenes { opened_storm_drain, published, seal }
+import ./screens { table_rows }
 import ./tenders
+import ./users { invited, joined, officer, signed_in }
 
 with scenarios
 

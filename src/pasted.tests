@@ -2,14 +2,14 @@
 import test_tabs { BrowserTab, css }
 import server/scenarios { TestClient, wait }
 import ../share/job { Job, Line, Unit, Work }
-import ./account { joined }
-import ./bidding { own_prices }
 import ./drafting
 import ./main { play }
 import ./plan { PlannedLine }
 import ./sample_jobs { mill_road }
-import ./scenes { officer, open_in, published, seal }
+import ./scenes { own_prices, published, seal }
+import ./screens { type_range }
 import ./tenders
+import ./users { joined, officer, open_in }
 
 with scenarios, test_tabs
 
@@ -182,8 +182,7 @@ test "a new range leaves a job with a break as it was saved, and isn't a correct
     (screen, is_locked) = each(("ranges", true), ("ranges", false), ("edit", false))
     if is_locked { seal(joined("Ash"), id, [120]) }
     tab = olga.open_tab("/tenders/{id}/{screen}")
-    tab.type("Lowest 1", "90")
-    tab.type("Highest 1", "150")
+    type_range(tab, 1, 90, 150)
     tab.click("Save")
     expect tab.texts(css(".likely")) == ["90 to 150 lin. m"]
     notice = olga.send(Server.tenders.one(id))

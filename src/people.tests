@@ -1,8 +1,6 @@
 import calls { Seen }
 import test_tabs { css, open_tab }
-import server/scenarios { TestClient, anonymous, checkpoint, wait }
-import ./account { joined, mailed_code, signed_in }
-import ./bidding { own_prices, take_back }
+import server/scenarios { anonymous, checkpoint, wait }
 import ./drafting
 import ./main { play }
 import ./people
@@ -10,21 +8,8 @@ import ./reset
 import ./roles { Role }
 import ./running
 import ./sample_jobs { ditch }
-import ./scenes { officer, published, seal }
-
-// Returns someone whom the admin has invited, and their account's id. `firm` is the name that's
-// shown, if that isn't the one in their address.
-pub fn invited(name: Str, role: Role = :builder, firm: Str? = none) -> (TestClient, Text) {
-  (admin, since) = (signed_in("admin"), checkpoint())
-  admin.send(Server.people.invite(firm else name, "{name}@example.com", role))
-  anonymous().send(Server.reset.set_password(mailed_code(name, since), "a-password"))
-  (signed_in(name), id_of(admin, name))
-}
-
-pub fn id_of(staff: TestClient, name: Str) -> Text {
-  everyone = staff.send(Server.people.list())
-  copy (everyone.first_where(it => it.email == "{name}@example.com") else panic("not listed")).id
-}
+import ./scenes { own_prices, published, seal, take_back }
+import ./users { id_of, invited, joined, mailed_code, officer, signed_in }
 
 test "an admin invites someone as an officer, demotes them, and disables them"
     with scenarios, test_tabs {

@@ -1,14 +1,15 @@
 import calls { Edit, ExportCall }
 import test_tabs { BrowserTab, css }
 import server/scenarios { TestClient, kill, start, wait }
-import ./account { joined, signed_in }
 import ./drafting
 import ./main { play }
-import ./people { id_of, invited }
+import ./people
 import ./running
 import ./sample_jobs { bare_plan, water_main, water_plan }
-import ./scenes { officer, opened_water_main, published, published_with, seal, widening }
+import ./scenes { opened_water_main, published, published_with, seal, widening }
+import ./screens { type_prices }
 import ./tenders
+import ./users { id_of, invited, joined, officer, signed_in }
 
 with scenarios
 
@@ -175,7 +176,7 @@ test "a range changes under a sealed bid and an open form, and neither builder i
     id = published_with(olga, water_plan(12))
     seal(ash, id, [9000, 10, 300, 2400])
     (ashs, birchs) = (ash.open_tab("/tenders/{id}"), joined("Birch").open_tab("/tenders/{id}/bid"))
-    for at, price in ["$5,000.00", "19.50", "100", "1950"] { birchs.type("Price {at + 1}", price) }
+    type_prices(birchs, ["$5,000.00", "19.50", "100", "1950"])
     wait(3s)
     sent = (ashs.received_text(), birchs.received_text(), ash.send(Server.tenders.one(id)))
 

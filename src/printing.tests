@@ -5,10 +5,10 @@ import server/scenarios { wait }
 import ../share/job { Estimate, Job, Line, Work, max_lines }
 import ../share/money { Money, Price }
 import ./main { play }
-import ./people { invited }
 import ./running
 import ./sample_jobs { mill_road }
-import ./scenes { officer, published, seal }
+import ./scenes { published, seal }
+import ./users { invited, officer }
 
 with scenarios, test_tabs
 

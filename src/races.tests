@@ -3,16 +3,18 @@ import calls { Edit }
 import tasks
 import test_tabs { css }
 import server/scenarios { kill, start, wait }
-import ./account { joined, newcomer }
-import ./bidding { more_rock, own_prices }
 import ./drafting
 import ./main { play }
 import ./opening
-import ./people { id_of }
+import ./people
 import ./running
 import ./sample_jobs { storm_drain, water_plan }
-import ./scenes { officer, opened_storm_drain, published, published_with, seal, sealing, widening }
+import ./scenes {
+  more_rock, opened_storm_drain, own_prices, published, published_with, seal, sealing, widening,
+}
+import ./screens { type_prices }
 import ./tenders
+import ./users { id_of, joined, newcomer, officer }
 
 with scenarios
 
@@ -171,7 +173,7 @@ test "a builder whose bid is held up past the deadline is told that it missed" w
     (id, ann) = (published(officer()), joined("ann"))
     wait(24h - 20s)
     tab = ann.open_tab("/tenders/{id}/bid")
-    for line in 1..=4 { tab.type("Price {line}", "10") }
+    type_prices(tab, ["10", "10", "10", "10"])
     tab.set_network(:offline)
     wait(15s)
     tab.click("Seal my bid")

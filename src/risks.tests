@@ -1,15 +1,15 @@
 // What an officer is shown of each bid's risk. The figures here were worked out by hand.
 import test_tabs { css }
 import server/scenarios { wait }
-import ./account { joined, signed_in }
-import ./analysis { tried_ranking, verdict, water_main_tab }
 import ./drafting
 import ./main { play }
-import ./people { id_of }
+import ./people
 import ./running
 import ./sample_jobs { ditch, water_plan }
-import ./scenes { officer, published, seal, table_rows, widening }
+import ./scenes { published, seal, widening }
+import ./screens { download_rows, table_rows, tried_ranking, verdict, water_main_tab }
 import ./tenders
+import ./users { id_of, joined, officer, signed_in }
 
 with scenarios, test_tabs
 
@@ -115,9 +115,7 @@ test "the summary of a tie still gives a risk" {
 test "the download has each line's kind and range, and each bid's risk" {
   play(() => {
     tab = water_main_tab()
-    tab.click("Unit prices")
-    tab.click("Download as CSV")
-    rows = tab.downloads()[0].text().replace("\"", "").lines().map(row => Text(row.trim()))
+    rows = download_rows(tab)
     expect rows[..5].map(row => row.split(',').list()[16..].join(",")) == [
       "Kind,Lowest likely,Highest likely,Range,Last awarded,Last awarded tender",
       "Lump sum,,,,,",

@@ -1,13 +1,14 @@
 import test_tabs { css, open_blank_tab }
 import time
-import server/scenarios { TestClient, kill, start, wait }
-import ./account { joined, sign_in_by_form, signed_in }
+import server/scenarios { kill, start, wait }
 import ./drafting
 import ./main { play }
-import ./people { invited }
+import ./people
 import ./sample_jobs { storm_drain }
-import ./scenes { correction, officer, opened_storm_drain, published, seal, table_rows }
+import ./scenes { correction, opened_storm_drain, published, seal }
+import ./screens { table_rows }
 import ./tenders
+import ./users { id_of, invited, joined, officer, sign_in_by_form, signed_in }
 
 with scenarios
 
@@ -153,11 +154,6 @@ test "a deadline is shown in the reader's time zone, and names it" with test_tab
 
 // ## Deciding
 
-fn builder_id(by: TestClient, id: Str, name: Str) -> Text {
-  standings = by.send(Server.opening.standings(id))
-  copy (standings.first_where(it => it.builder.name == name) else panic("they bid")).builder.id
-}
-
 test "passing over the cheapest bid takes a reason, which the builders see" with test_tabs {
   play(() => {
     olga = officer()
@@ -202,10 +198,10 @@ test "an incomplete bid can't win, a builder can't award, and an award is final"
   play(() => {
     olga = officer()
     id = opened_storm_drain(olga)
-    expect olga.send(Server.running.award(id, builder_id(olga, id, "Elm"), "Cheap")) fails e
+    expect olga.send(Server.running.award(id, id_of(olga, "Elm"), "Cheap")) fails e
       and e.message == "Only a complete bid can win."
 
-    to_ash = Server.running.award(id, builder_id(olga, id, "Ash"), none)
+    to_ash = Server.running.award(id, id_of(olga, "Ash"), none)
     expect signed_in("Ash").send(to_ash) fails e and e.kind is :forbidden
     olga.send(to_ash)
     expect olga.send(Server.running.reject(id, "Second thoughts")) fails e

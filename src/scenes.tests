@@ -1,19 +1,17 @@
-// Short ways to set a scene up.
+// Short ways to take a tender through its steps, by calling the server.
 import calls { Edit, ExportCall, Seen }
-import test_tabs { BrowserTab, css, open_blank_tab }
 import server/scenarios { TestClient, wait }
 import ../share/job { Job }
 import ../share/money { Price }
-import ./account { joined, sign_in_by_form }
 import ./bidding { Entry }
 import ./drafting
-import ./people { invited }
 import ./plan { Plan }
 import ./running
 import ./sample_jobs { bare_plan, storm_drain, water_main, water_plan }
 import ./tenders
+import ./users { joined }
 
-pub fn officer(name: Str = "olga") -> TestClient { invited(name, :officer).0 }
+// ## Jobs and ranges
 
 // Publishes the job, and returns the tender's id.
 pub fn published(by: TestClient, job: Job = storm_drain(), due_in: Duration = 24h) -> Text {
@@ -43,6 +41,13 @@ pub fn widening(id: Str) -> ExportCall<Plan> {
 // An edit of a job that has no ranges.
 pub fn correction(was: Job, now: Job) -> Edit<Plan> { Edit.of(bare_plan(was), bare_plan(now)) }
 
+// A correction of the storm drain, from 80 m³ of rock to 400.
+pub fn more_rock() -> Edit<Plan> {
+  var job = storm_drain()
+  job.lines[1].quantity = 400
+  correction(storm_drain(), job)
+}
+
 // Changes the job as it now stands, and gives the open pages time to hear of it.
 pub fn correct(by: TestClient, id: Str, change: fn(edit Plan)) {
   was = by.send(Server.drafting.job_to_edit(id))
@@ -51,6 +56,8 @@ pub fn correct(by: TestClient, id: Str, change: fn(edit Plan)) {
   _ = by.send(Server.drafting.save(id, Edit.of(was, now)))
   wait(3s)
 }
+
+// ## Bids
 
 // The call with which the builder would seal these prices, having just looked at the tender.
 pub fn sealing(builder: TestClient, id: Str, prices: [Price?]) -> ExportCall<List<Entry>> {
@@ -64,6 +71,16 @@ pub fn sealing(builder: TestClient, id: Str, prices: [Price?]) -> ExportCall<Lis
 pub fn seal(builder: TestClient, id: Str, prices: [Price?]) {
   _ = builder.send(sealing(builder, id, prices))
 }
+
+pub fn own_prices(builder: TestClient, id: Str) -> List<Price?> {
+  builder.send(Server.bidding.mine(id)).entries.map(entry => entry.price)
+}
+
+pub fn take_back(builder: TestClient, id: Str) {
+  builder.send(Server.bidding.withdraw(id, Seen.of(builder.send(Server.bidding.mine(id)))))
+}
+
+// ## Opened tenders
 
 // Five builders bid on the storm drain, and the deadline passes. Ash is cheapest, with a low price
 // for soil and a high one for rock. Elm would be cheaper still, but has left a line out.
@@ -87,22 +104,4 @@ pub fn opened_water_main(by: TestClient, planned: Plan = water_plan()) -> Text {
   seal(joined("Dale"), id, [1000, 5, none, 1000])
   wait(24h + 1s)
   id
-}
-
-// Signs in, in a browser of its own that has this language.
-pub fn open_in(language: Str, name: Str, address: Str) -> BrowserTab {
-  tab = open_blank_tab("{name}-{language}")
-  tab.set_language(language)
-  tab.visit(address)
-  sign_in_by_form(tab, name, "a-password")
-  tab
-}
-
-// Returns the text of each cell in the tables under `selector`, with a row's cells joined by " | ".
-pub fn table_rows(tab: BrowserTab, selector: Str) -> List<Text> {
-  count = tab.count(css("{selector} tbody tr"))
-  List.filled_by(
-    count,
-    at => tab.texts(css("{selector} tbody tr:nth-child({at + 1}) > *")).join(" | "),
-  )
 }

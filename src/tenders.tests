@@ -1,11 +1,12 @@
 import test_tabs { css, open_tab }
 import server/scenarios { anonymous }
-import ./account { join_by_form, signed_in }
-import ./main { play }
 import ./drafting
+import ./main { play }
 import ./opening
 import ./sample_jobs { storm_drain }
-import ./scenes { officer, opened_storm_drain, published, seal, table_rows }
+import ./scenes { opened_storm_drain, published, seal }
+import ./screens { table_rows }
+import ./users { join_by_form, officer, signed_in }
 
 with scenarios
 

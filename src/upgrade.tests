@@ -5,15 +5,13 @@
 // then made an officer. Dogwood hasn't bid, and Fir is disabled.
 import test_tabs { css }
 import server/scenarios { kill, start, wait }
-import ./account { newcomer, signed_in }
-import ./approval { waiting }
-import ./bidding { own_prices }
 import ./main { play_on }
 import ./opening
-import ./people { id_of, invited }
-import ./scenes { seal }
-import ./tenders
+import ./people
 import ./running
+import ./scenes { own_prices, seal }
+import ./tenders
+import ./users { id_of, invited, newcomer, signed_in, waiting }
 
 with scenarios
 
