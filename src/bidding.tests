@@ -191,39 +191,6 @@ test "a bid is sealed whatever the network does, and unsent prices outlast a rel
   })
 }
 
-test "a price that's typed with a dollar sign is taken as a pasted one is" with test_tabs {
-  play(() => {
-    (id, ann) = (published(officer()), joined("ann"))
-    tab = ann.open_tab("/tenders/{id}/bid")
-    type_prices(tab, ["$1,014.50", " $ 0 ", "$2", "$"])
-    expect tab.value("Price 1") == "$1,014.50" and tab.value("Price 4") == "$"
-    expect tab.texts(css(".bid-total")) == ["1 line still to price"]
-    tab.type("Price 4", "$3")
-    if each(false, true) {
-      wait(2s)
-      tab.reload()
-    }
-
-    expect tab.texts(css(".bid-total")) == ["Your total $1,218,099.00"]
-    tab.click("Seal my bid")
-    expect own_prices(ann, id) == [1014.50, 0, 2, 3]
-  })
-}
-
-test "a column of prices is pasted down the lines, unless it's too long" with test_tabs {
-  play(() => {
-    (id, ann) = (published(officer()), joined("ann"))
-    tab = ann.open_tab("/tenders/{id}/bid")
-    column = "$18.00\n\n118.35\n$2,400.00\n"
-    tab.paste("Price 2", column)
-    expect tab.is_visible("That's more prices than there are lines from here down.")
-    tab.paste("Price 1", column)
-    tab.click("Seal my bid")
-    tab.click("Seal it anyway")
-    expect own_prices(ann, id) == [18, none, 118.35, 2400]
-  })
-}
-
 test "unsent prices are gone from a shared computer once their builder signs out" with test_tabs {
   play(() => {
     (id, ann) = (published(officer()), joined("ann"))

@@ -1,4 +1,4 @@
-import test_tabs { BrowserTab, css }
+import test_tabs { BrowserTab }
 import server/scenarios
 import ./main { play }
 import ./running
@@ -40,24 +40,6 @@ test "an officer starts a tender, lists its lines, and deletes it" with test_tab
     tab.click("Delete")
     tab.click("Delete it")
     expect tab.is_visible("There are no tenders yet.")
-  })
-}
-
-test "lines are pasted from a spreadsheet, and one that doesn't fit is pointed out" with test_tabs {
-  play(() => {
-    olga = officer()
-    tab = olga.open_tab("/tenders/{olga.send(Server.drafting.start(Job { title: "Roof" }))}/edit")
-    tab.click("Paste from a spreadsheet")
-    tab.type(css("dialog textarea"), "Slates\t1,250.5\tm²\n\nGutters\tsome\tm\n")
-    tab.click("Add these lines")
-    tab.click("Save")
-    expect tab.count(css(".field-error")) == 1 and tab.value("Quantity 2") == "some"
-    tab.type("Quantity 2", "48")
-    tab.click("Save")
-    expect table_rows(tab, ".lines") == [
-      "1 Slates | Measured | 1,250.5 m² | 937.88 to 1,563.12 m² assumed",
-      "2 Gutters | Measured | 48 m | 36 to 60 m assumed",
-    ]
   })
 }
 

@@ -1,13 +1,14 @@
-// What's saved of the cells that are pasted from a spreadsheet.
+// What's saved of the cells that are pasted from a spreadsheet. Pasting prices after a correction
+// is in open_forms.tests.
 import test_tabs { BrowserTab, css }
 import server/scenarios { TestClient, wait }
 import ../share/job { Job, Line, Unit, Work }
 import ./drafting
 import ./main { play }
 import ./plan { PlannedLine }
-import ./sample_jobs { mill_road }
+import ./sample_jobs { describe_line, mill_road }
 import ./scenes { own_prices, published, seal }
-import ./screens { type_range }
+import ./screens { table_rows, type_prices, type_range }
 import ./tenders
 import ./users { joined, officer, open_in }
 
@@ -38,6 +39,94 @@ fn Editor.save(self) -> List<PlannedLine> {
 fn Editor.saved_words(self) -> (Text, Text) {
   line = copy @olga.send(Server.tenders.one(@id)).job.lines[0]
   (line.work, line.unit)
+}
+
+// ## Lines
+
+test "lines are pasted from a spreadsheet, and one that doesn't fit is pointed out" {
+  play(() => {
+    editor = draft_editor()
+    editor.paste("Slates\t1,250.5\tm²\n\nGutters\tsome\tm\n")
+    tab = editor.tab
+    tab.click("Save")
+    expect tab.count(css(".field-error")) == 1 and tab.value("Quantity 2") == "some"
+    tab.type("Quantity 2", "48")
+    tab.click("Save")
+    expect table_rows(tab, ".lines") == [
+      "1 Slates | Measured | 1,250.5 m² | 937.88 to 1,563.12 m² assumed",
+      "2 Gutters | Measured | 48 m | 36 to 60 m assumed",
+    ]
+  })
+}
+
+test "a pasted row may have a kind and a range" {
+  play(() => {
+    editor = draft_editor()
+    editor.paste(
+      "Rock\t10\tm³\tmeasured\t5\t40\nPipe\t80\tm\nSetup\t1\tjob\t Lump Sum\nHydrants\t5\teach\tCOUNTED\t\t\nDigging\t1,000\tm³\t\t950\t1,100\n"
+    )
+    expect editor.save().map(describe_line) == [
+      "Rock, 10.00, m³, Measured, 5.00 to 40.00",
+      "Pipe, 80.00, m, Measured, no range",
+      "Setup, 1.00, job, Lump sum, no range",
+      "Hydrants, 5.00, each, Counted, no range",
+      "Digging, 1000.00, m³, Measured, 950.00 to 1100.00",
+    ]
+  })
+}
+
+test "a pasted kind that isn't one is pointed out, and not taken for measured" {
+  play(() => {
+    editor = draft_editor()
+    editor.paste("Hydrants\t5\teach\t{each("whole", "?")}")
+    expect editor.save().is_empty() and editor.tab.count(css(".field-error")) == 1
+    editor.tab.type("Kind 1", "Counted")
+    expect editor.save()[0].kind is :counted
+  })
+}
+
+test "a pasted job with too many lines isn't saved" {
+  play(() => {
+    editor = draft_editor()
+    editor.paste("Pier\t1\teach\n".repeat(301))
+    expect editor.save().is_empty()
+    expect editor.tab.screen().contains("A job can have up to 300 different lines.")
+  })
+}
+
+// ## Prices
+
+test "a column of prices is pasted down the lines, unless it's too long" {
+  play(() => {
+    (id, ann) = (published(officer()), joined("ann"))
+    tab = ann.open_tab("/tenders/{id}/bid")
+    column = "$18.00\n\n118.35\n$2,400.00\n"
+    tab.paste("Price 2", column)
+    expect tab.is_visible("That's more prices than there are lines from here down.")
+    tab.paste("Price 1", column)
+    tab.click("Seal my bid")
+    tab.click("Seal it anyway")
+    expect own_prices(ann, id) == [18, none, 118.35, 2400]
+  })
+}
+
+test "a price that's typed with a dollar sign is taken as a pasted one is" {
+  play(() => {
+    (id, ann) = (published(officer()), joined("ann"))
+    tab = ann.open_tab("/tenders/{id}/bid")
+    type_prices(tab, ["$1,014.50", " $ 0 ", "$2", "$"])
+    expect tab.value("Price 1") == "$1,014.50" and tab.value("Price 4") == "$"
+    expect tab.texts(css(".bid-total")) == ["1 line still to price"]
+    tab.type("Price 4", "$3")
+    if each(false, true) {
+      wait(2s)
+      tab.reload()
+    }
+
+    expect tab.texts(css(".bid-total")) == ["Your total $1,218,099.00"]
+    tab.click("Seal my bid")
+    expect own_prices(ann, id) == [1014.50, 0, 2, 3]
+  })
 }
 
 // ## Commas

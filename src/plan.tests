@@ -1,11 +1,11 @@
-import calls { Edit, ExportCall }
+import calls { Edit }
 import test_tabs { BrowserTab, css }
 import server/scenarios { TestClient, kill, start, wait }
 import ./drafting
 import ./main { play }
 import ./people
 import ./running
-import ./sample_jobs { bare_plan, water_main, water_plan }
+import ./sample_jobs { bare_plan, describe_line, water_main, water_plan }
 import ./scenes { opened_water_main, published, published_with, seal, widening }
 import ./screens { type_prices }
 import ./tenders
@@ -78,54 +78,6 @@ test "an officer types ranges beside the lines, and is shown which doesn't fit" 
   })
 }
 
-fn pasted(rows: Str) -> (BrowserTab, ExportCall<Plan>) {
-  olga = officer()
-  id = olga.send(Server.drafting.start(Job { title: "Water main" }))
-  tab = olga.open_tab("/tenders/{id}/edit")
-  tab.click("Paste from a spreadsheet")
-  tab.type(css("dialog textarea"), rows)
-  tab.click("Add these lines")
-  tab.click("Save")
-  (tab, Server.drafting.job_to_edit(id))
-}
-
-fn describe(line: PlannedLine) -> Text {
-  range = line.range().map(it => "{it.lowest} to {it.highest}") else "no range"
-  "{line.work}, {line.quantity}, {line.unit}, {line.kind.label}, {range}"
-}
-
-test "a pasted row may have a kind and a range" with test_tabs {
-  play(() => {
-    (_, reading) = pasted(
-      "Rock\t10\tm³\tmeasured\t5\t40\nPipe\t80\tm\nSetup\t1\tjob\t Lump Sum\nHydrants\t5\teach\tCOUNTED\t\t\nDigging\t1,000\tm³\t\t950\t1,100\n"
-    )
-    expect signed_in("olga").send(reading).lines.map(describe) == [
-      "Rock, 10.00, m³, Measured, 5.00 to 40.00",
-      "Pipe, 80.00, m, Measured, no range",
-      "Setup, 1.00, job, Lump sum, no range",
-      "Hydrants, 5.00, each, Counted, no range",
-      "Digging, 1000.00, m³, Measured, 950.00 to 1100.00",
-    ]
-  })
-}
-
-test "a pasted kind that isn't one is pointed out, and not taken for measured" with test_tabs {
-  play(() => {
-    (tab, reading) = pasted("Hydrants\t5\teach\t{each("whole", "?")}")
-    expect tab.count(css(".field-error")) == 1 and signed_in("olga").send(reading).lines.is_empty()
-    tab.type("Kind 1", "Counted")
-    tab.click("Save")
-    expect signed_in("olga").send(reading).lines[0].kind is :counted
-  })
-}
-
-test "a pasted job with too many lines isn't saved" with test_tabs {
-  play(() => {
-    (tab, _) = pasted("Pier\t1\teach\n".repeat(301))
-    expect tab.screen().contains("A job can have up to 300 different lines.")
-  })
-}
-
 // Returns the editor, and the new draft's id.
 fn copied(by: TestClient, id: Str) -> (BrowserTab, Text) {
   tab = by.open_tab("/tenders/{id}")
@@ -144,7 +96,7 @@ test "a range follows its line into a copy and to the top, and is then the copy'
     tab.focus("Move line 3")
     for key in ["space", "up", "up", "space"] { tab.press(key) }
     tab.click("Save")
-    expect omar.send(Server.drafting.job_to_edit(draft_id)).lines.map(describe) == [
+    expect omar.send(Server.drafting.job_to_edit(draft_id)).lines.map(describe_line) == [
       "Rock, 10.00, m³, Measured, 5.00 to 40.00",
       "Mobilization, 1.00, lump sum, Lump sum, no range",
       "Digging, 1000.00, m³, Measured, 950.00 to 1200.00",

@@ -1,6 +1,6 @@
 // The jobs that the tests are about, and their plans.
 import ../share/job { Job, Line, Quantity }
-import ./plan { Plan }
+import ./plan { Plan, PlannedLine }
 
 // Its amounts need rounding. A test gets this job unless it asks for another.
 pub fn storm_drain() -> Job {
@@ -67,4 +67,14 @@ pub fn water_plan(most_rock: Quantity = 40) -> Plan {
   (planned.lines[1].lowest, planned.lines[1].highest) = (950, 1100)
   (planned.lines[2].lowest, planned.lines[2].highest) = (5, most_rock)
   planned
+}
+
+// All of a line but its id, in a form that's short to write in a test.
+pub fn describe_line(line: PlannedLine) -> Text {
+  range: Text = match (line.lowest, line.highest) {
+    (some(lowest), some(highest)) => "{lowest} to {highest}"
+    else => "no range"
+  }
+
+  "{line.work}, {line.quantity}, {line.unit}, {line.kind.label}, {range}"
 }
