@@ -9,7 +9,9 @@ import ./main { play }
 import ./plan { Plan }
 import ./sample_jobs { bare_plan, short_water_main, storm_drain, water_main, water_plan }
 import ./scenes { opened_storm_drain, published, seal }
-import ./screens { download_rows, storm_drain_tab, table_rows, tried_ranking, verdict, water_main_tab }
+import ./screens {
+  download_rows, storm_drain_tab, table_rows, tried_ranking, verdict, water_main_tab,
+}
 import ./users { invited, joined, officer }
 
 with scenarios, test_tabs

@@ -1,12 +1,10 @@
 import test_tabs { css }
-import server/scenarios { becomes_true, count_files_containing, wait }
-import ../share/job { Line }
+import server/scenarios { count_files_containing, wait }
 import ./drafting
 import ./main { play }
 import ./people
 import ./running
-import ./sample_jobs { storm_drain }
-import ./scenes { correction, more_rock, own_prices, published, seal, sealing, take_back }
+import ./scenes { more_rock, own_prices, published, seal, sealing, take_back }
 import ./screens { table_rows, type_prices }
 import ./tenders
 import ./users { invited, joined, officer, sign_in_by_form, signed_in }
@@ -152,28 +150,6 @@ test "a price that isn't a whole number of cents, or is below zero, stops the bi
   })
 }
 
-test "prices stay with their lines if the job is corrected while a builder is typing"
-    with test_tabs {
-  play(() => {
-    (olga, ann) = (officer(), joined("ann"))
-    id = published(olga)
-    tab = ann.open_tab("/tenders/{id}/bid")
-    type_prices(tab, ["10", "20", "30", "40"])
-    reversed = Job { ..storm_drain(), lines: storm_drain().lines.reversed() }
-    _ = olga.send(Server.drafting.save(id, correction(storm_drain(), reversed)))
-    wait(3s)
-
-    tab.click("Seal my bid")
-    expect ann.send(Server.bidding.mine(id)).sealed_at is none
-    expect becomes_true(10s, () => {
-      tab.click("Seal my bid")
-      tab.address() == "/tenders/{id}"
-    })
-
-    expect own_prices(ann, id) == [40, 30, 20, 10]
-  })
-}
-
 test "a bid is sealed whatever the network does, and unsent prices outlast a reload"
     with test_tabs {
   play(() => {
@@ -202,66 +178,6 @@ test "unsent prices are gone from a shared computer once their builder signs out
     sign_in_by_form(tab, "ann", "a-password")
     tab.visit("/tenders/{id}/bid")
     expect tab.value("Price 1") == "" and not tab.screen().contains("4321")
-  })
-}
-
-test "a line that's added while a builder is typing is shown as still to price" with test_tabs {
-  play(() => {
-    (olga, ann) = (officer(), joined("ann"))
-    id = published(olga)
-    tab = ann.open_tab("/tenders/{id}/bid")
-    type_prices(tab, ["10", "20", "30", "40"])
-    var job = storm_drain()
-    job.lines[0] = Line { id: 5, work: "Fencing", quantity: 100, unit: "m" }
-    _ = olga.send(Server.drafting.save(id, correction(storm_drain(), job)))
-    wait(3s)
-    expect tab.value("Price 1") == "" and tab.value("Price 2") == "20"
-    expect tab.texts(css(".bid-total")) == ["1 line still to price"]
-  })
-}
-
-test "a builder who comes back to unsent prices is told that a line's unit has changed"
-    with test_tabs {
-  play(() => {
-    (olga, ann) = (officer(), joined("ann"))
-    id = published(olga)
-    tab = ann.open_tab("/tenders/{id}/bid")
-    type_prices(tab, ["10", "20", "30", "40"])
-    wait(2s)
-    tab.visit("/")
-    var job = storm_drain()
-    job.lines[2] = Line { ..job.lines[2], quantity: 0.34, unit: "km" }
-    _ = olga.send(Server.drafting.save(id, correction(storm_drain(), job)))
-    tab.visit("/tenders/{id}/bid")
-    expect tab.value("Price 3") == "30"
-    expect tab.has_text(css("main"), "The town corrected this job on Mar 1, 2027, 9:00 AM")
-  })
-}
-
-test "unsent prices come back with a warning exactly if the job has been corrected" with test_tabs {
-  set_time_limit(2m)
-  play(() => {
-    (olga, ann) = (officer(), joined("ann"))
-    id = published(olga)
-    tab = ann.open_tab("/tenders/{id}/bid")
-    type_prices(tab, ["10", "20", "30", "40"])
-    wait(2s)
-    var job = storm_drain()
-    match each("nothing", "scope", "work", "quantity") {
-      "scope" => job.scope = "Work only at night."
-      "work" => job.lines[2].work = "Steel pipe"
-      "quantity" => job.lines[2].quantity = 3
-      else => {}
-    }
-
-    is_closed = each(false, true)
-    if is_closed { tab.close() }
-    _ = olga.send(Server.drafting.save(id, correction(storm_drain(), job)))
-    olga.send(Server.running.extend(id, Clock.now() + 48h))
-    back = if is_closed { ann.open_tab("/tenders/{id}/bid") } else { tab }
-    back.reload()
-    expect back.value("Price 3") == "30"
-    expect back.has_text(css("main"), "The town corrected this job") == (job != storm_drain())
   })
 }
 

@@ -1,11 +1,12 @@
-// What a form saves when the job is corrected while it's open.
+// What a form shows and saves when the job is corrected under its unsaved typing.
 import test_tabs { BrowserTab, css }
-import server/scenarios { TestClient, wait }
+import server/scenarios { TestClient, becomes_true, wait }
 import ../share/money { Money, Price }
 import ./bidding
 import ./drafting
 import ./main { play }
 import ./plan { Plan, PlannedLine }
+import ./running
 import ./sample_jobs { bare_plan, mill_road }
 import ./scenes { correct, own_prices, published, seal }
 import ./screens { shown_prices, type_prices, type_range }
@@ -75,6 +76,38 @@ fn ash_loses_rock(
   })
 
   (ash, id, tab)
+}
+
+test "prices stay with their lines if the job is corrected while a builder is typing" {
+  play(() => {
+    (olga, ann) = (officer(), joined("ann"))
+    id = published(olga)
+    tab = ann.open_tab("/tenders/{id}/bid")
+    type_prices(tab, ["10", "20", "30", "40"])
+    correct(olga, id, (edit plan) => plan.lines.reverse())
+
+    tab.click("Seal my bid")
+    expect ann.send(Server.bidding.mine(id)).sealed_at is none
+    expect becomes_true(10s, () => {
+      tab.click("Seal my bid")
+      tab.address() == "/tenders/{id}"
+    })
+
+    expect own_prices(ann, id) == [40, 30, 20, 10]
+  })
+}
+
+test "a line that's added while a builder is typing is shown as still to price" {
+  play(() => {
+    (olga, ann) = (officer(), joined("ann"))
+    id = published(olga)
+    tab = ann.open_tab("/tenders/{id}/bid")
+    type_prices(tab, ["10", "20", "30", "40"])
+    fencing = PlannedLine { id: 5, work: "Fencing", quantity: 100, unit: "m" }
+    correct(olga, id, (edit plan) => plan.lines[0] = fencing)
+    expect tab.value("Price 1") == "" and tab.value("Price 2") == "20"
+    expect tab.texts(css(".bid-total")) == ["1 line still to price"]
+  })
 }
 
 test "once a line is removed, a pasted column goes down the lines that are left" {
@@ -201,6 +234,48 @@ test "each line shows and seals the last price entered beside it, whatever was c
     send_form(tab, "Seal my bid")
     expect own_prices(ash, id)
       == job.lines.map(line => entered.get(line.id).map(price => Price(Money.units(price * 100))))
+  })
+}
+
+// ## The bid form, when it's opened again
+
+test "a builder who comes back to unsent prices is told that a line's unit has changed" {
+  play(() => {
+    (olga, ann) = (officer(), joined("ann"))
+    id = published(olga)
+    tab = ann.open_tab("/tenders/{id}/bid")
+    type_prices(tab, ["10", "20", "30", "40"])
+    wait(2s)
+    tab.visit("/")
+    correct(olga, id, (edit plan) => (plan.lines[2].quantity, plan.lines[2].unit) = (0.34, "km"))
+    tab.visit("/tenders/{id}/bid")
+    expect tab.value("Price 3") == "30"
+    expect tab.has_text(css("main"), "The town corrected this job on Mar 1, 2027, 9:00 AM")
+  })
+}
+
+test "unsent prices come back with a warning exactly if the job has been corrected" {
+  set_time_limit(2m)
+  play(() => {
+    (olga, ann) = (officer(), joined("ann"))
+    id = published(olga)
+    tab = ann.open_tab("/tenders/{id}/bid")
+    type_prices(tab, ["10", "20", "30", "40"])
+    wait(2s)
+    (changed, is_closed) = (each("nothing", "scope", "work", "quantity"), each(false, true))
+    if is_closed { tab.close() }
+    correct(olga, id, then_wait: 0s, (edit plan) => match changed {
+      "scope" => plan.scope = "Work only at night."
+      "work" => plan.lines[2].work = "Steel pipe"
+      "quantity" => plan.lines[2].quantity = 3
+      else => {}
+    })
+
+    olga.send(Server.running.extend(id, Clock.now() + 48h))
+    back = if is_closed { ann.open_tab("/tenders/{id}/bid") } else { tab }
+    back.reload()
+    expect back.value("Price 3") == "30"
+    expect back.has_text(css("main"), "The town corrected this job") == (changed != "nothing")
   })
 }
 

@@ -49,12 +49,12 @@ pub fn more_rock() -> Edit<Plan> {
 }
 
 // Changes the job as it now stands, and gives the open pages time to hear of it.
-pub fn correct(by: TestClient, id: Str, change: fn(edit Plan)) {
+pub fn correct(by: TestClient, id: Str, then_wait: Duration = 3s, change: fn(edit Plan)) {
   was = by.send(Server.drafting.job_to_edit(id))
   var now = copy was
   change(edit now)
   _ = by.send(Server.drafting.save(id, Edit.of(was, now)))
-  wait(3s)
+  wait(then_wait)
 }
 
 // ## Bids
