@@ -10,7 +10,7 @@ import ./plan { Plan }
 import ./sample_jobs { bare_plan, short_water_main, storm_drain, water_main, water_plan }
 import ./scenes { opened_storm_drain, published, seal }
 import ./screens {
-  download_rows, storm_drain_tab, table_rows, tried_ranking, verdict, water_main_tab,
+  download_rows, mill_road_tab, storm_drain_tab, table_rows, tried_ranking, verdict, water_main_tab,
 }
 import ./users { invited, joined, officer }
 
@@ -102,6 +102,26 @@ test "a line that tips both ways is charted round its nearer point" {
     tab.click("Chart line 1")
     expect tab.texts(css(".crossing")) == ["Bo at 1,260.01 m³"]
     expect tab.texts(css(".ends span")) == ["1,019.97 m³", "1,380.03 m³"]
+  })
+}
+
+test "the chart draws the first six bids, and a later one only if it takes over" {
+  play(() => {
+    tab = mill_road_tab([
+      ("Alder", [10, 300, 120, 2400]), ("Birch", [11, 300, 120, 2400]),
+      ("Cedar", [12, 300, 120, 2400]), ("Dale", [13, 300, 120, 2400]),
+      ("Elm", [14, 300, 120, 2400]), ("Fir", [15, 300, 120, 2400]),
+      ("Gum", [16, 300, 120, 2400]), ("Hazel", [20, 100, 120, 2400]),
+    ])
+
+    first_six: List<Text> = ["Alder", "Birch", "Cedar", "Dale", "Elm", "Fir"]
+    expect table_rows(tab, ".standings")[7].starts_with("8 Hazel")
+    tab.click("Tipping points")
+    tab.click("Chart line 2")
+    expect tab.texts(css(".crossing")) == ["Hazel at 50.01 m³"]
+    expect tab.texts(css(".legend li")) == first_six + ["Hazel"]
+    tab.click("Chart line 3")
+    expect tab.texts(css(".legend li")) == first_six
   })
 }
 
@@ -329,6 +349,30 @@ test "no complete bid" {
 test "one complete bid" {
   play(() => {
     expect headline([1, none, 1, 1], [2, 2, 2, 2]) == "Bo has the only complete bid"
+  })
+}
+
+test "with one complete bid, no tab and no download has a risk or a tipping point" {
+  play(() => {
+    tab = mill_road_tab([("Ash", [10, 300, 100, 2000]), ("Birch", [20, none, 120, 2400])])
+    expect tab.texts(css(".standings thead th")) == ["Builder", "Total", "Above the cheapest"]
+    for name in ["Tipping points", "What if"] {
+      tab.click(name)
+      expect tab.is_visible("It takes two complete bids to compare.")
+    }
+
+    rows = download_rows(tab)
+    expect rows == [
+      "Line,Work,Quantity,Unit,Ash: unit price,Ash: amount,Birch: unit price,Birch: amount,Tips if it falls to,Cheapest then,Tips if it rises to,Cheapest then,Kind,Lowest likely,Highest likely,Range,Last awarded,Last awarded tender",
+      "1,Digging,1000.00,m³,10.00,10000.00,20.00,20000.00,,,,,Measured,750.00,1250.00,Assumed,,",
+      "2,Rock,10.00,m³,300.00,3000.00,Missing,,,,,,Measured,7.50,12.50,Assumed,,",
+      "3,Pipe,100.00,m,100.00,10000.00,120.00,12000.00,,,,,Measured,75.00,125.00,Assumed,,",
+      "4,Manholes,6.00,each,2000.00,12000.00,2400.00,14400.00,,,,,Measured,4.50,7.50,Assumed,,",
+      ",Total,,,,35000.00,,Incomplete,,,,,,,,,,",
+      ",Risk,,,,,,,,,,,,,,,,",
+    ]
+
+    expect rows.all(row => row.split(',').list().size == 18)
   })
 }
 

@@ -4,6 +4,7 @@ import ./drafting
 import ./main { play }
 import ./people
 import ./running
+import ./sample_jobs { mill_road }
 import ./scenes { more_rock, own_prices, published, seal, sealing, take_back }
 import ./screens { table_rows, type_prices }
 import ./tenders
@@ -115,6 +116,21 @@ test "a builder prices a job, finishes an incomplete bid, and withdraws it" with
     tab.click("Withdraw")
     tab.click("Withdraw it")
     expect tab.is_visible("You haven't bid on this job")
+  })
+}
+
+test "Cancel drops what was typed, and leaves the sealed bid" with test_tabs {
+  play(() => {
+    (id, ash) = (published(officer(), job: mill_road()), joined("Ash"))
+    seal(ash, id, [10, 20, 30, 40])
+    tab = ash.open_tab("/tenders/{id}/bid")
+    tab.type("Price 1", "99")
+    wait(2s)
+    tab.click("Cancel")
+    expect tab.is_visible("Your bid is $13,440.00")
+    expect not tab.is_visible("See what you typed and didn't save")
+    tab.click("Change my bid")
+    expect tab.value("Price 1") == "10.00"
   })
 }
 

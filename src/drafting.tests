@@ -1,8 +1,8 @@
-import test_tabs { BrowserTab }
-import server/scenarios
+import test_tabs { BrowserTab, css }
+import server/scenarios { wait }
 import ./main { play }
 import ./running
-import ./sample_jobs { storm_drain, water_main }
+import ./sample_jobs { mill_road, storm_drain, water_main }
 import ./scenes { correction, published, seal }
 import ./screens { table_rows }
 import ./tenders
@@ -52,6 +52,20 @@ test "lines are put in order by the keys" with test_tabs {
     for key in ["space", "down", "down", "space"] { tab.press(key) }
     tab.click("Save")
     expect olga.send(Server.tenders.one(id)).job.lines.map(line => line.id) == [2, 3, 1, 4]
+  })
+}
+
+test "Cancel drops what was typed in the editor" with test_tabs {
+  play(() => {
+    olga = officer()
+    id = published(olga, job: mill_road())
+    tab = olga.open_tab("/tenders/{id}/edit")
+    tab.type("Quantity 2", "50")
+    wait(2s)
+    tab.click("Cancel")
+    expect tab.address() == "/tenders/{id}" and tab.count(css(".history li")) == 1
+    tab.click("Edit")
+    expect tab.value("Quantity 2") == "10.00"
   })
 }
 

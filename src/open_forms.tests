@@ -97,6 +97,21 @@ test "prices stay with their lines if the job is corrected while a builder is ty
   })
 }
 
+test "a builder whose lines are reversed is told that the bid isn't sealed yet" {
+  play(() => {
+    (olga, ash) = (officer(), joined("Ash"))
+    id = published(olga, job: mill_road())
+    tab = ash.open_tab("/tenders/{id}/bid")
+    type_prices(tab, ["10", "20", "30", "40"])
+    correct(olga, id, (edit plan) => plan.lines.reverse())
+    expect shown_prices(tab) == ["40", "30", "20", "10"]
+    expect tab.texts(css(".bid-total")) == ["Your total $13,440.00"]
+    expect tab.is_visible(
+      "The job's lines have changed, and your bid isn't sealed yet. Check your prices first."
+    )
+  })
+}
+
 test "a line that's added while a builder is typing is shown as still to price" {
   play(() => {
     (olga, ann) = (officer(), joined("ann"))

@@ -1,12 +1,13 @@
 import test_tabs
 import test_tabs { css }
 import server/scenarios { becomes_true, wait }
+import ../share/money { Price }
 import ./main { play }
 import ./people
 import ./running
 import ./sample_jobs { ditch }
 import ./scenes { opened_storm_drain, published, seal }
-import ./screens { table_rows }
+import ./screens { mill_road_tab, table_rows, verdict }
 import ./tenders
 import ./users { invited, joined, officer, signed_in }
 
@@ -67,6 +68,32 @@ test "an officer sees the unit prices side by side, with the odd ones flagged" w
     expect tab.is_visible("3 prices are far from the other bids")
     tab.type("Flag beyond", "50%")
     expect tab.texts(css(".price .badge")) == ["107% high", "63% high"]
+  })
+}
+
+test "the summary follows the chosen tolerance, and names three flags" with test_tabs {
+  play(() => {
+    usual: List<Price?> = [20, 100, 120, 2400]
+    tab = mill_road_tab([("Ash", [10, 300, 100, 2000]), ("Birch", usual), ("Cedar", usual)])
+    tab.click("Unit prices")
+    expect tab.count(css(".price .badge")) == 2
+    tab.type("Flag beyond", "10%")
+    expect tab.count(css(".price .badge")) == 4
+    expect tab.texts(css(".prices thead th"))[2] == "Ash"
+    expect tab.count(css(".prices tr > :nth-child(3) .badge")) == 4
+    tab.click("Summary")
+    expect verdict(tab).last()
+      == "Against the other bids, Ash is 50% low on “Digging”, 200% high on “Rock”, 17% low on “Pipe”, and flagged on 1 more."
+  })
+}
+
+test "nothing is given as a percentage of a bid or a price of $0.00" with test_tabs {
+  play(() => {
+    tab = mill_road_tab([("Ash", [0, 0, 0, 0]), ("Birch", [20, 100, 120, 2400])])
+    expect table_rows(tab, ".standings")[1]
+      == "2 Birch Birch@example.com | $47,400.00 | $47,400.00 | $59,250.00"
+    tab.click("Unit prices")
+    expect table_rows(tab, ".prices")[0] == "1 Digging 1,000 m³ | – | 100% low $0.00 | high $20.00"
   })
 }
 

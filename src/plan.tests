@@ -5,9 +5,9 @@ import ./drafting
 import ./main { play }
 import ./people
 import ./running
-import ./sample_jobs { bare_plan, describe_line, water_main, water_plan }
+import ./sample_jobs { bare_plan, describe_line, mill_road, water_main, water_plan }
 import ./scenes { opened_water_main, published, published_with, seal, widening }
-import ./screens { type_prices }
+import ./screens { type_prices, type_range }
 import ./tenders
 import ./users { id_of, invited, joined, officer, signed_in }
 
@@ -75,6 +75,19 @@ test "an officer types ranges beside the lines, and is shown which doesn't fit" 
     tab.click("Save")
     expect olga.send(Server.drafting.job_to_edit(id)) == water_plan_with(2, 50, 5, 80)
     expect tab.is_visible("The job was corrected")
+  })
+}
+
+test "Cancel drops the ranges that were typed" with test_tabs {
+  play(() => {
+    olga = officer()
+    tab = olga.open_tab("/tenders/{published(olga, job: mill_road())}/ranges")
+    type_range(tab, 2, 5, 40)
+    wait(2s)
+    tab.click("Cancel")
+    expect tab.texts(css(".likely"))[1] == "7.5 to 12.5 m³ assumed"
+    tab.click("Change ranges")
+    expect tab.value("Lowest 2") == "" and tab.value("Highest 2") == ""
   })
 }
 

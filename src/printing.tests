@@ -92,6 +92,26 @@ test "eight bids are printed whole, and the screen is then as it was" {
   })
 }
 
+test "the paper takes four bids at a time, or three once a total reaches $10 million" {
+  set_time_limit(2m)
+  play(() => {
+    elms_digging = each(Price(9_999.99), Price(10_000))
+    tab = compared(mill_road(), [
+      ("Alder", [10, 300, 120, 2400]), ("Birch", [11, 300, 120, 2400]),
+      ("Cedar", [12, 300, 120, 2400]), ("Dale", [13, 300, 120, 2400]),
+      ("Elm", [elms_digging, 0, 0, 0]),
+    ])
+
+    print_on(tab, :letter)
+    expect tab.texts(css(".on-paper h3"))
+      == if elms_digging < 10_000 {
+        ["Bids 1 to 4 of 5", "Bid 5 of 5"]
+      } else {
+        ["Bids 1 to 3 of 5", "Bids 4 to 5 of 5"]
+      }
+  })
+}
+
 // How large a job's figures are, and how long its words, none of which has a space to wrap at.
 table Scale   | quantity: Estimate | top_price: Int | usual_price: Int | letters: Int {
   ordinary    | 100                | 900            | 100              | 5

@@ -7,7 +7,7 @@ import ./bidding { Entry }
 import ./drafting
 import ./plan { Plan }
 import ./running
-import ./sample_jobs { bare_plan, storm_drain, water_main, water_plan }
+import ./sample_jobs { bare_plan, mill_road, storm_drain, water_main, water_plan }
 import ./tenders
 import ./users { joined }
 
@@ -102,6 +102,14 @@ pub fn opened_water_main(by: TestClient, planned: Plan = water_plan()) -> Text {
   seal(joined("Birch"), id, [5000, 19.50, 100, 1950])  // $35,250.00
   seal(joined("Cedar"), id, [6000, 18, 110, 2500])     // $37,600.00
   seal(joined("Dale"), id, [1000, 5, none, 1000])
+  wait(24h + 1s)
+  id
+}
+
+// Each firm bids its prices on Mill Road, and the deadline passes.
+pub fn opened_mill_road(by: TestClient, bids: [(Text, List<Price?>)]) -> Text {
+  id = published(by, job: mill_road())
+  for (firm, prices) in bids { seal(joined(firm), id, prices) }
   wait(24h + 1s)
   id
 }

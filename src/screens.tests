@@ -1,8 +1,9 @@
 // Opening, filling in and reading the screens that several features' tests share.
 import test_tabs { BrowserTab, css }
+import ../share/money { Price }
 import ./plan { Plan }
 import ./sample_jobs { water_plan }
-import ./scenes { opened_storm_drain, opened_water_main }
+import ./scenes { opened_mill_road, opened_storm_drain, opened_water_main }
 import ./users { officer }
 
 // Returns the text of each cell in the tables under `selector`, with a row's cells joined by " | ".
@@ -41,6 +42,12 @@ pub fn storm_drain_tab() -> BrowserTab {
 pub fn water_main_tab(planned: Plan = water_plan()) -> BrowserTab {
   olga = officer()
   olga.open_tab("/tenders/{opened_water_main(olga, planned)}")
+}
+
+// The same for Mill Road, with these bids.
+pub fn mill_road_tab(bids: [(Text, List<Price?>)]) -> BrowserTab {
+  olga = officer()
+  olga.open_tab("/tenders/{opened_mill_road(olga, bids)}")
 }
 
 pub fn verdict(tab: BrowserTab) -> List<Text> { tab.texts(css(".verdict h2, .verdict p")) }
