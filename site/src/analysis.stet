@@ -67,7 +67,7 @@ view Findings(
   edit tab: Tab,
 ) {
   live ranked = ranking.rank(job.quantities(), offers)
-  live lines = margins.of(job, @ranked)
+  live lines = margins.of(job, likely, @ranked)
   var tolerance: Percent = 25
 
   // What was tried for another tender means nothing here.
@@ -98,7 +98,7 @@ view Findings(
     :tipping | :what_if if @ranked.size < 2 => <p class="empty">
       "It takes two complete bids to compare."
     </p>
-    :tipping => <TippingView ranking={@ranked} lines={@lines} likely={likely}/>
+    :tipping => <TippingView ranking={@ranked} lines={@lines}/>
     :what_if => <WhatIfView job={job} offers={offers} estimated={@ranked}/>
     :prices => <PricesView
       id={id}

@@ -2,17 +2,17 @@
 // so that they stay readable at any width.
 import locale
 import ../../share/money { Money }
-import ../../share/ranges { Likely }
 import ../../share/ranking { Ranked }
 import ./figures { measure }
 import ./job_view { LikelyRange }
 import ./plot { Plot }
 import ./margins { Margin }
 
-pub view ChartView(margin: Margin, likely: Likely, ranking: List<Ranked>) {
-  live shape = plot.of(margin, likely.span, ranking)
+pub view ChartView(margin: Margin, ranking: List<Ranked>) {
+  live shape = plot.of(margin, ranking)
   live leader = ranking[0].builder.name
   live line = margin.row.line
+  live span = margin.likely.span
 
   <figure id="chart" class="card chart" tabindex="-1">
     <figcaption>
@@ -21,8 +21,8 @@ pub view ChartView(margin: Margin, likely: Likely, ranking: List<Ranked>) {
     <div class="plot">
       <span
         class="band"
-        style.left="{@shape.x(likely.span.lowest)}%"
-        style.right="{(100.0 - @shape.x(likely.span.highest)).round_to(1)}%"
+        style.left="{@shape.x(@span.lowest)}%"
+        style.right="{(100.0 - @shape.x(@span.highest)).round_to(1)}%"
       ></span>
       <Traces shape={@shape}/>
       <Level shape={@shape} extra={0}/>
@@ -37,7 +37,7 @@ pub view ChartView(margin: Margin, likely: Likely, ranking: List<Ranked>) {
         if point.quantity < @shape.from or point.quantity > @shape.to { continue }
         <span
           class="crossing"
-          class.warning={likely.span.has(point.quantity)}
+          class.warning={margin.is_warning(point)}
           class.falling={point.quantity < @line.quantity}
           style.left="{@shape.x(point.quantity)}%"
           style.top="{@shape.y(0)}%"
@@ -57,7 +57,7 @@ pub view ChartView(margin: Margin, likely: Likely, ranking: List<Ranked>) {
         <li class="series-{at + 1}">{trace.builder.name}</li>
       }
     </ul>
-    <p class="band-key">"Likely range: "<LikelyRange likely={likely} unit={@line.unit}/></p>
+    <p class="band-key">"Likely range: "<LikelyRange likely={margin.likely} unit={@line.unit}/></p>
   </figure>
 }
 

@@ -1,4 +1,4 @@
-// Each line's tipping points, arranged for the screens that show them.
+// Each line's range and tipping points, arranged for the screens that show them.
 import fields
 import locale
 import ../../share/job { Job, Quantity }
@@ -7,32 +7,35 @@ import ../../share/ranking { Ranked }
 import ../../share/tipping { Tipping, Varied }
 import ./job_view { PlacedLine }
 
-pub data Margin { row: PlacedLine, down: Tipping?, up: Tipping? }
+pub data Margin { row: PlacedLine, likely: Likely, down: Tipping?, up: Tipping? }
 
 pub Margin is fields.Fields
 
-pub fn of(job: Job, ranking: [Ranked]) -> List<Margin> {
+pub fn of(job: Job, likely: [Likely], ranking: [Ranked]) -> List<Margin> {
+  require likely.size == job.lines.size
   require every bid in ranking {
     bid.prices.size == job.lines.size and ranking[0].total <= bid.total
   }
 
   claim if not ranking.is_empty() { are_margins(result, job, ranking) }
+  claim every at in 0..result.size { result[at].likely == likely[at] }
 
   if ranking.is_empty() { return [] }
-  job_view.placed(job.lines).map(row => at_line(row, ranking))
+  job_view.placed(job.lines).map(row => at_line(row, likely[row.at], ranking))
 }
 
 pub fn varying(row: PlacedLine) -> Varied {
   Varied { line: row.at, estimate: row.line.quantity, kind: row.line.kind }
 }
 
-fn at_line(row: PlacedLine, ranking: [Ranked]) -> Margin {
+fn at_line(row: PlacedLine, likely: Likely, ranking: [Ranked]) -> Margin {
   require ranking.size > 0
   require every bid in ranking { row.at < bid.prices.size and ranking[0].total <= bid.total }
-  claim result.row == row and result.is_true(ranking)
+  claim result.row == row and result.likely == likely and result.is_true(ranking)
 
   varied = varying(row)
-  Margin { row, down: varied.tipping_point(ranking, :down), up: varied.tipping_point(ranking, :up) }
+  (down, up) = (varied.tipping_point(ranking, :down), varied.tipping_point(ranking, :up))
+  Margin { row, likely, down, up }
 }
 
 // Whether there's a true Margin for each of the job's lines.
@@ -71,25 +74,23 @@ spec fn Margin.is_beaten_at(self, real: Quantity, ranking: [Ranked]) -> Bool {
 
 // Returns the position of the line that the chart starts on. A lump sum never changes, so it has no
 // chart.
-pub fn first_to_chart(margins: [Margin], likely: [Likely]) -> Size? {
-  require likely.size == margins.size
-
+pub fn first_to_chart(margins: [Margin]) -> Size? {
   // If any line has a warning, it's the line with the first of the smallest.
-  claim if any at in 0..margins.size, real: Quantity { margins[at].warns_at(real, likely[at]) } {
+  claim if any at in 0..margins.size, real: Quantity { margins[at].warns_at(real) } {
     any at in 0..margins.size, real: Quantity {
-      result == margins[at].row.at and is_first_warning(margins, likely, at, real)
+      result == margins[at].row.at and is_first_warning(margins, at, real)
     }
   } else if weakest(margins) is some(found) {
     result == found.row.at
   }
 
-  warnings = List.filled_by(margins.size, at => margins[at].warnings(likely[at]))
+  warnings = margins.map(margin => margin.warnings())
   prove every at in 0..margins.size {
-    if warnings[at].nearest() is some(point) { margins[at].warns_at(point.quantity, likely[at]) }
+    if warnings[at].nearest() is some(point) { margins[at].warns_at(point.quantity) }
   }
 
   prove every at in 0..margins.size, real: Quantity {
-    if margins[at].warns_at(real, likely[at]) {
+    if margins[at].warns_at(real) {
       warnings[at].nearest() is some(point)
         and (point.quantity - margins[at].row.line.quantity).abs()
           <= (real - margins[at].row.line.quantity).abs()
@@ -100,7 +101,7 @@ pub fn first_to_chart(margins: [Margin], likely: [Likely]) -> Size? {
     prove any at in 0..margins.size {
       warnings[at] == found
         and found.nearest() is some(least)
-        and is_first_warning(margins, likely, at, least.quantity)
+        and is_first_warning(margins, at, least.quantity)
     }
 
     return found.row.at
@@ -110,30 +111,35 @@ pub fn first_to_chart(margins: [Margin], likely: [Likely]) -> Size? {
   margins.first_where(margin => margin.row.line.kind is not :lump_sum)?.row.at
 }
 
-spec fn Margin.warns_at(self, real: Quantity, likely: Likely) -> Bool {
-  (@down?.quantity == real or @up?.quantity == real) and likely.span.has(real)
+spec fn Margin.warns_at(self, real: Quantity) -> Bool {
+  (@down?.quantity == real or @up?.quantity == real) and @likely.span.has(real)
 }
 
 // No warning takes a smaller change than this one, and none on an earlier line takes as small a
 // one.
-spec fn is_first_warning(margins: [Margin], likely: [Likely], first: Int, least: Quantity) -> Bool {
-  require 0 <= first < margins.size == likely.size
+spec fn is_first_warning(margins: [Margin], first: Int, least: Quantity) -> Bool {
+  require 0 <= first < margins.size
 
-  margins[first].warns_at(least, likely[first]) and every at in 0..margins.size, real: Quantity {
-    if margins[at].warns_at(real, likely[at]) {
+  margins[first].warns_at(least) and every at in 0..margins.size, real: Quantity {
+    if margins[at].warns_at(real) {
       not is_smaller_change(margins[at], real, margins[first], least)
         and (at >= first or is_smaller_change(margins[first], least, margins[at], real))
     }
   }
 }
 
-// Keeps only the points inside the line's range. The nearer point may not be one of them.
-fn Margin.warnings(self, likely: Likely) -> Margin {
-  Margin { row: @row, down: if_likely(@down, likely), up: if_likely(@up, likely) }
+// A warning is a tipping point inside the line's range.
+pub fn Margin.is_warning(self, point: Tipping?) -> Bool {
+  point is some(found) and @likely.span.has(found.quantity)
 }
 
-fn if_likely(point: Tipping?, likely: Likely) -> Tipping? {
-  if likely.span.has((try point).quantity) { point } else { none }
+// Keeps only the points that are warnings. The nearer point may not be one of them.
+fn Margin.warnings(self) -> Margin {
+  Margin {
+    ..self,
+    down: if @is_warning(@down) { @down } else { none },
+    up: if @is_warning(@up) { @up } else { none },
+  }
 }
 
 // Returns the line that takes the smallest change, if any line can tip the result.

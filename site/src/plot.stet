@@ -3,7 +3,6 @@
 import ../../share/job { Hundredths, Quantity, nearest_quantity }
 import ../../share/money { Money }
 import ../../share/ranking { Builder, Ranked }
-import ../../share/spans { Span }
 import ./margins { Margin }
 
 // Any more would be hard to tell apart. A bid that takes over is drawn whatever its place.
@@ -14,14 +13,14 @@ pub data Trace { builder: Builder, start: Money, end: Money }
 
 pub data Plot { from: Quantity, to: Quantity, low: Money, high: Money, traces: List<Trace> }
 
-// The chart takes in the whole of the line's span.
-pub fn of(margin: Margin, span: Span, ranking: [Ranked]) -> Plot {
+// The chart takes in the whole of the line's range.
+pub fn of(margin: Margin, ranking: [Ranked]) -> Plot {
   require margin.row.line.kind is not :lump_sum
 
   varied = margins.varying(margin.row)
   reach = varied.kind.shorten(reach_of(margin))
-  from = min(nearest_quantity(varied.estimate - reach), span.lowest)
-  to = max(nearest_quantity(varied.estimate + reach), span.highest)
+  from = min(nearest_quantity(varied.estimate - reach), margin.likely.span.lowest)
+  to = max(nearest_quantity(varied.estimate + reach), margin.likely.span.highest)
 
   var traces = List<Trace>()
   for place, bid in ranking {

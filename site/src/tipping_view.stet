@@ -2,7 +2,6 @@
 import locale
 import extra/data_table
 import ../../share/job { largest_quantity }
-import ../../share/ranges { Likely }
 import ../../share/ranking { Ranked }
 import ../../share/tipping { Tipping }
 import ./chart_view { ChartView }
@@ -11,8 +10,8 @@ import ./job_view { LikelyRange, LineName }
 import ./plain_table { PlainTable, words }
 import ./margins { Margin }
 
-pub view TippingView(ranking: List<Ranked>, lines: List<Margin>, likely: List<Likely>) {
-  var chosen = margins.first_to_chart(lines, likely)
+pub view TippingView(ranking: List<Ranked>, lines: List<Margin>) {
+  var chosen = margins.first_to_chart(lines)
   live leader = ranking.first()?.builder.name else ""
   live columns = [
     words("work", "Work"),
@@ -31,7 +30,7 @@ pub view TippingView(ranking: List<Ranked>, lines: List<Margin>, likely: List<Li
     </hgroup>
   </header>
   if @chosen is some(at) and lines.get(at) is some(margin) {
-    <ChartView margin={margin} likely={likely[at]} ranking={ranking}/>
+    <ChartView margin={margin} ranking={ranking}/>
   }
   <PlainTable
     rows={lines}
@@ -54,11 +53,11 @@ pub view TippingView(ranking: List<Ranked>, lines: List<Margin>, likely: List<Li
         >
           <LineName row={margin.row} shows_estimate/>
         </button>
-        "likely" => <LikelyRange likely={likely[margin.row.at]} unit={margin.row.line.unit}/>
-        "down" => <Point margin={margin} likely={likely[margin.row.at]} point={margin.down}/>
-        "up" => <Point margin={margin} likely={likely[margin.row.at]} point={margin.up}/>
+        "likely" => <LikelyRange likely={margin.likely} unit={margin.row.line.unit}/>
+        "down" => <Point margin={margin} point={margin.down}/>
+        "up" => <Point margin={margin} point={margin.up}/>
         else => if margin.row.line.kind is not :lump_sum {
-          <SafeRange margin={margin} likely={likely[margin.row.at]}/>
+          <SafeRange margin={margin}/>
         }
       }
     }
@@ -68,11 +67,11 @@ pub view TippingView(ranking: List<Ranked>, lines: List<Margin>, likely: List<Li
   </small>
 }
 
-view Point(margin: Margin, likely: Likely, point: Tipping?) {
+view Point(margin: Margin, point: Tipping?) {
   if point is some(found) {
     <span class="point">
       <b>"{figures.measure(found.quantity, margin.row.line.unit)} "</b>
-      <span class="badge" class.warning={likely.span.has(found.quantity)}>
+      <span class="badge" class.warning={margin.is_warning(found)}>
         "{margin.describe(found)} "
       </span>
       <small class="muted">"{found.builder.name} is cheapest"</small>
@@ -83,13 +82,9 @@ view Point(margin: Margin, likely: Likely, point: Tipping?) {
 }
 
 // The cells on either side say the same in words.
-view SafeRange(margin: Margin, likely: Likely) {
+view SafeRange(margin: Margin) {
   fn percent_along(point: Tipping) -> F64 {
     min(50.0 + 50.0 * margin.change_to(point.quantity), 100.0)
-  }
-
-  fn is_warning(point: Tipping?) -> Bool {
-    point is some(found) and likely.span.has(found.quantity)
   }
 
   live start = margin.down.map(point => percent_along(point)) else 0.0
@@ -97,8 +92,8 @@ view SafeRange(margin: Margin, likely: Likely) {
 
   <span
     class="safe-range"
-    class.warns-below={is_warning(margin.down)}
-    class.warns-above={is_warning(margin.up)}
+    class.warns-below={margin.is_warning(margin.down)}
+    class.warns-above={margin.is_warning(margin.up)}
     aria-hidden="true"
   >
     <span
