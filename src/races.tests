@@ -9,7 +9,9 @@ import ./opening
 import ./people
 import ./running
 import ./sample_jobs { storm_drain, water_plan }
-import ./scenes { more_rock, opened_storm_drain, own_prices, published, published_with, seal, sealing, widening }
+import ./scenes {
+  more_rock, opened_storm_drain, own_prices, published, published_with, seal, sealing, widening,
+}
 import ./screens { type_prices }
 import ./tenders
 import ./users { id_of, joined, newcomer, officer }

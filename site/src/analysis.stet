@@ -2,15 +2,10 @@
 import browser
 import widgets/tabs
 import ../../share/flags { Percent }
-import ../../share/job { Job, Quantity }
-import ../../share/ranges { Likely }
-import ../../share/ranking { Offer }
-import ../../share/risk { Risk }
+import ../../share/job { Quantity }
 import ../../src/awards { LastPrice }
-import ../../src/opening { Standing }
-import ./firm_names
+import ./comparison { Comparison }
 import ./prices_view { PricesView }
-import ./margins
 import ./spreadsheet
 import ./tipping_view { TippingView }
 import ./verdict { Verdict }
@@ -23,17 +18,8 @@ pub table Tab | label: Str {
   what_if     | "What if"
 }
 
-// `children` is what builders see too.
-pub view Analysis(
-  id: Text,
-  job: Job,
-  likely: List<Likely>,
-  standings: List<Standing>,
-  offers: List<Offer>?,
-  risks: List<Risk>,
-  edit tab: Tab,
-  children: view(),
-) {
+// `compared` is none until the unit prices have come, and `children` is what builders see too.
+pub view Analysis(id: Text, compared: Comparison?, edit tab: Tab, children: view()) {
   <tabs.Tabs
     id="analysis"
     aria-label="The bids"
@@ -44,30 +30,12 @@ pub view Analysis(
     view label(item) { {item.label} }
   </tabs.Tabs>
   <tabs.Panel id="analysis" class="stack analysis">
-    if offers is some(opened) {
-      <Findings
-        id={id}
-        job={job}
-        likely={likely}
-        offers={firm_names.told_apart(opened, standings)}
-        risks={risks}
-        tab={edit @tab}
-      />
-    }
+    if compared is some(found) { <Findings id={id} compared={found} tab={edit @tab}/> }
     if @tab is :summary { children() }
   </tabs.Panel>
 }
 
-view Findings(
-  id: Text,
-  job: Job,
-  likely: List<Likely>,
-  offers: List<Offer>,
-  risks: List<Risk>,
-  edit tab: Tab,
-) {
-  live ranked = ranking.rank(job.quantities(), offers)
-  live lines = margins.of(job, likely, @ranked)
+view Findings(id: Text, compared: Comparison, edit tab: Tab) {
   var tolerance: Percent = 25
 
   // What was tried for another tender means nothing here.
@@ -79,32 +47,24 @@ view Findings(
   }
 
   fn download(last_prices: [LastPrice?]) {
-    sheet = spreadsheet.bid_table(job, likely, offers, risks, @lines, last_prices)
-    Files.download(File([sheet], "{job.title}.csv"))
+    sheet = spreadsheet.bid_table(compared, last_prices)
+    Files.download(File([sheet], "{compared.job.title}.csv"))
   }
 
   match @tab {
-    :summary => <Verdict
-      job={job}
-      likely={likely}
-      ranking={@ranked}
-      tolerance={@tolerance}
-      on.try_out={try_out(value)}
-    >
-      if @ranked.size > 1 {
+    :summary => <Verdict compared={compared} tolerance={@tolerance} on.try_out={try_out(value)}>
+      if compared.has_rivals() {
         <button on.click={@tab = :tipping}>"See every line"</button>
       }
     </Verdict>
-    :tipping | :what_if if @ranked.size < 2 => <p class="empty">
+    :tipping | :what_if if not compared.has_rivals() => <p class="empty">
       "It takes two complete bids to compare."
     </p>
-    :tipping => <TippingView ranking={@ranked} lines={@lines}/>
-    :what_if => <WhatIfView job={job} offers={offers} estimated={@ranked}/>
+    :tipping => <TippingView compared={compared}/>
+    :what_if => <WhatIfView compared={compared}/>
     :prices => <PricesView
       id={id}
-      job={job}
-      offers={offers}
-      ranking={@ranked}
+      compared={compared}
       tolerance={edit @tolerance}
       on.download={download(value)}
     />

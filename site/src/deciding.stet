@@ -1,16 +1,16 @@
 // How an opened tender is decided, and how a tender's end is announced.
 import icons { Icon }
 import ../../share/history { Event }
-import ../../share/risk { Risk }
 import ../../src/opening { Standing }
 import ../../src/running
+import ./comparison { Comparison }
 import ./figures { dollars }
 import ./firm_names
 import ./form_dialog { FormButtons, FormDialog, ReasonField }
 import ./standings_view { RiskAmount }
 
 // Opened bids never change, so these need no check that the screen is up to date.
-pub view DecisionActions(id: Text, standings: List<Standing>, risks: List<Risk>) {
+pub view DecisionActions(id: Text, standings: List<Standing>, compared: Comparison?) {
   var is_awarding = false
   var is_rejecting = false
 
@@ -19,7 +19,7 @@ pub view DecisionActions(id: Text, standings: List<Standing>, risks: List<Risk>)
     <button class="primary" on.click={@is_awarding = true}>"Award the job"</button>
   }
   if @is_awarding {
-    <AwardDialog id={id} standings={standings} risks={risks} on.close={@is_awarding = false}/>
+    <AwardDialog id={id} standings={standings} compared={compared} on.close={@is_awarding = false}/>
   }
   if @is_rejecting {
     <FormDialog title="Reject every bid?" on.close={@is_rejecting = false}>
@@ -32,7 +32,7 @@ pub view DecisionActions(id: Text, standings: List<Standing>, risks: List<Risk>)
   }
 }
 
-view AwardDialog(id: Text, standings: List<Standing>, risks: List<Risk>, on.close) {
+view AwardDialog(id: Text, standings: List<Standing>, compared: Comparison?, on.close) {
   <FormDialog title="Who gets the job?" on.close={on.close()}>
     <form on.submit={await Server.running.award(id, form)}>
       <fieldset name="builder_id" class="choices">
@@ -42,7 +42,7 @@ view AwardDialog(id: Text, standings: List<Standing>, risks: List<Risk>, on.clos
             <input type="radio" name="builder_id" value={standing.builder.id} required/>
             <span>
               "{firm_names.with_address(standing)}, {dollars(total)}"
-              if risks.first_where(it => it.builder_id == standing.builder.id) is some(found) {
+              if compared?.risk_of(standing.builder.id) is some(found) {
                 " " <small>"Risk "<RiskAmount risk={found}/></small>
               }
             </span>

@@ -3,17 +3,17 @@ import calls
 import locale
 import router
 import widgets/dialog
-import ../../share/risk { Risk }
 import ../../src/drafting
 import ../../src/opening { Standing }
 import ../../src/running
 import ../../src/tenders { Notice }
+import ./comparison { Comparison }
 import ./deciding { DecisionActions }
 import ./figures
 import ./form_dialog { FormButtons, FormDialog, ReasonField }
 import ./layout { Field }
 
-pub view OfficerActions(notice: Notice, standings: List<Standing>, risks: List<Risk>) {
+pub view OfficerActions(notice: Notice, standings: List<Standing>, compared: Comparison? = none) {
   <div class="row actions">
     if notice.stage is :draft {
       <DraftActions notice={notice}/>
@@ -22,7 +22,7 @@ pub view OfficerActions(notice: Notice, standings: List<Standing>, risks: List<R
     }
     if notice.stage is :bidding { <BiddingActions notice={notice}/> }
     if notice.stage is :opened {
-      <DecisionActions id={notice.id} standings={standings} risks={risks}/>
+      <DecisionActions id={notice.id} standings={standings} compared={compared}/>
     }
   </div>
 }

@@ -6,8 +6,9 @@ import locale
 import ../../share/flags { OddPrice, Percent }
 import ../../share/job { Job }
 import ../../share/money { Money, Price }
-import ../../share/ranking { Offer, Ranked }
+import ../../share/ranking { Offer }
 import ../../src/awards { LastPrice }
+import ./comparison { Comparison }
 import ./figures { dollars }
 import ./job_view { LineName, PlacedLine }
 import ./plain_table { PlainTable, numbers, words }
@@ -22,27 +23,25 @@ data PriceRow { line: PlacedLine? }
 
 PriceRow is fields.Fields
 
-fn bid_columns(offers: [Offer], ranking: [Ranked], tolerance: Percent) -> List<BidColumn> {
-  ranked = ranking.map(bid => BidColumn {
+fn bid_columns(compared: Comparison, tolerance: Percent) -> List<BidColumn> {
+  ranked = compared.ranking.map(bid => BidColumn {
     offer: Offer { builder: bid.builder, prices: bid.prices.map(price => some(price)) },
     total: bid.total,
-    odd: flags.odd_prices(bid, ranking, tolerance),
+    odd: flags.odd_prices(bid, compared.ranking, tolerance),
   })
 
-  incomplete = offers.filter(offer => not offer.is_complete())
+  incomplete = compared.offers.filter(offer => not offer.is_complete())
   ranked + incomplete.map(offer => BidColumn { offer, total: none, odd: [] })
 }
 
 pub view PricesView(
   id: Text,
-  job: Job,
-  offers: List<Offer>,
-  ranking: List<Ranked>,
+  compared: Comparison,
   edit tolerance: Percent,
   on.download: List<LastPrice?>,
 ) {
   live last_prices = Server.awards.last_prices(id)
-  live bids = bid_columns(offers, ranking, @tolerance)
+  live bids = bid_columns(compared, @tolerance)
   live flagged = @bids.sum(bid => bid.odd.size)
   var is_printing = false
 
@@ -77,14 +76,14 @@ pub view PricesView(
     </div>
   </header>
   <PriceTable
-    job={job}
+    job={compared.job}
     bids={@bids}
     last_prices={@last_prices}
     class="prices"
     class.on-screen={@is_printing}
   />
   if @is_printing {
-    <PaperTables job={job} bids={@bids} last_prices={@last_prices}/>
+    <PaperTables job={compared.job} bids={@bids} last_prices={@last_prices}/>
   }
 }
 

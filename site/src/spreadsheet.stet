@@ -1,26 +1,17 @@
 // The opened bids as a file for the town's records.
 import csv
-import ../../share/job { Job }
 import ../../share/money { Price }
 import ../../share/ranges { Likely }
-import ../../share/ranking { Offer }
-import ../../share/risk { Risk }
 import ../../share/tipping { Tipping }
 import ../../src/awards { LastPrice }
+import ./comparison { Comparison }
 import ./job_view { PlacedLine }
 import ./own_bid
-import ./margins { Margin }
 
 // There's a row for each line, one for the totals and one for the risks, and two columns for each
 // bid.
-pub fn bid_table(
-  job: Job,
-  likely: [Likely],
-  offers: [Offer],
-  risks: [Risk],
-  lines: [Margin],
-  last_prices: [LastPrice?],
-) -> Text {
+pub fn bid_table(compared: Comparison, last_prices: [LastPrice?]) -> Text {
+  (job, offers) = (compared.job, compared.offers)
   names =
     offers.flat_map(offer => ["{offer.builder.name}: unit price", "{offer.builder.name}: amount"])
   headings: List<Text> = ["Line", "Work", "Quantity", "Unit"]
@@ -38,13 +29,13 @@ pub fn bid_table(
   for row in job_view.placed(job.lines) {
     described = ["{row.at + 1}", row.line.work, "{row.line.quantity}", row.line.unit]
     prices = offers.flat_map(offer => price_cells(row, offer.prices[row.at]))
-    margin = lines.get(row.at)
+    margin = compared.margins.get(row.at)
     sheet.write_row(
       described
         + prices
         + tipping_cells(margin?.down)
         + tipping_cells(margin?.up)
-        + range_cells(likely[row.at])
+        + range_cells(compared.likely[row.at])
         + last_price_cells(last_prices[row.at])
     )
   }
@@ -55,7 +46,7 @@ pub fn bid_table(
   ])
   at_risk = offers.flat_map(offer => [
     "",
-    risks.first_where(it => it.builder_id == offer.builder.id).map(it => "{it.amount}") else "",
+    compared.risk_of(offer.builder.id).map(it => "{it.amount}") else "",
   ])
   blanks = List.filled(10, Text(""))
   sheet.write_row(["", "Total", "", ""] + totals + blanks)

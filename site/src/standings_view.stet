@@ -1,12 +1,15 @@
-// The results of the opening, which everyone sees. Only those who run the tender have any risks.
+// The results of the opening, which everyone sees. Only those who run the tender have a comparison,
+// which adds the risks.
 import locale
 import ../../share/money { Money }
 import ../../share/risk { Risk }
 import ../../src/opening { Standing }
+import ./comparison { Comparison }
 import ./figures { dollars }
 import ./plain_table { PlainTable, numbers, words }
 
-pub view StandingsView(standings: List<Standing>, risks: List<Risk>) {
+pub view StandingsView(standings: List<Standing>, compared: Comparison?) {
+  live has_risks = compared?.has_rivals() == true
   live lowest = standings.first()?.total else 0
   live columns = [
     words("builder", "Builder"), numbers("total", "Total"), numbers("above", "Above the cheapest"),
@@ -20,7 +23,7 @@ pub view StandingsView(standings: List<Standing>, risks: List<Risk>) {
     <PlainTable
       rows={standings}
       id_of={row => row.builder.id}
-      columns={if risks.is_empty() { @columns[..3] } else { @columns }}
+      columns={if @has_risks { @columns } else { @columns[..3] }}
       label="Ranking"
       class="standings"
     >
@@ -32,7 +35,7 @@ pub view StandingsView(standings: List<Standing>, risks: List<Risk>) {
           } else {
             <span class="badge warning">"Incomplete"</span>
           }
-          "risk" => if risks.first_where(it => it.builder_id == row.builder.id) is some(found) {
+          "risk" => if compared?.risk_of(row.builder.id) is some(found) {
             <RiskAmount risk={found}/>
           } else {
             "–"
@@ -46,7 +49,7 @@ pub view StandingsView(standings: List<Standing>, risks: List<Risk>) {
       }
     </PlainTable>
   }
-  if not risks.is_empty() {
+  if @has_risks {
     <small class="muted">
       "A bid's risk is the most that it could cost above another, with every line anywhere in its likely range."
     </small>

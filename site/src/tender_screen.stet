@@ -3,14 +3,15 @@ import drafts
 import icons { Icon }
 import widgets/relative_time { RelativeTime }
 import ../../share/ranges { Likely }
-import ../../share/risk { Risk }
 import ../../src/account
 import ../../src/bidding { OwnBid }
 import ../../src/opening { Standing }
 import ../../src/tenders { Notice }
 import ./analysis { Analysis, Tab }
+import ./comparison { Comparison }
 import ./deciding { Outcome }
 import ./figures
+import ./firm_names
 import ./history_view { HistoryView }
 import ./job_view { JobView }
 import ./layout { Shell }
@@ -18,7 +19,6 @@ import ./officer_actions { CopyButton, OfficerActions }
 import ./own_bid { OwnBidPanel, WaitingPanel }
 import ./stage_badge { StageBadge }
 import ./standings_view { StandingsView }
-import ../../share/ranking
 
 view TenderScreen(id: Text, edit tab: Tab = :summary) at "/tenders/{id}" in Shell {
   live notice = await Server.tenders.one(id)
@@ -29,11 +29,11 @@ view TenderScreen(id: Text, edit tab: Tab = :summary) at "/tenders/{id}" in Shel
 
   <title>{@notice.job.title}</title>
   if @likely is some(likely) and not @standings.is_empty() {
-    <Compared notice={@notice} own={@own} likely={likely} standings={@standings} tab={edit @tab}/>
+    <Comparing notice={@notice} own={@own} likely={likely} standings={@standings} tab={edit @tab}/>
   } else {
     <Top notice={@notice}>
       if @notice.may_run {
-        <OfficerActions notice={@notice} standings={@standings} risks={[]}/>
+        <OfficerActions notice={@notice} standings={@standings}/>
       } else if @is_officer {
         <div class="row actions"><CopyButton id={id}/></div>
       }
@@ -43,12 +43,12 @@ view TenderScreen(id: Text, edit tab: Tab = :summary) at "/tenders/{id}" in Shel
       <WaitingPanel notice={@notice}/>
       <OwnBidPanel notice={@notice} own={@own}/>
     }
-    <Record notice={@notice} own={@own} likely={@likely} standings={@standings} risks={[]}/>
+    <Record notice={@notice} own={@own} likely={@likely} standings={@standings}/>
   }
 }
 
 // The screen for an officer who has opened bids to compare.
-view Compared(
+view Comparing(
   notice: Notice,
   own: OwnBid,
   likely: List<Likely>,
@@ -56,22 +56,14 @@ view Compared(
   edit tab: Tab,
 ) {
   live offers = Server.opening.unit_prices(notice.id)
-  live risks = risk.of_each(
-    likely.map(line => line.span),
-    ranking.rank(notice.job.quantities(), @offers else []),
-  )
+  live compared =
+    @offers.map(opened => Comparison(notice.job, likely, firm_names.told_apart(opened, standings)))
 
-  <Top notice={notice}><OfficerActions notice={notice} standings={standings} risks={@risks}/></Top>
-  <Analysis
-    id={notice.id}
-    job={notice.job}
-    likely={likely}
-    standings={standings}
-    offers={@offers}
-    risks={@risks}
-    tab={edit @tab}
-  >
-    <Record notice={notice} own={own} likely={likely} standings={standings} risks={@risks}/>
+  <Top notice={notice}>
+    <OfficerActions notice={notice} standings={standings} compared={@compared}/>
+  </Top>
+  <Analysis id={notice.id} compared={@compared} tab={edit @tab}>
+    <Record notice={notice} own={own} likely={likely} standings={standings} compared={@compared}/>
   </Analysis>
 }
 
@@ -97,12 +89,12 @@ view Record(
   own: OwnBid,
   likely: [Likely]?,
   standings: List<Standing>,
-  risks: List<Risk>,
+  compared: Comparison? = none,
 ) {
   live own_prices = own.sealed_at.map(_ => own_bid.prices_for(notice.job, own.entries))
 
   if notice.stage.is_opened() {
-    <section><StandingsView standings={standings} risks={risks}/></section>
+    <section><StandingsView standings={standings} compared={compared}/></section>
   }
   <div class="columns">
     <section class="wide">

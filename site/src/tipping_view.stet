@@ -2,17 +2,17 @@
 import locale
 import extra/data_table
 import ../../share/job { largest_quantity }
-import ../../share/ranking { Ranked }
 import ../../share/tipping { Tipping }
 import ./chart_view { ChartView }
+import ./comparison { Comparison }
 import ./figures
 import ./job_view { LikelyRange, LineName }
 import ./plain_table { PlainTable, words }
 import ./margins { Margin }
 
-pub view TippingView(ranking: List<Ranked>, lines: List<Margin>) {
-  var chosen = margins.first_to_chart(lines)
-  live leader = ranking.first()?.builder.name else ""
+pub view TippingView(compared: Comparison) {
+  var chosen = margins.first_to_chart(compared.margins)
+  live leader = compared.ranking.first()?.builder.name else ""
   live columns = [
     words("work", "Work"),
     words("likely", "Likely range"),
@@ -29,11 +29,11 @@ pub view TippingView(ranking: List<Ranked>, lines: List<Margin>) {
       </p>
     </hgroup>
   </header>
-  if @chosen is some(at) and lines.get(at) is some(margin) {
-    <ChartView margin={margin} ranking={ranking}/>
+  if @chosen is some(at) and compared.margins.get(at) is some(margin) {
+    <ChartView margin={margin} ranking={compared.ranking}/>
   }
   <PlainTable
-    rows={lines}
+    rows={compared.margins}
     id_of={margin => margin.row.id()}
     columns={@columns}
     label="Tipping points"

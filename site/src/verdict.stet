@@ -2,25 +2,26 @@
 import icons { Icon }
 import locale
 import ../../share/flags { Percent }
-import ../../share/job { Job, Quantity }
+import ../../share/job { Quantity }
 import ../../share/ranges { Likely }
-import ../../share/ranking { Ranked }
 import ../../share/risk
 import ../../share/scenario { WorstCase }
+import ./comparison { Comparison }
 import ./figures { dollars, measure }
 import ./prices_view
 
 data Finding { headline: Text, details: List<Text>, is_fragile: Bool = true }
 
 // `loss` is the cheapest bid's worst case, or none if its risk is nothing.
-fn finding(job: Job, likely: [Likely], ranking: [Ranked], loss: WorstCase?) -> Finding {
+fn finding(compared: Comparison, loss: WorstCase?) -> Finding {
+  ranking = compared.ranking
   first = ranking.first() else return Finding {
     headline: "No bid is complete",
     details: ["A bid with a missing price is never ranked, so there's nothing to compare."],
   }
 
   leader = first.builder.name
-  if ranking.size == 1 {
+  if not compared.has_rivals() {
     return Finding {
       headline: "{leader} has the only complete bid",
       details: ["There's nothing to compare its prices with."],
@@ -33,12 +34,12 @@ fn finding(job: Job, likely: [Likely], ranking: [Ranked], loss: WorstCase?) -> F
     danger = "could cost {dollars(-worst.lead)} more than {ranking[worst.rival].builder.name}"
     headline = "{leader} is cheapest, but {danger}"
     if tied.size > 1 { details.push("It {danger}.") }
-    details.push(causes_sentence(job, likely, ranking, worst))
+    details.push(causes_sentence(compared, worst))
   } else {
     details.push("No bid is cheaper anywhere in the ranges.")
   }
 
-  details.push(assumed_sentence(likely))
+  details.push(assumed_sentence(compared.likely))
   if tied.size == 1 {
     return Finding { headline, details, is_fragile: loss is not none }
   }
@@ -49,11 +50,11 @@ fn finding(job: Job, likely: [Likely], ranking: [Ranked], loss: WorstCase?) -> F
   }
 }
 
-fn causes_sentence(job: Job, likely: [Likely], ranking: [Ranked], worst: WorstCase) -> Text {
-  causes =
-    risk.main_causes(likely.map(line => line.span), worst.real, ranking[0], ranking[worst.rival])
+fn causes_sentence(compared: Comparison, worst: WorstCase) -> Text {
+  (leader, rival) = (compared.ranking[0], compared.ranking[worst.rival])
+  causes = risk.main_causes(compared.spans(), worst.real, leader, rival)
   named = causes.map(cause => {
-    line = job.lines[cause.line]
+    line = compared.job.lines[cause.line]
     "“{line.work}” at {measure(cause.quantity, line.unit)} ({dollars(cause.adds)})"
   })
 
@@ -71,12 +72,13 @@ fn assumed_sentence(likely: [Likely]) -> Text {
 const flags_to_name = 3
 
 // Names the cheapest bid's flagged prices, since those are how a loaded bid shows.
-fn flags_sentence(job: Job, ranking: [Ranked], tolerance: Percent) -> Text? {
-  leader = try ranking.first()
-  odd = flags.odd_prices(leader, ranking, tolerance)
+fn flags_sentence(compared: Comparison, tolerance: Percent) -> Text? {
+  leader = try compared.ranking.first()
+  odd = flags.odd_prices(leader, compared.ranking, tolerance)
   if odd.is_empty() { return none }
   var named = odd[..min(odd.size, flags_to_name)].map(price => {
-    "{prices_view.distance(leader.prices[price.line], price)} on “{job.lines[price.line].work}”"
+    work = compared.job.lines[price.line].work
+    "{prices_view.distance(leader.prices[price.line], price)} on “{work}”"
   })
 
   if odd.size > named.size { named.push("flagged on {odd.size - named.size} more") }
@@ -84,22 +86,20 @@ fn flags_sentence(job: Job, ranking: [Ranked], tolerance: Percent) -> Text? {
 }
 
 pub view Verdict(
-  job: Job,
-  likely: List<Likely>,
-  ranking: List<Ranked>,
+  compared: Comparison,
   tolerance: Percent,
   on.try_out: List<Quantity>,
   children: view(),
 ) {
-  live loss = worst_loss(likely, ranking)
-  live found = finding(job, likely, ranking, @loss)
+  live loss = worst_loss(compared)
+  live found = finding(compared, @loss)
 
   <div class="panel verdict" class.caution={@found.is_fragile}>
     <Icon name={icons.scale}/>
     <div>
       <h2>{@found.headline}</h2>
       for i, detail in @found.details key i { <p>{detail}</p> }
-      if flags_sentence(job, ranking, tolerance) is some(sentence) { <p>{sentence}</p> }
+      if flags_sentence(compared, tolerance) is some(sentence) { <p>{sentence}</p> }
     </div>
     <span class="row">
       if @loss is some(worst) {
@@ -110,8 +110,8 @@ pub view Verdict(
   </div>
 }
 
-fn worst_loss(likely: [Likely], ranking: [Ranked]) -> WorstCase? {
-  if ranking.is_empty() { return none }
-  worst = try scenario.worst_case(likely.map(line => line.span), ranking, 0)
+fn worst_loss(compared: Comparison) -> WorstCase? {
+  if not compared.has_rivals() { return none }
+  worst = try scenario.worst_case(compared.spans(), compared.ranking, 0)
   if worst.lead < 0 { worst } else { none }
 }

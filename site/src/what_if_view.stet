@@ -1,10 +1,11 @@
 // Ranks the bids again at whatever quantities an officer tries. Nothing here is saved.
 import editing { Draft }
 import locale
-import ../../share/job { Job, Kind, Quantity, largest_quantity, max_lines }
-import ../../share/ranking { Offer, Ranked }
+import ../../share/job { Kind, Quantity, largest_quantity, max_lines }
+import ../../share/ranking { Ranked }
 import ../../share/scenario
 import ../../share/spans { Spread }
+import ./comparison { Comparison }
 import ./figures { dollars }
 import ./job_view { LineName, PlacedLine }
 import ./plain_table { PlainTable, numbers, words }
@@ -25,10 +26,12 @@ pub fn fill_in(real: [Quantity]) {
   for at, quantity in real { @tried[at].set(quantity) }
 }
 
-pub view WhatIfView(job: Job, offers: List<Offer>, estimated: List<Ranked>) {
+pub view WhatIfView(compared: Comparison) {
+  live lines = compared.job.lines
+
   // A line has none here while its field can't be read, or doesn't suit its kind.
-  live real: List<Quantity?> = List.filled_by(job.lines.size, at => {
-    line = job.lines[at]
+  live real: List<Quantity?> = List.filled_by(@lines.size, at => {
+    line = @lines[at]
     quantity: Quantity = if @tried[at].text().is_blank() {
       line.quantity
     } else {
@@ -43,7 +46,8 @@ pub view WhatIfView(job: Job, offers: List<Offer>, estimated: List<Ranked>) {
   ]
 
   fn try_worst_case(percent: Spread) {
-    worst = scenario.worst_case(job.lines.map(line => spans.within(line, percent)), estimated, 0)
+    worst =
+      scenario.worst_case(@lines.map(line => spans.within(line, percent)), compared.ranking, 0)
     fill_in(worst?.real else panic("it takes two bids to compare"))
   }
 
@@ -53,7 +57,7 @@ pub view WhatIfView(job: Job, offers: List<Offer>, estimated: List<Ranked>) {
       <p>"Change as many lines as you like. The tender itself stays as it is."</p>
     </hgroup>
     <div class="row">
-      <span class="muted">"Worst case for {estimated[0].builder.name}"</span>
+      <span class="muted">"Worst case for {compared.ranking[0].builder.name}"</span>
       for percent in spreads key percent {
         <button class="small" on.click={try_worst_case(percent)}>"±{percent}%"</button>
       }
@@ -62,7 +66,7 @@ pub view WhatIfView(job: Job, offers: List<Offer>, estimated: List<Ranked>) {
   </header>
   <div class="what-if">
     <PlainTable
-      rows={job_view.placed(job.lines)}
+      rows={job_view.placed(@lines)}
       id_of={row => row.id()}
       columns={@columns}
       label="Real quantities"
@@ -95,11 +99,14 @@ pub view WhatIfView(job: Job, offers: List<Offer>, estimated: List<Ranked>) {
       <aside class="card new-ranking caution">
         <div role="status">
           <h3>"Check line {at + 1}"</h3>
-          <p>{what_to_enter(job.lines[at].kind)}</p>
+          <p>{what_to_enter(@lines[at].kind)}</p>
         </div>
       </aside>
     } else {
-      <NewRanking estimated={estimated} real={ranking.rank(@real.filter_map(it => it), offers)}/>
+      <NewRanking
+        estimated={compared.ranking}
+        real={ranking.rank(@real.filter_map(it => it), compared.offers)}
+      />
     }
   </div>
 }
