@@ -2,7 +2,7 @@
 import calls { Edit }
 import test_tabs { css }
 import server/scenarios { wait }
-import ../share/job { Job }
+import ../share/job { Job, Line }
 import ../share/money { Price }
 import ./drafting
 import ./main { play }
@@ -301,6 +301,17 @@ test "the download has every price, amount, total and tipping point" {
   })
 }
 
+test "the download keeps a spreadsheet from taking a line's work or unit for a date" {
+  play(() => {
+    (olga, line) = (officer(), Line { id: 1, work: "3-4", quantity: 2, unit: "1-2" })
+    id = published(olga, job: Job { title: "Wall", lines: [line] })
+    seal(joined("Ann"), id, [5])
+    wait(25h)
+    expect download_rows(olga.open_tab("/tenders/{id}"))[1]
+      .starts_with("1,'3-4,2.00,'1-2,5.00,10.00,")
+  })
+}
+
 test "firms whose names read alike are never named to an officer without their addresses" {
   play(() => {
     olga = officer()
@@ -343,6 +354,14 @@ fn headline(anns: [Price?], bos: [Price?]) -> Text {
 test "no complete bid" {
   play(() => {
     expect headline([1, none, 1, 1], [none, 2, 2, 2]) == "No bid is complete"
+  })
+}
+
+test "with no complete bid, the download still has every line" {
+  play(() => {
+    rows = download_rows(mill_road_tab([("Ash", [10, none, 100, 2000])]))
+    expect rows[2] == "2,Rock,10.00,m³,Missing,,,,,,Measured,7.50,12.50,Assumed,,"
+    expect rows[5..] == [",Total,,,,Incomplete,,,,,,,,,,", ",Risk,,,,,,,,,,,,,,"]
   })
 }
 

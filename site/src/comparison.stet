@@ -1,5 +1,6 @@
 // All that an officer's screens say about a tender's opened bids. It's worked out once, here.
 import ../../share/job { Job }
+import ../../share/money { Money }
 import ../../share/ranges { Likely }
 import ../../share/ranking { Offer, Ranked }
 import ../../share/risk { Risk }
@@ -31,6 +32,11 @@ pub fn Comparison.new(job: Job, likely: [Likely], offers: [Offer]) -> Comparison
 pub fn Comparison.has_rivals(self) -> Bool { @ranking.size > 1 }
 
 pub fn Comparison.spans(self) -> List<Span> { @likely.map(line => line.span) }
+
+// An incomplete bid has no total and no risk.
+pub fn Comparison.total_of(self, builder_id: Str) -> Money? {
+  @ranking.first_where(bid => bid.builder.id == builder_id)?.total
+}
 
 pub fn Comparison.risk_of(self, builder_id: Str) -> Risk? {
   @risks.first_where(risk => risk.builder_id == builder_id)

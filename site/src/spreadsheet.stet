@@ -1,81 +1,106 @@
-// The opened bids as a file for the town's records.
+// The opened bids as a file for the town's records. Under its headings it has a row for each line,
+// one for the totals and one for the risks.
 import csv
-import ../../share/money { Price }
 import ../../share/ranges { Likely }
+import ../../share/ranking { Offer }
 import ../../share/tipping { Tipping }
 import ../../src/awards { LastPrice }
 import ./comparison { Comparison }
-import ./job_view { PlacedLine }
-import ./own_bid
+import ../../share/money
 
-// There's a row for each line, one for the totals and one for the risks, and two columns for each
-// bid.
+// `cells` has one for each line. The format `:words` keeps a spreadsheet from taking a text such as
+// "3-4" for a date.
+data Column {
+  heading: Text,
+  cells: List<Text>,
+  total: Text = "",
+  risk: Text = "",
+  format: csv.ColumnFormat = :general,
+}
+
 pub fn bid_table(compared: Comparison, last_prices: [LastPrice?]) -> Text {
-  (job, offers) = (compared.job, compared.offers)
-  names =
-    offers.flat_map(offer => ["{offer.builder.name}: unit price", "{offer.builder.name}: amount"])
-  headings: List<Text> = ["Line", "Work", "Quantity", "Unit"]
-    + names
-    + ["Tips if it falls to", "Cheapest then", "Tips if it rises to", "Cheapest then"]
-    + ["Kind", "Lowest likely", "Highest likely", "Range"]
-    + ["Last awarded", "Last awarded tender"]
+  margins = List.filled_by(compared.job.lines.size, at => compared.margins.get(at))
+  columns = line_columns(compared)
+    + compared.offers.flat_map(offer => bid_columns(compared, offer))
+    + tipping_columns("Tips if it falls to", margins.map(margin => margin?.down))
+    + tipping_columns("Tips if it rises to", margins.map(margin => margin?.up))
+    + range_columns(compared.likely)
+    + last_price_columns(last_prices)
 
-  // A spreadsheet would otherwise take a title such as "3-4" for a date.
-  var formats = List.filled(headings.size, csv.ColumnFormat.general)
-  for at in [1, 3, headings.size - 1] { formats[at] = :words }
-  var sheet = csv.Writer.for_people(',', formats)
-  sheet.write_row(headings)
-
-  for row in job_view.placed(job.lines) {
-    described = ["{row.at + 1}", row.line.work, "{row.line.quantity}", row.line.unit]
-    prices = offers.flat_map(offer => price_cells(row, offer.prices[row.at]))
-    margin = compared.margins.get(row.at)
-    sheet.write_row(
-      described
-        + prices
-        + tipping_cells(margin?.down)
-        + tipping_cells(margin?.up)
-        + range_cells(compared.likely[row.at])
-        + last_price_cells(last_prices[row.at])
-    )
-  }
-
-  totals = offers.flat_map(offer => [
-    "",
-    own_bid.total_of(job, offer.prices).map(total => "{total}") else "Incomplete",
-  ])
-  at_risk = offers.flat_map(offer => [
-    "",
-    compared.risk_of(offer.builder.id).map(it => "{it.amount}") else "",
-  ])
-  blanks = List.filled(10, Text(""))
-  sheet.write_row(["", "Total", "", ""] + totals + blanks)
-  sheet.write_row(["", "Risk", "", ""] + at_risk + blanks)
+  var sheet = csv.Writer.for_people(',', columns.map(column => column.format))
+  sheet.write_row(columns.map(column => column.heading))
+  for at in 0..compared.job.lines.size { sheet.write_row(columns.map(column => column.cells[at])) }
+  sheet.write_row(columns.map(column => column.total))
+  sheet.write_row(columns.map(column => column.risk))
   "\u{feff}{sheet.take_text()}"  // Excel needs this mark to read the file as UTF-8.
 }
 
-fn price_cells(row: PlacedLine, price: Price?) -> List<Text> {
-  given = price else return ["Missing", ""]
-  ["{given}", "{money.amount(row.line.quantity, given)}"]
-}
-
-fn tipping_cells(point: Tipping?) -> List<Text> {
-  found = point else return ["", ""]
-  ["{found.quantity}", found.builder.name]
-}
-
-fn range_cells(likely: Likely) -> List<Text> {
-  span = likely.span
-  if span.kind is :lump_sum { return [span.kind.label, "", "", ""] }
+fn line_columns(compared: Comparison) -> List<Column> {
+  lines = compared.job.lines
   [
-    span.kind.label,
-    "{span.lowest}",
-    "{span.highest}",
-    if likely.is_assumed { "Assumed" } else { "Given" },
+    Column { heading: "Line", cells: List.filled_by(lines.size, at => "{at + 1}") },
+    Column {
+      heading: "Work",
+      cells: lines.map(line => line.work),
+      total: "Total",
+      risk: "Risk",
+      format: :words,
+    },
+    Column { heading: "Quantity", cells: lines.map(line => "{line.quantity}") },
+    Column { heading: "Unit", cells: lines.map(line => line.unit), format: :words },
   ]
 }
 
-fn last_price_cells(last: LastPrice?) -> List<Text> {
-  found = last else return ["", ""]
-  ["{found.price}", found.title]
+fn bid_columns(compared: Comparison, offer: Offer) -> List<Column> {
+  (builder, lines) = (offer.builder, compared.job.lines)
+  prices = offer.prices.map(price => price.map(given => "{given}") else "Missing")
+  amounts = List.filled_by(lines.size, at => {
+    offer.prices[at].map(price => "{money.amount(lines[at].quantity, price)}") else ""
+  })
+
+  [
+    Column { heading: "{builder.name}: unit price", cells: prices },
+    Column {
+      heading: "{builder.name}: amount",
+      cells: amounts,
+      total: compared.total_of(builder.id).map(total => "{total}") else "Incomplete",
+      risk: compared.risk_of(builder.id).map(risk => "{risk.amount}") else "",
+    },
+  ]
+}
+
+fn tipping_columns(heading: Str, points: [Tipping?]) -> List<Column> {
+  [
+    Column { heading, cells: or_blanks(points, point => "{point.quantity}") },
+    Column { heading: "Cheapest then", cells: or_blanks(points, point => point.builder.name) },
+  ]
+}
+
+fn range_columns(likely: [Likely]) -> List<Column> {
+  ranges = likely.map(line => if line.span.kind is :lump_sum { none } else { some(line) })
+  [
+    Column { heading: "Kind", cells: likely.map(line => line.span.kind.label) },
+    Column { heading: "Lowest likely", cells: or_blanks(ranges, range => "{range.span.lowest}") },
+    Column { heading: "Highest likely", cells: or_blanks(ranges, range => "{range.span.highest}") },
+    Column {
+      heading: "Range",
+      cells: or_blanks(ranges, range => if range.is_assumed { "Assumed" } else { "Given" }),
+    },
+  ]
+}
+
+fn last_price_columns(last_prices: [LastPrice?]) -> List<Column> {
+  [
+    Column { heading: "Last awarded", cells: or_blanks(last_prices, last => "{last.price}") },
+    Column {
+      heading: "Last awarded tender",
+      cells: or_blanks(last_prices, last => last.title),
+      format: :words,
+    },
+  ]
+}
+
+// A line that has no value gets a blank cell.
+fn or_blanks<T>(values: [T?], write: fn(T) -> Text) -> List<Text> {
+  values.map(value => if value is some(found) { write(found) } else { "" })
 }
