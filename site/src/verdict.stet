@@ -8,7 +8,6 @@ import ../../share/risk
 import ../../share/scenario { WorstCase }
 import ./comparison { Comparison }
 import ./figures { dollars, measure }
-import ./prices_view
 
 data Finding { headline: Text, details: List<Text>, is_fragile: Bool = true }
 
@@ -78,7 +77,7 @@ fn flags_sentence(compared: Comparison, tolerance: Percent) -> Text? {
   if odd.is_empty() { return none }
   var named = odd[..min(odd.size, flags_to_name)].map(price => {
     work = compared.job.lines[price.line].work
-    "{prices_view.distance(leader.prices[price.line], price)} on “{work}”"
+    "{figures.how_far(leader.prices[price.line], price)} on “{work}”"
   })
 
   if odd.size > named.size { named.push("flagged on {odd.size - named.size} more") }
