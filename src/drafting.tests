@@ -2,7 +2,7 @@ import test_tabs { BrowserTab, css }
 import server/scenarios { wait }
 import ./main { play }
 import ./running
-import ./sample_jobs { mill_road, storm_drain, water_main }
+import ./sample_jobs { ditch, mill_road, storm_drain, water_main }
 import ./scenes { correction, published, seal }
 import ./screens { table_rows }
 import ./tenders
@@ -52,6 +52,22 @@ test "lines are put in order by the keys" with test_tabs {
     for key in ["space", "down", "down", "space"] { tab.press(key) }
     tab.click("Save")
     expect olga.send(Server.tenders.one(id)).job.lines.map(line => line.id) == [2, 3, 1, 4]
+  })
+}
+
+test "a line that was added and not saved keeps its place through a reload" with test_tabs {
+  play(() => {
+    olga = officer()
+    id = olga.send(Server.drafting.start(ditch()))
+    tab = olga.open_tab("/tenders/{id}/edit")
+    add_line(tab, 3, "Topsoil", "50", "m³")
+    tab.click("Add a line")
+    wait(2s)
+    tab.reload()
+    tab.click("Remove line 4")
+    tab.click("Save")
+    expect olga.send(Server.tenders.one(id)).job.lines.map(line => line.work)
+      == ["Digging", "Rock", "Topsoil"]
   })
 }
 

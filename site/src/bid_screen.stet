@@ -12,9 +12,11 @@ import widgets/toasts
 import ../../share/job { Line }
 import ../../src/bidding { Entry, OwnBid }
 import ../../src/tenders { Notice }
+import ./cancel_button { CancelButton }
 import ./figures { dollars }
 import ./job_view { PlacedLine, PricedLines }
 import ./layout { Shell }
+import ./line_ids
 import ./own_bid { WaitingPanel }
 import ./pasting
 import ./tender_screen { TenderHeading }
@@ -43,26 +45,26 @@ view BidForm(notice: Notice, own: OwnBid) {
   var draft = Draft.of(own.entries)
   live decision = calls.deciding_on(notice.job)
   live typed = @draft.map(entry => Entry {
-    line_id: entry.line_id.value() else 0,
+    line_id: line_ids.read(entry.line_id),
     price: entry.price.value() else none,
   })
 
   live prices = own_bid.prices_for(notice.job, @typed)
   live missing = @prices.count(price => price is none)
-  live line_ids = own.entries.map(entry => entry.line_id)
+  live saved_ids = own.entries.map(entry => entry.line_id)
   var form_element: HTMLFormElement? = none
   var has_started_over = false
 
   // A form takes a change of lines for a rival edit. It would keep a removed line that was priced,
   // and ask about that or a new one. So it starts over, and each line gets back its own price.
   task follow_lines {
-    var begun_on = @line_ids
+    var begun_on = @saved_ids
     loop {
-      await until @line_ids != begun_on or @line_ids != @typed.map(entry => entry.line_id)
+      await until @saved_ids != begun_on or @saved_ids != @typed.map(entry => entry.line_id)
 
       // A reset in the middle of a seal would leave the old prices listed as unsaved.
       if page.exists(busy_form) { await Window.wait_for_match(busy_form) }
-      begun_on = @line_ids
+      begun_on = @saved_ids
       @has_started_over = true
       earlier = copy @draft
       await (@form_element else panic("the form has been drawn")).reset()
@@ -150,15 +152,7 @@ view BidForm(notice: Notice, own: OwnBid) {
           "{@missing.with_noun("line", "lines")} still to price"
         }
       </p>
-      <button
-        type="button"
-        on.click={
-          form.reset()
-          router.push("/tenders/{notice.id}")
-        }
-      >
-        "Cancel"
-      </button>
+      <CancelButton id={notice.id}/>
       <button class="primary" disabled={notice.needs_approval}>
         <Icon name={icons.lock}/>"Seal my bid"
       </button>

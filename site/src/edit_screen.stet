@@ -7,19 +7,21 @@ import extra/sortable { Sortable }
 import ../../share/job { Kind, max_lines }
 import ../../src/drafting
 import ../../src/plan { PlannedLine }
+import ./cancel_button { CancelButton }
 import ./form_dialog { FormButtons, FormDialog }
 import ./layout { Field, Shell }
+import ./line_ids
 import ./pasting
-import ./ranges_screen { RangeEnd, RangeHint }
+import ./range_fields { RangeEnd, RangeHint }
 
 const usual_units: List<Text> = ["m", "m²", "m³", "t", "kg", "each", "hour", "day", "lump sum"]
 
 view EditScreen(id: Text) at "/tenders/{id}/edit" in Shell {
-  live job = await Server.drafting.job_to_edit(id)
-  var draft = Draft.of(@job)
+  live plan = await Server.drafting.job_to_edit(id)
+  var draft = Draft.of(@plan)
   var is_pasting = false
 
-  <title>"Edit {@job.title}"</title>
+  <title>"Edit {@plan.title}"</title>
   <h1>"Describe the job"</h1>
   <form
     class="wide-form"
@@ -40,15 +42,7 @@ view EditScreen(id: Text) at "/tenders/{id}/edit" in Shell {
     <LinesEditor lines={edit @draft.lines} on.ask_to_paste={@is_pasting = true}/>
     <drafts.Autosave name="job"/>
     <footer>
-      <button
-        type="button"
-        on.click={
-          form.reset()
-          router.push("/tenders/{id}")
-        }
-      >
-        "Cancel"
-      </button>
+      <CancelButton id={id}/>
       <button class="primary">"Save"</button>
     </footer>
   </form>
@@ -81,10 +75,10 @@ view PasteDialog(on.rows: Text, on.close) {
 }
 
 view LinesEditor(edit lines: Draft<List<PlannedLine>>, on.ask_to_paste) {
-  live ids = @lines.map(line => line.id.value() else 0)
+  live ids = @lines.map(line => line_ids.read(line.id))
 
   fn add_line() {
-    @lines.add().id.set(Random.below(1 << 50))
+    @lines.add().id.set(line_ids.fresh())
     Window.focus("work-{@lines.size}")
   }
 

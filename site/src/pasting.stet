@@ -6,6 +6,7 @@ import unicode
 import extra/data_table/clipboard_text
 import ../../share/job { on_one_line }
 import ../../src/plan { PlannedLine }
+import ./line_ids
 
 // Takes the dollar sign and the separators from a number such as $1,250.50. Any other comma might
 // be a decimal mark, so it's left for the person to settle.
@@ -45,7 +46,7 @@ pub fn add_lines(edit lines: Draft<List<PlannedLine>>, pasted: Str) {
     if cells.all(cell => cell.is_blank()) { continue }
     (quantity, lowest, highest) = (number_at(cells, 1), number_at(cells, 4), number_at(cells, 5))
     edit line = lines.add()
-    line.id.set(Random.below(1 << 50))
+    line.id.set(line_ids.fresh())
     editing.enter(edit line.work, on_one_line(cells[0].trim()))
     editing.enter(edit line.quantity, quantity.text, shown: quantity.shown)
     editing.enter(edit line.unit, on_one_line((cells.get(2) else "").trim()))

@@ -2,11 +2,13 @@
 import drafts
 import editing { Draft }
 import router
-import ../../share/job { Quantity }
 import ../../src/drafting
+import ./cancel_button { CancelButton }
 import ./figures
 import ./layout { Shell }
+import ./line_ids
 import ./plain_table { PlainTable, numbers, words }
+import ./range_fields { RangeEnd, RangeHint }
 
 view RangesScreen(id: Text) at "/tenders/{id}/ranges" in Shell {
   live plan = await Server.drafting.ranges_to_edit(id)
@@ -19,7 +21,7 @@ view RangesScreen(id: Text) at "/tenders/{id}/ranges" in Shell {
     numbers("highest", "Highest likely"),
   ]
 
-  live ids = @draft.lines.map(line => line.id.value() else 0)
+  live ids = @draft.lines.map(line => line_ids.read(line.id))
 
   // The draft keeps what was typed for a line that's since been removed, or made a lump sum. That
   // has no field, so it would stop the form with no way to clear it.
@@ -27,9 +29,9 @@ view RangesScreen(id: Text) at "/tenders/{id}/ranges" in Shell {
     restart on @draft, @plan
 
     kinds = Map.of(@plan.lines, line => (line.id, line.kind))
-    @draft.lines.retain(line => kinds.has(line.id.value() else 0))
+    @draft.lines.retain(line => kinds.has(line_ids.read(line.id)))
     for edit line in @draft.lines {
-      if kinds.get(line.id.value() else 0) is some(:lump_sum) {
+      if kinds.get(line_ids.read(line.id)) is some(:lump_sum) {
         line.lowest.set(none)
         line.highest.set(none)
       }
@@ -72,33 +74,8 @@ view RangesScreen(id: Text) at "/tenders/{id}/ranges" in Shell {
     </PlainTable>
     <drafts.Autosave name="ranges"/>
     <footer>
-      <button
-        type="button"
-        on.click={
-          form.reset()
-          router.push("/tenders/{id}")
-        }
-      >
-        "Cancel"
-      </button>
+      <CancelButton id={id}/>
       <button class="primary">"Save"</button>
     </footer>
   </form>
-}
-
-pub view RangeHint() {
-  <p class="muted prose">
-    "A measured or counted line can have a lowest and a highest likely quantity, which builders never see. If you leave both blank, 25% either side is assumed."
-  </p>
-}
-
-pub view RangeEnd(name: Str, number: Int, edit value: Draft<Quantity?>) {
-  <input
-    class="figure"
-    aria-label="{name} {number}"
-    placeholder={name}
-    inputmode="decimal"
-    autocomplete="off"
-    value={edit @value}
-  />
 }
