@@ -325,6 +325,21 @@ test "ranges are saved for the lines that are left, and a removed line stays rem
   })
 }
 
+test "the first save after a correction is stopped to say so" {
+  play(() => {
+    (olga, omar) = (officer(), officer("omar"))
+    id = published(olga, job: mill_road())
+    tab = olga.open_tab("/tenders/{id}/ranges")
+    type_range(tab, 1, 900, 1500)
+    change: Correction = each(:add_one(0), :remove(1))
+    correct(omar, id, (edit plan) => change.apply(edit plan, 5))
+    tab.click("Save")
+    expect tab.has_text(css(".form-error"), "this has changed since")
+    tab.click("Save")
+    expect tab.texts(css(".likely"))[0] == "900 to 1,500 m³"
+  })
+}
+
 test "a range that was typed for what's now a lump sum doesn't stop the others" {
   play(() => {
     (olga, omar) = (officer(), officer("omar"))

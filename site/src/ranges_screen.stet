@@ -4,6 +4,7 @@ import editing { Draft }
 import router
 import ../../src/drafting
 import ./cancel_button { CancelButton }
+import ./corrections { DropHiddenRanges }
 import ./figures
 import ./layout { Shell }
 import ./line_ids
@@ -22,21 +23,6 @@ view RangesScreen(id: Text) at "/tenders/{id}/ranges" in Shell {
   ]
 
   live ids = @draft.lines.map(line => line_ids.read(line.id))
-
-  // The draft keeps what was typed for a line that's since been removed, or made a lump sum. That
-  // has no field, so it would stop the form with no way to clear it.
-  task drop_hidden_ranges {
-    restart on @draft, @plan
-
-    kinds = Map.of(@plan.lines, line => (line.id, line.kind))
-    @draft.lines.retain(line => kinds.has(line_ids.read(line.id)))
-    for edit line in @draft.lines {
-      if kinds.get(line_ids.read(line.id)) is some(:lump_sum) {
-        line.lowest.set(none)
-        line.highest.set(none)
-      }
-    }
-  }
 
   <title>"Ranges for {@plan.title}"</title>
   <hgroup>
@@ -73,6 +59,7 @@ view RangesScreen(id: Text) at "/tenders/{id}/ranges" in Shell {
       }
     </PlainTable>
     <drafts.Autosave name="ranges"/>
+    <DropHiddenRanges draft={edit @draft} saved={@plan}/>
     <footer>
       <CancelButton id={id}/>
       <button class="primary">"Save"</button>
