@@ -1,6 +1,5 @@
 // A building job, as the town describes it to builders. A form shows the message that follows each
 // `where`.
-import unicode
 
 pub const max_lines = 300
 
@@ -62,26 +61,6 @@ pub fn Kind.shorten(self, change: Hundredths) -> Hundredths {
 pub data Line { key id: Int, work: Work, quantity: Estimate, unit: Unit, kind: Kind = :measured }
   where kind.allows(quantity), "A counted line takes a whole number, and a lump sum is always 1."
 
-// A one-line field drops a break, which runs the words together. So each break, with any space
-// around it, becomes one space.
-pub fn on_one_line(text: Str) -> Text {
-  if not text.chars.any(is_break) { return text }
-  parts = unicode.split_where(text, is_break).map(part => unicode.trim(part))
-  parts.filter(part => not part.is_empty()).join(" ")
-}
-
-fn is_break(char: Char) -> Bool { char is '\n'..='\r' | '\u{85}' | '\u{2028}' | '\u{2029}' }
-
-// An earlier release may have saved a line with breaks. Text that has nothing else is left alone,
-// since it can't be blank.
-pub fn Line.without_breaks(self) -> Line {
-  Line {
-    ..self,
-    work: Work.of(on_one_line(@work)) else @work,
-    unit: Unit.of(on_one_line(@unit)) else @unit,
-  }
-}
-
 pub type Lines = List<Line>
   where it.size <= max_lines and has_distinct_ids(it), "A job can have up to 300 different lines."
 
@@ -90,9 +69,3 @@ fn has_distinct_ids(lines: [Line]) -> Bool { Set.of(lines.map(line => line.id)).
 pub data Job { title: Title, scope: Scope = "", lines: Lines = [] }
 
 pub fn Job.quantities(self) -> List<Quantity> { @lines.map(line => line.quantity) }
-
-// Whether the two are the same, once any breaks in their lines are spaces.
-pub fn Job.reads_as(self, other: Job) -> Bool {
-  (@title, @scope) == (other.title, other.scope)
-    and @lines.map(line => line.without_breaks()) == other.lines.map(line => line.without_breaks())
-}

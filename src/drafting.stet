@@ -3,12 +3,18 @@ import calls { Edit, Seen }
 import server/backend { Now, Staff, Tx, User }
 import server/private_rows { Private }
 import ../share/job { Job }
+import ../share/line_breaks { mended }
 import ../share/ranges { Range }
 import ./access
 import ./account
 import ./plan { Plan }
 import ./state { State }
 import ./tender { Tender }
+
+// A saved job and its ranges, as an officer's forms and copies get them.
+fn plan_of(db: State, officer: Staff, id: Str, job: Job) -> Plan {
+  Plan(mended(job), access.ranges_of(db, User.of_staff(officer), id))
+}
 
 // Returns the new draft's id.
 export mutation start(_: Staff, edit db: State, edit tx: Tx, job: Job) -> Text {
@@ -17,8 +23,10 @@ export mutation start(_: Staff, edit db: State, edit tx: Tx, job: Job) -> Text {
 
 // Returns the new draft's id. It only gets the ranges if this officer may know them.
 export mutation start_from(officer: Staff, edit db: State, edit tx: Tx, id: Text) -> Text {
-  user = User.of_staff(officer)
-  (job, given) = Plan(access.tender(db, user, id).job, access.ranges_of(db, user, id)).split()
+  original = access.tender(db, User.of_staff(officer), id)
+
+  // Going through a plan mends the job, and checks that each range fits, as a save has to.
+  (job, given) = plan_of(db, officer, id, original.job).split()
   add_draft(edit db, edit tx, job, given)
 }
 
@@ -30,17 +38,15 @@ fn add_draft(edit db: State, edit tx: Tx, job: Job, given: List<Range?>) -> Text
 }
 
 export query job_to_edit(officer: Staff, db: State, now: Now, id: Text) -> Plan {
-  user = User.of_staff(officer)
-  tender = access.tender_to_plan(db, user, id)
+  tender = access.tender_to_plan(db, User.of_staff(officer), id)
   tender.check_may_edit(now)
-  Plan(tender.job, access.ranges_of(db, user, id))
+  plan_of(db, officer, id, tender.job)
 }
 
 export query ranges_to_edit(officer: Staff, db: State, now: Now, id: Text) -> Plan {
-  user = User.of_staff(officer)
-  tender = access.tender_to_plan(db, user, id)
+  tender = access.tender_to_plan(db, User.of_staff(officer), id)
   tender.check_may_plan(now)
-  Plan(tender.job, access.ranges_of(db, user, id))
+  plan_of(db, officer, id, tender.job)
 }
 
 // Whether each of the plan's ranges is saved, against its own line.
@@ -52,7 +58,8 @@ spec fn is_saved(plan: Plan, db: State, id: Text) -> Bool {
     }
 }
 
-// Once the job is locked, this can still change its ranges.
+// Saves the editor's plan. The lock only stops one that changes the job, so an officer who has
+// changed just its ranges doesn't lose them to a bid that comes in first.
 export mutation save(
   officer: Staff,
   edit db: State,
@@ -62,16 +69,11 @@ export mutation save(
 ) -> Plan {
   claim if succeeds { is_saved(result, db, id) }
 
-  var tender = access.tender_to_run(db, officer, tx, id)
-  typed = change.over(Plan(tender.job, access.ranges_of(db, User.of_staff(officer), id)))
-  (job, given) = typed.split()
-  tender.replan(job, account.signature(db, tx))
-  db.tenders.put(id, tender)
-  db.ranges.put(id, Private(id, given))
-  typed
+  save_plan(officer, edit db, edit tx, id, change, :job_and_ranges)
 }
 
-// Saves only the plan's ranges, on the lines that the job has now.
+// Saves only the plan's ranges, on the lines that the job has now. "Change ranges" can't use
+// `save`, since its copy of the job may be out of date, and would then undo a correction.
 export mutation save_ranges(
   officer: Staff,
   edit db: State,
@@ -87,11 +89,30 @@ export mutation save_ranges(
 
   claim if succeeds { is_saved(result, db, id) }
 
+  save_plan(officer, edit db, edit tx, id, change, :ranges)
+}
+
+type Saving = job_and_ranges | ranges
+
+fn save_plan(
+  officer: Staff,
+  edit db: State,
+  edit tx: Tx,
+  id: Text,
+  change: Edit<Plan>,
+  saving: Saving,
+) -> Plan {
   var tender = access.tender_to_run(db, officer, tx, id)
-  was = Plan(tender.job, access.ranges_of(db, User.of_staff(officer), id))
-  planned = was.with_ranges_of(change.over(was))
-  (_, given) = planned.split()
-  tender.sign_for_ranges(account.signature(db, tx))
+  was = plan_of(db, officer, id, tender.job)
+  typed = change.over(was)
+  planned = if saving is :ranges { was.with_ranges_of(typed) } else { typed }
+  (job, given) = planned.split()
+
+  by = account.signature(db, tx)
+  tender.sign_for_ranges(by)
+
+  // The form was sent a mended job, and getting that back isn't a change.
+  if saving is :job_and_ranges and mended(job) != mended(tender.job) { tender.change_job(job, by) }
   db.tenders.put(id, tender)
   db.ranges.put(id, Private(id, given))
   planned

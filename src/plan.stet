@@ -23,7 +23,7 @@ pub fn Plan.new(job: Job, saved: [Range?]) -> Plan {
   require saved.size == job.lines.size
 
   lines = List.filled_by(job.lines.size, at => {
-    Line { id, work, quantity, unit, kind } = job.lines[at].without_breaks()
+    Line { id, work, quantity, unit, kind } = job.lines[at]
     range = saved[at]
     PlannedLine { id, work, quantity, unit, kind, lowest: range?.lowest, highest: range?.highest }
   })

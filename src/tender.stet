@@ -58,25 +58,22 @@ pub fn Tender.check_may_edit(self, now: Moment) {
   }
 }
 
-// If only the ranges are changing, `job` reads the same, and that isn't a correction.
-pub fn Tender.replan(edit self, job: Job, by: Signature) {
+// Saving ranges counts as running the tender, and leaves no other trace in it. The lock is only on
+// the job that builders priced, so it doesn't stop this.
+pub fn Tender.sign_for_ranges(edit self, by: Signature) {
   @check_may_plan(by.at)
-  if not job.reads_as(@job) {
-    @check_may_edit(by.at)
-    if @stage is not :draft {
-      check_has_lines(job)
-      @record(:corrected, by)
-    }
-
-    @job = job
-  }
-
   @sign(by)
 }
 
-// Changing a range counts as running the tender, and leaves no other trace in it.
-pub fn Tender.sign_for_ranges(edit self, by: Signature) {
-  @check_may_plan(by.at)
+// Once the tender is published, this is a correction.
+pub fn Tender.change_job(edit self, job: Job, by: Signature) {
+  @check_may_edit(by.at)
+  if @stage is not :draft {
+    check_has_lines(job)
+    @record(:corrected, by)
+  }
+
+  @job = job
   @sign(by)
 }
 

@@ -4,7 +4,7 @@ import browser
 import editing { Draft }
 import unicode
 import extra/data_table/clipboard_text
-import ../../share/job { on_one_line }
+import ../../share/line_breaks { on_one_line }
 import ../../src/plan { PlannedLine }
 import ./line_ids
 
