@@ -15,8 +15,7 @@ import ./scenes { correction, published, published_with, seal, sealing, take_bac
 import ./users { id_of, invited, joined, newcomer, officer, signed_in }
 
 // This fails if a user can see or change what's another's, or use what's only for staff. It finds
-// each export by itself, so keep it when you replace the example. If the app is meant to share
-// something, list that here.
+// each export by itself, and the list is what's meant to be shared.
 test "each route keeps users apart" with scenarios {
   set_time_limit(5m)
   access_test.run(play, set_up_users, [

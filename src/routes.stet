@@ -14,10 +14,9 @@ import ./running
 import ./state { database }
 import ./tenders
 
-// To keep one user from filling the server, add `calls_per_tenant` (`stet doc OVERLOAD`).
 pub fn config() -> http.Config {
   http.Config {
-    logged_params: ["id"],  // The log shows each mutation's id, so it mustn't be a secret.
+    logged_params: ["id"],  // so that the log says which tender or account a mutation was for
   }
 }
 

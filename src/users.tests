@@ -6,7 +6,6 @@ import test_tabs { BrowserTab, open_blank_tab }
 import server/scenarios {
   Checkpoint, Reply, TestClient, anonymous, as_user, becomes_true, checkpoint, last_as_reply,
 }
-import ../share/joining { anyone_may_join }
 import ./account
 import ./people
 import ./reset
@@ -31,7 +30,6 @@ pub fn invited(name: Str, role: Role = :builder, firm: Str? = none) -> (TestClie
 
 // Returns a firm that has joined by itself, and been approved.
 pub fn joined(name: Str) -> TestClient {
-  if not anyone_may_join { return invited(name).0 }
   (firm, admin) = (newcomer(name), signed_in("admin"))
   admin.send(Server.people.approve(id_of(admin, name)))
   firm
@@ -72,11 +70,6 @@ pub fn waiting(staff: TestClient) -> List<Text> {
 // ## Through the page
 
 pub fn join_by_form(tab: BrowserTab, name: Str) {
-  if not anyone_may_join {
-    _ = invited(name)
-    return sign_in_by_form(tab, name, "a-password")
-  }
-
   tab.click("Create an account")
   tab.type("Email", "{name}@example.com")
   tab.type("Your firm's name", name)
