@@ -1,22 +1,14 @@
-import test_tabs { BrowserTab, css }
+import test_tabs { css }
 import server/scenarios { wait }
 import ./main { play }
 import ./running
 import ./sample_jobs { ditch, mill_road, storm_drain, water_main }
 import ./scenes { correction, published, seal }
-import ./screens { table_rows }
+import ./screens { add_line, table_rows }
 import ./tenders
 import ./users { joined, officer }
 
 with scenarios
-
-fn add_line(tab: BrowserTab, number: Int, work: Str, quantity: Str, unit: Str) {
-  tab.click("Add a line")
-  expect tab.is_focused("Work {number}")
-  tab.type("Work {number}", work)
-  tab.type("Quantity {number}", quantity)
-  tab.type("Unit {number}", unit)
-}
 
 test "an officer starts a tender, lists its lines, and deletes it" with test_tabs {
   play(() => {

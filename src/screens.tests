@@ -17,6 +17,14 @@ pub fn table_rows(tab: BrowserTab, selector: Str) -> List<Text> {
 
 // ## The forms
 
+pub fn add_line(tab: BrowserTab, number: Int, work: Str, quantity: Str, unit: Str) {
+  tab.click("Add a line")
+  expect tab.is_focused("Work {number}")
+  tab.type("Work {number}", work)
+  tab.type("Quantity {number}", quantity)
+  tab.type("Unit {number}", unit)
+}
+
 pub fn type_prices(tab: BrowserTab, prices: [Str]) {
   for at, price in prices { tab.type("Price {at + 1}", price) }
 }
