@@ -1,5 +1,4 @@
-// How an open form keeps up when an officer corrects the job's lines. Each of these views goes
-// inside its form.
+// How an open form keeps up when an officer corrects the job's lines.
 //
 // Stet takes a correction for a rival's edit of the draft. It stops the next press, keeps any
 // removed line that was typed in, and asks about that line or a new one. The forms need different
@@ -53,17 +52,13 @@ pub view RestartBid(edit draft: Draft<List<Entry>>, own: OwnBid, form_element: H
 
 // Drops the range that was typed for a line that's since been removed, or made a lump sum. It would
 // stop the form, with no field in which to clear it.
-pub view DropHiddenRanges(edit draft: Draft<Plan>, saved: Plan) {
-  task drop {
-    restart on @draft, saved
-
-    kinds = Map.of(saved.lines, line => (line.id, line.kind))
-    @draft.lines.retain(line => kinds.has(line_ids.read(line.id)))
-    for edit line in @draft.lines {
-      if kinds.get(line_ids.read(line.id)) is some(:lump_sum) {
-        line.lowest.set(none)
-        line.highest.set(none)
-      }
+pub fn drop_hidden_ranges(edit draft: Draft<Plan>, saved: Plan) {
+  kinds = Map.of(saved.lines, line => (line.id, line.kind))
+  draft.lines.retain(line => kinds.has(line_ids.read(line.id)))
+  for edit line in draft.lines {
+    if kinds.get(line_ids.read(line.id)) is some(:lump_sum) {
+      line.lowest.set(none)
+      line.highest.set(none)
     }
   }
 }

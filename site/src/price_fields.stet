@@ -24,12 +24,14 @@ pub view PriceFields(job: Job, edit draft: Draft<List<Entry>>, prices: List<Pric
       return toasts.show("That's more prices than there are lines from here down.", kind: :error)
     }
 
-    // Looking one up after an edit would read the whole draft again.
-    entries = lines.map(line => entry_for(line))
+    // Each edit of the draft itself would go over all of its lines, so this fills in a copy.
+    var filled = copy @draft
     for offset, price in column {
-      at = entries[offset] else continue
-      editing.enter(edit @draft[at].price, price.text, shown: price.shown)
+      at = entry_for(lines[offset]) else continue
+      editing.enter(edit filled[at].price, price.text, shown: price.shown)
     }
+
+    @draft = filled
   }
 
   // The field reads any other number by itself, in the way that the builder's language writes it.

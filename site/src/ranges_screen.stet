@@ -4,7 +4,7 @@ import editing { Draft }
 import router
 import ../../src/drafting
 import ./cancel_button { CancelButton }
-import ./corrections { DropHiddenRanges }
+import ./corrections
 import ./figures
 import ./layout { Shell }
 import ./line_ids
@@ -23,6 +23,12 @@ view RangesScreen(id: Text) at "/tenders/{id}/ranges" in Shell {
   ]
 
   live ids = @draft.lines.map(line => line_ids.read(line.id))
+
+  task follow_corrections {
+    restart on @draft, @plan
+
+    corrections.drop_hidden_ranges(edit @draft, @plan)
+  }
 
   <title>"Ranges for {@plan.title}"</title>
   <hgroup>
@@ -59,7 +65,6 @@ view RangesScreen(id: Text) at "/tenders/{id}/ranges" in Shell {
       }
     </PlainTable>
     <drafts.Autosave name="ranges"/>
-    <DropHiddenRanges draft={edit @draft} saved={@plan}/>
     <footer>
       <CancelButton id={id}/>
       <button class="primary">"Save"</button>
